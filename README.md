@@ -1,0 +1,3 @@
+# settle
+
+Blocks a script until conditions on already running processes have held for a stated time.

@@ -1,0 +1,28 @@
+// What the user waits for: checks on processes, and the ways of combining them through time.
+import time
+
+pub type Pid = Int where 0 < it <= 0x7fff_ffff
+
+pub type Test = running | exited
+
+// A question about a process that a single sample can answer.
+pub data Check { target: Pid, test: Test }
+
+pub type Span = Duration where it > 0s
+
+pub type Condition =
+  | check(Size)  // The position of a check in the plan.
+  | held(Condition, Span)
+  | both(Condition, Condition)
+  | either(Condition, Condition)
+  | sequence(Condition, Condition)
+
+// Each distinct check is listed once, so that it's sampled once however often it's mentioned.
+pub data Plan { checks: List<Check>, condition: Condition }
+
+Check is Shown {
+  fn text(self) -> Text { "{@target} {@test.name}" }
+}
+
+// Writes a duration to the millisecond, as it would be typed.
+pub fn duration_text(duration: Duration) -> Text { time.format_duration(duration.round_down(1ms)) }

@@ -1,0 +1,60 @@
+fn plan_of(line: Str) -> Plan { parse(line.words().map(word => "{word}")) }
+
+// Writes a condition back with all of its grouping made explicit.
+fn grouped(condition: Condition, checks: [Check]) -> Text {
+  match condition {
+    :check(index) => "{checks[index]}"
+    :held(inner, span) => "({grouped(inner, checks)} for {span})"
+    :both(left, right) => "({grouped(left, checks)} and {grouped(right, checks)})"
+    :either(left, right) => "({grouped(left, checks)} or {grouped(right, checks)})"
+    :sequence(left, right) => "({grouped(left, checks)} then {grouped(right, checks)})"
+  }
+}
+
+fn reads_as(line: Str) -> Text {
+  plan = plan_of(line) catch e { return "{e}" }
+  grouped(plan.condition, plan.checks)
+}
+
+test "for binds tightest, then and, or and then" {
+  expect reads_as("1 exited then 2 exited or 3 exited and 4 running for 2s")
+    == "(1 exited then (2 exited or (3 exited and (4 running for 2s))))"
+  expect reads_as("1 running for 1m30s and 2 exited or 3 exited then 4 exited")
+    == "((((1 running for 90s) and 2 exited) or 3 exited) then 4 exited)"
+}
+
+test "parentheses group" {
+  expect reads_as("( 1 exited or 2 running ) for 250ms") == "((1 exited or 2 running) for 250ms)"
+  expect reads_as("( 1 exited then 2 exited ) or 3 exited")
+    == "((1 exited then 2 exited) or 3 exited)"
+}
+
+test "a chain keeps its order" {
+  expect reads_as("1 exited then 2 exited then 3 exited")
+    == "(1 exited then (2 exited then 3 exited))"
+}
+
+test "a repeated check is listed once" {
+  expect plan_of("1 running then 2 exited then 1 running").checks.size == 2
+}
+
+test "a mistake says what was expected" {
+  expect reads_as("") == "expected a process ID, but found the end of the condition"
+  expect reads_as("0 exited") == "expected a process ID, but found \"0\""
+  expect reads_as("99999999999 exited") == "expected a process ID, but found \"99999999999\""
+  expect reads_as("1 asleep") == "expected running or exited, but found \"asleep\""
+  expect reads_as("( 1 exited") == "expected and, or, then or ), but found the end of the condition"
+  expect reads_as("1 exited )")
+    == "expected and, or, then or the end of the condition, but found \")\""
+}
+
+test "a duration has to be positive, and have a unit" {
+  span = each("0s", "-1s", "10", "soon")
+  expect reads_as("1 running for {span}")
+    == "expected a positive duration, such as 10s, but found \"{span}\""
+}
+
+test "deep nesting is refused, and a long chain isn't" {
+  expect reads_as("( ".repeat(1000)) == "expected fewer nested parentheses, but found \"(\""
+  expect plan_of("1 exited then ".repeat(5000) + "2 exited").checks.size == 2
+}
