@@ -1,0 +1,78 @@
+// Tracks a condition through time, one sample after another.
+import ./condition { Condition, Span }
+
+// What a sample says about one check. After `:never_again`, no later sample says `:yes`.
+pub type Truth = yes | no | missing | never_again
+
+// Times are counted from the start of the wait. Taking a sample isn't instant, so a clock runs from
+// the end of one sample to the beginning of another, and never overstates how long something held.
+pub data Sample {
+  began: Duration,
+  ended: Duration,
+  follows_gap: Bool,    // A sample that was due before this one wasn't taken.
+  truths: List<Truth>,  // One for each of the plan's checks.
+}
+
+// `is_met` is as of the latest sample that this part of the condition was given.
+pub type Progress { pub readonly is_met: Bool, pub readonly state: State }
+
+// A Condition, along with what has to be remembered about it.
+pub type State =
+  | check(Size)
+  | held(inner: Progress, span: Span, since: Duration?)
+  | both(Progress, Progress)
+  | either(Progress, Progress)
+  | sequence(first: Progress, second: Progress, first_met_at: Duration?)
+
+pub fn start(condition: Condition) -> Progress {
+  state: State = match condition {
+    :check(index) => :check(index)
+    :held(inner, span) => :held(start(inner), span, none)
+    :both(left, right) => :both(start(left), start(right))
+    :either(left, right) => :either(start(left), start(right))
+    :sequence(first, second) => :sequence(start(first), start(second), none)
+  }
+
+  Progress { is_met: false, state }
+}
+
+pub fn Progress.after(self, sample: Sample) -> Progress {
+  match @state {
+    :check(index) => Progress { is_met: sample.truths[index] is :yes, state: :check(index) }
+    :held(inner, span, since) => held(inner.after(sample), span, since, sample)
+    :both(left, right) => both(left.after(sample), right.after(sample))
+    :either(left, right) => either(left.after(sample), right.after(sample))
+    :sequence(first, second, none) => on_first_step(first.after(sample), second, sample)
+    :sequence(first, second, some(time)) => on_second_step(first, second.after(sample), time)
+  }
+}
+
+fn held(take inner: Progress, span: Span, was_since: Duration?, sample: Sample) -> Progress {
+  since = clock_start(was_since, inner.is_met, sample)
+  is_met = since is some(time) and sample.began - time >= span
+  Progress { is_met, state: :held(inner, span, since) }
+}
+
+// A contrary or missing sample stops the clock, and a gap between samples starts it afresh.
+fn clock_start(since: Duration?, holds: Bool, sample: Sample) -> Duration? {
+  if not holds { return none }
+  if sample.follows_gap { sample.ended } else { since else sample.ended }
+}
+
+fn both(take left: Progress, take right: Progress) -> Progress {
+  Progress { is_met: left.is_met and right.is_met, state: :both(left, right) }
+}
+
+fn either(take left: Progress, take right: Progress) -> Progress {
+  Progress { is_met: left.is_met or right.is_met, state: :either(left, right) }
+}
+
+// The second step doesn't see the sample that meets the first, which can't show which came earlier.
+fn on_first_step(take first: Progress, take second: Progress, sample: Sample) -> Progress {
+  first_met_at: Duration? = if first.is_met { sample.began } else { none }
+  Progress { is_met: false, state: :sequence(first, second, first_met_at) }
+}
+
+fn on_second_step(take first: Progress, take second: Progress, first_met_at: Duration) -> Progress {
+  Progress { is_met: second.is_met, state: :sequence(first, second, first_met_at) }
+}
