@@ -76,3 +76,40 @@ fn on_first_step(take first: Progress, take second: Progress, sample: Sample) ->
 fn on_second_step(take first: Progress, take second: Progress, first_met_at: Duration) -> Progress {
   Progress { is_met: second.is_met, state: :sequence(first, second, first_met_at) }
 }
+
+// The least time from the latest sample to one that meets the condition, if everything goes well
+// from now on. It's none if no sample can ever meet it.
+pub fn Progress.time_needed(self, latest: Sample) -> Duration? {
+  match @state {
+    :check(index) => if latest.truths[index] is :never_again { none } else { 0s }
+    :held(inner, span, since) => {
+      to_start = try inner.time_needed(latest)
+      if since is some(time) { max(span - (latest.began - time), 0s) } else { to_start + span }
+    }
+    :both(left, right) => max(try left.time_needed(latest), try right.time_needed(latest))
+    :either(left, right) => sooner(left.time_needed(latest), right.time_needed(latest))
+    :sequence(first, second, none) => {
+      to_first = try first.time_needed(latest)
+      to_first + try second.time_needed(latest)
+    }
+    :sequence(_, second, some(_)) => second.time_needed(latest)
+  }
+}
+
+fn sooner(left: Duration?, right: Duration?) -> Duration? {
+  if left is some(one) and right is some(other) { min(one, other) } else { left else right }
+}
+
+pub type Verdict =
+  | met
+  | impossible
+  | timed_out
+  | too_late(needed: Duration)  // The deadline hasn't come, but there's no meeting it.
+
+// How the wait ends at the latest sample, or none if it goes on.
+pub fn Progress.verdict(self, latest: Sample, deadline: Duration) -> Verdict? {
+  if @is_met { return :met }
+  needed = @time_needed(latest) else return :impossible
+  if latest.began >= deadline { return :timed_out }
+  if latest.began + needed > deadline { :too_late(needed) } else { none }
+}

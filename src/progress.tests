@@ -143,3 +143,57 @@ test "tracking agrees with a search of the whole history" (seed: u64) {
     }
   }
 }
+
+// Returns the sample at which the wait ends, and how.
+fn ending(condition: Condition, script: Str, deadline: Duration = 1h) -> (Int, Verdict)? {
+  var progress = start(condition)
+  for at, sample in samples_of(script) {
+    progress = progress.after(sample)
+    if progress.verdict(sample, deadline) is some(verdict) { return (at, verdict) }
+  }
+
+  none
+}
+
+test "a wait is impossible once something that it needs can never be true" {
+  expect ending(:held(a, 5s), "y y x x") == (2, :impossible)
+  expect ending(:both(a, b), "nn nx") == (1, :impossible)
+  expect ending(:either(a, b), "nn xn xn xx") == (3, :impossible)
+}
+
+test "a later step makes a wait impossible before its turn, and a finished step doesn't" {
+  expect ending(:sequence(a, b), "nn nx") == (1, :impossible)
+  expect ending(:sequence(a, b), "yn xn xy") == (2, :met)
+}
+
+test "the sample at the deadline still counts" {
+  expect ending(a, "n n y", deadline: 2s) == (2, :met)
+  expect ending(a, "n n n y", deadline: 2s) == (2, :timed_out)
+  expect ending(:held(a, 2s), "y y y", deadline: 2s) == (2, :met)
+}
+
+test "a wait ends once its spans no longer fit before the deadline" {
+  expect ending(:held(a, 3s), "y y n y", deadline: 4s) == (2, :too_late(3s))
+  expect ending(:sequence(:held(a, 3s), :held(b, 2s)), "yy", deadline: 4s) == (0, :too_late(5s))
+  expect ending(:either(:held(a, 9s), :held(b, 2s)), "yn yx", deadline: 4s) == (1, :too_late(8s))
+}
+
+test "the longest spans don't overflow" {
+  ages: Condition = :held(a, forever)
+  expect ending(:sequence(ages, ages), "y") is some((0, :too_late(_)))
+}
+
+test "a condition is never met sooner than was thought possible" (seed: u64) {
+  samples = drawn_samples(seed)
+  for condition in conditions {
+    var progress = start(condition), earliest: Duration? = 0s
+    for sample in samples {
+      progress = progress.after(sample)
+      if progress.is_met { expect earliest is some(time) and time <= sample.began }
+      earliest = match (earliest, progress.time_needed(sample)) {
+        (some(time), some(needed)) => max(time, sample.began + needed)
+        else => none
+      }
+    }
+  }
+}
