@@ -8,7 +8,7 @@ pub type Test = running | exited
 // A question about a process that a single sample can answer.
 pub data Check { target: Pid, test: Test }
 
-pub type Span = Duration where it > 0s
+pub type Span = Duration where it > 0s, "has to be positive"
 
 pub type Condition =
   | check(Size)  // The position of a check in the plan.

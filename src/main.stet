@@ -1,21 +1,41 @@
-// settle CONDITION...
+// settle [OPTION...] CONDITION...
 import cli
 import io
 import system
+import ./condition { Span }
 import ./parser
+import ./procfs { Procfs }
+import ./progress { Verdict }
+import ./waiting { Schedule }
 
 // Waits until conditions on running processes have held for a stated time.
-data Options { condition: List<Text> }
+data Options {
+  timeout: Timeout = 5m,   // give up after this long
+  interval: Span = 200ms,  // pause between samples
+  condition: List<Text>,
+}
 
-Options is cli.Cli { condition as "CONDITION" }
+Options is cli.Cli {
+  timeout as "-t --timeout DURATION", interval as "-i --interval DURATION", condition as "CONDITION"
+}
 
-const usage_exit_code: u8 = 2
+type Timeout = Duration where it >= 0s, "can't be negative"
+
+table exit_code(verdict: Verdict) -> u8 {
+  :met                       => 0
+  :timed_out or :too_late(_) => 1
+  :impossible                => 3
+}
+
+fn refuse(message: Str) -> u8 { io.report(2, "settle: {system.unquoted_line(message)}") }
 
 fn main() -> u8 {
   options = cli.read<Options>("settle") catch e { return cli.report(e) }
-  _ = parser.parse(options.condition) catch e {
-    return io.report(usage_exit_code, "settle: {system.unquoted_line("{e}")}")
+  plan = parser.parse(options.condition) catch e { return refuse("{e}") }
+  schedule = Schedule { interval: options.interval, deadline: options.timeout }
+  verdict = waiting.wait(Procfs {}, plan, schedule) catch e {
+    return refuse("can't read {e.unquoted()}")
   }
 
-  0
+  exit_code(verdict)
 }

@@ -36,8 +36,8 @@ pub fn start(condition: Condition) -> Progress {
   Progress { is_met: false, state }
 }
 
-pub fn Progress.after(self, sample: Sample) -> Progress {
-  match @state {
+pub fn Progress.after(take self, sample: Sample) -> Progress {
+  match take @state {
     :check(index) => Progress { is_met: sample.truths[index] is :yes, state: :check(index) }
     :held(inner, span, since) => held(inner.after(sample), span, since, sample)
     :both(left, right) => both(left.after(sample), right.after(sample))

@@ -1,0 +1,45 @@
+// Reads other processes from Linux's /proc, as proc(5) describes it.
+import io
+import unix
+import ./condition { Pid }
+import ./kernel { Identity, Kernel, Status }
+
+pub data Procfs {}
+
+pub Procfs is Kernel {
+  fn status(self, pid: Pid) -> Status? fails io.Error {
+    stat = read_stat("/proc/{pid}/stat") catch e {
+      // /proc may be mounted to hide other users' processes, so a missing file isn't an exit.
+      if Process.is_alive(pid) { fail e }
+      return none
+    }
+
+    if stat.has_exited() { return none }
+    Status { id: Identity { pid, start_time: stat.start_time }, name: stat.name }
+  }
+}
+
+// The fields that are needed from the stat file of a process or a thread.
+data Stat { name: Text, state: u8, thread_count: Int, start_time: Int }
+
+// The state is the main thread's, which can end while the others carry on.
+fn Stat.has_exited(self) -> Bool { @state is 'Z' | 'X' and @thread_count <= 1 }
+
+fn read_stat(path: Path) -> Stat { parse_stat(io.read(path)) else fail io.error(path, :invalid) }
+
+fn parse_stat(line: [u8]) -> Stat? {
+  // A process chooses its own name, which may hold spaces, parentheses or line breaks.
+  (_, after_pid) = line.cut('(')
+  (name, after_name) = (try after_pid).cut_last(')')
+  fields = (try after_name).words().list()
+  [state] = try fields.first() else return none
+  Stat {
+    name: name.utf8_lossy(),
+    state,
+    thread_count: try stat_field(fields, 20),
+    start_time: try stat_field(fields, 22),
+  }
+}
+
+// `number` is as in proc(5), where the first field after the name is the third.
+fn stat_field(fields: [[u8]], number: Int) -> Int? { (try fields.get(number - 3)).to_int() }

@@ -1,0 +1,43 @@
+#!/usr/bin/env python3
+"""Waiting for real processes to exit or keep running."""
+import signal
+import time
+import unittest
+
+from harness import IMPOSSIBLE, MET, TIMED_OUT, Case, tell
+
+
+class Lifetimes(Case):
+    def test_a_zombie_has_exited(self):
+        sleeper = self.spawn("sleep", "100")
+        waiter = self.settle(f"{sleeper.pid} exited")
+        self.assert_waits(waiter)
+        sleeper.kill()  # It isn't reaped until the test ends.
+        self.assert_ends(waiter, MET)
+
+    def test_a_process_outlives_its_main_thread(self):
+        worker = self.puppet()
+        tell(worker, "import ctypes; threading.Thread(target=time.sleep, args=[100]).start()")
+        print(repr("ctypes.CDLL(None).pthread_exit(0)"), file=worker.stdin, flush=True)
+        self.assert_ends(self.settle(f"{worker.pid} exited", timeout="1s"), TIMED_OUT)
+
+    def test_an_impossible_wait_ends_before_its_deadline(self):
+        sleeper = self.spawn("sleep", "100")
+        waiter = self.settle(f"{sleeper.pid} running for 50s")
+        self.assert_waits(waiter)
+        sleeper.kill()
+        self.assert_ends(waiter, IMPOSSIBLE)
+
+    def test_missed_samples_restart_the_clock(self):
+        sleeper = self.spawn("sleep", "100")
+        waiter = self.settle(f"{sleeper.pid} running for 3s")
+        self.assert_waits(waiter)
+        waiter.send_signal(signal.SIGSTOP)
+        time.sleep(1)
+        resumed = time.monotonic()
+        waiter.send_signal(signal.SIGCONT)
+        self.assert_ends(waiter, MET)
+        self.assertGreaterEqual(time.monotonic() - resumed, 3)
+
+
+unittest.main()
