@@ -1,11 +1,13 @@
 // settle [OPTION...] CONDITION...
 import cli
 import io
+import printf
 import system
 import ./condition { Span }
 import ./parser
 import ./procfs { Procfs }
 import ./progress { Verdict }
+import ./report { Line }
 import ./waiting { Schedule }
 
 // Waits until conditions on running processes have held for a stated time.
@@ -29,13 +31,20 @@ table exit_code(verdict: Verdict) -> u8 {
 
 fn refuse(message: Str) -> u8 { io.report(2, "settle: {system.unquoted_line(message)}") }
 
+// Processes choose their own names, which mustn't be able to forge a line or drive the terminal.
+fn print_report(headline: Str, lines: [Line]) {
+  io.print_error("settle: {headline}")
+  for line in lines { io.print_error(printf.replace_control_chars("{line}")) }
+}
+
 fn main() -> u8 {
   options = cli.read<Options>("settle") catch e { return cli.report(e) }
   plan = parser.parse(options.condition) catch e { return refuse("{e}") }
   schedule = Schedule { interval: options.interval, deadline: options.timeout }
-  verdict = waiting.wait(Procfs {}, plan, schedule) catch e {
+  outcome = waiting.wait(Procfs {}, plan, schedule) catch e {
     return refuse("can't read {e.unquoted()}")
   }
 
-  exit_code(verdict)
+  if outcome.verdict is not :met { print_report(outcome.headline, outcome.lines) }
+  exit_code(outcome.verdict)
 }

@@ -22,7 +22,7 @@ pub type State =
   | held(inner: Progress, span: Span, since: Duration?)
   | both(Progress, Progress)
   | either(Progress, Progress)
-  | sequence(first: Progress, second: Progress, first_met_at: Duration?)
+  | sequence(first: Progress, second: Progress, is_past_first: Bool)
 
 pub fn start(condition: Condition) -> Progress {
   state: State = match condition {
@@ -30,7 +30,7 @@ pub fn start(condition: Condition) -> Progress {
     :held(inner, span) => :held(start(inner), span, none)
     :both(left, right) => :both(start(left), start(right))
     :either(left, right) => :either(start(left), start(right))
-    :sequence(first, second) => :sequence(start(first), start(second), none)
+    :sequence(first, second) => :sequence(start(first), start(second), false)
   }
 
   Progress { is_met: false, state }
@@ -42,8 +42,8 @@ pub fn Progress.after(take self, sample: Sample) -> Progress {
     :held(inner, span, since) => held(inner.after(sample), span, since, sample)
     :both(left, right) => both(left.after(sample), right.after(sample))
     :either(left, right) => either(left.after(sample), right.after(sample))
-    :sequence(first, second, none) => on_first_step(first.after(sample), second, sample)
-    :sequence(first, second, some(time)) => on_second_step(first, second.after(sample), time)
+    :sequence(first, second, false) => on_first_step(first.after(sample), second)
+    :sequence(first, second, true) => on_second_step(first, second.after(sample))
   }
 }
 
@@ -68,13 +68,13 @@ fn either(take left: Progress, take right: Progress) -> Progress {
 }
 
 // The second step doesn't see the sample that meets the first, which can't show which came earlier.
-fn on_first_step(take first: Progress, take second: Progress, sample: Sample) -> Progress {
-  first_met_at: Duration? = if first.is_met { sample.began } else { none }
-  Progress { is_met: false, state: :sequence(first, second, first_met_at) }
+fn on_first_step(take first: Progress, take second: Progress) -> Progress {
+  is_past_first = first.is_met
+  Progress { is_met: false, state: :sequence(first, second, is_past_first) }
 }
 
-fn on_second_step(take first: Progress, take second: Progress, first_met_at: Duration) -> Progress {
-  Progress { is_met: second.is_met, state: :sequence(first, second, first_met_at) }
+fn on_second_step(take first: Progress, take second: Progress) -> Progress {
+  Progress { is_met: second.is_met, state: :sequence(first, second, true) }
 }
 
 // The least time from the latest sample to one that meets the condition, if everything goes well
@@ -88,11 +88,11 @@ pub fn Progress.time_needed(self, latest: Sample) -> Duration? {
     }
     :both(left, right) => max(try left.time_needed(latest), try right.time_needed(latest))
     :either(left, right) => sooner(left.time_needed(latest), right.time_needed(latest))
-    :sequence(first, second, none) => {
+    :sequence(first, second, false) => {
       to_first = try first.time_needed(latest)
       to_first + try second.time_needed(latest)
     }
-    :sequence(_, second, some(_)) => second.time_needed(latest)
+    :sequence(_, second, true) => second.time_needed(latest)
   }
 }
 

@@ -3,6 +3,7 @@ import tasks
 import ./condition { Plan, Span }
 import ./kernel { Kernel }
 import ./progress { Sample, Verdict }
+import ./report { Journal, Line }
 import ./sampler { Sampler }
 
 pub data Schedule { interval: Span, deadline: Duration }
@@ -21,10 +22,13 @@ fn Schedule.pause_at(self, now: Duration) -> Duration {
   if left < @interval + @interval / 2 { left } else { @interval }
 }
 
-pub fn wait(host: any Kernel, plan: Plan, schedule: Schedule) -> Verdict {
+pub data Outcome { verdict: Verdict, headline: Text, lines: List<Line> }
+
+pub fn wait(host: any Kernel, plan: Plan, schedule: Schedule) -> Outcome {
   origin = Clock.monotonic()
   sampler = Sampler.new(host, plan.checks)
-  var tracked = progress.start(plan.condition), previous_began: Duration? = none
+  var tracked = progress.start(plan.condition), journal = Journal.new(plan.checks)
+  var previous_began: Duration? = none
   loop {
     began = Clock.monotonic() - origin
     readings = sampler.read(host)
@@ -33,7 +37,12 @@ pub fn wait(host: any Kernel, plan: Plan, schedule: Schedule) -> Verdict {
     sample = Sample { began, ended, follows_gap, truths: readings.map(reading => reading.truth) }
 
     tracked = tracked.after(sample)
-    if tracked.verdict(sample, schedule.deadline) is some(verdict) { return verdict }
+    journal.record(sample, readings)
+    if tracked.verdict(sample, schedule.deadline) is some(verdict) {
+      headline = report.headline(verdict, sample, schedule.deadline)
+      return Outcome { verdict, headline, lines: report.explain(tracked, sample, journal) }
+    }
+
     previous_began = began
     _ = tasks.sleep(schedule.pause_at(ended))
   }

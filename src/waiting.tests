@@ -4,11 +4,19 @@ import ./parser
 
 const every_second = Schedule { interval: 1s, deadline: 60s }
 
+fn outcome_of(line: Str, scripts: [Script], schedule: Schedule) -> Outcome {
+  wait(FakeKernel.new(scripts), parser.parse(line.words().map(word => "{word}")), schedule)
+}
+
+fn explanation(line: Str, scripts: [Script], deadline: Duration = 60s) -> Text {
+  outcome = outcome_of(line, scripts, Schedule { interval: 1s, deadline })
+  ([outcome.headline] + outcome.lines.map(each_line => "{each_line}")).join("\n")
+}
+
 // Returns how the wait ends, and when.
 fn run(line: Str, scripts: [Script], schedule: Schedule = every_second) -> (Verdict, Duration) {
-  plan = parser.parse(line.words().map(word => "{word}"))
   origin = Clock.monotonic()
-  verdict = wait(FakeKernel.new(scripts), plan, schedule)
+  verdict = outcome_of(line, scripts, schedule).verdict
   (verdict, Clock.monotonic() - origin)
 }
 
@@ -47,4 +55,59 @@ test "a sample is missed when it's late by a whole interval, and at least half a
   expect not every_second.is_gap(2s) and every_second.is_gap(2.001s)
   fast = Schedule { interval: 10ms, deadline: 60s }
   expect not fast.is_gap(510ms) and fast.is_gap(511ms)
+}
+
+test "a timeout names the step that is unmet" {
+  scripts = [Script { pid: 7 }, Script { pid: 8, life: during(0s, 5s) }]
+  expect explanation("8 running for 2s then ( 7 exited or 9 running ) then 8 exited", scripts)
+    == """
+      timed out after 1m0s
+        unmet  in order
+        met      8 running for 2s
+        unmet    any of
+        unmet      7 exited: importer (7) is still running
+        never      9 running: 9 has exited
+        later    8 exited
+      """
+}
+
+test "an impossible wait names the step to blame, even before its turn" {
+  scripts = [Script { pid: 7 }, Script { pid: 8, life: during(0s, 5s) }]
+  expect explanation("7 exited then 8 running for 1s", scripts) == """
+    impossible after 5s
+      never  in order
+      unmet    7 exited: importer (7) is still running
+      never    8 running for 1s: 8 has exited
+    """
+}
+
+test "a running clock says what last restarted it" {
+  scripts = [Script { pid: 7, hidden: [during(3s, 4s)] }]
+  expect explanation(
+    "7 running for 5s and ( 7 running and 8 exited ) for 4s and 7 exited",
+    scripts,
+    9s,
+  ) == """
+    timed out after 9s
+      unmet  all of
+      met      7 running for 5s
+      met      for 4s
+      met        all of
+      met          7 running
+      met          8 exited
+      unmet    7 exited: importer (7) is still running
+    """
+  expect explanation("7 running for 5s or 7 exited", scripts, 6s) == """
+    timed out after 6s
+      unmet  any of
+      unmet    7 running for 5s: held for 2s; at 3s, can't read /proc/7: access is denied
+      unmet    7 exited: importer (7) is still running
+    """
+}
+
+test "a wait that can't meet its deadline says how much time it lacks" {
+  expect explanation("7 running for 5s", [Script { pid: 7, hidden: [during(3s, 4s)] }], 6s) == """
+    out of time after 3s: needs at least 5s more, and has 3s
+      unmet  7 running for 5s: can't read /proc/7: access is denied
+    """
 }

@@ -19,14 +19,15 @@ class Lifetimes(Case):
         worker = self.puppet()
         tell(worker, "import ctypes; threading.Thread(target=time.sleep, args=[100]).start()")
         print(repr("ctypes.CDLL(None).pthread_exit(0)"), file=worker.stdin, flush=True)
-        self.assert_ends(self.settle(f"{worker.pid} exited", timeout="1s"), TIMED_OUT)
+        waiter = self.settle(f"{worker.pid} exited", timeout="1s")
+        self.assert_ends(waiter, TIMED_OUT, "is still running")
 
     def test_an_impossible_wait_ends_before_its_deadline(self):
         sleeper = self.spawn("sleep", "100")
         waiter = self.settle(f"{sleeper.pid} running for 50s")
         self.assert_waits(waiter)
         sleeper.kill()
-        self.assert_ends(waiter, IMPOSSIBLE)
+        self.assert_ends(waiter, IMPOSSIBLE, f"never .* for 50s: {sleeper.pid} has exited")
 
     def test_missed_samples_restart_the_clock(self):
         sleeper = self.spawn("sleep", "100")
@@ -38,6 +39,12 @@ class Lifetimes(Case):
         waiter.send_signal(signal.SIGCONT)
         self.assert_ends(waiter, MET)
         self.assertGreaterEqual(time.monotonic() - resumed, 3)
+
+    def test_a_process_name_cannot_forge_a_line(self):
+        worker = self.puppet()
+        tell(worker, r"os.write(os.open('/proc/self/comm', os.O_WRONLY), b'a) Z\n\x1b[2J\xff')")
+        waiter = self.settle(f"{worker.pid} exited", timeout="0s")
+        self.assert_ends(waiter, TIMED_OUT, r"\A.*\n[^\n\x1b]* is still running\n\Z")
 
 
 unittest.main()

@@ -1,0 +1,141 @@
+// Explains how far each part of the condition has got, and what holds it back.
+import ./condition { Check, duration_text }
+import ./progress { Progress, Sample, Verdict }
+import ./reading { Reading }
+
+// The last time that a check wasn't seen to hold.
+data Lapse { time: Duration, reason: Text }
+
+// What the samples have said about each check, in more detail than tracking needs.
+pub type Journal { checks: List<Check>, readings: List<Reading>, lapses: Map<Size, Lapse> }
+
+pub fn Journal.new(checks: [Check]) -> Journal { Journal { checks, readings: [], lapses: Map() } }
+
+pub fn Journal.record(edit self, sample: Sample, take readings: List<Reading>) {
+  for index, reading in readings {
+    if reading.truth is not :yes {
+      @lapses[index] = Lapse { time: sample.began, reason: reading.reason }
+    } else if sample.follows_gap {
+      @lapses[index] = Lapse { time: sample.began, reason: "a sample was missed" }
+    }
+  }
+
+  @readings = readings
+}
+
+pub fn headline(verdict: Verdict, latest: Sample, deadline: Duration) -> Text {
+  time = duration_text(latest.began)
+  match verdict {
+    :met => "met after {time}"
+    :impossible => "impossible after {time}"
+    :timed_out => "timed out after {duration_text(deadline)}"
+    :too_late(needed) => {
+      left = duration_text(deadline - latest.began)
+      "out of time after {time}: needs at least {duration_text(needed)} more, and has {left}"
+    }
+  }
+}
+
+// Where a part of the condition stands in the sequences around it.
+type Turn = past | current | later
+
+type Mark = met | unmet | never_met | later
+
+table mark_text(mark: Mark) -> Str {
+  :met       => "met"
+  :unmet     => "unmet"
+  :never_met => "never"
+  :later     => "later"
+}
+
+pub data Line { mark: Mark, depth: Size, part: Text, detail: Text }
+
+Line is Shown {
+  fn text(self) -> Text {
+    detail = if @detail.is_empty() { "" } else { ": {@detail}" }
+    "  {mark_text(@mark).pad_end(5)}  {"  ".repeat(@depth)}{@part}{detail}"
+  }
+}
+
+// `is_timed` is true inside a span that hasn't been completed.
+data Place { depth: Size = 0, turn: Turn = :current, is_timed: Bool = false }
+
+type Writer { journal: read Journal, latest: read Sample, lines: List<Line> = [] }
+
+// Returns a line for each part of the condition.
+pub fn explain(progress: Progress, latest: Sample, journal: Journal) -> List<Line> {
+  var writer = Writer { journal, latest }
+  writer.describe(progress, Place {})
+  take writer.lines
+}
+
+fn Writer.describe(edit self, part: Progress, place: Place) {
+  inside = Place { ..place, depth: place.depth + 1 }
+  match part.state {
+    :check(index) => @add(part, place, "{@journal.checks[index]}", [@why(index, place)])
+    :held(inner, span, since) => {
+      is_timed = not part.is_met
+      clock = if since is some(time) and is_timed { @time_held(time, place) } else { "" }
+      if inner.state is :check(index) {
+        title = "{@journal.checks[index]} for {duration_text(span)}"
+        @add(part, place, title, [clock, @why(index, Place { ..place, is_timed })])
+      } else {
+        @add(part, place, "for {duration_text(span)}", [clock])
+        @describe(inner, Place { ..inside, is_timed })
+      }
+    }
+    :both(_, _) => @describe_group(part, place, "all of", inside)
+    :either(_, _) => @describe_group(part, place, "any of", inside)
+    :sequence(_, _, _) => @describe_group(part, place, "in order", inside)
+  }
+}
+
+fn Writer.describe_group(edit self, group: Progress, place: Place, title: Str, inside: Place) {
+  @add(group, place, title, [])
+  @describe_members(group, group, inside)
+}
+
+// Lists a chain such as `a or b or c` flat, as it was written, and not as the tree that it's kept
+// in.
+fn Writer.describe_members(edit self, group: Progress, part: Progress, place: Place) {
+  match (group.state, part.state) {
+    (:both(_, _), :both(left, right)) | (:either(_, _), :either(left, right)) => {
+      @describe_members(group, left, place)
+      @describe_members(group, right, place)
+    }
+    (:sequence(_, _, _), :sequence(first, second, is_past_first)) => {
+      first_turn: Turn = if is_past_first { :past } else { place.turn }
+      second_turn: Turn = if is_past_first { place.turn } else { :later }
+      @describe_members(group, first, Place { ..place, turn: first_turn })
+      @describe_members(group, second, Place { ..place, turn: second_turn })
+    }
+    else => @describe(part, place)
+  }
+}
+
+fn Writer.add(edit self, part: Progress, place: Place, title: Str, details: [Text]) {
+  detail = details.filter(detail => not detail.is_empty()).join("; ")
+  @lines.push(Line { mark: @mark(part, place.turn), depth: place.depth, part: title, detail })
+}
+
+fn Writer.mark(self, part: Progress, turn: Turn) -> Mark {
+  if part.is_met { return :met }
+  if turn is not :past and part.time_needed(@latest) is none { return :never_met }
+  if turn is :later { :later } else { :unmet }
+}
+
+fn Writer.time_held(self, since: Duration, place: Place) -> Text {
+  if place.turn is :past { return "" }
+  "held for {duration_text(max(@latest.began - since, 0s))}"
+}
+
+// Says why a check doesn't hold, or else what last restarted the clock that it's under.
+fn Writer.why(self, index: Size, place: Place) -> Text {
+  reading = @journal.readings[index]
+  match (place.turn, reading.truth) {
+    (:current, :yes) if place.is_timed and @journal.lapses.get(index) is some(lapse) =>
+      "at {duration_text(lapse.time)}, {lapse.reason}"
+    (:current, _) | (:later, :never_again) => reading.reason
+    else => ""
+  }
+}
