@@ -3,10 +3,12 @@ import time
 
 pub type Pid = Int where 0 < it <= 0x7fff_ffff
 
+pub type Target = id(Pid) | named(Text)
+
 pub type Test = running | exited
 
 // A question about a process that a single sample can answer.
-pub data Check { target: Pid, test: Test }
+pub data Check { target: Target, test: Test }
 
 pub type Span = Duration where it > 0s, "has to be positive"
 
@@ -19,6 +21,15 @@ pub type Condition =
 
 // Each distinct check is listed once, so that it's sampled once however often it's mentioned.
 pub data Plan { checks: List<Check>, condition: Condition }
+
+Target is Shown {
+  fn text(self) -> Text {
+    match self {
+      :id(pid) => "{pid}"
+      :named(name) => name
+    }
+  }
+}
 
 Check is Shown {
   fn text(self) -> Text { "{@target} {@test.name}" }

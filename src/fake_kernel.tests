@@ -10,8 +10,14 @@ pub fn during(start: Duration, end: Duration = forever) -> Period { Period { sta
 pub data Script {
   pid: Pid,
   name: Text = "importer",
+  arguments: List<Text> = [],
+  parent: Int = 1,
   life: Period = Period { start: 0s },
   hidden: List<Period> = [],  // Nothing about it can be read.
+}
+
+fn Script.status(self) -> Status {
+  Status { id: Identity { pid: @pid, start_time: @life.start.ms() }, name: @name, parent: @parent }
 }
 
 pub type FakeKernel { origin: MonotonicTime, scripts: List<Script> }
@@ -33,8 +39,11 @@ fn FakeKernel.running(self, pid: Pid) -> Script? {
 }
 
 pub FakeKernel is Kernel {
-  fn status(self, pid: Pid) -> Status? fails io.Error {
-    script = try @running(pid)
-    Status { id: Identity { pid, start_time: script.life.start.ms() }, name: script.name }
+  fn status(self, pid: Pid) -> Status? fails io.Error { (try @running(pid)).status() }
+
+  fn others(self) -> List<Status> fails io.Error {
+    @scripts.filter(script => @is_in([script.life])).filter_map(script => @status(script.pid))
   }
+
+  fn arguments(self, pid: Pid) -> List<Text> fails io.Error { @running(pid)?.arguments else [] }
 }

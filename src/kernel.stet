@@ -6,11 +6,17 @@ import ./condition { Pid }
 pub data Identity { pid: Pid, start_time: Int }
 
 // A process that hasn't exited.
-pub data Status { id: Identity, name: Text }
+pub data Status { id: Identity, name: Text, parent: Int, is_thread: Bool = false }
 
 pub trait Kernel {
   // None if there's no such process, or it has exited and is only waiting to be reaped.
   status(self, pid: Pid) -> Status? fails io.Error
+
+  // Every process that this user can see, apart from this one.
+  others(self) -> List<Status> fails io.Error
+
+  // The command line, which is empty once the process has exited.
+  arguments(self, pid: Pid) -> List<Text> fails io.Error
 }
 
 Status is Shown {

@@ -4,10 +4,12 @@ import io
 import printf
 import system
 import ./condition { Span }
+import ./lookup
 import ./parser
 import ./procfs { Procfs }
 import ./progress { Verdict }
 import ./report { Line }
+import ./sampler { Sampler }
 import ./waiting { Schedule }
 
 // Waits until conditions on running processes have held for a stated time.
@@ -41,10 +43,15 @@ fn main() -> u8 {
   options = cli.read<Options>("settle") catch e { return cli.report(e) }
   plan = parser.parse(options.condition) catch e { return refuse("{e}") }
   schedule = Schedule { interval: options.interval, deadline: options.timeout }
-  outcome = waiting.wait(Procfs {}, plan, schedule) catch e {
-    return refuse("can't read {e.unquoted()}")
+  host = Procfs {}
+  targets = lookup.find_targets(host, plan.checks) catch e { return refuse("{e}") }
+  for target, found in targets {
+    if found is :unknown_name {
+      Log.line("settle: no process is named {target}, so it counts as exited")
+    }
   }
 
+  outcome = waiting.wait(host, plan, Sampler(plan.checks, targets), schedule)
   if outcome.verdict is not :met { print_report(outcome.headline, outcome.lines) }
   exit_code(outcome.verdict)
 }

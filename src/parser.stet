@@ -5,7 +5,7 @@
 //   conjunction  = timed { "and" timed }
 //   timed        = ( check | "(" sequence ")" ) [ "for" DURATION ]
 import time
-import ./condition { Check, Condition, Pid, Plan, Span, Test }
+import ./condition { Check, Condition, Pid, Plan, Span, Target, Test }
 
 pub data SyntaxError { expected: Text, found: Text? }
 
@@ -78,13 +78,24 @@ fn Parser.group(edit self) -> Condition {
 }
 
 fn Parser.check(edit self) -> Condition {
-  target = @read("a process ID", parse_pid)
+  target = @read("a process name or ID", parse_target)
   test = @read("running or exited", word => Test.from_name(word))
   next_position = @positions.size
   :check(@positions.get_or_insert(Check { target, test }, next_position))
 }
 
-fn parse_pid(word: Str) -> Pid? { Pid.of(try word.parse_digits(10)) }
+const keywords: List<Text> = ["(", ")", "and", "or", "then", "for"]
+
+// A name that matches nothing counts as exited. So a word that's more likely a slip is refused: a
+// path, a list of IDs, or the keyword that follows an empty shell variable.
+fn parse_target(word: Str) -> Target? {
+  if word.bytes.all(byte => byte.is_digit() or byte.is_space() or byte is '+' | '-' | ',') {
+    return :id(try Pid.of(try word.parse_digits(10)))
+  }
+
+  is_keyword = keywords.has(word) or Test.from_name(word) is not none
+  if is_keyword or word.contains("/") { none } else { :named(word) }
+}
 
 fn parse_span(word: Str) -> Span? { Span.of(try time.parse_duration(word)) }
 

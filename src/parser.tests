@@ -39,9 +39,10 @@ test "a repeated check is listed once" {
 }
 
 test "a mistake says what was expected" {
-  expect reads_as("") == "expected a process ID, but found the end of the condition"
-  expect reads_as("0 exited") == "expected a process ID, but found \"0\""
-  expect reads_as("99999999999 exited") == "expected a process ID, but found \"99999999999\""
+  expect reads_as("") == "expected a process name or ID, but found the end of the condition"
+  expect reads_as("0 exited") == "expected a process name or ID, but found \"0\""
+  expect reads_as("99999999999 exited")
+    == "expected a process name or ID, but found \"99999999999\""
   expect reads_as("1 asleep") == "expected running or exited, but found \"asleep\""
   expect reads_as("( 1 exited") == "expected and, or, then or ), but found the end of the condition"
   expect reads_as("1 exited )")
@@ -57,4 +58,10 @@ test "a duration has to be positive, and have a unit" {
 test "deep nesting is refused, and a long chain isn't" {
   expect reads_as("( ".repeat(1000)) == "expected fewer nested parentheses, but found \"(\""
   expect plan_of("1 exited then ".repeat(5000) + "2 exited").checks.size == 2
+}
+
+test "a process can be named, but not by a word that looks like a slip" {
+  expect plan_of("7zip exited").checks[0].target == :named("7zip")
+  slip: Text = each("", "12 34", "12\n34", "12,34", "-1", "/usr/bin/importer", "exited", "then")
+  expect parse([slip, "exited"]) fails SyntaxError { expected: "a process name or ID", found: slip }
 }

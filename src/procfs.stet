@@ -15,12 +15,48 @@ pub Procfs is Kernel {
     }
 
     if stat.has_exited() { return none }
-    Status { id: Identity { pid, start_time: stat.start_time }, name: stat.name }
+    Status {
+      id: Identity { pid, start_time: stat.start_time },
+      name: stat.name,
+      parent: stat.parent,
+      is_thread: stat.is_thread,
+    }
+  }
+
+  fn others(self) -> List<Status> fails io.Error {
+    var found = List<Status>()
+    for pid in list_ids("/proc") {
+      if pid == Process.pid() { continue }
+      status = @status(pid) catch io.Error { reason: :denied, .. } { continue }
+      if status is some(process) { found.push(process) }
+    }
+
+    found
+  }
+
+  fn arguments(self, pid: Pid) -> List<Text> fails io.Error {
+    line = io.read("/proc/{pid}/cmdline") catch e {
+      if Process.is_alive(pid) { fail e }
+      return []
+    }
+
+    line.split(0).map(word => word.utf8_lossy())
   }
 }
 
+fn list_ids(folder: Path) -> List<Pid> {
+  io.list_names(folder).filter_map(name => Pid.of(try name.parse_digits(10)))
+}
+
 // The fields that are needed from the stat file of a process or a thread.
-data Stat { name: Text, state: u8, thread_count: Int, start_time: Int }
+data Stat {
+  name: Text,
+  state: u8,
+  parent: Int,
+  thread_count: Int,
+  start_time: Int,
+  is_thread: Bool,
+}
 
 // The state is the main thread's, which can end while the others carry on.
 fn Stat.has_exited(self) -> Bool { @state is 'Z' | 'X' and @thread_count <= 1 }
@@ -36,8 +72,10 @@ fn parse_stat(line: [u8]) -> Stat? {
   Stat {
     name: name.utf8_lossy(),
     state,
+    parent: try stat_field(fields, 4),
     thread_count: try stat_field(fields, 20),
     start_time: try stat_field(fields, 22),
+    is_thread: try stat_field(fields, 38) == -1,  // Only a process signals its parent as it exits.
   }
 }
 

@@ -1,15 +1,16 @@
 fn stat_line(name: Str, state: Str = "S", threads: Int = 1) -> Text {
-  "71 ({name}) {state} 70 69 68 0 -1 4194304 173 11 2 3 40 5 600 7 20 0 {threads} 0 12135 2990 1\n"
+  "71 ({name}) {state} 70 69 68 0 -1 4194304 173 11 2 3 40 5 600 7 20 0 {threads} 0 12135 "
+    + "2990080 222 18446744073709551615 94 95 140 0 0 0 0 0 0 1 0 0 17 2 0 0 0 0 0\n"
 }
 
 test "a stat line is read, whatever the process calls itself" {
   name = each("sleep", "", "a b", "x) Z 1 (y", "two\nlines")
   expect parse_stat(stat_line(name))
-    == Stat { name, state: 'S', thread_count: 1, start_time: 12135 }
+    == Stat { name, state: 'S', parent: 70, thread_count: 1, start_time: 12135, is_thread: false }
 }
 
 test "a stat line that is cut short is refused" {
-  expect parse_stat(stat_line("sleep").first_bytes(each(0..60))) is none
+  expect parse_stat(stat_line("sleep").first_bytes(each(0..120))) is none
 }
 
 test "a zombie has exited, unless some of its threads are still running" {

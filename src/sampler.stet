@@ -1,17 +1,12 @@
 // Answers all of a plan's checks, each time that a sample is due.
-import ./condition { Check, Pid }
-import ./kernel { Identity, Kernel, Status }
+import ./condition { Check, Target }
+import ./kernel { Kernel, Status }
+import ./lookup { Found }
 import ./reading { Reading }
 
-// A target is looked up once, at the start. It's none if it had already exited by then.
-pub type Sampler { checks: List<Check>, targets: Map<Pid, Identity?> }
+pub type Sampler { checks: List<Check>, targets: Map<Target, Found> }
 
-pub fn Sampler.new(host: any Kernel, checks: [Check]) -> Sampler {
-  var targets = Map<Pid, Identity?>()
-  for check in checks {
-    if not targets.has(check.target) { targets[check.target] = host.status(check.target)?.id }
-  }
-
+pub fn Sampler.new(checks: [Check], take targets: Map<Target, Found>) -> Sampler {
   Sampler { checks, targets }
 }
 
@@ -20,8 +15,14 @@ pub fn Sampler.read(self, host: any Kernel) -> List<Reading> {
 }
 
 fn Sampler.answer(self, host: any Kernel, check: Check) -> Reading {
-  target = @targets.get(check.target) else panic("every check's target was looked up")
-  status: Status? = if target is some(id) { kernel.status_of(host, id) } else { none }
+  found = @targets.get(check.target) else panic("every check's target was looked up")
+
+  // The name may be mistyped, so nothing more is assumed about it than that it isn't running.
+  if found is :unknown_name and check.test is not :exited {
+    return reading.never_again("no process is named {check.target}")
+  }
+
+  status: Status? = if found is :running(id) { kernel.status_of(host, id) } else { none }
   match (check.test, status) {
     (:running, some(_)) | (:exited, none) => reading.yes()
     (:running, none) => reading.never_again("{check.target} has exited")

@@ -24,9 +24,8 @@ fn Schedule.pause_at(self, now: Duration) -> Duration {
 
 pub data Outcome { verdict: Verdict, headline: Text, lines: List<Line> }
 
-pub fn wait(host: any Kernel, plan: Plan, schedule: Schedule) -> Outcome {
+pub fn wait(host: any Kernel, plan: Plan, take sampler: Sampler, schedule: Schedule) -> Outcome {
   origin = Clock.monotonic()
-  sampler = Sampler.new(host, plan.checks)
   var tracked = progress.start(plan.condition), journal = Journal.new(plan.checks)
   var previous_began: Duration? = none
   loop {

@@ -1,11 +1,14 @@
 import io
 import ./fake_kernel { FakeKernel, Script, during }
+import ./lookup
 import ./parser
 
 const every_second = Schedule { interval: 1s, deadline: 60s }
 
 fn outcome_of(line: Str, scripts: [Script], schedule: Schedule) -> Outcome {
-  wait(FakeKernel.new(scripts), parser.parse(line.words().map(word => "{word}")), schedule)
+  host = FakeKernel.new(scripts)
+  plan = parser.parse(line.words().map(word => "{word}"))
+  wait(host, plan, Sampler(plan.checks, lookup.find_targets(host, plan.checks)), schedule)
 }
 
 fn explanation(line: Str, scripts: [Script], deadline: Duration = 60s) -> Text {
@@ -45,10 +48,9 @@ test "a process that can't be read restarts the clock, and hasn't exited" {
 }
 
 test "a process that can't be read at the start is an error" {
-  expect run("7 exited", [Script { pid: 7, hidden: [during(0s)] }]) fails io.Error {
-    reason: :denied,
-    ..,
-  }
+  expect run("7 exited", [Script { pid: 7, hidden: [during(0s)] }]) fails lookup.Refusal.unreadable(
+    io.error("/proc/7", :denied)
+  )
 }
 
 test "a sample is missed when it's late by a whole interval, and at least half a second" {
@@ -110,4 +112,15 @@ test "a wait that can't meet its deadline says how much time it lacks" {
     out of time after 3s: needs at least 5s more, and has 3s
       unmet  7 running for 5s: can't read /proc/7: access is denied
     """
+}
+
+test "a name stays with the process that had it at the start" {
+  restarted = [Script { pid: 7, life: during(0s, 2.2s) }, Script { pid: 8, life: during(2.4s) }]
+  expect run("importer running for 10s", restarted) == (:impossible, 3s)
+}
+
+test "a name that matches nothing has exited, and meets no other check" {
+  expect run("improter exited", [Script { pid: 7 }]) == (:met, 0s)
+  expect explanation("improter running", [Script { pid: 7 }])
+    == "impossible after 0s\n  never  improter running: no process is named improter"
 }

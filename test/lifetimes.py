@@ -1,10 +1,12 @@
 #!/usr/bin/env python3
 """Waiting for real processes to exit or keep running."""
+import os
 import signal
+import subprocess
 import time
 import unittest
 
-from harness import IMPOSSIBLE, MET, TIMED_OUT, Case, tell
+from harness import IMPOSSIBLE, MET, REFUSED, TIMED_OUT, Case, tell
 
 
 class Lifetimes(Case):
@@ -45,6 +47,29 @@ class Lifetimes(Case):
         tell(worker, r"os.write(os.open('/proc/self/comm', os.O_WRONLY), b'a) Z\n\x1b[2J\xff')")
         waiter = self.settle(f"{worker.pid} exited", timeout="0s")
         self.assert_ends(waiter, TIMED_OUT, r"\A.*\n[^\n\x1b]* is still running\n\Z")
+
+    def test_a_script_is_found_by_its_long_name(self):
+        name = f"{os.getpid()}-nightly-importer"
+        with open(name, "w") as script:
+            script.write("#!/bin/sh\n(echo ready; sleep 100; :) &\nwait\n")
+        os.chmod(name, 0o755)
+        first = self.spawn(f"./{name}", stdout=subprocess.PIPE)
+        first.stdout.readline()
+        waiter = self.settle(f"{name} exited", timeout="0s")
+        self.assert_ends(waiter, TIMED_OUT, rf"\({first.pid}\) is still running")
+
+        self.spawn(f"./{name}", stdout=subprocess.PIPE).stdout.readline()
+        self.assert_ends(self.settle(f"{name} exited"), REFUSED, "several processes are named")
+
+    def test_a_name_that_matches_nothing_is_pointed_out(self):
+        waiter = self.settle("no-such-name exited")
+        self.assert_ends(waiter, MET, "^settle: no process is named no-such-name, so it counts as")
+
+    def test_a_thread_is_refused(self):
+        worker = self.puppet()
+        tell(worker, "threading.Thread(target=time.sleep, args=[100]).start()")
+        [thread] = set(os.listdir(f"/proc/{worker.pid}/task")) - {str(worker.pid)}
+        self.assert_ends(self.settle(f"{thread} exited"), REFUSED, "is a thread")
 
 
 unittest.main()

@@ -1,0 +1,35 @@
+import ./fake_kernel { FakeKernel, Script }
+
+fn pid_named(name: Str, scripts: [Script]) -> Pid? {
+  if find_by_name(FakeKernel.new(scripts), name) is :running(id) { id.pid } else { none }
+}
+
+test "a name has to match exactly" {
+  scripts = [Script { pid: 7, name: "importer2" }, Script { pid: 8, name: "importer" }]
+  expect pid_named("importer", scripts) == 8
+  expect pid_named("import", scripts) is none
+}
+
+test "a name that workers share means their parent" {
+  scripts = [Script { pid: 5, parent: 7 }, Script { pid: 7 }, Script { pid: 9, parent: 5 }]
+  expect pid_named("importer", scripts) == 7
+}
+
+test "a name that unrelated processes share is refused" {
+  expect pid_named("importer", [Script { pid: 7 }, Script { pid: 8 }]) fails Refusal.ambiguous(
+    "importer",
+    [7, 8],
+  )
+}
+
+test "long names that begin alike are told apart" {
+  scripts = [
+    Script { pid: 7, name: "nightly-import-", arguments: ["/bin/sh", "./nightly-import-orders"] },
+    Script { pid: 8, name: "nightly-import-", arguments: ["nightly-import-stock"] },
+    Script { pid: 9, name: "vi", arguments: ["vi", "nightly-import-users"] },
+  ]
+
+  expect pid_named("nightly-import-orders", scripts) == 7
+  expect pid_named("nightly-import-stock", scripts) == 8
+  expect pid_named("nightly-import-users", scripts) is none
+}
