@@ -5,10 +5,19 @@ pub type Pid = Int where 0 < it <= 0x7fff_ffff
 
 pub type Target = id(Pid) | named(Text)
 
+// Children include their own descendants, and a tree is a process with its children.
+pub table Scope | prefix: Str {
+  process       | ""
+  children      | "children of "
+  tree          | "tree of "
+}
+
+pub data Subject { scope: Scope, target: Target }
+
 pub type Test = running | exited
 
-// A question about a process that a single sample can answer.
-pub data Check { target: Target, test: Test }
+// A question about some processes that a single sample can answer.
+pub data Check { subject: Subject, test: Test }
 
 pub type Span = Duration where it > 0s, "has to be positive"
 
@@ -32,7 +41,7 @@ Target is Shown {
 }
 
 Check is Shown {
-  fn text(self) -> Text { "{@target} {@test.name}" }
+  fn text(self) -> Text { "{@subject.scope.prefix}{@subject.target} {@test.name}" }
 }
 
 // Writes a duration to the millisecond, as it would be typed.

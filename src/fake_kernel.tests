@@ -17,7 +17,12 @@ pub data Script {
 }
 
 fn Script.status(self) -> Status {
-  Status { id: Identity { pid: @pid, start_time: @life.start.ms() }, name: @name, parent: @parent }
+  Status {
+    id: Identity { pid: @pid, start_time: @life.start.ms() },
+    name: @name,
+    parent: @parent,
+    session: 1,
+  }
 }
 
 pub type FakeKernel { origin: MonotonicTime, scripts: List<Script> }
@@ -42,7 +47,9 @@ pub FakeKernel is Kernel {
   fn status(self, pid: Pid) -> Status? fails io.Error { (try @running(pid)).status() }
 
   fn others(self) -> List<Status> fails io.Error {
-    @scripts.filter(script => @is_in([script.life])).filter_map(script => @status(script.pid))
+    @scripts
+      .filter(script => @is_in([script.life]) and not @is_in(script.hidden))
+      .map(script => script.status())
   }
 
   fn arguments(self, pid: Pid) -> List<Text> fails io.Error { @running(pid)?.arguments else [] }

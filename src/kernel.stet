@@ -6,7 +6,9 @@ import ./condition { Pid }
 pub data Identity { pid: Pid, start_time: Int }
 
 // A process that hasn't exited.
-pub data Status { id: Identity, name: Text, parent: Int, is_thread: Bool = false }
+pub data Status { id: Identity, name: Text, parent: Int, session: Int, is_thread: Bool = false }
+
+pub fn Status.leads_session(self) -> Bool { @session == @id.pid }
 
 pub trait Kernel {
   // None if there's no such process, or it has exited and is only waiting to be reaped.

@@ -20,8 +20,9 @@ Refusal is Shown {
 pub fn find_targets(host: any Kernel, checks: [Check]) -> Map<Target, Found> {
   var targets = Map<Target, Found>()
   for check in checks {
-    if targets.has(check.target) { continue }
-    targets[check.target] = match check.target {
+    target = check.subject.target
+    if targets.has(target) { continue }
+    targets[target] = match target {
       :id(pid) => find_by_id(host, pid)
       :named(name) => find_by_name(host, name)
     } catch io.Error(failure) {

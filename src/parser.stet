@@ -4,8 +4,9 @@
 //   alternatives = conjunction { "or" conjunction }
 //   conjunction  = timed { "and" timed }
 //   timed        = ( check | "(" sequence ")" ) [ "for" DURATION ]
+//   check        = [ ( "children" | "tree" ) "of" ] ( NAME | PID ) test
 import time
-import ./condition { Check, Condition, Pid, Plan, Span, Target, Test }
+import ./condition { Check, Condition, Pid, Plan, Scope, Span, Subject, Target, Test }
 
 pub data SyntaxError { expected: Text, found: Text? }
 
@@ -78,13 +79,24 @@ fn Parser.group(edit self) -> Condition {
 }
 
 fn Parser.check(edit self) -> Condition {
-  target = @read("a process name or ID", parse_target)
+  subject = @subject()
   test = @read("running or exited", word => Test.from_name(word))
   next_position = @positions.size
-  :check(@positions.get_or_insert(Check { target, test }, next_position))
+  :check(@positions.get_or_insert(Check { subject, test }, next_position))
 }
 
-const keywords: List<Text> = ["(", ")", "and", "or", "then", "for"]
+fn Parser.subject(edit self) -> Subject {
+  scope: Scope = match @words[@at..] {
+    ["children", "of", ..] => :children
+    ["tree", "of", ..] => :tree
+    else => :process
+  }
+
+  if scope is not :process { @at += 2 }
+  Subject { scope, target: @read("a process name or ID", parse_target) }
+}
+
+const keywords: List<Text> = ["(", ")", "and", "or", "then", "for", "of"]
 
 // A name that matches nothing counts as exited. So a word that's more likely a slip is refused: a
 // path, a list of IDs, or the keyword that follows an empty shell variable.

@@ -61,7 +61,12 @@ test "deep nesting is refused, and a long chain isn't" {
 }
 
 test "a process can be named, but not by a word that looks like a slip" {
-  expect plan_of("7zip exited").checks[0].target == :named("7zip")
+  expect plan_of("7zip exited").checks[0].subject.target == :named("7zip")
   slip: Text = each("", "12 34", "12\n34", "12,34", "-1", "/usr/bin/importer", "exited", "then")
   expect parse([slip, "exited"]) fails SyntaxError { expected: "a process name or ID", found: slip }
+}
+
+test "children and tree are keywords only before of" {
+  expect reads_as("children of tree exited or tree of 7 running or children exited")
+    == "(children of tree exited or (tree of 7 running or children exited))"
 }

@@ -19,6 +19,7 @@ pub Procfs is Kernel {
       id: Identity { pid, start_time: stat.start_time },
       name: stat.name,
       parent: stat.parent,
+      session: stat.session,
       is_thread: stat.is_thread,
     }
   }
@@ -53,6 +54,7 @@ data Stat {
   name: Text,
   state: u8,
   parent: Int,
+  session: Int,
   thread_count: Int,
   start_time: Int,
   is_thread: Bool,
@@ -73,6 +75,7 @@ fn parse_stat(line: [u8]) -> Stat? {
     name: name.utf8_lossy(),
     state,
     parent: try stat_field(fields, 4),
+    session: try stat_field(fields, 6),
     thread_count: try stat_field(fields, 20),
     start_time: try stat_field(fields, 22),
     is_thread: try stat_field(fields, 38) == -1,  // Only a process signals its parent as it exits.

@@ -5,8 +5,15 @@ fn stat_line(name: Str, state: Str = "S", threads: Int = 1) -> Text {
 
 test "a stat line is read, whatever the process calls itself" {
   name = each("sleep", "", "a b", "x) Z 1 (y", "two\nlines")
-  expect parse_stat(stat_line(name))
-    == Stat { name, state: 'S', parent: 70, thread_count: 1, start_time: 12135, is_thread: false }
+  expect parse_stat(stat_line(name)) == Stat {
+    name,
+    state: 'S',
+    parent: 70,
+    session: 68,
+    thread_count: 1,
+    start_time: 12135,
+    is_thread: false,
+  }
 }
 
 test "a stat line that is cut short is refused" {

@@ -1,31 +1,81 @@
 // Answers all of a plan's checks, each time that a sample is due.
+import io
 import ./condition { Check, Target }
+import ./family { Family }
+import ./group { Group }
 import ./kernel { Kernel, Status }
 import ./lookup { Found }
 import ./reading { Reading }
 
-pub type Sampler { checks: List<Check>, targets: Map<Target, Found> }
+// One check, and what it remembers of earlier samples.
+type Probe { check: Check, found: Found, family: Family = Family() }
 
-pub fn Sampler.new(checks: [Check], take targets: Map<Target, Found>) -> Sampler {
-  Sampler { checks, targets }
+pub type Sampler { probes: List<Probe> }
+
+type Attempt<T> = ok(T) | failed(io.Error)
+
+pub fn Sampler.new(checks: [Check], targets: Map<Target, Found>) -> Sampler {
+  probes = checks.map(check => {
+    found = targets.get(check.subject.target) else panic("every check's target was looked up")
+    Probe { check, found }
+  })
+
+  Sampler { probes }
 }
 
-pub fn Sampler.read(self, host: any Kernel) -> List<Reading> {
-  @checks.map(check => @answer(host, check) catch e { reading.unreadable(e) })
-}
+pub fn Sampler.read(edit self, host: any Kernel) -> List<Reading> {
+  // The roots come first, so that the census has every child that an exited root left behind.
+  roots = @probes.map(probe => attempt(() => probe.root(host)))
+  needs_census = @probes.any(probe => probe.check.subject.scope is not :process)
+  census = attempt(() => if needs_census { host.others() } else { List<Status>() })
 
-fn Sampler.answer(self, host: any Kernel, check: Check) -> Reading {
-  found = @targets.get(check.target) else panic("every check's target was looked up")
-
-  // The name may be mistyped, so nothing more is assumed about it than that it isn't running.
-  if found is :unknown_name and check.test is not :exited {
-    return reading.never_again("no process is named {check.target}")
+  var readings = List<Reading>()
+  for index, edit probe in @probes {
+    readings.push(probe.answer(host, roots[index], census) catch e { reading.unreadable(e) })
   }
 
-  status: Status? = if found is :running(id) { kernel.status_of(host, id) } else { none }
-  match (check.test, status) {
-    (:running, some(_)) | (:exited, none) => reading.yes()
-    (:running, none) => reading.never_again("{check.target} has exited")
-    (:exited, some(process)) => reading.no("{process} is still running")
+  readings
+}
+
+fn attempt<T: Owned>(work: fn() -> T fails io.Error) -> Attempt<T> {
+  value = work() catch e { return :failed(e) }
+  :ok(value)
+}
+
+fn Attempt.value(self) -> read T {
+  match self {
+    :ok(value) => value
+    :failed(failure) => fail failure
+  }
+}
+
+fn Probe.root(self, host: any Kernel) -> Status? {
+  if @found is :running(id) { kernel.status_of(host, id) } else { none }
+}
+
+fn Probe.group(edit self, host: any Kernel, root: Status?, census: Attempt<List<Status>>) -> Group {
+  subject = @check.subject
+  if subject.scope is :process { return Group { subject, root, descendants: [] } }
+
+  // This fails for a member that's only hidden, which mustn't be taken for one that has exited.
+  for id in @family.absent(census.value()) { _ = kernel.status_of(host, id) }
+  Group { subject, root, descendants: @family.update(root, census.value()) }
+}
+
+fn Probe.answer(
+  edit self,
+  host: any Kernel,
+  root: Attempt<Status?>,
+  census: Attempt<List<Status>>,
+) -> Reading {
+  // The name may be mistyped, so nothing more is assumed about it than that it isn't running.
+  if @found is :unknown_name and @check.test is not :exited {
+    return reading.never_again("no process is named {@check.subject.target}")
+  }
+
+  group = @group(host, root.value(), census)
+  match @check.test {
+    :running => group.is_running()
+    :exited => group.has_exited()
   }
 }

@@ -124,3 +124,23 @@ test "a name that matches nothing has exited, and meets no other check" {
   expect explanation("improter running", [Script { pid: 7 }])
     == "impossible after 0s\n  never  improter running: no process is named improter"
 }
+
+test "a process, its children and its tree each exit in their own time" {
+  scripts = [
+    Script { pid: 7, life: during(0s, 9s) },
+    Script { pid: 8, parent: 7, life: during(0s, 2s) },
+    Script { pid: 9, parent: 8, life: during(1s, 4s) },
+    Script { pid: 10, parent: 7, life: during(6s, 12s) },
+  ]
+
+  expect run("children of 7 exited", scripts) == (:met, 4s)
+  expect run("7 exited", scripts) == (:met, 9s)
+  expect run("tree of 7 exited", scripts) == (:met, 12s)
+  expect run("children of 7 running for 5s", scripts) == (:met, 11s)
+  expect run("children of 7 running for 7s", scripts) == (:impossible, 12s)
+}
+
+test "a child that becomes hidden hasn't exited" {
+  scripts = [Script { pid: 7 }, Script { pid: 8, parent: 7, hidden: [during(1s)] }]
+  expect run("children of 7 exited", scripts) == (:timed_out, 60s)
+}

@@ -1,0 +1,50 @@
+import ./condition { Pid }
+
+fn process(pid: Pid, parent: Int, session: Int = 1, start_time: Int = 0) -> Status {
+  Status { id: Identity { pid, start_time }, name: "worker", parent, session }
+}
+
+// The root is process 7, if the census has it.
+fn Family.pids(edit self, census: [Status]) -> List<Pid> {
+  root: Status? = census.first_where(status => status.id == Identity { pid: 7, start_time: 0 })
+  @update(root, census).map(status => status.id.pid).sorted()
+}
+
+test "descendants are found at any depth, in any order" {
+  var family = Family()
+  expect family.pids([process(3, 9), process(7, 1), process(8, 1), process(9, 7), process(2, 3)])
+    == [2, 3, 9]
+}
+
+test "an orphan stays in the family, and so do its later children" {
+  var family = Family()
+  expect family.pids([process(7, 1), process(8, 7)]) == [8]
+  expect family.pids([process(8, 1), process(9, 8)]) == [8, 9]
+  expect family.pids([process(9, 1)]) == [9]
+}
+
+test "a stranger with a member's old ID isn't adopted, and nor are its children" {
+  var family = Family()
+  expect family.pids([process(7, 1, session: 7), process(8, 7, session: 7)]) == [8]
+  expect family.pids([
+    process(7, 1, session: 7, start_time: 50),
+    process(8, 7, session: 7, start_time: 51),
+    process(9, 8, session: 7, start_time: 52),
+  ]) == []
+}
+
+test "an orphan that was never seen with its parent is found by its session" {
+  var family = Family()
+  expect family.pids([process(7, 1, session: 7)]) == []
+  expect family.pids([process(9, 1, session: 7)]) == [9]
+  expect family.pids([process(10, 1, session: 7)]) == [10]
+}
+
+test "a session that the family didn't start isn't searched" {
+  var family = Family()
+  expect family.pids([
+    process(5, 1, session: 5),
+    process(7, 5, session: 5),
+    process(8, 5, session: 5),
+  ]) == []
+}

@@ -1,0 +1,39 @@
+import ./condition { Scope, Subject }
+import ./kernel { Status }
+import ./reading { Reading }
+
+// A check's subject as one sample found it. It holds only processes that haven't exited.
+pub data Group { subject: Subject, root: Status?, descendants: List<Status> }
+
+pub fn Group.members(self) -> List<Status> {
+  match (@subject.scope, @root) {
+    (:process, some(root)) => [root]
+    (:process, none) => []
+    (:tree, some(root)) => [root] + @descendants
+    (:tree, none) | (:children, _) => @descendants
+  }
+}
+
+// The answer to a check that needs a member, when there's none. A living root may yet start one.
+pub fn Group.nobody_left(self) -> Reading {
+  if @root is some(root) { return reading.no("{root} has no running children") }
+  reading.never_again(
+    if @subject.scope is :process {
+      "{@subject.target} has exited"
+    } else {
+      "{@subject.target} and all its children have exited"
+    }
+  )
+}
+
+pub fn Group.is_running(self) -> Reading {
+  if @members().is_empty() { @nobody_left() } else { reading.yes() }
+}
+
+pub fn Group.has_exited(self) -> Reading {
+  match @members() {
+    [] => reading.yes()
+    [only] => reading.no("{only} is still running")
+    several => reading.no("{several[0]} and {several.size - 1} more are still running")
+  }
+}
