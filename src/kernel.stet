@@ -10,6 +10,19 @@ pub data Status { id: Identity, name: Text, parent: Int, session: Int, is_thread
 
 pub fn Status.leads_session(self) -> Bool { @session == @id.pid }
 
+// `sleeps` counts the times that the thread has given up its CPU willingly.
+pub type Thread = asleep | runnable(sleeps: Int) | awaits_disk | stopped
+
+// What a process has used since it started.
+pub data Usage {
+  time: Duration,        // When this was read, on a monotonic clock.
+  total_cpu: Duration,   // By all its threads, past and present, rounded down to a clock tick.
+  thread_cpu: Duration,  // By its present threads, exactly.
+  bytes: u64,            // Read and written.
+  reaped: Int,           // Changes whenever it collects a child that has exited.
+  threads: Map<Int, Thread>,
+}
+
 pub trait Kernel {
   // None if there's no such process, or it has exited and is only waiting to be reaped.
   status(self, pid: Pid) -> Status? fails io.Error

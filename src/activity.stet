@@ -1,0 +1,70 @@
+// Decides whether a process was quiet between two samples.
+import ./kernel { Thread, Usage }
+
+// The most that a quiet process may use, averaged over the time between two samples.
+pub data Limits { cpu_percent: u32 = 1, bytes_per_second: u64 = 0 }
+
+// Each thread's CPU time is exact, but is lost when the thread ends. The process's total keeps that
+// time, but is rounded down to a clock tick. `ended_cpu` is the most that the total has ever
+// exceeded the threads' by, which exposes threads that came and went between samples.
+pub data Measurement { usage: Usage, ended_cpu: Duration }
+
+pub fn measure(take usage: Usage, previous: Measurement?) -> Measurement {
+  ended_cpu = max(usage.total_cpu - usage.thread_cpu, previous?.ended_cpu else 0s)
+  Measurement { usage, ended_cpu }
+}
+
+pub fn Measurement.cpu(self) -> Duration { @usage.thread_cpu + @ended_cpu }
+
+pub type Activity =
+  | computed(percent: Int)
+  | transferred(bytes: i128)
+  | changed_threads
+  | reaped
+  | awaits_cpu
+  | awaits_disk
+  | stopped
+
+Activity is Shown {
+  fn text(self) -> Text {
+    match self {
+      :computed(percent) => "used {percent}% of a CPU"
+      :transferred(bytes) => "read or wrote {bytes} byte{if bytes == 1 { "" } else { "s" }}"
+      :changed_threads => "started or ended a thread"
+      :reaped => "had a child exit"
+      :awaits_cpu => "was waiting for a CPU"
+      :awaits_disk => "was waiting for a disk"
+      :stopped => "was stopped"
+    }
+  }
+}
+
+// What kept the process from being quiet, if anything did.
+pub fn between(before: Measurement, after: Measurement, limits: Limits) -> Activity? {
+  (was, now) = (before.usage, after.usage)
+  elapsed = max(now.time - was.time, 1us)
+  cpu = after.cpu() - before.cpu()
+  bytes = i128(now.bytes) - i128(was.bytes)
+
+  if now.threads.keys() != was.threads.keys() { return :changed_threads }
+  if cpu * 100 > elapsed * limits.cpu_percent {
+    return :computed((cpu * 100).micros().ceil_div(elapsed.micros()))
+  }
+
+  if bytes * 1_000_000 > i128(elapsed.micros()) * i128(limits.bytes_per_second) {
+    return :transferred(bytes)
+  }
+
+  if now.reaped != was.reaped { return :reaped }
+
+  // A process that's starved, blocked or stopped uses nothing, but hasn't finished its work.
+  if sleepless_threads(was, now) > Int(limits.cpu_percent) / 100 { return :awaits_cpu }
+  if now.threads.any((_, thread) => thread is :awaits_disk) { return :awaits_disk }
+  if now.threads.any((_, thread) => thread is :stopped) { return :stopped }
+  none
+}
+
+// Counts the threads that wanted a CPU for the whole time between the samples.
+fn sleepless_threads(was: Usage, now: Usage) -> Int {
+  now.threads.count((id, thread) => thread is :runnable(_) and was.threads.get(id) == thread)
+}

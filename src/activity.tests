@@ -1,0 +1,48 @@
+fn idle(time: Duration) -> Usage {
+  threads = Map<Int, Thread>.of_pairs([(7, :asleep)])
+  Usage { time, total_cpu: 500ms, thread_cpu: 505ms, bytes: 4000, reaped: 0, threads }
+}
+
+fn in_state(time: Duration, thread: Thread) -> Usage {
+  Usage { ..idle(time), threads: Map.of_pairs([(7, thread)]) }
+}
+
+fn activity(now: Usage, was: Usage = idle(0s), limits: Limits = Limits {}) -> Activity? {
+  before = measure(was, none)
+  between(before, measure(now, before), limits)
+}
+
+test "a process may use up to the limits, and no more" {
+  expect activity(idle(1s)) is none
+  expect activity(Usage { ..idle(1s), thread_cpu: 515ms }) is none
+  expect activity(Usage { ..idle(1s), thread_cpu: 515.001ms }) == :computed(2)
+  expect activity(Usage { ..idle(1s), bytes: 4001 }) == :transferred(1)
+
+  limits = Limits { cpu_percent: 50, bytes_per_second: 100 }
+  expect activity(Usage { ..idle(2s), thread_cpu: 1505ms, bytes: 4200 }, limits: limits) is none
+  expect activity(Usage { ..idle(2s), bytes: 4201 }, limits: limits) == :transferred(201)
+}
+
+test "a clock tick isn't mistaken for work" {
+  expect activity(Usage { ..idle(1s), total_cpu: 510ms, thread_cpu: 510ms }) is none
+}
+
+test "work is noticed in threads that no sample saw" {
+  expect activity(Usage { ..idle(1s), total_cpu: 800ms }) == :computed(30)
+}
+
+test "a new thread or a finished child is activity" {
+  expect activity(Usage { ..idle(1s), threads: Map.of_pairs([(8, :asleep)]) }) == :changed_threads
+  expect activity(Usage { ..idle(1s), reaped: 90 }) == :reaped
+}
+
+test "a process that can't make progress isn't quiet" {
+  expect activity(in_state(1s, :runnable(3)), in_state(0s, :runnable(3))) == :awaits_cpu
+  expect activity(in_state(1s, :awaits_disk)) == :awaits_disk
+  expect activity(in_state(1s, :stopped)) == :stopped
+}
+
+test "a process that's only caught waking up is quiet" {
+  expect activity(in_state(1s, :runnable(3))) is none
+  expect activity(in_state(1s, :runnable(4)), in_state(0s, :runnable(3))) is none
+}
