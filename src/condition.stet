@@ -14,7 +14,7 @@ pub table Scope | prefix: Str {
 
 pub data Subject { scope: Scope, target: Target }
 
-pub type Test = running | exited
+pub type Test = running | exited | quiet | busy
 
 // A question about some processes that a single sample can answer.
 pub data Check { subject: Subject, test: Test }

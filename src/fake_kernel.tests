@@ -1,7 +1,7 @@
 // A machine whose processes follow a script, in the test's simulated time.
 import io
 import ./condition { Pid }
-import ./kernel { Identity, Kernel, Status }
+import ./kernel { Identity, Kernel, Status, Thread, Usage }
 
 pub data Period { start: Duration, end: Duration = forever }
 
@@ -13,15 +13,19 @@ pub data Script {
   arguments: List<Text> = [],
   parent: Int = 1,
   life: Period = Period { start: 0s },
-  hidden: List<Period> = [],  // Nothing about it can be read.
+  computes: List<Period> = [],
+  stopped: List<Period> = [],
+  reaps: List<Duration> = [],  // When it collects a child that no sample saw.
+  hidden: List<Period> = [],   // Nothing about it can be read.
 }
 
-fn Script.status(self) -> Status {
+fn Script.status(self, now: Duration) -> Status {
   Status {
     id: Identity { pid: @pid, start_time: @life.start.ms() },
     name: @name,
     parent: @parent,
     session: 1,
+    reaped: @reaps.count(time => time <= now),
   }
 }
 
@@ -44,12 +48,23 @@ fn FakeKernel.running(self, pid: Pid) -> Script? {
 }
 
 pub FakeKernel is Kernel {
-  fn status(self, pid: Pid) -> Status? fails io.Error { (try @running(pid)).status() }
+  fn status(self, pid: Pid) -> Status? fails io.Error { (try @running(pid)).status(@now()) }
 
   fn others(self) -> List<Status> fails io.Error {
     @scripts
       .filter(script => @is_in([script.life]) and not @is_in(script.hidden))
-      .map(script => script.status())
+      .map(script => script.status(@now()))
+  }
+
+  fn usage(self, id: Identity) -> Usage? fails io.Error {
+    script = try @running(id.pid)
+    time = @now()
+    var cpu = 0s
+    for period in script.computes { cpu += time.clamp(period.start, period.end) - period.start }
+    thread: Thread = if @is_in(script.stopped) { :stopped } else { :asleep }
+    threads = Map<Int, Thread>.of_pairs([(id.pid, thread)])
+    reaped = script.status(time).reaped
+    Usage { time, total_cpu: cpu.round_down(10ms), thread_cpu: cpu, bytes: 0, reaped, threads }
   }
 
   fn arguments(self, pid: Pid) -> List<Text> fails io.Error { @running(pid)?.arguments else [] }

@@ -6,12 +6,19 @@ import ./condition { Pid }
 pub data Identity { pid: Pid, start_time: Int }
 
 // A process that hasn't exited.
-pub data Status { id: Identity, name: Text, parent: Int, session: Int, is_thread: Bool = false }
+pub data Status {
+  id: Identity,
+  name: Text,
+  parent: Int,
+  session: Int,
+  reaped: Int = 0,  // Changes whenever it collects a child that has exited.
+  is_thread: Bool = false,
+}
 
 pub fn Status.leads_session(self) -> Bool { @session == @id.pid }
 
 // `sleeps` counts the times that the thread has given up its CPU willingly.
-pub type Thread = asleep | runnable(sleeps: Int) | awaits_disk | stopped
+pub type Thread = asleep | runnable(sleeps: u64) | awaits_disk | stopped
 
 // What a process has used since it started.
 pub data Usage {
@@ -19,7 +26,7 @@ pub data Usage {
   total_cpu: Duration,   // By all its threads, past and present, rounded down to a clock tick.
   thread_cpu: Duration,  // By its present threads, exactly.
   bytes: u64,            // Read and written.
-  reaped: Int,           // Changes whenever it collects a child that has exited.
+  reaped: Int,           // As in Status.
   threads: Map<Int, Thread>,
 }
 
@@ -29,6 +36,9 @@ pub trait Kernel {
 
   // Every process that this user can see, apart from this one.
   others(self) -> List<Status> fails io.Error
+
+  // None if the process exits before all of this has been read.
+  usage(self, id: Identity) -> Usage? fails io.Error
 
   // The command line, which is empty once the process has exited.
   arguments(self, pid: Pid) -> List<Text> fails io.Error

@@ -3,6 +3,7 @@ import cli
 import io
 import printf
 import system
+import ./activity { Limits }
 import ./condition { Span }
 import ./lookup
 import ./parser
@@ -16,11 +17,17 @@ import ./waiting { Schedule }
 data Options {
   timeout: Timeout = 5m,   // give up after this long
   interval: Span = 200ms,  // pause between samples
+  cpu: u32 = 1,            // how much of one CPU a quiet process may use
+  io: u64 = 0,             // how much a quiet process may read and write each second
   condition: List<Text>,
 }
 
 Options is cli.Cli {
-  timeout as "-t --timeout DURATION", interval as "-i --interval DURATION", condition as "CONDITION"
+  timeout as "-t --timeout DURATION",
+  interval as "-i --interval DURATION",
+  cpu as "--cpu PERCENT",
+  io as "--io BYTES",
+  condition as "CONDITION"
 }
 
 type Timeout = Duration where it >= 0s, "can't be negative"
@@ -51,7 +58,8 @@ fn main() -> u8 {
     }
   }
 
-  outcome = waiting.wait(host, plan, Sampler(plan.checks, targets), schedule)
+  limits = Limits { cpu_percent: options.cpu, bytes_per_second: options.io }
+  outcome = waiting.wait(host, plan, Sampler(plan.checks, targets, limits), schedule)
   if outcome.verdict is not :met { print_report(outcome.headline, outcome.lines) }
   exit_code(outcome.verdict)
 }

@@ -80,7 +80,7 @@ fn Parser.group(edit self) -> Condition {
 
 fn Parser.check(edit self) -> Condition {
   subject = @subject()
-  test = @read("running or exited", word => Test.from_name(word))
+  test = @read("quiet, busy, running or exited", word => Test.from_name(word))
   next_position = @positions.size
   :check(@positions.get_or_insert(Check { subject, test }, next_position))
 }

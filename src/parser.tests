@@ -43,7 +43,7 @@ test "a mistake says what was expected" {
   expect reads_as("0 exited") == "expected a process name or ID, but found \"0\""
   expect reads_as("99999999999 exited")
     == "expected a process name or ID, but found \"99999999999\""
-  expect reads_as("1 asleep") == "expected running or exited, but found \"asleep\""
+  expect reads_as("1 asleep") == "expected quiet, busy, running or exited, but found \"asleep\""
   expect reads_as("( 1 exited") == "expected and, or, then or ), but found the end of the condition"
   expect reads_as("1 exited )")
     == "expected and, or, then or the end of the condition, but found \")\""

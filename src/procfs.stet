@@ -2,24 +2,19 @@
 import io
 import unix
 import ./condition { Pid }
-import ./kernel { Identity, Kernel, Status }
+import ./kernel { Identity, Kernel, Status, Thread, Usage }
 
 pub data Procfs {}
 
 pub Procfs is Kernel {
   fn status(self, pid: Pid) -> Status? fails io.Error {
-    stat = read_stat("/proc/{pid}/stat") catch e {
-      // /proc may be mounted to hide other users' processes, so a missing file isn't an exit.
-      if Process.is_alive(pid) { fail e }
-      return none
-    }
-
-    if stat.has_exited() { return none }
+    stat = try living_stat(pid)
     Status {
       id: Identity { pid, start_time: stat.start_time },
       name: stat.name,
       parent: stat.parent,
       session: stat.session,
+      reaped: stat.reaped,
       is_thread: stat.is_thread,
     }
   }
@@ -35,6 +30,10 @@ pub Procfs is Kernel {
     found
   }
 
+  fn usage(self, id: Identity) -> Usage? fails io.Error {
+    while_alive(id, stat => read_usage(id.pid, stat))
+  }
+
   fn arguments(self, pid: Pid) -> List<Text> fails io.Error {
     line = io.read("/proc/{pid}/cmdline") catch e {
       if Process.is_alive(pid) { fail e }
@@ -43,6 +42,92 @@ pub Procfs is Kernel {
 
     line.split(0).map(word => word.utf8_lossy())
   }
+}
+
+fn living_stat(pid: Pid) -> Stat? {
+  stat = read_stat("/proc/{pid}/stat") catch e {
+    // /proc may be mounted to hide other users' processes, so a missing file isn't an exit.
+    if Process.is_alive(pid) { fail e }
+    return none
+  }
+
+  if stat.has_exited() { none } else { stat }
+}
+
+fn stat_of(id: Identity) -> Stat? {
+  stat = try living_stat(id.pid)
+  if stat.start_time == id.start_time { stat } else { none }
+}
+
+// Returns none unless the process was alive both before and after the work, since only then was it
+// the one whose files were read.
+fn while_alive<T: Owned>(id: Identity, work: fn(Stat) -> T fails io.Error) -> T? {
+  stat = try stat_of(id)
+  value = work(stat) catch e {
+    if stat_of(id) is none { return none }
+    fail e
+  }
+
+  if stat_of(id) is none { none } else { value }
+}
+
+// `stat` has to be read before the threads are, so that its total can't run ahead of theirs.
+fn read_usage(pid: Pid, stat: Stat) -> Usage {
+  time = Clock.monotonic_micros() * 1us
+  var threads = Map<Int, Thread>(), nanoseconds = 0
+  for id in list_ids("/proc/{pid}/task") {
+    folder: Path = "/proc/{pid}/task/{id}"
+    (thread, cpu) = (read_thread(folder), read_nanoseconds(folder)) catch e {
+      if io.exists(folder) { fail e }
+      continue  // The thread has ended.
+    }
+
+    threads[id] = thread
+    nanoseconds += cpu
+  }
+
+  Usage {
+    time,
+    total_cpu: stat.cpu_ticks * clock_tick,
+    thread_cpu: nanoseconds / 1000 * 1us,
+    bytes: read_counters("/proc/{pid}/io", ["rchar", "wchar"]),
+    reaped: stat.reaped,
+    threads,
+  }
+}
+
+// The unit of a stat file's times, which is the same whatever the kernel's own tick is.
+const clock_tick = 10ms
+
+fn read_thread(folder: Path) -> Thread {
+  match read_stat("{folder}/stat").state {
+    'R' => :runnable(read_counters("{folder}/status", ["voluntary_ctxt_switches"]))
+    'D' => :awaits_disk
+    'T' | 't' => :stopped
+    else => :asleep
+  }
+}
+
+// A kernel may be built without this file, and then all CPU time is taken from the process's total.
+fn read_nanoseconds(folder: Path) -> Int {
+  path: Path = "{folder}/schedstat"
+  line = io.read(path) catch io.Error { reason: :missing, .. } { return 0 }
+  line.cut(' ').0.to_int() else fail io.error(path, :invalid)
+}
+
+fn read_counters(path: Path, names: [Str]) -> u64 {
+  sum_counters(io.read(path), names) else fail io.error(path, :invalid)
+}
+
+// Adds up some of the lines of a file whose lines are like "rchar: 6976".
+fn sum_counters(contents: [u8], names: [Str]) -> u64? {
+  var sum: u64 = 0
+  for name in names {
+    line = try contents.split('\n').first_where(line => line.cut(':').0 == name.bytes)
+    sum = try sum.checked_add(try (try line.cut(':').1).trim().to_u64())
+  }
+
+  sum
 }
 
 fn list_ids(folder: Path) -> List<Pid> {
@@ -55,6 +140,8 @@ data Stat {
   state: u8,
   parent: Int,
   session: Int,
+  reaped: Int,
+  cpu_ticks: Int,
   thread_count: Int,
   start_time: Int,
   is_thread: Bool,
@@ -76,6 +163,9 @@ fn parse_stat(line: [u8]) -> Stat? {
     state,
     parent: try stat_field(fields, 4),
     session: try stat_field(fields, 6),
+    // The page faults of reaped children. Every child has some.
+    reaped: try stat_field(fields, 11),
+    cpu_ticks: (try stat_field(fields, 14)) + (try stat_field(fields, 15)),
     thread_count: try stat_field(fields, 20),
     start_time: try stat_field(fields, 22),
     is_thread: try stat_field(fields, 38) == -1,  // Only a process signals its parent as it exits.

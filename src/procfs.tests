@@ -10,6 +10,8 @@ test "a stat line is read, whatever the process calls itself" {
     state: 'S',
     parent: 70,
     session: 68,
+    reaped: 11,
+    cpu_ticks: 45,
     thread_count: 1,
     start_time: 12135,
     is_thread: false,
@@ -24,4 +26,11 @@ test "a zombie has exited, unless some of its threads are still running" {
   expect parse_stat(stat_line("a", "Z"))?.has_exited() == true
   expect parse_stat(stat_line("a", "Z", threads: 2))?.has_exited() == false
   expect parse_stat(stat_line("a", "S"))?.has_exited() == false
+}
+
+test "counters are found by their whole names" {
+  contents = "rchar: 6976\nwchar: 24\nnonvoluntary_ctxt_switches:\t5\nvoluntary_ctxt_switches:\t9\n"
+  expect sum_counters(contents, ["rchar", "wchar"]) == 7000
+  expect sum_counters(contents, ["voluntary_ctxt_switches"]) == 9
+  expect sum_counters(contents, ["rchar", "char"]) is none
 }

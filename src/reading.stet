@@ -10,6 +10,6 @@ pub fn no(reason: Str) -> Reading { Reading { truth: :no, reason } }
 
 pub fn never_again(reason: Str) -> Reading { Reading { truth: :never_again, reason } }
 
-pub fn unreadable(failure: io.Error) -> Reading {
-  Reading { truth: :missing, reason: "can't read {failure.unquoted()}" }
-}
+pub fn missing(reason: Str) -> Reading { Reading { truth: :missing, reason } }
+
+pub fn unreadable(failure: io.Error) -> Reading { missing("can't read {failure.unquoted()}") }

@@ -1,23 +1,25 @@
 // Answers all of a plan's checks, each time that a sample is due.
 import io
+import ./activity { Limits }
 import ./condition { Check, Target }
 import ./family { Family }
 import ./group { Group }
 import ./kernel { Kernel, Status }
 import ./lookup { Found }
+import ./meter { Meter }
 import ./reading { Reading }
 
 // One check, and what it remembers of earlier samples.
-type Probe { check: Check, found: Found, family: Family = Family() }
+type Probe { check: Check, found: Found, meter: Meter, family: Family = Family() }
 
 pub type Sampler { probes: List<Probe> }
 
 type Attempt<T> = ok(T) | failed(io.Error)
 
-pub fn Sampler.new(checks: [Check], targets: Map<Target, Found>) -> Sampler {
+pub fn Sampler.new(checks: [Check], targets: Map<Target, Found>, limits: Limits) -> Sampler {
   probes = checks.map(check => {
     found = targets.get(check.subject.target) else panic("every check's target was looked up")
-    Probe { check, found }
+    Probe { check, found, meter: Meter(limits) }
   })
 
   Sampler { probes }
@@ -31,7 +33,12 @@ pub fn Sampler.read(edit self, host: any Kernel) -> List<Reading> {
 
   var readings = List<Reading>()
   for index, edit probe in @probes {
-    readings.push(probe.answer(host, roots[index], census) catch e { reading.unreadable(e) })
+    answer = probe.answer(host, roots[index], census) catch e {
+      probe.meter.forget()
+      reading.unreadable(e)
+    }
+
+    readings.push(answer)
   }
 
   readings
@@ -77,5 +84,7 @@ fn Probe.answer(
   match @check.test {
     :running => group.is_running()
     :exited => group.has_exited()
+    :quiet => @meter.is_quiet(host, group)
+    :busy => @meter.is_busy(host, group)
   }
 }

@@ -1,4 +1,5 @@
 import io
+import ./activity { Limits }
 import ./fake_kernel { FakeKernel, Script, during }
 import ./lookup
 import ./parser
@@ -8,7 +9,8 @@ const every_second = Schedule { interval: 1s, deadline: 60s }
 fn outcome_of(line: Str, scripts: [Script], schedule: Schedule) -> Outcome {
   host = FakeKernel.new(scripts)
   plan = parser.parse(line.words().map(word => "{word}"))
-  wait(host, plan, Sampler(plan.checks, lookup.find_targets(host, plan.checks)), schedule)
+  targets = lookup.find_targets(host, plan.checks)
+  wait(host, plan, Sampler(plan.checks, targets, Limits {}), schedule)
 }
 
 fn explanation(line: Str, scripts: [Script], deadline: Duration = 60s) -> Text {
@@ -143,4 +145,57 @@ test "a process, its children and its tree each exit in their own time" {
 test "a child that becomes hidden hasn't exited" {
   scripts = [Script { pid: 7 }, Script { pid: 8, parent: 7, hidden: [during(1s)] }]
   expect run("children of 7 exited", scripts) == (:timed_out, 60s)
+}
+
+test "work restarts the clock, even if it falls between two samples" {
+  expect run("7 quiet for 5s", [Script { pid: 7 }]) == (:met, 6s)
+  expect run("7 quiet for 5s", [Script { pid: 7, computes: [during(4.2s, 4.3s)] }]) == (:met, 11s)
+}
+
+test "quiet isn't measured across a missing sample" {
+  expect run("7 quiet for 5s", [Script { pid: 7, hidden: [during(3s, 4s)] }]) == (:met, 10s)
+}
+
+test "an exited process is never quiet" {
+  scripts = [Script { pid: 7, life: during(0s, 4s) }, Script { pid: 8, parent: 7 }]
+  expect run("{each("7", "tree of 7")} quiet for 5s", scripts) == (:impossible, 4s)
+  expect run("{each("9", "tree of 9", "children of 9")} quiet", scripts) == (:impossible, 0s)
+}
+
+test "children have to be quiet all together, whatever their parent does" {
+  scripts = [
+    Script { pid: 7, computes: [during(0s)] },
+    Script { pid: 8, parent: 7, computes: [during(0s, 2s)] },
+    Script { pid: 9, parent: 8, computes: [during(5s, 6s)] },
+  ]
+
+  expect run("children of 7 quiet for 5s", scripts) == (:met, 12s)
+  expect run("tree of 7 quiet for 5s", scripts) == (:too_late(5s), 56s)
+}
+
+test "a child that starts or exits restarts the clock" {
+  family = [Script { pid: 7 }, Script { pid: 8, parent: 7 }]
+  visitor = Script { pid: 9, parent: 7, life: each(during(4s), during(0s, 4s)) }
+  expect run("children of 7 quiet for 5s", family + [visitor]) == (:met, 10s)
+  expect run("children of 7 quiet for 5s", [Script { pid: 7, reaps: [3.5s] }, family[1]])
+    == (:met, 10s)
+}
+
+test "children aren't quiet when there are none" {
+  scripts = [
+    Script { pid: 7, life: during(0s, 30s) },
+    Script { pid: 8, parent: 7, life: during(0s, 2s) },
+  ]
+  expect run("children of 7 quiet for 5s", scripts) == (:impossible, 30s)
+  expect explanation("children of 7 quiet", [Script { pid: 7 }])
+    == "timed out after 1m0s\n  unmet  children of 7 quiet: importer (7) has no running children"
+}
+
+test "busy then quiet waits for work that hasn't begun" {
+  scripts = [Script { pid: 7, computes: [during(20s, 25s)] }]
+  expect run("7 busy then 7 quiet for 5s", scripts) == (:met, 31s)
+}
+
+test "a stopped process is neither quiet nor busy" {
+  expect run("7 quiet or 7 busy", [Script { pid: 7, stopped: [during(0s, 9s)] }]) == (:met, 9s)
 }

@@ -1,0 +1,95 @@
+// Compares a group with how the previous sample found it, to tell whether it's quiet or busy.
+import ./activity { Limits, Measurement }
+import ./group { Group }
+import ./kernel { Identity, Kernel, Status }
+import ./reading { Reading }
+
+data Member { status: Status, measurement: Measurement }
+
+data Snapshot { root: Status?, members: Map<Identity, Member> }
+
+pub type Meter { limits: Limits, previous: Snapshot? = none }
+
+pub fn Meter.new(limits: Limits) -> Meter { Meter { limits } }
+
+// Call this when a sample fails, so that usage is never averaged over the hole that it leaves.
+pub fn Meter.forget(edit self) { @previous = none }
+
+pub fn Meter.is_quiet(edit self, host: any Kernel, group: Group) -> Reading {
+  if group.subject.scope is :tree and group.root is none {
+    return reading.never_again("{group.subject.target} has exited")
+  }
+
+  change = @sample(host, group)
+  if group.members().is_empty() { return group.nobody_left() }
+  match change {
+    :unknown(reason) => reading.missing(reason)
+    :working(reason) | :disturbed(reason) => reading.no(reason)
+    :calm => reading.yes()
+  }
+}
+
+pub fn Meter.is_busy(edit self, host: any Kernel, group: Group) -> Reading {
+  change = @sample(host, group)
+  if group.members().is_empty() { return group.nobody_left() }
+  match change {
+    :unknown(reason) => reading.missing(reason)
+    :working(_) => reading.yes()
+    :disturbed(reason) => reading.no(reason)
+    :calm => reading.no("no activity was seen")
+  }
+}
+
+// An exit or a stop is a disturbance: it isn't work, but it isn't quiet either.
+type Change = unknown(Text) | calm | working(Text) | disturbed(Text)
+
+fn Meter.sample(edit self, host: any Kernel, group: Group) -> Change {
+  before = @previous.take()
+  now = take_snapshot(host, group, before)
+  change: Change = if group.members().first_where(status => not now.members.has(status.id))
+      is some(lost) {
+    :disturbed("{lost} exited")
+  } else if before is some(earlier) {
+    change_between(earlier, now, @limits)
+  } else {
+    :unknown("there was no earlier sample to compare with")
+  }
+
+  @previous = now
+  change
+}
+
+fn take_snapshot(host: any Kernel, group: Group, before: Snapshot?) -> Snapshot {
+  var members = Map<Identity, Member>()
+  for status in group.members() {
+    usage = host.usage(status.id) else continue
+    var earlier: Measurement? = none
+    if before is some(snapshot) { earlier = snapshot.members.get(status.id)?.measurement }
+    members[status.id] = Member { status, measurement: activity.measure(usage, earlier) }
+  }
+
+  Snapshot { root: group.root, members }
+}
+
+fn change_between(before: Snapshot, now: Snapshot, limits: Limits) -> Change {
+  var stopped: Status? = none
+  for id, member in now.members {
+    earlier = before.members.get(id) else return :working("{member.status} started")
+    match activity.between(earlier.measurement, member.measurement, limits) {
+      none => {}
+      some(:stopped) => stopped = member.status
+      some(work) => return :working("{member.status} {work}")
+    }
+  }
+
+  for id, member in before.members {
+    if not now.members.has(id) { return :disturbed("{member.status} exited") }
+  }
+
+  // A child that lived only between two samples leaves no other trace.
+  if before.root is some(was) and now.root is some(root) and root.reaped != was.reaped {
+    return :working("{root} had a child exit")
+  }
+
+  if stopped is some(status) { :disturbed("{status} was stopped") } else { :calm }
+}
