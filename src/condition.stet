@@ -14,7 +14,7 @@ pub table Scope | prefix: Str {
 
 pub data Subject { scope: Scope, target: Target }
 
-pub type Test = running | exited | quiet | busy
+pub type Test = running | exited | quiet | busy | opened(path: Text) | closed(path: Text)
 
 // A question about some processes that a single sample can answer.
 pub data Check { subject: Subject, test: Test }
@@ -40,8 +40,21 @@ Target is Shown {
   }
 }
 
+Test is Shown {
+  fn text(self) -> Text {
+    match self {
+      :running => "running"
+      :exited => "exited"
+      :quiet => "quiet"
+      :busy => "busy"
+      :opened(path) => "opened {path}"
+      :closed(path) => "closed {path}"
+    }
+  }
+}
+
 Check is Shown {
-  fn text(self) -> Text { "{@subject.scope.prefix}{@subject.target} {@test.name}" }
+  fn text(self) -> Text { "{@subject.scope.prefix}{@subject.target} {@test}" }
 }
 
 // Writes a duration to the millisecond, as it would be typed.

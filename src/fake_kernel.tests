@@ -1,7 +1,8 @@
 // A machine whose processes follow a script, in the test's simulated time.
 import io
+import system { FileTime }
 import ./condition { Pid }
-import ./kernel { Identity, Kernel, Status, Thread, Usage }
+import ./kernel { Descriptor, File, Identity, Inode, Kernel, Status, Thread, Usage }
 
 pub data Period { start: Duration, end: Duration = forever }
 
@@ -16,6 +17,7 @@ pub data Script {
   computes: List<Period> = [],
   stopped: List<Period> = [],
   reaps: List<Duration> = [],  // When it collects a child that no sample saw.
+  holds: List<Period> = [],    // It has data.csv open, which is the only file that exists.
   hidden: List<Period> = [],   // Nothing about it can be read.
 }
 
@@ -28,6 +30,8 @@ fn Script.status(self, now: Duration) -> Status {
     reaped: @reaps.count(time => time <= now),
   }
 }
+
+const data_file = File { inode: Inode { device: 1, number: 2 }, changed: FileTime.from_seconds(0) }
 
 pub type FakeKernel { origin: MonotonicTime, scripts: List<Script> }
 
@@ -66,6 +70,21 @@ pub FakeKernel is Kernel {
     reaped = script.status(time).reaped
     Usage { time, total_cpu: cpu.round_down(10ms), thread_cpu: cpu, bytes: 0, reaped, threads }
   }
+
+  fn descriptors(self, id: Identity) -> List<Descriptor> fails io.Error {
+    script = @running(id.pid) else return []
+    if @is_in(script.holds) {
+      [Descriptor { thread: id.pid, number: 3, file: data_file }]
+    } else {
+      []
+    }
+  }
+
+  fn file_at(self, path: Str) -> File? fails io.Error {
+    if path == "data.csv" { data_file } else { none }
+  }
+
+  fn creation_time(self, _descriptor: Descriptor) -> FileTime? { none }
 
   fn arguments(self, pid: Pid) -> List<Text> fails io.Error { @running(pid)?.arguments else [] }
 }

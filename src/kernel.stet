@@ -1,5 +1,6 @@
 // What the kernel can tell about other processes. src/procfs.stet provides it.
 import io
+import system { FileTime }
 import ./condition { Pid }
 
 // IDs are reused, so it takes the start time as well to name one process.
@@ -30,6 +31,14 @@ pub data Usage {
   threads: Map<Int, Thread>,
 }
 
+pub data Inode { device: Int, number: Int }
+
+// `changed` is when its contents or attributes last changed.
+pub data File { inode: Inode, changed: FileTime }
+
+// `thread` is one of the threads that share the descriptor.
+pub data Descriptor { thread: Pid, number: Int, file: File }
+
 pub trait Kernel {
   // None if there's no such process, or it has exited and is only waiting to be reaped.
   status(self, pid: Pid) -> Status? fails io.Error
@@ -39,6 +48,15 @@ pub trait Kernel {
 
   // None if the process exits before all of this has been read.
   usage(self, id: Identity) -> Usage? fails io.Error
+
+  // The files that a process has open, which are none once it has exited.
+  descriptors(self, id: Identity) -> List<Descriptor> fails io.Error
+
+  // None if nothing is there.
+  file_at(self, path: Str) -> File? fails io.Error
+
+  // None if it can't be found out.
+  creation_time(self, descriptor: Descriptor) -> FileTime?
 
   // The command line, which is empty once the process has exited.
   arguments(self, pid: Pid) -> List<Text> fails io.Error

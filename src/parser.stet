@@ -5,6 +5,7 @@
 //   conjunction  = timed { "and" timed }
 //   timed        = ( check | "(" sequence ")" ) [ "for" DURATION ]
 //   check        = [ ( "children" | "tree" ) "of" ] ( NAME | PID ) test
+//   test         = "quiet" | "busy" | "running" | "exited" | ( "opened" | "closed" ) FILE
 import time
 import ./condition { Check, Condition, Pid, Plan, Scope, Span, Subject, Target, Test }
 
@@ -80,9 +81,23 @@ fn Parser.group(edit self) -> Condition {
 
 fn Parser.check(edit self) -> Condition {
   subject = @subject()
-  test = @read("quiet, busy, running or exited", word => Test.from_name(word))
+  test = @test()
   next_position = @positions.size
   :check(@positions.get_or_insert(Check { subject, test }, next_position))
+}
+
+fn Parser.test(edit self) -> Test {
+  if @eat("quiet") { return :quiet }
+  if @eat("busy") { return :busy }
+  if @eat("running") { return :running }
+  if @eat("exited") { return :exited }
+  if @eat("opened") { return :opened(@read("a file", parse_path)) }
+  if @eat("closed") { return :closed(@read("a file", parse_path)) }
+  fail @error("quiet, busy, running, exited, opened or closed")
+}
+
+fn parse_path(word: Str) -> Text? {
+  if word.is_empty() { none } else { word }
 }
 
 fn Parser.subject(edit self) -> Subject {
@@ -96,7 +111,10 @@ fn Parser.subject(edit self) -> Subject {
   Subject { scope, target: @read("a process name or ID", parse_target) }
 }
 
-const keywords: List<Text> = ["(", ")", "and", "or", "then", "for", "of"]
+const keywords: List<Text> = [
+  "(", ")", "and", "or", "then", "for", "of", "quiet", "busy", "running", "exited", "opened",
+  "closed",
+]
 
 // A name that matches nothing counts as exited. So a word that's more likely a slip is refused: a
 // path, a list of IDs, or the keyword that follows an empty shell variable.
@@ -105,8 +123,7 @@ fn parse_target(word: Str) -> Target? {
     return :id(try Pid.of(try word.parse_digits(10)))
   }
 
-  is_keyword = keywords.has(word) or Test.from_name(word) is not none
-  if is_keyword or word.contains("/") { none } else { :named(word) }
+  if keywords.has(word) or word.contains("/") { none } else { :named(word) }
 }
 
 fn parse_span(word: Str) -> Span? { Span.of(try time.parse_duration(word)) }

@@ -43,7 +43,8 @@ test "a mistake says what was expected" {
   expect reads_as("0 exited") == "expected a process name or ID, but found \"0\""
   expect reads_as("99999999999 exited")
     == "expected a process name or ID, but found \"99999999999\""
-  expect reads_as("1 asleep") == "expected quiet, busy, running or exited, but found \"asleep\""
+  expect reads_as("1 asleep")
+    == "expected quiet, busy, running, exited, opened or closed, but found \"asleep\""
   expect reads_as("( 1 exited") == "expected and, or, then or ), but found the end of the condition"
   expect reads_as("1 exited )")
     == "expected and, or, then or the end of the condition, but found \")\""
@@ -69,4 +70,9 @@ test "a process can be named, but not by a word that looks like a slip" {
 test "children and tree are keywords only before of" {
   expect reads_as("children of tree exited or tree of 7 running or children exited")
     == "(children of tree exited or (tree of 7 running or children exited))"
+}
+
+test "a file's name is one word, whatever it holds" {
+  expect parse(["7", "closed", "a b then c"]).checks[0].test == :closed("a b then c")
+  expect parse(["7", "opened", ""]) fails SyntaxError { expected: "a file", found: "" }
 }

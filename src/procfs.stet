@@ -1,8 +1,10 @@
 // Reads other processes from Linux's /proc, as proc(5) describes it.
+import file_details
 import io
-import unix
+import system { FileTime }
+import unix { FileInfo, Metadata }
 import ./condition { Pid }
-import ./kernel { Identity, Kernel, Status, Thread, Usage }
+import ./kernel { Descriptor, File, Identity, Inode, Kernel, Status, Thread, Usage }
 
 pub data Procfs {}
 
@@ -32,6 +34,23 @@ pub Procfs is Kernel {
 
   fn usage(self, id: Identity) -> Usage? fails io.Error {
     while_alive(id, stat => read_usage(id.pid, stat))
+  }
+
+  fn descriptors(self, id: Identity) -> List<Descriptor> fails io.Error {
+    while_alive(id, stat => read_descriptors(living_thread(id.pid, stat))) else []
+  }
+
+  fn file_at(self, path: Str) -> File? fails io.Error {
+    // The path is a word of the command line, which the user is free to choose.
+    file_of(try file_details.metadata(system.any_path(path), follow: true))
+  }
+
+  fn creation_time(self, descriptor: Descriptor) -> FileTime? {
+    // Only a regular file is opened, since opening a pipe or a device can affect its other users.
+    link = descriptor_link(descriptor.thread, descriptor.number)
+    file = file_details.open_regular_file(link) catch _ { return none }
+    :ok(identity) = FileInfo.id_of(file.handle) else return none
+    FileTime.from_nanos(try identity.created)
   }
 
   fn arguments(self, pid: Pid) -> List<Text> fails io.Error {
@@ -130,9 +149,45 @@ fn sum_counters(contents: [u8], names: [Str]) -> u64? {
   sum
 }
 
-fn list_ids(folder: Path) -> List<Pid> {
-  io.list_names(folder).filter_map(name => Pid.of(try name.parse_digits(10)))
+// Once the main thread has ended, its list of descriptors is empty, so another thread's is needed.
+fn living_thread(pid: Pid, stat: Stat) -> Pid {
+  if not stat.has_thread_ended() { return pid }
+  folder: Path = "/proc/{pid}/task"
+  list_ids(folder).first_where(id => id != pid) else fail io.error(folder, :changed)
 }
+
+fn read_descriptors(thread: Pid) -> List<Descriptor> {
+  var descriptors = List<Descriptor>()
+  for number in list_numbers("/proc/{thread}/fd") {
+    // It's missing if it has been closed since the list was made.
+    metadata = file_details.metadata(descriptor_link(thread, number), follow: true) else continue
+    descriptors.push(Descriptor { thread, number, file: file_of(metadata) })
+  }
+
+  // A thread that ended meanwhile would have seemed to close everything.
+  path: Path = "/proc/{thread}/stat"
+  if read_stat(path).has_thread_ended() { fail io.error(path, :changed) }
+  descriptors
+}
+
+// The kernel makes these links, and they lead wherever the process has a file open.
+fn descriptor_link(thread: Pid, number: Int) -> Path {
+  link: Path = "/proc/{thread}/fd/{number}"
+  link.any_links()
+}
+
+fn file_of(metadata: Metadata) -> File {
+  File {
+    inode: Inode { device: metadata.device, number: metadata.inode },
+    changed: metadata.changed,
+  }
+}
+
+fn list_numbers(folder: Path) -> List<Int> {
+  io.list_names(folder).filter_map(name => name.to_int())
+}
+
+fn list_ids(folder: Path) -> List<Pid> { list_numbers(folder).filter_map(number => Pid.of(number)) }
 
 // The fields that are needed from the stat file of a process or a thread.
 data Stat {
@@ -147,8 +202,10 @@ data Stat {
   is_thread: Bool,
 }
 
-// The state is the main thread's, which can end while the others carry on.
-fn Stat.has_exited(self) -> Bool { @state is 'Z' | 'X' and @thread_count <= 1 }
+fn Stat.has_thread_ended(self) -> Bool { @state is 'Z' | 'X' }
+
+// A process's state is its main thread's, which can end while the others carry on.
+fn Stat.has_exited(self) -> Bool { @has_thread_ended() and @thread_count <= 1 }
 
 fn read_stat(path: Path) -> Stat { parse_stat(io.read(path)) else fail io.error(path, :invalid) }
 

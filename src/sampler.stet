@@ -7,10 +7,18 @@ import ./group { Group }
 import ./kernel { Kernel, Status }
 import ./lookup { Found }
 import ./meter { Meter }
+import ./open_file { FileWatch }
 import ./reading { Reading }
 
 // One check, and what it remembers of earlier samples.
-type Probe { check: Check, found: Found, meter: Meter, family: Family = Family() }
+type Probe {
+  check: Check,
+  found: Found,
+  meter: Meter,
+  family: Family = Family(),
+  file: FileWatch = FileWatch(),
+  last_word: Reading? = none,
+}
 
 pub type Sampler { probes: List<Probe> }
 
@@ -32,14 +40,7 @@ pub fn Sampler.read(edit self, host: any Kernel) -> List<Reading> {
   census = attempt(() => if needs_census { host.others() } else { List<Status>() })
 
   var readings = List<Reading>()
-  for index, edit probe in @probes {
-    answer = probe.answer(host, roots[index], census) catch e {
-      probe.meter.forget()
-      reading.unreadable(e)
-    }
-
-    readings.push(answer)
-  }
+  for index, edit probe in @probes { readings.push(probe.read(host, roots[index], census)) }
 
   readings
 }
@@ -69,6 +70,23 @@ fn Probe.group(edit self, host: any Kernel, root: Status?, census: Attempt<List<
   Group { subject, root, descendants: @family.update(root, census.value()) }
 }
 
+fn Probe.read(
+  edit self,
+  host: any Kernel,
+  root: Attempt<Status?>,
+  census: Attempt<List<Status>>,
+) -> Reading {
+  // Waits are given up on the strength of `:never_again`, so it's never taken back.
+  if @last_word is some(final) { return final }
+  answer = @answer(host, root, census) catch e {
+    @meter.forget()
+    reading.unreadable(e)
+  }
+
+  if answer.truth is :never_again { @last_word = answer }
+  answer
+}
+
 fn Probe.answer(
   edit self,
   host: any Kernel,
@@ -86,5 +104,7 @@ fn Probe.answer(
     :exited => group.has_exited()
     :quiet => @meter.is_quiet(host, group)
     :busy => @meter.is_busy(host, group)
+    :opened(path) => @file.is_opened(host, group, path)
+    :closed(path) => @file.is_closed(host, group, path)
   }
 }

@@ -199,3 +199,42 @@ test "busy then quiet waits for work that hasn't begun" {
 test "a stopped process is neither quiet nor busy" {
   expect run("7 quiet or 7 busy", [Script { pid: 7, stopped: [during(0s, 9s)] }]) == (:met, 9s)
 }
+
+const import_settles = "importer closed data.csv then children of importer quiet for 10s"
+
+test "the spec's example: quiet before the file is closed doesn't count" {
+  importer = Script { pid: 7, holds: [during(0s, 20s)] }
+  worker = Script { pid: 8, name: "worker", parent: 7 }
+  expect run(import_settles, [importer, worker]) == (:met, 31s)
+
+  restless = Script { ..worker, computes: [during(25s, 26s), during(35.5s, 35.75s)] }
+  expect run(import_settles, [importer, restless]) == (:met, 47s)
+  expect explanation(import_settles, [importer, restless], 40s) == """
+    out of time after 36s: needs at least 10s more, and has 4s
+      unmet  in order
+      met      importer closed data.csv
+      unmet    children of importer quiet for 10s: worker (8) used 25% of a CPU
+    """
+}
+
+test "a file is open while any of the group has it open" {
+  scripts = [
+    Script { pid: 7, holds: [during(2s, 4s)] },
+    Script { pid: 8, parent: 7, holds: [during(3s, 8s)] },
+  ]
+
+  expect run("7 opened data.csv then 7 closed data.csv", scripts) == (:met, 4s)
+  expect run("7 opened data.csv then tree of 7 closed data.csv", scripts) == (:met, 8s)
+}
+
+test "an exited process has closed its files, and will open no more" {
+  scripts = [Script { pid: 7, life: during(0s, 3s), holds: [during(0s)] }]
+  expect run("7 closed data.csv", scripts) == (:met, 3s)
+  expect run("7 opened data.csv for 5s", scripts) == (:impossible, 3s)
+}
+
+test "a mistyped name or path isn't taken for a closed file" {
+  expect run("7 closed dtaa.csv", [Script { pid: 7 }]) == (:timed_out, 60s)
+  expect run("7 closed dtaa.csv", [Script { pid: 7, life: during(0s, 3s) }]) == (:impossible, 3s)
+  expect run("improter closed data.csv", [Script { pid: 7 }]) == (:impossible, 0s)
+}

@@ -1,0 +1,52 @@
+#!/usr/bin/env python3
+"""Telling whether a real process has a file open."""
+import os
+import unittest
+
+from harness import MET, Case, tell
+
+
+class Files(Case):
+    def setUp(self):
+        self.path = self.id()
+        self.importer = self.puppet()
+        tell(self.importer, f"path = {self.path!r}; file = open(path, 'w')")
+
+    def assert_open_until_closed(self, meanwhile="pass", path=None, closing="file.close()"):
+        waiter = self.settle(f"{self.importer.pid} closed {path or self.path}")
+        self.assert_waits(waiter, 1)
+        tell(self.importer, meanwhile)
+        self.assert_waits(waiter)
+        tell(self.importer, closing)
+        self.assert_ends(waiter, MET)
+
+    def test_links_and_odd_names_lead_to_the_same_file(self):
+        os.link(self.path, "hard")
+        os.symlink("hard", b"soft\xff")
+        self.assert_open_until_closed(path=os.fsdecode(b"./soft\xff"))
+
+    def test_every_descriptor_has_to_be_closed(self):
+        self.assert_open_until_closed("twin = os.dup(file.fileno()); file.close()", closing="os.close(twin)")
+
+    def test_a_renamed_file_is_still_open(self):
+        self.assert_open_until_closed("os.rename(path, 'rotated'); open(path, 'w').close()")
+
+    def test_a_deleted_file_is_still_open(self):
+        self.assert_open_until_closed("os.remove(path)")
+
+    def test_a_new_file_with_the_same_inode_is_another_file(self):
+        self.assert_open_until_closed(closing="file.close(); os.remove(path); file = open('next', 'w')")
+
+    def test_a_file_that_does_not_exist_yet_is_waited_for(self):
+        self.assert_open_until_closed("file = open('late', 'w')", path="late")
+
+    def test_a_file_stays_open_after_the_main_thread_ends(self):
+        waiter = self.settle(f"{self.importer.pid} closed {self.path}")
+        tell(self.importer, "import ctypes; threading.Thread(target=time.sleep, args=[100]).start()")
+        print(repr("ctypes.CDLL(None).pthread_exit(0)"), file=self.importer.stdin, flush=True)
+        self.assert_waits(waiter, 1)
+        self.importer.kill()
+        self.assert_ends(waiter, MET)
+
+
+unittest.main()
