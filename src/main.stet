@@ -2,23 +2,38 @@
 import cli
 import io
 import printf
+import sockets { Signals }
 import system
 import ./activity { Limits }
-import ./condition { Span }
+import ./condition { Plan, Span }
 import ./lookup
 import ./parser
 import ./procfs { Procfs }
 import ./progress { Verdict }
-import ./report { Line }
 import ./sampler { Sampler }
-import ./waiting { Schedule }
+import ./waiting { Outcome, Schedule }
 
 // Waits until conditions on running processes have held for a stated time.
+//
+// Example: settle importer closed in.csv then children of importer quiet for 10s
+//
+// A check is a subject and a test:
+// - subjects: NAME, PID, children of NAME|PID, tree of NAME|PID
+// - tests:    quiet, busy, running, exited, opened FILE, closed FILE
+//
+// Combine checks with these, from the tightest to the loosest, or group them with ( and ):
+// - A for 10s   A has held without a break
+// - A and B     both at once
+// - A or B      either one
+// - A then B    A, and after that B
+//
+// Exits with 0 when met, 1 when out of time, 2 for a mistake, and 3 when impossible.
 data Options {
   timeout: Timeout = 5m,   // give up after this long
   interval: Span = 200ms,  // pause between samples
   cpu: u32 = 1,            // how much of one CPU a quiet process may use
   io: u64 = 0,             // how much a quiet process may read and write each second
+  verbose: Bool,           // report progress and success too
   condition: List<Text>,
 }
 
@@ -27,6 +42,7 @@ Options is cli.Cli {
   interval as "-i --interval DURATION",
   cpu as "--cpu PERCENT",
   io as "--io BYTES",
+  verbose as "-v --verbose",
   condition as "CONDITION"
 }
 
@@ -41,17 +57,15 @@ table exit_code(verdict: Verdict) -> u8 {
 fn refuse(message: Str) -> u8 { io.report(2, "settle: {system.unquoted_line(message)}") }
 
 // Processes choose their own names, which mustn't be able to forge a line or drive the terminal.
-fn print_report(headline: Str, lines: [Line]) {
-  io.print_error("settle: {headline}")
-  for line in lines { io.print_error(printf.replace_control_chars("{line}")) }
+fn print_report(outcome: Outcome) {
+  lines = outcome.lines.map(line => printf.replace_control_chars("{line}"))
+  io.print_error("settle: {outcome.headline}\n{lines.join("\n")}")
 }
 
-fn main() -> u8 {
-  options = cli.read<Options>("settle") catch e { return cli.report(e) }
-  plan = parser.parse(options.condition) catch e { return refuse("{e}") }
-  schedule = Schedule { interval: options.interval, deadline: options.timeout }
+// Returns none if a signal interrupts the wait.
+fn run(plan: Plan, options: Options) -> Verdict? {
   host = Procfs {}
-  targets = lookup.find_targets(host, plan.checks) catch e { return refuse("{e}") }
+  targets = lookup.find_targets(host, plan.checks)
   for target, found in targets {
     if found is :unknown_name {
       Log.line("settle: no process is named {target}, so it counts as exited")
@@ -59,7 +73,31 @@ fn main() -> u8 {
   }
 
   limits = Limits { cpu_percent: options.cpu, bytes_per_second: options.io }
-  outcome = waiting.wait(host, plan, Sampler(plan.checks, targets, limits), schedule)
-  if outcome.verdict is not :met { print_report(outcome.headline, outcome.lines) }
-  exit_code(outcome.verdict)
+  schedule = Schedule { interval: options.interval, deadline: options.timeout }
+  outcome = waiting.wait(host, plan, Sampler(plan.checks, targets, limits), schedule, so_far => {
+    if options.verbose { print_report(so_far) }
+  })
+
+  if options.verbose or outcome.verdict != :met { print_report(outcome) }
+  outcome.verdict
+}
+
+fn main() -> u8 {
+  options = cli.read<Options>("settle") catch e { return cli.report(e) }
+  plan = parser.parse(options.condition) catch e { return refuse("{e}") }
+  (verdict, signal) = sockets.until_signal(
+    [:int, :term, :hup],
+    2s,
+    () => run(plan, options),
+  ) catch e {
+    return refuse("{e}")
+  }
+
+  // Shells expect a program to end by the signal that it received.
+  if signal is some(received) {
+    Signals.exit_with_signal(received)
+    return received.exit_code()
+  }
+
+  exit_code(verdict else panic("only a signal interrupts the wait"))
 }

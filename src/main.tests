@@ -11,3 +11,15 @@ test "a mistake in the condition exits with 2" with scenarios {
     }
   })
 }
+
+test "an option that's out of range exits with 2" with scenarios {
+  with_tool(() => {
+    for option in ["--interval=0s", "--timeout=-1s", "--cpu=-1", "--io=1k"] {
+      expect run_command("{option} 1 exited").exit_code == 2
+    }
+  })
+}
+
+test "the help describes conditions" with scenarios {
+  with_tool(() => { expect run_command("--help").stdout.contains("A then B") })
+}

@@ -23,13 +23,14 @@ pub fn Journal.record(edit self, sample: Sample, take readings: List<Reading>) {
   @readings = readings
 }
 
-pub fn headline(verdict: Verdict, latest: Sample, deadline: Duration) -> Text {
+pub fn headline(verdict: Verdict?, latest: Sample, deadline: Duration) -> Text {
   time = duration_text(latest.began)
   match verdict {
-    :met => "met after {time}"
-    :impossible => "impossible after {time}"
-    :timed_out => "timed out after {duration_text(deadline)}"
-    :too_late(needed) => {
+    none => "still waiting after {time}"
+    some(:met) => "met after {time}"
+    some(:impossible) => "impossible after {time}"
+    some(:timed_out) => "timed out after {duration_text(deadline)}"
+    some(:too_late(needed)) => {
       left = duration_text(deadline - latest.began)
       "out of time after {time}: needs at least {duration_text(needed)} more, and has {left}"
     }
@@ -39,7 +40,7 @@ pub fn headline(verdict: Verdict, latest: Sample, deadline: Duration) -> Text {
 // Where a part of the condition stands in the sequences around it.
 type Turn = past | current | later
 
-type Mark = met | unmet | never_met | later
+pub type Mark = met | unmet | never_met | later
 
 table mark_text(mark: Mark) -> Str {
   :met       => "met"

@@ -3,7 +3,7 @@ import tasks
 import ./condition { Plan, Span }
 import ./kernel { Kernel }
 import ./progress { Sample, Verdict }
-import ./report { Journal, Line }
+import ./report { Journal, Line, Mark }
 import ./sampler { Sampler }
 
 pub data Schedule { interval: Span, deadline: Duration }
@@ -22,27 +22,42 @@ fn Schedule.pause_at(self, now: Duration) -> Duration {
   if left < @interval + @interval / 2 { left } else { @interval }
 }
 
-pub data Outcome { verdict: Verdict, headline: Text, lines: List<Line> }
+// How things stood at one sample. There's no verdict while the wait is undecided.
+pub data Outcome { verdict: Verdict?, headline: Text, lines: List<Line> }
 
-pub fn wait(host: any Kernel, plan: Plan, take sampler: Sampler, schedule: Schedule) -> Outcome {
+// Returns at a verdict, or when the task is canceled. Until then, `on_change` is called whenever
+// some part of the condition becomes met or unmet.
+pub fn wait(
+  host: any Kernel,
+  plan: Plan,
+  take sampler: Sampler,
+  schedule: Schedule,
+  on_change: fn(Outcome),
+) -> Outcome {
   origin = Clock.monotonic()
-  var tracked = progress.start(plan.condition), journal = Journal.new(plan.checks)
-  var previous_began: Duration? = none
+  var tracked = progress.start(plan.condition), journal = Journal(plan.checks)
+  var previous_began: Duration? = none, previous_marks = List<Mark>()
   loop {
     began = Clock.monotonic() - origin
-    readings = sampler.read(host)
+    readings = tasks.uncanceled(forever, () => sampler.read(host))
     ended = Clock.monotonic() - origin
     follows_gap = previous_began is some(time) and schedule.is_gap(ended - time)
     sample = Sample { began, ended, follows_gap, truths: readings.map(reading => reading.truth) }
+    previous_began = began
 
     tracked = tracked.after(sample)
     journal.record(sample, readings)
-    if tracked.verdict(sample, schedule.deadline) is some(verdict) {
-      headline = report.headline(verdict, sample, schedule.deadline)
-      return Outcome { verdict, headline, lines: report.explain(tracked, sample, journal) }
+    verdict = tracked.verdict(sample, schedule.deadline)
+    outcome = Outcome {
+      verdict,
+      headline: report.headline(verdict, sample, schedule.deadline),
+      lines: report.explain(tracked, sample, journal),
     }
 
-    previous_began = began
-    _ = tasks.sleep(schedule.pause_at(ended))
+    if verdict is not none { return outcome }
+    marks = outcome.lines.map(line => line.mark)
+    if marks != previous_marks { on_change(outcome) }
+    previous_marks = marks
+    if tasks.sleep(schedule.pause_at(ended)) is not :woke { return outcome }
   }
 }

@@ -10,7 +10,7 @@ fn outcome_of(line: Str, scripts: [Script], schedule: Schedule) -> Outcome {
   host = FakeKernel.new(scripts)
   plan = parser.parse(line.words().map(word => "{word}"))
   targets = lookup.find_targets(host, plan.checks)
-  wait(host, plan, Sampler(plan.checks, targets, Limits {}), schedule)
+  wait(host, plan, Sampler(plan.checks, targets, Limits {}), schedule, _ => {})
 }
 
 fn explanation(line: Str, scripts: [Script], deadline: Duration = 60s) -> Text {
@@ -21,7 +21,7 @@ fn explanation(line: Str, scripts: [Script], deadline: Duration = 60s) -> Text {
 // Returns how the wait ends, and when.
 fn run(line: Str, scripts: [Script], schedule: Schedule = every_second) -> (Verdict, Duration) {
   origin = Clock.monotonic()
-  verdict = outcome_of(line, scripts, schedule).verdict
+  verdict = outcome_of(line, scripts, schedule).verdict else panic("nothing cancels the wait")
   (verdict, Clock.monotonic() - origin)
 }
 
@@ -237,4 +237,13 @@ test "a mistyped name or path isn't taken for a closed file" {
   expect run("7 closed dtaa.csv", [Script { pid: 7 }]) == (:timed_out, 60s)
   expect run("7 closed dtaa.csv", [Script { pid: 7, life: during(0s, 3s) }]) == (:impossible, 3s)
   expect run("improter closed data.csv", [Script { pid: 7 }]) == (:impossible, 0s)
+}
+
+test "progress is reported only when something changes" {
+  host = FakeKernel.new([Script { pid: 7, life: during(0s, 4s) }])
+  plan = parser.parse(["7", "exited", "then", "7", "exited", "for", "9s"])
+  sampler = Sampler(plan.checks, lookup.find_targets(host, plan.checks), Limits {})
+  var headlines = List<Text>()
+  _ = wait(host, plan, sampler, every_second, outcome => headlines.push(outcome.headline))
+  expect headlines == ["still waiting after 0s", "still waiting after 4s"]
 }

@@ -71,5 +71,12 @@ class Lifetimes(Case):
         [thread] = set(os.listdir(f"/proc/{worker.pid}/task")) - {str(worker.pid)}
         self.assert_ends(self.settle(f"{thread} exited"), REFUSED, "is a thread")
 
+    def test_a_signal_ends_the_wait_with_an_explanation(self):
+        sleeper = self.spawn("sleep", "100")
+        waiter = self.settle(f"-v {sleeper.pid} exited")
+        self.assertIn("still waiting", waiter.stderr.readline())
+        waiter.terminate()
+        self.assert_ends(waiter, -signal.SIGTERM, "still waiting after .*\n.* is still running")
+
 
 unittest.main()
