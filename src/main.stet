@@ -6,6 +6,7 @@ import sockets { Signals }
 import system
 import ./activity { Limits }
 import ./condition { Plan, Span }
+import ./contradiction
 import ./lookup
 import ./parser
 import ./procfs { Procfs }
@@ -85,6 +86,13 @@ fn run(plan: Plan, options: Options) -> Verdict? {
 fn main() -> u8 {
   options = cli.read<Options>("settle") catch e { return cli.report(e) }
   plan = parser.parse(options.condition) catch e { return refuse("{e}") }
+  if contradiction.find(plan) is some(reason) {
+    return io.report(
+      exit_code(:impossible),
+      "settle: impossible: {system.unquoted_line("{reason}")}",
+    )
+  }
+
   (verdict, signal) = sockets.until_signal(
     [:int, :term, :hup],
     2s,

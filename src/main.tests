@@ -23,3 +23,12 @@ test "an option that's out of range exits with 2" with scenarios {
 test "the help describes conditions" with scenarios {
   with_tool(() => { expect run_command("--help").stdout.contains("A then B") })
 }
+
+test "a condition that contradicts itself exits with 3 at once" with scenarios {
+  with_tool(() => {
+    expect run_command("7 exited then 7 quiet") == CommandResult {
+      exit_code: 3,
+      stderr: "settle: impossible: \"7 exited\" rules out \"7 quiet\"\n",
+    }
+  })
+}
