@@ -1,0 +1,62 @@
+// What a condition means over a whole history of samples, in the spec's own terms. It's never run:
+// src/progress.stet, which keeps no history, is proved to agree with it.
+import ./condition { Condition, Span }
+import ./progress { Progress, Sample }
+
+part proofs/meaning
+
+// Whether a condition that began to count at sample `first` is met at sample `at`.
+pub spec fn is_met(condition: Condition, history: [Sample], first: Int, at: Int) -> Bool {
+  if not (0 <= first <= at < history.size) { return false }
+  match condition {
+    :check(index) => history[at].truths.get(index) is some(:yes)
+    :both(left, right) => is_met(left, history, first, at) and is_met(right, history, first, at)
+    :either(left, right) => is_met(left, history, first, at) or is_met(right, history, first, at)
+    :held(inner, span) => any since in first..at + 1 {
+      history[at].began - history[since].ended >= span
+        and (every step in since..at + 1 { is_met(inner, history, first, step) })
+        and (every step in since + 1..at + 1 { not history[step].follows_gap })
+    }
+    :sequence(earlier, later) => any done in first..at {
+      is_met(earlier, history, first, done)
+        and (every step in first..done { not is_met(earlier, history, first, step) })
+        and is_met(later, history, done + 1, at)
+    }
+  }
+}
+
+// Samples are taken one after another.
+pub spec fn is_in_order(history: [Sample]) -> Bool {
+  (every sample in history { 0s <= sample.began <= sample.ended })
+    and every later in 0..history.size {
+      every earlier in 0..later { history[earlier].ended <= history[later].began }
+    }
+}
+
+// The next three claims are an induction. A new Progress tracks its condition, each sample keeps
+// that true, and a Progress that tracks its condition gives the right verdict.
+pub proof fn start_tracks(condition: Condition, history: [Sample]) {
+  claim tracks(progress.start(condition), condition, history, 0, 0)
+
+  start_is_fresh(condition, history)
+}
+
+pub proof fn after_tracks(tracked: Progress, condition: Condition, history: [Sample], at: Size) {
+  require is_in_order(history), at < history.size, tracks(tracked, condition, history, 0, at)
+  claim if tracked.after(history[at]) returns next { tracks(next, condition, history, 0, at + 1) }
+
+  step_tracks(tracked, condition, history, 0, at)
+}
+
+pub proof fn met_exactly_when_meant(
+  tracked: Progress,
+  condition: Condition,
+  history: [Sample],
+  at: Size,
+  deadline: Duration,
+) {
+  require at < history.size, tracks(tracked, condition, history, 0, at + 1)
+  claim if tracked.verdict(history[at], deadline) returns verdict {
+    (verdict == :met) == is_met(condition, history, 0, at)
+  }
+}

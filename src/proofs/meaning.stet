@@ -1,0 +1,162 @@
+part of meaning
+
+// Whether `tracked` is what a condition's Progress should be after samples `first..next`.
+pub spec fn tracks(
+  tracked: Progress,
+  condition: Condition,
+  history: [Sample],
+  first: Int,
+  next: Int,
+) -> Bool {
+  if not (0 <= first <= next <= history.size) { return false }
+  if tracked.is_met != is_met(condition, history, first, next - 1) { return false }
+  match condition {
+    :check(index) => tracked.state is :check(same) and same == index
+    :both(left, right) => tracked.state is :both(one, other)
+      and tracks(one, left, history, first, next)
+      and tracks(other, right, history, first, next)
+    :either(left, right) => tracked.state is :either(one, other)
+      and tracks(one, left, history, first, next)
+      and tracks(other, right, history, first, next)
+    :held(inner, span) => {
+      :held(part, same, since) = tracked.state else return false
+      run = run_start(inner, history, first, next)
+      same == span
+        and tracks(part, inner, history, first, next)
+        and if run < next { since == history[run].ended } else { since is none }
+    }
+    :sequence(earlier, later) => {
+      :sequence(one, other, is_past_first) = tracked.state else return false
+      done = first_met(earlier, history, first, next)
+      is_past_first == (done < next)
+        and if is_past_first {
+          tracks(other, later, history, done + 1, next)
+        } else {
+          tracks(one, earlier, history, first, next) and tracks(other, later, history, next, next)
+        }
+    }
+  }
+}
+
+// Where the unbroken run that ends just before `next` began, or `next` if there's none.
+spec fn run_start(inner: Condition, history: [Sample], first: Int, next: Int) -> Int {
+  decreases next - first
+  claim result <= next
+  claim if first <= next { first <= result }
+  claim if result < next { 0 <= result and next <= history.size }
+  claim every step in result..next { is_met(inner, history, first, step) }
+  claim every step in result + 1..next { not history[step].follows_gap }
+  claim not is_met(inner, history, first, result - 1)
+    or (result < next and history[result].follows_gap)
+
+  if next <= first or not is_met(inner, history, first, next - 1) { return next }
+  if history[next - 1].follows_gap { next - 1 } else { run_start(inner, history, first, next - 1) }
+}
+
+// The first sample before `next` that meets the condition, or `next` if there's none.
+spec fn first_met(condition: Condition, history: [Sample], first: Int, next: Int) -> Int {
+  decreases next - first
+  claim result <= next
+  claim if first <= next { first <= result }
+  claim if result < next { is_met(condition, history, first, result) }
+  claim every step in first..result { not is_met(condition, history, first, step) }
+
+  if next <= first { return next }
+  before = first_met(condition, history, first, next - 1)
+  if before < next - 1 or is_met(condition, history, first, next - 1) { before } else { next }
+}
+
+proof fn start_is_fresh(condition: Condition, history: [Sample]) {
+  claim tracks(progress.start(condition), condition, history, 0, 0)
+
+  match condition {
+    :check(_) => {}
+    :held(inner, _) => start_is_fresh(inner, history)
+    :both(left, right) | :either(left, right) | :sequence(left, right) => {
+      start_is_fresh(left, history)
+      start_is_fresh(right, history)
+    }
+  }
+}
+
+// A Progress that has seen no samples can begin to count at any of them.
+proof fn fresh_anywhere(
+  tracked: Progress,
+  condition: Condition,
+  history: [Sample],
+  was: Int,
+  at: Int,
+) {
+  require tracks(tracked, condition, history, was, was), 0 <= at <= history.size
+  claim tracks(tracked, condition, history, at, at)
+
+  match (tracked.state, condition) {
+    (:held(part, _, _), :held(inner, _)) => fresh_anywhere(part, inner, history, was, at)
+    (:both(one, other), :both(left, right))
+        | (:either(one, other), :either(left, right))
+        | (:sequence(one, other, _), :sequence(left, right)) => {
+      fresh_anywhere(one, left, history, was, at)
+      fresh_anywhere(other, right, history, was, at)
+    }
+    else => {}
+  }
+}
+
+// Of all the runs that end at `at`, only the longest matters.
+proof fn held_by_run(inner: Condition, span: Span, history: [Sample], first: Int, at: Int) {
+  require is_in_order(history), 0 <= first <= at < history.size
+
+  spec run = run_start(inner, history, first, at + 1)
+  claim is_met(:held(inner, span), history, first, at)
+    == (run <= at and history[at].began - history[run].ended >= span)
+}
+
+proof fn sequence_by_first(
+  earlier: Condition,
+  later: Condition,
+  history: [Sample],
+  first: Int,
+  at: Int,
+) {
+  require 0 <= first <= at < history.size
+
+  spec done = first_met(earlier, history, first, at)
+  claim is_met(:sequence(earlier, later), history, first, at)
+    == is_met(later, history, done + 1, at)
+}
+
+proof fn step_tracks(
+  tracked: Progress,
+  condition: Condition,
+  history: [Sample],
+  first: Int,
+  at: Int,
+) {
+  require is_in_order(history),
+    0 <= at < history.size,
+    tracks(tracked, condition, history, first, at)
+  claim if tracked.after(history[at]) returns next {
+    tracks(next, condition, history, first, at + 1)
+  }
+
+  match (tracked.state, condition) {
+    (:held(part, _, _), :held(inner, span)) => {
+      step_tracks(part, inner, history, first, at)
+      held_by_run(inner, span, history, first, at)
+    }
+    (:both(one, other), :both(left, right)) | (:either(one, other), :either(left, right)) => {
+      step_tracks(one, left, history, first, at)
+      step_tracks(other, right, history, first, at)
+    }
+    (:sequence(one, other, is_past_first), :sequence(earlier, later)) => {
+      sequence_by_first(earlier, later, history, first, at)
+      if is_past_first {
+        step_tracks(other, later, history, first_met(earlier, history, first, at) + 1, at)
+      } else {
+        step_tracks(one, earlier, history, first, at)
+        fresh_anywhere(other, later, history, at, at + 1)
+      }
+    }
+    else => {}
+  }
+}
