@@ -33,7 +33,18 @@ pub spec fn is_in_order(history: [Sample]) -> Bool {
     }
 }
 
-// The next three claims are an induction. A new Progress tracks its condition, each sample keeps
+// A check that has been said never to hold again doesn't.
+pub spec fn keeps_its_word(history: [Sample]) -> Bool {
+  every later in 0..history.size {
+    every earlier in 0..later {
+      every index, truth in history[earlier].truths {
+        if truth is :never_again { history[later].truths.get(index) is not some(:yes) }
+      }
+    }
+  }
+}
+
+// The claims below are an induction. A new Progress tracks its condition, each sample keeps
 // that true, and a Progress that tracks its condition gives the right verdict.
 pub proof fn start_tracks(condition: Condition, history: [Sample]) {
   claim tracks(progress.start(condition), condition, history, 0, 0)
@@ -59,4 +70,30 @@ pub proof fn met_exactly_when_meant(
   claim if tracked.verdict(history[at], deadline) returns verdict {
     (verdict == :met) == is_met(condition, history, 0, at)
   }
+}
+
+// The history goes on past sample `at`, and so stands for whatever might have happened next.
+pub proof fn never_gives_up_too_soon(
+  tracked: Progress,
+  condition: Condition,
+  history: [Sample],
+  at: Size,
+  deadline: Duration,
+) {
+  require is_in_order(history), keeps_its_word(history)
+  require at < history.size, tracks(tracked, condition, history, 0, at + 1)
+  claim if tracked.verdict(history[at], deadline) returns verdict {
+    every later in at..history.size {
+      if is_met(condition, history, 0, later) {
+        match verdict {
+          some(:impossible) => false
+          some(:too_late(_)) => history[later].began > deadline
+          some(:timed_out) => history[at].began >= deadline
+          some(:met) | none => true
+        }
+      }
+    }
+  }
+
+  time_is_needed(tracked, condition, history, 0, at)
 }

@@ -108,6 +108,8 @@ pub type Verdict =
 
 // How the wait ends at the latest sample, or none if it goes on.
 pub fn Progress.verdict(self, latest: Sample, deadline: Duration) -> Verdict? {
+  claim if latest.began >= deadline { result is not none }
+
   if @is_met { return :met }
   needed = @time_needed(latest) else return :impossible
   if latest.began >= deadline { return :timed_out }

@@ -160,3 +160,62 @@ proof fn step_tracks(
     else => {}
   }
 }
+
+// No sample from `from` on meets the condition sooner than `needed` after it.
+spec fn needs_time(
+  condition: Condition,
+  history: [Sample],
+  first: Int,
+  from: Int,
+  needed: Duration?,
+) -> Bool {
+  every at in from..history.size {
+    if 0 <= from and is_met(condition, history, first, at) {
+      needed is some(time) and history[at].began - history[from].began >= time
+    }
+  }
+}
+
+// This covers a part that's under way at sample `now`, and one whose turn comes later.
+proof fn time_is_needed(
+  tracked: Progress,
+  condition: Condition,
+  history: [Sample],
+  first: Int,
+  now: Int,
+) {
+  require is_in_order(history), keeps_its_word(history), 0 <= now < history.size
+  require tracks(tracked, condition, history, first, max(first, now + 1))
+  claim if tracked.time_needed(history[now]) returns needed {
+    needs_time(condition, history, first, max(first, now), needed)
+  }
+
+  match (tracked.state, condition) {
+    (:held(part, _, _), :held(inner, _)) => time_is_needed(part, inner, history, first, now)
+    (:both(one, other), :both(left, right)) | (:either(one, other), :either(left, right)) => {
+      time_is_needed(one, left, history, first, now)
+      time_is_needed(other, right, history, first, now)
+    }
+    (:sequence(one, other, is_past_first), :sequence(earlier, later)) => {
+      spec next = max(first, now + 1)
+      if is_past_first {
+        spec done = first_met(earlier, history, first, next)
+        time_is_needed(other, later, history, done + 1, now)
+        prove every at in now..history.size {
+          if is_met(condition, history, first, at) { is_met(later, history, done + 1, at) }
+        }
+      } else {
+        time_is_needed(one, earlier, history, first, now)
+        if other.time_needed(history[now]) returns needed {
+          prove every done in next..history.size {
+            needs_time(later, history, done + 1, done + 1, needed)
+          } by {
+            fresh_anywhere(other, later, history, next, done + 1)
+            time_is_needed(other, later, history, done + 1, now)
+          }
+        }
+      }
+    }
+    else => {}
+  }
+}
