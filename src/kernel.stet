@@ -68,6 +68,8 @@ Status is Shown {
 
 // None if the process has exited, even if another one now has its ID.
 pub fn status_of(host: any Kernel, id: Identity) -> Status? {
+  claim if succeeds and result is some(found) { found.id == id }
+
   status = try host.status(id.pid)
   if status.id == id { status } else { none }
 }

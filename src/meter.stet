@@ -16,6 +16,21 @@ pub fn Meter.new(limits: Limits) -> Meter { Meter { limits } }
 pub fn Meter.forget(edit self) { @previous = none }
 
 pub fn Meter.is_quiet(edit self, host: any Kernel, group: Group) -> Reading {
+  // An exited process is never quiet, and nor is an empty group.
+  claim if succeeds and result.truth is :yes {
+    match group.subject.scope {
+      :process | :tree => group.root is not none
+      :children => not group.descendants.is_empty()
+    }
+  }
+
+  // Once the named process has exited, there's no point in waiting for it.
+  claim if succeeds
+      and group.root is none
+      and (group.subject.scope is not :children or group.descendants.is_empty()) {
+    result.truth is :never_again
+  }
+
   if group.subject.scope is :tree and group.root is none {
     return reading.never_again("{group.subject.target} has exited")
   }
@@ -72,6 +87,14 @@ fn take_snapshot(host: any Kernel, group: Group, before: Snapshot?) -> Snapshot 
 }
 
 fn change_between(before: Snapshot, now: Snapshot, limits: Limits) -> Change {
+  // Calm means that nobody came or went, and that every member was quiet.
+  claim if result is :calm {
+    (every id, _ in before.members { now.members.has(id) }) and every id, member in now.members {
+      before.members.get(id) is some(earlier)
+        and activity.between(earlier.measurement, member.measurement, limits) is none
+    }
+  }
+
   var stopped: Status? = none
   for id, member in now.members {
     earlier = before.members.get(id) else return :working("{member.status} started")
