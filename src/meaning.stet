@@ -1,6 +1,6 @@
 // What a condition means over a whole history of samples, in the spec's own terms. It's never run:
 // src/progress.stet, which keeps no history, is proved to agree with it.
-import ./condition { Condition, Span }
+import ./condition { Condition }
 import ./progress { Progress, Sample }
 
 part proofs/meaning
@@ -48,8 +48,6 @@ pub spec fn keeps_its_word(history: [Sample]) -> Bool {
 // that true, and a Progress that tracks its condition gives the right verdict.
 pub proof fn start_tracks(condition: Condition, history: [Sample]) {
   claim tracks(progress.start(condition), condition, history, 0, 0)
-
-  start_is_fresh(condition, history)
 }
 
 pub proof fn after_tracks(tracked: Progress, condition: Condition, history: [Sample], at: Size) {

@@ -38,7 +38,8 @@ pub spec fn tracks(
   }
 }
 
-// Where the unbroken run that ends just before `next` began, or `next` if there's none.
+// Where the unbroken run that ends just before `next` began, or `next` if there's none. Of all the
+// runs that end there, only this longest one matters.
 spec fn run_start(inner: Condition, history: [Sample], first: Int, next: Int) -> Int {
   decreases next - first
   claim result <= next
@@ -66,19 +67,6 @@ spec fn first_met(condition: Condition, history: [Sample], first: Int, next: Int
   if before < next - 1 or is_met(condition, history, first, next - 1) { before } else { next }
 }
 
-proof fn start_is_fresh(condition: Condition, history: [Sample]) {
-  claim tracks(progress.start(condition), condition, history, 0, 0)
-
-  match condition {
-    :check(_) => {}
-    :held(inner, _) => start_is_fresh(inner, history)
-    :both(left, right) | :either(left, right) | :sequence(left, right) => {
-      start_is_fresh(left, history)
-      start_is_fresh(right, history)
-    }
-  }
-}
-
 // A Progress that has seen no samples can begin to count at any of them.
 proof fn fresh_anywhere(
   tracked: Progress,
@@ -102,29 +90,6 @@ proof fn fresh_anywhere(
   }
 }
 
-// Of all the runs that end at `at`, only the longest matters.
-proof fn held_by_run(inner: Condition, span: Span, history: [Sample], first: Int, at: Int) {
-  require is_in_order(history), 0 <= first <= at < history.size
-
-  spec run = run_start(inner, history, first, at + 1)
-  claim is_met(:held(inner, span), history, first, at)
-    == (run <= at and history[at].began - history[run].ended >= span)
-}
-
-proof fn sequence_by_first(
-  earlier: Condition,
-  later: Condition,
-  history: [Sample],
-  first: Int,
-  at: Int,
-) {
-  require 0 <= first <= at < history.size
-
-  spec done = first_met(earlier, history, first, at)
-  claim is_met(:sequence(earlier, later), history, first, at)
-    == is_met(later, history, done + 1, at)
-}
-
 proof fn step_tracks(
   tracked: Progress,
   condition: Condition,
@@ -140,16 +105,12 @@ proof fn step_tracks(
   }
 
   match (tracked.state, condition) {
-    (:held(part, _, _), :held(inner, span)) => {
-      step_tracks(part, inner, history, first, at)
-      held_by_run(inner, span, history, first, at)
-    }
+    (:held(part, _, _), :held(inner, _)) => step_tracks(part, inner, history, first, at)
     (:both(one, other), :both(left, right)) | (:either(one, other), :either(left, right)) => {
       step_tracks(one, left, history, first, at)
       step_tracks(other, right, history, first, at)
     }
     (:sequence(one, other, is_past_first), :sequence(earlier, later)) => {
-      sequence_by_first(earlier, later, history, first, at)
       if is_past_first {
         step_tracks(other, later, history, first_met(earlier, history, first, at) + 1, at)
       } else {
@@ -201,9 +162,6 @@ proof fn time_is_needed(
       if is_past_first {
         spec done = first_met(earlier, history, first, next)
         time_is_needed(other, later, history, done + 1, now)
-        prove every at in now..history.size {
-          if is_met(condition, history, first, at) { is_met(later, history, done + 1, at) }
-        }
       } else {
         time_is_needed(one, earlier, history, first, now)
         if other.time_needed(history[now]) returns needed {
