@@ -1,6 +1,7 @@
 // A machine whose processes follow a script, in the test's simulated time.
 import io
 import system { FileTime }
+import tasks
 import ./condition { Pid }
 import ./kernel { Descriptor, File, Identity, Inode, Kernel, Status, Thread, Usage }
 
@@ -18,6 +19,7 @@ pub data Script {
   stopped: List<Period> = [],
   reaps: List<Duration> = [],  // When it collects a child that no sample saw.
   holds: List<Period> = [],    // It has data.csv open, which is the only file that exists.
+  delay: Duration = 0s,        // How long it takes to read its usage.
   hidden: List<Period> = [],   // Nothing about it can be read.
 }
 
@@ -62,6 +64,7 @@ pub FakeKernel is Kernel {
 
   fn usage(self, id: Identity) -> Usage? fails io.Error {
     script = try @running(id.pid)
+    _ = tasks.sleep(script.delay)
     time = @now()
     var cpu = 0s
     for period in script.computes { cpu += time.clamp(period.start, period.end) - period.start }

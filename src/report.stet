@@ -16,7 +16,10 @@ pub fn Journal.record(edit self, sample: Sample, take readings: List<Reading>) {
     if reading.truth is not :yes {
       @lapses[index] = Lapse { time: sample.began, reason: reading.reason }
     } else if sample.follows_gap {
-      @lapses[index] = Lapse { time: sample.began, reason: "a sample was missed" }
+      @lapses[index] = Lapse {
+        time: sample.began,
+        reason: "a sample came too late for the --interval",
+      }
     }
   }
 

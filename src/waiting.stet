@@ -12,7 +12,7 @@ pub data Schedule { interval: Span, deadline: Duration }
 // machine.
 const least_slack = 500ms
 
-// Whether two samples that spanned `time` between them left the processes unwatched for too long.
+// `time` runs from the end of one sample to the end of the next, so a stall during one counts too.
 fn Schedule.is_gap(self, time: Duration) -> Bool { time > @interval + max(@interval, least_slack) }
 
 // The last sample is taken at the deadline. The pause before it is stretched a little in preference
@@ -36,14 +36,14 @@ pub fn wait(
 ) -> Outcome {
   origin = Clock.monotonic()
   var tracked = progress.start(plan.condition), journal = Journal(plan.checks)
-  var previous_began: Duration? = none, previous_marks = List<Mark>()
+  var previous_ended: Duration? = none, previous_marks = List<Mark>()
   loop {
     began = Clock.monotonic() - origin
     readings = tasks.uncanceled(forever, () => sampler.read(host))
     ended = Clock.monotonic() - origin
-    follows_gap = previous_began is some(time) and schedule.is_gap(ended - time)
+    follows_gap = previous_ended is some(time) and schedule.is_gap(ended - time)
     sample = Sample { began, ended, follows_gap, truths: readings.map(reading => reading.truth) }
-    previous_began = began
+    previous_ended = ended
 
     tracked = tracked.after(sample)
     journal.record(sample, readings)

@@ -247,3 +247,9 @@ test "progress is reported only when something changes" {
   _ = wait(host, plan, sampler, every_second, outcome => headlines.push(outcome.headline))
   expect headlines == ["still waiting after 0s", "still waiting after 4s"]
 }
+
+test "slow samples count, unless they take longer than the interval" {
+  expect run("7 quiet for 5s", [Script { pid: 7, delay: 1s }]) == (:met, 9s)
+  expect explanation("7 quiet for 5s", [Script { pid: 7, delay: 2s }])
+    .ends_with("a sample came too late for the --interval")
+}
