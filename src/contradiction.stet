@@ -8,26 +8,36 @@ Contradiction is Shown {
 }
 
 pub fn find(plan: Plan) -> Contradiction? {
-  _ = needs(plan.condition, plan.checks, Set()) catch e { return e }
+  _ = needs(plan.condition, plan.checks, []) catch e { return e }
   none
 }
 
-// Returns the checks that hold whenever the condition is met, given that the `settled` ones hold
-// throughout. Fails if it can never be met.
-fn needs(condition: Condition, checks: [Check], settled: Set<Check>) -> Set<Check>
+// The checks that earlier steps have made true for good. Each enclosing sequence adds a set, which
+// is shared, since copying them would make a long sequence quadratic.
+type Settled = List<Frozen<Set<Check>>>
+
+// Returns checks that hold whenever the condition is met. Fails if it never can be.
+fn needs(condition: Condition, checks: [Check], settled: Settled) -> Set<Check>
     fails Contradiction {
   match condition {
-    :check(index) => combine(settled, Set.of([checks[index]]))
+    :check(index) => {
+      rule_out(checks[index], check => settled.any(earlier => earlier.has(check)))
+      Set.of([checks[index]])
+    }
     :held(inner, _) => needs(inner, checks, settled)
-    :both(left, right) => combine(needs(left, checks, settled), needs(right, checks, settled))
+    :both(left, right) => {
+      all = needs(left, checks, settled).union(needs(right, checks, settled))
+      for needed in all { rule_out(needed, check => all.has(check)) }
+      all
+    }
     :either(left, right) => {
       of_left = needs(left, checks, settled) catch _ { return needs(right, checks, settled) }
       of_right = needs(right, checks, settled) catch _ { return of_left }
       of_left.intersection(of_right)
     }
     :sequence(first, second) => {
-      lasting = needs(first, checks, settled).filter(check => is_lasting(check))
-      needs(second, checks, lasting)
+      lasting = Frozen.of(needs(first, checks, settled).filter(check => is_lasting(check)))
+      needs(second, checks, (copy settled) + [lasting]).union(lasting)
     }
   }
 }
@@ -37,15 +47,10 @@ fn is_lasting(check: Check) -> Bool {
   check.test is :exited and check.subject.scope is not :children
 }
 
-fn combine(left: Set<Check>, right: Set<Check>) -> Set<Check> {
-  all = left.union(right)
-  for excluded in all {
-    if opposites(excluded).first_where(check => all.has(check)) is some(needed) {
-      fail Contradiction { needed, excluded }
-    }
+fn rule_out(excluded: Check, holds: fn(Check) -> Bool) {
+  if opposites(excluded).first_where(holds) is some(needed) {
+    fail Contradiction { needed, excluded }
   }
-
-  all
 }
 
 // The checks that keep this one from holding. Each pair is listed on one side only.

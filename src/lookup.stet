@@ -18,13 +18,18 @@ Refusal is Shown {
 }
 
 pub fn find_targets(host: any Kernel, checks: [Check]) -> Map<Target, Found> {
+  has_names = checks.any(check => check.subject.target is :named(_))
+  census = (if has_names { host.others() } else { List<Status>() }) catch e {
+    fail Refusal.unreadable(e)
+  }
+
   var targets = Map<Target, Found>()
   for check in checks {
     target = check.subject.target
     if targets.has(target) { continue }
     targets[target] = match target {
       :id(pid) => find_by_id(host, pid)
-      :named(name) => find_by_name(host, name)
+      :named(name) => find_by_name(host, census, name)
     } catch io.Error(failure) {
       fail Refusal.unreadable(failure)
     }
@@ -40,8 +45,8 @@ fn find_by_id(host: any Kernel, pid: Pid) -> Found {
 }
 
 // Forked workers inherit their parent's name, which then means the parent.
-fn find_by_name(host: any Kernel, name: Str) -> Found {
-  matches = host.others().filter(process => is_named(host, process, name))
+fn find_by_name(host: any Kernel, census: [Status], name: Str) -> Found {
+  matches = census.filter(process => is_named(host, process, name))
   pids = Set.of(matches.map(process => Int(process.id.pid)))
   match matches.filter(process => not pids.has(process.parent)) {
     [] => :unknown_name

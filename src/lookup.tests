@@ -1,7 +1,8 @@
 import ./fake_kernel { FakeKernel, Script }
 
 fn pid_named(name: Str, scripts: [Script]) -> Pid? {
-  if find_by_name(FakeKernel.new(scripts), name) is :running(id) { id.pid } else { none }
+  host = FakeKernel.new(scripts)
+  if find_by_name(host, host.others(), name) is :running(id) { id.pid } else { none }
 }
 
 test "a name has to match exactly" {

@@ -1,0 +1,28 @@
+#!/usr/bin/env python3
+"""Large families, large processes and long conditions."""
+import subprocess
+import unittest
+
+from harness import MET, TIMED_OUT, Case, tell
+
+
+class Scale(Case):
+    def test_many_children(self):
+        script = "for i in $(seq 1000); do sleep 100 & done; echo; wait"
+        parent = self.spawn("sh", "-c", script, stdout=subprocess.PIPE)
+        parent.stdout.readline()
+        self.assert_ends(self.settle(f"children of {parent.pid} quiet for 1s"), MET)
+
+    def test_many_threads_and_descriptors(self):
+        worker = self.puppet()
+        tell(worker, "for _ in range(900): os.dup(0); threading.Timer(100, print).start()")
+        tell(worker, "file = open('last', 'w')")
+        self.assert_ends(self.settle(f"( {worker.pid} quiet and {worker.pid} opened last ) for 1s"), MET)
+
+    def test_a_condition_that_fills_the_command_line(self):
+        checks = [f"{pid} exited" for pid in range(5_000_000, 5_030_000)]
+        self.assert_ends(self.settle(" and ".join(checks)), MET)
+        self.assert_ends(self.settle(" then ".join(checks), timeout="0s"), TIMED_OUT, "timed out")
+
+
+unittest.main()
