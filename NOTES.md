@@ -21,3 +21,24 @@
 5. A wait that has become impossible ends at once, and one that could still succeed is never given
    up before its deadline.
 6. When a wait fails, I'm told which condition is unmet, and why.
+
+## Other rules
+
+- A name is the kernel's name for the process, as `ps -e` shows it, which for a script is its file
+  name. If workers share it with their parent, it means the parent. If unrelated processes share it,
+  it's refused, and so is a thread's ID.
+- An ID that isn't in use at the start counts as exited. So does a name that matches nothing, with a
+  warning, but since it may be mistyped, every other check on it is impossible.
+- Work is CPU time or bytes over the limits, starting or ending a thread, reaping a child, or waiting
+  for a CPU or a disk. A stopped process is neither quiet nor busy.
+- `children of P quiet` ignores P's own work, apart from reaping children. `tree of P quiet` is
+  impossible once P has exited.
+- Quiet and busy compare two samples, so the first sample never meets them.
+- A sample is missing if it can't be read, even for lack of permission, or if it's late by more than
+  the interval or half a second, whichever is longer.
+- The last sample is taken at the deadline, and still counts if it's late.
+- A file that's renamed or deleted during the wait stays open until its descriptors are closed. An
+  exited process has closed everything, but if the file was never seen, that wait is impossible.
+- settle never counts itself as one of a process's children.
+- SIGINT, SIGTERM and SIGHUP print what's unmet, and then end the program as they usually would.
+- Parentheses may nest about 200 deep.
