@@ -14,7 +14,9 @@ pub data Script {
   name: Text = "importer",
   arguments: List<Text> = [],
   parent: Int = 1,
+  session: Int = 1,
   life: Period = Period { start: 0s },
+  birth: Duration = 0s,  // How long before its life it's given its ID.
   computes: List<Period> = [],
   stopped: List<Period> = [],
   reaps: List<Duration> = [],  // When it collects a child that no sample saw.
@@ -28,17 +30,25 @@ fn Script.status(self, now: Duration) -> Status {
     id: Identity { pid: @pid, start_time: @life.start.ms() },
     name: @name,
     parent: @parent,
-    session: 1,
+    session: @session,
     reaped: @reaps.count(time => time <= now),
   }
 }
 
 const data_file = File { inode: Inode { device: 1, number: 2 }, changed: FileTime.from_seconds(0) }
 
-pub type FakeKernel { origin: MonotonicTime, scripts: List<Script> }
+// IDs start again from the lowest when they reach this.
+pub const pid_limit = 200
 
-pub fn FakeKernel.new(scripts: [Script]) -> FakeKernel {
-  FakeKernel { origin: Clock.monotonic(), scripts }
+// Each read takes as long as `lag`, so processes come and go in the middle of a sample.
+pub type FakeKernel { origin: MonotonicTime, scripts: List<Script>, lag: Duration }
+
+pub fn FakeKernel.new(scripts: [Script], lag: Duration = 0s) -> FakeKernel {
+  FakeKernel { origin: Clock.monotonic(), scripts, lag }
+}
+
+fn FakeKernel.pause(self) {
+  if @lag > 0s { _ = tasks.sleep(@lag) }
 }
 
 fn FakeKernel.now(self) -> Duration { Clock.monotonic() - @origin }
@@ -48,19 +58,31 @@ fn FakeKernel.is_in(self, periods: [Period]) -> Bool {
 }
 
 fn FakeKernel.running(self, pid: Pid) -> Script? {
+  @pause()
   script = try @scripts.first_where(script => script.pid == pid and @is_in([script.life]))
   if @is_in(script.hidden) { fail io.error("/proc/{pid}", :denied) }
   script
 }
 
 pub FakeKernel is Kernel {
-  fn status(self, pid: Pid) -> Status? fails io.Error { (try @running(pid)).status(@now()) }
-
-  fn others(self) -> List<Status> fails io.Error {
-    @scripts
-      .filter(script => @is_in([script.life]) and not @is_in(script.hidden))
-      .map(script => script.status(@now()))
+  fn status(self, pid: Pid) -> Status? fails io.Error {
+    status = (try @running(pid)).status(@now())
+    is_orphan = @scripts.any(script => script.pid == status.parent and script.life.end <= @now())
+    if is_orphan { Status { ..status, parent: 1 } } else { status }
   }
+
+  fn pids(self) -> List<Pid> fails io.Error {
+    var listed = List<Pid>()
+    for script in @scripts.sorted_by(script => script.pid) {
+      if not @is_in([script.life]) or @is_in(script.hidden) { continue }
+      listed.push(script.pid)
+      @pause()
+    }
+
+    listed
+  }
+
+  fn own_pid(self) -> Int { pid_limit }
 
   fn usage(self, id: Identity) -> Usage? fails io.Error {
     script = try @running(id.pid)

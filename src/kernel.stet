@@ -43,8 +43,10 @@ pub trait Kernel {
   // None if there's no such process, or it has exited and is only waiting to be reaped.
   status(self, pid: Pid) -> Status? fails io.Error
 
-  // Every process that this user can see, apart from this one.
-  others(self) -> List<Status> fails io.Error
+  // Lists the processes that this user can see. It may miss any that start or exit meanwhile.
+  pids(self) -> List<Pid> fails io.Error
+
+  own_pid(self) -> Int
 
   // None if the process exits before all of this has been read.
   usage(self, id: Identity) -> Usage? fails io.Error

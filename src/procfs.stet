@@ -21,16 +21,9 @@ pub Procfs is Kernel {
     }
   }
 
-  fn others(self) -> List<Status> fails io.Error {
-    var found = List<Status>()
-    for pid in list_ids("/proc") {
-      if pid == Process.pid() { continue }
-      status = @status(pid) catch io.Error { reason: :denied, .. } { continue }
-      if status is some(process) { found.push(process) }
-    }
+  fn pids(self) -> List<Pid> fails io.Error { list_ids("/proc") }
 
-    found
-  }
+  fn own_pid(self) -> Int { Process.pid() }
 
   fn usage(self, id: Identity) -> Usage? fails io.Error {
     while_alive(id, stat => read_usage(id.pid, stat))

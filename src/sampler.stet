@@ -1,6 +1,7 @@
 // Answers all of a plan's checks, each time that a sample is due.
 import io
 import ./activity { Limits }
+import ./census { others }
 import ./condition { Check, Target }
 import ./family { Family }
 import ./group { Group }
@@ -37,7 +38,7 @@ pub fn Sampler.read(edit self, host: any Kernel) -> List<Reading> {
   // The roots come first, so that the census has every child that an exited root left behind.
   roots = @probes.map(probe => attempt(() => probe.root(host)))
   needs_census = @probes.any(probe => probe.check.subject.scope is not :process)
-  census = attempt(() => if needs_census { host.others() } else { List<Status>() })
+  census = attempt(() => if needs_census { others(host) } else { List<Status>() })
 
   var readings = List<Reading>()
   for index, edit probe in @probes { readings.push(probe.read(host, roots[index], census)) }

@@ -1,0 +1,97 @@
+// However a family's handovers fall among a sample's reads, its end is told after it has come, and
+// soon after.
+import ./condition { Pid }
+import ./fake_kernel { FakeKernel, Script, during, pid_limit }
+import ./lookup
+import ./parser
+import ./progress { Verdict }
+import ./waiting { Schedule }
+
+type Millis = Int where 0 <= it <= 40
+
+// One member's turn. It rests, spends a while on starting its successor, and then closes the file.
+// It exits at once, or lingers.
+data Leg { rest: Millis, fork: Millis, linger: Millis? }
+
+type Legs = List<Leg> where it.size <= 12
+type Counter = Int where 0 <= it < pid_limit
+type Few = Int where 0 <= it <= 8
+type Pace = Int where 5 <= it <= 40
+
+// The leader of a session has data.csv open, and hands it down a line of successors.
+data Scene {
+  legs: Legs,
+  counter: Counter,  // The first ID that's handed out.
+  idle: Few,         // Strangers that do nothing.
+  churn: Pace?,      // Another stranger starts, and one exits, after this many milliseconds.
+  interval: Pace,
+}
+
+// The leader's ID is in the middle, so that its successors' may be either side of it.
+const leader: Pid = 100
+
+// Time enough to be identified before the first handover.
+const head_start = 10ms
+
+// The family and the strangers, with IDs in the order of their births, as Linux gives them.
+fn Scene.scripts(self) -> List<Script> {
+  var born = List.filled(@idle, Script { pid: 1 })
+  if @churn is some(pace) {
+    for turn in 0..150 {
+      born.push(Script { pid: 1, life: during(turn * pace * 1ms, (turn + 1) * pace * 1ms) })
+    }
+  }
+
+  born.append(@family())
+  born.sort_by(script => script.life.start - script.birth)
+  free = (List.filled_by(pid_limit, step => (@counter + step) % pid_limit)).filter(
+    pid => pid > 1 and pid != leader
+  )
+  var parent: Int = 1
+  for index, edit script in born {
+    script.pid = if script.session == leader and parent == 1 { leader } else { Pid(free[index]) }
+    if script.session == leader { script.parent = replace(edit parent, script.pid) }
+  }
+
+  born
+}
+
+fn Scene.family(self) -> List<Script> {
+  var members = List<Script>(), start = 0s, birth = 0s
+  for leg in @legs + [Leg { rest: 0, fork: 0, linger: none }] {
+    handover = max(start, head_start) + (1 + leg.rest + leg.fork) * 1ms
+    life = during(start, handover + (leg.linger else 0) * 1ms)
+    members.push(Script { pid: 1, session: leader, life, birth, holds: [during(start, handover)] })
+    start = handover
+    birth = leg.fork * 1ms
+  }
+
+  members
+}
+
+fn Scene.gone(self) -> Duration { @family().map(member => member.life.end).max() else 0s }
+
+fn Scene.closed(self) -> Duration { @family().last()?.life.end else 0s }
+
+fn Scene.expect_ending(self, line: Str, verdict: Verdict, due: Duration) {
+  origin = Clock.monotonic()
+  host = FakeKernel.new(@scripts(), lag: 1ms)
+  plan = parser.parse(line.words().map(word => "{word}"))
+  sampler = Sampler(plan.checks, lookup.find_targets(host, plan.checks), Limits {})
+  schedule = Schedule { interval: @interval * 1ms, deadline: 60s }
+  expect waiting.wait(host, plan, sampler, schedule, _ => {}).verdict == verdict
+  expect due <= Clock.monotonic() - origin <= due + 300ms
+}
+
+test "a family has exited once its last member has" (scene: Scene) {
+  scene.expect_ending("tree of {leader} exited", :met, scene.gone())
+}
+
+test "a wait that needs a member is impossible once the last has exited" (scene: Scene) {
+  need = each("running", "quiet", "busy", "opened data.csv")
+  scene.expect_ending("children of {leader} {need} for 30s", :impossible, scene.gone())
+}
+
+test "a family has closed a file once its last holder has" (scene: Scene) {
+  scene.expect_ending("tree of {leader} closed data.csv", :met, scene.closed())
+}
