@@ -40,11 +40,17 @@ const data_file = File { inode: Inode { device: 1, number: 2 }, changed: FileTim
 // IDs start again from the lowest when they reach this.
 pub const pid_limit = 200
 
-// Each read takes as long as `lag`, so processes come and go in the middle of a sample.
-pub type FakeKernel { origin: MonotonicTime, scripts: List<Script>, lag: Duration }
+// Each read takes as long as `lag`, so processes come and go in the middle of a sample. During a
+// storm, IDs are handed out faster than they can be tried.
+pub type FakeKernel {
+  origin: MonotonicTime,
+  scripts: List<Script>,
+  lag: Duration,
+  storms: List<Period>,
+}
 
-pub fn FakeKernel.new(scripts: [Script], lag: Duration = 0s) -> FakeKernel {
-  FakeKernel { origin: Clock.monotonic(), scripts, lag }
+pub fn FakeKernel.new(scripts: [Script], lag: Duration = 0s, storms: [Period] = []) -> FakeKernel {
+  FakeKernel { origin: Clock.monotonic(), scripts, lag, storms }
 }
 
 fn FakeKernel.pause(self) {
@@ -83,6 +89,22 @@ pub FakeKernel is Kernel {
   }
 
   fn own_pid(self) -> Int { pid_limit }
+
+  fn newest_pid(self) -> Int fails io.Error {
+    @pause()
+    if @is_in(@storms) {
+      _ = tasks.sleep(1ms)
+      return @now().ms() % pid_limit
+    }
+
+    @scripts
+        .filter(script => script.life.start - script.birth <= @now())
+        .sorted_by(script => script.life.start - script.birth)
+        .last()?.pid
+      else 0
+  }
+
+  fn pid_limit(self) -> Int fails io.Error { pid_limit }
 
   fn usage(self, id: Identity) -> Usage? fails io.Error {
     script = try @running(id.pid)

@@ -18,13 +18,21 @@ pub fn Family.absent(self, census: [Status]) -> List<Identity> {
   @known.keys().filter(id => not listed.has(id))
 }
 
-// Returns the living descendants of `root`, which is none once it has exited. `census` is every
-// process on the machine.
-pub fn Family.update(edit self, root: Status?, census: [Status]) -> List<Status> {
+// Returns the living descendants of `root`, which is none once it has exited. Only a complete
+// census can show that a session is empty.
+pub fn Family.update(
+  edit self,
+  root: Status?,
+  census: [Status],
+  is_complete: Bool,
+) -> List<Status> {
   if root is some(leader) and leader.leads_session() { @session_leaders.add(leader.id) }
   descendants = @search(root, census)
   sessions = Set.of(descendants.map(process => process.session))
-  @session_leaders.retain(leader => sessions.has(leader.pid) or leader == root?.id)
+  if is_complete {
+    @session_leaders.retain(leader => sessions.has(leader.pid) or leader == root?.id)
+  }
+
   @session_leaders.extend(
     descendants.filter(process => process.leads_session()).map(process => process.id)
   )

@@ -5,9 +5,9 @@ fn process(pid: Pid, parent: Int, session: Int = 1, start_time: Int = 0) -> Stat
 }
 
 // The root is process 7, if the census has it.
-fn Family.pids(edit self, census: [Status]) -> List<Pid> {
+fn Family.pids(edit self, census: [Status], is_complete: Bool = true) -> List<Pid> {
   root: Status? = census.first_where(status => status.id == Identity { pid: 7, start_time: 0 })
-  @update(root, census).map(status => status.id.pid).sorted()
+  @update(root, census, is_complete).map(status => status.id.pid).sorted()
 }
 
 test "descendants are found at any depth, in any order" {
@@ -38,6 +38,15 @@ test "an orphan that was never seen with its parent is found by its session" {
   expect family.pids([process(7, 1, session: 7)]) == []
   expect family.pids([process(9, 1, session: 7)]) == [9]
   expect family.pids([process(10, 1, session: 7)]) == [10]
+}
+
+test "a session is followed until a complete census finds it empty" {
+  var family = Family()
+  expect family.pids([process(7, 1, session: 7)]) == []
+  expect family.pids([], is_complete: false) == []
+  expect family.pids([process(9, 1, session: 7)]) == [9]
+  expect family.pids([]) == []
+  expect family.pids([process(10, 1, session: 7)]) == []
 }
 
 test "a session that the family didn't start isn't searched" {

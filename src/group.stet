@@ -2,8 +2,14 @@ import ./condition { Scope, Subject }
 import ./kernel { Status }
 import ./reading { Reading }
 
-// A check's subject as one sample found it. It holds only processes that haven't exited.
-pub data Group { subject: Subject, root: Status?, descendants: List<Status> }
+// A check's subject as one sample found it. It holds only processes that hadn't exited, and unless
+// `is_complete`, there may be others.
+pub data Group { subject: Subject, root: Status?, descendants: List<Status>, is_complete: Bool }
+
+// The answer when it depends on members that the sample may have missed.
+pub fn unsure() -> Reading {
+  reading.missing("processes were starting too fast to find them all")
+}
 
 pub fn Group.members(self) -> List<Status> {
   match (@subject.scope, @root) {
@@ -16,6 +22,10 @@ pub fn Group.members(self) -> List<Status> {
 
 // The answer to a check that needs a member, when there's none. A living root may yet start one.
 pub fn Group.nobody_left(self) -> Reading {
+  claim result.truth is not :yes
+  claim (result.truth is :never_again) == (@is_complete and @root is none)
+
+  if not @is_complete { return unsure() }
   if @root is some(root) { return reading.no("{root} has no running children") }
   reading.never_again(
     if @subject.scope is :process {
@@ -31,8 +41,15 @@ pub fn Group.is_running(self) -> Reading {
 }
 
 pub fn Group.has_exited(self) -> Reading {
+  claim (result.truth is :yes)
+    == (@is_complete and match @subject.scope {
+      :process => @root is none
+      :children => @descendants.is_empty()
+      :tree => @root is none and @descendants.is_empty()
+    })
+
   match @members() {
-    [] => reading.yes()
+    [] => if @is_complete { reading.yes() } else { unsure() }
     [only] => reading.no("{only} is still running")
     several => reading.no("{several[0]} and {several.size - 1} more are still running")
   }

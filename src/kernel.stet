@@ -48,6 +48,12 @@ pub trait Kernel {
 
   own_pid(self) -> Int
 
+  // The ID that was last given to a process or a thread. IDs count up, skipping any that are in
+  // use, and start again from the bottom on reaching `pid_limit`.
+  newest_pid(self) -> Int fails io.Error
+
+  pid_limit(self) -> Int fails io.Error
+
   // None if the process exits before all of this has been read.
   usage(self, id: Identity) -> Usage? fails io.Error
 

@@ -1,6 +1,6 @@
 // Finds the processes that the user named. That's done once, at the start of the wait.
 import io
-import ./census { others }
+import ./census { Census }
 import ./condition { Check, Pid, Target }
 import ./kernel { Identity, Kernel, Status }
 
@@ -20,7 +20,7 @@ Refusal is Shown {
 
 pub fn find_targets(host: any Kernel, checks: [Check]) -> Map<Target, Found> {
   has_names = checks.any(check => check.subject.target is :named(_))
-  census = (if has_names { others(host) } else { List<Status>() }) catch e {
+  census = (if has_names { Census(host).processes } else { List<Status>() }) catch e {
     fail Refusal.unreadable(e)
   }
 

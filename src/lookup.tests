@@ -2,7 +2,7 @@ import ./fake_kernel { FakeKernel, Script }
 
 fn pid_named(name: Str, scripts: [Script]) -> Pid? {
   host = FakeKernel.new(scripts)
-  if find_by_name(host, others(host), name) is :running(id) { id.pid } else { none }
+  if find_by_name(host, Census(host).processes, name) is :running(id) { id.pid } else { none }
 }
 
 test "a name has to match exactly" {

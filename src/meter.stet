@@ -1,6 +1,6 @@
 // Compares a group with how the previous sample found it, to tell whether it's quiet or busy.
 import ./activity { Limits, Measurement }
-import ./group { Group }
+import ./group { Group, unsure }
 import ./kernel { Identity, Kernel, Status }
 import ./reading { Reading }
 
@@ -27,7 +27,9 @@ pub fn Meter.is_quiet(edit self, host: any Kernel, group: Group) -> Reading {
   // Once the named process has exited, there's no point in waiting for it.
   claim if succeeds
       and group.root is none
-      and (group.subject.scope is not :children or group.descendants.is_empty()) {
+      and (group.subject.scope is :tree
+        or (group.is_complete
+          and (group.subject.scope is :process or group.descendants.is_empty()))) {
     result.truth is :never_again
   }
 
@@ -40,7 +42,7 @@ pub fn Meter.is_quiet(edit self, host: any Kernel, group: Group) -> Reading {
   match change {
     :unknown(reason) => reading.missing(reason)
     :working(reason) | :disturbed(reason) => reading.no(reason)
-    :calm => reading.yes()
+    :calm => if group.is_complete { reading.yes() } else { unsure() }
   }
 }
 

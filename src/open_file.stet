@@ -1,6 +1,6 @@
 // Tells whether a group has a file open. Files are compared by inode, so links and spelling don't
 // matter, and one that's renamed or deleted is followed for as long as it stays open.
-import ./group { Group }
+import ./group { Group, unsure }
 import ./kernel { Descriptor, File, Inode, Kernel, Status }
 import ./reading { Reading }
 
@@ -19,6 +19,7 @@ pub fn FileWatch.is_opened(edit self, host: any Kernel, group: Group, path: Str)
 
 pub fn FileWatch.is_closed(edit self, host: any Kernel, group: Group, path: Str) -> Reading {
   if @holder(host, group, path) is some(holder) { return reading.no("{holder} has it open") }
+  if not group.is_complete { return unsure() }
   if @has_existed { return reading.yes() }
 
   // The path may be mistyped, so it doesn't count as closed.

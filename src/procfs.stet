@@ -25,6 +25,10 @@ pub Procfs is Kernel {
 
   fn own_pid(self) -> Int { Process.pid() }
 
+  fn newest_pid(self) -> Int fails io.Error { read_last_number("/proc/loadavg") }
+
+  fn pid_limit(self) -> Int fails io.Error { read_last_number("/proc/sys/kernel/pid_max") }
+
   fn usage(self, id: Identity) -> Usage? fails io.Error {
     while_alive(id, stat => read_usage(id.pid, stat))
   }
@@ -125,6 +129,10 @@ fn read_nanoseconds(folder: Path) -> Int {
   path: Path = "{folder}/schedstat"
   line = io.read(path) catch io.Error { reason: :missing, .. } { return 0 }
   line.cut(' ').0.to_int() else fail io.error(path, :invalid)
+}
+
+fn read_last_number(path: Path) -> Int {
+  io.read(path).words().last()?.to_int() else fail io.error(path, :invalid)
 }
 
 fn read_counters(path: Path, names: [Str]) -> u64 {

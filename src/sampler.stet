@@ -1,7 +1,7 @@
 // Answers all of a plan's checks, each time that a sample is due.
 import io
 import ./activity { Limits }
-import ./census { others }
+import ./census { Census }
 import ./condition { Check, Target }
 import ./family { Family }
 import ./group { Group }
@@ -38,7 +38,7 @@ pub fn Sampler.read(edit self, host: any Kernel) -> List<Reading> {
   // The roots come first, so that the census has every child that an exited root left behind.
   roots = @probes.map(probe => attempt(() => probe.root(host)))
   needs_census = @probes.any(probe => probe.check.subject.scope is not :process)
-  census = attempt(() => if needs_census { others(host) } else { List<Status>() })
+  census: Attempt<Census>? = if needs_census { attempt(() => Census(host)) } else { none }
 
   var readings = List<Reading>()
   for index, edit probe in @probes { readings.push(probe.read(host, roots[index], census)) }
@@ -62,20 +62,25 @@ fn Probe.root(self, host: any Kernel) -> Status? {
   if @found is :running(id) { kernel.status_of(host, id) } else { none }
 }
 
-fn Probe.group(edit self, host: any Kernel, root: Status?, census: Attempt<List<Status>>) -> Group {
+fn Probe.group(edit self, host: any Kernel, root: Status?, census: Attempt<Census>?) -> Group {
   subject = @check.subject
-  if subject.scope is :process { return Group { subject, root, descendants: [] } }
+  if subject.scope is :process {
+    return Group { subject, root, descendants: [], is_complete: true }
+  }
+
+  taken = (census else panic("a family's check gets a census")).value()
 
   // This fails for a member that's only hidden, which mustn't be taken for one that has exited.
-  for id in @family.absent(census.value()) { _ = kernel.status_of(host, id) }
-  Group { subject, root, descendants: @family.update(root, census.value()) }
+  unhidden = @family.absent(taken.processes).filter_map(id => kernel.status_of(host, id))
+  descendants = @family.update(root, taken.processes + unhidden, taken.is_complete)
+  Group { subject, root, descendants, is_complete: taken.is_complete }
 }
 
 fn Probe.read(
   edit self,
   host: any Kernel,
   root: Attempt<Status?>,
-  census: Attempt<List<Status>>,
+  census: Attempt<Census>?,
 ) -> Reading {
   // Waits are given up on the strength of `:never_again`, so it's never taken back.
   if @last_word is some(final) { return final }
@@ -92,7 +97,7 @@ fn Probe.answer(
   edit self,
   host: any Kernel,
   root: Attempt<Status?>,
-  census: Attempt<List<Status>>,
+  census: Attempt<Census>?,
 ) -> Reading {
   // The name may be mistyped, so nothing more is assumed about it than that it isn't running.
   if @found is :unknown_name and @check.test is not :exited {

@@ -1,13 +1,13 @@
 import io
 import ./activity { Limits }
-import ./fake_kernel { FakeKernel, Script, during }
+import ./fake_kernel { FakeKernel, Period, Script, during }
 import ./lookup
 import ./parser
 
 const every_second = Schedule { interval: 1s, deadline: 60s }
 
-fn outcome_of(line: Str, scripts: [Script], schedule: Schedule) -> Outcome {
-  host = FakeKernel.new(scripts)
+fn outcome_of(line: Str, scripts: [Script], schedule: Schedule, storms: [Period] = []) -> Outcome {
+  host = FakeKernel.new(scripts, storms: storms)
   plan = parser.parse(line.words().map(word => "{word}"))
   targets = lookup.find_targets(host, plan.checks)
   wait(host, plan, Sampler(plan.checks, targets, Limits {}), schedule, _ => {})
@@ -145,6 +145,24 @@ test "a process, its children and its tree each exit in their own time" {
 test "a child that becomes hidden hasn't exited" {
   scripts = [Script { pid: 7 }, Script { pid: 8, parent: 7, hidden: [during(1s)] }]
   expect run("children of 7 exited", scripts) == (:timed_out, 60s)
+}
+
+// How a wait ends if no census can be completed after its first.
+fn in_a_storm(line: Str, scripts: [Script]) -> Outcome {
+  outcome_of(line, scripts, every_second, [during(500ms)])
+}
+
+test "a sample that can't tell whether anyone is left is missing" {
+  line = "tree of 7 {each("exited", "closed data.csv", "running for 2s", "opened nothing")}"
+  outcome = in_a_storm(line, [Script { pid: 7, life: during(0s, 1s), holds: [during(0s)] }])
+  expect outcome.verdict is some(:timed_out | :too_late(_))
+  expect outcome.lines[0].detail == "processes were starting too fast to find them all"
+}
+
+test "a sample that may have missed a member still knows those that it found" {
+  scripts = [Script { pid: 7 }, Script { pid: 8, parent: 7 }]
+  expect in_a_storm("( children of 7 running and 8 quiet ) for 5s", scripts).verdict == :met
+  expect in_a_storm("children of 7 quiet", scripts).verdict == :timed_out
 }
 
 test "work restarts the clock, even if it falls between two samples" {
