@@ -3,19 +3,23 @@
 import ./kernel { Identity, Status }
 
 pub type Family {
-  known: Set<Identity> = Set(),
+  known: Map<Int, Identity> = Map(),  // The descendants, by their IDs.
 
   // Only descendants can be in a session that one of the family started. That finds a process that
-  // was both born and orphaned between two samples.
-  session_leaders: Set<Identity> = Set(),
+  // was both born and orphaned between two samples. A session's number is its leader's ID.
+  sessions: Set<Int> = Set(),
 }
 
-pub fn Family.new() -> Family { Family {} }
+// The kernel doesn't reuse an ID while a session has it, so any session with the root's ID is the
+// root's, even if it exited before the first sample.
+pub fn Family.new(root: Int?) -> Family {
+  Family { sessions: if root is some(pid) { Set.of([pid]) } else { Set() } }
+}
 
 // The members that the census lacks. Each has exited, or else has become hidden from this user.
 pub fn Family.absent(self, census: [Status]) -> List<Identity> {
   listed = Set.of(census.map(process => process.id))
-  @known.keys().filter(id => not listed.has(id))
+  @known.values().filter(id => not listed.has(id))
 }
 
 // Returns the living descendants of `root`, which is none once it has exited. Only a complete
@@ -26,26 +30,30 @@ pub fn Family.update(
   census: [Status],
   is_complete: Bool,
 ) -> List<Status> {
-  if root is some(leader) and leader.leads_session() { @session_leaders.add(leader.id) }
+  for process in census { @forget_if_reused(root, process.id) }
   descendants = @search(root, census)
-  sessions = Set.of(descendants.map(process => process.session))
   if is_complete {
-    @session_leaders.retain(leader => sessions.has(leader.pid) or leader == root?.id)
+    inhabited = Set.of(descendants.map(process => process.session))
+    @sessions.retain(session => inhabited.has(session) or root?.id.pid == session)
   }
 
-  @session_leaders.extend(
-    descendants.filter(process => process.leads_session()).map(process => process.id)
-  )
-  @known = Set.of(descendants.map(process => process.id))
+  @known.clear()
+  for process in descendants { @add(process) }
   descendants
 }
 
+// What was known about an ID no longer holds once another process has it.
+fn Family.forget_if_reused(edit self, root: Status?, id: Identity) {
+  if id == root?.id or @known.get(id.pid) == id { return }
+  _ = @known.swap_remove(id.pid)
+  @sessions.swap_remove(id.pid)
+}
+
 fn Family.search(self, root: Status?, census: [Status]) -> List<Status> {
-  sessions = @sessions(census)
   var found = List<Status>(), unclaimed = Map<Int, List<Status>>()
   for process in census {
     if process.id == root?.id { continue }
-    if @known.has(process.id) or sessions.has(process.session) or root?.id.pid == process.parent {
+    if @is_related(root, process) {
       found.push(process)
     } else {
       unclaimed.get_or_insert(process.parent, []).push(process)
@@ -61,12 +69,16 @@ fn Family.search(self, root: Status?, census: [Status]) -> List<Status> {
   found
 }
 
-// A session's number is its leader's ID, so it's a stranger's if a stranger now has that ID.
-fn Family.sessions(self, census: [Status]) -> Set<Int> {
-  var sessions = Set.of(@session_leaders.map(leader => Int(leader.pid)))
-  for process in census {
-    if not @session_leaders.has(process.id) { _ = sessions.swap_remove(process.id.pid) }
-  }
+// A known parent counts even if the census lacks it, as it may have exited after its child was
+// read.
+fn Family.is_related(self, root: Status?, process: Status) -> Bool {
+  @known.has(process.id.pid)
+    or @known.has(process.parent)
+    or root?.id.pid == process.parent
+    or @sessions.has(process.session)
+}
 
-  sessions
+fn Family.add(edit self, process: Status) {
+  @known[process.id.pid] = process.id
+  if process.leads_session() { @sessions.add(process.id.pid) }
 }

@@ -11,20 +11,27 @@ fn Family.pids(edit self, census: [Status], is_complete: Bool = true) -> List<Pi
 }
 
 test "descendants are found at any depth, in any order" {
-  var family = Family()
+  var family = Family(7)
   expect family.pids([process(3, 9), process(7, 1), process(8, 1), process(9, 7), process(2, 3)])
     == [2, 3, 9]
 }
 
 test "an orphan stays in the family, and so do its later children" {
-  var family = Family()
+  var family = Family(7)
   expect family.pids([process(7, 1), process(8, 7)]) == [8]
   expect family.pids([process(8, 1), process(9, 8)]) == [8, 9]
   expect family.pids([process(9, 1)]) == [9]
 }
 
+test "a child is kept if its parent exits between their two reads" {
+  var family = Family(7)
+  expect family.pids([process(7, 1), process(8, 7)]) == [8]
+  expect family.pids([process(3, 8), process(7, 1)]) == [3]
+  expect family.pids([process(3, 1), process(7, 1)]) == [3]
+}
+
 test "a stranger with a member's old ID isn't adopted, and nor are its children" {
-  var family = Family()
+  var family = Family(7)
   expect family.pids([process(7, 1, session: 7), process(8, 7, session: 7)]) == [8]
   expect family.pids([
     process(7, 1, session: 7, start_time: 50),
@@ -34,14 +41,26 @@ test "a stranger with a member's old ID isn't adopted, and nor are its children"
 }
 
 test "an orphan that was never seen with its parent is found by its session" {
-  var family = Family()
+  var family = Family(7)
   expect family.pids([process(7, 1, session: 7)]) == []
   expect family.pids([process(9, 1, session: 7)]) == [9]
   expect family.pids([process(10, 1, session: 7)]) == [10]
 }
 
+test "the root's session is followed even if no sample saw the root, unless a stranger leads it" {
+  var family = Family(7), other = Family(7)
+  expect family.pids([process(9, 1, session: 7)]) == [9]
+  expect other.pids([process(7, 1, session: 7, start_time: 50), process(9, 1, session: 7)]) == []
+}
+
+test "an orphan that was never seen is lost outside a followed session" {
+  var family = Family(7)
+  expect family.pids([process(7, 1)]) == []
+  expect family.pids([process(7, 1), process(9, 1)]) == []
+}
+
 test "a session is followed until a complete census finds it empty" {
-  var family = Family()
+  var family = Family(7)
   expect family.pids([process(7, 1, session: 7)]) == []
   expect family.pids([], is_complete: false) == []
   expect family.pids([process(9, 1, session: 7)]) == [9]
@@ -50,7 +69,7 @@ test "a session is followed until a complete census finds it empty" {
 }
 
 test "a session that the family didn't start isn't searched" {
-  var family = Family()
+  var family = Family(7)
   expect family.pids([
     process(5, 1, session: 5),
     process(7, 5, session: 5),

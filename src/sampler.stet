@@ -16,7 +16,7 @@ type Probe {
   check: Check,
   found: Found,
   meter: Meter,
-  family: Family = Family(),
+  family: Family,
   file: FileWatch = FileWatch(),
   last_word: Reading? = none,
 }
@@ -28,10 +28,23 @@ type Attempt<T> = ok(T) | failed(io.Error)
 pub fn Sampler.new(checks: [Check], targets: Map<Target, Found>, limits: Limits) -> Sampler {
   probes = checks.map(check => {
     found = targets.get(check.subject.target) else panic("every check's target was looked up")
-    Probe { check, found, meter: Meter(limits) }
+    Probe {
+      check,
+      found,
+      meter: Meter(limits),
+      family: Family(root_pid(check.subject.target, found)),
+    }
   })
 
   Sampler { probes }
+}
+
+fn root_pid(target: Target, found: Found) -> Int? {
+  match (target, found) {
+    (:id(pid), _) => pid
+    (_, :running(id)) => id.pid
+    else => none
+  }
 }
 
 pub fn Sampler.read(edit self, host: any Kernel) -> List<Reading> {
