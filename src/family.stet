@@ -42,6 +42,14 @@ pub fn Family.update(
   descendants
 }
 
+// Takes in a process that started after the last update's census, if it's a descendant.
+pub fn Family.admit(edit self, root: Status?, process: Status) -> Bool {
+  @forget_if_reused(root, process.id)
+  if not @is_related(root, process) { return false }
+  @add(process)
+  true
+}
+
 // What was known about an ID no longer holds once another process has it.
 fn Family.forget_if_reused(edit self, root: Status?, id: Identity) {
   if id == root?.id or @known.get(id.pid) == id { return }

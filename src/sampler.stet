@@ -2,7 +2,7 @@
 import io
 import ./activity { Limits }
 import ./census { Census }
-import ./condition { Check, Target }
+import ./condition { Check, Scope, Target }
 import ./family { Family }
 import ./group { Group }
 import ./kernel { Kernel, Status }
@@ -75,13 +75,16 @@ fn Probe.root(self, host: any Kernel) -> Status? {
   if @found is :running(id) { kernel.status_of(host, id) } else { none }
 }
 
-fn Probe.group(edit self, host: any Kernel, root: Status?, census: Attempt<Census>?) -> Group {
-  subject = @check.subject
-  if subject.scope is :process {
-    return Group { subject, root, descendants: [], is_complete: true }
-  }
+// A check on a single process has no use for the census, even if another check needed one.
+fn census_for(scope: Scope, census: Attempt<Census>?) -> read Census? {
+  if scope is :process { return none }
+  some(taken) = census else panic("a census is taken if any check needs one")
+  taken.value()
+}
 
-  taken = (census else panic("a family's check gets a census")).value()
+fn Probe.group(edit self, host: any Kernel, root: Status?, census: read Census?) -> Group {
+  subject = @check.subject
+  taken = census else return Group { subject, root, descendants: [], is_complete: true }
 
   // This fails for a member that's only hidden, which mustn't be taken for one that has exited.
   unhidden = @family.absent(taken.processes).filter_map(id => kernel.status_of(host, id))
@@ -117,13 +120,15 @@ fn Probe.answer(
     return reading.never_again("no process is named {@check.subject.target}")
   }
 
-  group = @group(host, root.value(), census)
+  status = root.value()
+  taken = census_for(@check.subject.scope, census)
+  group = @group(host, status, taken)
   match @check.test {
     :running => group.is_running()
     :exited => group.has_exited()
     :quiet => @meter.is_quiet(host, group)
     :busy => @meter.is_busy(host, group)
-    :opened(path) => @file.is_opened(host, group, path)
-    :closed(path) => @file.is_closed(host, group, path)
+    :opened(path) => @file.is_opened(host, group, edit @family, taken, path)
+    :closed(path) => @file.is_closed(host, group, edit @family, taken, path)
   }
 }

@@ -22,7 +22,7 @@ type Pace = Int where 5 <= it <= 40
 data Scene {
   legs: Legs,
   counter: Counter,  // The first ID that's handed out.
-  idle: Few,         // Strangers that do nothing.
+  idle: Few,         // Strangers that do nothing, besides the one with that ID.
   churn: Pace?,      // Another stranger starts, and one exits, after this many milliseconds.
   interval: Pace,
 }
@@ -35,7 +35,7 @@ const head_start = 10ms
 
 // The family and the strangers, with IDs in the order of their births, as Linux gives them.
 fn Scene.scripts(self) -> List<Script> {
-  var born = List.filled(@idle, Script { pid: 1 })
+  var born = List.filled(1 + @idle, Script { pid: 1 })
   if @churn is some(pace) {
     for turn in 0..150 {
       born.push(Script { pid: 1, life: during(turn * pace * 1ms, (turn + 1) * pace * 1ms) })
@@ -57,7 +57,7 @@ fn Scene.scripts(self) -> List<Script> {
 }
 
 fn Scene.family(self) -> List<Script> {
-  var members = List<Script>(), start = 0s, birth = 0s
+  var members = List<Script>(), start = 0s, birth = 1s  // The leader is the oldest.
   for leg in @legs + [Leg { rest: 0, fork: 0, linger: none }] {
     handover = max(start, head_start) + (1 + leg.rest + leg.fork) * 1ms
     life = during(start, handover + (leg.linger else 0) * 1ms)

@@ -61,6 +61,19 @@ class Handover(Case):
             with self.subTest(line):
                 self.assert_ends(waiter, TIMED_OUT, "unmet")
 
+    def test_a_relay_keeps_a_deleted_file_open(self):
+        leader = self.relay()
+        waiter = self.wait(f"-t 2s -i 5ms tree of {leader.pid} closed F")
+        self.assert_waits(waiter, 1)
+        os.remove("F")
+        self.assert_ends(waiter, TIMED_OUT, "unmet")
+
+    def test_a_family_that_keeps_forking_can_have_a_file_closed(self):
+        self.crowd()
+        open("other", "w").close()
+        shell = self.spawn("timeout", "20", "sh", "-c", "while :; do /bin/true; done")
+        self.assert_ends(self.wait(f"-t 15s tree of {shell.pid} closed other for 2s"), MET)
+
     def test_the_end_of_a_relay_is_told_promptly(self):
         leader = self.relay(seconds=3)
         self.assert_ends(self.wait(f"-t 10s tree of {leader.pid} exited"), MET)
