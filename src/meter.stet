@@ -63,17 +63,21 @@ type Change = unknown(Text) | calm | working(Text) | disturbed(Text)
 fn Meter.sample(edit self, host: any Kernel, group: Group) -> Change {
   before = @previous.take()
   now = take_snapshot(host, group, before)
-  change: Change = if group.members().first_where(status => not now.members.has(status.id))
-      is some(lost) {
-    :disturbed("{lost} exited")
-  } else if before is some(earlier) {
+  lost = group.members().first_where(status => not now.members.has(status.id))
+  change: Change = if before is some(earlier) {
     change_between(earlier, now, @limits)
   } else {
     :unknown("there was no earlier sample to compare with")
   }
 
   @previous = now
-  change
+
+  // One that exits as it's being read doesn't hide the others' work.
+  if change is not :working(_) and lost is some(status) {
+    :disturbed("{status} exited")
+  } else {
+    change
+  }
 }
 
 fn take_snapshot(host: any Kernel, group: Group, before: Snapshot?) -> Snapshot {

@@ -214,6 +214,16 @@ test "busy then quiet waits for work that hasn't begun" {
   expect run("7 busy then 7 quiet for 5s", scripts) == (:met, 31s)
 }
 
+test "one child's work counts, even if another exits while it's being sampled" {
+  scripts = [
+    Script { pid: 7 },
+    Script { pid: 8, parent: 7, computes: [during(0s)], delay: 100ms },
+    Script { pid: 9, parent: 7, life: during(1s, 1.15s) },
+  ]
+
+  expect run("children of 7 busy", scripts) == (:met, 1.2s)
+}
+
 test "a stopped process is neither quiet nor busy" {
   expect run("7 quiet or 7 busy", [Script { pid: 7, stopped: [during(0s, 9s)] }]) == (:met, 9s)
 }
