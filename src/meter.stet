@@ -27,13 +27,12 @@ pub fn Meter.is_quiet(edit self, host: any Kernel, group: Group) -> Reading {
   // Once the named process has exited, there's no point in waiting for it.
   claim if succeeds
       and group.root is none
-      and (group.subject.scope is :tree
-        or (group.is_complete
-          and (group.subject.scope is :process or group.descendants.is_empty()))) {
+      and (group.subject.scope is not :children
+        or (group.is_complete and group.descendants.is_empty())) {
     result.truth is :never_again
   }
 
-  if group.subject.scope is :tree and group.root is none {
+  if group.subject.scope is not :children and group.root is none {
     return reading.never_again("{group.subject.target} has exited")
   }
 
