@@ -95,3 +95,11 @@ test "a wait that needs a member is impossible once the last has exited" (scene:
 test "a family has closed a file once its last holder has" (scene: Scene) {
   scene.expect_ending("tree of {leader} closed data.csv", :met, scene.closed())
 }
+
+// Generated scenes seldom line these up.
+test "a handover is followed as the IDs start again from the bottom" {
+  leg = Leg { rest: each(0..4), fork: 0, linger: none }
+  counter = Counter(pid_limit - each(1..12))
+  scene = Scene { legs: List.filled(12, leg), counter, idle: 0, churn: none, interval: 5 }
+  scene.expect_ending("tree of {leader} exited", :met, scene.gone())
+}
