@@ -2,14 +2,8 @@
 
 ## Open questions
 
-- **Are children quiet once they have all exited?** No, since "an exited process never counts as
-  quiet". A child's exit restarts the clock, after which the remaining children can be quiet. With
-  none left, the wait goes on while their parent lives. Add `or children of P exited` to accept that.
-- **Is a step a state or an event?** A state. `A then B` needs B to be true after A was met. What B
-  did earlier earns nothing, but B needn't become true afresh, so `1 exited then 2 exited` is met
-  even if 2 went first. To demand the order, write `1 exited and 2 running then 2 exited`.
-- **Is a file that doesn't exist closed?** Not until it has been seen, so that a mistyped path can't
-  release a script.
+- **Is P's session followed if P exited before the wait began?** Yes, when P is given by its ID, since
+  a launcher often exits at once and the session can only be its own. P itself counts as exited.
 
 ## Rules that must always hold
 
@@ -21,9 +15,21 @@
 5. A wait that has become impossible ends at once, and one that could still succeed is never given
    up before its deadline.
 6. When a wait fails, I'm told which condition is unmet, and why.
+7. While any followed member of a family is alive, the family never counts as exited, and no wait is
+   called impossible on the ground that it has. A handover doesn't lose later members, or make a
+   file that they inherit look closed.
+8. Once a family really is gone, I'm told promptly, even while unrelated processes keep starting and
+   exiting.
 
 ## Other rules
 
+- Children that have all exited aren't quiet. A child's exit restarts the clock, after which the
+  remaining children can be quiet. With none left, the wait goes on while their parent lives. Add
+  `or children of P exited` to accept that.
+- A step is a state, and not an event. `A then B` needs B to be true after A was met. What B did
+  earlier earns nothing, but B needn't become true afresh, so `1 exited then 2 exited` is met even if
+  2 went first. To demand the order, write `1 exited and 2 running then 2 exited`.
+- A file that was never seen isn't closed, so that a mistyped path can't release a script.
 - A name is the kernel's name for the process, as `ps -e` shows it, which for a script is its file
   name. If workers share it with their parent, it means the parent. If unrelated processes share it,
   it's refused, and so is a thread's ID.
@@ -36,6 +42,8 @@
 - Quiet and busy compare two samples, so the first sample never meets them.
 - A sample is missing if it can't be read, even for lack of permission, or if it's late by more than
   the interval or half a second, whichever is longer.
+- A sample reads new processes for up to a quarter of a second. If they're still starting too fast,
+  it's missing for any check whose answer depends on having found the whole family.
 - The last sample is taken at the deadline, and still counts if it's late.
 - A file that's renamed or deleted during the wait stays open until its descriptors are closed. An
   exited process has closed everything, but if the file was never seen, that wait is impossible.

@@ -5,6 +5,11 @@ and explains which condition is still unmet. Use it in place of a fixed `sleep`.
 
     settle importer closed in.csv then children of importer quiet for 10s
 
+**`closed` is also true before the file has been opened,** so long as it exists. If the importer may
+not have got that far, wait for the opening first. A sample has to catch the file open for this:
+
+    settle importer opened in.csv then importer closed in.csv then children of importer quiet for 10s
+
 It prints nothing if the condition is met. Otherwise it says why not, on standard error:
 
     settle: out of time after 36s: needs at least 10s more, and has 4s
@@ -65,8 +70,11 @@ It only reads /proc, so testing for `quiet`, `busy` or a file takes the process'
 
 - A file that's opened and closed again between two samples, or is only mapped into memory.
 - Bytes that go through `send` and `recv`, which Linux doesn't count. Their CPU time does count.
-- A child that was orphaned before any sample saw it, unless it's in a session that P or one of its
-  descendants was seen to lead.
+- A child that was orphaned before any sample saw it, unless it's in a session that P started, or
+  that one of its descendants was seen to lead.
+- A process that starts during a sample, if the system doesn't give the newest process ID in
+  /proc/loadavg, as some sandboxes don't. Without that file, checks on a family are always missing,
+  and names are refused.
 
 A file system that hangs can hold a file check up past the deadline.
 
@@ -82,9 +90,11 @@ These are proved for every condition and every series of samples, taking the sam
 
 It's also proved that the test for quiet never passes a process that the sample found to have exited,
 or an empty group, and that it rules out for good a named process that has exited. A named process is
-only recognized again if both its ID and its start time match.
+only recognized again if both its ID and its start time match. The test for `exited` passes exactly
+when the sample has no member and says that it missed none. That it really missed none is only tested.
 
 The rest is only tested: reading /proc, finding processes, their children and their files, what
 counts as work, the timing of samples, parsing, the explanations, spotting a condition that
 contradicts itself, and that an impossible wait ends promptly. The tests use scripted processes in
-simulated time, and the scripts in test/ use real ones.
+simulated time, including generated handovers in the middle of a sample, and the scripts in test/ use
+real ones.
