@@ -20,8 +20,12 @@ type Probe {
   file: FileWatch = FileWatch(),
   last_word: Reading? = none,
 }
+  claim if @last_word is some(final) { final.truth is :never_again }
 
 pub type Sampler { probes: List<Probe> }
+
+// For each check, whether a sample has said that it can never hold again.
+pub spec fn Sampler.ruled_out(self) -> [Bool] { @probes.map(probe => probe.last_word is not none) }
 
 type Attempt<T> = ok(T) | failed(io.Error)
 
@@ -48,6 +52,13 @@ fn root_pid(target: Target, found: Found) -> Int? {
 }
 
 pub fn Sampler.read(edit self, host: any Kernel) -> List<Reading> {
+  // Every check is answered, and one that has been ruled out stays so.
+  claim result.size == @ruled_out().size, result.size == (old self).ruled_out().size
+  claim every index, answer in result {
+    @ruled_out()[index] == (answer.truth is :never_again)
+      and if (old self).ruled_out()[index] { answer.truth is :never_again }
+  }
+
   // The roots come first, so that the census has every child that an exited root left behind.
   roots = @probes.map(probe => attempt(() => probe.root(host)))
   needs_census = @probes.any(probe => probe.check.subject.scope is not :process)
@@ -99,6 +110,9 @@ fn Probe.read(
   census: Attempt<Census>?,
 ) -> Reading {
   // Waits are given up on the strength of `:never_again`, so it's never taken back.
+  claim (@last_word is not none) == (result.truth is :never_again)
+  claim if old @last_word is not none { result.truth is :never_again }
+
   if @last_word is some(final) { return final }
   answer = @answer(host, root, census) catch e {
     @meter.forget()
