@@ -1,7 +1,7 @@
 // What a condition means over a whole history of samples, in the spec's own terms. It's never run:
 // src/progress.stet, which keeps no history, is proved to agree with it.
 import ./condition { Condition, Span }
-import ./progress { Progress, Sample }
+import ./progress { Progress, Sample, Verdict }
 
 part proofs/meaning, proofs/prospects
 
@@ -95,89 +95,111 @@ pub spec fn rounding(condition: Condition, pace: Span) -> Int {
   }
 }
 
-// The claims below are an induction. A new Progress tracks its condition, each sample keeps
-// that true, and a Progress that tracks its condition gives the right verdict.
-pub proof fn start_tracks(condition: Condition, history: [Sample]) {
-  claim tracks(progress.start(condition), condition, history, 0, 0)
+// A wait's samples, and then whatever might have come next.
+pub spec data Course { samples: List<Sample> }
+
+pub spec fn Course.continues(self, history: [Sample]) -> Bool {
+  history.is_prefix_of(@samples) and is_in_order(@samples) and keeps_its_word(@samples)
 }
 
-pub proof fn after_tracks(tracked: Progress, condition: Condition, history: [Sample], at: Size) {
-  require is_in_order(history), at < history.size, tracks(tracked, condition, history, 0, at)
-  claim if tracked.after(history[at]) returns next { tracks(next, condition, history, 0, at + 1) }
-
-  step_tracks(tracked, condition, history, 0, at)
-}
-
-pub proof fn met_exactly_when_meant(
-  tracked: Progress,
+// Whether this is how the wait should end at sample `at`, or if it's none, that it should go on.
+pub spec fn is_right(
+  verdict: Verdict?,
   condition: Condition,
   history: [Sample],
-  at: Size,
+  at: Int,
   deadline: Duration,
-) {
-  require at < history.size, tracks(tracked, condition, history, 0, at + 1)
-  claim if tracked.verdict(history[at], deadline) returns verdict {
-    (verdict == :met) == is_met(condition, history, 0, at)
-  }
-}
+) -> Bool {
+  if not (0 <= at < history.size) { return false }
+  if is_met(condition, history, 0, at) { return verdict is some(:met) }
+  is_hopeless = is_ruled_out(condition, history, 0, at)
+  match verdict {
+    some(:met) => false
+    some(:impossible) => is_hopeless
+      and every later in at..history.size { not is_met(condition, history, 0, later) }
+    some(:timed_out) => not is_hopeless and history[at].began >= deadline
+    some(:too_late(_)) => not is_hopeless and every later in at..history.size {
+      if is_met(condition, history, 0, later) { history[later].began > deadline }
+    }
 
-// The history goes on past sample `at`, and so stands for whatever might have happened next.
-pub proof fn never_gives_up_too_soon(
-  tracked: Progress,
-  condition: Condition,
-  history: [Sample],
-  at: Size,
-  deadline: Duration,
-) {
-  require is_in_order(history), keeps_its_word(history)
-  require at < history.size, tracks(tracked, condition, history, 0, at + 1)
-  claim if tracked.verdict(history[at], deadline) returns verdict {
-    every later in at..history.size {
-      if is_met(condition, history, 0, later) {
-        match verdict {
-          some(:impossible) => false
-          some(:too_late(_)) => history[later].began > deadline
-          some(:timed_out) => history[at].began >= deadline
-          some(:met) | none => true
-        }
+    // Nobody is kept waiting in vain. If all goes well from here, the condition is met by the
+    // deadline, but for the rounding to whole samples.
+    none => not is_hopeless and history[at].began < deadline and every pace: Span {
+      if goes_well(history, at, pace) {
+        is_met_after(condition, history, 0, deadline.micros() + rounding(condition, pace))
       }
     }
   }
-
-  time_is_needed(tracked, condition, history, 0, at)
 }
 
-pub proof fn impossible_exactly_when_ruled_out(
-  tracked: Progress,
+// Whether `verdict` is right at the last sample, and it was right to go on at each one before.
+pub spec fn ends_rightly(
+  verdict: Verdict?,
   condition: Condition,
   history: [Sample],
-  at: Size,
   deadline: Duration,
-) {
-  require at < history.size, tracks(tracked, condition, history, 0, at + 1)
-  claim if tracked.verdict(history[at], deadline) returns verdict {
-    (verdict == :impossible)
-      == (not is_met(condition, history, 0, at) and is_ruled_out(condition, history, 0, at))
-  }
+) -> Bool {
+  opaque
 
-  no_time_is_enough(tracked, condition, history, 0, at)
+  every course: Course {
+    if course.continues(history) {
+      every at in 0..history.size {
+        is_right(
+          if at == history.size - 1 { verdict } else { none },
+          condition,
+          course.samples,
+          at,
+          deadline,
+        )
+      }
+    }
+  }
 }
 
-// Nobody is kept waiting in vain. If the wait goes on at sample `at`, and all goes well from there,
-// the condition is met by the deadline, but for the rounding to whole samples.
-pub proof fn never_waits_in_vain(
-  tracked: Progress,
+// Whether `tracked` has been given just these samples.
+pub spec fn has_seen(tracked: Progress, condition: Condition, history: [Sample]) -> Bool {
+  opaque
+
+  every course: Course {
+    if course.continues(history) { tracks(tracked, condition, course.samples, 0, history.size) }
+  }
+}
+
+// This lemma and the next are the induction that `waiting.wait` rests on.
+pub proof fn starts_rightly(tracked: Progress, condition: Condition, deadline: Duration) {
+  require tracked == progress.start(condition)
+  claim has_seen(tracked, condition, []), ends_rightly(none, condition, [], deadline)
+
+  prove every course: Course { tracks(tracked, condition, course.samples, 0, 0) } by {
+    start_tracks(condition, course.samples)
+  }
+}
+
+pub proof fn steps_rightly(
+  was: Progress,
   condition: Condition,
   history: [Sample],
-  at: Size,
+  sample: Sample,
   deadline: Duration,
-  pace: Span,
 ) {
-  require is_in_order(history), goes_well(history, at, pace)
-  require at < history.size, tracks(tracked, condition, history, 0, at + 1)
-  claim if tracked.verdict(history[at], deadline) returns none {
-    is_met_after(condition, history, 0, deadline.micros() + rounding(condition, pace))
+  require has_seen(was, condition, history), ends_rightly(none, condition, history, deadline)
+  claim if was.after(sample) returns next and next.verdict(sample, deadline) returns verdict {
+    has_seen(next, condition, history + [sample])
+      and ends_rightly(verdict, condition, history + [sample], deadline)
   }
 
-  time_is_enough(tracked, condition, history, 0, at, pace)
+  if was.after(sample) returns next and next.verdict(sample, deadline) returns verdict {
+    prove every course: Course {
+      if course.continues(history + [sample]) {
+        course.continues(history)
+          and tracks(next, condition, course.samples, 0, history.size + 1)
+          and is_right(verdict, condition, course.samples, history.size, deadline)
+      }
+    } by {
+      prove course.continues(history)
+      prove course.samples[history.size] == sample
+      step_tracks(was, condition, course.samples, 0, history.size)
+      verdict_is_right(next, condition, course.samples, history.size, deadline)
+    }
+  }
 }

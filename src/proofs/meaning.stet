@@ -67,6 +67,10 @@ spec fn first_met(condition: Condition, history: [Sample], first: Int, next: Int
   if before < next - 1 or is_met(condition, history, first, next - 1) { before } else { next }
 }
 
+proof fn start_tracks(condition: Condition, history: [Sample]) {
+  claim tracks(progress.start(condition), condition, history, 0, 0)
+}
+
 // A Progress that has seen no samples can begin to count at any of them.
 proof fn fresh_anywhere(
   tracked: Progress,
@@ -175,5 +179,31 @@ proof fn time_is_needed(
       }
     }
     else => {}
+  }
+}
+
+proof fn verdict_is_right(
+  tracked: Progress,
+  condition: Condition,
+  history: [Sample],
+  at: Int,
+  deadline: Duration,
+) {
+  require is_in_order(history), keeps_its_word(history)
+  require 0 <= at < history.size, tracks(tracked, condition, history, 0, at + 1)
+  claim if tracked.verdict(history[at], deadline) returns verdict {
+    is_right(verdict, condition, history, at, deadline)
+  }
+
+  time_is_needed(tracked, condition, history, 0, at)
+  no_time_is_enough(tracked, condition, history, 0, at)
+  if tracked.verdict(history[at], deadline) returns none {
+    prove every pace: Span {
+      if goes_well(history, at, pace) {
+        is_met_after(condition, history, 0, deadline.micros() + rounding(condition, pace))
+      }
+    } by {
+      time_is_enough(tracked, condition, history, 0, at, pace)
+    }
   }
 }
