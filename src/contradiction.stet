@@ -1,5 +1,8 @@
 // Spots a condition that can't be met whatever the processes do, so that it isn't waited for.
 import ./condition { Check, Condition, Plan, Scope, Subject, Test }
+import ./world { Story, World }
+
+part proofs/contradiction
 
 pub data Contradiction { needed: Check, excluded: Check }
 
@@ -8,6 +11,8 @@ Contradiction is Shown {
 }
 
 pub fn find(plan: Plan) -> Contradiction? {
+  claim if result is not none { world.is_unmeetable(plan.condition, plan.checks) }
+
   _ = needs(plan.condition, plan.checks, []) catch e { return e }
   none
 }
@@ -19,6 +24,9 @@ type Settled = List<Frozen<Set<Check>>>
 // Returns checks that hold whenever the condition is met. Fails if it never can be.
 fn needs(condition: Condition, checks: [Check], settled: Settled) -> Set<Check>
     fails Contradiction {
+  claim if succeeds { is_needed(result, condition, checks, settled) }
+  claim if fails { is_never_met(condition, checks, settled) }
+
   match condition {
     :check(index) => {
       rule_out(checks[index], check => settled.any(earlier => earlier.has(check)))
@@ -37,6 +45,7 @@ fn needs(condition: Condition, checks: [Check], settled: Settled) -> Set<Check>
     }
     :sequence(first, second) => {
       lasting = Frozen.of(needs(first, checks, settled).filter(check => is_lasting(check)))
+      proof sequence_needs(first, second, checks, settled, lasting)
       needs(second, checks, (copy settled) + [lasting]).union(lasting)
     }
   }
@@ -55,6 +64,10 @@ fn rule_out(excluded: Check, holds: fn(Check) -> Bool) {
 
 // The checks that keep this one from holding. Each pair is listed on one side only.
 fn opposites(check: Check) -> List<Check> {
+  claim every opposite in result {
+    every now: World { not (now.allows(check) and now.allows(opposite)) }
+  }
+
   subject = check.subject
   var found: List<Check> = [exit_of(subject, subject.scope), exit_of(subject, :tree)]
   match check.test {

@@ -30,6 +30,7 @@ test "a condition that could be met is left alone" {
       "7 exited then tree of 7 running",
       "children of 7 exited then children of 7 running",
       "7 exited then ( 7 quiet or 8 quiet )",
+      "7 exited then ( 8 quiet or 7 quiet )",
       "( 7 exited or 8 exited ) then 7 quiet",
       "( 7 quiet then 8 quiet ) and 7 busy",
       "( 7 running then 8 quiet ) and 7 exited",

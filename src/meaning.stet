@@ -25,6 +25,19 @@ pub spec fn is_met(condition: Condition, history: [Sample], first: Int, at: Int)
   }
 }
 
+// The first sample before `next` that meets the condition, or `next` if there's none.
+pub spec fn first_met(condition: Condition, history: [Sample], first: Int, next: Int) -> Int {
+  decreases next - first
+  claim result <= next
+  claim if first <= next { first <= result }
+  claim if result < next { is_met(condition, history, first, result) }
+  claim every step in first..result { not is_met(condition, history, first, step) }
+
+  if next <= first { return next }
+  before = first_met(condition, history, first, next - 1)
+  if before < next - 1 or is_met(condition, history, first, next - 1) { before } else { next }
+}
+
 // Whether every sample that begins after `micros` meets the condition.
 pub spec fn is_met_after(condition: Condition, history: [Sample], first: Int, micros: Int) -> Bool {
   every at in 0..history.size {

@@ -54,19 +54,6 @@ spec fn run_start(inner: Condition, history: [Sample], first: Int, next: Int) ->
   if history[next - 1].follows_gap { next - 1 } else { run_start(inner, history, first, next - 1) }
 }
 
-// The first sample before `next` that meets the condition, or `next` if there's none.
-spec fn first_met(condition: Condition, history: [Sample], first: Int, next: Int) -> Int {
-  decreases next - first
-  claim result <= next
-  claim if first <= next { first <= result }
-  claim if result < next { is_met(condition, history, first, result) }
-  claim every step in first..result { not is_met(condition, history, first, step) }
-
-  if next <= first { return next }
-  before = first_met(condition, history, first, next - 1)
-  if before < next - 1 or is_met(condition, history, first, next - 1) { before } else { next }
-}
-
 proof fn start_tracks(condition: Condition, history: [Sample]) {
   claim tracks(progress.start(condition), condition, history, 0, 0)
 }

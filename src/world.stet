@@ -1,0 +1,122 @@
+// What processes can do, and what a check says about them, as README.md puts it. It's never run:
+// src/contradiction.stet is proved to rule out nothing that could happen here.
+import ./condition { Check, Condition, Subject, Target }
+import ./meaning
+import ./progress { Sample }
+
+// The processes at the time of one sample.
+pub spec data World {
+  alive: SpecSet<Target>,
+  parents: SpecSet<Target>,  // Those that have a living descendant.
+  working: SpecSet<Subject>,
+  open_files: SpecSet<(Subject, Text)>,
+}
+
+spec fn World.has_member(self, subject: Subject) -> Bool {
+  match subject.scope {
+    :process => @alive.has(subject.target)
+    :children => @parents.has(subject.target)
+    :tree => @alive.has(subject.target) or @parents.has(subject.target)
+  }
+}
+
+pub spec fn World.allows(self, check: Check) -> Bool {
+  subject = check.subject
+  match check.test {
+    :running => @has_member(subject)
+    :exited => not @has_member(subject)
+    :busy => @has_member(subject) and @working.has(subject)
+    :quiet => @has_member(subject)
+      and not @working.has(subject)
+      and (subject.scope is :children or @alive.has(subject.target))
+    :opened(path) => @has_member(subject) and @open_files.has((subject, path))
+    :closed(path) => not (@has_member(subject) and @open_files.has((subject, path)))
+  }
+}
+
+// A world for each sample.
+pub spec data Story { worlds: List<World> }
+
+// Anything can happen, except that a process comes back, or a family that's all gone does.
+pub spec fn Story.is_possible(self) -> Bool {
+  every later, now in @worlds {
+    every earlier in 0..later {
+      was = @worlds[earlier]
+      every target: Target {
+        (if now.alive.has(target) { was.alive.has(target) })
+          and if now.parents.has(target) { was.alive.has(target) or was.parents.has(target) }
+      }
+    }
+  }
+}
+
+// Like `meaning.is_met`, but easier to meet, since no span is timed.
+pub spec fn Story.could_meet(
+  self,
+  condition: Condition,
+  checks: [Check],
+  first: Int,
+  at: Int,
+) -> Bool {
+  if not (0 <= first <= at < @worlds.size) { return false }
+  match condition {
+    :check(index) => checks.get(index) is some(check) and @worlds[at].allows(check)
+    :held(inner, _) => @could_meet(inner, checks, first, at)
+    :both(left, right) =>
+      @could_meet(left, checks, first, at) and @could_meet(right, checks, first, at)
+    :either(left, right) =>
+      @could_meet(left, checks, first, at) or @could_meet(right, checks, first, at)
+    :sequence(earlier, later) => any done in first..at {
+      @could_meet(earlier, checks, first, done) and @could_meet(later, checks, done + 1, at)
+    }
+  }
+}
+
+// Whether no processes could meet the condition, whatever they did.
+pub spec fn is_unmeetable(condition: Condition, checks: [Check]) -> Bool {
+  every story: Story {
+    every at in 0..story.worlds.size {
+      every first in 0..at + 1 {
+        not (story.is_possible() and story.could_meet(condition, checks, first, at))
+      }
+    }
+  }
+}
+
+// Whether the story is possible, and each `:yes` among the samples was true in it.
+pub spec fn Story.bears_out(self, history: [Sample], checks: [Check]) -> Bool {
+  @is_possible() and @worlds.size == history.size and every at, sample in history {
+    every index, truth in sample.truths {
+      if truth is :yes { index < checks.size and @worlds[at].allows(checks[index]) }
+    }
+  }
+}
+
+// So no truthful samples meet a condition that's unmeetable.
+pub proof fn met_only_if_it_could_be(
+  story: Story,
+  condition: Condition,
+  checks: [Check],
+  history: [Sample],
+  first: Int,
+  at: Int,
+) {
+  require story.bears_out(history, checks)
+  claim if meaning.is_met(condition, history, first, at) {
+    story.could_meet(condition, checks, first, at)
+  }
+
+  match condition {
+    :check(_) => {}
+    :held(inner, _) => met_only_if_it_could_be(story, inner, checks, history, first, at)
+    :both(left, right) | :either(left, right) => {
+      met_only_if_it_could_be(story, left, checks, history, first, at)
+      met_only_if_it_could_be(story, right, checks, history, first, at)
+    }
+    :sequence(earlier, later) => {
+      spec done = meaning.first_met(earlier, history, first, at)
+      met_only_if_it_could_be(story, earlier, checks, history, first, done)
+      met_only_if_it_could_be(story, later, checks, history, done + 1, at)
+    }
+  }
+}
