@@ -69,15 +69,17 @@ fn opposites(check: Check) -> List<Check> {
   }
 
   subject = check.subject
+  tree = Subject { ..subject, scope: :tree }
   var found: List<Check> = [exit_of(subject, subject.scope), exit_of(subject, :tree)]
   match check.test {
     :exited | :closed(_) => return []
-    :running | :busy => {}
-    :opened(path) => found.push(Check { subject, test: :closed(path) })
-    :quiet => {
-      found.push(Check { subject, test: :busy })
-      if subject.scope is :tree { found.push(exit_of(subject, :process)) }
-    }
+    :running => {}
+    :busy => found.extend([Check { subject, test: :quiet }, Check { subject: tree, test: :quiet }])
+    :opened(path) => found.extend([
+      Check { subject, test: :closed(path) },
+      Check { subject: tree, test: :closed(path) },
+    ])
+    :quiet => if subject.scope is :tree { found.push(exit_of(subject, :process)) }
   }
 
   found

@@ -1,4 +1,9 @@
+import tasks
+import ./activity { Limits }
+import ./fake_kernel { FakeKernel, Period, Script, during }
+import ./lookup
 import ./parser
+import ./sampler { Sampler }
 
 fn is_contradictory(line: Str) -> Bool {
   find(parser.parse(line.words().map(word => "{word}"))) is not none
@@ -36,4 +41,75 @@ test "a condition that could be met is left alone" {
       "( 7 running then 8 quiet ) and 7 exited",
     )
   )
+}
+
+// Every check on process 7 and its family.
+fn all_checks() -> List<Check> {
+  tests: List<Test> = [:running, :exited, :quiet, :busy, :opened("data.csv"), :closed("data.csv")]
+  Scope.all.flat_map(scope => tests.map(test => Check {
+    subject: Subject { scope, target: :id(7) },
+    test,
+  }))
+}
+
+// A process that works, or holds the file, in either half of a scene or in neither.
+fn variations(script: Script, lives: [Period]) -> List<Script> {
+  halves: List<List<Period>> = [[], [during(0s, 2s)], [during(2s)]]
+  lives.flat_map(life => halves.flat_map(computes => halves.map(holds => Script {
+    ..script,
+    life,
+    computes,
+    holds,
+  })))
+}
+
+// Notes each `A and B` and each `A then B` that the real sampler finds true of these processes.
+fn observe(
+  scripts: [Script],
+  checks: [Check],
+  edit together: Set<(Size, Size)>,
+  edit in_order: Set<(Size, Size)>,
+) {
+  host = FakeKernel.new(scripts)
+  var sampler = Sampler(checks, lookup.find_targets(host, checks), Limits {}), earlier = Set<Size>()
+  for _ in 0..5 {
+    var holding = List<Size>()
+    for index, answer in sampler.read(host) {
+      if answer.truth is :yes { holding.push(index) }
+    }
+
+    for second in holding {
+      for first in holding { together.add((first, second)) }
+      for first in earlier { in_order.add((first, second)) }
+    }
+
+    earlier.extend(holding)
+    _ = tasks.sleep(1s)
+  }
+}
+
+// This tries what the proof takes from src/world.stet, and that no contradiction is overlooked.
+test "two checks contradict each other exactly when no processes meet them" {
+  checks = all_checks()
+  var together = Set<(Size, Size)>(), in_order = Set<(Size, Size)>()
+  for root in variations(Script { pid: 7 }, [during(0s), during(0s, 2s)]) {
+    for child in variations(Script { pid: 8, parent: 7 }, [
+      during(0s),
+      during(0s, 2s),
+      during(1s),
+    ]) {
+      observe([root, child], checks, edit together, edit in_order)
+    }
+  }
+
+  var misjudged = List<Text>()
+  for first, one in checks {
+    for second, other in checks {
+      (both, sequence) = ("{one} and {other}", "{one} then {other}")
+      if is_contradictory(both) == together.has((first, second)) { misjudged.push(both) }
+      if is_contradictory(sequence) == in_order.has((first, second)) { misjudged.push(sequence) }
+    }
+  }
+
+  expect misjudged == []
 }

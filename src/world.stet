@@ -7,30 +7,28 @@ import ./progress { Sample }
 // The processes at the time of one sample.
 pub spec data World {
   alive: SpecSet<Target>,
-  parents: SpecSet<Target>,  // Those that have a living descendant.
-  working: SpecSet<Subject>,
+  parents: SpecSet<Target>,   // Those that have a living descendant.
+  working: SpecSet<Subject>,  // In this and the next, a tree goes by its two parts.
   open_files: SpecSet<(Subject, Text)>,
-}
-
-spec fn World.has_member(self, subject: Subject) -> Bool {
-  match subject.scope {
-    :process => @alive.has(subject.target)
-    :children => @parents.has(subject.target)
-    :tree => @alive.has(subject.target) or @parents.has(subject.target)
-  }
 }
 
 pub spec fn World.allows(self, check: Check) -> Bool {
   subject = check.subject
+  (root, children) =
+    (Subject { ..subject, scope: :process }, Subject { ..subject, scope: :children })
+  has_root = subject.scope is not :children and @alive.has(subject.target)
+  has_children = subject.scope is not :process and @parents.has(subject.target)
+  is_working = (has_root and @working.has(root)) or (has_children and @working.has(children))
   match check.test {
-    :running => @has_member(subject)
-    :exited => not @has_member(subject)
-    :busy => @has_member(subject) and @working.has(subject)
-    :quiet => @has_member(subject)
-      and not @working.has(subject)
-      and (subject.scope is :children or @alive.has(subject.target))
-    :opened(path) => @has_member(subject) and @open_files.has((subject, path))
-    :closed(path) => not (@has_member(subject) and @open_files.has((subject, path)))
+    :running => has_root or has_children
+    :exited => not has_root and not has_children
+    :busy => is_working
+    :quiet => not is_working and if subject.scope is :children { has_children } else { has_root }
+    :opened(path) | :closed(path) => {
+      is_open = (has_root and @open_files.has((root, path)))
+        or (has_children and @open_files.has((children, path)))
+      is_open == (check.test is :opened(_))
+    }
   }
 }
 
