@@ -50,9 +50,9 @@ Options is cli.Cli {
 type Timeout = Duration where it >= 0s, "can't be negative"
 
 table exit_code(verdict: Verdict) -> u8 {
-  :met                       => 0
-  :timed_out or :too_late(_) => 1
-  :impossible                => 3
+  :met                             => 0
+  :timed_out or :too_late(_)       => 1
+  :impossible or :contradictory(_) => 3
 }
 
 fn refuse(message: Str) -> u8 { io.report(2, "settle: {system.unquoted_line(message)}") }

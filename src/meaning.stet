@@ -1,7 +1,8 @@
 // What a condition means over a whole history of samples, in the spec's own terms. It's never run:
 // src/progress.stet, which keeps no history, is proved to agree with it.
-import ./condition { Condition, Span }
+import ./condition { Check, Condition, Plan, Span }
 import ./progress { Progress, Sample, Verdict }
+import ./world { Story }
 
 part proofs/meaning, proofs/prospects
 
@@ -118,18 +119,24 @@ pub spec fn Course.continues(self, history: [Sample]) -> Bool {
 // Whether this is how the wait should end at sample `at`, or if it's none, that it should go on.
 pub spec fn is_right(
   verdict: Verdict?,
-  condition: Condition,
+  plan: Plan,
   history: [Sample],
   at: Int,
   deadline: Duration,
 ) -> Bool {
   if not (0 <= at < history.size) { return false }
+  condition = plan.condition
   if is_met(condition, history, 0, at) { return verdict is some(:met) }
   is_hopeless = is_ruled_out(condition, history, 0, at)
   match verdict {
     some(:met) => false
     some(:impossible) => is_hopeless
       and every later in at..history.size { not is_met(condition, history, 0, later) }
+    some(:contradictory(_)) => not is_hopeless and every story: Story {
+      if story.bears_out(history, plan.checks) {
+        every later in at..history.size { not is_met(condition, history, 0, later) }
+      }
+    }
     some(:timed_out) => not is_hopeless and history[at].began >= deadline
     some(:too_late(_)) => not is_hopeless and every later in at..history.size {
       if is_met(condition, history, 0, later) { history[later].began > deadline }
@@ -148,7 +155,7 @@ pub spec fn is_right(
 // Whether `verdict` is right at the last sample, and it was right to go on at each one before.
 pub spec fn ends_rightly(
   verdict: Verdict?,
-  condition: Condition,
+  plan: Plan,
   history: [Sample],
   deadline: Duration,
 ) -> Bool {
@@ -159,7 +166,7 @@ pub spec fn ends_rightly(
       every at in 0..history.size {
         is_right(
           if at == history.size - 1 { verdict } else { none },
-          condition,
+          plan,
           course.samples,
           at,
           deadline,
@@ -179,40 +186,42 @@ pub spec fn has_seen(tracked: Progress, condition: Condition, history: [Sample])
 }
 
 // This lemma and the next are the induction that `waiting.wait` rests on.
-pub proof fn starts_rightly(tracked: Progress, condition: Condition, deadline: Duration) {
-  require tracked == progress.start(condition)
-  claim has_seen(tracked, condition, []), ends_rightly(none, condition, [], deadline)
+pub proof fn starts_rightly(tracked: Progress, plan: Plan, deadline: Duration) {
+  require tracked == progress.start(plan.condition)
+  claim has_seen(tracked, plan.condition, []), ends_rightly(none, plan, [], deadline)
 
-  prove every course: Course { tracks(tracked, condition, course.samples, 0, 0) } by {
-    start_tracks(condition, course.samples)
+  prove every course: Course { tracks(tracked, plan.condition, course.samples, 0, 0) } by {
+    start_tracks(plan.condition, course.samples)
   }
 }
 
 pub proof fn steps_rightly(
   was: Progress,
-  condition: Condition,
+  plan: Plan,
   history: [Sample],
   sample: Sample,
   deadline: Duration,
 ) {
-  require has_seen(was, condition, history), ends_rightly(none, condition, history, deadline)
-  claim if was.after(sample) returns next and next.verdict(sample, deadline) returns verdict {
-    has_seen(next, condition, history + [sample])
-      and ends_rightly(verdict, condition, history + [sample], deadline)
+  require has_seen(was, plan.condition, history), ends_rightly(none, plan, history, deadline)
+  claim if was.after(sample) returns next
+      and next.verdict(sample, plan.checks, deadline) returns verdict {
+    has_seen(next, plan.condition, history + [sample])
+      and ends_rightly(verdict, plan, history + [sample], deadline)
   }
 
-  if was.after(sample) returns next and next.verdict(sample, deadline) returns verdict {
+  if was.after(sample) returns next
+      and next.verdict(sample, plan.checks, deadline) returns verdict {
     prove every course: Course {
       if course.continues(history + [sample]) {
         course.continues(history)
-          and tracks(next, condition, course.samples, 0, history.size + 1)
-          and is_right(verdict, condition, course.samples, history.size, deadline)
+          and tracks(next, plan.condition, course.samples, 0, history.size + 1)
+          and is_right(verdict, plan, course.samples, history.size, deadline)
       }
     } by {
       prove course.continues(history)
       prove course.samples[history.size] == sample
-      step_tracks(was, condition, course.samples, 0, history.size)
-      verdict_is_right(next, condition, course.samples, history.size, deadline)
+      step_tracks(was, plan.condition, course.samples, 0, history.size)
+      verdict_is_right(next, plan, course.samples, history.size, deadline)
     }
   }
 }

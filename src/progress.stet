@@ -1,5 +1,6 @@
 // Tracks a condition through time, one sample after another.
-import ./condition { Condition, Span }
+import ./condition { Check, Condition, Plan, Span }
+import ./contradiction { Contradiction }
 
 // What a sample says about one check. After `:never_again`, no later sample says `:yes`.
 pub type Truth = yes | no | missing | never_again
@@ -100,18 +101,46 @@ fn sooner(left: Duration?, right: Duration?) -> Duration? {
   if left is some(one) and right is some(other) { min(one, other) } else { left else right }
 }
 
+// What later samples still have to meet, without the steps that are finished or the alternatives
+// that are ruled out. It's none if there's no way left.
+pub fn Progress.remaining(self, latest: Sample) -> Condition? {
+  match @state {
+    :check(index) => if latest.truths[index] is :never_again { none } else { :check(index) }
+    :held(inner, span, _) => :held(try inner.remaining(latest), span)
+    :both(left, right) => :both(try left.remaining(latest), try right.remaining(latest))
+    :either(left, right) => {
+      one = left.remaining(latest) else return right.remaining(latest)
+      other = right.remaining(latest) else return one
+      :either(one, other)
+    }
+    :sequence(first, second, false) =>
+      :sequence(try first.remaining(latest), try second.remaining(latest))
+    :sequence(_, second, true) => second.remaining(latest)
+  }
+}
+
+// Ruling out one alternative may leave only those that contradict themselves. Until a check is
+// ruled out, there's nothing to find that wasn't there before the wait began.
+fn Progress.contradiction(self, latest: Sample, checks: [Check]) -> Contradiction? {
+  if not latest.truths.has(:never_again) { return none }
+  contradiction.find(Plan { checks, condition: try @remaining(latest) })
+}
+
 pub type Verdict =
   | met
   | impossible
+  // It's impossible too, though each check that it needs could hold.
+  | contradictory(Contradiction)
   | timed_out
   | too_late(needed: Duration)  // The deadline hasn't come, but there's no meeting it.
 
 // How the wait ends at the latest sample, or none if it goes on.
-pub fn Progress.verdict(self, latest: Sample, deadline: Duration) -> Verdict? {
+pub fn Progress.verdict(self, latest: Sample, checks: [Check], deadline: Duration) -> Verdict? {
   claim if latest.began >= deadline { result is not none }
 
   if @is_met { return :met }
   needed = @time_needed(latest) else return :impossible
+  if @contradiction(latest, checks) is some(reason) { return :contradictory(reason) }
   if latest.began >= deadline { return :timed_out }
   if latest.began + needed > deadline { :too_late(needed) } else { none }
 }

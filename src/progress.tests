@@ -1,4 +1,5 @@
 import random
+import ./parser
 
 const a: Condition = :check(0)
 const b: Condition = :check(1)
@@ -144,12 +145,14 @@ test "tracking agrees with a search of the whole history" (seed: u64) {
   }
 }
 
+const unrelated: List<Check> = parser.parse(["7", "quiet", "or", "8", "quiet"]).checks
+
 // Returns the sample at which the wait ends, and how.
 fn ending(condition: Condition, script: Str, deadline: Duration = 1h) -> (Int, Verdict)? {
   var progress = start(condition)
   for at, sample in samples_of(script) {
     progress = progress.after(sample)
-    if progress.verdict(sample, deadline) is some(verdict) { return (at, verdict) }
+    if progress.verdict(sample, unrelated, deadline) is some(verdict) { return (at, verdict) }
   }
 
   none

@@ -32,6 +32,7 @@ pub fn headline(verdict: Verdict?, latest: Sample, deadline: Duration) -> Text {
     none => "still waiting after {time}"
     some(:met) => "met after {time}"
     some(:impossible) => "impossible after {time}"
+    some(:contradictory(reason)) => "impossible after {time}: {reason}"
     some(:timed_out) => "timed out after {duration_text(deadline)}"
     some(:too_late(needed)) => {
       left = duration_text(deadline - latest.began)

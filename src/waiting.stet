@@ -86,32 +86,32 @@ pub fn wait(
   claim result.history.size == take_sample.calls.size, not result.history.is_empty()
   claim meaning.is_in_order(result.history), meaning.keeps_its_word(result.history)
 
-  claim meaning.ends_rightly(result.verdict, plan.condition, result.history, schedule.deadline)
+  claim meaning.ends_rightly(result.verdict, plan, result.history, schedule.deadline)
   claim if result.verdict is none { last Schedule.pause returned false }
 
   origin = Clock.monotonic()
   var tracked = progress.start(plan.condition), journal = Journal(plan.checks)
   var previous_ended: Duration? = none, previous_marks = List<Mark>()
   spec var history: [Sample] = []
-  proof meaning.starts_rightly(tracked, plan.condition, schedule.deadline)
+  proof meaning.starts_rightly(tracked, plan, schedule.deadline)
   loop {
     invariant history.size == take_sample.calls.size
     invariant meaning.is_in_order(history), meaning.keeps_its_word(history)
     invariant previous_ended == history.last()?.ended
     invariant remembers(sampler.ruled_out(), history)
     invariant meaning.has_seen(tracked, plan.condition, history)
-    invariant meaning.ends_rightly(none, plan.condition, history, schedule.deadline)
+    invariant meaning.ends_rightly(none, plan, history, schedule.deadline)
 
     spec ruled_out = sampler.ruled_out()
     (sample, readings) = take_sample(host, edit sampler, schedule, origin, previous_ended)
     proof one_more(history, sample, ruled_out, sampler.ruled_out())
-    proof meaning.steps_rightly(tracked, plan.condition, history, sample, schedule.deadline)
+    proof meaning.steps_rightly(tracked, plan, history, sample, schedule.deadline)
     spec history += [sample]
     previous_ended = sample.ended
 
     tracked = tracked.after(sample)
     journal.record(sample, readings)
-    verdict = tracked.verdict(sample, schedule.deadline)
+    verdict = tracked.verdict(sample, plan.checks, schedule.deadline)
     outcome = Outcome {
       verdict,
       headline: report.headline(verdict, sample, schedule.deadline),

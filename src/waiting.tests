@@ -85,6 +85,25 @@ test "an impossible wait names the step to blame, even before its turn" {
     """
 }
 
+test "a wait is impossible once the ways that are left contradict themselves" {
+  scripts = [Script { pid: 7 }, Script { pid: 8, life: during(0s, 5s) }]
+  line = each(
+    "7 exited and 7 running or 8 busy",
+    "7 exited then ( 7 running or 8 busy )",
+    "( 8 busy or 7 exited ) then 7 running for 2s",
+    "8 running then 7 running and ( 7 exited or 8 busy )",
+  )
+
+  expect outcome_of(line, scripts, every_second).headline
+    == `impossible after 5s: "7 exited" rules out "7 running"`
+}
+
+test "a wait goes on while one way is left that doesn't contradict itself" {
+  scripts = [Script { pid: 7, computes: [during(9s)] }, Script { pid: 8, life: during(0s, 5s) }]
+  expect run("7 exited and 7 running or 8 busy or 7 busy", scripts) == (:met, 10s)
+  expect run("7 quiet and 8 quiet then 7 busy", scripts) == (:met, 10s)
+}
+
 test "a running clock says what last restarted it" {
   scripts = [Script { pid: 7, hidden: [during(3s, 4s)] }]
   expect explanation(

@@ -31,6 +31,13 @@ class Lifetimes(Case):
         sleeper.kill()
         self.assert_ends(waiter, IMPOSSIBLE, f"never .* for 50s: {sleeper.pid} has exited")
 
+    def test_a_wait_ends_once_only_a_contradiction_is_left(self):
+        stayer, leaver = self.spawn("sleep", "100"), self.spawn("sleep", "100")
+        waiter = self.settle(f"{stayer.pid} exited then {stayer.pid} running or {leaver.pid} running")
+        self.assert_waits(waiter)
+        leaver.kill()
+        self.assert_ends(waiter, IMPOSSIBLE, 'impossible after .* exited" rules out .* running"')
+
     def test_missed_samples_restart_the_clock(self):
         sleeper = self.spawn("sleep", "100")
         waiter = self.settle(f"{sleeper.pid} running for 3s")

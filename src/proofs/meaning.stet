@@ -169,22 +169,86 @@ proof fn time_is_needed(
   }
 }
 
-proof fn verdict_is_right(
+// Whatever meets the condition at a sample `at` after `now` could meet what remained of it.
+proof fn remaining_is_needed(
   tracked: Progress,
   condition: Condition,
+  history: [Sample],
+  first: Int,
+  now: Int,
+  at: Int,
+  story: Story,
+  checks: [Check],
+) {
+  spec next = max(first, now + 1)
+
+  require keeps_its_word(history), story.bears_out(history, checks), 0 <= now < at < history.size
+  require tracks(tracked, condition, history, first, next)
+
+  claim if is_met(condition, history, first, at) and tracked.remaining(history[now]) returns left {
+    left is some(rest) and story.could_meet(rest, checks, next, at)
+  }
+
+  match (tracked.state, condition) {
+    (:held(part, _, _), :held(inner, _)) =>
+      remaining_is_needed(part, inner, history, first, now, at, story, checks)
+    (:both(one, other), :both(left, right)) | (:either(one, other), :either(left, right)) => {
+      remaining_is_needed(one, left, history, first, now, at, story, checks)
+      remaining_is_needed(other, right, history, first, now, at, story, checks)
+    }
+    (:sequence(one, other, is_past_first), :sequence(earlier, later)) => {
+      spec done = first_met(earlier, history, first, at)
+      if is_past_first {
+        remaining_is_needed(
+          other,
+          later,
+          history,
+          first_met(earlier, history, first, next) + 1,
+          now,
+          at,
+          story,
+          checks,
+        )
+      } else if done < at {
+        prove next <= done
+        remaining_is_needed(one, earlier, history, first, now, done, story, checks)
+        fresh_anywhere(other, later, history, next, done + 1)
+        remaining_is_needed(other, later, history, done + 1, now, at, story, checks)
+      }
+    }
+    else => {}
+  }
+}
+
+proof fn verdict_is_right(
+  tracked: Progress,
+  plan: Plan,
   history: [Sample],
   at: Int,
   deadline: Duration,
 ) {
   require is_in_order(history), keeps_its_word(history)
-  require 0 <= at < history.size, tracks(tracked, condition, history, 0, at + 1)
-  claim if tracked.verdict(history[at], deadline) returns verdict {
-    is_right(verdict, condition, history, at, deadline)
+  require 0 <= at < history.size, tracks(tracked, plan.condition, history, 0, at + 1)
+  claim if tracked.verdict(history[at], plan.checks, deadline) returns verdict {
+    is_right(verdict, plan, history, at, deadline)
+  }
+
+  spec condition = plan.condition
+  if tracked.remaining(history[at]) returns some(rest) {
+    prove every story: Story {
+      every later in at + 1..history.size {
+        if story.bears_out(history, plan.checks) and is_met(condition, history, 0, later) {
+          story.could_meet(rest, plan.checks, at + 1, later)
+        }
+      }
+    } by {
+      remaining_is_needed(tracked, condition, history, 0, at, later, story, plan.checks)
+    }
   }
 
   time_is_needed(tracked, condition, history, 0, at)
   no_time_is_enough(tracked, condition, history, 0, at)
-  if tracked.verdict(history[at], deadline) returns none {
+  if tracked.verdict(history[at], plan.checks, deadline) returns none {
     prove every pace: Span {
       if goes_well(history, at, pace) {
         is_met_after(condition, history, 0, deadline.micros() + rounding(condition, pace))
