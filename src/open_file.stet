@@ -69,6 +69,9 @@ fn FileWatch.holder(
   if search.current is some(file) {
     @has_existed = true
     search.held[file.inode] = file
+
+    // A read below may fail, and the file be renamed by the next sample.
+    @followed[file.inode] = file
   }
 
   members = group.members()
