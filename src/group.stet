@@ -20,6 +20,11 @@ pub fn Group.members(self) -> List<Status> {
   }
 }
 
+// Whether there's surely no member, and nobody left to start one.
+pub spec fn Group.is_gone(self) -> Bool {
+  @is_complete and @root is none and (@subject.scope is :process or @descendants.is_empty())
+}
+
 // The answer to a check that needs a member, when there's none. A living root may yet start one.
 pub fn Group.nobody_left(self) -> Reading {
   claim result.truth is not :yes

@@ -3,7 +3,7 @@
 import ./census { Census }
 import ./family { Family }
 import ./group { Group, unsure }
-import ./kernel { Descriptor, File, Inode, Kernel, Status }
+import ./kernel { Descriptor, File, Identity, Inode, Kernel, Status }
 import ./reading { Reading }
 
 pub type FileWatch {
@@ -11,7 +11,38 @@ pub type FileWatch {
   followed: Map<Inode, File> = Map(),  // As the previous sample saw them.
 }
 
-pub fn FileWatch.new() -> FileWatch { FileWatch {} }
+pub fn FileWatch.new() -> FileWatch {
+  claim not result.has_existed
+
+  FileWatch {}
+}
+
+spec fn saw_file_at(path: Str) -> Bool {
+  any find_file(_, asked) returned found { asked == path and found is not none }
+}
+
+// Whether the descriptors were read of the whole group, and of any member that started meanwhile.
+spec fn missed_nobody(group: Group, census: read Census?) -> Bool {
+  group.is_complete
+    and (every member in group.members() {
+      any list_descriptors(_, id) returned _ { id == member.id }
+    })
+    and (census is none or group.members().is_empty() or last Census.catch_up returned true)
+}
+
+// Whether the member's descriptors were read, and none was for this file.
+spec fn was_without(member: Status, file: File) -> Bool {
+  any list_descriptors(_, id) returned descriptors {
+    id == member.id and every descriptor in descriptors { descriptor.file.inode != file.inode }
+  }
+}
+
+// Whether each member was without the file that was at the path, if there was one.
+spec fn all_were_without(group: Group) -> Bool {
+  last find_file returned none
+    or (last find_file returned some(file)
+      and every member in group.members() { was_without(member, file) })
+}
 
 // `census` is the one that found `group` in `family`. A single process has none.
 pub fn FileWatch.is_opened(
@@ -22,6 +53,9 @@ pub fn FileWatch.is_opened(
   census: read Census?,
   path: Str,
 ) -> Reading {
+  claim if succeeds and result.truth is :yes { not group.members().is_empty() }
+  claim if succeeds { (result.truth is :never_again) == group.is_gone() }
+
   if group.members().is_empty() { return group.nobody_left() }
   match @holder(host, group, edit family, census, path) {
     :member(_) => reading.yes()
@@ -38,6 +72,23 @@ pub fn FileWatch.is_closed(
   census: read Census?,
   path: Str,
 ) -> Reading {
+  // Closed takes a file that has been seen, and a sample that missed nobody and found no holder.
+  claim if succeeds and result.truth is :yes {
+    @has_existed and missed_nobody(group, census) and all_were_without(group)
+  }
+
+  claim @has_existed == (old @has_existed or saw_file_at(path))
+
+  // A file that's seen is followed in case it's renamed, even if this sample fails.
+  claim if last find_file returned some(file) { @followed.has(file.inode) }
+
+  // Processes that are all gone have closed everything, but will never show a file that wasn't
+  // seen.
+  claim if succeeds and group.is_gone() and @has_existed { result.truth is :yes }
+  claim if succeeds {
+    (result.truth is :never_again) == (group.is_gone() and not @has_existed)
+  }
+
   match @holder(host, group, edit family, census, path) {
     :member(holder) => return reading.no("{holder} has it open")
     :unknown => return unsure()
@@ -57,6 +108,13 @@ type Holder = member(Status) | nobody | unknown
 // What one sample has found so far. `current` is the file that's at the path.
 data Search { current: File?, held: Map<Inode, File> = Map(), holder: Status? = none }
 
+// Whether nothing that had been found is forgotten.
+spec fn Search.keeps(self, earlier: Search) -> Bool {
+  @current == earlier.current
+    and (every inode, _ in earlier.held { @held.has(inode) })
+    and (earlier.holder is none or @holder is not none)
+}
+
 fn FileWatch.holder(
   edit self,
   host: any Kernel,
@@ -65,7 +123,15 @@ fn FileWatch.holder(
   census: read Census?,
   path: Str,
 ) -> Holder {
-  var search = Search { current: host.file_at(path) }
+  claim @has_existed == (old @has_existed or saw_file_at(path))
+  claim if last find_file returned some(file) { @followed.has(file.inode) }
+  claim if succeeds and result is :nobody {
+    missed_nobody(group, census) and all_were_without(group)
+  }
+
+  claim if succeeds and group.is_gone() { result is :nobody }
+
+  var search = Search { current: find_file(host, path) }
   if search.current is some(file) {
     @has_existed = true
     search.held[file.inode] = file
@@ -75,24 +141,67 @@ fn FileWatch.holder(
   }
 
   members = group.members()
-  for member in members { @inspect(host, member, edit search) }
+  spec begun = search
+  for done, member in members {
+    invariant search.keeps(begun)
+    invariant if search.current is some(file) and search.holder is none {
+      every earlier in members[..done] { was_without(earlier, file) }
+    }
 
-  // Since the census, a member may have passed the file to a new child, and closed it or exited.
+    @inspect(host, member, edit search)
+  }
+
   var is_complete = group.is_complete
   if is_complete and not members.is_empty() and census is some(taken) {
-    is_complete = taken.catch_up(host, process => {
-      if family.admit(group.root, process) { @inspect(host, process, edit search) }
-    })
+    is_complete = @inspect_newcomers(host, group.root, edit family, taken, edit search)
   }
 
   if is_complete { @followed.clear() }
-  for inode, file in search.held { @followed[inode] = file }
+  for inode, file in search.held {
+    invariant every key, _ in search.held { _rest.has(key) or @followed.has(key) }
+
+    @followed[inode] = file
+  }
+
   if search.holder is some(member) { return :member(member) }
   if is_complete { :nobody } else { :unknown }
 }
 
+// Since the census, a member may have passed the file to a new child, and closed it or exited.
+// Returns false if some may have been missed.
+fn FileWatch.inspect_newcomers(
+  self,
+  host: any Kernel,
+  root: Status?,
+  edit family: Family,
+  census: Census,
+  edit search: Search,
+) -> Bool {
+  claim search.keeps(old search)
+  claim if succeeds and result { last Census.catch_up returned true }
+
+  census.catch_up(host, process => {
+    if family.admit(root, process) { @inspect(host, process, edit search) }
+  })
+}
+
 fn FileWatch.inspect(self, host: any Kernel, member: Status, edit search: Search) {
-  for descriptor in host.descriptors(member.id) {
+  claim search.keeps(old search)
+  claim if succeeds {
+    any list_descriptors(_, id) returned _ { id == member.id }
+  }
+
+  claim if succeeds and search.current is some(file) and search.holder is none {
+    was_without(member, file)
+  }
+
+  descriptors = list_descriptors(host, member.id)
+  for done, descriptor in descriptors {
+    invariant search.keeps(old search)
+    invariant if search.current is some(file) and search.holder is none {
+      every earlier in descriptors[..done] { earlier.file.inode != file.inode }
+    }
+
     if descriptor.file.inode == search.current?.inode or @is_followed(host, descriptor) {
       search.held[descriptor.file.inode] = descriptor.file
       search.holder = member
@@ -107,3 +216,8 @@ fn FileWatch.is_followed(self, host: any Kernel, descriptor: Descriptor) -> Bool
   if descriptor.file.changed == earlier.changed { return true }
   not (host.creation_time(descriptor) is some(created) and created > earlier.changed)
 }
+
+// All reads go through these two, since a claim can't name the calls of a trait's methods.
+fn find_file(host: any Kernel, path: Str) -> File? { host.file_at(path) }
+
+fn list_descriptors(host: any Kernel, id: Identity) -> List<Descriptor> { host.descriptors(id) }

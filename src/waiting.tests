@@ -184,6 +184,12 @@ test "a sample that may have missed a member still knows those that it found" {
   expect in_a_storm("children of 7 quiet", scripts).verdict == :timed_out
 }
 
+test "a sample that may have missed a member can't say that nobody has a file open" {
+  outcome = in_a_storm("tree of 7 {each("opened", "closed")} data.csv for 2s", [Script { pid: 7 }])
+  expect outcome.verdict == :too_late(2s)
+  expect outcome.lines[0].detail == "processes were starting too fast to find them all"
+}
+
 test "work restarts the clock, even if it falls between two samples" {
   expect run("7 quiet for 5s", [Script { pid: 7 }]) == (:met, 6s)
   expect run("7 quiet for 5s", [Script { pid: 7, computes: [during(4.2s, 4.3s)] }]) == (:met, 11s)
