@@ -7,9 +7,15 @@ pub data Limits { cpu_percent: u32 = 1, bytes_per_second: u64 = 0 }
 // Each thread's CPU time is exact, but is lost when the thread ends. The process's total keeps that
 // time, but is rounded down to a clock tick. `ended_cpu` is the most that the total has ever
 // exceeded the threads' by, which exposes threads that came and went between samples.
-pub data Measurement { usage: Usage, ended_cpu: Duration }
+pub type Measurement { usage: Usage, ended_cpu: Duration }
+  claim @ended_cpu >= 0s
 
 pub fn measure(take usage: Usage, previous: Measurement?) -> Measurement {
+  // No CPU time is overlooked, whether the process's total shows it or its threads do.
+  claim identical(result.usage, usage)
+  claim if usage.thread_cpu >= 0s { result.cpu() >= max(usage.total_cpu, usage.thread_cpu) }
+  claim if previous is some(earlier) { result.ended_cpu >= earlier.ended_cpu }
+
   ended_cpu = max(usage.total_cpu - usage.thread_cpu, previous?.ended_cpu else 0s)
   Measurement { usage, ended_cpu }
 }
@@ -39,14 +45,54 @@ Activity is Shown {
   }
 }
 
+// What counts as work, as NOTES.md puts it.
+pub spec fn did_work(before: Measurement, after: Measurement, limits: Limits) -> Bool {
+  (was, now) = (before.usage, after.usage)
+  elapsed = max(now.time - was.time, 1us)
+
+  // Each whole CPU that's allowed excuses one thread for never having slept.
+  sleepless =
+    now.threads.count((id, thread) => thread is :runnable(_) and was.threads.get(id) == thread)
+  (after.cpu() - before.cpu()) * 100 > elapsed * limits.cpu_percent
+    or (now.bytes - was.bytes) * 1_000_000 > elapsed.micros() * limits.bytes_per_second
+    or (any id, _ in now.threads { not was.threads.has(id) })
+    or (any id, _ in was.threads { not now.threads.has(id) })
+    or now.reaped != was.reaped
+    or sleepless * 100 > limits.cpu_percent
+    or any _, thread in now.threads { thread is :awaits_disk }
+}
+
+pub spec fn Measurement.is_stopped(self) -> Bool {
+  any _, thread in @usage.threads { thread is :stopped }
+}
+
 // What kept the process from being quiet, if anything did.
 pub fn between(before: Measurement, after: Measurement, limits: Limits) -> Activity? {
+  claim match result {
+    none => not did_work(before, after, limits) and not after.is_stopped()
+    some(:stopped) => not did_work(before, after, limits) and after.is_stopped()
+    some(_) => did_work(before, after, limits)
+  }
+
+  // Unless bytes are allowed, a single one is noticed, however slow the writer or the sampling.
+  claim if limits.bytes_per_second == 0 and after.usage.bytes > before.usage.bytes {
+    result is not none
+  }
+
+  // A process that only sleeps is quiet under any limits, so that it can't hold a script up.
+  claim if identical(after, Measurement {
+    ..before,
+    usage: Usage { ..before.usage, time: after.usage.time },
+  }) and (every _, thread in after.usage.threads { thread is :asleep }) {
+    result is none
+  }
+
   (was, now) = (before.usage, after.usage)
   elapsed = max(now.time - was.time, 1us)
   cpu = after.cpu() - before.cpu()
   bytes = i128(now.bytes) - i128(was.bytes)
 
-  if now.threads.keys() != was.threads.keys() { return :changed_threads }
+  if has_other_thread(now, was) or has_other_thread(was, now) { return :changed_threads }
   if cpu * 100 > elapsed * limits.cpu_percent {
     return :computed((cpu * 100).micros().ceil_div(elapsed.micros()))
   }
@@ -62,6 +108,10 @@ pub fn between(before: Measurement, after: Measurement, limits: Limits) -> Activ
   if now.threads.any((_, thread) => thread is :awaits_disk) { return :awaits_disk }
   if now.threads.any((_, thread) => thread is :stopped) { return :stopped }
   none
+}
+
+fn has_other_thread(usage: Usage, than: Usage) -> Bool {
+  usage.threads.any((id, _) => not than.threads.has(id))
 }
 
 // Counts the threads that wanted a CPU for the whole time between the samples.

@@ -46,3 +46,9 @@ test "a process that's only caught waking up is quiet" {
   expect activity(in_state(1s, :runnable(3))) is none
   expect activity(in_state(1s, :runnable(4)), in_state(0s, :runnable(3))) is none
 }
+
+test "the order in which threads are listed doesn't matter" {
+  was = Usage { ..idle(0s), threads: Map.of_pairs([(7, :asleep), (8, :asleep)]) }
+  now = Usage { ..idle(1s), threads: Map.of_pairs([(8, :asleep), (7, :asleep)]) }
+  expect activity(now, was) is none
+}
