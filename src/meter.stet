@@ -9,8 +9,45 @@ data Member { status: Status, measurement: Measurement }
 data Snapshot { root: Status?, members: Map<Identity, Member> }
 
 pub type Meter { limits: Limits, previous: Snapshot? = none }
+  claim every method { @limits == old @limits }
 
-pub fn Meter.new(limits: Limits) -> Meter { Meter { limits } }
+pub fn Meter.new(limits: Limits) -> Meter {
+  claim result.limits == limits, result.is_blank()
+
+  Meter { limits }
+}
+
+// With no sample to compare with, the next is neither quiet nor busy.
+pub spec fn Meter.is_blank(self) -> Bool { @previous is none }
+
+// Whether this is of the group's members, all of them and no others.
+spec fn Snapshot.is_of(self, group: Group) -> Bool {
+  @root == group.root
+    and (every status in group.members() { @members.has(status.id) })
+    and every id, _ in @members {
+      any status in group.members() { status.id == id }
+    }
+}
+
+// Whether a member started or did some work.
+spec fn has_worker(before: Snapshot, now: Snapshot, limits: Limits) -> Bool {
+  any id, member in now.members {
+    not (before.members.get(id) is some(earlier)
+      and not activity.did_work(earlier.measurement, member.measurement, limits))
+  }
+}
+
+spec fn has_reaped(before: Snapshot, now: Snapshot) -> Bool {
+  before.root is some(was) and now.root is some(root) and root.reaped != was.reaped
+}
+
+// Whether nobody came, went, worked or was stopped.
+spec fn is_calm(before: Snapshot, now: Snapshot, limits: Limits) -> Bool {
+  not has_worker(before, now, limits)
+    and not has_reaped(before, now)
+    and (every id, _ in before.members { now.members.has(id) })
+    and every _, member in now.members { not member.measurement.is_stopped() }
+}
 
 // Call this when a sample fails, so that usage is never averaged over the hole that it leaves.
 pub fn Meter.forget(edit self) { @previous = none }
@@ -22,6 +59,26 @@ pub fn Meter.is_quiet(edit self, host: any Kernel, group: Group) -> Reading {
       :process | :tree => group.root is not none
       :children => not group.descendants.is_empty()
     }
+  }
+
+  // Quiet takes a calm sample that missed nobody, and nothing more.
+  claim if succeeds {
+    (result.truth is :yes)
+      == (group.is_complete
+        and (if group.subject.scope is :children {
+          not group.descendants.is_empty()
+        } else {
+          group.root is not none
+        })
+        and old @previous is some(before)
+        and @previous is some(now)
+        and now.is_of(group)
+        and is_calm(before, now, @limits))
+  }
+
+  // It's only ruled out on the ground of an exit.
+  claim if succeeds and result.truth is :never_again {
+    if group.subject.scope is :children { group.is_gone() } else { group.root is none }
   }
 
   // Once the named process has exited, there's no point in waiting for it.
@@ -46,6 +103,20 @@ pub fn Meter.is_quiet(edit self, host: any Kernel, group: Group) -> Reading {
 }
 
 pub fn Meter.is_busy(edit self, host: any Kernel, group: Group) -> Reading {
+  // Busy takes work since the sample before, and any member's work will do.
+  claim if succeeds and result.truth is :yes {
+    not group.members().is_empty()
+      and old @previous is some(before)
+      and @previous is some(now)
+      and (has_worker(before, now, @limits) or has_reaped(before, now))
+  }
+
+  claim if succeeds and old @previous is some(before) {
+    @previous is some(now) and if has_worker(before, now, @limits) { result.truth is :yes }
+  }
+
+  claim if succeeds { (result.truth is :never_again) == group.is_gone() }
+
   change = @sample(host, group)
   if group.members().is_empty() { return group.nobody_left() }
   match change {
@@ -80,6 +151,12 @@ fn Meter.sample(edit self, host: any Kernel, group: Group) -> Change {
 }
 
 fn take_snapshot(host: any Kernel, group: Group, before: Snapshot?) -> Snapshot {
+  claim if succeeds {
+    result.root == group.root and every id, _ in result.members {
+      any status in group.members() { status.id == id }
+    }
+  }
+
   var members = Map<Identity, Member>()
   for status in group.members() {
     usage = host.usage(status.id) else continue
@@ -99,6 +176,10 @@ fn change_between(before: Snapshot, now: Snapshot, limits: Limits) -> Change {
         and activity.between(earlier.measurement, member.measurement, limits) is none
     }
   }
+
+  claim (result is :calm) == is_calm(before, now, limits)
+  claim if has_worker(before, now, limits) { result is :working(_) }
+  claim if result is :working(_) { has_worker(before, now, limits) or has_reaped(before, now) }
 
   var stopped: Status? = none
   for id, member in now.members {
