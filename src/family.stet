@@ -2,6 +2,8 @@
 // so parent links alone would lose the workers of a process that has exited.
 import ./kernel { Identity, Status }
 
+part proofs/family
+
 pub type Family {
   known: Map<Int, Identity> = Map(),  // The descendants, by their IDs.
 
@@ -9,6 +11,7 @@ pub type Family {
   // was both born and orphaned between two samples. A session's number is its leader's ID.
   sessions: Set<Int> = Set(),
 }
+  claim every pid, id in @known { id.pid == pid }
 
 // The kernel doesn't reuse an ID while a session has it, so any session with the root's ID is the
 // root's, even if it exited before the first sample.
@@ -16,8 +19,36 @@ pub fn Family.new(root: Int?) -> Family {
   Family { sessions: if root is some(pid) { Set.of([pid]) } else { Set() } }
 }
 
+// Whether the process, or its parent or its session, is followed by an ID that no stranger in the
+// census has taken.
+pub spec fn Family.follows(self, process: Status, root: Status?, census: [Status]) -> Bool {
+  process.id != root?.id
+    and (root?.id.pid == process.parent
+      or (@known.has(process.id.pid) and @still_owns(process.id.pid, root, census))
+      or (@known.has(process.parent) and @still_owns(process.parent, root, census))
+      or (@sessions.has(process.session) and @still_owns(process.session, root, census)))
+}
+
+spec fn Family.still_owns(self, pid: Int, root: Status?, census: [Status]) -> Bool {
+  every other in census {
+    if other.id.pid == pid { other.id == root?.id or @knows(other.id) }
+  }
+}
+
+pub spec fn Family.knows(self, id: Identity) -> Bool { @known.get(id.pid) == id }
+
+spec fn has_all_children(members: [Status], root: Status?, census: [Status]) -> Bool {
+  every process in census {
+    every member in members {
+      if process.parent == member.id.pid and process.id != root?.id { members.has(process) }
+    }
+  }
+}
+
 // The members that the census lacks. Each has exited, or else has become hidden from this user.
 pub fn Family.absent(self, census: [Status]) -> List<Identity> {
+  claim every id in result { @knows(id) }
+
   listed = Set.of(census.map(process => process.id))
   @known.values().filter(id => not listed.has(id))
 }
@@ -30,7 +61,24 @@ pub fn Family.update(
   census: [Status],
   is_complete: Bool,
 ) -> List<Status> {
-  for process in census { @forget_if_reused(root, process.id) }
+  // No member that the census found is lost, and each is followed from now on.
+  claim every process in census {
+    if (old self).follows(process, root, census) { result.has(process) }
+  }
+
+  claim has_all_children(result, root, census)
+  claim every process in result { census.has(process) and @known.has(process.id.pid) }
+
+  for process in census {
+    invariant every pid: Int {
+      if (old self).still_owns(pid, root, census) {
+        @known.get(pid) == (old @known).get(pid) and @sessions.has(pid) == (old @sessions).has(pid)
+      }
+    }
+
+    @forget_if_reused(root, process.id)
+  }
+
   descendants = @search(root, census)
   if is_complete {
     inhabited = Set.of(descendants.map(process => process.session))
@@ -58,8 +106,17 @@ fn Family.forget_if_reused(edit self, root: Status?, id: Identity) {
 }
 
 fn Family.search(self, root: Status?, census: [Status]) -> List<Status> {
+  claim every process in census {
+    if process.id != root?.id and @is_related(root, process) { result.has(process) }
+  }
+
+  claim every process in result { census.has(process) }
+  claim has_all_children(result, root, census)
+
   var found = List<Status>(), unclaimed = Map<Int, List<Status>>()
-  for process in census {
+  for done, process in census {
+    invariant is_split(census[..done], root, found, unclaimed)
+
     if process.id == root?.id { continue }
     if @is_related(root, process) {
       found.push(process)
@@ -68,8 +125,12 @@ fn Family.search(self, root: Status?, census: [Status]) -> List<Status> {
     }
   }
 
+  spec related = found
   var next = 0
   while next < found.size {
+    invariant is_split(census, root, found, unclaimed), related.is_prefix_of(found)
+    invariant 0 <= next <= found.size, every at in 0..next { not unclaimed.has(found[at].id.pid) }
+
     if unclaimed.swap_remove(found[next].id.pid) is some(children) { found.append(children) }
     next += 1
   }

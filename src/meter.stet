@@ -1,5 +1,6 @@
 // Compares a group with how the previous sample found it, to tell whether it's quiet or busy.
 import ./activity { Limits, Measurement }
+import ./condition { Subject }
 import ./group { Group, unsure }
 import ./kernel { Identity, Kernel, Status }
 import ./reading { Reading }
@@ -52,6 +53,12 @@ spec fn is_calm(before: Snapshot, now: Snapshot, limits: Limits) -> Bool {
 // Call this when a sample fails, so that usage is never averaged over the hole that it leaves.
 pub fn Meter.forget(edit self) { @previous = none }
 
+// The answer to `quiet` if the root's exit settles it, whatever its descendants do.
+pub fn never_quiet(subject: Subject, root: Status?) -> Reading? {
+  if subject.scope is :children or root is not none { return none }
+  reading.never_again("{subject.target} has exited")
+}
+
 pub fn Meter.is_quiet(edit self, host: any Kernel, group: Group) -> Reading {
   // An exited process is never quiet, and nor is an empty group.
   claim if succeeds and result.truth is :yes {
@@ -89,10 +96,7 @@ pub fn Meter.is_quiet(edit self, host: any Kernel, group: Group) -> Reading {
     result.truth is :never_again
   }
 
-  if group.subject.scope is not :children and group.root is none {
-    return reading.never_again("{group.subject.target} has exited")
-  }
-
+  if never_quiet(group.subject, group.root) is some(final) { return final }
   change = @sample(host, group)
   if group.members().is_empty() { return group.nobody_left() }
   match change {

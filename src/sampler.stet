@@ -94,11 +94,24 @@ fn census_for(scope: Scope, census: Attempt<Census>?) -> read Census? {
 }
 
 fn Probe.group(edit self, host: any Kernel, root: Status?, census: read Census?) -> Group {
+  claim if succeeds and census is some(taken) {
+    every process in taken.processes {
+      if (old @family).follows(process, root, taken.processes) { result.descendants.has(process) }
+    }
+  }
+
   subject = @check.subject
   taken = census else return Group { subject, root, descendants: [], is_complete: true }
 
   // This fails for a member that's only hidden, which mustn't be taken for one that has exited.
   unhidden = @family.absent(taken.processes).filter_map(id => kernel.status_of(host, id))
+  prove every process in unhidden { @family.knows(process.id) }
+  prove every process in taken.processes {
+    if @family.follows(process, root, taken.processes) {
+      @family.follows(process, root, taken.processes + unhidden)
+    }
+  }
+
   descendants = @family.update(root, taken.processes + unhidden, taken.is_complete)
   Group { subject, root, descendants, is_complete: taken.is_complete }
 }
@@ -109,9 +122,50 @@ fn Probe.read(
   root: Attempt<Status?>,
   census: Attempt<Census>?,
 ) -> Reading {
+  spec scope = old @check.subject.scope
+  spec test = old @check.test
+  spec is_open = old @last_word is none and old @found is not :unknown_name
+  spec is_unread = root is :failed(_) or (scope is not :process and census is some(:failed(_)))
+  spec needs_root =
+    (scope is :process and test is not :exited | :closed(_)) or (scope is :tree and test is :quiet)
+
   // Waits are given up on the strength of `:never_again`, so it's never taken back.
   claim (@last_word is not none) == (result.truth is :never_again)
   claim if old @last_word is not none { result.truth is :never_again }
+
+  // A process that has exited is never quiet, nor is its tree, and it will do nothing more.
+  claim if needs_root and root is :ok(none) { result.truth is :never_again }
+
+  // Otherwise what can't be read is missing, and the next sample has none to be compared with.
+  claim if is_open and is_unread and not (needs_root and root is :ok(none)) {
+    result.truth is :missing and @meter.is_blank()
+  }
+
+  // While the root lives, neither it nor its tree has exited, and nothing is ruled out.
+  claim if is_open and root is :ok(some(_)) {
+    result.truth is not :never_again
+      and not (test is :exited and scope is not :children and result.truth is :yes)
+  }
+
+  // While a followed member lives, its family hasn't exited, and isn't ruled out as if it had.
+  claim if is_open
+      and scope is not :process
+      and root is :ok(status)
+      and census is some(:ok(taken)) {
+    if any process in taken.processes { (old @family).follows(process, status, taken.processes) } {
+      (needs_root or result.truth is not :never_again)
+        and not (test is :exited and result.truth is :yes)
+    }
+  }
+
+  // If the census may have missed a member, the family isn't gone, quiet or done with a file.
+  claim if is_open
+      and scope is not :process
+      and census is some(:ok(taken))
+      and not taken.is_complete {
+    (result.truth is not :yes or test is :running | :busy | :opened(_))
+      and (result.truth is not :never_again or (scope is :tree and test is :quiet))
+  }
 
   if @last_word is some(final) { return final }
   answer = @answer(host, root, census) catch e {
@@ -134,7 +188,12 @@ fn Probe.answer(
     return reading.never_again("no process is named {@check.subject.target}")
   }
 
+  // This comes before the census is used, so that a failed one can't keep the wait going.
   status = root.value()
+  if @check.test is :quiet and meter.never_quiet(@check.subject, status) is some(final) {
+    return final
+  }
+
   taken = census_for(@check.subject.scope, census)
   group = @group(host, status, taken)
   match @check.test {

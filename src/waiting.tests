@@ -205,6 +205,14 @@ test "an exited process is never quiet" {
   expect run("{each("9", "tree of 9", "children of 9")} quiet", scripts) == (:impossible, 0s)
 }
 
+test "a tree can't be quiet once its root has exited, even if a member can't be read" {
+  scripts = [
+    Script { pid: 7, life: during(0s, 4s) },
+    Script { pid: 8, parent: 7, hidden: [during(1s)] },
+  ]
+  expect run("tree of 7 quiet", scripts) == (:impossible, 4s)
+}
+
 test "children have to be quiet all together, whatever their parent does" {
   scripts = [
     Script { pid: 7, computes: [during(0s)] },
