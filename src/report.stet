@@ -77,13 +77,14 @@ pub fn explain(progress: Progress, latest: Sample, journal: Journal) -> List<Lin
 fn Writer.describe(edit self, part: Progress, place: Place) {
   inside = Place { ..place, depth: place.depth + 1 }
   match part.state {
-    :check(index) => @add(part, place, "{@journal.checks[index]}", [@why(index, place)])
+    :check(index) =>
+      @add(part, place, "{@journal.checks[index]}", [@why(index, part.is_met, place)])
     :held(inner, span, since) => {
       is_timed = not part.is_met
       clock = if since is some(time) and is_timed { @time_held(time, place) } else { "" }
       if inner.state is :check(index) {
         title = "{@journal.checks[index]} for {duration_text(span)}"
-        @add(part, place, title, [clock, @why(index, Place { ..place, is_timed })])
+        @add(part, place, title, [clock, @why(index, inner.is_met, Place { ..place, is_timed })])
       } else {
         @add(part, place, "for {duration_text(span)}", [clock])
         @describe(inner, Place { ..inside, is_timed })
@@ -134,10 +135,11 @@ fn Writer.time_held(self, since: Duration, place: Place) -> Text {
   "held for {duration_text(max(@latest.began - since, 0s))}"
 }
 
-// Says why a check doesn't hold, or else what last restarted the clock that it's under.
-fn Writer.why(self, index: Size, place: Place) -> Text {
+// Says why a check isn't met, or else what last restarted the clock that it's under.
+fn Writer.why(self, index: Size, is_met: Bool, place: Place) -> Text {
   reading = @journal.readings[index]
   match (place.turn, reading.truth) {
+    (:current, :yes) if not is_met => "it holds, but only counts from the next sample"
     (:current, :yes) if place.is_timed and @journal.lapses.get(index) is some(lapse) =>
       "at {duration_text(lapse.time)}, {lapse.reason}"
     (:current, _) | (:later, :never_again) => reading.reason

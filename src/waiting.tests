@@ -75,6 +75,15 @@ test "a timeout names the step that is unmet" {
       """
 }
 
+test "a step that was never sampled in its turn says so" {
+  expect explanation("7 exited then 8 exited", [Script { pid: 7, life: during(0s, 3s) }], 3s) == """
+    timed out after 3s
+      unmet  in order
+      met      7 exited
+      unmet    8 exited: it holds, but only counts from the next sample
+    """
+}
+
 test "an impossible wait names the step to blame, even before its turn" {
   scripts = [Script { pid: 7 }, Script { pid: 8, life: during(0s, 5s) }]
   expect explanation("7 exited then 8 running for 1s", scripts) == """
