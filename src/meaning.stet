@@ -65,6 +65,64 @@ pub spec fn is_ruled_out(condition: Condition, history: [Sample], first: Int, at
   }
 }
 
+// Why a condition isn't met.
+pub spec type Cause =
+  | unmet(Size)       // A check whose turn has come.
+  | ruled_out(Size)   // A check that can never hold, whether its turn has come or not.
+  | unfinished(Span)  // A clock that's running.
+
+pub spec fn is_held_up_by(
+  cause: Cause,
+  condition: Condition,
+  history: [Sample],
+  first: Int,
+  at: Int,
+) -> Bool {
+  if not (0 <= at < history.size) or is_met(condition, history, first, at) { return false }
+  match condition {
+    :check(index) => cause == :unmet(index)
+      or (cause == :ruled_out(index) and history[at].truths.get(index) is some(:never_again))
+    :both(left, right) | :either(left, right) => is_held_up_by(cause, left, history, first, at)
+      or is_held_up_by(cause, right, history, first, at)
+    :held(inner, span) => is_held_up_by(cause, inner, history, first, at)
+      or (cause == :unfinished(span) and is_met(inner, history, first, at))
+    :sequence(earlier, later) => {
+      done = first_met(earlier, history, first, at + 1)
+      if done <= at { return is_held_up_by(cause, later, history, done + 1, at) }
+      is_held_up_by(cause, earlier, history, first, at)
+        or (cause is :ruled_out(_) and is_held_up_by(cause, later, history, at + 1, at))
+    }
+  }
+}
+
+// So a report that names every cause never names nothing.
+pub proof fn unmet_has_a_cause(condition: Condition, history: [Sample], first: Int, at: Int) {
+  require 0 <= at < history.size, 0 <= first
+  claim is_met(condition, history, first, at)
+    or any cause: Cause { is_held_up_by(cause, condition, history, first, at) }
+
+  match condition {
+    :check(index) => {
+      prove is_met(condition, history, first, at)
+        or is_held_up_by(:unmet(index), condition, history, first, at)
+    }
+    :held(inner, span) => {
+      unmet_has_a_cause(inner, history, first, at)
+      if is_met(inner, history, first, at) and not is_met(condition, history, first, at) {
+        prove is_held_up_by(:unfinished(span), condition, history, first, at)
+      }
+    }
+    :both(left, right) | :either(left, right) => {
+      unmet_has_a_cause(left, history, first, at)
+      unmet_has_a_cause(right, history, first, at)
+    }
+    :sequence(earlier, later) => {
+      unmet_has_a_cause(earlier, history, first, at)
+      unmet_has_a_cause(later, history, first_met(earlier, history, first, at + 1) + 1, at)
+    }
+  }
+}
+
 // Samples are taken one after another.
 pub spec fn is_in_order(history: [Sample]) -> Bool {
   (every sample in history { 0s <= sample.began <= sample.ended })

@@ -1,13 +1,20 @@
 // Explains how far each part of the condition has got, and what holds it back.
-import ./condition { Check, duration_text }
+import ./condition { Check, Condition, duration_text }
+import ./meaning { Cause }
 import ./progress { Progress, Sample, Verdict }
 import ./reading { Reading }
+
+part proofs/report
 
 // The last time that a check wasn't seen to hold.
 data Lapse { time: Duration, reason: Text }
 
 // What the samples have said about each check, in more detail than tracking needs.
-pub type Journal { checks: List<Check>, readings: List<Reading>, lapses: Map<Size, Lapse> }
+pub type Journal {
+  pub readonly checks: List<Check>,
+  pub readonly readings: List<Reading>,
+  lapses: Map<Size, Lapse>,
+}
 
 pub fn Journal.new(checks: [Check]) -> Journal { Journal { checks, readings: [], lapses: Map() } }
 
@@ -62,6 +69,22 @@ Line is Shown {
   }
 }
 
+// Whether the line shows the cause as unmet, by name, and says why.
+pub spec fn Line.tells(self, cause: Cause, checks: [Check], readings: [Reading]) -> Bool {
+  match cause {
+    :unmet(index) | :ruled_out(index) => {
+      (some(check), some(reading)) = (checks.get(index), readings.get(index)) else return false
+      (if reading.truth is :never_again { @mark is :never_met } else { @mark is :unmet })
+        and @part.starts_with(check.text())
+        and not @detail.is_empty()
+        and (reading.truth is :yes or @detail == reading.reason)
+    }
+    :unfinished(span) => @mark is :unmet | :never_met
+      and @part.ends_with(duration_text(span))
+      and @detail.starts_with("held for ")
+  }
+}
+
 // `is_timed` is true inside a span that hasn't been completed.
 data Place { depth: Size = 0, turn: Turn = :current, is_timed: Bool = false }
 
@@ -69,12 +92,20 @@ type Writer { journal: read Journal, latest: read Sample, lines: List<Line> = []
 
 // Returns a line for each part of the condition.
 pub fn explain(progress: Progress, latest: Sample, journal: Journal) -> List<Line> {
+  claim every cause: Cause {
+    if journal.is_as_of(latest) and waits_on(progress, cause, latest) {
+      journal.is_told(cause, result)
+    }
+  }
+
   var writer = Writer { journal, latest }
   writer.describe(progress, Place {})
   take writer.lines
 }
 
 fn Writer.describe(edit self, part: Progress, place: Place) {
+  claim @has_described(part, place.turn, old self)
+
   inside = Place { ..place, depth: place.depth + 1 }
   match part.state {
     :check(index) =>
@@ -104,6 +135,8 @@ fn Writer.describe_group(edit self, group: Progress, place: Place, title: Str, i
 // Lists a chain such as `a or b or c` flat, as it was written, and not as the tree that it's kept
 // in.
 fn Writer.describe_members(edit self, group: Progress, part: Progress, place: Place) {
+  claim @has_described(part, place.turn, old self)
+
   match (group.state, part.state) {
     (:both(_, _), :both(left, right)) | (:either(_, _), :either(left, right)) => {
       @describe_members(group, left, place)

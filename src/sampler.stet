@@ -24,12 +24,16 @@ type Probe {
 
 pub type Sampler { probes: List<Probe> }
 
+pub spec fn Sampler.checks(self) -> [Check] { @probes.map(probe => probe.check) }
+
 // For each check, whether a sample has said that it can never hold again.
 pub spec fn Sampler.ruled_out(self) -> [Bool] { @probes.map(probe => probe.last_word is not none) }
 
 type Attempt<T> = ok(T) | failed(io.Error)
 
 pub fn Sampler.new(checks: [Check], targets: Map<Target, Found>, limits: Limits) -> Sampler {
+  claim result.checks() == checks
+
   probes = checks.map(check => {
     found = targets.get(check.subject.target) else panic("every check's target was looked up")
     Probe {

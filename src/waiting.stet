@@ -2,7 +2,7 @@
 import tasks
 import ./condition { Plan, Span }
 import ./kernel { Kernel }
-import ./meaning
+import ./meaning { Cause, Course }
 import ./progress { Sample, Verdict }
 import ./reading { Reading }
 import ./report { Journal, Line, Mark }
@@ -82,12 +82,21 @@ pub fn wait(
   schedule: Schedule,
   on_change: fn(Outcome),
 ) -> Outcome {
+  proved require sampler.checks() == plan.checks
+
   // The history is of every sample that was taken, and has what the proofs about one suppose.
   claim result.history.size == take_sample.calls.size, not result.history.is_empty()
   claim meaning.is_in_order(result.history), meaning.keeps_its_word(result.history)
 
   claim meaning.ends_rightly(result.verdict, plan, result.history, schedule.deadline)
   claim if result.verdict is none { last Schedule.pause returned false }
+
+  // All that holds the condition up is named, with the last sample's reason.
+  claim last take_sample returned taken and every cause: Cause {
+    if meaning.is_held_up_by(cause, plan.condition, result.history, 0, result.history.size - 1) {
+      any line in result.lines { line.tells(cause, plan.checks, taken.1) }
+    }
+  }
 
   origin = Clock.monotonic()
   var tracked = progress.start(plan.condition), journal = Journal(plan.checks)
@@ -98,6 +107,7 @@ pub fn wait(
     invariant history.size == take_sample.calls.size
     invariant meaning.is_in_order(history), meaning.keeps_its_word(history)
     invariant previous_ended == history.last()?.ended
+    invariant journal.checks == plan.checks, sampler.ruled_out().size == plan.checks.size
     invariant remembers(sampler.ruled_out(), history)
     invariant meaning.has_seen(tracked, plan.condition, history)
     invariant meaning.ends_rightly(none, plan, history, schedule.deadline)
@@ -119,6 +129,7 @@ pub fn wait(
       history: proof_only(history),
     }
 
+    proof causes_agree(tracked, plan, history)
     if verdict is not none { return outcome }
     marks = outcome.lines.map(line => line.mark)
     if marks != previous_marks { on_change(outcome) }

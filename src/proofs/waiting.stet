@@ -21,3 +21,18 @@ proof fn one_more(history: [Sample], sample: Sample, was: [Bool], now: [Bool]) {
   claim meaning.is_in_order(history + [sample]), meaning.keeps_its_word(history + [sample])
   claim remembers(now, history + [sample])
 }
+
+proof fn causes_agree(tracked: progress.Progress, plan: Plan, history: [Sample]) {
+  spec at = history.size - 1
+
+  require at >= 0, meaning.is_in_order(history), meaning.keeps_its_word(history)
+  require meaning.has_seen(tracked, plan.condition, history)
+
+  claim every cause: Cause {
+    report.waits_on(tracked, cause, history[at])
+      == meaning.is_held_up_by(cause, plan.condition, history, 0, at)
+  } by {
+    prove Course { samples: history }.continues(history)
+    report.waits_on_each_cause(tracked, cause, plan.condition, history, 0, at)
+  }
+}
