@@ -65,6 +65,24 @@ fn print_report(outcome: Outcome) {
 
 // Returns none if a signal interrupts the wait.
 fn run(plan: Plan, options: Options) -> Verdict? {
+  // The wait is the one that was asked for.
+  claim before waiting.wait(_, awaited, _, schedule) {
+    awaited == plan
+      and schedule.deadline == options.timeout
+      and schedule.interval == options.interval
+  }
+
+  claim before Sampler.new(limits: limits) {
+    limits.cpu_percent == options.cpu and limits.bytes_per_second == options.io
+  }
+
+  // Its verdict is passed on, and unless that's met, it's explained.
+  claim if succeeds {
+    last waiting.wait returned outcome
+      and result == outcome.verdict
+      and (result is some(:met) or any print_report(shown) returned _ { identical(shown, outcome) })
+  }
+
   host = Procfs {}
   targets = lookup.find_targets(host, plan.checks)
   for target, found in targets {
@@ -84,6 +102,16 @@ fn run(plan: Plan, options: Options) -> Verdict? {
 }
 
 fn main() -> u8 {
+  // Apart from --help, only a wait that was met releases a script.
+  claim if result == 0 { cli.report called or run returned some(:met) }
+
+  // Nothing is called impossible on any other ground than these.
+  claim if result == 3 {
+    cli.report called
+      or (last contradiction.find returned some(_) and run never called)
+      or run returned some(:impossible | :contradictory(_))
+  }
+
   options = cli.read<Options>("settle") catch e { return cli.report(e) }
   plan = parser.parse(options.condition) catch e { return refuse("{e}") }
   if contradiction.find(plan) is some(reason) {
