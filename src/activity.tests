@@ -52,3 +52,12 @@ test "the order in which threads are listed doesn't matter" {
   now = Usage { ..idle(1s), threads: Map.of_pairs([(8, :asleep), (7, :asleep)]) }
   expect activity(now, was) is none
 }
+
+test "each kind of work is put in words" {
+  expect "{Activity.transferred(1)}, {Activity.transferred(2)}"
+    == "read or wrote 1 byte, read or wrote 2 bytes"
+  expect "{Activity.changed_threads}, {Activity.reaped}"
+    == "started or ended a thread, had a child exit"
+  expect "{Activity.awaits_cpu}, {Activity.awaits_disk}"
+    == "was waiting for a CPU, was waiting for a disk"
+}

@@ -47,6 +47,12 @@ test "an orphan that was never seen with its parent is found by its session" {
   expect family.pids([process(10, 1, session: 7)]) == [10]
 }
 
+test "an orphan is found by a session that a descendant was seen to lead" {
+  var family = Family(7)
+  expect family.pids([process(7, 1), process(8, 7, session: 8)]) == [8]
+  expect family.pids([process(7, 1), process(10, 1, session: 8)]) == [10]
+}
+
 test "the root's session is followed even if no sample saw the root, unless a stranger leads it" {
   var family = Family(7), other = Family(7)
   expect family.pids([process(9, 1, session: 7)]) == [9]

@@ -318,6 +318,13 @@ test "progress is reported only when something changes" {
   expect headlines == ["still waiting after 0s", "still waiting after 4s"]
 }
 
+test "a wait that's canceled has no verdict, and says what's unmet" {
+  ending = tasks.within(2.5s, () => outcome_of("7 exited", [Script { pid: 7 }], every_second))
+  :cut_short(outcome) = ending else panic("process 7 never exits")
+  expect outcome.verdict is none and outcome.headline == "still waiting after 2s"
+  expect outcome.lines[0].detail == "importer (7) is still running"
+}
+
 test "slow samples count, unless they take longer than the interval" {
   expect run("7 quiet for 5s", [Script { pid: 7, delay: 1s }]) == (:met, 9s)
   expect explanation("7 quiet for 5s", [Script { pid: 7, delay: 2s }])
