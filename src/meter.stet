@@ -83,6 +83,9 @@ pub fn Meter.is_quiet(edit self, host: any Kernel, group: Group) -> Reading {
         and is_calm(before, now, @limits))
   }
 
+  // The next sample is compared with this one, unless this one fails.
+  claim if fails { @is_blank() } else { result.truth is :never_again or not @is_blank() }
+
   // It's only ruled out on the ground of an exit.
   claim if succeeds and result.truth is :never_again {
     if group.subject.scope is :children { group.is_gone() } else { group.root is none }
