@@ -10,8 +10,9 @@ pub type Truth = yes | no | missing | never_again
 pub data Sample {
   began: Duration,
   ended: Duration,
-  follows_gap: Bool,    // A sample that was due before this one wasn't taken.
-  truths: List<Truth>,  // One for each of the plan's checks.
+  follows_gap: Bool,             // A sample that was due before this one wasn't taken.
+  truths: List<Truth>,           // One for each of the plan's checks.
+  rules_out_more: Bool = false,  // Some check is `:never_again` for the first time.
 }
 
 // `is_met` is as of the latest sample that this part of the condition was given.
@@ -119,10 +120,10 @@ pub fn Progress.remaining(self, latest: Sample) -> Condition? {
   }
 }
 
-// Ruling out one alternative may leave only those that contradict themselves. Until a check is
-// ruled out, there's nothing to find that wasn't there before the wait began.
+// Ruling out one alternative may leave only those that contradict themselves. No other sample can
+// bring a new contradiction to light, so the rest are spared the search.
 fn Progress.contradiction(self, latest: Sample, checks: [Check]) -> Contradiction? {
-  if not latest.truths.has(:never_again) { return none }
+  if not latest.rules_out_more { return none }
   contradiction.find(Plan { checks, condition: try @remaining(latest) })
 }
 

@@ -29,6 +29,8 @@ pub spec fn Sampler.checks(self) -> [Check] { @probes.map(probe => probe.check) 
 // For each check, whether a sample has said that it can never hold again.
 pub spec fn Sampler.ruled_out(self) -> [Bool] { @probes.map(probe => probe.last_word is not none) }
 
+pub fn Sampler.ruled_out_count(self) -> Int { @probes.count(probe => probe.last_word is not none) }
+
 type Attempt<T> = ok(T) | failed(io.Error)
 
 pub fn Sampler.new(checks: [Check], targets: Map<Target, Found>, limits: Limits) -> Sampler {

@@ -66,11 +66,14 @@ fn take_sample(
     == (previous_ended is some(time)
       and result.0.ended - time - schedule.interval > max(schedule.interval, 500ms))
 
+  ruled_out_before = sampler.ruled_out_count()
   began = time_since(origin, previous_ended else 0s)
   readings = tasks.uncanceled(forever, () => sampler.read(host))
   ended = time_since(origin, began)
   follows_gap = previous_ended is some(time) and schedule.is_gap(ended - time)
-  (Sample { began, ended, follows_gap, truths: readings.map(reading => reading.truth) }, readings)
+  truths = readings.map(reading => reading.truth)
+  rules_out_more = sampler.ruled_out_count() > ruled_out_before
+  (Sample { began, ended, follows_gap, truths, rules_out_more }, readings)
 }
 
 // Returns at a verdict, or when the task is canceled. Until then, `on_change` is called whenever

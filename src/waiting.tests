@@ -99,6 +99,7 @@ test "a wait is impossible once the ways that are left contradict themselves" {
   line = each(
     "7 exited and 7 running or 8 busy",
     "7 exited then ( 7 running or 8 busy )",
+    "7 exited then ( 7 running or 8 busy or 9 busy )",
     "( 8 busy or 7 exited ) then 7 running for 2s",
     "8 running then 7 running and ( 7 exited or 8 busy )",
   )
