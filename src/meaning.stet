@@ -276,8 +276,6 @@ pub proof fn steps_rightly(
           and is_right(verdict, plan, course.samples, history.size, deadline)
       }
     } by {
-      prove course.continues(history)
-      prove course.samples[history.size] == sample
       step_tracks(was, plan.condition, course.samples, 0, history.size)
       verdict_is_right(next, plan, course.samples, history.size, deadline)
     }

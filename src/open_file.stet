@@ -197,7 +197,6 @@ fn FileWatch.inspect(self, host: any Kernel, member: Status, edit search: Search
 
   descriptors = list_descriptors(host, member.id)
   for done, descriptor in descriptors {
-    invariant search.keeps(old search)
     invariant if search.current is some(file) and search.holder is none {
       every earlier in descriptors[..done] { earlier.file.inode != file.inode }
     }

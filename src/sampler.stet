@@ -112,11 +112,6 @@ fn Probe.group(edit self, host: any Kernel, root: Status?, census: read Census?)
   // This fails for a member that's only hidden, which mustn't be taken for one that has exited.
   unhidden = @family.absent(taken.processes).filter_map(id => kernel.status_of(host, id))
   prove every process in unhidden { @family.knows(process.id) }
-  prove every process in taken.processes {
-    if @family.follows(process, root, taken.processes) {
-      @family.follows(process, root, taken.processes + unhidden)
-    }
-  }
 
   descendants = @family.update(root, taken.processes + unhidden, taken.is_complete)
   Group { subject, root, descendants, is_complete: taken.is_complete }

@@ -210,7 +210,6 @@ proof fn remaining_is_needed(
           checks,
         )
       } else if done < at {
-        prove next <= done
         remaining_is_needed(one, earlier, history, first, now, done, story, checks)
         fresh_anywhere(other, later, history, next, done + 1)
         remaining_is_needed(other, later, history, done + 1, now, at, story, checks)

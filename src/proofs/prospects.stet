@@ -137,7 +137,6 @@ proof fn time_is_enough(
     (:held(part, _, since), :held(inner, span)) => {
       time_is_enough(part, inner, history, first, now, pace)
       if since is not none {
-        prove is_met(inner, history, first, now)
         prove every at in now..history.size { is_met(inner, history, first, at) } by {
           stays_met(inner, history, first, now, at, pace)
         }
@@ -173,9 +172,7 @@ proof fn time_is_enough(
         spec due = start + to_first.micros() + rounding(earlier, pace)
         spec done = first_met(earlier, history, first, history.size)
         if done < history.size {
-          prove next <= done
           prove history[done - 1].began.micros() <= due
-          prove history[done].began.micros() <= due + pace.micros()
           fresh_anywhere(other, later, history, next, done + 1)
           time_is_enough(other, later, history, done + 1, now, pace)
         }

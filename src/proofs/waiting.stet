@@ -32,7 +32,6 @@ proof fn causes_agree(tracked: progress.Progress, plan: Plan, history: [Sample])
     report.waits_on(tracked, cause, history[at])
       == meaning.is_held_up_by(cause, plan.condition, history, 0, at)
   } by {
-    prove Course { samples: history }.continues(history)
     report.waits_on_each_cause(tracked, cause, plan.condition, history, 0, at)
   }
 }
