@@ -80,21 +80,46 @@ A file system that hangs can hold a file check up past the deadline.
 
 ## What's proved, and what's tested
 
-These are proved for every condition and every series of samples, taking the samples as given:
+The proofs start from the parsed condition and from what was read in /proc, and end at the exit code
+and the lines of the report.
 
-- The verdict is "met" at exactly the samples where the condition is met, by the definition in
-  src/meaning.stet. That includes restarting clocks, and counting steps only in order.
-- A wait is called impossible only if no later sample could meet it, and is given up early only if
-  none could by the deadline. This supposes that a check which was ruled out for good stays so.
-- A sample at or after the deadline always gets a verdict.
+**The wait** is proved for every condition, on the loop that really takes the samples. The terms are
+defined in src/meaning.stet.
 
-It's also proved that the test for quiet never passes a process that the sample found to have exited,
-or an empty group, and that it rules out for good a named process that has exited. A named process is
-only recognized again if both its ID and its start time match. The test for `exited` passes exactly
-when the sample has no member and says that it missed none. That it really missed none is only tested.
+- It ends as met at the first sample that meets the condition, and at no other. That includes
+  restarting clocks, and counting steps only in order. No other wait exits with 0.
+- It ends as impossible at the first sample where every way to meet the condition needs a check that
+  has been ruled out for good. Such a check stays ruled out.
+- It only goes on if it would be met by the deadline, were every other check to hold from then on,
+  give or take the time of two samples and a pause for each `for` and `then`.
+- It's called impossible only if no later sample could meet it, and is given up early only if none
+  could by the deadline. A sample at or after the deadline always ends it.
+- A condition is only said to contradict itself if no processes could meet it. That rests on the
+  picture of processes in src/world.stet, where a sample takes no time. The picture is only tested,
+  on every pair of checks, and so is that a contradiction gets spotted. Some aren't (see NOTES.md).
+- A wait that isn't met prints a report. It names each unmet check whose turn has come, and each
+  ruled-out check that's still wanted, with the last sample's reason, which is never blank. It also
+  shows each clock that's still running. The wording, the times and the other lines are only tested.
 
-The rest is only tested: reading /proc, finding processes, their children and their files, what
-counts as work, the timing of samples, parsing, the explanations, spotting a condition that
-contradicts itself, and that an impossible wait ends promptly. The tests use scripted processes in
+That the clock never goes back is checked at each reading.
+
+**A check's answer** is proved from the processes that the sample found, and what it read of them.
+
+- `quiet` passes exactly when the sample says that it missed nobody, there's a member, and since the
+  sample before none came, went, worked or was stopped. A process or its tree is never quiet once
+  that process has exited, and is then ruled out. `busy` needs work since the sample before.
+- Work is what NOTES.md lists, and a process that only sleeps does none.
+- `closed` needs a file that was seen, a sample that says it missed nobody, and each member's
+  descriptors read and found without the file that's at the path. A file that was seen is remembered
+  even if that sample fails. Recognizing it once it's renamed or deleted, finding it in a child that
+  starts during the sample, and when `opened` passes are only tested.
+- `exited` passes exactly when the sample has no member and says that it missed none. While the
+  sample finds a followed member, its family hasn't exited, and isn't ruled out as if it had.
+- A check is missing if its process, or the list of processes that it needs, can't be read.
+- A named process is only recognized again if both its ID and its start time match.
+
+**The rest is only tested:** parsing, reading /proc, finding a process by its name, that a sample
+really misses nobody and takes in no stranger, that each check is handed the right readings, when
+samples are taken, and that a family's end is told promptly. The tests use scripted processes in
 simulated time, including generated handovers in the middle of a sample, and the scripts in test/ use
 real ones.
