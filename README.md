@@ -80,8 +80,8 @@ A file system that hangs can hold a file check up past the deadline.
 
 ## What's proved, and what's tested
 
-The proofs start from the parsed condition and from what was read in /proc, and end at the exit code
-and the lines of the report.
+The proofs start from the parsed condition and from what was read in /proc, and end at the verdict
+and the lines of the report. Printing those is only tested.
 
 **The wait** is proved for every condition, on the loop that really takes the samples. The terms are
 defined in src/meaning.stet.
@@ -97,7 +97,7 @@ defined in src/meaning.stet.
 - A condition is only said to contradict itself if no processes could meet it. That rests on the
   picture of processes in src/world.stet, where a sample takes no time. The picture is only tested,
   on every pair of checks, and so is that a contradiction gets spotted. Some aren't (see NOTES.md).
-- A wait that isn't met prints a report. It names each unmet check whose turn has come, and each
+- A wait that isn't met gets a report. It names each unmet check whose turn has come, and each
   ruled-out check that's still wanted, with the last sample's reason, which is never blank. It also
   shows each clock that's still running. The wording, the times and the other lines are only tested.
 
@@ -115,7 +115,8 @@ That the clock never goes back is checked at each reading.
   starts during the sample, and when `opened` passes are only tested.
 - `exited` passes exactly when the sample has no member and says that it missed none. While the
   sample finds a followed member, its family hasn't exited, and isn't ruled out as if it had.
-- A check is missing if its process, or the list of processes that it needs, can't be read.
+- Unless it's ruled out, a check is missing if its process, or the list of processes that it needs,
+  can't be read.
 - A named process is only recognized again if both its ID and its start time match.
 
 **The rest is only tested:** parsing, reading /proc, finding a process by its name, that a sample
