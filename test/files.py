@@ -3,7 +3,7 @@
 import os
 import unittest
 
-from harness import MET, Case, tell
+from harness import MET, TIMED_OUT, Case, tell
 
 
 class Files(Case):
@@ -47,6 +47,21 @@ class Files(Case):
         self.assert_waits(waiter, 1)
         self.importer.kill()
         self.assert_ends(waiter, MET)
+
+
+class Moving(Case):
+    """The file is open throughout, but not always under the same descriptor."""
+
+    def assert_never_closed(self, *command):
+        with open("in.csv", "w") as file:
+            file.write("a b c\n" * 1_000_000)
+        with open("in.csv") as file:
+            reader = self.spawn(*command, stdin=file)
+        waiter = self.settle(f"{reader.pid} closed in.csv", timeout="1s", interval="2ms")
+        self.assert_ends(waiter, TIMED_OUT, "has it open")
+
+    def test_a_shell_loop_that_splits_each_line(self):
+        self.assert_never_closed("bash", "-c", 'while read line; do read a b c <<< "$line"; done')
 
 
 unittest.main()

@@ -24,8 +24,8 @@ class Case(unittest.TestCase):
         tell(process, "import os, subprocess, threading, time")
         return process
 
-    def settle(self, line, timeout="60s"):
-        words = [os.environ["PROGRAM"], "-i", "50ms", "-t", timeout, *line.split()]
+    def settle(self, line, timeout="60s", interval="50ms"):
+        words = [os.environ["PROGRAM"], "-i", interval, "-t", timeout, *line.split()]
         return self.spawn(*words, stderr=subprocess.PIPE)
 
     def assert_waits(self, waiter, seconds=0.5):
