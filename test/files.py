@@ -1,6 +1,8 @@
 #!/usr/bin/env python3
 """Telling whether a real process has a file open."""
+import itertools
 import os
+import sys
 import unittest
 
 from harness import MET, TIMED_OUT, Case, tell
@@ -49,19 +51,45 @@ class Files(Case):
         self.assert_ends(waiter, MET)
 
 
+# Moves its input to each of some descriptors in turn, always opening one before closing another.
+MOVER = """
+import itertools, os, sys, threading, time
+route, pause, thread = eval(sys.argv[1])
+def move(at=0):
+    for to in itertools.cycle(route):
+        os.dup2(at, to); os.close(at); at = to
+        if pause: time.sleep(pause)
+threading.Thread(target=move).start() if thread == "other" else move()
+"""
+
+
 class Moving(Case):
     """The file is open throughout, but not always under the same descriptor."""
 
-    def assert_never_closed(self, *command):
+    def setUp(self):
         with open("in.csv", "w") as file:
             file.write("a b c\n" * 1_000_000)
+
+    def assert_never_closed(self, *command):
         with open("in.csv") as file:
             reader = self.spawn(*command, stdin=file)
         waiter = self.settle(f"{reader.pid} closed in.csv", timeout="1s", interval="2ms")
         self.assert_ends(waiter, TIMED_OUT, "has it open")
+        reader.kill()
 
     def test_a_shell_loop_that_splits_each_line(self):
         self.assert_never_closed("bash", "-c", 'while read line; do read a b c <<< "$line"; done')
+
+    def test_any_route_at_any_pace_on_any_thread(self):
+        for case in itertools.product([(10, 0), (30, 20, 10, 0)], [0, .0001], ["main", "other"]):
+            with self.subTest(case):
+                self.assert_never_closed(sys.executable, "-c", MOVER, repr(case))
+
+    def test_a_process_that_never_rests_can_have_another_file_closed(self):
+        open("other", "w").close()
+        with open("in.csv") as file:
+            mover = self.spawn(sys.executable, "-c", MOVER, repr(((10, 0), 0, "main")), stdin=file)
+        self.assert_ends(self.settle(f"{mover.pid} closed other for 500ms"), MET)
 
 
 unittest.main()
