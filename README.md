@@ -69,6 +69,9 @@ Group with `\(` and `\)`.
 It only reads /proc, so testing for `quiet`, `busy` or a file takes the process's own user, or root.
 
 - A file that's opened and closed again between two samples, or is only mapped into memory.
+- For certain, a file that's moving between descriptors or processes while they're read. A process
+  that's running is read up to 32 times in each sample, so a miss is very unlikely unless it has
+  hundreds of descriptors, or started during that sample.
 - Bytes that go through `send` and `recv`, which Linux doesn't count. Their CPU time does count.
 - A child that was orphaned before any sample saw it, unless it's in a session that P started, or
   that one of its descendants was seen to lead.

@@ -3,7 +3,7 @@ import io
 import system { FileTime }
 import tasks
 import ./condition { Pid }
-import ./kernel { Descriptor, File, Identity, Inode, Kernel, Status, Thread, Usage }
+import ./kernel { Care, Descriptor, File, Identity, Inode, Kernel, Status, Thread, Usage }
 
 pub data Period { start: Duration, end: Duration = forever }
 
@@ -118,7 +118,7 @@ pub FakeKernel is Kernel {
     Usage { time, total_cpu: cpu.round_down(10ms), thread_cpu: cpu, bytes: 0, reaped, threads }
   }
 
-  fn descriptors(self, id: Identity) -> List<Descriptor> fails io.Error {
+  fn descriptors(self, id: Identity, _care: Care) -> List<Descriptor> fails io.Error {
     script = @running(id.pid) else return []
     if @is_in(script.holds) {
       [Descriptor { thread: id.pid, number: 3, file: data_file }]

@@ -39,6 +39,9 @@ pub data File { inode: Inode, changed: FileTime }
 // `thread` is one of the threads that share the descriptor.
 pub data Descriptor { thread: Pid, number: Int, file: File }
 
+// A glance can miss a file that's being moved to another descriptor, but takes far less time.
+pub type Care = glance | thorough
+
 pub trait Kernel {
   // None if there's no such process, or it has exited and is only waiting to be reaped.
   status(self, pid: Pid) -> Status? fails io.Error
@@ -58,7 +61,7 @@ pub trait Kernel {
   usage(self, id: Identity) -> Usage? fails io.Error
 
   // The files that a process has open, which are none once it has exited.
-  descriptors(self, id: Identity) -> List<Descriptor> fails io.Error
+  descriptors(self, id: Identity, care: Care) -> List<Descriptor> fails io.Error
 
   // None if nothing is there.
   file_at(self, path: Str) -> File? fails io.Error

@@ -3,7 +3,7 @@
 import ./census { Census }
 import ./family { Family }
 import ./group { Group, unsure }
-import ./kernel { Descriptor, File, Identity, Inode, Kernel, Status }
+import ./kernel { Care, Descriptor, File, Identity, Inode, Kernel, Status }
 import ./reading { Reading }
 
 pub type FileWatch {
@@ -25,14 +25,14 @@ spec fn saw_file_at(path: Str) -> Bool {
 spec fn missed_nobody(group: Group, census: read Census?) -> Bool {
   group.is_complete
     and (every member in group.members() {
-      any list_descriptors(_, id) returned _ { id == member.id }
+      any list_descriptors(_, id, _) returned _ { id == member.id }
     })
     and (census is none or group.members().is_empty() or last Census.catch_up returned true)
 }
 
 // Whether the member's descriptors were read, and none was for this file.
 spec fn was_without(member: Status, file: File) -> Bool {
-  any list_descriptors(_, id) returned descriptors {
+  any list_descriptors(_, id, _) returned descriptors {
     id == member.id and every descriptor in descriptors { descriptor.file.inode != file.inode }
   }
 }
@@ -148,7 +148,7 @@ fn FileWatch.holder(
       every earlier in members[..done] { was_without(earlier, file) }
     }
 
-    @inspect(host, member, edit search)
+    @inspect(host, member, :thorough, edit search)
   }
 
   var is_complete = group.is_complete
@@ -168,7 +168,8 @@ fn FileWatch.holder(
 }
 
 // Since the census, a member may have passed the file to a new child, and closed it or exited.
-// Returns false if some may have been missed.
+// Returns false if some may have been missed. Each gets only a glance, or this would never catch up
+// with a family that keeps forking.
 fn FileWatch.inspect_newcomers(
   self,
   host: any Kernel,
@@ -181,21 +182,21 @@ fn FileWatch.inspect_newcomers(
   claim if succeeds and result { last Census.catch_up returned true }
 
   census.catch_up(host, process => {
-    if family.admit(root, process) { @inspect(host, process, edit search) }
+    if family.admit(root, process) { @inspect(host, process, :glance, edit search) }
   })
 }
 
-fn FileWatch.inspect(self, host: any Kernel, member: Status, edit search: Search) {
+fn FileWatch.inspect(self, host: any Kernel, member: Status, care: Care, edit search: Search) {
   claim search.keeps(old search)
   claim if succeeds {
-    any list_descriptors(_, id) returned _ { id == member.id }
+    any list_descriptors(_, id, _) returned _ { id == member.id }
   }
 
   claim if succeeds and search.current is some(file) and search.holder is none {
     was_without(member, file)
   }
 
-  descriptors = list_descriptors(host, member.id)
+  descriptors = list_descriptors(host, member.id, care)
   for done, descriptor in descriptors {
     invariant if search.current is some(file) and search.holder is none {
       every earlier in descriptors[..done] { earlier.file.inode != file.inode }
@@ -219,4 +220,6 @@ fn FileWatch.is_followed(self, host: any Kernel, descriptor: Descriptor) -> Bool
 // All reads go through these two, since a claim can't name the calls of a trait's methods.
 fn find_file(host: any Kernel, path: Str) -> File? { host.file_at(path) }
 
-fn list_descriptors(host: any Kernel, id: Identity) -> List<Descriptor> { host.descriptors(id) }
+fn list_descriptors(host: any Kernel, id: Identity, care: Care) -> List<Descriptor> {
+  host.descriptors(id, care)
+}

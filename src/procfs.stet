@@ -4,7 +4,7 @@ import io
 import system { FileTime }
 import unix { FileInfo, Metadata }
 import ./condition { Pid }
-import ./kernel { Descriptor, File, Identity, Inode, Kernel, Status, Thread, Usage }
+import ./kernel { Care, Descriptor, File, Identity, Inode, Kernel, Status, Thread, Usage }
 
 pub data Procfs {}
 
@@ -33,8 +33,8 @@ pub Procfs is Kernel {
     while_alive(id, stat => read_usage(id.pid, stat))
   }
 
-  fn descriptors(self, id: Identity) -> List<Descriptor> fails io.Error {
-    while_alive(id, stat => read_descriptors(living_thread(id.pid, stat))) else []
+  fn descriptors(self, id: Identity, care: Care) -> List<Descriptor> fails io.Error {
+    while_alive(id, stat => read_descriptors(id.pid, stat, care)) else []
   }
 
   fn file_at(self, path: Str) -> File? fails io.Error {
@@ -143,11 +143,15 @@ fn read_counters(path: Path, names: [Str]) -> u64 {
 fn sum_counters(contents: [u8], names: [Str]) -> u64? {
   var sum: u64 = 0
   for name in names {
-    line = try contents.split('\n').first_where(line => line.cut(':').0 == name.bytes)
-    sum = try sum.checked_add(try (try line.cut(':').1).trim().to_u64())
+    sum = try sum.checked_add(try (try labeled(contents, name)).to_u64())
   }
 
   sum
+}
+
+fn labeled(contents: [u8], label: Str) -> [u8]? {
+  line = try contents.split('\n').first_where(line => line.cut(':').0 == label.bytes)
+  (try line.cut(':').1).trim()
 }
 
 // Once the main thread has ended, its list of descriptors is empty, so another thread's is needed.
@@ -157,18 +161,48 @@ fn living_thread(pid: Pid, stat: Stat) -> Pid {
   list_ids(folder).first_where(id => id != pid) else fail io.error(folder, :changed)
 }
 
-fn read_descriptors(thread: Pid) -> List<Descriptor> {
-  var descriptors = List<Descriptor>()
-  for number in list_numbers("/proc/{thread}/fd") {
-    // It's missing if it has been closed since the list was made.
-    metadata = file_details.metadata(descriptor_link(thread, number), follow: true) else continue
-    descriptors.push(Descriptor { thread, number, file: file_of(metadata) })
+// How often the descriptors of a running process are read, and how many reads that may take in all.
+const most_looks = 32
+const most_reads = 4000
+
+// Descriptors can only be read one at a time, and meanwhile a process can move a file from one that
+// hasn't been read to one that has, as a shell does around a redirection. So unless the process
+// slept through the first look, a thorough read takes many, and returns all that any of them found.
+fn read_descriptors(pid: Pid, stat: Stat, care: Care) -> List<Descriptor> {
+  thread = living_thread(pid, stat)
+  naps = if care is :thorough { read_naps(pid) } else { none }
+  var numbers = Set<Int>(), found = Map<(Int, Inode), Descriptor>(), reads = 0
+  for look in 0..most_looks {
+    numbers.extend(list_numbers("/proc/{thread}/fd"))
+    for number in numbers {
+      // It's missing if it has been closed since it was listed.
+      link = descriptor_link(thread, number)
+      file = file_of(file_details.metadata(link, follow: true) else continue)
+      found[(number, file.inode)] = Descriptor { thread, number, file }
+    }
+
+    reads += numbers.size
+    if care is :glance or reads > most_reads { break }
+    if look == 0 and naps is not none and read_naps(pid) == naps { break }
   }
 
   // A thread that ended meanwhile would have seemed to close everything.
   path: Path = "/proc/{thread}/stat"
   if read_stat(path).has_thread_ended() { fail io.error(path, :changed) }
-  descriptors
+  found.values()
+}
+
+// How often each thread has left its CPU, so that the same answer twice means that none ran in
+// between. It's none unless they're all off their CPUs.
+fn read_naps(pid: Pid) -> Map<Pid, u64>? {
+  var naps = Map<Pid, u64>()
+  for id in list_ids("/proc/{pid}/task") {
+    status = io.read("/proc/{pid}/task/{id}/status") catch _ { return none }
+    if (try labeled(status, "State")).starts_with("R") { return none }
+    naps[id] = try sum_counters(status, ["voluntary_ctxt_switches", "nonvoluntary_ctxt_switches"])
+  }
+
+  naps
 }
 
 // The kernel makes these links, and they lead wherever the process has a file open.
