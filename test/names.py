@@ -1,11 +1,13 @@
 #!/usr/bin/env python3
 """Finding a real process by its name. One that isn't found would count as exited."""
+import itertools
 import os
 import shutil
 import subprocess
+import sys
 import unittest
 
-from harness import REFUSED, TIMED_OUT, Case
+from harness import MET, REFUSED, TIMED_OUT, Case
 
 
 class Names(Case):
@@ -44,6 +46,34 @@ class Names(Case):
         name = f"{os.getpid()}-untitled-importer"
         process = self.start_retitled(name, "worker 3")
         self.assert_ends(self.look_for(name), REFUSED, f"can't tell whether {process.pid} is named")
+
+    def test_a_script_is_found_however_it_was_started(self):
+        python = "print(flush=True); input()"
+        launches = [
+            ("/bin/sh", []),
+            ("/usr/bin/env sh", []),
+            ("/usr/bin/env -S bash -eu", []),
+            ("/usr/bin/env python3", []),
+            ("/bin/sh", ["bash", "--norc", "-x"]),
+            ("/usr/bin/env python3", [sys.executable, "-u"]),
+        ]
+        endings = ["", ".py", "-with-a-long-name", " with spaces", "éééééééé"]
+        cases = itertools.product(launches, endings, ["./", f"{os.getcwd()}/"])
+        for number, ((interpreter, runner), ending, folder) in enumerate(cases):
+            name = f"{os.getpid()}s{number}{ending}"
+            with self.subTest(name=name, interpreter=interpreter, runner=runner):
+                self.write_script(name, interpreter, python if "python" in interpreter else "echo; read line")
+                process = self.start(*runner, folder + name, stderr=subprocess.DEVNULL)
+                self.assert_finds(name, process)
+
+    def test_a_process_that_only_mentions_the_name_is_not_found(self):
+        name = f"idle{os.getpid()}"
+        self.write_script(name, "/bin/sh")
+        self.write_script("launcher", "/usr/bin/env sh")
+        self.start("tail", "-f", f"./{name}")
+        self.start("./launcher", f"./{name}")
+        self.start("sh", "-ec", f"echo; read line; ./{name}")
+        self.assert_ends(self.look_for(name), MET, "no process is named")
 
 
 unittest.main()
