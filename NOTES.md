@@ -35,9 +35,12 @@
   earlier earns nothing, but B needn't become true afresh, so `1 exited then 2 exited` is met even if
   2 went first. To demand the order, write `1 exited and 2 running then 2 exited`.
 - A file that was never seen isn't closed, so that a mistyped path can't release a script.
-- A name is the kernel's name for the process, as `ps -e` shows it, which for a script is its file
-  name. If workers share it with their parent, it means the parent. If unrelated processes share it,
-  it's refused, and so is a thread's ID.
+- A name is the kernel's name for the process, as `ps -e` shows it. Failing that, it's the file name
+  of a script that a common shell, Python, Perl, Ruby, Node, PHP, Lua or Tcl is running. If workers
+  share it with their parent, it means the parent. If other processes share it, it's refused, and so
+  is a thread's ID.
+- The kernel keeps 15 bytes of a name, so the rest is found in the command line. If that has been
+  rewritten and doesn't say, the name is refused.
 - An ID that isn't in use at the start counts as exited. So does a name that matches nothing, with a
   warning, but since it may be mistyped, every other check on it is impossible.
 - Work is CPU time or bytes over the limits, starting or ending a thread, reaping a child, or waiting

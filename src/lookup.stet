@@ -6,12 +6,17 @@ import ./kernel { Identity, Kernel, Status }
 
 pub type Found = running(Identity) | exited | unknown_name
 
-pub type Refusal = ambiguous(name: Text, pids: List<Pid>) | thread(Pid) | unreadable(io.Error)
+pub type Refusal =
+  | ambiguous(name: Text, pids: List<Pid>)
+  | retitled(name: Text, pid: Pid)
+  | thread(Pid)
+  | unreadable(io.Error)
 
 Refusal is Shown {
   fn text(self) -> Text {
     match self {
       :ambiguous(name, pids) => "several processes are named {name}, so give one of the IDs {pids}"
+      :retitled(name, pid) => "can't tell whether {pid} is named {name}, so give an ID"
       :thread(pid) => "{pid} is a thread, and not a process"
       :unreadable(failure) => "can't read {failure.unquoted()}"
     }
@@ -47,7 +52,17 @@ fn find_by_id(host: any Kernel, pid: Pid) -> Found {
 
 // Forked workers inherit their parent's name, which then means the parent.
 fn find_by_name(host: any Kernel, census: [Status], name: Str) -> Found {
-  matches = census.filter(process => is_named(host, process, name))
+  // A wrapper script often has the name of the program that it runs, so the kernel's name wins.
+  var matches = census.filter(process => is_named(host, process, name))
+  if matches.is_empty() {
+    matches = census.filter(process => runs_script(host, process, name))
+  }
+
+  if matches.is_empty()
+      and census.first_where(other => may_be_named(host, other, name)) is some(other) {
+    fail Refusal.retitled(name, other.id.pid)
+  }
+
   pids = Set.of(matches.map(process => Int(process.id.pid)))
   match matches.filter(process => not pids.has(process.parent)) {
     [] => :unknown_name
@@ -58,10 +73,60 @@ fn find_by_name(host: any Kernel, census: [Status], name: Str) -> Found {
 
 const kept_name_bytes = 15
 
-// The kernel cuts a long name short, so the rest of it is looked for in the command line.
-fn is_named(host: any Kernel, process: Status, name: Str) -> Bool {
-  if process.name == name { return true }
-  if name.size <= kept_name_bytes { return false }
-  process.name == name.bytes[..kept_name_bytes].utf8_lossy()
-    and host.arguments(process.id.pid).any(word => word == name or word.ends_with("/{name}"))
+// What's left of a long name once the kernel has cut it short. It's none for one that fits.
+fn stump(name: Str) -> [u8]? {
+  if name.size > kept_name_bytes { name.bytes[..kept_name_bytes] } else { none }
 }
+
+// The rest of a long name is looked for in the command line.
+fn is_named(host: any Kernel, process: Status, name: Str) -> Bool {
+  process.name == name
+    or (process.name == stump(name)?.utf8_lossy() and mentions(host, process).has(name))
+}
+
+// Whether the process has the start of a long name, and nothing shows how its own goes on.
+fn may_be_named(host: any Kernel, process: Status, name: Str) -> Bool {
+  start = stump(name) else return false
+  if process.name != start.utf8_lossy() { return false }
+  names = mentions(host, process)
+
+  // One that's exiting has no command line left.
+  not names.all(other => other.is_empty())
+    and not names.any(other => other.bytes.starts_with(start))
+}
+
+const title_separators = ascii_set(" :")
+
+// The file names in a command line, which may have been rewritten as a title: "NAME: idle".
+fn mentions(host: any Kernel, process: Status) -> List<Text> {
+  var names = List<Text>()
+  for argument in host.arguments(process.id.pid) {
+    names.push(file_name(argument))
+    for word in argument.split_in(title_separators) { names.push(file_name(word)) }
+  }
+
+  names
+}
+
+const interpreters: List<Text> = [
+  "sh", "ash", "bash", "dash", "ksh", "zsh", "fish", "python", "pypy", "perl", "ruby", "node",
+  "php", "lua", "tclsh",
+]
+
+const version_chars = ascii_set("0123456789.")
+
+// The kernel names a script after its interpreter if it's started by `#!/usr/bin/env`, or by hand.
+fn runs_script(host: any Kernel, process: Status, name: Str) -> Bool {
+  if not interpreters.has(process.name.trim_chars(version_chars)) { return false }
+  for position, argument in host.arguments(process.id.pid) {
+    if position == 0 { continue }
+    if not argument.starts_with("-") { return file_name(argument) == name }
+
+    // After -c comes code, and not a file.
+    if not argument.starts_with("--") and argument.has('c') { return false }
+  }
+
+  false
+}
+
+fn file_name(path: Str) -> Str { path.cut_last('/').1 else path }

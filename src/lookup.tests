@@ -34,3 +34,15 @@ test "long names that begin alike are told apart" {
   expect pid_named("nightly-import-stock", scripts) == 8
   expect pid_named("nightly-import-users", scripts) is none
 }
+
+test "a program is preferred to the script of the same name that runs it" {
+  wrapper = Script { pid: 7, name: "python3.12", arguments: ["python3.12", "/opt/importer"] }
+  expect pid_named("importer", [wrapper]) == 7
+  expect pid_named("importer", [wrapper, Script { pid: 8, parent: 7 }]) == 8
+}
+
+test "a title that shows another long name, or an exit, is no reason to refuse one" {
+  title: Text = each("nightly-import-stock: reading /data/in.csv", "")
+  scripts = [Script { pid: 7, name: "nightly-import-", arguments: [title] }]
+  expect pid_named("nightly-import-users", scripts) is none
+}
