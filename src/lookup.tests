@@ -1,4 +1,5 @@
-import ./fake_kernel { FakeKernel, Script }
+import ./fake_kernel { FakeKernel, Script, during }
+import ./parser
 
 fn pid_named(name: Str, scripts: [Script]) -> Pid? {
   host = FakeKernel.new(scripts)
@@ -45,4 +46,16 @@ test "a title that shows another long name, or an exit, is no reason to refuse o
   title: Text = each("nightly-import-stock: reading /data/in.csv", "")
   scripts = [Script { pid: 7, name: "nightly-import-", arguments: [title] }]
   expect pid_named("nightly-import-users", scripts) is none
+}
+
+test "a name that keeps changing hands in a storm isn't taken for exited" {
+  relay = List.filled_by(1000, turn => Script {
+    pid: Pid(2 + turn % 100),
+    life: during(turn * 1ms, (turn + 1) * 1ms),
+  })
+
+  host = FakeKernel.new(relay, lag: 1ms, storms: [during(0s)])
+  checks = parser.parse(["importer", "exited"]).checks
+  answer = "{find_targets(host, checks).values()}" catch e { "{e}" }
+  expect answer == "processes were starting too fast to find one named importer"
 }
