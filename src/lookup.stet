@@ -25,7 +25,7 @@ Refusal is Shown {
 
 pub fn find_targets(host: any Kernel, checks: [Check]) -> Map<Target, Found> {
   has_names = checks.any(check => check.subject.target is :named(_))
-  census = (if has_names { Census(host).processes } else { List<Status>() }) catch e {
+  census: Census? = (if has_names { some(Census(host)) } else { none }) catch e {
     fail Refusal.unreadable(e)
   }
 
@@ -35,7 +35,7 @@ pub fn find_targets(host: any Kernel, checks: [Check]) -> Map<Target, Found> {
     if targets.has(target) { continue }
     targets[target] = match target {
       :id(pid) => find_by_id(host, pid)
-      :named(name) => find_by_name(host, census, name)
+      :named(name) => find_by_name(host, census else panic("a name takes a census"), name)
     } catch io.Error(failure) {
       fail Refusal.unreadable(failure)
     }
@@ -51,15 +51,20 @@ fn find_by_id(host: any Kernel, pid: Pid) -> Found {
 }
 
 // Forked workers inherit their parent's name, which then means the parent.
-fn find_by_name(host: any Kernel, census: [Status], name: Str) -> Found {
+fn find_by_name(host: any Kernel, census: Census, name: Str) -> Found {
+  // A name that matches nothing counts as exited, so that takes a census that missed nobody.
+  claim if succeeds and result is not :running(_) { census.is_complete }
+
+  processes = census.processes
+
   // A wrapper script often has the name of the program that it runs, so the kernel's name wins.
-  var matches = census.filter(process => is_named(host, process, name))
+  var matches = processes.filter(process => is_named(host, process, name))
   if matches.is_empty() {
-    matches = census.filter(process => runs_script(host, process, name))
+    matches = processes.filter(process => runs_script(host, process, name))
   }
 
   if matches.is_empty()
-      and census.first_where(other => may_be_named(host, other, name)) is some(other) {
+      and processes.first_where(other => may_be_named(host, other, name)) is some(other) {
     fail Refusal.retitled(name, other.id.pid)
   }
 
