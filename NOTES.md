@@ -51,7 +51,8 @@
 - A sample is missing if it can't be read, even for lack of permission, or if it's late by more than
   the interval or half a second, whichever is longer.
 - A sample reads new processes for up to a quarter of a second. If they're still starting too fast,
-  it's missing for any check whose answer depends on having found the whole family.
+  it's missing for any check whose answer depends on having found the whole family. If that happens
+  at the start, a name that wasn't found is refused.
 - The last sample is taken at the deadline, and still counts if it's late.
 - A file that's renamed or deleted during the wait stays open until its descriptors are closed. An
   exited process has closed everything, but if the file was never seen, that wait is impossible.

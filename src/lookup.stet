@@ -9,6 +9,7 @@ pub type Found = running(Identity) | exited | unknown_name
 pub type Refusal =
   | ambiguous(name: Text, pids: List<Pid>)
   | retitled(name: Text, pid: Pid)
+  | unsure(name: Text)
   | thread(Pid)
   | unreadable(io.Error)
 
@@ -17,6 +18,7 @@ Refusal is Shown {
     match self {
       :ambiguous(name, pids) => "several processes are named {name}, so give one of the IDs {pids}"
       :retitled(name, pid) => "can't tell whether {pid} is named {name}, so give an ID"
+      :unsure(name) => "processes were starting too fast to find one named {name}"
       :thread(pid) => "{pid} is a thread, and not a process"
       :unreadable(failure) => "can't read {failure.unquoted()}"
     }
@@ -70,7 +72,7 @@ fn find_by_name(host: any Kernel, census: Census, name: Str) -> Found {
 
   pids = Set.of(matches.map(process => Int(process.id.pid)))
   match matches.filter(process => not pids.has(process.parent)) {
-    [] => :unknown_name
+    [] => if census.is_complete { :unknown_name } else { fail Refusal.unsure(name) }
     [only] => :running(only.id)
     several => fail Refusal.ambiguous(name, several.map(process => process.id.pid))
   }

@@ -56,6 +56,5 @@ test "a name that keeps changing hands in a storm isn't taken for exited" {
 
   host = FakeKernel.new(relay, lag: 1ms, storms: [during(0s)])
   checks = parser.parse(["importer", "exited"]).checks
-  answer = "{find_targets(host, checks).values()}" catch e { "{e}" }
-  expect answer == "processes were starting too fast to find one named importer"
+  expect find_targets(host, checks) fails Refusal.unsure("importer")
 }
