@@ -2,6 +2,7 @@
 """Following the descendants of a real process."""
 import os
 import signal
+import subprocess
 import unittest
 
 from harness import IMPOSSIBLE, MET, TIMED_OUT, Case, tell
@@ -34,6 +35,13 @@ class Children(Case):
     def test_the_waiter_does_not_wait_for_itself(self):
         shell = self.spawn("sh", "-c", '"$PROGRAM" -t 0s children of $$ exited; exit $?')
         self.assertEqual(shell.wait(), MET)
+
+    def test_a_worker_is_waited_for_even_if_the_waiter_is_its_parent(self):
+        # Some shells run the last command of a subshell this way without being asked. The outer
+        # shell keeps the inner one from leading a session, by which the worker would be found too.
+        script = '(sleep 100 2>&- & exec "$PROGRAM" -t 0s children of $$ exited); exit $?'
+        shell = self.spawn("sh", "-c", f"sh -c '{script}'; exit $?", stderr=subprocess.PIPE)
+        self.assert_ends(shell, TIMED_OUT, r"exited: \w+ \(\d+\) is still running")
 
     def test_strangers_that_come_and_go_do_not_restart_the_clock(self):
         parent = self.puppet()
