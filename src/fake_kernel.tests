@@ -40,6 +40,9 @@ const data_file = File { inode: Inode { device: 1, number: 2 }, changed: FileTim
 // IDs start again from the lowest when they reach this.
 pub const pid_limit = 200
 
+// The ID of the program under test. None that's handed out is the same.
+pub const own_pid: Pid = pid_limit
+
 // Each read takes as long as `lag`, so processes come and go in the middle of a sample. During a
 // storm, IDs are handed out faster than they can be tried.
 pub type FakeKernel {
@@ -88,7 +91,7 @@ pub FakeKernel is Kernel {
     listed
   }
 
-  fn own_pid(self) -> Int { pid_limit }
+  fn own_pid(self) -> Int { own_pid }
 
   fn newest_pid(self) -> Int fails io.Error {
     @pause()

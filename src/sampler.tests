@@ -1,7 +1,7 @@
 // However a family's handovers fall among a sample's reads, its end is told after it has come, and
 // soon after.
 import ./condition { Pid }
-import ./fake_kernel { FakeKernel, Script, during, pid_limit }
+import ./fake_kernel { FakeKernel, Script, during, own_pid, pid_limit }
 import ./lookup
 import ./parser
 import ./progress { Verdict }
@@ -102,4 +102,27 @@ test "a handover is followed as the IDs start again from the bottom" {
   counter = Counter(pid_limit - each(1..12))
   scene = Scene { legs: List.filled(12, leg), counter, idle: 0, churn: none, interval: 5 }
   scene.expect_ending("tree of {leader} exited", :met, scene.gone())
+}
+
+// Each process's parent is one that comes before it, or else the one with ID 1.
+type Parents = List<Few> where it.size <= 8
+
+test "a family is all that's below its root but settle, wherever that is" (parents: Parents) {
+  root_at = each(0..=parents.size)
+  own_at = each(0..=parents.size + 1)
+  pids = List.filled_by(parents.size + 1, at => if at == own_at { own_pid } else { Pid(50 - at) })
+  root = pids[root_at]
+  var scripts: List<Script> = [Script { pid: pids[0] }], below = List<Pid>()
+  for before, choice in parents {
+    parent = pids.first_items(before + 1).get(choice) else 1
+    scripts.push(Script { pid: pids[before + 1], parent })
+    if parent == root or below.has(parent) { below.push(pids[before + 1]) }
+  }
+
+  host = FakeKernel.new(scripts)
+  checks = parser.parse(["children", "of", "{root}", "running"]).checks
+  var sampler = Sampler(checks, lookup.find_targets(host, checks), Limits {})
+  edit probe = sampler.probes[0]
+  found = probe.group(host, probe.root(host), Census(host)).members()
+  expect found.map(member => member.id.pid).sorted() == below.filter(pid => pid != own_pid).sorted()
 }
