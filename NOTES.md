@@ -56,6 +56,6 @@
 - The last sample is taken at the deadline, and still counts if it's late.
 - A file that's renamed or deleted during the wait stays open until its descriptors are closed. An
   exited process has closed everything, but if the file was never seen, that wait is impossible.
-- settle never counts itself as one of a process's children.
+- settle never counts itself as one of a process's children, but does count any below itself.
 - SIGINT, SIGTERM and SIGHUP print what's unmet, and then end the program as they usually would.
 - Parentheses may nest about 200 deep.

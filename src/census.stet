@@ -4,8 +4,8 @@ import io
 import ./condition { Pid }
 import ./kernel { Kernel, Status }
 
-// `processes` are those that this user can see, apart from this one. If `is_complete`, there was a
-// moment when each living process was among them, or was still being started by one that is.
+// `processes` are those that this user can see. If `is_complete`, there was a moment when each
+// living process was among them, or was still being started by one that is.
 pub type Census {
   pub readonly processes: List<Status> = [],
   pub readonly is_complete: Bool = false,
@@ -69,7 +69,6 @@ fn pids_between(after: Int, last: Int) -> List<Pid> {
 
 // /proc may be mounted so that other users' processes are denied, or seem to be missing.
 fn visible(host: any Kernel, pid: Pid) -> Status? {
-  if pid == host.own_pid() { return none }
   status = try (host.status(pid) catch io.Error { reason: :denied | :missing, .. } { none })
   if status.is_thread { none } else { status }
 }

@@ -32,6 +32,7 @@ fn Script.status(self, now: Duration) -> Status {
     parent: @parent,
     session: @session,
     reaped: @reaps.count(time => time <= now),
+    is_self: @pid == own_pid,
   }
 }
 
@@ -90,8 +91,6 @@ pub FakeKernel is Kernel {
 
     listed
   }
-
-  fn own_pid(self) -> Int { own_pid }
 
   fn newest_pid(self) -> Int fails io.Error {
     @pause()

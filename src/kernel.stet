@@ -14,6 +14,7 @@ pub data Status {
   session: Int,
   reaped: Int = 0,  // Changes whenever it collects a child that has exited.
   is_thread: Bool = false,
+  is_self: Bool = false,  // It's this program.
 }
 
 pub fn Status.leads_session(self) -> Bool { @session == @id.pid }
@@ -48,8 +49,6 @@ pub trait Kernel {
 
   // Lists the processes that this user can see. It may miss any that start or exit meanwhile.
   pids(self) -> List<Pid> fails io.Error
-
-  own_pid(self) -> Int
 
   // The ID that was last given to a process or a thread. IDs count up, skipping any that are in
   // use, and start again from the bottom on reaching `pid_limit`.

@@ -57,7 +57,7 @@ fn find_by_name(host: any Kernel, census: Census, name: Str) -> Found {
   // A name that matches nothing counts as exited, so that takes a census that missed nobody.
   claim if succeeds and result is not :running(_) { census.is_complete }
 
-  processes = census.processes
+  processes = census.processes.filter(process => not process.is_self)
 
   // A wrapper script often has the name of the program that it runs, so the kernel's name wins.
   var matches = processes.filter(process => is_named(host, process, name))

@@ -1,4 +1,4 @@
-import ./fake_kernel { FakeKernel, Script, during }
+import ./fake_kernel { FakeKernel, Script, during, own_pid }
 import ./parser
 
 fn pid_named(name: Str, scripts: [Script]) -> Pid? {
@@ -57,4 +57,8 @@ test "a name that keeps changing hands in a storm isn't taken for exited" {
   host = FakeKernel.new(relay, lag: 1ms, storms: [during(0s)])
   checks = parser.parse(["importer", "exited"]).checks
   expect find_targets(host, checks) fails Refusal.unsure("importer")
+}
+
+test "settle doesn't find itself by name" {
+  expect pid_named("importer", [Script { pid: own_pid }]) is none
 }

@@ -18,12 +18,11 @@ pub Procfs is Kernel {
       session: stat.session,
       reaped: stat.reaped,
       is_thread: stat.is_thread,
+      is_self: pid == Process.pid(),
     }
   }
 
   fn pids(self) -> List<Pid> fails io.Error { list_ids("/proc") }
-
-  fn own_pid(self) -> Int { Process.pid() }
 
   fn newest_pid(self) -> Int fails io.Error { read_last_number("/proc/loadavg") }
 

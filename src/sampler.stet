@@ -102,7 +102,9 @@ fn census_for(scope: Scope, census: Attempt<Census>?) -> read Census? {
 fn Probe.group(edit self, host: any Kernel, root: Status?, census: read Census?) -> Group {
   claim if succeeds and census is some(taken) {
     every process in taken.processes {
-      if (old @family).follows(process, root, taken.processes) { result.descendants.has(process) }
+      if not process.is_self and (old @family).follows(process, root, taken.processes) {
+        result.descendants.has(process)
+      }
     }
   }
 
@@ -113,7 +115,9 @@ fn Probe.group(edit self, host: any Kernel, root: Status?, census: read Census?)
   unhidden = @family.absent(taken.processes).filter_map(id => kernel.status_of(host, id))
   prove every process in unhidden { @family.knows(process.id) }
 
-  descendants = @family.update(root, taken.processes + unhidden, taken.is_complete)
+  // settle doesn't wait for itself, but it has children if a shell started them and then became it.
+  followed = @family.update(root, taken.processes + unhidden, taken.is_complete)
+  descendants = followed.filter(process => not process.is_self)
   Group { subject, root, descendants, is_complete: taken.is_complete }
 }
 
@@ -153,7 +157,9 @@ fn Probe.read(
       and scope is not :process
       and root is :ok(status)
       and census is some(:ok(taken)) {
-    if any process in taken.processes { (old @family).follows(process, status, taken.processes) } {
+    if any process in taken.processes {
+      not process.is_self and (old @family).follows(process, status, taken.processes)
+    } {
       (needs_root or result.truth is not :never_again)
         and not (test is :exited and result.truth is :yes)
     }
