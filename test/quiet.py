@@ -43,6 +43,14 @@ class Quiet(Case):
         tell(parent, "done = True")
         self.assert_ends(waiter, MET)
 
+    def test_children_too_brief_to_be_sampled_that_are_not_reaped(self):
+        parent = self.worker("os.fork() or os._exit(0); time.sleep(.2)")
+        tell(parent, "subprocess.Popen(['sleep', '100'])")
+        waiter = self.settle(f"children of {parent.pid} quiet for 500ms")
+        self.assert_waits(waiter, 2)
+        tell(parent, "done = True")
+        self.assert_ends(waiter, MET)
+
     def test_a_stopped_process_is_not_quiet(self):
         sleeper = self.puppet()
         sleeper.send_signal(signal.SIGSTOP)
