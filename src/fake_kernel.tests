@@ -16,7 +16,8 @@ pub data Script {
   parent: Int = 1,
   session: Int = 1,
   life: Period = Period { start: 0s },
-  birth: Duration = 0s,  // How long before its life it's given its ID.
+  birth: Duration = 0s,     // How long before its life it's given its ID.
+  unreaped: Duration = 0s,  // How long after its life it's still listed, as a zombie.
   computes: List<Period> = [],
   stopped: List<Period> = [],
   reaps: List<Duration> = [],  // When it collects a child that no sample saw.
@@ -35,6 +36,8 @@ fn Script.status(self, now: Duration) -> Status {
     is_self: @pid == own_pid,
   }
 }
+
+fn Script.afterlife(self) -> Period { during(@life.end, @life.end + @unreaped) }
 
 const data_file = File { inode: Inode { device: 1, number: 2 }, changed: FileTime.from_seconds(0) }
 
@@ -84,7 +87,7 @@ pub FakeKernel is Kernel {
   fn pids(self) -> List<Pid> fails io.Error {
     var listed = List<Pid>()
     for script in @scripts.sorted_by(script => script.pid) {
-      if not @is_in([script.life]) or @is_in(script.hidden) { continue }
+      if not @is_in([script.life, script.afterlife()]) or @is_in(script.hidden) { continue }
       listed.push(script.pid)
       @pause()
     }

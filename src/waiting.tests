@@ -242,6 +242,40 @@ test "a child that starts or exits restarts the clock" {
     == (:met, 10s)
 }
 
+type Tenths = Int where 0 <= it <= 30
+
+// A process that comes and goes. Its parent reaps it after a while, or never.
+data Visit { start: Tenths, length: Tenths, unreaped: Tenths?, is_grandchild: Bool }
+
+test "a child restarts the clock, however briefly it lives and whenever it's reaped" (
+  visit: Visit,
+) {
+  start = 1.05s + visit.start * 100ms
+  life = during(start, start + 1ms + visit.length * 10ms)
+  unreaped = if visit.unreaped is some(tenths) { tenths * 100ms } else { 1h }
+  var scripts = [Script { pid: 7 }, Script { pid: 8, parent: 7 }]
+  edit parent = scripts[if visit.is_grandchild { 1 } else { 0 }]
+  parent.reaps = [life.end + unreaped]
+  visitor = Script { pid: 9, parent: parent.pid, life, unreaped }
+
+  // The clock starts at the sample after the one that shows the last change.
+  last_change = if visit.unreaped is none { life.end } else { life.end + unreaped }
+  expect run("{each("children", "tree")} of 7 quiet for 5s", scripts + [visitor])
+    == (:met, last_change.round_down(1s) + 7s)
+}
+
+test "a stranger's zombie, or an old one, doesn't restart the clock" {
+  zombie = each(
+    Script { pid: 9, life: during(2.1s, 2.2s), unreaped: 1h },
+    Script { pid: 9, parent: 7, life: during(-2s, -1s), unreaped: 1h },
+  )
+  expect run("children of 7 quiet for 5s", [
+    Script { pid: 7 },
+    Script { pid: 8, parent: 7 },
+    zombie,
+  ]) == (:met, 6s)
+}
+
 test "children aren't quiet when there are none" {
   scripts = [
     Script { pid: 7, life: during(0s, 30s) },
