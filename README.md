@@ -72,6 +72,8 @@ It only reads /proc, so testing for `quiet`, `busy` or a file takes the process'
 - For certain, a file that's moving between descriptors or processes while they're read. A process
   that's running is read up to 32 times in each sample, so a miss is very unlikely unless it has
   hundreds of descriptors, or started during that sample.
+- A child that lives only between two samples, if its parent ignores SIGCHLD, since Linux then keeps
+  no trace of it.
 - Bytes that go through `send` and `recv`, which Linux doesn't count. Their CPU time does count.
 - A child that was orphaned before any sample saw it, unless it's in a session that P started, or
   that one of its descendants was seen to lead.

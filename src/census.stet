@@ -8,6 +8,7 @@ import ./kernel { Kernel, Status }
 // living process was among them, or was still being started by one that is.
 pub type Census {
   pub readonly processes: List<Status> = [],
+  pub readonly zombies: List<Status> = [],  // Those that had exited when their turn came.
   pub readonly is_complete: Bool = false,
   newest_before: Int,  // The last ID that was handed out before the census began.
 }
@@ -16,10 +17,13 @@ pub type Census {
 const patience = 250ms
 
 pub fn Census.new(host: any Kernel) -> Census {
-  newest_before = host.newest_pid()
-  var census = Census {
-    newest_before,
-    processes: host.pids().filter_map(pid => visible(host, pid)),
+  var census = Census { newest_before: host.newest_pid() }
+  for pid in host.pids() {
+    if visible(() => host.status(pid)) is some(process) {
+      census.processes.push(process)
+    } else if visible(() => host.zombie(pid)) is some(zombie) {
+      census.zombies.push(zombie)
+    }
   }
 
   var newcomers = List<Status>()
@@ -45,7 +49,9 @@ pub fn Census.catch_up(self, host: any Kernel, visit: fn(Status) fails io.Error)
   give_up = Clock.monotonic() + patience
   loop {
     for pid in due {
-      if visible(host, pid) is some(process) and counted.get(pid) != process.id { visit(process) }
+      if visible(() => host.status(pid)) is some(process) and counted.get(pid) != process.id {
+        visit(process)
+      }
     }
 
     tried = replace(edit newest, host.newest_pid())
@@ -68,7 +74,7 @@ fn pids_between(after: Int, last: Int) -> List<Pid> {
 }
 
 // /proc may be mounted so that other users' processes are denied, or seem to be missing.
-fn visible(host: any Kernel, pid: Pid) -> Status? {
-  status = try (host.status(pid) catch io.Error { reason: :denied | :missing, .. } { none })
+fn visible(look: fn() -> Status? fails io.Error) -> Status? {
+  status = try (look() catch io.Error { reason: :denied | :missing, .. } { none })
   if status.is_thread { none } else { status }
 }

@@ -84,6 +84,13 @@ pub FakeKernel is Kernel {
     if is_orphan { Status { ..status, parent: 1 } } else { status }
   }
 
+  fn zombie(self, pid: Pid) -> Status? fails io.Error {
+    @pause()
+    @scripts
+      .first_where(script => script.pid == pid and @is_in([script.afterlife()]))
+      ?.status(@now())
+  }
+
   fn pids(self) -> List<Pid> fails io.Error {
     var listed = List<Pid>()
     for script in @scripts.sorted_by(script => script.pid) {

@@ -2,9 +2,14 @@ import ./condition { Scope, Subject }
 import ./kernel { Status }
 import ./reading { Reading }
 
-// A check's subject as one sample found it. It holds only processes that hadn't exited, and unless
-// `is_complete`, there may be others.
-pub data Group { subject: Subject, root: Status?, descendants: List<Status>, is_complete: Bool }
+// A check's subject as one sample found it. Unless `is_complete`, there may be other descendants.
+pub data Group {
+  subject: Subject,
+  root: Status?,
+  descendants: List<Status>,
+  is_complete: Bool,
+  zombies: List<Status> = [],  // The only ones here that have exited. Their parents haven't.
+}
 
 // The answer when it depends on members that the sample may have missed.
 pub fn unsure() -> Reading {

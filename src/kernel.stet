@@ -6,7 +6,7 @@ import ./condition { Pid }
 // IDs are reused, so it takes the start time as well to name one process.
 pub data Identity { pid: Pid, start_time: Int }
 
-// A process that hasn't exited.
+// A process that hasn't exited, unless it's said to be a zombie.
 pub data Status {
   id: Identity,
   name: Text,
@@ -47,7 +47,11 @@ pub trait Kernel {
   // None if there's no such process, or it has exited and is only waiting to be reaped.
   status(self, pid: Pid) -> Status? fails io.Error
 
-  // Lists the processes that this user can see. It may miss any that start or exit meanwhile.
+  // None unless the process has exited, and is only waiting to be reaped.
+  zombie(self, pid: Pid) -> Status? fails io.Error
+
+  // Lists the processes that this user can see, with zombies. It may miss any that start or exit
+  // meanwhile.
   pids(self) -> List<Pid> fails io.Error
 
   // The ID that was last given to a process or a thread. IDs count up, skipping any that are in

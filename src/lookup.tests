@@ -49,8 +49,9 @@ test "a title that shows another long name, or an exit, is no reason to refuse o
 }
 
 test "a name that keeps changing hands in a storm isn't taken for exited" {
+  // Each lives for as long as one read takes, under an ID that the census never gets to.
   relay = List.filled_by(1000, turn => Script {
-    pid: Pid(2 + turn % 100),
+    pid: Pid(1000 + turn),
     life: during(turn * 1ms, (turn + 1) * 1ms),
   })
 

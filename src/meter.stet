@@ -7,7 +7,7 @@ import ./reading { Reading }
 
 data Member { status: Status, measurement: Measurement }
 
-data Snapshot { root: Status?, members: Map<Identity, Member> }
+data Snapshot { root: Status?, members: Map<Identity, Member>, zombies: Map<Identity, Status> }
 
 pub type Meter { limits: Limits, previous: Snapshot? = none }
   claim every method { @limits == old @limits }
@@ -24,6 +24,7 @@ pub spec fn Meter.is_blank(self) -> Bool { @previous is none }
 // Whether this is of the group's members, all of them and no others.
 spec fn Snapshot.is_of(self, group: Group) -> Bool {
   @root == group.root
+    and (every zombie in group.zombies { @zombies.has(zombie.id) })
     and (every status in group.members() { @members.has(status.id) })
     and every id, _ in @members {
       any status in group.members() { status.id == id }
@@ -47,6 +48,7 @@ spec fn is_calm(before: Snapshot, now: Snapshot, limits: Limits) -> Bool {
   not has_worker(before, now, limits)
     and not has_reaped(before, now)
     and (every id, _ in before.members { now.members.has(id) })
+    and (every id, _ in now.zombies { before.zombies.has(id) })
     and every _, member in now.members { not member.measurement.is_stopped() }
 }
 
@@ -164,6 +166,10 @@ fn take_snapshot(host: any Kernel, group: Group, before: Snapshot?) -> Snapshot 
     }
   }
 
+  claim if succeeds {
+    every zombie in group.zombies { result.zombies.has(zombie.id) }
+  }
+
   var members = Map<Identity, Member>()
   for status in group.members() {
     usage = host.usage(status.id) else continue
@@ -172,7 +178,11 @@ fn take_snapshot(host: any Kernel, group: Group, before: Snapshot?) -> Snapshot 
     members[status.id] = Member { status, measurement: activity.measure(usage, earlier) }
   }
 
-  Snapshot { root: group.root, members }
+  Snapshot {
+    root: group.root,
+    members,
+    zombies: Map.of(group.zombies, zombie => (zombie.id, zombie)),
+  }
 }
 
 fn change_between(before: Snapshot, now: Snapshot, limits: Limits) -> Change {
@@ -202,9 +212,13 @@ fn change_between(before: Snapshot, now: Snapshot, limits: Limits) -> Change {
     if not now.members.has(id) { return :disturbed("{member.status} exited") }
   }
 
-  // A child that lived only between two samples leaves no other trace.
+  // A child that lived only between two samples has either been reaped, or is a zombie.
   if before.root is some(was) and now.root is some(root) and root.reaped != was.reaped {
     return :working("{root} had a child exit")
+  }
+
+  for id, zombie in now.zombies {
+    if not before.zombies.has(id) { return :disturbed("{zombie} exited") }
   }
 
   if stopped is some(status) { :disturbed("{status} was stopped") } else { :calm }

@@ -9,17 +9,11 @@ import ./kernel { Care, Descriptor, File, Identity, Inode, Kernel, Status, Threa
 pub data Procfs {}
 
 pub Procfs is Kernel {
-  fn status(self, pid: Pid) -> Status? fails io.Error {
-    stat = try living_stat(pid)
-    Status {
-      id: Identity { pid, start_time: stat.start_time },
-      name: stat.name,
-      parent: stat.parent,
-      session: stat.session,
-      reaped: stat.reaped,
-      is_thread: stat.is_thread,
-      is_self: pid == Process.pid(),
-    }
+  fn status(self, pid: Pid) -> Status? fails io.Error { (try living_stat(pid)).status(pid) }
+
+  fn zombie(self, pid: Pid) -> Status? fails io.Error {
+    stat = try any_stat(pid)
+    if stat.has_exited() { stat.status(pid) } else { none }
   }
 
   fn pids(self) -> List<Pid> fails io.Error { list_ids("/proc") }
@@ -59,13 +53,16 @@ pub Procfs is Kernel {
   }
 }
 
-fn living_stat(pid: Pid) -> Stat? {
-  stat = read_stat("/proc/{pid}/stat") catch e {
+fn any_stat(pid: Pid) -> Stat? {
+  read_stat("/proc/{pid}/stat") catch e {
     // /proc may be mounted to hide other users' processes, so a missing file isn't an exit.
     if Process.is_alive(pid) { fail e }
     return none
   }
+}
 
+fn living_stat(pid: Pid) -> Stat? {
+  stat = try any_stat(pid)
   if stat.has_exited() { none } else { stat }
 }
 
@@ -234,6 +231,18 @@ data Stat {
   thread_count: Int,
   start_time: Int,
   is_thread: Bool,
+}
+
+fn Stat.status(self, pid: Pid) -> Status {
+  Status {
+    id: Identity { pid, start_time: @start_time },
+    name: @name,
+    parent: @parent,
+    session: @session,
+    reaped: @reaped,
+    is_thread: @is_thread,
+    is_self: pid == Process.pid(),
+  }
 }
 
 fn Stat.has_thread_ended(self) -> Bool { @state is 'Z' | 'X' }

@@ -118,7 +118,10 @@ fn Probe.group(edit self, host: any Kernel, root: Status?, census: read Census?)
   // settle doesn't wait for itself, but it has children if a shell started them and then became it.
   followed = @family.update(root, taken.processes + unhidden, taken.is_complete)
   descendants = followed.filter(process => not process.is_self)
-  Group { subject, root, descendants, is_complete: taken.is_complete }
+  parents = Set.of(followed.map(process => Int(process.id.pid)))
+  zombies =
+    taken.zombies.filter(zombie => root?.id.pid == zombie.parent or parents.has(zombie.parent))
+  Group { subject, root, descendants, is_complete: taken.is_complete, zombies }
 }
 
 fn Probe.read(
