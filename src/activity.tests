@@ -27,6 +27,12 @@ test "a clock tick isn't mistaken for work" {
   expect activity(Usage { ..idle(1s), total_cpu: 510ms, thread_cpu: 510ms }) is none
 }
 
+test "nor is one in a process that once had another thread" {
+  was = Usage { ..idle(0s), total_cpu: 600ms }
+  now = Usage { ..idle(200ms), total_cpu: 610ms, thread_cpu: 505.1ms }
+  expect activity(now, was) is not some(:computed(_))
+}
+
 test "work is noticed in threads that no sample saw" {
   expect activity(Usage { ..idle(1s), total_cpu: 800ms }) == :computed(30)
 }
