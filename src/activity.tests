@@ -67,3 +67,39 @@ test "each kind of work is put in words" {
   expect "{Activity.awaits_cpu}, {Activity.awaits_disk}"
     == "was waiting for a CPU, was waiting for a disk"
 }
+
+type Micros = Int where 0 <= it <= 30_000
+
+// CPU time as the kernel knows it. Some of it is by threads that have ended.
+data Spent { user: Micros, system: Micros, is_ended: Bool }
+
+// What /proc shows of it, where the user and system totals are each rounded down.
+fn shown(time: Duration, spent: [Spent]) -> Usage {
+  (user, system) = (spent.sum(part => part.user) * 1us, spent.sum(part => part.system) * 1us)
+  present = spent.filter(part => not part.is_ended).sum(part => part.user + part.system) * 1us
+  Usage {
+    ..idle(time),
+    total_cpu: user.round_down(10ms) + system.round_down(10ms),
+    thread_cpu: present,
+  }
+}
+
+test "a process is only said to compute if it really went over the limit" (
+  past: Spent,
+  steps: List<Spent>,
+) {
+  limits = Limits { cpu_percent: each(0, 1, 10) }
+  allowed = 200ms * limits.cpu_percent / 100
+  var spent: List<Spent> = [past], before = measure(shown(0s, spent), none)
+  for step in steps {
+    spent.push(step)
+    after = measure(shown(before.usage.time + 200ms, spent), before)
+    used = (step.user + step.system) * 1us
+    has_computed = between(before, after, limits) is some(:computed(_))
+    if used <= allowed { expect not has_computed }
+
+    // Work only goes unconfirmed in a thread that has ended, and then by four ticks at most.
+    if used > allowed + (if step.is_ended { 40ms } else { 0s }) { expect has_computed }
+    before = after
+  }
+}
