@@ -45,6 +45,8 @@
   warning, but since it may be mistyped, every other check on it is impossible.
 - Work is CPU time or bytes over the limits, starting or ending a thread, reaping a child, or waiting
   for a CPU or a disk. A stopped process is neither quiet nor busy.
+- The CPU time of threads that have ended is only known to within 20ms. A process that's over the
+  limit by less than that, and only through such threads, is neither quiet nor busy.
 - `children of P quiet` ignores P's own work, apart from reaping children. `tree of P quiet` is
   impossible once P has exited.
 - Quiet and busy compare two samples, so the first sample never meets them.

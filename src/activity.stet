@@ -1,5 +1,5 @@
 // Decides whether a process was quiet between two samples.
-import ./kernel { Thread, Usage }
+import ./kernel { Thread, Usage, total_cpu_rounding }
 
 // The most that a quiet process may use, averaged over the time between two samples.
 pub data Limits { cpu_percent: u32 = 1, bytes_per_second: u64 = 0 }
@@ -30,6 +30,7 @@ pub type Activity =
   | awaits_cpu
   | awaits_disk
   | stopped
+  | may_have_computed(percent: Int)
 
 Activity is Shown {
   fn text(self) -> Text {
@@ -41,6 +42,7 @@ Activity is Shown {
       :awaits_cpu => "was waiting for a CPU"
       :awaits_disk => "was waiting for a disk"
       :stopped => "was stopped"
+      :may_have_computed(percent) => "may have used {percent}% of a CPU"
     }
   }
 }
@@ -53,7 +55,8 @@ pub spec fn did_work(before: Measurement, after: Measurement, limits: Limits) ->
   // Each whole CPU that's allowed excuses one thread for never having slept.
   sleepless =
     now.threads.count((id, thread) => thread is :runnable(_) and was.threads.get(id) == thread)
-  (after.cpu() - before.cpu()) * 100 > elapsed * limits.cpu_percent
+  (now.thread_cpu - was.thread_cpu) * 100 > elapsed * limits.cpu_percent
+    or (now.total_cpu - was.total_cpu - total_cpu_rounding) * 100 > elapsed * limits.cpu_percent
     or (now.bytes - was.bytes) * 1_000_000 > elapsed.micros() * limits.bytes_per_second
     or (any id, _ in now.threads { not was.threads.has(id) })
     or (any id, _ in was.threads { not now.threads.has(id) })
@@ -62,15 +65,19 @@ pub spec fn did_work(before: Measurement, after: Measurement, limits: Limits) ->
     or any _, thread in now.threads { thread is :awaits_disk }
 }
 
-pub spec fn Measurement.is_stopped(self) -> Bool {
-  any _, thread in @usage.threads { thread is :stopped }
+// Whether it's stopped, or its CPU time seems to be over the limit, if only because of rounding.
+pub spec fn is_in_doubt(before: Measurement, after: Measurement, limits: Limits) -> Bool {
+  elapsed = max(after.usage.time - before.usage.time, 1us)
+  (after.cpu() - before.cpu()) * 100 > elapsed * limits.cpu_percent
+    or any _, thread in after.usage.threads { thread is :stopped }
 }
 
 // What kept the process from being quiet, if anything did.
 pub fn between(before: Measurement, after: Measurement, limits: Limits) -> Activity? {
   claim match result {
-    none => not did_work(before, after, limits) and not after.is_stopped()
-    some(:stopped) => not did_work(before, after, limits) and after.is_stopped()
+    none => not did_work(before, after, limits) and not is_in_doubt(before, after, limits)
+    some(:stopped | :may_have_computed(_)) =>
+      not did_work(before, after, limits) and is_in_doubt(before, after, limits)
     some(_) => did_work(before, after, limits)
   }
 
@@ -89,14 +96,15 @@ pub fn between(before: Measurement, after: Measurement, limits: Limits) -> Activ
 
   (was, now) = (before.usage, after.usage)
   elapsed = max(now.time - was.time, 1us)
-  cpu = after.cpu() - before.cpu()
+  allowed = elapsed * limits.cpu_percent
+  sure_cpu =
+    max(now.thread_cpu - was.thread_cpu, now.total_cpu - was.total_cpu - total_cpu_rounding)
+  cpu = max(after.cpu() - before.cpu(), sure_cpu)
+  percent = (cpu * 100).micros().ceil_div(elapsed.micros())
   bytes = i128(now.bytes) - i128(was.bytes)
 
   if has_other_thread(now, was) or has_other_thread(was, now) { return :changed_threads }
-  if cpu * 100 > elapsed * limits.cpu_percent {
-    return :computed((cpu * 100).micros().ceil_div(elapsed.micros()))
-  }
-
+  if sure_cpu * 100 > allowed { return :computed(percent) }
   if bytes * 1_000_000 > i128(elapsed.micros()) * i128(limits.bytes_per_second) {
     return :transferred(bytes)
   }
@@ -107,7 +115,9 @@ pub fn between(before: Measurement, after: Measurement, limits: Limits) -> Activ
   if sleepless_threads(was, now) > Int(limits.cpu_percent) / 100 { return :awaits_cpu }
   if now.threads.any((_, thread) => thread is :awaits_disk) { return :awaits_disk }
   if now.threads.any((_, thread) => thread is :stopped) { return :stopped }
-  none
+
+  // A tick of the total may stand for a moment's work, or for a whole tick's.
+  if cpu * 100 > allowed { :may_have_computed(percent) } else { none }
 }
 
 fn has_other_thread(usage: Usage, than: Usage) -> Bool {

@@ -27,10 +27,10 @@ test "a clock tick isn't mistaken for work" {
   expect activity(Usage { ..idle(1s), total_cpu: 510ms, thread_cpu: 510ms }) is none
 }
 
-test "nor is one in a process that once had another thread" {
+test "in a process that once had another thread, a tick is neither work nor quiet" {
   was = Usage { ..idle(0s), total_cpu: 600ms }
   now = Usage { ..idle(200ms), total_cpu: 610ms, thread_cpu: 505.1ms }
-  expect activity(now, was) is not some(:computed(_))
+  expect activity(now, was) == :may_have_computed(5)
 }
 
 test "work is noticed in threads that no sample saw" {
@@ -66,6 +66,7 @@ test "each kind of work is put in words" {
     == "started or ended a thread, had a child exit"
   expect "{Activity.awaits_cpu}, {Activity.awaits_disk}"
     == "was waiting for a CPU, was waiting for a disk"
+  expect "{Activity.may_have_computed(5)}" == "may have used 5% of a CPU"
 }
 
 type Micros = Int where 0 <= it <= 30_000

@@ -22,10 +22,13 @@ pub fn Status.leads_session(self) -> Bool { @session == @id.pid }
 // `sleeps` counts the times that the thread has given up its CPU willingly.
 pub type Thread = asleep | runnable(sleeps: u64) | awaits_disk | stopped
 
+// The user and system times in a total are each rounded down to a clock tick of 10ms.
+pub const total_cpu_rounding = 20ms
+
 // What a process has used since it started.
 pub data Usage {
   time: Duration,        // When this was read, on a monotonic clock.
-  total_cpu: Duration,   // By all its threads, past and present, rounded down to a clock tick.
+  total_cpu: Duration,   // By all its threads, past and present, rounded down.
   thread_cpu: Duration,  // By its present threads, exactly.
   bytes: u64,            // Read and written.
   reaped: Int,           // As in Status.

@@ -43,13 +43,16 @@ spec fn has_reaped(before: Snapshot, now: Snapshot) -> Bool {
   before.root is some(was) and now.root is some(root) and root.reaped != was.reaped
 }
 
-// Whether nobody came, went, worked or was stopped.
+// Whether nobody came, went, worked or may have, or was stopped.
 spec fn is_calm(before: Snapshot, now: Snapshot, limits: Limits) -> Bool {
   not has_worker(before, now, limits)
     and not has_reaped(before, now)
     and (every id, _ in before.members { now.members.has(id) })
     and (every id, _ in now.zombies { before.zombies.has(id) })
-    and every _, member in now.members { not member.measurement.is_stopped() }
+    and every id, member in now.members {
+      before.members.get(id) is some(earlier)
+        and not activity.is_in_doubt(earlier.measurement, member.measurement, limits)
+    }
 }
 
 // Call this when a sample fails, so that usage is never averaged over the hole that it leaves.
@@ -136,7 +139,7 @@ pub fn Meter.is_busy(edit self, host: any Kernel, group: Group) -> Reading {
   }
 }
 
-// An exit or a stop is a disturbance: it isn't work, but it isn't quiet either.
+// An exit, a stop or a doubt is a disturbance: it isn't work, but it isn't quiet either.
 type Change = unknown(Text) | calm | working(Text) | disturbed(Text)
 
 fn Meter.sample(edit self, host: any Kernel, group: Group) -> Change {
@@ -198,14 +201,12 @@ fn change_between(before: Snapshot, now: Snapshot, limits: Limits) -> Change {
   claim if has_worker(before, now, limits) { result is :working(_) }
   claim if result is :working(_) { has_worker(before, now, limits) or has_reaped(before, now) }
 
-  var stopped: Status? = none
+  var doubt: Text? = none
   for id, member in now.members {
     earlier = before.members.get(id) else return :working("{member.status} started")
-    match activity.between(earlier.measurement, member.measurement, limits) {
-      none => {}
-      some(:stopped) => stopped = member.status
-      some(work) => return :working("{member.status} {work}")
-    }
+    seen = activity.between(earlier.measurement, member.measurement, limits) else continue
+    if seen is not :stopped | :may_have_computed(_) { return :working("{member.status} {seen}") }
+    doubt = "{member.status} {seen}"
   }
 
   for id, member in before.members {
@@ -221,5 +222,5 @@ fn change_between(before: Snapshot, now: Snapshot, limits: Limits) -> Change {
     if not before.zombies.has(id) { return :disturbed("{zombie} exited") }
   }
 
-  if stopped is some(status) { :disturbed("{status} was stopped") } else { :calm }
+  if doubt is some(reason) { :disturbed(reason) } else { :calm }
 }
