@@ -24,6 +24,16 @@ test "opposites can't hold at once, and nothing follows an exit" {
   )
 }
 
+test "each alternative may run into a contradiction of its own" {
+  expect is_contradictory(
+    each(
+      "( 7 quiet or 7 busy ) and 7 exited",
+      "( 7 quiet or 7 busy ) for 5s and 7 exited",
+      "( 7 exited or 8 exited ) then 7 running and 8 running",
+    )
+  )
+}
+
 test "a condition that could be met is left alone" {
   expect not is_contradictory(
     each(
