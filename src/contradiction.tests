@@ -123,3 +123,43 @@ test "two checks contradict each other exactly when no processes meet them" {
 
   expect misjudged == []
 }
+
+type Doing = quiet | busy | stopped | exited
+type Word = quiet | busy | running | exited
+
+// A check on process 7 or 8.
+data Ask { is_of_7: Bool, word: Word }
+
+type Alternatives = List<Ask> where 1 <= it.size <= 3
+type Step = List<Alternatives> where 1 <= it.size <= 3
+
+fn step_text(step: Step) -> Text {
+  step
+    .map(alternatives => {
+      asks = alternatives.map(ask => "{if ask.is_of_7 { 7 } else { 8 }} {ask.word}")
+      "( {asks.join(" or ")} )"
+    })
+    .join(" and ")
+}
+
+// Each thing that processes 7 and 8 could be doing to meet the step.
+fn ways_to_meet(step: Step) -> List<(Doing, Doing)> {
+  pairs = Doing.all.flat_map(seven => Doing.all.map(eight => (seven, eight)))
+  pairs.filter(((seven, eight)) => step.all(alternatives => alternatives.any(ask => {
+    doing = if ask.is_of_7 { seven } else { eight }
+    if ask.word is :running { doing is not :exited } else { doing.name == ask.word.name }
+  })))
+}
+
+fn can_follow(was: Doing, now: Doing) -> Bool { was is not :exited or now is :exited }
+
+test "steps with alternatives contradict exactly when no processes meet them" (
+  first: Step,
+  second: Step,
+) {
+  (before, after) = (ways_to_meet(first), ways_to_meet(second))
+  can_be_met =
+    before.any(was => after.any(now => can_follow(was.0, now.0) and can_follow(was.1, now.1)))
+  expect is_contradictory(step_text(first)) == before.is_empty()
+  expect is_contradictory("{step_text(first)} then {step_text(second)}") != can_be_met
+}
