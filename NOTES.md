@@ -2,11 +2,12 @@
 
 ## Open questions
 
-- **How far does rule 5 go for a condition that contradicts itself?** It's ended when two checks that
-  it can't do without exclude each other, at the start or once its other alternatives are ruled out.
-  Finding every contradiction could take exponential time. So one that needs three checks, or that
-  each alternative runs into in its own way, as in `( P quiet or P busy ) and P exited`, still waits
-  until a check that it needs is ruled out, or until the deadline.
+- **How far does rule 5 go for a condition that contradicts itself?** It's ended when each choice of
+  alternatives needs two checks that exclude each other, at the start or once others are ruled out.
+  Finding every contradiction could take exponential time, so a condition of 20 checks gets 1,000
+  choices, and a longer one fewer. One that needs three checks, as in `P exited and children of P
+  exited and tree of P running`, or that spells one process or file in two ways, still waits until a
+  check that it needs is ruled out, or until the deadline.
 - **Is P's session followed if P exited before the wait began?** Yes, when P is given by its ID, since
   a launcher often exits at once and the session can only be its own. P itself counts as exited.
 

@@ -10,11 +10,64 @@ Contradiction is Shown {
   fn text(self) -> Text { "\"{@needed}\" rules out \"{@excluded}\"" }
 }
 
+// Trying every choice of alternatives could take exponential time. So the search splits the
+// condition only as often as this allows, at a cost of one for each check in it.
+const effort = 20_000
+
 pub fn find(plan: Plan) -> Contradiction? {
   claim if result is not none { world.is_unmeetable(plan.condition, plan.checks) }
 
-  _ = needs(plan.condition, plan.checks, []) catch e { return e }
-  none
+  var splits_left = effort / check_count(plan.condition)
+  refute(plan.condition, plan.checks, edit splits_left)
+}
+
+fn check_count(condition: Condition) -> Int {
+  match condition {
+    :check(_) => 1
+    :held(inner, _) => check_count(inner)
+    :both(left, right) | :either(left, right) | :sequence(left, right) =>
+      check_count(left) + check_count(right)
+  }
+}
+
+// If each alternative has a contradiction of its own, this returns the first one's.
+fn refute(condition: Condition, checks: [Check], edit splits_left: Int) -> Contradiction? {
+  claim if result is not none { world.is_unmeetable(condition, checks) }
+
+  _ = needs(condition, checks, []) catch e { return e }
+  if splits_left <= 0 { return none }
+  splits_left -= 1
+  (one, other) = try split(condition)
+  proof split_loses_nothing(condition, checks)
+  reason = try refute(one, checks, edit splits_left)
+  _ = try refute(other, checks, edit splits_left)
+  reason
+}
+
+// The condition with just one side of an `or`, and with just the other. It's none if there's no
+// `or`.
+fn split(condition: Condition) -> (Condition, Condition)? {
+  match condition {
+    :check(_) => none
+    :either(left, right) => (left, right)
+    :held(inner, span) => {
+      (one, other) = try split(inner)
+      (:held(one, span), :held(other, span))
+    }
+    :both(left, right) => {
+      if split(left) is some((one, other)) { return (:both(one, right), :both(other, right)) }
+      (one, other) = try split(right)
+      (:both(left, one), :both(left, other))
+    }
+    :sequence(first, second) => {
+      if split(first) is some((one, other)) {
+        return (:sequence(one, second), :sequence(other, second))
+      }
+
+      (one, other) = try split(second)
+      (:sequence(first, one), :sequence(first, other))
+    }
+  }
 }
 
 // The checks that earlier steps have made true for good. Each enclosing sequence adds a set, which

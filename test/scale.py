@@ -3,7 +3,7 @@
 import subprocess
 import unittest
 
-from harness import MET, TIMED_OUT, Case, tell
+from harness import IMPOSSIBLE, MET, TIMED_OUT, Case, tell
 
 
 class Scale(Case):
@@ -23,6 +23,11 @@ class Scale(Case):
         checks = [f"{pid} exited" for pid in range(5_000_000, 5_030_000)]
         self.assert_ends(self.settle(" and ".join(checks)), MET)
         self.assert_ends(self.settle(" then ".join(checks), timeout="0s"), TIMED_OUT, "timed out")
+
+    def test_too_many_alternatives_to_try_them_all(self):
+        free = [f"( {pid} exited or {pid} running )" for pid in range(5_000_000, 5_000_060)]
+        last = "( 6000000 quiet or 6000000 busy ) and 6000000 exited"
+        self.assert_ends(self.settle(" and ".join([*free, last])), IMPOSSIBLE, "impossible after 0s")
 
 
 unittest.main()

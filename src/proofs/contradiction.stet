@@ -78,3 +78,27 @@ proof fn sequence_needs(
     }
   }
 }
+
+// Whatever could meet a condition could meet one of its two halves.
+proof fn split_loses_nothing(condition: Condition, checks: [Check]) {
+  claim if split(condition) is some((one, other)) {
+    every story: Story {
+      every at in 0..story.worlds.size {
+        every first in 0..at + 1 {
+          if story.could_meet(condition, checks, first, at) {
+            story.could_meet(one, checks, first, at) or story.could_meet(other, checks, first, at)
+          }
+        }
+      }
+    }
+  }
+
+  match condition {
+    :check(_) | :either(_, _) => {}
+    :held(inner, _) => split_loses_nothing(inner, checks)
+    :both(left, right) | :sequence(left, right) => {
+      split_loses_nothing(left, checks)
+      split_loses_nothing(right, checks)
+    }
+  }
+}
