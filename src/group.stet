@@ -47,6 +47,14 @@ pub fn Group.nobody_left(self) -> Reading {
 }
 
 pub fn Group.is_running(self) -> Reading {
+  claim (result.truth is :yes) == match @subject.scope {
+    :process => @root is not none
+    :children => not @descendants.is_empty()
+    :tree => @root is not none or not @descendants.is_empty()
+  }
+
+  claim (result.truth is :never_again) == @is_gone()
+
   if @members().is_empty() { @nobody_left() } else { reading.yes() }
 }
 
