@@ -176,6 +176,16 @@ test "a child that becomes hidden hasn't exited" {
   expect run("children of 7 exited", scripts) == (:timed_out, 60s)
 }
 
+test "a child that starts while another is hidden is followed" {
+  scripts = [
+    Script { pid: 7, life: during(0s, 5s) },
+    Script { pid: 8, parent: 7, life: during(0s, 10s), hidden: [during(1s)] },
+    Script { pid: 9, parent: 7, life: during(2s, 20s) },
+  ]
+
+  expect run("tree of 7 exited", scripts) == (:met, 20s)
+}
+
 // How a wait ends if no census can be completed after its first.
 fn in_a_storm(line: Str, scripts: [Script]) -> Outcome {
   outcome_of(line, scripts, every_second, [during(500ms)])
