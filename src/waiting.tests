@@ -186,6 +186,18 @@ test "a child that starts while another is hidden is followed" {
   expect run("tree of 7 exited", scripts) == (:met, 20s)
 }
 
+test "a child that a sample listed with its parent is followed, whoever was hidden and when" {
+  var scripts = [
+    Script { pid: 7, life: during(0s, each(4s, 8s)) },
+    Script { pid: 8, parent: 7, life: during(0s, each(4s, 8s)) },
+  ]
+
+  start = each(1s, 2s, 3s)
+  scripts[each(0, 1)].hidden = [during(start, start + each(1s, 3s, 9s))]
+  child = Script { pid: each(5, 9), parent: each(7, 8), life: during(2s, 20s) }
+  expect run("{each("tree", "children")} of 7 exited", scripts + [child]) == (:met, 20s)
+}
+
 // How a wait ends if no census can be completed after its first.
 fn in_a_storm(line: Str, scripts: [Script]) -> Outcome {
   outcome_of(line, scripts, every_second, [during(500ms)])
