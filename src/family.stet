@@ -90,7 +90,7 @@ pub fn Family.update(
   descendants
 }
 
-// Takes in a process that started after the last update's census, if it's a descendant.
+// Takes in a process that the last update's census lacked, if it's a descendant.
 pub fn Family.admit(edit self, root: Status?, process: Status) -> Bool {
   @forget_if_reused(root, process.id)
   if not @is_related(root, process) { return false }

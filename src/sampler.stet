@@ -180,11 +180,29 @@ fn Probe.read(
   if @last_word is some(final) { return final }
   answer = @answer(host, root, census) catch e {
     @meter.forget()
+    if census is some(:ok(taken)) { @keep_following(root, taken) }
     reading.unreadable(e)
   }
 
   if answer.truth is :never_again { @last_word = answer }
   answer
+}
+
+// A sample that fails still takes in the new members that it listed, as they may be orphans by the
+// time that one succeeds.
+fn Probe.keep_following(edit self, root: Attempt<Status?>, census: Census) {
+  if @check.subject.scope is :process { return }
+
+  // A root that can't be read is still there, and its ID is all that's needed.
+  status: Status? = match (root, @found) {
+    (:ok(known), _) => known
+    (:failed(_), :running(id)) => Status { id, name: "", parent: 0, session: 0 }
+    (:failed(_), _) => none
+  }
+
+  for process in census.processes {
+    if process.id != status?.id { _ = @family.admit(status, process) }
+  }
 }
 
 fn Probe.answer(
