@@ -2,6 +2,17 @@
 
 ## Open questions
 
+- **Should a name that matches nothing release a script?** `improter exited` is met at once, with a
+  warning, and so is `importer & settle importer exited` if the importer hasn't taken its name yet.
+  Refusing it would instead fail every script whose process had already finished.
+- **Is it enough to list what can't be seen?** Each case under that heading in README.md can release a
+  script early, with no warning. The likeliest is `launcher & settle tree of $! exited`, where the
+  launcher starts a worker and exits between two samples. Starting it with `setsid` avoids that.
+  settle could warn about such a launcher, or a parent that ignores SIGCHLD, but would do so in many
+  waits that are fine. It could count a mapped file as open, but would then wait for any program that
+  keeps its input mapped.
+- **Should `--cpu` and `--io` be averaged over longer than the interval?** They aren't, so 100 bytes
+  written once a second is over `--io 200`, unless the interval is half a second or more.
 - **How far does rule 5 go for a condition that contradicts itself?** It's ended when each choice of
   alternatives needs two checks that exclude each other, at the start or once others are ruled out.
   Finding every contradiction could take exponential time, so a condition of 20 checks gets 1,000
@@ -45,7 +56,7 @@
 - An ID that isn't in use at the start counts as exited. So does a name that matches nothing, with a
   warning, but since it may be mistyped, every other check on it is impossible.
 - Work is CPU time or bytes over the limits, starting or ending a thread, reaping a child, or waiting
-  for a CPU or a disk. A stopped process is neither quiet nor busy.
+  for a CPU or a disk. So is a member's own start. A stopped process is neither quiet nor busy.
 - The CPU time of threads that have ended is only known to within 20ms. A process that's over the
   limit by less than that, and only through such threads, is neither quiet nor busy.
 - `children of P quiet` ignores P's own work, apart from reaping children. `tree of P quiet` is

@@ -64,11 +64,14 @@ Group with `\(` and `\)`.
 | `--io BYTES` | `0` | How much each quiet process may read and write per second. |
 | `-v`, `--verbose` | | Report progress and success too. |
 
+Both limits apply to the time between each two samples.
+
 ## What it can't see
 
 It only reads /proc, so testing for `quiet`, `busy` or a file takes the process's own user, or root.
 
-- A file that's opened and closed again between two samples, or is only mapped into memory.
+- A file that's opened and closed again between two samples, or is only mapped into memory, or
+  is only open in a thread that has descriptors of its own.
 - For certain, a file that's moving between descriptors or processes while they're read. A process
   that's running is read up to 32 times in each sample, so a miss is very unlikely unless it has
   hundreds of descriptors, or started during that sample.
@@ -77,6 +80,8 @@ It only reads /proc, so testing for `quiet`, `busy` or a file takes the process'
 - Bytes that go through `send` and `recv`, which Linux doesn't count. Their CPU time does count.
 - A child that was orphaned before any sample saw it, unless it's in a session that P started, or
   that one of its descendants was seen to lead.
+- Another user's process, if /proc is mounted to hide those, unless it was seen earlier or is given
+  by its ID.
 - A process that starts during a sample, if the system doesn't give the newest process ID in
   /proc/loadavg, as some sandboxes don't. Without that file, checks on a family are always missing,
   and names are refused.
@@ -111,21 +116,25 @@ That the clock never goes back is checked at each reading.
 **A check's answer** is proved from the processes that the sample found, and what it read of them.
 
 - `quiet` passes exactly when the sample says that it missed nobody, there's a member, and since the
-  sample before none came, went, worked or was stopped. A process or its tree is never quiet once
-  that process has exited, and is then ruled out. `busy` needs work since the sample before.
-- Work is what NOTES.md lists, and a process that only sleeps does none.
+  sample before none came, went, was stopped, worked or may have. A process or its tree is never
+  quiet once that process has exited, and is then ruled out. `busy` needs work since the sample
+  before. Finding the zombie of a child that no sample saw alive is only tested.
+- Work is what NOTES.md lists, and a process that only sleeps does none. That rounding isn't taken
+  for work is only tested.
 - `closed` needs a file that was seen, a sample that says it missed nobody, and each member's
   descriptors read and found without the file that's at the path. A file that was seen is remembered
-  even if that sample fails. Recognizing it once it's renamed or deleted, finding it in a child that
-  starts during the sample, and when `opened` passes are only tested.
+  even if that sample fails. Recognizing it once it's renamed or deleted, finding it as it moves to
+  another descriptor or to a new child, and when `opened` passes are only tested.
+- `running` passes exactly when the sample has a member.
 - `exited` passes exactly when the sample has no member and says that it missed none. While the
   sample finds a followed member, its family hasn't exited, and isn't ruled out as if it had.
 - Unless it's ruled out, a check is missing if its process, or the list of processes that it needs,
   can't be read.
 - A named process is only recognized again if both its ID and its start time match.
+- A name only counts as exited if the search for it says that it missed no process.
 
 **The rest is only tested:** parsing, reading /proc, finding a process by its name, that a sample
-really misses nobody and takes in no stranger, that each check is handed the right readings, when
-samples are taken, and that a family's end is told promptly. The tests use scripted processes in
-simulated time, including generated handovers in the middle of a sample, and the scripts in test/ use
-real ones.
+really misses nobody and takes in no stranger, that a failed one still follows new members, that each
+check is put to the right test with the right readings, when samples are taken, and that a family's
+end is told promptly. The tests use scripted processes in simulated time, including generated
+handovers in the middle of a sample, and the scripts in test/ use real ones.
