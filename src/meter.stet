@@ -203,6 +203,14 @@ fn change_between(before: Snapshot, now: Snapshot, limits: Limits) -> Change {
 
   var doubt: Text? = none
   for id, member in now.members {
+    // Stating this makes the proof of the first claim quicker and steadier.
+    invariant every key, done in now.members {
+      if doubt is none and not _rest.has(key) {
+        before.members.get(key) is some(was)
+          and activity.between(was.measurement, done.measurement, limits) is none
+      }
+    }
+
     earlier = before.members.get(id) else return :working("{member.status} started")
     seen = activity.between(earlier.measurement, member.measurement, limits) else continue
     if seen is not :stopped | :may_have_computed(_) { return :working("{member.status} {seen}") }
