@@ -1,3 +1,7 @@
+import system { FakeDisk }
+
+with Fs, Disk, FileInfo, FileControl = FakeDisk.new()
+
 fn stat_line(name: Str, state: Str = "S", threads: Int = 1) -> Text {
   "71 ({name}) {state} 70 69 68 0 -1 4194304 173 11 2 3 40 5 600 7 20 0 {threads} 0 12135 "
     + "2990080 222 18446744073709551615 94 95 140 0 0 0 0 0 0 1 0 0 17 2 0 0 0 0 0\n"
@@ -33,4 +37,24 @@ test "counters are found by their whole names" {
   expect sum_counters(contents, ["rchar", "wchar"]) == 7000
   expect sum_counters(contents, ["voluntary_ctxt_switches"]) == 9
   expect sum_counters(contents, ["rchar", "char"]) is none
+}
+
+// A thread of process 7. `turns` counts the times that it has been given a CPU.
+data Task { state: Text = "S", sleeps: Int = 5, preemptions: Int = 2, turns: Int = 7 }
+
+fn show_task(id: Pid, task: Task) {
+  Fs.files["/proc/7/task/{id}/schedstat"] = copy "527403 9449 {task.turns}\n".bytes
+  Fs.files["/proc/7/task/{id}/status"] = concat([
+    "State:\t{task.state}\n",
+    "voluntary_ctxt_switches:\t{task.sleeps}\n",
+    "nonvoluntary_ctxt_switches:\t{task.preemptions}\n",
+  ])
+}
+
+// Linux shows a thread as asleep a moment before it leaves its CPU, and counts the switch after.
+test "a thread that woke and is just going back to sleep hasn't slept throughout" {
+  show_task(7, Task {})
+  before = read_naps(7)
+  show_task(7, Task { turns: 8 })
+  expect read_naps(7) != before
 }
