@@ -58,3 +58,20 @@ test "a thread that woke and is just going back to sleep hasn't slept throughout
   show_task(7, Task { turns: 8 })
   expect read_naps(7) != before
 }
+
+test "a process slept throughout exactly if none of its threads was on a CPU, however briefly" {
+  for id in [7, 8] { show_task(Pid(id), Task {}) }
+  before = read_naps(7)
+
+  // One thread takes some whole turns, and may be in the middle of another.
+  (sleeps, preemptions, is_on_cpu) = (each(0, 1), each(0, 1), each(false, true))
+  turns = sleeps + preemptions + (if is_on_cpu { 1 } else { 0 })
+  show_task(each(7, 8), Task {
+    state: if is_on_cpu { each("R", "S", "D") } else { "S" },
+    sleeps: 5 + sleeps,
+    preemptions: 2 + preemptions,
+    turns: 7 + turns,
+  })
+
+  expect before is not none and (read_naps(7) == before) == (turns == 0)
+}
