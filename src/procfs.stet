@@ -120,11 +120,15 @@ fn read_thread(folder: Path) -> Thread {
   }
 }
 
-// A kernel may be built without this file, and then all CPU time is taken from the process's total.
+// A kernel may be built without this file.
+fn read_schedule(folder: Path) -> List<u8>? {
+  io.read("{folder}/schedstat") catch io.Error { reason: :missing, .. } { return none }
+}
+
+// Where the kernel doesn't say, all CPU time is taken from the process's total.
 fn read_nanoseconds(folder: Path) -> Int {
-  path: Path = "{folder}/schedstat"
-  line = io.read(path) catch io.Error { reason: :missing, .. } { return 0 }
-  line.cut(' ').0.to_int() else fail io.error(path, :invalid)
+  line = read_schedule(folder) else return 0
+  line.cut(' ').0.to_int() else fail io.error("{folder}/schedstat", :invalid)
 }
 
 fn read_last_number(path: Path) -> Int {
@@ -188,14 +192,22 @@ fn read_descriptors(pid: Pid, stat: Stat, care: Care) -> List<Descriptor> {
   found.values()
 }
 
-// How often each thread has left its CPU, so that the same answer twice means that none ran in
-// between. It's none unless they're all off their CPUs.
-fn read_naps(pid: Pid) -> Map<Pid, u64>? {
-  var naps = Map<Pid, u64>()
+// `schedule` changes as soon as a thread is given a CPU, and `switches` once it has left it. It
+// takes both, since a thread is shown as asleep a moment before it leaves.
+data Naps { schedule: List<u8>, switches: u64 }
+
+// The same answer twice means that no thread ran in between. It's none if one is running now.
+fn read_naps(pid: Pid) -> Map<Pid, Naps>? {
+  var naps = Map<Pid, Naps>()
   for id in list_ids("/proc/{pid}/task") {
-    status = io.read("/proc/{pid}/task/{id}/status") catch _ { return none }
+    folder: Path = "/proc/{pid}/task/{id}"
+    (schedule, status) = (read_schedule(folder) else [], io.read("{folder}/status")) catch _ {
+      return none
+    }
+
     if (try labeled(status, "State")).starts_with("R") { return none }
-    naps[id] = try sum_counters(status, ["voluntary_ctxt_switches", "nonvoluntary_ctxt_switches"])
+    switches = try sum_counters(status, ["voluntary_ctxt_switches", "nonvoluntary_ctxt_switches"])
+    naps[id] = Naps { schedule, switches }
   }
 
   naps
