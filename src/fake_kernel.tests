@@ -15,6 +15,7 @@ pub data Script {
   arguments: List<Text> = [],
   parent: Int = 1,
   session: Int = 1,
+  group: Int? = none,  // Otherwise it leads its own.
   life: Period = Period { start: 0s },
   birth: Duration = 0s,     // How long before its life it's given its ID.
   unreaped: Duration = 0s,  // How long after its life it's still listed, as a zombie.

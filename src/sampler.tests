@@ -1,7 +1,7 @@
 // However a family's handovers fall among a sample's reads, its end is told after it has come, and
 // soon after.
 import ./condition { Pid }
-import ./fake_kernel { FakeKernel, Script, during, own_pid, pid_limit }
+import ./fake_kernel { FakeKernel, Period, Script, during, own_pid, pid_limit }
 import ./lookup
 import ./parser
 import ./progress { Verdict }
@@ -18,24 +18,27 @@ type Counter = Int where 0 <= it < pid_limit
 type Few = Int where 0 <= it <= 8
 type Pace = Int where 5 <= it <= 40
 
-// The leader of a session has data.csv open, and hands it down a line of successors.
+// The leader has data.csv open, and hands it down a line of successors.
 data Scene {
   legs: Legs,
-  counter: Counter,  // The first ID that's handed out.
-  idle: Few,         // Strangers that do nothing, besides the one with that ID.
-  churn: Pace?,      // Another stranger starts, and one exits, after this many milliseconds.
+  has_session: Bool,  // Otherwise the family shares a process group with the idle strangers.
+  counter: Counter,   // The first ID that's handed out.
+  idle: Few,          // Strangers that do nothing, besides the one with that ID.
+  churn: Pace?,       // Another stranger starts, and one exits, after this many milliseconds.
   interval: Pace,
 }
 
 // The leader's ID is in the middle, so that its successors' may be either side of it.
 const leader: Pid = 100
 
+const shared_group = 1
+
 // Time enough to be identified before the first handover.
 const head_start = 10ms
 
 // The family and the strangers, with IDs in the order of their births, as Linux gives them.
 fn Scene.scripts(self) -> List<Script> {
-  var born = List.filled(1 + @idle, Script { pid: 1 })
+  var born = List.filled(1 + @idle, Script { pid: 1, group: shared_group })
   if @churn is some(pace) {
     for turn in 0..150 {
       born.push(Script { pid: 1, life: during(turn * pace * 1ms, (turn + 1) * pace * 1ms) })
@@ -49,8 +52,9 @@ fn Scene.scripts(self) -> List<Script> {
   )
   var parent: Int = 1
   for index, edit script in born {
-    script.pid = if script.session == leader and parent == 1 { leader } else { Pid(free[index]) }
-    if script.session == leader { script.parent = replace(edit parent, script.pid) }
+    is_member = not script.holds.is_empty()
+    script.pid = if is_member and parent == 1 { leader } else { Pid(free[index]) }
+    if is_member { script.parent = replace(edit parent, script.pid) }
   }
 
   born
@@ -58,10 +62,12 @@ fn Scene.scripts(self) -> List<Script> {
 
 fn Scene.family(self) -> List<Script> {
   var members = List<Script>(), start = 0s, birth = 1s  // The leader is the oldest.
+  group = if @has_session { leader } else { shared_group }
   for leg in @legs + [Leg { rest: 0, fork: 0, linger: none }] {
     handover = max(start, head_start) + (1 + leg.rest + leg.fork) * 1ms
     life = during(start, handover + (leg.linger else 0) * 1ms)
-    members.push(Script { pid: 1, session: leader, life, birth, holds: [during(start, handover)] })
+    holds: List<Period> = [during(start, handover)]
+    members.push(Script { pid: 1, session: group, group, life, birth, holds })
     start = handover
     birth = leg.fork * 1ms
   }
@@ -100,7 +106,16 @@ test "a family has closed a file once its last holder has" (scene: Scene) {
 test "a handover is followed as the IDs start again from the bottom" {
   leg = Leg { rest: each(0..4), fork: 0, linger: none }
   counter = Counter(pid_limit - each(1..12))
-  scene = Scene { legs: List.filled(12, leg), counter, idle: 0, churn: none, interval: 5 }
+  has_session = each(true, false)
+  scene = Scene {
+    legs: List.filled(12, leg),
+    has_session,
+    counter,
+    idle: 0,
+    churn: none,
+    interval: 5,
+  }
+
   scene.expect_ending("tree of {leader} exited", :met, scene.gone())
 }
 

@@ -1,5 +1,6 @@
 import io
 import ./activity { Limits }
+import ./condition { Pid }
 import ./fake_kernel { FakeKernel, Period, Script, during }
 import ./lookup
 import ./parser
@@ -196,6 +197,42 @@ test "a child that a sample listed with its parent is followed, whoever was hidd
   scripts[each(0, 1)].hidden = [during(start, start + each(1s, 3s, 9s))]
   child = Script { pid: each(5, 9), parent: each(7, 8), life: during(2s, 20s) }
   expect run("{each("tree", "children")} of 7 exited", scripts + [child]) == (:met, 20s)
+}
+
+// The user's shell, and the process that adopts the orphans of its session in place of process 1.
+const shell = Script { pid: 3, parent: 2, session: 3, group: 3 }
+const adopter = Script { pid: 2, session: 2 }
+
+// A process that the shell's session has, and that starts in its group.
+fn job(pid: Pid, parent: Int, life: Period) -> Script {
+  Script { pid, name: "job", parent, session: shell.session, group: shell.group, life }
+}
+
+test "the family ends with its last stray, and nobody else holds it up" {
+  root = Script { ..job(7, shell.pid, during(0s, 5s)), holds: [during(0s)] }
+  child = Script { ..job(8, 7, during(0s, 2s)), group: 8 }
+  subshell = job(4, shell.pid, during(0s, 4s))
+  (start, group) = (each(-1s, 0.5s, 2.5s, 4.5s, 5.5s), each(3, 8, 50))
+  parent = each(1, adopter.pid, shell.pid, subshell.pid)
+  other = Script { ..job(20, parent, during(start, 20s)), group }
+
+  // A group that has no process left can't be joined.
+  if group == 8 and start > child.life.end { return }
+
+  was_orphan = parent == 1 or parent == adopter.pid or (parent == subshell.pid and start > 3s)
+  is_stray = 0s < start < root.life.end and group != 50 and was_orphan
+  scripts = [adopter, shell, subshell, root, child, other]
+  expect run("tree of 7 {each("exited", "closed data.csv")} for 2s", scripts)
+    == (:met, if is_stray { 22s } else { 7s })
+}
+
+test "while a stray lives, only a member makes a check true, and no family is ruled out" {
+  root = job(7, shell.pid, during(0s, each(1.5s, 1h)))
+  stray = Script { ..job(20, 1, during(0.5s)), computes: [during(0s)], holds: [during(0s)] }
+  test = each("running", "quiet", "busy", "opened data.csv", "closed data.csv", "exited")
+  outcome = outcome_of("children of 7 {test} for 2s", [shell, root, stray], every_second)
+  expect outcome.verdict == :too_late(2s)
+  expect outcome.lines[0].detail.contains("job (20)") and outcome.lines[0].detail.contains("setsid")
 }
 
 // How a wait ends if no census can be completed after its first.
