@@ -33,6 +33,7 @@ fn Script.status(self, now: Duration) -> Status {
     name: @name,
     parent: @parent,
     session: @session,
+    group: @group else @pid,
     reaped: @reaps.count(time => time <= now),
     is_self: @pid == own_pid,
   }

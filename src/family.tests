@@ -1,7 +1,7 @@
 import ./condition { Pid }
 
 fn process(pid: Pid, parent: Int, session: Int = 1, start_time: Int = 0) -> Status {
-  Status { id: Identity { pid, start_time }, name: "worker", parent, session }
+  Status { id: Identity { pid, start_time }, name: "worker", parent, session, group: session }
 }
 
 // The root is process 7, if the census has it.

@@ -12,6 +12,7 @@ pub data Status {
   name: Text,
   parent: Int,
   session: Int,
+  group: Int,       // Its process group.
   reaped: Int = 0,  // Changes whenever it collects a child that has exited.
   is_thread: Bool = false,
   is_self: Bool = false,  // It's this program.

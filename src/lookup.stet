@@ -2,9 +2,10 @@
 import io
 import ./census { Census }
 import ./condition { Check, Pid, Target }
-import ./kernel { Identity, Kernel, Status }
+import ./kernel { Kernel, Status }
 
-pub type Found = running(Identity) | exited | unknown_name
+// A running process's status is as of the lookup.
+pub type Found = running(Status) | exited | unknown_name
 
 pub type Refusal =
   | ambiguous(name: Text, pids: List<Pid>)
@@ -49,7 +50,7 @@ pub fn find_targets(host: any Kernel, checks: [Check]) -> Map<Target, Found> {
 fn find_by_id(host: any Kernel, pid: Pid) -> Found {
   status = host.status(pid) else return :exited
   if status.is_thread { fail Refusal.thread(pid) }
-  :running(status.id)
+  :running(status)
 }
 
 // Forked workers inherit their parent's name, which then means the parent.
@@ -73,7 +74,7 @@ fn find_by_name(host: any Kernel, census: Census, name: Str) -> Found {
   pids = Set.of(matches.map(process => Int(process.id.pid)))
   match matches.filter(process => not pids.has(process.parent)) {
     [] => if census.is_complete { :unknown_name } else { fail Refusal.unsure(name) }
-    [only] => :running(only.id)
+    [only] => :running(only)
     several => fail Refusal.ambiguous(name, several.map(process => process.id.pid))
   }
 }

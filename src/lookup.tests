@@ -3,7 +3,7 @@ import ./parser
 
 fn pid_named(name: Str, scripts: [Script]) -> Pid? {
   host = FakeKernel.new(scripts)
-  if find_by_name(host, Census(host), name) is :running(id) { id.pid } else { none }
+  if find_by_name(host, Census(host), name) is :running(found) { found.id.pid } else { none }
 }
 
 test "a name has to match exactly" {

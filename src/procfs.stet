@@ -237,6 +237,7 @@ data Stat {
   name: Text,
   state: u8,
   parent: Int,
+  group: Int,
   session: Int,
   reaped: Int,
   cpu_ticks: Int,
@@ -251,6 +252,7 @@ fn Stat.status(self, pid: Pid) -> Status {
     name: @name,
     parent: @parent,
     session: @session,
+    group: @group,
     reaped: @reaped,
     is_thread: @is_thread,
     is_self: pid == Process.pid(),
@@ -274,6 +276,7 @@ fn parse_stat(line: [u8]) -> Stat? {
     name: name.utf8_lossy(),
     state,
     parent: try stat_field(fields, 4),
+    group: try stat_field(fields, 5),
     session: try stat_field(fields, 6),
     // The page faults of reaped children. Every child has some.
     reaped: try stat_field(fields, 11),

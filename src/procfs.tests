@@ -13,6 +13,7 @@ test "a stat line is read, whatever the process calls itself" {
     name,
     state: 'S',
     parent: 70,
+    group: 69,
     session: 68,
     reaped: 11,
     cpu_ticks: 45,

@@ -52,7 +52,7 @@ pub fn Sampler.new(checks: [Check], targets: Map<Target, Found>, limits: Limits)
 fn root_pid(target: Target, found: Found) -> Int? {
   match (target, found) {
     (:id(pid), _) => pid
-    (_, :running(id)) => id.pid
+    (_, :running(status)) => status.id.pid
     else => none
   }
 }
@@ -89,7 +89,7 @@ fn Attempt.value(self) -> read T {
 }
 
 fn Probe.root(self, host: any Kernel) -> Status? {
-  if @found is :running(id) { kernel.status_of(host, id) } else { none }
+  if @found is :running(status) { kernel.status_of(host, status.id) } else { none }
 }
 
 // A check on a single process has no use for the census, even if another check needed one.
@@ -196,7 +196,7 @@ fn Probe.keep_following(edit self, root: Attempt<Status?>, census: Census) {
   // A root that can't be read is still there, and its ID is all that's needed.
   status: Status? = match (root, @found) {
     (:ok(known), _) => known
-    (:failed(_), :running(id)) => Status { id, name: "", parent: 0, session: 0 }
+    (:failed(_), :running(at_first)) => at_first
     (:failed(_), _) => none
   }
 
