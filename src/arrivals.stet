@@ -1,5 +1,5 @@
 // Tells which processes started during the wait, and whether each was an orphan when first seen.
-import ./condition { Pid }
+import ./condition { Check, Pid }
 import ./kernel { Identity, Kernel, Status }
 
 // A process that started during the wait. `was_orphan` is as of the first sample to see it, and
@@ -16,7 +16,8 @@ pub type Register {
 }
 
 // Marks the start of the wait. If the processes can't be listed, any of them may be an arrival.
-pub fn Register.new(host: any Kernel) -> Register {
+pub fn Register.new(host: any Kernel, checks: [Check]) -> Register {
+  if not checks.any(check => check.is_on_family()) { return Register { listed: Set() } }
   Register { listed: Set.of(host.pids() catch _ { [] }) }
 }
 

@@ -1,4 +1,5 @@
 import ./fake_kernel { FakeKernel, Script }
+import ./parser
 
 fn process(pid: Pid, parent: Int, session: Int = 3, start_time: Int = 0) -> Status {
   Status { id: Identity { pid, start_time }, name: "job", parent, session, group: 3 }
@@ -8,7 +9,8 @@ fn process(pid: Pid, parent: Int, session: Int = 3, start_time: Int = 0) -> Stat
 fn elders() -> List<Status> { [process(2, 1, session: 2), process(3, 2)] }
 
 fn register() -> Register {
-  Register(FakeKernel.new([Script { pid: 2 }, Script { pid: 3 }]))
+  host = FakeKernel.new([Script { pid: 2 }, Script { pid: 3 }])
+  Register(host, parser.parse(["tree", "of", "3", "exited"]).checks)
 }
 
 test "an arrival is an orphan unless its parent is found in its session, and isn't process 1" {

@@ -1,6 +1,7 @@
 // Finds the processes on the machine. They can only be read one at a time, and meanwhile one that
 // hasn't been read may start a successor and exit, so a single pass could miss both.
 import io
+import ./arrivals { Arrival, Register }
 import ./condition { Pid }
 import ./kernel { Kernel, Status }
 
@@ -8,7 +9,8 @@ import ./kernel { Kernel, Status }
 // living process was among them, or was still being started by one that is.
 pub type Census {
   pub readonly processes: List<Status> = [],
-  pub readonly zombies: List<Status> = [],  // Those that had exited when their turn came.
+  pub readonly zombies: List<Status> = [],    // Those that had exited when their turn came.
+  pub readonly arrivals: List<Arrival> = [],  // Of `processes`, in a census for a sample.
   pub readonly is_complete: Bool = false,
   newest_before: Int,  // The last ID that was handed out before the census began.
 }
@@ -29,6 +31,12 @@ pub fn Census.new(host: any Kernel) -> Census {
   var newcomers = List<Status>()
   census.is_complete = census.catch_up(host, process => newcomers.push(process))
   census.processes.append(newcomers)
+  census
+}
+
+pub fn Census.for_sample(host: any Kernel, edit register: Register) -> Census {
+  var census = Census(host)
+  census.arrivals = register.record(census.processes)
   census
 }
 

@@ -19,6 +19,8 @@ pub type Test = running | exited | quiet | busy | opened(path: Text) | closed(pa
 // A question about some processes that a single sample can answer.
 pub data Check { subject: Subject, test: Test }
 
+pub fn Check.is_on_family(self) -> Bool { @subject.scope is not :process }
+
 pub type Span = Duration where it > 0s, "has to be positive"
 
 pub type Condition =

@@ -1,5 +1,6 @@
 import tasks
 import ./activity { Limits }
+import ./arrivals { Register }
 import ./fake_kernel { FakeKernel, Period, Script, during }
 import ./lookup
 import ./parser
@@ -81,7 +82,9 @@ fn observe(
   edit in_order: Set<(Size, Size)>,
 ) {
   host = FakeKernel.new(scripts)
-  var sampler = Sampler(checks, lookup.find_targets(host, checks), Limits {}), earlier = Set<Size>()
+  var sampler =
+    Sampler(checks, Register(host, checks), lookup.find_targets(host, checks), Limits {})
+  var earlier = Set<Size>()
   for _ in 0..5 {
     var holding = List<Size>()
     for index, answer in sampler.read(host) {

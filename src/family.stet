@@ -98,6 +98,12 @@ pub fn Family.admit(edit self, root: Status?, process: Status) -> Bool {
   true
 }
 
+// Takes in a process whoever its parent is.
+pub fn Family.adopt(edit self, process: Status) {
+  @forget_if_reused(none, process.id)
+  @add(process)
+}
+
 // What was known about an ID no longer holds once another process has it.
 fn Family.forget_if_reused(edit self, root: Status?, id: Identity) {
   if id == root?.id or @known.get(id.pid) == id { return }

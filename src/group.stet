@@ -9,11 +9,14 @@ pub data Group {
   descendants: List<Status>,
   is_complete: Bool,
   zombies: List<Status> = [],  // The only ones here that have exited. Their parents haven't.
+  stray: Status? = none,       // One that lives, which is why it isn't complete.
 }
 
 // The answer when it depends on members that the sample may have missed.
-pub fn unsure() -> Reading {
-  reading.missing("processes were starting too fast to find them all")
+pub fn Group.unsure(self) -> Reading {
+  stray = @stray else return reading.missing("processes were starting too fast to find them all")
+  root = @subject.target
+  reading.missing("{stray} is a stray that may be {root}'s; start {root} with setsid to be sure")
 }
 
 pub fn Group.members(self) -> List<Status> {
@@ -35,7 +38,7 @@ pub fn Group.nobody_left(self) -> Reading {
   claim result.truth is not :yes
   claim (result.truth is :never_again) == (@is_complete and @root is none)
 
-  if not @is_complete { return unsure() }
+  if not @is_complete { return @unsure() }
   if @root is some(root) { return reading.no("{root} has no running children") }
   reading.never_again(
     if @subject.scope is :process {
@@ -67,7 +70,7 @@ pub fn Group.has_exited(self) -> Reading {
     })
 
   match @members() {
-    [] => if @is_complete { reading.yes() } else { unsure() }
+    [] => if @is_complete { reading.yes() } else { @unsure() }
     [only] => reading.no("{only} is still running")
     several => reading.no("{several[0]} and {several.size - 1} more are still running")
   }

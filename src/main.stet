@@ -5,6 +5,7 @@ import printf
 import sockets { Signals }
 import system
 import ./activity { Limits }
+import ./arrivals { Register }
 import ./condition { Plan, Span }
 import ./contradiction
 import ./lookup
@@ -84,6 +85,7 @@ fn run(plan: Plan, options: Options) -> Verdict? {
   }
 
   host = Procfs {}
+  register = Register(host, plan.checks)
   targets = lookup.find_targets(host, plan.checks)
   for target, found in targets {
     if found is :unknown_name {
@@ -93,7 +95,8 @@ fn run(plan: Plan, options: Options) -> Verdict? {
 
   limits = Limits { cpu_percent: options.cpu, bytes_per_second: options.io }
   schedule = Schedule { interval: options.interval, deadline: options.timeout }
-  outcome = waiting.wait(host, plan, Sampler(plan.checks, targets, limits), schedule, so_far => {
+  sampler = Sampler(plan.checks, register, targets, limits)
+  outcome = waiting.wait(host, plan, sampler, schedule, so_far => {
     if options.verbose { print_report(so_far) }
   })
 

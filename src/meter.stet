@@ -1,7 +1,7 @@
 // Compares a group with how the previous sample found it, to tell whether it's quiet or busy.
 import ./activity { Limits, Measurement }
 import ./condition { Subject }
-import ./group { Group, unsure }
+import ./group { Group }
 import ./kernel { Identity, Kernel, Status }
 import ./reading { Reading }
 
@@ -110,7 +110,7 @@ pub fn Meter.is_quiet(edit self, host: any Kernel, group: Group) -> Reading {
   match change {
     :unknown(reason) => reading.missing(reason)
     :working(reason) | :disturbed(reason) => reading.no(reason)
-    :calm => if group.is_complete { reading.yes() } else { unsure() }
+    :calm => if group.is_complete { reading.yes() } else { group.unsure() }
   }
 }
 
@@ -134,6 +134,7 @@ pub fn Meter.is_busy(edit self, host: any Kernel, group: Group) -> Reading {
   match change {
     :unknown(reason) => reading.missing(reason)
     :working(_) => reading.yes()
+    _ if not group.is_complete => group.unsure()
     :disturbed(reason) => reading.no(reason)
     :calm => reading.no("no activity was seen")
   }

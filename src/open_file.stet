@@ -2,7 +2,7 @@
 // matter, and one that's renamed or deleted is followed for as long as it stays open.
 import ./census { Census }
 import ./family { Family }
-import ./group { Group, unsure }
+import ./group { Group }
 import ./kernel { Care, Descriptor, File, Identity, Inode, Kernel, Status }
 import ./reading { Reading }
 
@@ -59,7 +59,7 @@ pub fn FileWatch.is_opened(
   if group.members().is_empty() { return group.nobody_left() }
   match @holder(host, group, edit family, census, path) {
     :member(_) => reading.yes()
-    :unknown => unsure()
+    :unknown => group.unsure()
     :nobody => reading.no(if @has_existed { "{path} isn't open" } else { "{path} doesn't exist" })
   }
 }
@@ -91,7 +91,7 @@ pub fn FileWatch.is_closed(
 
   match @holder(host, group, edit family, census, path) {
     :member(holder) => return reading.no("{holder} has it open")
-    :unknown => return unsure()
+    :unknown => return group.unsure()
     :nobody => if @has_existed { return reading.yes() }
   }
 

@@ -1,6 +1,7 @@
 // Answers all of a plan's checks, each time that a sample is due.
 import io
 import ./activity { Limits }
+import ./arrivals { Register }
 import ./census { Census }
 import ./condition { Check, Scope, Target }
 import ./family { Family }
@@ -10,6 +11,7 @@ import ./lookup { Found }
 import ./meter { Meter }
 import ./open_file { FileWatch }
 import ./reading { Reading }
+import ./strays { Strays }
 
 // One check, and what it remembers of earlier samples.
 type Probe {
@@ -17,12 +19,13 @@ type Probe {
   found: Found,
   meter: Meter,
   family: Family,
+  strays: Strays,
   file: FileWatch = FileWatch(),
   last_word: Reading? = none,
 }
   claim if @last_word is some(final) { final.truth is :never_again }
 
-pub type Sampler { probes: List<Probe> }
+pub type Sampler { probes: List<Probe>, register: Register }
 
 pub spec fn Sampler.checks(self) -> [Check] { @probes.map(probe => probe.check) }
 
@@ -33,7 +36,13 @@ pub fn Sampler.ruled_out_count(self) -> Int { @probes.count(probe => probe.last_
 
 type Attempt<T> = ok(T) | failed(io.Error)
 
-pub fn Sampler.new(checks: [Check], targets: Map<Target, Found>, limits: Limits) -> Sampler {
+// `register` has to be older than `targets`, or an orphan could start between the two.
+pub fn Sampler.new(
+  checks: [Check],
+  take register: Register,
+  targets: Map<Target, Found>,
+  limits: Limits,
+) -> Sampler {
   claim result.checks() == checks
 
   probes = checks.map(check => {
@@ -43,10 +52,11 @@ pub fn Sampler.new(checks: [Check], targets: Map<Target, Found>, limits: Limits)
       found,
       meter: Meter(limits),
       family: Family(root_pid(check.subject.target, found)),
+      strays: Strays(if found is :running(status) { status } else { none }),
     }
   })
 
-  Sampler { probes }
+  Sampler { probes, register }
 }
 
 fn root_pid(target: Target, found: Found) -> Int? {
@@ -67,8 +77,12 @@ pub fn Sampler.read(edit self, host: any Kernel) -> List<Reading> {
 
   // The roots come first, so that the census has every child that an exited root left behind.
   roots = @probes.map(probe => attempt(() => probe.root(host)))
-  needs_census = @probes.any(probe => probe.check.subject.scope is not :process)
-  census: Attempt<Census>? = if needs_census { attempt(() => Census(host)) } else { none }
+  needs_census = @probes.any(probe => probe.check.is_on_family())
+  census: Attempt<Census>? = if needs_census {
+    attempt(() => Census.for_sample(host, edit @register))
+  } else {
+    none
+  }
 
   var readings = List<Reading>()
   for index, edit probe in @probes { readings.push(probe.read(host, roots[index], census)) }
@@ -114,6 +128,7 @@ fn Probe.group(edit self, host: any Kernel, root: Status?, census: read Census?)
   // This fails for a member that's only hidden, which mustn't be taken for one that has exited.
   unhidden = @family.absent(taken.processes).filter_map(id => kernel.status_of(host, id))
   prove every process in unhidden { @family.knows(process.id) }
+  unhidden_strays = @strays.absent(taken.processes).filter_map(id => kernel.status_of(host, id))
 
   // settle doesn't wait for itself, but it has children if a shell started them and then became it.
   followed = @family.update(root, taken.processes + unhidden, taken.is_complete)
@@ -121,7 +136,10 @@ fn Probe.group(edit self, host: any Kernel, root: Status?, census: read Census?)
   parents = Set.of(followed.map(process => Int(process.id.pid)))
   zombies =
     taken.zombies.filter(zombie => root?.id.pid == zombie.parent or parents.has(zombie.parent))
-  Group { subject, root, descendants, is_complete: taken.is_complete, zombies }
+  whole_family = if root is some(status) { [status] + descendants } else { descendants }
+  stray: Status? = @strays.update(whole_family, taken, unhidden_strays).first()
+  is_complete = taken.is_complete and stray is none
+  Group { subject, root, descendants, is_complete, zombies, stray }
 }
 
 fn Probe.read(
@@ -188,8 +206,8 @@ fn Probe.read(
   answer
 }
 
-// A sample that fails still takes in the new members that it listed, as they may be orphans by the
-// time that one succeeds.
+// A sample that fails still takes in the new members and strays that it listed, as they may be
+// orphans by the time that one succeeds.
 fn Probe.keep_following(edit self, root: Attempt<Status?>, census: Census) {
   if @check.subject.scope is :process { return }
 
@@ -200,9 +218,13 @@ fn Probe.keep_following(edit self, root: Attempt<Status?>, census: Census) {
     (:failed(_), _) => none
   }
 
+  var members = List<Status>()
   for process in census.processes {
-    if process.id != status?.id { _ = @family.admit(status, process) }
+    is_member = process.id == status?.id or @family.admit(status, process)
+    if is_member and not process.is_self { members.push(process) }
   }
+
+  _ = @strays.take_in(members, census)
 }
 
 fn Probe.answer(

@@ -34,7 +34,7 @@ const leader: Pid = 100
 const shared_group = 1
 
 // Time enough to be identified before the first handover.
-const head_start = 10ms
+const head_start = 20ms
 
 // The family and the strangers, with IDs in the order of their births, as Linux gives them.
 fn Scene.scripts(self) -> List<Script> {
@@ -83,7 +83,12 @@ fn Scene.expect_ending(self, line: Str, verdict: Verdict, due: Duration) {
   origin = Clock.monotonic()
   host = FakeKernel.new(@scripts(), lag: 1ms)
   plan = parser.parse(line.words().map(word => "{word}"))
-  sampler = Sampler(plan.checks, lookup.find_targets(host, plan.checks), Limits {})
+  sampler = Sampler(
+    plan.checks,
+    Register(host, plan.checks),
+    lookup.find_targets(host, plan.checks),
+    Limits {},
+  )
   schedule = Schedule { interval: @interval * 1ms, deadline: 60s }
   expect waiting.wait(host, plan, sampler, schedule, _ => {}).verdict == verdict
   expect due <= Clock.monotonic() - origin <= due + 300ms
@@ -136,7 +141,8 @@ test "a family is all that's below its root but settle, wherever that is" (paren
 
   host = FakeKernel.new(scripts)
   checks = parser.parse(["children", "of", "{root}", "running"]).checks
-  var sampler = Sampler(checks, lookup.find_targets(host, checks), Limits {})
+  var sampler =
+    Sampler(checks, Register(host, checks), lookup.find_targets(host, checks), Limits {})
   edit probe = sampler.probes[0]
   found = probe.group(host, probe.root(host), Census(host)).members()
   expect found.map(member => member.id.pid).sorted() == below.filter(pid => pid != own_pid).sorted()

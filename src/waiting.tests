@@ -1,5 +1,6 @@
 import io
 import ./activity { Limits }
+import ./arrivals { Register }
 import ./condition { Pid }
 import ./fake_kernel { FakeKernel, Period, Script, during }
 import ./lookup
@@ -10,8 +11,13 @@ const every_second = Schedule { interval: 1s, deadline: 60s }
 fn outcome_of(line: Str, scripts: [Script], schedule: Schedule, storms: [Period] = []) -> Outcome {
   host = FakeKernel.new(scripts, storms: storms)
   plan = parser.parse(line.words().map(word => "{word}"))
-  targets = lookup.find_targets(host, plan.checks)
-  wait(host, plan, Sampler(plan.checks, targets, Limits {}), schedule, _ => {})
+  sampler = Sampler(
+    plan.checks,
+    Register(host, plan.checks),
+    lookup.find_targets(host, plan.checks),
+    Limits {},
+  )
+  wait(host, plan, sampler, schedule, _ => {})
 }
 
 fn explanation(line: Str, scripts: [Script], deadline: Duration = 60s) -> Text {
@@ -406,7 +412,12 @@ test "a mistyped name or path isn't taken for a closed file" {
 test "progress is reported only when something changes" {
   host = FakeKernel.new([Script { pid: 7, life: during(0s, 4s) }])
   plan = parser.parse(["7", "exited", "then", "7", "exited", "for", "9s"])
-  sampler = Sampler(plan.checks, lookup.find_targets(host, plan.checks), Limits {})
+  sampler = Sampler(
+    plan.checks,
+    Register(host, plan.checks),
+    lookup.find_targets(host, plan.checks),
+    Limits {},
+  )
   var headlines = List<Text>()
   _ = wait(host, plan, sampler, every_second, outcome => headlines.push(outcome.headline))
   expect headlines == ["still waiting after 0s", "still waiting after 4s"]
