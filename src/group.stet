@@ -14,7 +14,11 @@ pub data Group {
 
 // The answer when it depends on members that the sample may have missed.
 pub fn Group.unsure(self) -> Reading {
-  stray = @stray else return reading.missing("processes were starting too fast to find them all")
+  if @stray is some(stray) { return @unsure_of(stray) }
+  reading.missing("processes were starting too fast to find them all")
+}
+
+pub fn Group.unsure_of(self, stray: Status) -> Reading {
   root = @subject.target
   reading.missing("{stray} is a stray that may be {root}'s; start {root} with setsid to be sure")
 }

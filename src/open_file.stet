@@ -1,10 +1,12 @@
 // Tells whether a group has a file open. Files are compared by inode, so links and spelling don't
 // matter, and one that's renamed or deleted is followed for as long as it stays open.
+import ./arrivals { Sessions }
 import ./census { Census }
 import ./family { Family }
 import ./group { Group }
 import ./kernel { Care, Descriptor, File, Identity, Inode, Kernel, Status }
 import ./reading { Reading }
+import ./strays { Strays }
 
 pub type FileWatch {
   has_existed: Bool = false,
@@ -50,6 +52,7 @@ pub fn FileWatch.is_opened(
   host: any Kernel,
   group: Group,
   edit family: Family,
+  edit strays: Strays,
   census: read Census?,
   path: Str,
 ) -> Reading {
@@ -57,8 +60,9 @@ pub fn FileWatch.is_opened(
   claim if succeeds { (result.truth is :never_again) == group.is_gone() }
 
   if group.members().is_empty() { return group.nobody_left() }
-  match @holder(host, group, edit family, census, path) {
+  match @holder(host, group, edit family, edit strays, census, path) {
     :member(_) => reading.yes()
+    :stray(stray) => group.unsure_of(stray)
     :unknown => group.unsure()
     :nobody => reading.no(if @has_existed { "{path} isn't open" } else { "{path} doesn't exist" })
   }
@@ -69,6 +73,7 @@ pub fn FileWatch.is_closed(
   host: any Kernel,
   group: Group,
   edit family: Family,
+  edit strays: Strays,
   census: read Census?,
   path: Str,
 ) -> Reading {
@@ -89,8 +94,9 @@ pub fn FileWatch.is_closed(
     (result.truth is :never_again) == (group.is_gone() and not @has_existed)
   }
 
-  match @holder(host, group, edit family, census, path) {
+  match @holder(host, group, edit family, edit strays, census, path) {
     :member(holder) => return reading.no("{holder} has it open")
+    :stray(stray) => return group.unsure_of(stray)
     :unknown => return group.unsure()
     :nobody => if @has_existed { return reading.yes() }
   }
@@ -103,10 +109,15 @@ pub fn FileWatch.is_closed(
   reading.no("{path} doesn't exist")
 }
 
-type Holder = member(Status) | nobody | unknown
+type Holder = member(Status) | nobody | stray(Status) | unknown
 
 // What one sample has found so far. `current` is the file that's at the path.
-data Search { current: File?, held: Map<Inode, File> = Map(), holder: Status? = none }
+data Search {
+  current: File?,
+  held: Map<Inode, File> = Map(),
+  holder: Status? = none,
+  stray: Status? = none,  // One that started after the census.
+}
 
 // Whether nothing that had been found is forgotten.
 spec fn Search.keeps(self, earlier: Search) -> Bool {
@@ -120,6 +131,7 @@ fn FileWatch.holder(
   host: any Kernel,
   group: Group,
   edit family: Family,
+  edit strays: Strays,
   census: read Census?,
   path: Str,
 ) -> Holder {
@@ -152,8 +164,10 @@ fn FileWatch.holder(
   }
 
   var is_complete = group.is_complete
-  if is_complete and not members.is_empty() and census is some(taken) {
-    is_complete = @inspect_newcomers(host, group.root, edit family, taken, edit search)
+  if not members.is_empty() and census is some(taken) {
+    has_caught_up = taken.is_complete
+      and @inspect_newcomers(host, group.root, edit family, edit strays, taken, edit search)
+    is_complete = is_complete and has_caught_up and search.stray is none
   }
 
   if is_complete { @followed.clear() }
@@ -164,6 +178,7 @@ fn FileWatch.holder(
   }
 
   if search.holder is some(member) { return :member(member) }
+  if search.stray is some(stray) { return :stray(stray) }
   if is_complete { :nobody } else { :unknown }
 }
 
@@ -175,14 +190,22 @@ fn FileWatch.inspect_newcomers(
   host: any Kernel,
   root: Status?,
   edit family: Family,
+  edit strays: Strays,
   census: Census,
   edit search: Search,
 ) -> Bool {
   claim search.keeps(old search)
   claim if succeeds and result { last Census.catch_up returned true }
 
+  var sessions = Sessions(census.processes)
   census.catch_up(host, process => {
-    if family.admit(root, process) { @inspect(host, process, :glance, edit search) }
+    arrival = sessions.meet(process)
+    if family.admit(root, process) {
+      strays.watch(process)
+      @inspect(host, process, :glance, edit search)
+    } else if strays.admit(arrival) {
+      search.stray = process
+    }
   })
 }
 

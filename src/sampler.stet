@@ -251,7 +251,7 @@ fn Probe.answer(
     :exited => group.has_exited()
     :quiet => @meter.is_quiet(host, group)
     :busy => @meter.is_busy(host, group)
-    :opened(path) => @file.is_opened(host, group, edit @family, taken, path)
-    :closed(path) => @file.is_closed(host, group, edit @family, taken, path)
+    :opened(path) => @file.is_opened(host, group, edit @family, edit @strays, taken, path)
+    :closed(path) => @file.is_closed(host, group, edit @family, edit @strays, taken, path)
   }
 }
