@@ -241,6 +241,80 @@ test "while a stray lives, only a member makes a check true, and no family is ru
   expect outcome.lines[0].detail.contains("job (20)") and outcome.lines[0].detail.contains("setsid")
 }
 
+test "a stray's descendants are strays, wherever they go" {
+  scripts = [shell, job(7, shell.pid, during(0s, 1s)), job(20, 1, during(0.5s, 4s))]
+  child = Script { pid: 21, parent: 20, session: each(3, 21), life: during(2s, 6.5s) }
+  grandchild = Script { ..child, pid: 22, parent: 21, group: 21, life: during(each(5s, 6.4s), 9s) }
+  expect run("tree of 7 exited", scripts + [child, grandchild]) == (:met, 9s)
+}
+
+test "a stray is followed while it, the root or another member is hidden" {
+  var scripts = [
+    job(7, shell.pid, during(0s, 4s)),
+    job(8, 7, during(0s, 4s)),
+    job(20, 1, during(0.5s, 6s)),
+  ]
+
+  scripts[each(0..3)].hidden = [during(each(1.5s, 3.5s), each(3.7s, 9s))]
+  child = Script { pid: 21, parent: 20, life: during(1s, 20s) }
+  expect run("tree of 7 exited", scripts + [shell, child]) == (:met, 20s)
+}
+
+test "a stray that starts and moves on while every sample fails is followed" {
+  scripts = [
+    shell,
+    job(7, shell.pid, during(0s, 2s)),
+    Script { ..job(8, 7, during(0s, 8s)), hidden: [during(1s)] },
+    job(20, 1, during(1.5s, 4s)),
+    Script { pid: 21, parent: 20, life: during(3s, 20s) },
+  ]
+
+  expect run("tree of 7 exited", scripts) == (:met, 20s)
+}
+
+test "a stray is found even if the root is gone by the first sample" {
+  scripts = [shell, job(7, shell.pid, during(0s, 1s)), job(20, 1, during(0.5s, 9s))]
+  host = FakeKernel.new(scripts)
+  plan = parser.parse(["tree", "of", "7", "exited"])
+  register = Register(host, plan.checks)
+  sampler = Sampler(plan.checks, register, lookup.find_targets(host, plan.checks), Limits {})
+  _ = tasks.sleep(2s)
+  expect wait(host, plan, sampler, every_second, _ => {}).headline == "met after 7s"
+}
+
+test "a stray is found in a group that its member made after the last sample" {
+  stray = Script { ..job(20, 1, during(1.2s, 9s)), group: 7 }
+  expect run("tree of 7 exited", [shell, job(7, shell.pid, during(0s, 1.5s)), stray]) == (:met, 9s)
+}
+
+test "a group isn't the family's once its ID is reused" {
+  root = Script { pid: 7, life: during(0s, 1.2s) }
+  successor = Script { pid: 7, life: during(1.4s) }
+  orphan = Script { pid: 9, group: 7, life: during(1.6s) }
+  expect run("tree of 7 exited", [root, successor, orphan]) == (:met, 2s)
+}
+
+test "an orphan in the family's own session is a member, and not a stray" {
+  root = Script { pid: 7, session: 7 }
+  orphan = Script { pid: 9, session: 7, group: 7, life: during(0.5s) }
+  expect run("children of 7 quiet for 2s", [root, orphan]) == (:met, 4s)
+}
+
+test "a stray doesn't change an answer that doesn't depend on it" {
+  root = Script { ..job(7, shell.pid, during(0s, 9s)), holds: [during(0s)] }
+  worker = Script { ..job(8, 7, during(0s)), computes: [during(0s)] }
+  scripts = [shell, root, worker, job(20, 1, during(0.5s))]
+  line = each("7 quiet", "children of 7 running", "tree of 7 busy", "tree of 7 opened data.csv")
+  expect run("{line} for 3s", scripts).0 == :met
+  expect run("tree of 7 quiet", scripts) == (:impossible, 9s)
+}
+
+test "members aren't quiet or done with a file until the stray has exited" {
+  family = [job(7, shell.pid, during(0s)), job(8, 7, during(0s))]
+  line = "{each("tree", "children")} of 7 {each("quiet", "closed data.csv")} for 3s"
+  expect run(line, family + [shell, job(20, 1, during(0.5s, 9s))]) == (:met, 12s)
+}
+
 // How a wait ends if no census can be completed after its first.
 fn in_a_storm(line: Str, scripts: [Script]) -> Outcome {
   outcome_of(line, scripts, every_second, [during(500ms)])
