@@ -47,6 +47,29 @@ pub fn find_targets(host: any Kernel, checks: [Check]) -> Map<Target, Found> {
   targets
 }
 
+// The IDs whose families are checked, but that were gone when the wait began and left nobody in a
+// session of their own. Nothing is left to follow their orphans by.
+pub fn find_untraceable(
+  host: any Kernel,
+  checks: [Check],
+  targets: Map<Target, Found>,
+) -> List<Pid> {
+  var gone = Set<Pid>()
+  for check in checks {
+    target = check.subject.target
+    if check.is_on_family() and target is :id(pid) and targets.get(target) is some(:exited) {
+      gone.add(pid)
+    }
+  }
+
+  if gone.is_empty() { return [] }
+
+  // If this fails, the samples will say why.
+  census = Census(host) catch _ { return gone.keys() }
+  sessions = Set.of(census.processes.map(process => process.session))
+  gone.keys().filter(pid => not sessions.has(pid))
+}
+
 fn find_by_id(host: any Kernel, pid: Pid) -> Found {
   status = host.status(pid) else return :exited
   if status.is_thread { fail Refusal.thread(pid) }

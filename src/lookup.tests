@@ -63,3 +63,20 @@ test "a name that keeps changing hands in a storm isn't taken for exited" {
 test "settle doesn't find itself by name" {
   expect pid_named("importer", [Script { pid: own_pid }]) is none
 }
+
+fn untraceable(line: Str, scripts: [Script]) -> List<Pid> {
+  host = FakeKernel.new(scripts)
+  checks = parser.parse(line.words().map(word => "{word}")).checks
+  find_untraceable(host, checks, find_targets(host, checks))
+}
+
+test "each family whose root had gone is pointed out once" {
+  zombie = Script { pid: 8, session: 8, life: during(-2s, -1s), unreaped: 1h }
+  expect untraceable("tree of 7 exited and children of 7 exited or tree of 8 quiet", [zombie])
+    == [7, 8]
+}
+
+test "nothing is pointed out for a process alone, a name, a living root or an inhabited session" {
+  line = each("5 exited", "tree of improter exited", "tree of 9 exited", "tree of 7 exited")
+  expect untraceable(line, [Script { pid: 9, session: 7 }]) == []
+}

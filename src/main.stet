@@ -93,6 +93,10 @@ fn run(plan: Plan, options: Options) -> Verdict? {
     }
   }
 
+  for pid in lookup.find_untraceable(host, plan.checks, targets) {
+    Log.line("settle: {pid} had exited before the wait began, so its orphans can't be followed")
+  }
+
   limits = Limits { cpu_percent: options.cpu, bytes_per_second: options.io }
   schedule = Schedule { interval: options.interval, deadline: options.timeout }
   sampler = Sampler(plan.checks, register, targets, limits)

@@ -52,5 +52,15 @@ class Strays(Case):
         self.assert_blames_stray(setup, "-t 1s children of $P running")
         self.assert_met_between(2, 3, setup, "-t 5s $P exited")
 
+    def test_a_root_that_had_gone_is_pointed_out_once(self):
+        setup = "true & wait"
+        family = self.script(setup, "tree of $P exited and children of $P exited")
+        self.assert_ends(family, MET, r"\Asettle: \d+ had exited .* orphans can't be followed\n\Z")
+        self.assert_ends(self.script(setup, "$P exited"), MET)
+
+    def test_a_root_that_left_a_session_is_not_pointed_out(self):
+        setup = "setsid sh -c 'sleep 2 &' >&- 2>&- & wait"
+        self.assert_met_between(2, 3, setup, "tree of $P exited")
+
 
 unittest.main()
