@@ -23,6 +23,7 @@ pub data Script {
   stopped: List<Period> = [],
   reaps: List<Duration> = [],  // When it collects a child that no sample saw.
   holds: List<Period> = [],    // It has data.csv open, which is the only file that exists.
+  maps: List<Period> = [],     // It has a shared, writable mapping of data.csv.
   delay: Duration = 0s,        // How long it takes to read its usage.
   hidden: List<Period> = [],   // Nothing about it can be read.
 }

@@ -1,7 +1,7 @@
 // However a family's handovers fall among a sample's reads, its end is told after it has come, and
 // soon after.
 import ./condition { Pid }
-import ./fake_kernel { FakeKernel, Period, Script, during, own_pid, pid_limit }
+import ./fake_kernel { FakeKernel, Script, during, own_pid, pid_limit }
 import ./lookup
 import ./parser
 import ./progress { Verdict }
@@ -10,8 +10,8 @@ import ./waiting { Schedule }
 type Millis = Int where 0 <= it <= 40
 
 // One member's turn. It rests, spends a while on starting its successor, and then closes the file.
-// It exits at once, or lingers.
-data Leg { rest: Millis, fork: Millis, linger: Millis? }
+// It exits at once, or lingers. It has the file through a mapping, or else a descriptor.
+data Leg { rest: Millis, fork: Millis, linger: Millis?, is_mapped: Bool = false }
 
 type Legs = List<Leg> where it.size <= 12
 type Counter = Int where 0 <= it < pid_limit
@@ -52,7 +52,7 @@ fn Scene.scripts(self) -> List<Script> {
   )
   var parent: Int = 1
   for index, edit script in born {
-    is_member = not script.holds.is_empty()
+    is_member = not (script.holds + script.maps).is_empty()
     script.pid = if is_member and parent == 1 { leader } else { Pid(free[index]) }
     if is_member { script.parent = replace(edit parent, script.pid) }
   }
@@ -66,8 +66,10 @@ fn Scene.family(self) -> List<Script> {
   for leg in @legs + [Leg { rest: 0, fork: 0, linger: none }] {
     handover = max(start, head_start) + (1 + leg.rest + leg.fork) * 1ms
     life = during(start, handover + (leg.linger else 0) * 1ms)
-    holds: List<Period> = [during(start, handover)]
-    members.push(Script { pid: 1, session: group, group, life, birth, holds })
+    var member = Script { pid: 1, session: group, group, life, birth }
+    edit periods = if leg.is_mapped { member.maps } else { member.holds }
+    periods.push(during(start, handover))
+    members.push(member)
     start = handover
     birth = leg.fork * 1ms
   }

@@ -471,6 +471,18 @@ test "a file is open while any of the group has it open" {
   expect run("7 opened data.csv then tree of 7 closed data.csv", scripts) == (:met, 8s)
 }
 
+test "a file is open until the last descriptor or mapping has gone, whoever has which" {
+  var scripts = [Script { pid: 7 }, Script { pid: 8, parent: 7 }]
+  for period in [during(2s, 5s), during(5s, 8s)] {
+    edit script = scripts[each(0, 1)]
+    if each(true, false) { script.maps.push(period) } else { script.holds.push(period) }
+  }
+
+  expect run("tree of 7 opened data.csv for 5s then tree of 7 closed data.csv", scripts)
+    == (:met, 8s)
+  expect run("tree of 7 opened data.csv then tree of 7 closed data.csv", scripts) == (:met, 8s)
+}
+
 test "an exited process has closed its files, and will open no more" {
   scripts = [Script { pid: 7, life: during(0s, 3s), holds: [during(0s)] }]
   expect run("7 closed data.csv", scripts) == (:met, 3s)

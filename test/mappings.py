@@ -1,5 +1,6 @@
 #!/usr/bin/env python3
 """Files that a real process has mapped into memory."""
+import itertools
 import os
 import subprocess
 import sys
@@ -22,6 +23,19 @@ def map_file(path, *how):
         return mmap(file.fileno(), *how)
 def unmap(address):
     assert libc.munmap(address, 4096) == 0
+"""
+
+# Always has the file one way or the other.
+SWITCHER = LIBC + """
+import sys
+pause = float(sys.argv[1])
+fd = os.open('F', os.O_RDWR | os.O_CREAT)
+print(flush=True)
+while True:
+    mapping = mmap(fd); os.close(fd)
+    if pause: time.sleep(pause)
+    fd = os.open('F', os.O_RDWR); unmap(mapping)
+    if pause: time.sleep(pause)
 """
 
 
@@ -70,6 +84,48 @@ class Mappings(Case):
     def test_a_read_only_or_private_mapping_does_not_count(self):
         self.assert_open(self.writer(PROT_READ, MAP_SHARED).pid, False)
         self.assert_open(self.writer(PROT_READ | PROT_WRITE, MAP_PRIVATE).pid, False)
+
+    def test_every_kind_of_mapping(self):
+        protections = [0, PROT_READ, PROT_WRITE, PROT_READ | PROT_WRITE]
+        for protection, flags in itertools.product(protections, [MAP_SHARED, MAP_PRIVATE]):
+            with self.subTest((protection, flags)):
+                is_open = flags == MAP_SHARED and protection & PROT_WRITE
+                self.assert_open(self.writer(protection, flags).pid, is_open)
+
+    def test_another_file_or_plain_shared_memory_does_not_count(self):
+        open("F", "w").close()
+        writer = self.writer(path="other")
+        tell(writer, "import mmap as m; memory = m.mmap(-1, 4096)")
+        self.assert_open(writer.pid, False)
+
+    def test_any_name_can_be_mapped_and_moved(self):
+        for path in ["two  spaces ", "line\nbreak", os.fsdecode(b"\xff"), "F (deleted)"]:
+            with self.subTest(path):
+                self.assert_open_until_unmapped(
+                    "os.rename(path, path + '2'); open(path, 'w').close()", path=path)
+
+    def test_a_file_that_is_deleted_and_then_mapped_is_still_open(self):
+        self.assert_open_until_unmapped("""if True:
+            with open(path, 'r+') as file:
+                unmap(mapping); os.remove(path); time.sleep(.2); mapping = mmap(file.fileno())""")
+
+    def test_a_new_file_with_the_same_inode_is_another_file(self):
+        self.assert_open_until_unmapped(ending="os.remove(path); unmap(mapping); map_file('next')")
+
+    def test_a_file_stays_mapped_after_the_main_thread_ends(self):
+        writer = self.writer()
+        tell(writer, "threading.Thread(target=time.sleep, args=[100]).start()")
+        print(repr("libc.pthread_exit(0)"), file=writer.stdin, flush=True)
+        self.assert_ends(self.settle(f"{writer.pid} closed F", timeout="1s"), TIMED_OUT, "mapped")
+
+    def test_a_file_that_moves_between_a_descriptor_and_a_mapping_stays_open(self):
+        for pause in ["0", ".0001"]:
+            with self.subTest(pause):
+                switcher = self.spawn(sys.executable, "-c", SWITCHER, pause, stdout=subprocess.PIPE)
+                switcher.stdout.readline()
+                waiter = self.settle(f"{switcher.pid} closed F", timeout="1s", interval="2ms")
+                self.assert_ends(waiter, TIMED_OUT, "has it (open|mapped)")
+                switcher.kill()
 
 
 unittest.main()
