@@ -2,6 +2,6 @@ stet 55 sha384:26ddffcae810c9e652173bd82c143449b901fbec22662ef3d37be99e9c436ea6b
 
 // All that this program may access. If its code needs more, stet check says what to add.
 limits src/main.stet
-  // The links in /proc/PID/fd lead to whichever files a process has open.
+  // The links in /proc/PID/fd and the names in /proc/PID/maps lead to whichever files it has open.
   may read anything
   only src/procfs may use files, system.any_path

@@ -3,7 +3,9 @@ import io
 import system { FileTime }
 import tasks
 import ./condition { Pid }
-import ./kernel { Care, Descriptor, File, Identity, Inode, Kernel, Status, Thread, Usage }
+import ./kernel {
+  Care, Descriptor, File, Holdings, Identity, Inode, Kernel, Mapping, Status, Thread, Usage,
+}
 
 pub data Period { start: Duration, end: Duration = forever }
 
@@ -133,13 +135,18 @@ pub FakeKernel is Kernel {
     Usage { time, total_cpu: cpu.round_down(10ms), thread_cpu: cpu, bytes: 0, reaped, threads }
   }
 
-  fn descriptors(self, id: Identity, _care: Care) -> List<Descriptor> fails io.Error {
-    script = @running(id.pid) else return []
+  fn holdings(self, id: Identity, _care: Care) -> Holdings fails io.Error {
+    var found = Holdings {}
+    script = @running(id.pid) else return found
     if @is_in(script.holds) {
-      [Descriptor { thread: id.pid, number: 3, file: data_file }]
-    } else {
-      []
+      found.descriptors.push(Descriptor { thread: id.pid, number: 3, file: data_file })
     }
+
+    if @is_in(script.maps) {
+      found.mappings.push(Mapping { inode: data_file.inode, path: "data.csv" })
+    }
+
+    found
   }
 
   fn file_at(self, path: Str) -> File? fails io.Error {
@@ -147,6 +154,8 @@ pub FakeKernel is Kernel {
   }
 
   fn creation_time(self, _descriptor: Descriptor) -> FileTime? { none }
+
+  fn mapped_creation_time(self, _mapping: Mapping) -> FileTime? { none }
 
   fn arguments(self, pid: Pid) -> List<Text> fails io.Error { @running(pid)?.arguments else [] }
 }

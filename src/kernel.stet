@@ -44,7 +44,13 @@ pub data File { inode: Inode, changed: FileTime }
 // `thread` is one of the threads that share the descriptor.
 pub data Descriptor { thread: Pid, number: Int, file: File }
 
-// A glance can miss a file that's being moved to another descriptor, but takes far less time.
+// A mapping that's both shared and writable. `path` is only a hint, as the file may not be there.
+pub data Mapping { inode: Inode, path: Text }
+
+// The ways that a process has files open.
+pub data Holdings { descriptors: List<Descriptor> = [], mappings: List<Mapping> = [] }
+
+// A glance can miss a file that's being moved among those, but takes far less time.
 pub type Care = glance | thorough
 
 pub trait Kernel {
@@ -68,13 +74,14 @@ pub trait Kernel {
   usage(self, id: Identity) -> Usage? fails io.Error
 
   // The files that a process has open, which are none once it has exited.
-  descriptors(self, id: Identity, care: Care) -> List<Descriptor> fails io.Error
+  holdings(self, id: Identity, care: Care) -> Holdings fails io.Error
 
   // None if nothing is there.
   file_at(self, path: Str) -> File? fails io.Error
 
-  // None if it can't be found out.
+  // These are none if it can't be found out.
   creation_time(self, descriptor: Descriptor) -> FileTime?
+  mapped_creation_time(self, mapping: Mapping) -> FileTime?
 
   // The command line, which is empty once the process has exited.
   arguments(self, pid: Pid) -> List<Text> fails io.Error

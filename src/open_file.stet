@@ -1,10 +1,11 @@
-// Tells whether a group has a file open. Files are compared by inode, so links and spelling don't
-// matter, and one that's renamed or deleted is followed for as long as it stays open.
+// Tells whether a group has a file open, by a descriptor or by a shared, writable mapping. Files
+// are compared by inode, so links and spelling don't matter, and one that's renamed or deleted is
+// followed for as long as it stays open.
 import ./arrivals { Sessions }
 import ./census { Census }
 import ./family { Family }
 import ./group { Group }
-import ./kernel { Care, Descriptor, File, Identity, Inode, Kernel, Status }
+import ./kernel { Care, Descriptor, File, Holdings, Identity, Inode, Kernel, Mapping, Status }
 import ./reading { Reading }
 import ./strays { Strays }
 
@@ -23,19 +24,21 @@ spec fn saw_file_at(path: Str) -> Bool {
   any find_file(_, asked) returned found { asked == path and found is not none }
 }
 
-// Whether the descriptors were read of the whole group, and of any member that started meanwhile.
+// Whether the holdings were read of the whole group, and of any member that started meanwhile.
 spec fn missed_nobody(group: Group, census: read Census?) -> Bool {
   group.is_complete
     and (every member in group.members() {
-      any list_descriptors(_, id, _) returned _ { id == member.id }
+      any list_holdings(_, id, _) returned _ { id == member.id }
     })
     and (census is none or group.members().is_empty() or last Census.catch_up returned true)
 }
 
-// Whether the member's descriptors were read, and none was for this file.
+// Whether the member's descriptors and mappings were read, and none was of this file.
 spec fn was_without(member: Status, file: File) -> Bool {
-  any list_descriptors(_, id, _) returned descriptors {
-    id == member.id and every descriptor in descriptors { descriptor.file.inode != file.inode }
+  any list_holdings(_, id, _) returned holdings {
+    id == member.id
+      and (every descriptor in holdings.descriptors { descriptor.file.inode != file.inode })
+      and every mapping in holdings.mappings { mapping.inode != file.inode }
   }
 }
 
@@ -61,7 +64,7 @@ pub fn FileWatch.is_opened(
 
   if group.members().is_empty() { return group.nobody_left() }
   match @holder(host, group, edit family, edit strays, census, path) {
-    :member(_) => reading.yes()
+    :member(_) | :mapper(_) => reading.yes()
     :stray(stray) => group.unsure_of(stray)
     :unknown => group.unsure()
     :nobody => reading.no(if @has_existed { "{path} isn't open" } else { "{path} doesn't exist" })
@@ -96,6 +99,7 @@ pub fn FileWatch.is_closed(
 
   match @holder(host, group, edit family, edit strays, census, path) {
     :member(holder) => return reading.no("{holder} has it open")
+    :mapper(holder) => return reading.no("{holder} has it mapped into memory")
     :stray(stray) => return group.unsure_of(stray)
     :unknown => return group.unsure()
     :nobody => if @has_existed { return reading.yes() }
@@ -109,14 +113,15 @@ pub fn FileWatch.is_closed(
   reading.no("{path} doesn't exist")
 }
 
-type Holder = member(Status) | nobody | stray(Status) | unknown
+type Holder = member(Status) | mapper(Status) | nobody | stray(Status) | unknown
 
 // What one sample has found so far. `current` is the file that's at the path.
 data Search {
   current: File?,
   held: Map<Inode, File> = Map(),
   holder: Status? = none,
-  stray: Status? = none,  // One that started after the census.
+  mapper: Status? = none,  // A holder that has it mapped.
+  stray: Status? = none,   // One that started after the census.
 }
 
 // Whether nothing that had been found is forgotten.
@@ -177,6 +182,7 @@ fn FileWatch.holder(
     @followed[inode] = file
   }
 
+  if search.mapper is some(member) { return :mapper(member) }
   if search.holder is some(member) { return :member(member) }
   if search.stray is some(stray) { return :stray(stray) }
   if is_complete { :nobody } else { :unknown }
@@ -212,14 +218,14 @@ fn FileWatch.inspect_newcomers(
 fn FileWatch.inspect(self, host: any Kernel, member: Status, care: Care, edit search: Search) {
   claim search.keeps(old search)
   claim if succeeds {
-    any list_descriptors(_, id, _) returned _ { id == member.id }
+    any list_holdings(_, id, _) returned _ { id == member.id }
   }
 
   claim if succeeds and search.current is some(file) and search.holder is none {
     was_without(member, file)
   }
 
-  descriptors = list_descriptors(host, member.id, care)
+  Holdings { descriptors, mappings } = list_holdings(host, member.id, care)
   for done, descriptor in descriptors {
     invariant if search.current is some(file) and search.holder is none {
       every earlier in descriptors[..done] { earlier.file.inode != file.inode }
@@ -229,6 +235,13 @@ fn FileWatch.inspect(self, host: any Kernel, member: Status, care: Care, edit se
       search.held[descriptor.file.inode] = descriptor.file
       search.holder = member
     }
+  }
+
+  for mapping in mappings {
+    file = @mapped_file(host, mapping, search.current) else continue
+    search.held[file.inode] = file
+    search.holder = member
+    search.mapper = member
   }
 }
 
@@ -240,9 +253,15 @@ fn FileWatch.is_followed(self, host: any Kernel, descriptor: Descriptor) -> Bool
   not (host.creation_time(descriptor) is some(created) and created > earlier.changed)
 }
 
+// The file that's mapped, if it's the one at the path, or is followed in the same way.
+fn FileWatch.mapped_file(self, host: any Kernel, mapping: Mapping, current: File?) -> File? {
+  if mapping.inode == current?.inode { return current }
+  earlier = try @followed.get(mapping.inode)
+  is_newer = host.mapped_creation_time(mapping) is some(created) and created > earlier.changed
+  if is_newer { none } else { earlier }
+}
+
 // All reads go through these two, since a claim can't name the calls of a trait's methods.
 fn find_file(host: any Kernel, path: Str) -> File? { host.file_at(path) }
 
-fn list_descriptors(host: any Kernel, id: Identity, care: Care) -> List<Descriptor> {
-  host.descriptors(id, care)
-}
+fn list_holdings(host: any Kernel, id: Identity, care: Care) -> Holdings { host.holdings(id, care) }

@@ -4,7 +4,10 @@ import io
 import system { FileTime }
 import unix { FileInfo, Metadata }
 import ./condition { Pid }
-import ./kernel { Care, Descriptor, File, Identity, Inode, Kernel, Status, Thread, Usage }
+import ./kernel {
+  Care, Descriptor, File, Holdings, Identity, Inode, Kernel, Mapping, Status, Thread, Usage,
+}
+import ./maps
 
 pub data Procfs {}
 
@@ -26,8 +29,8 @@ pub Procfs is Kernel {
     while_alive(id, stat => read_usage(id.pid, stat))
   }
 
-  fn descriptors(self, id: Identity, care: Care) -> List<Descriptor> fails io.Error {
-    while_alive(id, stat => read_descriptors(id.pid, stat, care)) else []
+  fn holdings(self, id: Identity, care: Care) -> Holdings fails io.Error {
+    while_alive(id, stat => read_holdings(id.pid, stat, care)) else Holdings {}
   }
 
   fn file_at(self, path: Str) -> File? fails io.Error {
@@ -36,11 +39,11 @@ pub Procfs is Kernel {
   }
 
   fn creation_time(self, descriptor: Descriptor) -> FileTime? {
-    // Only a regular file is opened, since opening a pipe or a device can affect its other users.
-    link = descriptor_link(descriptor.thread, descriptor.number)
-    file = file_details.open_regular_file(link) catch _ { return none }
-    :ok(identity) = FileInfo.id_of(file.handle) else return none
-    FileTime.from_nanos(try identity.created)
+    creation_time_at(descriptor_link(descriptor.thread, descriptor.number), descriptor.file.inode)
+  }
+
+  fn mapped_creation_time(self, mapping: Mapping) -> FileTime? {
+    creation_time_at(system.any_path(mapping.path), mapping.inode)
   }
 
   fn arguments(self, pid: Pid) -> List<Text> fails io.Error {
@@ -51,6 +54,16 @@ pub Procfs is Kernel {
 
     line.split(0).map(word => word.utf8_lossy())
   }
+}
+
+// None if the path no longer leads to that inode.
+fn creation_time_at(path: Path, inode: Inode) -> FileTime? {
+  // Only a regular file is opened, since opening a pipe or a device can affect its other users.
+  file = file_details.open_regular_file(path) catch _ { return none }
+  metadata = file_details.metadata_of(file) catch _ { return none }
+  if file_of(metadata).inode != inode { return none }
+  :ok(identity) = FileInfo.id_of(file.handle) else return none
+  FileTime.from_nanos(try identity.created)
 }
 
 fn any_stat(pid: Pid) -> Stat? {
@@ -154,7 +167,7 @@ fn labeled(contents: [u8], label: Str) -> [u8]? {
   (try line.cut(':').1).trim()
 }
 
-// Once the main thread has ended, its list of descriptors is empty, so another thread's is needed.
+// A main thread that has ended shows no descriptors or mappings, so another thread's are needed.
 fn living_thread(pid: Pid, stat: Stat) -> Pid {
   if not stat.has_thread_ended() { return pid }
   folder: Path = "/proc/{pid}/task"
@@ -162,16 +175,20 @@ fn living_thread(pid: Pid, stat: Stat) -> Pid {
 }
 
 // How often the descriptors of a running process are read, and how many reads that may take in all.
+// Its mappings are read with them, until that has come to so many bytes.
 const most_looks = 32
 const most_reads = 4000
+const most_map_bytes = 1_000_000
 
 // Descriptors can only be read one at a time, and meanwhile a process can move a file from one that
-// hasn't been read to one that has, as a shell does around a redirection. So unless the process
-// slept through the first look, a thorough read takes many, and returns all that any of them found.
-fn read_descriptors(pid: Pid, stat: Stat, care: Care) -> List<Descriptor> {
+// hasn't been read to one that has, as a shell does around a redirection. It can do the same with a
+// mapping. So unless the process slept through the first look, a thorough read takes many, and
+// returns all that any of them found.
+fn read_holdings(pid: Pid, stat: Stat, care: Care) -> Holdings {
   thread = living_thread(pid, stat)
   naps = if care is :thorough { read_naps(pid) } else { none }
   var numbers = Set<Int>(), found = Map<(Int, Inode), Descriptor>(), reads = 0
+  var mappings = Set<Mapping>(), map_bytes = 0
   for look in 0..most_looks {
     numbers.extend(list_numbers("/proc/{thread}/fd"))
     for number in numbers {
@@ -179,6 +196,14 @@ fn read_descriptors(pid: Pid, stat: Stat, care: Care) -> List<Descriptor> {
       link = descriptor_link(thread, number)
       file = file_of(file_details.metadata(link, follow: true) else continue)
       found[(number, file.inode)] = Descriptor { thread, number, file }
+    }
+
+    // These come second, since a file is usually opened, then mapped, and then closed.
+    if map_bytes <= most_map_bytes {
+      path: Path = "/proc/{thread}/maps"
+      listing = io.read(path)
+      mappings.extend(maps.shared_writable(listing) else fail io.error(path, :invalid))
+      map_bytes += listing.size
     }
 
     reads += numbers.size
@@ -189,7 +214,7 @@ fn read_descriptors(pid: Pid, stat: Stat, care: Care) -> List<Descriptor> {
   // A thread that ended meanwhile would have seemed to close everything.
   path: Path = "/proc/{thread}/stat"
   if read_stat(path).has_thread_ended() { fail io.error(path, :changed) }
-  found.values()
+  Holdings { descriptors: found.values(), mappings: mappings.keys() }
 }
 
 // `schedule` changes as soon as a thread is given a CPU, and `switches` once it has left it. It

@@ -76,3 +76,19 @@ test "a process slept throughout exactly if none of its threads was on a CPU, ho
 
   expect before is not none and (read_naps(7) == before) == (turns == 0)
 }
+
+// Process 7 is asleep, and has no descriptors.
+fn holdings_with(maps_file: Str) -> Holdings {
+  show_task(7, Task {})
+  Fs.files["/proc/7/stat"] = copy stat_line("writer").bytes
+  Fs.files["/proc/7/maps"] = copy maps_file.bytes
+  Fs.folders["/proc/7/fd"] = true
+  read_holdings(7, read_stat("/proc/7/stat"), :thorough)
+}
+
+test "mappings that can't be read aren't taken for none" {
+  expect holdings_with("") == Holdings {}
+  expect holdings_with("10-20 rw-s\n") fails io.Error { reason: :invalid, .. }
+  Fs.denied = ["/proc/7/maps"]
+  expect holdings_with("") fails io.Error { reason: :denied, .. }
+}
