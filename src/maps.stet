@@ -33,3 +33,6 @@ fn parse_device(text: [u8]) -> Int? {
   minor = try (try after).parse_digits_max(16, 0xf_ffff)
   (minor & 0xff) | (major << 8) | ((minor >> 8) << 20)
 }
+
+// Whether the device stands for no disk, which Linux shows by a major number of 0.
+pub fn is_made_up(device: Int) -> Bool { ((device >> 8) & 0xfff) == 0 }

@@ -214,7 +214,32 @@ fn read_holdings(pid: Pid, stat: Stat, care: Care) -> Holdings {
   // A thread that ended meanwhile would have seemed to close everything.
   path: Path = "/proc/{thread}/stat"
   if read_stat(path).has_thread_ended() { fail io.error(path, :changed) }
-  Holdings { descriptors: found.values(), mappings: mappings.keys() }
+  Holdings { descriptors: found.values(), mappings: mappings.keys().flat_map(with_alias) }
+}
+
+// On btrfs and overlayfs, a stat may give a file another device than /proc does. So the mapping is
+// listed under that one too.
+fn with_alias(mapping: Mapping) -> List<Mapping> {
+  device = device_by_name(mapping) else return [mapping]
+  if device == mapping.inode.device { return [mapping] }
+  [mapping, Mapping { ..mapping, inode: Inode { ..mapping.inode, device } }]
+}
+
+// A file that has lost its name goes by the folder that it was in. That's only a guess, so it's
+// left to the file systems that make their devices up.
+fn device_by_name(mapping: Mapping) -> Int? {
+  if not mapping.path.starts_with("/") { return none }
+  if look_at(mapping.path) is some(file) and file.inode == mapping.inode.number {
+    return file.device
+  }
+
+  folder = try look_at("{mapping.path.cut_last('/').0}/")
+  if maps.is_made_up(folder.device) { folder.device } else { none }
+}
+
+// The name is one that another process sees, so this one needn't be able to reach it.
+fn look_at(name: Str) -> Metadata? {
+  file_details.metadata(system.any_path(name), follow: false) catch _ { none }
 }
 
 // `schedule` changes as soon as a thread is given a CPU, and `switches` once it has left it. It

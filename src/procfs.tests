@@ -92,3 +92,11 @@ test "mappings that can't be read aren't taken for none" {
   Fs.denied = ["/proc/7/maps"]
   expect holdings_with("") fails io.Error { reason: :denied, .. }
 }
+
+test "a mapping is matched with its file even if /proc gives it another device" {
+  Fs.files["/data/out.bin"] = []
+  file = Procfs {}.file_at("/data/out.bin") else panic("it was just made")
+  name = each("/data/out.bin", "/data/gone.bin (deleted)")
+  found = holdings_with("10-20 rw-s 00000000 00:63 {file.inode.number}   {name}\n").mappings
+  expect found.map(mapping => mapping.inode) == [Inode { ..file.inode, device: 0x63 }, file.inode]
+}
