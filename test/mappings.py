@@ -127,5 +127,12 @@ class Mappings(Case):
                 self.assert_ends(waiter, TIMED_OUT, "has it (open|mapped)")
                 switcher.kill()
 
+    def test_it_is_found_among_nearly_as_many_mappings_as_linux_allows(self):
+        writer = self.writer()
+        tell(writer, "with open('other', 'a+') as file: more = [mmap(file.fileno()) for _ in range(60_000)]")
+        self.assert_open(writer.pid, True)
+        tell(writer, "unmap(mapping)")
+        self.assert_open(writer.pid, False)
+
 
 unittest.main()

@@ -1,6 +1,9 @@
 #!/usr/bin/env python3
 """Orphans of a process that has no session of its own."""
+import os
+import signal
 import subprocess
+import sys
 import time
 import unittest
 
@@ -51,6 +54,19 @@ class Strays(Case):
         setup = "(sleep .3; sleep 10 >&- & echo $!) 2>&- & sleep 2 >&- 2>&- &"
         self.assert_blames_stray(setup, "-t 1s children of $P running")
         self.assert_met_between(2, 3, setup, "-t 5s $P exited")
+
+    def test_a_thousand_strays(self):
+        setup = "(sleep .3; for i in $(seq 1000); do (sleep 2 &); done) >&- 2>&- &"
+        self.assert_met_between(2.3, 30, setup, "-t 30s tree of $P exited")
+
+    def test_a_relay_of_strays_is_never_taken_for_gone(self):
+        open("F", "w").close()
+        relay = "import os, time; time.sleep(.3)\nwhile not os.fork(): time.sleep(.005)\nos._exit(0)"
+        for check in ["exited", "closed F"]:
+            script = self.script(
+                f"'{sys.executable}' -c '{relay}' 3>F >&- 2>&- &", f"-t 2s -i 20ms tree of $P {check}")
+            self.assert_ends(script, TIMED_OUT, "unmet")
+            os.killpg(script.pid, signal.SIGKILL)
 
     def test_a_root_that_had_gone_is_pointed_out_once(self):
         setup = "true & wait"
