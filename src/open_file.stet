@@ -237,7 +237,13 @@ fn FileWatch.inspect(self, host: any Kernel, member: Status, care: Care, edit se
     }
   }
 
-  for mapping in mappings {
+  spec by_descriptor = search.holder
+  for done, mapping in mappings {
+    invariant if search.holder is none { by_descriptor is none }
+    invariant if search.current is some(file) and search.holder is none {
+      every earlier in mappings[..done] { earlier.inode != file.inode }
+    }
+
     file = @mapped_file(host, mapping, search.current) else continue
     search.held[file.inode] = file
     search.holder = member

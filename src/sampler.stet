@@ -122,6 +122,19 @@ fn Probe.group(edit self, host: any Kernel, root: Status?, census: read Census?)
     }
   }
 
+  // An orphan that may be the family's is either one of them, or leaves the group incomplete.
+  claim if succeeds and census is some(taken) {
+    every arrival in taken.arrivals {
+      if (old @strays).suspects(arrival, taken) {
+        arrival.status.id == root?.id
+          or result.descendants.any(member => member.id == arrival.status.id)
+          or result.stray is not none
+      }
+    }
+  }
+
+  claim if succeeds and result.stray is not none { not result.is_complete }
+
   subject = @check.subject
   taken = census else return Group { subject, root, descendants: [], is_complete: true }
 
@@ -137,7 +150,7 @@ fn Probe.group(edit self, host: any Kernel, root: Status?, census: read Census?)
   zombies =
     taken.zombies.filter(zombie => root?.id.pid == zombie.parent or parents.has(zombie.parent))
   whole_family = if root is some(status) { [status] + descendants } else { descendants }
-  stray: Status? = @strays.update(whole_family, taken, unhidden_strays).first()
+  stray = @strays.update(whole_family, taken, unhidden_strays)
   is_complete = taken.is_complete and stray is none
   Group { subject, root, descendants, is_complete, zombies, stray }
 }
@@ -193,6 +206,12 @@ fn Probe.read(
       and not taken.is_complete {
     (result.truth is not :yes or test is :running | :busy | :opened(_))
       and (result.truth is not :never_again or (scope is :tree and test is :quiet))
+  }
+
+  // Nor is it while a stray lives.
+  claim if last Probe.group returned group and group.stray is not none {
+    (result.truth is not :yes or test is :running | :busy | :opened(_))
+      and result.truth is not :never_again
   }
 
   if @last_word is some(final) { return final }
