@@ -125,7 +125,10 @@ fn Probe.group(edit self, host: any Kernel, root: Status?, census: read Census?)
   // An orphan that may be the family's is either one of them, or leaves the group incomplete.
   claim if succeeds and census is some(taken) {
     every arrival in taken.arrivals {
-      if (old @strays).suspects(arrival, taken) {
+      group = arrival.status.group
+      is_in_family_group =
+        root?.group == group or result.descendants.any(member => member.group == group)
+      if (old @strays).suspects(arrival, taken) or (arrival.was_orphan and is_in_family_group) {
         arrival.status.id == root?.id
           or result.descendants.any(member => member.id == arrival.status.id)
           or result.stray is not none
