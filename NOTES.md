@@ -2,25 +2,7 @@
 
 ## Open questions
 
-- **Should a name that matches nothing release a script?** `improter exited` is met at once, with a
-  warning, and so is `importer & settle importer exited` if the importer hasn't taken its name yet.
-  Refusing it would instead fail every script whose process had already finished.
-- **Is it enough to list what can't be seen?** Each case under that heading in README.md can release a
-  script early, with no warning. The likeliest is `launcher & settle tree of $! exited`, where the
-  launcher starts a worker and exits between two samples. Starting it with `setsid` avoids that.
-  settle could warn about such a launcher, or a parent that ignores SIGCHLD, but would do so in many
-  waits that are fine. It could count a mapped file as open, but would then wait for any program that
-  keeps its input mapped.
-- **Should `--cpu` and `--io` be averaged over longer than the interval?** They aren't, so 100 bytes
-  written once a second is over `--io 200`, unless the interval is half a second or more.
-- **How far does rule 5 go for a condition that contradicts itself?** It's ended when each choice of
-  alternatives needs two checks that exclude each other, at the start or once others are ruled out.
-  Finding every contradiction could take exponential time, so a condition of 20 checks gets 1,000
-  choices, and a longer one fewer. One that needs three checks, as in `P exited and children of P
-  exited and tree of P running`, or that spells one process or file in two ways, still waits until a
-  check that it needs is ruled out, or until the deadline.
-- **Is P's session followed if P exited before the wait began?** Yes, when P is given by its ID, since
-  a launcher often exits at once and the session can only be its own. P itself counts as exited.
+None.
 
 ## Rules that must always hold
 
@@ -30,13 +12,18 @@
 3. A step of a sequence counts only after the step before it was met.
 4. An exited process never counts as quiet, and a new process with its ID is never mistaken for it.
 5. A wait that has become impossible ends at once, and one that could still succeed is never given
-   up before its deadline.
+   up before its deadline. The contradictions that aren't spotted, below, are a limit of this rule.
 6. When a wait fails, I'm told which condition is unmet, and why.
 7. While any followed member of a family is alive, the family never counts as exited, and no wait is
    called impossible on the ground that it has. A handover doesn't lose later members, or make a
    file that they inherit look closed.
 8. Once a family really is gone, I'm told promptly, even while unrelated processes keep starting and
-   exiting.
+   exiting. Rule 9 outranks this.
+9. While a stray lives, its family never counts as exited, quiet or having closed a file. A stray
+   never releases my script.
+10. A file isn't closed while a member has a shared, writable mapping of it.
+
+What README.md says can't be seen is a limit of these rules.
 
 ## Other rules
 
@@ -46,6 +33,11 @@
 - A step is a state, and not an event. `A then B` needs B to be true after A was met. What B did
   earlier earns nothing, but B needn't become true afresh, so `1 exited then 2 exited` is met even if
   2 went first. To demand the order, write `1 exited and 2 running then 2 exited`.
+- A condition that contradicts itself is ended when each choice of alternatives needs two checks that
+  exclude each other, at the start or once others are ruled out. A condition of 20 checks gets 1,000
+  choices, and a longer one fewer. One that needs three checks, as in `P exited and children of P
+  exited and tree of P running`, or that spells one process or file in two ways, waits until a check
+  that it needs is ruled out, or until the deadline.
 - A file that was never seen isn't closed, so that a mistyped path can't release a script.
 - A name is the kernel's name for the process, as `ps -e` shows it. Failing that, it's the file name
   of a script that a common shell, Python, Perl, Ruby, Node, PHP, Lua or Tcl is running. If workers
@@ -55,6 +47,14 @@
   rewritten and doesn't say, the name is refused.
 - An ID that isn't in use at the start counts as exited. So does a name that matches nothing, with a
   warning, but since it may be mistyped, every other check on it is impossible.
+- P's session is followed even if P, given by its ID, exited before the wait began.
+- A stray stays one if it leaves its process group, and any group that it's in is watched for more. A
+  process whose parent can't be found counts as an orphan. A group is no longer the family's once it
+  has been empty, or its ID has been reused.
+- The report only names a stray where that's why a check is unmet. `tree of P quiet` is impossible
+  once P has exited, even while a stray lives.
+- `--cpu` and `--io` aren't averaged over longer than the interval. So 100 bytes written once a second
+  is over `--io 200`, unless the interval is half a second or more.
 - Work is CPU time or bytes over the limits, starting or ending a thread, reaping a child, or waiting
   for a CPU or a disk. So is a member's own start. A stopped process is neither quiet nor busy.
 - The CPU time of threads that have ended is only known to within 20ms. A process that's over the
@@ -68,8 +68,10 @@
   it's missing for any check whose answer depends on having found the whole family. If that happens
   at the start, a name that wasn't found is refused.
 - The last sample is taken at the deadline, and still counts if it's late.
-- A file that's renamed or deleted during the wait stays open until its descriptors are closed. An
-  exited process has closed everything, but if the file was never seen, that wait is impossible.
+- A file that's renamed or deleted during the wait stays open until its descriptors and mappings have
+  gone. An exited process has closed everything, but if the file was never seen, that wait is
+  impossible.
+- Mappings that can't be read make a file check missing, as descriptors do.
 - settle never counts itself as one of a process's children, but does count any below itself.
 - SIGINT, SIGTERM and SIGHUP print what's unmet, and then end the program as they usually would.
 - Parentheses may nest about 200 deep.

@@ -45,7 +45,7 @@ Each word is an argument of its own. A check is a subject followed by a test.
 | `quiet` | There's at least one, and since the last sample none has started, exited or done any work. |
 | `busy` | One of them has done work since the last sample. |
 | `running`, `exited` | At least one is alive, or none is. A zombie has exited. |
-| `opened FILE`, `closed FILE` | At least one has a descriptor for the file, or none has. |
+| `opened FILE`, `closed FILE` | At least one has a descriptor for the file or a shared, writable mapping of it, or none has. |
 
 | From tightest to loosest | True when |
 |-|-|
@@ -66,20 +66,50 @@ Group with `\(` and `\)`.
 
 Both limits apply to the time between each two samples.
 
+## Strays
+
+If a launcher starts a worker and exits between two samples, nobody can know whose orphan that is,
+unless it's in a session that the family started. So start P with `setsid` if you can. Otherwise the
+worker is a **stray**, which is any process that:
+
+- started during the wait,
+- is in the process group of one of the family's members, past or present, counting P, and
+- was already an orphan when a sample first saw it: its parent was process 1, or in another session.
+
+A stray's descendants are strays too. A known member is never one, and there are no new ones once a
+sample has found the family gone and no strays.
+
+A stray isn't a member, and never makes a check true. But while one lives, the sample hasn't found the
+whole family. Each check whose answer depends on that is missing, and nothing is ruled out on the
+ground that the family has gone. So an unrelated orphan in the same group holds the wait up too.
+Checks on P alone aren't affected.
+
+    unmet  tree of 7 exited: worker (9) is a stray that may be 7's; start 7 with setsid to be sure
+
+If P is given by its ID, had gone before the wait began, and left nobody in a session of its own, a
+check on its family warns once that its orphans can't be followed.
+
 ## What it can't see
 
 It only reads /proc, so testing for `quiet`, `busy` or a file takes the process's own user, or root.
 
-- A file that's opened and closed again between two samples, or is only mapped into memory, or
-  is only open in a thread that has descriptors of its own.
-- For certain, a file that's moving between descriptors or processes while they're read. A process
-  that's running is read up to 32 times in each sample, so a miss is very unlikely unless it has
-  hundreds of descriptors, or started during that sample.
+- A file that's opened and closed again between two samples, or is only open in a thread that has
+  descriptors of its own.
+- For certain, a file that's moving between descriptors, mappings or processes while they're read. A
+  process that's running is read up to 32 times in each sample, so a miss is very unlikely unless it
+  has hundreds of descriptors or thousands of mappings, or started during that sample.
+- A mapped file that /proc numbers differently from `stat`. Another inode number, which overlayfs on
+  older kernels can give, is missed. Another device, as on btrfs, is only missed if neither the
+  mapping's name nor its folder leads to that file system.
 - A child that lives only between two samples, if its parent ignores SIGCHLD, since Linux then keeps
   no trace of it.
 - Bytes that go through `send` and `recv`, which Linux doesn't count. Their CPU time does count.
-- A child that was orphaned before any sample saw it, unless it's in a session that P started, or
-  that one of its descendants was seen to lead.
+- An orphan that no sample saw with its parent, if it's neither a stray nor in a session that P
+  started, or that one of its descendants was seen to lead. That leaves one that:
+  - started before the wait did. There's only a warning if P had gone by then too.
+  - is in a process group that no member was seen in or gave its ID to, as when a daemon forks and
+    calls `setsid` between two samples.
+  - was adopted by a subreaper in its own session, and so doesn't look like an orphan.
 - Another user's process, if /proc is mounted to hide those, unless it was seen earlier or is given
   by its ID.
 - A process that starts during a sample, if the system doesn't give the newest process ID in
@@ -122,19 +152,25 @@ That the clock never goes back is checked at each reading.
 - Work is what NOTES.md lists, and a process that only sleeps does none. That rounding isn't taken
   for work is only tested.
 - `closed` needs a file that was seen, a sample that says it missed nobody, and each member's
-  descriptors read and found without the file that's at the path. A file that was seen is remembered
-  even if that sample fails. Recognizing it once it's renamed or deleted, finding it as it moves to
-  another descriptor or to a new child, and when `opened` passes are only tested.
+  descriptors and mappings read and found without the file that's at the path. A file that was seen is
+  remembered even if that sample fails. Picking out the shared, writable mappings, recognizing the
+  file once it's renamed or deleted, finding it as it moves to another descriptor, a mapping or a new
+  child, and when `opened` passes are only tested.
 - `running` passes exactly when the sample has a member.
 - `exited` passes exactly when the sample has no member and says that it missed none. While the
   sample finds a followed member, its family hasn't exited, and isn't ruled out as if it had.
+- While a sample's list of processes shows a stray, the family hasn't exited, isn't quiet, hasn't
+  closed a file, and isn't ruled out as if it had gone. A new orphan in a member's process group is
+  always taken for a stray or a member. Telling which processes are new orphans, remembering past
+  members' groups, following a stray's descendants, finding one that starts while files are being
+  read, and that a stray makes no check true are only tested.
 - Unless it's ruled out, a check is missing if its process, or the list of processes that it needs,
   can't be read.
 - A named process is only recognized again if both its ID and its start time match.
 - A name only counts as exited if the search for it says that it missed no process.
 
-**The rest is only tested:** parsing, reading /proc, finding a process by its name, that a sample
-really misses nobody and takes in no stranger, that a failed one still follows new members, that each
-check is put to the right test with the right readings, when samples are taken, and that a family's
-end is told promptly. The tests use scripted processes in simulated time, including generated
-handovers in the middle of a sample, and the scripts in test/ use real ones.
+**The rest is only tested:** parsing, reading /proc, finding a process by its name, the warnings,
+that a sample really misses nobody and takes in no stranger, that a failed one still follows new
+members, that each check is put to the right test with the right readings, when samples are taken,
+and that a family's end is told promptly. The tests use scripted processes in simulated time,
+including generated handovers in the middle of a sample, and the scripts in test/ use real ones.
