@@ -19,9 +19,13 @@ None.
    file that they inherit look closed.
 8. Once a family really is gone, I'm told promptly, even while unrelated processes keep starting and
    exiting. Rule 9 outranks this.
-9. While a stray lives, its family never counts as exited, quiet or having closed a file. A stray
-   never releases my script.
+9. While a stray lives, its family never counts as exited, quiet, drained or having closed a file. A
+   stray never releases my script.
 10. A file isn't closed while a member has a shared, writable mapping of it.
+11. Only the subject's own sockets ever make it listening, serving or connected.
+12. A port isn't drained while any member is serving it, also as a connection passes from the queue to
+    a member, or from one member to another.
+13. settle only watches. It never connects to a port.
 
 What README.md says can't be seen is a limit of these rules.
 
@@ -72,6 +76,13 @@ What README.md says can't be seen is a limit of these rules.
   gone. An exited process has closed everything, but if the file was never seen, that wait is
   impossible.
 - Mappings that can't be read make a file check missing, as descriptors do.
+- A subject that's gone for good is drained, and can't be listening, serving or connected. While P
+  lives, `children of P` with no children is drained, and the other three may yet come true.
+- Sockets that can't be read make a port check missing.
+- `serving` contradicts `drained` on the same port, and `listening`, `serving` and `connected`
+  contradict `exited`.
+- A connection that's reset while it waits to be accepted stops counting, though Linux leaves it in
+  the queue.
 - settle never counts itself as one of a process's children, but does count any below itself.
 - SIGINT, SIGTERM and SIGHUP print what's unmet, and then end the program as they usually would.
 - Parentheses may nest about 200 deep.
