@@ -1,15 +1,37 @@
 // A machine whose processes follow a script, in the test's simulated time.
+import addr { Addr, Endpoint }
 import io
 import system { FileTime }
 import tasks
 import ./condition { Pid }
 import ./kernel {
-  Care, Descriptor, File, Holdings, Identity, Inode, Kernel, Mapping, Status, Thread, Usage,
+  Care, Descriptor, File, Holdings, Identity, Inode, Kernel, Mapping, OpenSockets, Status, Thread,
+  Usage,
 }
+import ./tcp { Socket, State }
 
 pub data Period { start: Duration, end: Duration = forever }
 
 pub fn during(start: Duration, end: Duration = forever) -> Period { Period { start, end } }
+
+// A process has this socket for a while. One with no inode exists meanwhile, but has no descriptor.
+pub data Lease { socket: Socket, period: Period }
+
+const loopback: Addr = :v4(0x7f00_0001)
+
+pub fn socket(inode: Int, state: State, near: u16, far: u16 = 0) -> Socket {
+  Socket {
+    network: 1,
+    inode,
+    state,
+    near: Endpoint { address: loopback, port: near },
+    far: Endpoint { address: loopback, port: far },
+  }
+}
+
+pub fn lease(leased: Socket, start: Duration = 0s, end: Duration = forever) -> Lease {
+  Lease { socket: leased, period: during(start, end) }
+}
 
 pub data Script {
   pid: Pid,
@@ -26,8 +48,9 @@ pub data Script {
   reaps: List<Duration> = [],  // When it collects a child that no sample saw.
   holds: List<Period> = [],    // It has data.csv open, which is the only file that exists.
   maps: List<Period> = [],     // It has a shared, writable mapping of data.csv.
-  delay: Duration = 0s,        // How long it takes to read its usage.
-  hidden: List<Period> = [],   // Nothing about it can be read.
+  sockets: List<Lease> = [],
+  delay: Duration = 0s,       // How long it takes to read its usage.
+  hidden: List<Period> = [],  // Nothing about it can be read.
 }
 
 fn Script.status(self, now: Duration) -> Status {
@@ -80,6 +103,12 @@ fn FakeKernel.running(self, pid: Pid) -> Script? {
   script = try @scripts.first_where(script => script.pid == pid and @is_in([script.life]))
   if @is_in(script.hidden) { fail io.error("/proc/{pid}", :denied) }
   script
+}
+
+fn FakeKernel.sockets(self) -> List<Socket> {
+  @pause()
+  leases = @scripts.filter(script => @is_in([script.life])).flat_map(script => script.sockets)
+  leases.filter(held => @is_in([held.period])).map(held => held.socket)
 }
 
 pub FakeKernel is Kernel {
@@ -156,6 +185,23 @@ pub FakeKernel is Kernel {
   fn creation_time(self, _descriptor: Descriptor) -> FileTime? { none }
 
   fn mapped_creation_time(self, _mapping: Mapping) -> FileTime? { none }
+
+  fn open_sockets(self, id: Identity) -> OpenSockets? fails io.Error {
+    var descriptors = Map<Int, Int>()
+    for number, held in (try @running(id.pid)).sockets {
+      if held.socket.inode != 0 and @is_in([held.period]) {
+        descriptors[held.socket.inode] = number
+      }
+    }
+
+    OpenSockets { thread: id.pid, network: 1, descriptors }
+  }
+
+  fn tcp_sockets(self, _processes: [OpenSockets]) -> List<Socket> fails io.Error {
+    // Linux lists the listeners first.
+    listeners = @sockets().filter(found => found.state is :listening(_))
+    listeners + @sockets().filter(found => found.state is not :listening(_))
+  }
 
   fn arguments(self, pid: Pid) -> List<Text> fails io.Error { @running(pid)?.arguments else [] }
 }

@@ -2,6 +2,7 @@
 import io
 import system { FileTime }
 import ./condition { Pid }
+import ./tcp { Socket }
 
 // IDs are reused, so it takes the start time as well to name one process.
 pub data Identity { pid: Pid, start_time: Int }
@@ -53,6 +54,10 @@ pub data Holdings { descriptors: List<Descriptor> = [], mappings: List<Mapping> 
 // A glance can miss a file that's being moved among those, but takes far less time.
 pub type Care = glance | thorough
 
+// A process's sockets of every kind. `descriptors` has a number for each one's inode. `network` is
+// the process's network namespace, which it loses as it exits.
+pub data OpenSockets { thread: Pid, network: Int?, descriptors: Map<Int, Int> }
+
 pub trait Kernel {
   // None if there's no such process, or it has exited and is only waiting to be reaped.
   status(self, pid: Pid) -> Status? fails io.Error
@@ -82,6 +87,13 @@ pub trait Kernel {
   // These are none if it can't be found out.
   creation_time(self, descriptor: Descriptor) -> FileTime?
   mapped_creation_time(self, mapping: Mapping) -> FileTime?
+
+  // None once the process has exited. It can miss a socket that's moving between descriptors.
+  open_sockets(self, id: Identity) -> OpenSockets? fails io.Error
+
+  // Everyone's TCP sockets, in these processes' network namespaces and in this program's. While
+  // some come and go, it may miss any of them, or list one twice.
+  tcp_sockets(self, processes: [OpenSockets]) -> List<Socket> fails io.Error
 
   // The command line, which is empty once the process has exited.
   arguments(self, pid: Pid) -> List<Text> fails io.Error

@@ -5,9 +5,11 @@ import system { FileTime }
 import unix { FileInfo, Metadata }
 import ./condition { Pid }
 import ./kernel {
-  Care, Descriptor, File, Holdings, Identity, Inode, Kernel, Mapping, Status, Thread, Usage,
+  Care, Descriptor, File, Holdings, Identity, Inode, Kernel, Mapping, OpenSockets, Status, Thread,
+  Usage,
 }
 import ./maps
+import ./tcp { Socket }
 
 pub data Procfs {}
 
@@ -44,6 +46,21 @@ pub Procfs is Kernel {
 
   fn mapped_creation_time(self, mapping: Mapping) -> FileTime? {
     creation_time_at(system.any_path(mapping.path), mapping.inode)
+  }
+
+  fn open_sockets(self, id: Identity) -> OpenSockets? fails io.Error {
+    while_alive(id, stat => read_open_sockets(living_thread(id.pid, stat)))
+  }
+
+  fn tcp_sockets(self, processes: [OpenSockets]) -> List<Socket> fails io.Error {
+    own = read_network("/proc/self") else 0  // A kernel may be built without namespaces.
+    var sockets = List<Socket>()
+    for network in Set.of(processes.filter_map(process => process.network)) {
+      if network != own { sockets.append(read_other_tcp(network, processes)) }
+    }
+
+    // A socket stays in the namespace where it was made, which may be before a container was.
+    sockets + read_tcp(open_tcp("/proc/self"), own)
   }
 
   fn arguments(self, pid: Pid) -> List<Text> fails io.Error {
@@ -211,10 +228,14 @@ fn read_holdings(pid: Pid, stat: Stat, care: Care) -> Holdings {
     if look == 0 and naps is not none and read_naps(pid) == naps { break }
   }
 
-  // A thread that ended meanwhile would have seemed to close everything.
+  fail_if_ended(thread)
+  Holdings { descriptors: found.values(), mappings: mappings.keys().flat_map(with_alias) }
+}
+
+// A thread that ended while it was being read would have seemed to close everything.
+fn fail_if_ended(thread: Pid) {
   path: Path = "/proc/{thread}/stat"
   if read_stat(path).has_thread_ended() { fail io.error(path, :changed) }
-  Holdings { descriptors: found.values(), mappings: mappings.keys().flat_map(with_alias) }
 }
 
 // On btrfs and overlayfs, a stat may give a file another device than /proc does. So the mapping is
@@ -240,6 +261,63 @@ fn device_by_name(mapping: Mapping) -> Int? {
 // The name is one that another process sees, so this one needn't be able to reach it.
 fn look_at(name: Str) -> Metadata? {
   file_details.metadata(system.any_path(name), follow: false) catch _ { none }
+}
+
+fn read_open_sockets(thread: Pid) -> OpenSockets {
+  network = read_network("/proc/{thread}")
+  var descriptors = Map<Int, Int>()
+  for number in list_numbers("/proc/{thread}/fd") {
+    if linked_inode("/proc/{thread}/fd/{number}", "socket") is some(inode) {
+      descriptors[inode] = number
+    }
+  }
+
+  fail_if_ended(thread)
+  OpenSockets { thread, network, descriptors }
+}
+
+fn read_network(process: Path) -> Int? { linked_inode("{process}/ns/net", "net") }
+
+// Reads a link such as "socket:[7921]". It's none if that has gone, or is of another kind.
+fn linked_inode(link: Path, kind: Str) -> Int? {
+  target = file_details.link_target(link) catch io.Error { reason: :missing, .. } { return none }
+  (try (try target.strip_prefix("{kind}:[")).strip_suffix("]")).to_int()
+}
+
+// Another namespace can only be reached through a process that's still in it.
+fn read_other_tcp(network: Int, processes: [OpenSockets]) -> List<Socket> {
+  var failure: io.Error? = none
+  for process in processes {
+    if process.network != network { continue }
+    folder: Path = "/proc/{process.thread}"
+    tables = open_tcp(folder) catch e {
+      failure = e
+      continue
+    }
+
+    if read_network(folder) == network { return read_tcp(tables, network) }
+    failure = io.error("{folder}/net", :changed)
+  }
+
+  fail failure else panic("one of the processes was in this namespace")
+}
+
+// Both are opened before either is read, since an open one outlasts the process.
+fn open_tcp(process: Path) -> List<io.File> {
+  v4 = io.open("{process}/net/tcp")
+
+  // A kernel may be without IPv6.
+  v6 = io.open("{process}/net/tcp6") catch io.Error { reason: :missing, .. } { return [v4] }
+  [v4, v6]
+}
+
+fn read_tcp(tables: [io.File], network: Int) -> List<Socket> {
+  var sockets = List<Socket>()
+  for file in tables {
+    sockets.append(tcp.sockets(file.reader().read_all(), network) else fail file.error(:invalid))
+  }
+
+  sockets
 }
 
 // `schedule` changes as soon as a thread is given a CPU, and `switches` once it has left it. It

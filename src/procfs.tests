@@ -100,3 +100,59 @@ test "a mapping is matched with its file even if /proc gives it another device" 
   found = holdings_with("10-20 rw-s 00000000 00:63 {file.inode.number}   {name}\n").mappings
   expect found.map(mapping => mapping.inode) == [Inode { ..file.inode, device: 0x63 }, file.inode]
 }
+
+fn link(path: Str, target: Str) {
+  Fs.folders[path.cut_last('/').0] = true
+  io.remove(system.any_path(path))
+  file_details.make_symlink(system.any_path(target), system.any_path(path))
+}
+
+// Puts a process in a namespace, whose one socket listens on the port of the same number.
+fn show_network(process: Str, network: Int) {
+  link("/proc/{process}/ns/net", "net:[{network}]")
+  Fs.folders["/proc/{process}/fd"] = true
+  Fs.files["/proc/{process}/stat"] = copy stat_line("server").bytes
+  Fs.files["/proc/{process}/net/tcp"] =
+    concat(["sl\n0: 00000000:{network.hex(4)} 00000000:0000 0A 0:0 0:0 0 0 0 {network}00\n"])
+}
+
+fn ports_seen_by(processes: [OpenSockets]) -> List<u16> {
+  Procfs {}.tcp_sockets(processes).map(socket => socket.near.port).sorted()
+}
+
+test "only a link to a socket is taken for one" {
+  show_network("7", 1)
+  for number, target in ["pipe:[5]", "socket:[6]", "/tmp/socket:[7]", "anon_inode:[eventpoll]"] {
+    link("/proc/7/fd/{number}", target)
+  }
+
+  expect read_open_sockets(7).descriptors == Map.of_pairs([(6, 1)])
+  Fs.denied = ["/proc/7/fd"]
+  expect read_open_sockets(7) fails io.Error { reason: :denied, .. }
+}
+
+test "each network namespace is read once, through a process that's in it" {
+  for (process, network) in [("self", 1), ("6", 1), ("7", 2), ("8", 2), ("9", 3)] {
+    show_network(process, network)
+  }
+
+  expect ports_seen_by([read_open_sockets(6)]) == [1]
+  expect ports_seen_by([read_open_sockets(7), read_open_sockets(8), read_open_sockets(9)])
+    == [1, 2, 3]
+}
+
+test "a namespace isn't read through a process that has left it, nor taken to be empty" {
+  for (process, network) in [("self", 1), ("7", 2), ("8", 2)] { show_network(process, network) }
+  (leaver, stayer) = (read_open_sockets(7), read_open_sockets(8))
+  if each(true, false) { show_network("7", 3) } else { io.remove_tree("/proc/7") }
+  expect ports_seen_by([leaver, stayer]) == [1, 2]
+  expect ports_seen_by([leaver]) fails io.Error { .. }
+}
+
+test "IPv6 sockets that can't be read aren't taken for none" {
+  show_network("self", 1)
+  Fs.files["/proc/self/net/tcp6"] = concat(["sl\n0: 00\n"])
+  expect ports_seen_by([]) fails io.Error { reason: :invalid, .. }
+  Fs.denied = ["/proc/self/net/tcp6"]
+  expect ports_seen_by([]) fails io.Error { reason: :denied, .. }
+}
