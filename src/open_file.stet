@@ -1,11 +1,11 @@
 // Tells whether a group has a file open, by a descriptor or by a shared, writable mapping. Files
 // are compared by inode, so links and spelling don't matter, and one that's renamed or deleted is
 // followed for as long as it stays open.
-import ./arrivals { Sessions }
 import ./census { Census }
 import ./family { Family }
 import ./group { Group }
 import ./kernel { Care, Descriptor, File, Holdings, Identity, Inode, Kernel, Mapping, Status }
+import ./newcomers
 import ./reading { Reading }
 import ./strays { Strays }
 
@@ -188,7 +188,6 @@ fn FileWatch.holder(
   if is_complete { :nobody } else { :unknown }
 }
 
-// Since the census, a member may have passed the file to a new child, and closed it or exited.
 // Returns false if some may have been missed. Each gets only a glance, or this would never catch up
 // with a family that keeps forking.
 fn FileWatch.inspect_newcomers(
@@ -203,15 +202,9 @@ fn FileWatch.inspect_newcomers(
   claim search.keeps(old search)
   claim if succeeds and result { last Census.catch_up returned true }
 
-  var sessions = Sessions(census.processes)
-  census.catch_up(host, process => {
-    arrival = sessions.meet(process)
-    if family.admit(root, process) {
-      strays.watch(process)
-      @inspect(host, process, :glance, edit search)
-    } else if strays.admit(arrival) {
-      search.stray = process
-    }
+  newcomers.follow(host, root, edit family, edit strays, census, newcomer => match newcomer {
+    :member(process) => @inspect(host, process, :glance, edit search)
+    :stray(process) => search.stray = process
   })
 }
 
