@@ -14,7 +14,19 @@ pub table Scope | prefix: Str {
 
 pub data Subject { scope: Scope, target: Target }
 
-pub type Test = running | exited | quiet | busy | opened(path: Text) | closed(path: Text)
+pub type Port = Int where 1 <= it <= 65_535
+
+// What a process can be doing with a TCP port.
+pub type Role = listening | connected
+
+pub type Test =
+  | running
+  | exited
+  | quiet
+  | busy
+  | opened(path: Text)
+  | closed(path: Text)
+  | on_port(Role, Port)
 
 // A question about some processes that a single sample can answer.
 pub data Check { subject: Subject, test: Test }
@@ -51,6 +63,7 @@ Test is Shown {
       :busy => "busy"
       :opened(path) => "opened {path}"
       :closed(path) => "closed {path}"
+      :on_port(role, port) => "{role.name} {port}"
     }
   }
 }

@@ -126,7 +126,7 @@ fn opposites(check: Check) -> List<Check> {
   var found: List<Check> = [exit_of(subject, subject.scope), exit_of(subject, :tree)]
   match check.test {
     :exited | :closed(_) => return []
-    :running => {}
+    :running | :on_port(_, _) => {}
     :busy => found.extend([Check { subject, test: :quiet }, Check { subject: tree, test: :quiet }])
     :opened(path) => found.extend([
       Check { subject, test: :closed(path) },

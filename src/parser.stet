@@ -6,8 +6,9 @@
 //   timed        = ( check | "(" sequence ")" ) [ "for" DURATION ]
 //   check        = [ ( "children" | "tree" ) "of" ] ( NAME | PID ) test
 //   test         = "quiet" | "busy" | "running" | "exited" | ( "opened" | "closed" ) FILE
+//                | ( "listening" | "connected" ) PORT
 import time
-import ./condition { Check, Condition, Pid, Plan, Scope, Span, Subject, Target, Test }
+import ./condition { Check, Condition, Pid, Plan, Port, Role, Scope, Span, Subject, Target, Test }
 
 pub data SyntaxError { expected: Text, found: Text? }
 
@@ -93,7 +94,15 @@ fn Parser.test(edit self) -> Test {
   if @eat("exited") { return :exited }
   if @eat("opened") { return :opened(@read("a file", parse_path)) }
   if @eat("closed") { return :closed(@read("a file", parse_path)) }
-  fail @error("quiet, busy, running, exited, opened or closed")
+  for role in Role.all {
+    if @eat(role.name) { return :on_port(role, @port()) }
+  }
+
+  fail @error("quiet, busy, running, exited, opened, closed, listening or connected")
+}
+
+fn Parser.port(edit self) -> Port {
+  @read("a port from 1 to 65535", word => Port.of(try word.parse_digits(10)))
 }
 
 fn parse_path(word: Str) -> Text? {
@@ -113,7 +122,7 @@ fn Parser.subject(edit self) -> Subject {
 
 const keywords: List<Text> = [
   "(", ")", "and", "or", "then", "for", "of", "quiet", "busy", "running", "exited", "opened",
-  "closed",
+  "closed", "listening", "connected",
 ]
 
 // A name that matches nothing counts as exited. So a word that's more likely a slip is refused: a

@@ -44,7 +44,7 @@ test "a mistake says what was expected" {
   expect reads_as("99999999999 exited")
     == "expected a process name or ID, but found \"99999999999\""
   expect reads_as("1 asleep")
-    == "expected quiet, busy, running, exited, opened or closed, but found \"asleep\""
+    == "expected quiet, busy, running, exited, opened, closed, listening or connected, but found \"asleep\""
   expect reads_as("( 1 exited") == "expected and, or, then or ), but found the end of the condition"
   expect reads_as("1 exited )")
     == "expected and, or, then or the end of the condition, but found \")\""
@@ -75,4 +75,22 @@ test "children and tree are keywords only before of" {
 test "a file's name is one word, whatever it holds" {
   expect parse(["7", "closed", "a b then c"]).checks[0].test == :closed("a b then c")
   expect parse(["7", "opened", ""]) fails SyntaxError { expected: "a file", found: "" }
+}
+
+const port_tests: List<Text> = ["listening", "connected"]
+
+test "a port is a whole number from 1 to 65535, in digits" {
+  word = each(port_tests)
+  expect reads_as("7 {word} 1 and 7 {word} 65535") == "(7 {word} 1 and 7 {word} 65535)"
+  slip: Text = each("0", "65536", "http", "+80", "-1", "8_0", "80.0", " 80", "", "9".repeat(30))
+  expect parse(["7", word, slip]) fails SyntaxError {
+    expected: "a port from 1 to 65535",
+    found: slip,
+  }
+}
+
+test "a port test needs its port, and isn't a process's name" {
+  word = each(port_tests)
+  expect parse(["7", word]) fails SyntaxError { expected: "a port from 1 to 65535", found: none }
+  expect parse([word, "exited"]) fails SyntaxError { expected: "a process name or ID", found: word }
 }

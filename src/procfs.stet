@@ -267,21 +267,37 @@ fn read_open_sockets(thread: Pid) -> OpenSockets {
   network = read_network("/proc/{thread}")
   var descriptors = Map<Int, Int>()
   for number in list_numbers("/proc/{thread}/fd") {
-    if linked_inode("/proc/{thread}/fd/{number}", "socket") is some(inode) {
-      descriptors[inode] = number
-    }
+    file = file_details.metadata(descriptor_link(thread, number), follow: true) else continue
+    if is_open_socket(thread, number, file) { descriptors[file.inode] = number }
   }
 
   fail_if_ended(thread)
   OpenSockets { thread, network, descriptors }
 }
 
-fn read_network(process: Path) -> Int? { linked_inode("{process}/ns/net", "net") }
+// A descriptor that was opened with O_PATH may lead to a Unix socket's name on a disk, whose inode
+// could have the number of a stranger's TCP socket. Linux gives no times to a socket itself.
+fn is_open_socket(thread: Pid, number: Int, file: Metadata) -> Bool {
+  if file.kind is not :socket { return false }
+  if file.changed == FileTime.from_seconds(0) { return true }
+  flags = read_descriptor_field(thread, number, "flags")?.parse_digits(8) else return false
+  (flags & o_path) == 0
+}
 
-// Reads a link such as "socket:[7921]". It's none if that has gone, or is of another kind.
-fn linked_inode(link: Path, kind: Str) -> Int? {
-  target = file_details.link_target(link) catch io.Error { reason: :missing, .. } { return none }
-  (try (try target.strip_prefix("{kind}:[")).strip_suffix("]")).to_int()
+const o_path = 0x20_0000
+
+// None if the descriptor has no such field, or has been closed.
+fn read_descriptor_field(thread: Pid, number: Int, label: Str) -> List<u8>? {
+  fields = io.read("/proc/{thread}/fdinfo/{number}") catch io.Error { reason: :missing, .. } {
+    return none
+  }
+
+  labeled(fields, label)
+}
+
+fn read_network(process: Path) -> Int? {
+  link: Path = "{process}/ns/net"
+  file_details.metadata(link.any_links(), follow: true)?.inode
 }
 
 // Another namespace can only be reached through a process that's still in it.

@@ -101,15 +101,12 @@ test "a mapping is matched with its file even if /proc gives it another device" 
   expect found.map(mapping => mapping.inode) == [Inode { ..file.inode, device: 0x63 }, file.inode]
 }
 
-fn link(path: Str, target: Str) {
-  Fs.folders[path.cut_last('/').0] = true
-  io.remove(system.any_path(path))
-  file_details.make_symlink(system.any_path(target), system.any_path(path))
-}
-
 // Puts a process in a namespace, whose one socket listens on the port of the same number.
 fn show_network(process: Str, network: Int) {
-  link("/proc/{process}/ns/net", "net:[{network}]")
+  Fs.files["/namespaces/{network}"] = []
+  Fs.folders["/proc/{process}/ns"] = true
+  io.remove("/proc/{process}/ns/net")
+  file_details.make_symlink(system.any_path("/namespaces/{network}"), "/proc/{process}/ns/net")
   Fs.folders["/proc/{process}/fd"] = true
   Fs.files["/proc/{process}/stat"] = copy stat_line("server").bytes
   Fs.files["/proc/{process}/net/tcp"] =
@@ -120,13 +117,18 @@ fn ports_seen_by(processes: [OpenSockets]) -> List<u16> {
   Procfs {}.tcp_sockets(processes).map(socket => socket.near.port).sorted()
 }
 
-test "only a link to a socket is taken for one" {
-  show_network("7", 1)
-  for number, target in ["pipe:[5]", "socket:[6]", "/tmp/socket:[7]", "anon_inode:[eventpoll]"] {
-    link("/proc/7/fd/{number}", target)
-  }
+test "a socket's name on a disk isn't taken for a socket" {
+  Fs.files["/proc/7/fdinfo/3"] = concat(["pos:\t0\nflags:\t012000000\n"])
+  Fs.files["/proc/7/fdinfo/4"] = concat(["pos:\t0\nflags:\t02000002\n"])
+  file = look_at("/proc/7/fdinfo/3") else panic("it was just made")
+  expect not is_open_socket(7, 3, Metadata { ..file, kind: :socket })
+  expect is_open_socket(7, 4, Metadata { ..file, kind: :socket })
+  expect not is_open_socket(7, 4, file)
+}
 
-  expect read_open_sockets(7).descriptors == Map.of_pairs([(6, 1)])
+test "sockets that can't be read aren't taken for none" {
+  show_network("7", 1)
+  expect read_open_sockets(7).descriptors.is_empty()
   Fs.denied = ["/proc/7/fd"]
   expect read_open_sockets(7) fails io.Error { reason: :denied, .. }
 }

@@ -10,6 +10,7 @@ import ./kernel { Kernel, Status }
 import ./lookup { Found }
 import ./meter { Meter }
 import ./open_file { FileWatch }
+import ./ports
 import ./reading { Reading }
 import ./strays { Strays }
 
@@ -207,13 +208,13 @@ fn Probe.read(
       and scope is not :process
       and census is some(:ok(taken))
       and not taken.is_complete {
-    (result.truth is not :yes or test is :running | :busy | :opened(_))
+    (result.truth is not :yes or test is :running | :busy | :opened(_) | :on_port(_, _))
       and (result.truth is not :never_again or (scope is :tree and test is :quiet))
   }
 
   // Nor is it while a stray lives.
   claim if last Probe.group returned group and group.stray is not none {
-    (result.truth is not :yes or test is :running | :busy | :opened(_))
+    (result.truth is not :yes or test is :running | :busy | :opened(_) | :on_port(_, _))
       and result.truth is not :never_again
   }
 
@@ -275,5 +276,7 @@ fn Probe.answer(
     :busy => @meter.is_busy(host, group)
     :opened(path) => @file.is_opened(host, group, edit @family, edit @strays, taken, path)
     :closed(path) => @file.is_closed(host, group, edit @family, edit @strays, taken, path)
+    :on_port(role, port) =>
+      ports.has_role(host, group, edit @family, edit @strays, taken, role, port)
   }
 }

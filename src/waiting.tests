@@ -1,8 +1,8 @@
 import io
 import ./activity { Limits }
 import ./arrivals { Register }
-import ./condition { Pid }
-import ./fake_kernel { FakeKernel, Period, Script, during }
+import ./condition { Pid, Role }
+import ./fake_kernel { FakeKernel, Period, Script, during, lease, socket }
 import ./lookup
 import ./parser
 
@@ -520,4 +520,38 @@ test "slow samples count, unless they take longer than the interval" {
   expect run("7 quiet for 5s", [Script { pid: 7, delay: 1s }]) == (:met, 9s)
   expect explanation("7 quiet for 5s", [Script { pid: 7, delay: 2s }])
     .ends_with("a sample came too late for the --interval")
+}
+
+// A process that has every role on port 80 for a while.
+fn on_port_80(script: Script, start: Duration = 0s, end: Duration = forever) -> Script {
+  own = [socket(5, :listening(0), 80), socket(6, :established, 80, 80)]
+  Script { ..script, sockets: own.map(held => lease(held, start, end)) }
+}
+
+test "a role is had while a member has the socket, from the first sample on" {
+  role = each(Role.all).name
+  scripts = [
+    on_port_80(Script { pid: 7 }, 0s, 2s),
+    on_port_80(Script { pid: 8, parent: 7 }, 3s),
+    on_port_80(Script { pid: 9 }),
+  ]
+
+  expect run("7 {role} 80", scripts) == (:met, 0s)
+  expect run("children of 7 {role} 80", scripts) == (:met, 3s)
+  expect run("tree of 7 {role} 80 for 4s", scripts) == (:met, 7s)
+  expect run("7 {role} 80 for 4s", scripts).0 == :too_late(4s)
+}
+
+test "a role is impossible only once the subject is gone for good" {
+  (scope, role) = (each("", "children of", "tree of"), each(Role.all).name)
+  scripts = [Script { pid: 7, life: during(0s, 3s) }, on_port_80(Script { pid: 9, name: "other" })]
+  expect run("{scope} 7 {role} 80", scripts) == (:impossible, 3s)
+  expect run("{scope} improter {role} 80", scripts) == (:impossible, 0s)
+}
+
+test "a stray's sockets give its family no role, but keep that from being ruled out" {
+  scripts = [shell, job(7, shell.pid, during(0s, 1s)), on_port_80(job(20, 1, during(0.5s, 9s)))]
+  line = "tree of 7 {each(Role.all).name} 80"
+  expect run(line, scripts) == (:impossible, 9s)
+  expect explanation(line, scripts, 5s).contains("job (20) is a stray")
 }

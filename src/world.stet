@@ -1,6 +1,6 @@
 // What processes can do, and what a check says about them, as README.md puts it. It's never run:
 // src/contradiction.stet is proved to rule out nothing that could happen here.
-import ./condition { Check, Condition, Subject, Target }
+import ./condition { Check, Condition, Port, Role, Subject, Target }
 import ./meaning
 import ./progress { Sample }
 
@@ -8,8 +8,9 @@ import ./progress { Sample }
 pub spec data World {
   alive: SpecSet<Target>,
   parents: SpecSet<Target>,   // Those that have a living descendant.
-  working: SpecSet<Subject>,  // In this and the next, a tree goes by its two parts.
+  working: SpecSet<Subject>,  // From here on, a tree goes by its two parts.
   open_files: SpecSet<(Subject, Text)>,
+  roles: SpecSet<(Subject, Role, Port)>,
 }
 
 pub spec fn World.allows(self, check: Check) -> Bool {
@@ -29,6 +30,8 @@ pub spec fn World.allows(self, check: Check) -> Bool {
         or (has_children and @open_files.has((children, path)))
       is_open == (check.test is :opened(_))
     }
+    :on_port(role, port) => (has_root and @roles.has((root, role, port)))
+      or (has_children and @roles.has((children, role, port)))
   }
 }
 
