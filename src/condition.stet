@@ -17,7 +17,7 @@ pub data Subject { scope: Scope, target: Target }
 pub type Port = Int where 1 <= it <= 65_535
 
 // What a process can be doing with a TCP port.
-pub type Role = listening | connected
+pub type Role = listening | serving | connected
 
 pub type Test =
   | running
@@ -27,6 +27,7 @@ pub type Test =
   | opened(path: Text)
   | closed(path: Text)
   | on_port(Role, Port)
+  | drained(Port)
 
 // A question about some processes that a single sample can answer.
 pub data Check { subject: Subject, test: Test }
@@ -64,6 +65,7 @@ Test is Shown {
       :opened(path) => "opened {path}"
       :closed(path) => "closed {path}"
       :on_port(role, port) => "{role.name} {port}"
+      :drained(port) => "drained {port}"
     }
   }
 }

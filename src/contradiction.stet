@@ -125,8 +125,12 @@ fn opposites(check: Check) -> List<Check> {
   tree = Subject { ..subject, scope: :tree }
   var found: List<Check> = [exit_of(subject, subject.scope), exit_of(subject, :tree)]
   match check.test {
-    :exited | :closed(_) => return []
-    :running | :on_port(_, _) => {}
+    :exited | :closed(_) | :drained(_) => return []
+    :on_port(:serving, port) => found.extend([
+      Check { subject, test: :drained(port) },
+      Check { subject: tree, test: :drained(port) },
+    ])
+    :running | :on_port(:listening | :connected, _) => {}
     :busy => found.extend([Check { subject, test: :quiet }, Check { subject: tree, test: :quiet }])
     :opened(path) => found.extend([
       Check { subject, test: :closed(path) },

@@ -1,7 +1,7 @@
 import tasks
 import ./activity { Limits }
 import ./arrivals { Register }
-import ./fake_kernel { FakeKernel, Period, Script, during }
+import ./fake_kernel { FakeKernel, Period, Script, during, lease, socket }
 import ./lookup
 import ./parser
 import ./sampler { Sampler }
@@ -41,6 +41,7 @@ test "a condition that could be met is left alone" {
       "7 quiet then 7 busy",
       "7 quiet and 8 busy",
       "7 closed a and 7 opened b",
+      "7 drained 80 and 7 serving 81",
       "7 exited then 7 closed a",
       "7 exited then children of 7 quiet",
       "7 exited then tree of 7 running",
@@ -56,22 +57,34 @@ test "a condition that could be met is left alone" {
 
 // Every check on process 7 and its family.
 fn all_checks() -> List<Check> {
-  tests: List<Test> = [:running, :exited, :quiet, :busy, :opened("data.csv"), :closed("data.csv")]
+  tests: List<Test> = [
+    :running,
+    :exited,
+    :quiet,
+    :busy,
+    :opened("data.csv"),
+    :closed("data.csv"),
+    :on_port(:listening, 80),
+    :on_port(:serving, 80),
+    :on_port(:connected, 80),
+    :drained(80),
+  ]
   Scope.all.flat_map(scope => tests.map(test => Check {
     subject: Subject { scope, target: :id(7) },
     test,
   }))
 }
 
-// A process that works, or holds the file, in either half of a scene or in neither.
+// A process that works, holds the file or serves the port, in either half of a scene or in neither.
+// It's always listening and connected, as no check needs it not to be.
 fn variations(script: Script, lives: [Period]) -> List<Script> {
   halves: List<List<Period>> = [[], [during(0s, 2s)], [during(2s)]]
-  lives.flat_map(life => halves.flat_map(computes => halves.map(holds => Script {
-    ..script,
-    life,
-    computes,
-    holds,
-  })))
+  lasting = [lease(socket(4, :listening(0), 80)), lease(socket(5, :established, 4000, 80))]
+  served = socket(6, :established, 80, 4001)
+  lives.flat_map(life => halves.flat_map(computes => halves.flat_map(holds => halves.map(serves => {
+    sockets = lasting + serves.map(period => lease(served, period.start, period.end))
+    Script { ..script, life, computes, holds, sockets }
+  }))))
 }
 
 // Notes each `A and B` and each `A then B` that the real sampler finds true of these processes.

@@ -22,7 +22,7 @@ import ./waiting { Outcome, Schedule }
 // A check is a subject and a test:
 // - subjects: NAME, PID, children of NAME|PID, tree of NAME|PID
 // - tests:    quiet, busy, running, exited, opened FILE, closed FILE
-// - of TCP:   listening PORT, connected PORT
+// - of TCP:   listening PORT, serving PORT, drained PORT, connected PORT
 //
 // Combine checks with these, from the tightest to the loosest, or group them with ( and ):
 // - A for 10s   A has held without a break

@@ -32,3 +32,16 @@ test "a condition that contradicts itself exits with 3 at once" with scenarios {
     }
   })
 }
+
+test "a port check may be mistaken, or contradict another check" with scenarios {
+  with_tool(() => {
+    for line in ["7 serving 80 and tree of 7 drained 80", "7 exited then 7 listening 80"] {
+      expect run_command(line).exit_code == 3
+    }
+
+    for line in ["7 listening 0", "7 listening 65536", "7 drained http", "7 connected"] {
+      expect run_command(line).stderr.starts_with("settle: expected a port from 1 to 65535")
+      expect run_command(line).exit_code == 2
+    }
+  })
+}

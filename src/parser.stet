@@ -6,7 +6,7 @@
 //   timed        = ( check | "(" sequence ")" ) [ "for" DURATION ]
 //   check        = [ ( "children" | "tree" ) "of" ] ( NAME | PID ) test
 //   test         = "quiet" | "busy" | "running" | "exited" | ( "opened" | "closed" ) FILE
-//                | ( "listening" | "connected" ) PORT
+//                | ( "listening" | "serving" | "drained" | "connected" ) PORT
 import time
 import ./condition { Check, Condition, Pid, Plan, Port, Role, Scope, Span, Subject, Target, Test }
 
@@ -94,11 +94,14 @@ fn Parser.test(edit self) -> Test {
   if @eat("exited") { return :exited }
   if @eat("opened") { return :opened(@read("a file", parse_path)) }
   if @eat("closed") { return :closed(@read("a file", parse_path)) }
+  if @eat("drained") { return :drained(@port()) }
   for role in Role.all {
     if @eat(role.name) { return :on_port(role, @port()) }
   }
 
-  fail @error("quiet, busy, running, exited, opened, closed, listening or connected")
+  fail @error(
+    "quiet, busy, running, exited, opened, closed, listening, serving, drained or connected"
+  )
 }
 
 fn Parser.port(edit self) -> Port {
@@ -122,7 +125,7 @@ fn Parser.subject(edit self) -> Subject {
 
 const keywords: List<Text> = [
   "(", ")", "and", "or", "then", "for", "of", "quiet", "busy", "running", "exited", "opened",
-  "closed", "listening", "connected",
+  "closed", "listening", "serving", "drained", "connected",
 ]
 
 // A name that matches nothing counts as exited. So a word that's more likely a slip is refused: a

@@ -44,7 +44,8 @@ test "a mistake says what was expected" {
   expect reads_as("99999999999 exited")
     == "expected a process name or ID, but found \"99999999999\""
   expect reads_as("1 asleep")
-    == "expected quiet, busy, running, exited, opened, closed, listening or connected, but found \"asleep\""
+    == "expected quiet, busy, running, exited, opened, closed, listening, serving, drained or "
+      + "connected, but found \"asleep\""
   expect reads_as("( 1 exited") == "expected and, or, then or ), but found the end of the condition"
   expect reads_as("1 exited )")
     == "expected and, or, then or the end of the condition, but found \")\""
@@ -77,7 +78,7 @@ test "a file's name is one word, whatever it holds" {
   expect parse(["7", "opened", ""]) fails SyntaxError { expected: "a file", found: "" }
 }
 
-const port_tests: List<Text> = ["listening", "connected"]
+const port_tests: List<Text> = ["listening", "serving", "drained", "connected"]
 
 test "a port is a whole number from 1 to 65535, in digits" {
   word = each(port_tests)

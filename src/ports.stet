@@ -31,6 +31,19 @@ pub fn has_role(
   reading.no(if group.members().is_empty() { "{lack}; {group.nobody_left().reason}" } else { lack })
 }
 
+pub fn is_drained(
+  host: any Kernel,
+  group: Group,
+  edit family: Family,
+  edit strays: Strays,
+  census: read Census?,
+  port: Port,
+) -> Reading {
+  found = search(host, group, edit family, edit strays, census)
+  if found.survey.shows(:serving, port) { return reading.no(found.survey.load(port)) }
+  if found.doubt is some(doubt) { reading.missing(doubt) } else { reading.yes() }
+}
+
 fn search(
   host: any Kernel,
   group: Group,

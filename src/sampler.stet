@@ -169,8 +169,8 @@ fn Probe.read(
   spec test = old @check.test
   spec is_open = old @last_word is none and old @found is not :unknown_name
   spec is_unread = root is :failed(_) or (scope is not :process and census is some(:failed(_)))
-  spec needs_root =
-    (scope is :process and test is not :exited | :closed(_)) or (scope is :tree and test is :quiet)
+  spec needs_root = (scope is :process and test is not :exited | :closed(_) | :drained(_))
+    or (scope is :tree and test is :quiet)
 
   // Waits are given up on the strength of `:never_again`, so it's never taken back.
   claim (@last_word is not none) == (result.truth is :never_again)
@@ -278,5 +278,6 @@ fn Probe.answer(
     :closed(path) => @file.is_closed(host, group, edit @family, edit @strays, taken, path)
     :on_port(role, port) =>
       ports.has_role(host, group, edit @family, edit @strays, taken, role, port)
+    :drained(port) => ports.is_drained(host, group, edit @family, edit @strays, taken, port)
   }
 }

@@ -1,4 +1,5 @@
 // Says what a group's sockets are doing. All of it is decided from what has already been read.
+import addr { Endpoint }
 import ./condition { Port, Role }
 import ./kernel { Status }
 import ./tcp { Socket }
@@ -10,6 +11,7 @@ pub data Survey { sockets: List<Socket> = [], holders: Map<Int, Status> = Map() 
 fn gives(socket: Socket, role: Role, port: Port) -> Bool {
   match role {
     :listening => socket.state is :listening(_) and socket.near.port == port
+    :serving => socket.state is :established | :half_open and socket.near.port == port
     :connected => socket.state is :established and socket.far.port == port
   }
 }
@@ -18,12 +20,59 @@ fn Survey.owns(self, socket: Socket) -> Bool { @holders.has(socket.inode) }
 
 pub fn Survey.shows(self, role: Role, port: Port) -> Bool {
   @sockets.any(socket => gives(socket, role, port) and @owns(socket))
+    or (role is :serving and not @backlogged(port).is_empty())
+}
+
+// Whether a connection to this address would come to the listener.
+fn accepts(listener: Socket, connection: Socket) -> Bool {
+  (bound, address) = (listener.near.address, connection.near.address)
+  is_wildcard = bound.unmapped() is :v4(0) | :v6(0, 0)
+  listener.network == connection.network
+    and listener.near.port == connection.near.port
+    and (bound == address or (is_wildcard and (bound is :v4(_)) == (address is :v4(_))))
+}
+
+fn queued(socket: Socket) -> Size {
+  if socket.state is :listening(count) { count } else { 0 }
+}
+
+fn is_waiting_at(connection: Socket, listener: Socket) -> Bool {
+  connection.state is :unaccepted and accepts(listener, connection)
+}
+
+// The group's listeners that have a connection waiting. A listener's own count isn't enough, as it
+// keeps those that were reset. Nor is a connection's address, which a stranger may listen on too.
+fn Survey.backlogged(self, port: Port) -> List<Socket> {
+  @sockets.filter(
+    listener => listener.near.port == port
+      and queued(listener) > 0
+      and @owns(listener)
+      and @sockets.any(connection => is_waiting_at(connection, listener))
+  )
+}
+
+// Says what the group is serving. A socket that's listed twice is counted once.
+pub fn Survey.load(self, port: Port) -> Text {
+  open = @sockets.filter(socket => gives(socket, :serving, port) and @owns(socket))
+  listeners = Map.of(@backlogged(port), listener => (listener.inode, listener)).values()
+  callers = @sockets.filter(socket => listeners.any(listener => is_waiting_at(socket, listener)))
+  waiting = min(listeners.sum(listener => queued(listener)), Set.of(callers).size)
+  example = if open.first() is some(connection) {
+    client = Endpoint { ..connection.far, address: connection.far.address.unmapped() }
+    "{@holders[connection.inode]} has a connection from {client}"
+  } else {
+    "{@holders[listeners[0].inode]} has the listener"
+  }
+
+  open_count = Set.of(open.map(socket => socket.inode)).size
+  "{open_count} open and {waiting} waiting to be accepted; {example}"
 }
 
 // Says why the group doesn't have the role.
 pub fn Survey.lack(self, role: Role) -> Text {
   match role {
     :listening => "no listener on it, {@other_ports()}"
+    :serving => "no connection is open or waiting to be accepted"
     :connected => "no connection to it is established"
   }
 }

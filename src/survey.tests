@@ -20,6 +20,7 @@ test "a role takes the group's own socket, in the right state, with the port at 
   one = socket(5, state, u16(near), u16(far))
   found = if is_own { survey_of([one]) } else { survey_of([], [one]) }
   expect found.shows(:listening, 80) == (is_own and near == 80 and state is :listening(_))
+  expect found.shows(:serving, 80) == (is_own and near == 80 and state is :established | :half_open)
   expect found.shows(:connected, 80) == (is_own and far == 80 and state is :established)
 }
 
@@ -33,4 +34,45 @@ test "the ports that are listened on are told once each, lowest first and five a
   expect ports_told([443, 9, 443, 10, 8, 7]) == "no listener on it, only on 7, 8, 9, 10, 443"
   expect ports_told([443, 9, 11, 10, 8, 7])
     == "no listener on it, only on 7, 8, 9, 10, 11 and others"
+}
+
+fn at(address: Str, original: Socket) -> Socket {
+  Socket { ..original, near: addr.parse_endpoint(address) else panic("it's well formed") }
+}
+
+const caller = socket(0, :unaccepted, 80, 4000)
+
+test "a connection waits on a listener that has a queue, and that it could have come to" {
+  listener = socket(5, :listening(1), 80)
+  (bound, called, is_match) = each(
+    ("127.0.0.1:80", "127.0.0.1:80", true),
+    ("0.0.0.0:80", "127.0.0.1:80", true),
+    ("[::]:80", "[::1]:80", true),
+    ("[::]:80", "[::ffff:127.0.0.1]:80", true),
+    ("[::ffff:0.0.0.0]:80", "[::ffff:127.0.0.1]:80", true),
+    ("[::]:80", "127.0.0.1:80", false),
+    ("127.0.0.2:80", "127.0.0.1:80", false),
+    ("0.0.0.0:80", "127.0.0.1:81", false),
+  )
+  expect survey_of([at(bound, listener)], [at(called, caller)]).shows(:serving, 80) == is_match
+}
+
+test "a connection doesn't wait if it was reset, or is in a stranger's queue" {
+  (idle, busy) = (socket(5, :listening(0), 80), socket(6, :listening(1), 80))
+  expect not survey_of([busy]).shows(:serving, 80)
+  expect not survey_of([idle], [busy, caller]).shows(:serving, 80)
+  expect not survey_of([busy], [Socket { ..caller, network: 2 }]).shows(:serving, 80)
+}
+
+test "the load counts each of the group's connections once" {
+  own = [
+    socket(5, :listening(2), 80),
+    socket(6, :established, 80, 4001),
+    socket(7, :half_open, 80, 4002),
+  ]
+  others = [caller, caller, socket(8, :established, 80, 4003)]
+  expect survey_of(own[..] + own, others).load(80)
+    == "2 open and 1 waiting to be accepted; server (7) has a connection from 127.0.0.1:4001"
+  expect survey_of(own[..1], others).load(80)
+    == "0 open and 1 waiting to be accepted; server (7) has the listener"
 }

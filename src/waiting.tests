@@ -555,3 +555,31 @@ test "a stray's sockets give its family no role, but keep that from being ruled 
   expect run(line, scripts) == (:impossible, 9s)
   expect explanation(line, scripts, 5s).contains("job (20) is a stray")
 }
+
+test "a port is drained once no member serves it, though it's still listened on" {
+  listener = lease(socket(4, :listening(0), 80))
+  scripts = [
+    Script { pid: 7, sockets: [listener] },
+    on_port_80(Script { pid: 8, parent: 7 }, 0s, 4s),
+    on_port_80(Script { pid: 9 }),
+  ]
+
+  expect run("7 drained 80 and tree of 7 drained 81", scripts) == (:met, 0s)
+  expect run("tree of 7 drained 80 for 2s", scripts) == (:met, 6s)
+}
+
+test "a subject with no members is drained, unless its name matches nothing" {
+  scope = each("", "children of", "tree of")
+  expect run("{scope} 7 drained 80", []) == (:met, 0s)
+  expect run("{scope} improter drained 80", []) == (:impossible, 0s)
+  expect run("children of 7 drained 80", [on_port_80(Script { pid: 7 })]) == (:met, 0s)
+  expect run("7 drained 80", [on_port_80(Script { pid: 7, life: during(0s, 3s) })]) == (:met, 3s)
+}
+
+test "a family isn't drained while a stray lives, or a member is unread or may have been missed" {
+  line = "{each("tree", "children")} of 7 drained 80 for 3s"
+  root = job(7, shell.pid, during(0s, each(2s, 1h)))
+  expect run(line, [shell, root, job(20, 1, during(0.5s, 9s))]) == (:met, 12s)
+  expect run(line, [root, Script { pid: 8, parent: 7, hidden: [during(1s, 9s)] }]) == (:met, 12s)
+  expect in_a_storm(line, [root]).verdict == :too_late(3s)
+}

@@ -32,6 +32,8 @@ pub spec fn World.allows(self, check: Check) -> Bool {
     }
     :on_port(role, port) => (has_root and @roles.has((root, role, port)))
       or (has_children and @roles.has((children, role, port)))
+    :drained(port) => not (has_root and @roles.has((root, :serving, port)))
+      and not (has_children and @roles.has((children, :serving, port)))
   }
 }
 

@@ -1,5 +1,7 @@
 #!/usr/bin/env python3
 """Real processes' TCP ports and connections, all on loopback."""
+import socket
+import struct
 import time
 import unittest
 
@@ -11,6 +13,11 @@ def port_of(puppet, name):
     return int(puppet.stdout.readline())
 
 
+def reset(client):
+    client.setsockopt(socket.SOL_SOCKET, socket.SO_LINGER, struct.pack("ii", 1, 0))
+    client.close()
+
+
 class Ports(Case):
     def server(self, host="127.0.0.1", listens=True):
         """Starts a process with a socket named `door`, and returns it with the port."""
@@ -20,6 +27,11 @@ class Ports(Case):
         if listens:
             tell(process, "door.listen()")
         return process, port_of(process, "door")
+
+    def client(self, port, host="127.0.0.1"):
+        client = socket.create_connection((host, port))
+        self.addCleanup(client.close)
+        return client
 
     def assert_now(self, line, code, message=""):
         self.assert_ends(self.settle(line, timeout="0s"), code, message)
@@ -64,8 +76,65 @@ class Ports(Case):
             tell(p, "peer, _ = door.accept()")
             self.assert_now(f"{c.pid} connected {n}", MET)
             self.assert_now(f"{p.pid} connected {n}", TIMED_OUT, "no connection")
+            self.assert_now(f"{c.pid} drained {n}", MET)
+            self.assert_now(f"{c.pid} serving {n}", TIMED_OUT, "no connection")
             tell(*(p, "peer.close()") if is_by_server else (c, "peer.shutdown(SHUT_WR)"))
             self.assert_now(f"{c.pid} connected {n}", TIMED_OUT, "no connection")
+
+    def test_idle_and_half_closed_connections_count_once_however_they_are_shared(self):
+        (p, n), (_, m) = self.server(), self.server()
+        idle, sender = self.client(n), self.client(n)
+        sender.shutdown(socket.SHUT_WR)
+        tell(p, "peers = [door.accept()[0] for _ in range(2)]; door.close()")
+        tell(p, "child = subprocess.Popen(['sh', '-c', 'read a; exec >&-; read a; exec 2>&-; read a'],"
+                "bufsize=0, stdin=subprocess.PIPE, stdout=peers[0], stderr=peers[1])")
+        drained, close_one = f"tree of {p.pid} drained {n}", r"peers.pop(0).close(); child.stdin.write(b'\n')"
+        clients = f"{idle.getsockname()[1]}|{sender.getsockname()[1]}"
+        self.assert_now(drained, TIMED_OUT, f": 2 open and 0 waiting.* from 127.0.0.1:({clients})\n")
+        self.assert_now(f"{p.pid} drained {m}", MET)
+        tell(p, close_one)
+        self.assert_met_after(drained, p, close_one)
+
+    def test_a_connection_is_served_from_the_queue_on_and_restarts_the_clock(self):
+        p, n = self.server()
+        self.client(n)
+        self.assert_now(f"{p.pid} serving {n}", MET)
+        self.assert_now(f"{p.pid} drained {n}", TIMED_OUT, rf": 0 open and 1 waiting.*\({p.pid}\)")
+        waiter = self.settle(f"{p.pid} drained {n} for 2s")
+        tell(p, "time.sleep(.5); peer, _ = door.accept(); time.sleep(.5); peer.close(); time.sleep(1)")
+        self.client(n)
+        tell(p, "peer, _ = door.accept(); time.sleep(1)")
+        closed = time.monotonic()
+        tell(p, "peer.close()")
+        self.assert_ends(waiter, MET)
+        self.assertTrue(2 < time.monotonic() - closed < 3)
+
+    def test_a_client_is_named_on_any_address(self):
+        for host, via, name in [("::1", "::1", r"\[::1\]"), ("::ffff:127.0.0.1", "127.0.0.1", "127.0.0.1")]:
+            p, n = self.server(host)
+            port = self.client(n, via).getsockname()[1]
+            self.assert_now(f"{p.pid} serving {n}", MET)
+            tell(p, "peer, _ = door.accept(); peer.shutdown(SHUT_WR)")
+            self.assert_now(f"{p.pid} drained {n}", TIMED_OUT, f"from {name}:{port}\n")
+
+    def test_a_connection_that_was_reset_or_has_ended_is_not_served(self):
+        p, n = self.server()
+        rude, polite, impatient = self.client(n), self.client(n), self.client(n)
+        tell(p, "peers = [door.accept()[0] for _ in range(2)]; peers[1].shutdown(SHUT_WR)")
+        self.assert_now(f"{p.pid} drained {n}", TIMED_OUT, ": 2 open and 1 waiting")
+        reset(rude)
+        polite.close()
+        reset(impatient)
+        self.assert_now(f"{p.pid} drained {n}", MET)
+
+    def test_a_stranger_s_connections_on_the_same_port_count_for_nothing(self):
+        (p, n), q = self.server(), self.puppet()
+        tell(q, f"import socket; door = socket.create_server(('127.0.0.2', {n}))")
+        self.client(n, "127.0.0.2"), self.client(n, "127.0.0.2")
+        tell(q, "peer, _ = door.accept()")
+        self.assert_now(f"{p.pid} drained {n} and {q.pid} serving {n}", MET)
+        tell(p, "threading.Thread(target=exec, args=['while True: pass', {}]).start()")
+        self.assert_now(f"{p.pid} drained {n}", MET)
 
 
 unittest.main()
