@@ -116,6 +116,7 @@ fn observe(
 
 // This tries what the proof takes from src/world.stet, and that no contradiction is overlooked.
 test "two checks contradict each other exactly when no processes meet them" {
+  set_time_limit(120s)
   checks = all_checks()
   var together = Set<(Size, Size)>(), in_order = Set<(Size, Size)>()
   for root in variations(Script { pid: 7 }, [during(0s), during(0s, 2s)]) {

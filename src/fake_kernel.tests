@@ -5,8 +5,8 @@ import system { FileTime }
 import tasks
 import ./condition { Pid }
 import ./kernel {
-  Care, Descriptor, File, Holdings, Identity, Inode, Kernel, Mapping, OpenSockets, Status, Thread,
-  Usage,
+  Care, Descriptor, File, Holdings, Identity, Inode, Kernel, Mapping, Naps, OpenSockets, Status,
+  Thread, Usage,
 }
 import ./tcp { Socket, State }
 
@@ -201,6 +201,14 @@ pub FakeKernel is Kernel {
     // Linux lists the listeners first.
     listeners = @sockets().filter(found => found.state is :listening(_))
     listeners + @sockets().filter(found => found.state is not :listening(_))
+  }
+
+  // A process wakes for a moment whenever it gains or loses a socket.
+  fn naps(self, pid: Pid) -> Map<Pid, Naps>? {
+    script = try (@running(pid) catch _ { none })
+    if @is_in(script.computes) { return none }
+    times = script.sockets.flat_map(held => [held.period.start, held.period.end])
+    Map.of_pairs([(pid, Naps { schedule: [], switches: u64(times.count(time => time <= @now())) })])
   }
 
   fn arguments(self, pid: Pid) -> List<Text> fails io.Error { @running(pid)?.arguments else [] }

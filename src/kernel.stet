@@ -58,6 +58,10 @@ pub type Care = glance | thorough
 // the process's network namespace, which it loses as it exits.
 pub data OpenSockets { thread: Pid, network: Int?, descriptors: Map<Int, Int> }
 
+// `schedule` changes as soon as a thread is given a CPU, and `switches` once it has left it. It
+// takes both, since a thread is shown as asleep a moment before it leaves.
+pub data Naps { schedule: List<u8>, switches: u64 }
+
 pub trait Kernel {
   // None if there's no such process, or it has exited and is only waiting to be reaped.
   status(self, pid: Pid) -> Status? fails io.Error
@@ -94,6 +98,9 @@ pub trait Kernel {
   // Everyone's TCP sockets, in these processes' network namespaces and in this program's. While
   // some come and go, it may miss any of them, or list one twice.
   tcp_sockets(self, processes: [OpenSockets]) -> List<Socket> fails io.Error
+
+  // The same answer twice means that no thread ran in between. It's none if one may be running now.
+  naps(self, pid: Pid) -> Map<Pid, Naps>?
 
   // The command line, which is empty once the process has exited.
   arguments(self, pid: Pid) -> List<Text> fails io.Error

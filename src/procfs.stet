@@ -5,8 +5,8 @@ import system { FileTime }
 import unix { FileInfo, Metadata }
 import ./condition { Pid }
 import ./kernel {
-  Care, Descriptor, File, Holdings, Identity, Inode, Kernel, Mapping, OpenSockets, Status, Thread,
-  Usage,
+  Care, Descriptor, File, Holdings, Identity, Inode, Kernel, Mapping, Naps, OpenSockets, Status,
+  Thread, Usage,
 }
 import ./maps
 import ./tcp { Socket }
@@ -61,6 +61,10 @@ pub Procfs is Kernel {
 
     // A socket stays in the namespace where it was made, which may be before a container was.
     sockets + read_tcp(open_tcp("/proc/self"), own)
+  }
+
+  fn naps(self, pid: Pid) -> Map<Pid, Naps>? {
+    read_naps(pid) catch _ { none }
   }
 
   fn arguments(self, pid: Pid) -> List<Text> fails io.Error {
@@ -336,11 +340,6 @@ fn read_tcp(tables: [io.File], network: Int) -> List<Socket> {
   sockets
 }
 
-// `schedule` changes as soon as a thread is given a CPU, and `switches` once it has left it. It
-// takes both, since a thread is shown as asleep a moment before it leaves.
-data Naps { schedule: List<u8>, switches: u64 }
-
-// The same answer twice means that no thread ran in between. It's none if one is running now.
 fn read_naps(pid: Pid) -> Map<Pid, Naps>? {
   var naps = Map<Pid, Naps>()
   for id in list_ids("/proc/{pid}/task") {

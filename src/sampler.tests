@@ -1,7 +1,7 @@
 // However a family's handovers fall among a sample's reads, its end is told after it has come, and
 // soon after.
 import ./condition { Pid }
-import ./fake_kernel { FakeKernel, Script, during, own_pid, pid_limit }
+import ./fake_kernel { FakeKernel, Script, during, lease, own_pid, pid_limit, socket }
 import ./lookup
 import ./parser
 import ./progress { Verdict }
@@ -18,7 +18,7 @@ type Counter = Int where 0 <= it < pid_limit
 type Few = Int where 0 <= it <= 8
 type Pace = Int where 5 <= it <= 40
 
-// The leader has data.csv open, and hands it down a line of successors.
+// The leader has data.csv and a connection open, and hands them down a line of successors.
 data Scene {
   legs: Legs,
   has_session: Bool,  // Otherwise the family shares a process group with the idle strangers.
@@ -69,6 +69,7 @@ fn Scene.family(self) -> List<Script> {
     var member = Script { pid: 1, session: group, group, life, birth }
     edit periods = if leg.is_mapped { member.maps } else { member.holds }
     periods.push(during(start, handover))
+    member.sockets.push(lease(socket(5, :established, 80, 4000), start, handover))
     members.push(member)
     start = handover
     birth = leg.fork * 1ms
@@ -101,12 +102,16 @@ test "a family has exited once its last member has" (scene: Scene) {
 }
 
 test "a wait that needs a member is impossible once the last has exited" (scene: Scene) {
-  need = each("running", "quiet", "busy", "opened data.csv")
+  need = each("running", "quiet", "busy", "opened data.csv", "serving 80")
   scene.expect_ending("children of {leader} {need} for 30s", :impossible, scene.gone())
 }
 
 test "a family has closed a file once its last holder has" (scene: Scene) {
   scene.expect_ending("tree of {leader} closed data.csv", :met, scene.closed())
+}
+
+test "a family has drained once the last holder of its connection has closed it" (scene: Scene) {
+  scene.expect_ending("tree of {leader} drained 80", :met, scene.closed())
 }
 
 // Generated scenes seldom line these up.

@@ -51,6 +51,33 @@ fn Survey.backlogged(self, port: Port) -> List<Socket> {
   )
 }
 
+// Whether any socket, whoever has it, gives the role or could lead to one that does.
+pub fn Survey.has_candidate(self, role: Role, port: Port) -> Bool {
+  @sockets.any(
+    socket => gives(socket, role, port)
+      or (role is :serving and socket.near.port == port and socket.state is not :detached)
+  )
+}
+
+// Whether a connection has come to one of the group's listeners since the earlier survey, or has
+// left the queue and has no descriptor yet.
+pub fn Survey.has_traffic(self, earlier: Survey, port: Port) -> Bool {
+  known = Set.of(earlier.on_port(port).map(socket => (socket.near, socket.far)))
+  present = @on_port(port)
+  listeners = present.filter(socket => socket.state is :listening(_))
+  present.any(socket => {
+    if socket.state is :listening(_) { return false }
+    is_leaving = socket.state is :unaccepted
+      and not listeners.any(listener => queued(listener) > 0 and accepts(listener, socket))
+    (is_leaving or not known.has((socket.near, socket.far)))
+      and listeners.any(listener => @owns(listener) and accepts(listener, socket))
+  })
+}
+
+fn Survey.on_port(self, port: Port) -> List<Socket> {
+  @sockets.filter(socket => socket.near.port == port)
+}
+
 // Says what the group is serving. A socket that's listed twice is counted once.
 pub fn Survey.load(self, port: Port) -> Text {
   open = @sockets.filter(socket => gives(socket, :serving, port) and @owns(socket))

@@ -1,0 +1,80 @@
+// However a connection's moves fall among a sample's reads, its port isn't drained.
+import ./condition { Subject }
+import ./fake_kernel { FakeKernel, Lease, Script, during, lease, socket }
+import ./progress { Truth }
+
+// One sample of process 7 and its child 8, in which each read takes a millisecond.
+fn drained(scripts: [Script]) -> Truth {
+  still = FakeKernel.new(scripts)
+  subject = Subject { scope: :tree, target: :id(7) }
+  child = still.status(8) else panic("it's running")
+  group = Group { subject, root: still.status(7), descendants: [child], is_complete: true }
+  var family = Family(7), strays = Strays(none)
+  is_drained(FakeKernel.new(scripts, lag: 1ms), group, edit family, edit strays, none, 80).truth
+}
+
+fn pair() -> List<Script> { [Script { pid: 7 }, Script { pid: 8, parent: 7 }] }
+
+const connection = socket(6, :established, 80, 4000)
+
+test "a connection is found whenever it's accepted, and whoever by" {
+  var scripts = pair()
+  accepted = each(0..20) * 1ms
+  scripts[each(0, 1)].sockets = [
+    lease(socket(5, :listening(1), 80), 0s, accepted),
+    lease(socket(0, :unaccepted, 80, 4000), 0s, accepted),
+    lease(socket(5, :listening(0), 80), accepted, each(accepted, forever)),
+  ]
+
+  scripts[each(0, 1)].sockets.push(lease(connection, accepted))
+  expect drained(scripts) == :no
+}
+
+test "a port isn't drained while a member is held up in the middle of accepting" {
+  var scripts = pair()
+  scripts[0].sockets = [
+    lease(socket(5, :listening(0), 80)),
+    lease(socket(0, :unaccepted, 80, 4000)),
+  ]
+  scripts[0].computes = [during(0s)]
+  expect drained(scripts) == :missing
+}
+
+test "a connection is found however it's passed back and forth" {
+  var scripts = pair(), holder = each(0, 1), time = 0s
+  for _ in 0..4 {
+    end = time + each(1..=6) * 1ms
+    scripts[holder].sockets.push(lease(connection, time, end))
+    (holder, time) = (1 - holder, end)
+  }
+
+  scripts[holder].sockets.push(lease(connection, time))
+  expect drained(scripts) == :no
+}
+
+// A new connection takes the place of the last one each millisecond.
+fn brief_connections(port: u16) -> List<Lease> {
+  List.filled_by(200, turn => {
+    lease(socket(10 + turn, :established, port, u16(4000 + turn)), turn * 1ms, (turn + 1) * 1ms)
+  })
+}
+
+test "connections that are too brief to match with a descriptor hold up their own port alone" {
+  var scripts = pair()
+  port: u16 = each(80, 81)
+  scripts[0].sockets = [lease(socket(5, :listening(0), 80))]
+  scripts[each(0, 1)].sockets.append(brief_connections(port))
+  expect drained(scripts) == if port == 80 { :missing } else { :yes }
+}
+
+test "a stranger's connections don't hold up a family that doesn't listen, or is asleep" {
+  var scripts = pair()
+  if each(true, false) {
+    scripts[0].computes = [during(0s)]
+  } else {
+    scripts[0].sockets = [lease(socket(5, :listening(0), 80))]
+  }
+
+  sockets = brief_connections(80) + [lease(socket(4, :listening(0), 80)), lease(connection)]
+  expect drained(scripts + [Script { pid: 9, sockets }]) == :yes
+}

@@ -1,0 +1,93 @@
+#!/usr/bin/env python3
+"""A port that's served throughout, by connections that won't keep still."""
+import socket
+import subprocess
+import sys
+import unittest
+
+from harness import MET, TIMED_OUT, Case
+
+# After 0.3s, the one living member starts a successor every 5ms, and exits.
+RELAY = """
+peer = door.accept(); door.close()
+time.sleep(.3)
+while not os.fork(): time.sleep(.005)
+os._exit(0)
+"""
+
+# Answers each connection, and only closes it once it has accepted the next.
+OVERLAPPING_SERVER = """
+while True:
+    peer, _ = door.accept()
+    peer.send(b'x')
+"""
+
+OVERLAPPING_CLIENT = """
+address = door.getsockname(); door.close()
+while True:
+    fresh = create_connection(address)
+    if abrupt: fresh.setsockopt(SOL_SOCKET, SO_LINGER, struct.pack('ii', 1, 0))
+    fresh.recv(1)
+    peer = fresh
+    if pause: time.sleep(pause)
+"""
+
+MOVER = """
+at = door.accept()[0].detach(); door.close()
+for to in itertools.cycle([30, 20, 10]):
+    os.dup2(at, to); os.close(at); at = to
+"""
+
+
+class Draining(Case):
+    def listen(self):
+        door = socket.create_server(("127.0.0.1", 0))
+        self.addCleanup(door.close)
+        return door, door.getsockname()[1]
+
+    def start(self, door, source, **names):
+        """Runs the source with the listener as `door`."""
+        preamble = ("import itertools, os, struct, time; from socket import *\n"
+                    f"door = socket(fileno=0); globals().update({names}); print(flush=True)")
+        process = self.spawn(sys.executable, "-c", preamble + source, stdin=door, stdout=subprocess.PIPE)
+        process.stdout.readline()
+        return process
+
+    def serve_one(self, source, **names):
+        door, port = self.listen()
+        self.addCleanup(socket.create_connection(door.getsockname()).close)
+        return self.start(door, source, **names), port
+
+    def serve_many(self, pause, abrupt):
+        door, port = self.listen()
+        self.addCleanup(socket.create_connection(door.getsockname()).close)
+        server = self.start(door, OVERLAPPING_SERVER)
+        self.start(door, OVERLAPPING_CLIENT, pause=pause, abrupt=abrupt)
+        return server, port
+
+    def assert_never_drained(self, server, port):
+        waiter = self.settle(f"tree of {server.pid} drained {port}", timeout="2s", interval="2ms")
+        self.assert_ends(waiter, TIMED_OUT, "unmet")
+        self.doCleanups()
+
+    def test_a_relay_keeps_its_connection_while_strangers_churn(self):
+        self.serve_many(.001, abrupt=False)
+        self.assert_never_drained(*self.serve_one(RELAY))
+
+    def test_a_connection_that_moves_between_descriptors(self):
+        self.assert_never_drained(*self.serve_one(MOVER))
+
+    def test_brief_connections_that_overlap(self):
+        for case in [(0, True), (.001, True), (.001, False)]:
+            with self.subTest(case):
+                self.assert_never_drained(*self.serve_many(*case))
+
+    def test_traffic_on_another_port_does_not_restart_the_clock(self):
+        (busy, _), (idle, port) = self.listen(), self.listen()
+        idle.close()
+        server = self.start(busy, f"\nidle = create_server(('127.0.0.1', {port})){OVERLAPPING_SERVER}")
+        self.start(busy, OVERLAPPING_CLIENT, pause=.001, abrupt=True)
+        self.assert_ends(self.settle(f"tree of {server.pid} drained {port} for 2s", timeout="10s"), MET)
+
+
+unittest.main()
