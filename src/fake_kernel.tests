@@ -15,8 +15,13 @@ pub data Period { start: Duration, end: Duration = forever }
 pub fn during(start: Duration, end: Duration = forever) -> Period { Period { start, end } }
 
 // A process has this socket for a while. One with no inode exists meanwhile, but has no descriptor.
-pub data Lease { socket: Socket, period: Period }
+pub data Lease {
+  socket: Socket,
+  period: Period,
+  is_received: Bool = true,  // Otherwise it has only been sent to the process, over a Unix socket.
+}
 
+const unix_socket = 1
 const loopback: Addr = :v4(0x7f00_0001)
 
 pub fn socket(inode: Int, state: State, near: u16, far: u16 = 0) -> Socket {
@@ -189,12 +194,17 @@ pub FakeKernel is Kernel {
   fn open_sockets(self, id: Identity) -> OpenSockets? fails io.Error {
     var descriptors = Map<Int, Int>()
     for number, held in (try @running(id.pid)).sockets {
-      if held.socket.inode != 0 and @is_in([held.period]) {
-        descriptors[held.socket.inode] = number
-      }
+      inode = if held.is_received { held.socket.inode } else { unix_socket }
+      if inode != 0 and @is_in([held.period]) { descriptors[inode] = number }
     }
 
     OpenSockets { thread: id.pid, network: 1, descriptors }
+  }
+
+  fn has_parcel(self, process: OpenSockets, number: Int) -> Bool fails io.Error {
+    script = @running(process.thread) else return false
+    held = script.sockets[number]
+    not held.is_received and @is_in([held.period])
   }
 
   fn tcp_sockets(self, _processes: [OpenSockets]) -> List<Socket> fails io.Error {

@@ -95,6 +95,9 @@ pub trait Kernel {
   // None once the process has exited. It can miss a socket that's moving between descriptors.
   open_sockets(self, id: Identity) -> OpenSockets? fails io.Error
 
+  // Whether descriptors have been sent to this one of its sockets, and not yet received.
+  has_parcel(self, process: OpenSockets, number: Int) -> Bool fails io.Error
+
   // Everyone's TCP sockets, in these processes' network namespaces and in this program's. While
   // some come and go, it may miss any of them, or list one twice.
   tcp_sockets(self, processes: [OpenSockets]) -> List<Socket> fails io.Error

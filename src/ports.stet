@@ -74,6 +74,10 @@ fn search(
     is_careful = survey.has_candidate(role, port)
     naps = if is_careful { read_naps(host, members) } else { none }
     var look = Look {}
+    if is_careful and role is :serving {
+      look.tcp_inodes = Set.of(survey.sockets.map(socket => socket.inode))
+    }
+
     look.sweep(host, members, if is_careful { most_sweeps } else { 1 })
     if census is some(taken) and taken.is_complete {
       look.inspect_newcomers(host, group, edit family, edit strays, taken)
@@ -85,6 +89,10 @@ fn search(
     if survey.shows(role, port) { break }
     if earlier.shows(role, port) { return Finding { survey: earlier, doubt } }
     if round == 0 { continue }
+
+    if look.has_parcel and survey.has_connection(port) {
+      doubt = doubt else "a connection may have been sent to a member that has yet to receive it"
+    }
 
     if naps is not none and not look.has_newcomer and read_naps(host, members) == naps { break }
     if role is :serving and survey.has_traffic(earlier, port) {
@@ -109,6 +117,8 @@ data Look {
   holders: Map<Int, Status> = Map(),
   processes: List<OpenSockets> = [],
   has_newcomer: Bool = false,
+  tcp_inodes: Set<Int>? = none,  // If these are given, the other sockets are searched for parcels.
+  has_parcel: Bool = false,
   doubt: Text? = none,
 }
 
@@ -122,7 +132,13 @@ fn Look.sweep(edit self, host: any Kernel, members: [Status], times: Int) {
 
 fn Look.inspect(edit self, host: any Kernel, member: Status) {
   open = host.open_sockets(member.id) else return
-  for inode, _ in open.descriptors { @holders[inode] = member }
+  for inode, number in open.descriptors {
+    @holders[inode] = member
+    if @tcp_inodes is some(known) and not known.has(inode) and host.has_parcel(open, number) {
+      @has_parcel = true
+    }
+  }
+
   @processes.push(open)
 }
 

@@ -78,3 +78,14 @@ test "a stranger's connections don't hold up a family that doesn't listen, or is
   sockets = brief_connections(80) + [lease(socket(4, :listening(0), 80)), lease(connection)]
   expect drained(scripts + [Script { pid: 9, sockets }]) == :yes
 }
+
+test "a connection that has been sent to a member holds up its own port alone" {
+  var scripts = pair() + [Script { pid: 9 }]
+  (receiver, port) = (each(0..3), each(80, 81))
+  sent = lease(socket(6, :established, u16(port), 4000))
+  scripts[receiver].sockets = [
+    lease(socket(5, :listening(0), 80)),
+    Lease { ..sent, is_received: false },
+  ]
+  expect drained(scripts) == if port == 80 and scripts[receiver].pid != 9 { :missing } else { :yes }
+}

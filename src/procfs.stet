@@ -52,6 +52,10 @@ pub Procfs is Kernel {
     while_alive(id, stat => read_open_sockets(living_thread(id.pid, stat)))
   }
 
+  fn has_parcel(self, process: OpenSockets, number: Int) -> Bool fails io.Error {
+    read_descriptor_field(process.thread, number, "scm_fds") is some(count) and count != "0".bytes
+  }
+
   fn tcp_sockets(self, processes: [OpenSockets]) -> List<Socket> fails io.Error {
     own = read_network("/proc/self") else 0  // A kernel may be built without namespaces.
     var sockets = List<Socket>()

@@ -59,6 +59,11 @@ pub fn Survey.has_candidate(self, role: Role, port: Port) -> Bool {
   )
 }
 
+// Whether anyone at all has a connection on the port, or has one waiting.
+pub fn Survey.has_connection(self, port: Port) -> Bool {
+  @on_port(port).any(socket => socket.state is :unaccepted | :established | :half_open)
+}
+
 // Whether a connection has come to one of the group's listeners since the earlier survey, or has
 // left the queue and has no descriptor yet.
 pub fn Survey.has_traffic(self, earlier: Survey, port: Port) -> Bool {

@@ -38,6 +38,18 @@ for to in itertools.cycle([30, 20, 10]):
     os.dup2(at, to); os.close(at); at = to
 """
 
+# A parent and its child send the connection back and forth, and keep no descriptor for it meanwhile.
+PASSERS = """
+held = [door.accept()[0].detach()]; door.close()
+ours, theirs = socketpair()
+if os.fork(): ours = theirs; os.close(held.pop())
+while True:
+    if held: send_fds(ours, [b'x'], held); os.close(held.pop())
+    if transit: time.sleep(transit)
+    held = recv_fds(ours, 1, 1)[1]
+    if stay: time.sleep(stay)
+"""
+
 
 class Draining(Case):
     def listen(self):
@@ -76,6 +88,11 @@ class Draining(Case):
 
     def test_a_connection_that_moves_between_descriptors(self):
         self.assert_never_drained(*self.serve_one(MOVER))
+
+    def test_a_connection_that_is_sent_from_member_to_member(self):
+        for transit, stay in [(0, 0), (0, .001), (.2, 0)]:
+            with self.subTest((transit, stay)):
+                self.assert_never_drained(*self.serve_one(PASSERS, transit=transit, stay=stay))
 
     def test_brief_connections_that_overlap(self):
         for case in [(0, True), (.001, True), (.001, False)]:
