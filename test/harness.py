@@ -45,6 +45,11 @@ def tell(puppet, source):
     assert puppet.stdout.readline() == "\n"
 
 
+def port_of(puppet, name):
+    print(repr(f"print({name}.getsockname()[1], end='')"), file=puppet.stdin, flush=True)
+    return int(puppet.stdout.readline())
+
+
 def stop(process):
     try:
         os.killpg(process.pid, signal.SIGKILL)

@@ -5,12 +5,7 @@ import struct
 import time
 import unittest
 
-from harness import IMPOSSIBLE, MET, TIMED_OUT, Case, tell
-
-
-def port_of(puppet, name):
-    print(repr(f"print({name}.getsockname()[1], end='')"), file=puppet.stdin, flush=True)
-    return int(puppet.stdout.readline())
+from harness import IMPOSSIBLE, MET, TIMED_OUT, Case, port_of, tell
 
 
 def reset(client):

@@ -1,9 +1,10 @@
 #!/usr/bin/env python3
 """Large families, large processes and long conditions."""
 import subprocess
+import time
 import unittest
 
-from harness import IMPOSSIBLE, MET, TIMED_OUT, Case, tell
+from harness import IMPOSSIBLE, MET, TIMED_OUT, Case, port_of, tell
 
 
 class Scale(Case):
@@ -18,6 +19,22 @@ class Scale(Case):
         tell(worker, "for _ in range(900): os.dup(0); threading.Timer(100, print).start()")
         tell(worker, "file = open('last', 'w')")
         self.assert_ends(self.settle(f"( {worker.pid} quiet and {worker.pid} opened last ) for 1s"), MET)
+
+    def test_many_connections(self):
+        server, client = self.puppet(), self.puppet()
+        for process in [server, client]:
+            tell(process, "from resource import *; from socket import *; setrlimit(RLIMIT_NOFILE, (6000, 6000))")
+        tell(server, "door, other = (create_server(('127.0.0.1', 0)) for _ in range(2)); peers = []")
+        tell(client, "peers = []")
+        n, m = port_of(server, "door"), port_of(server, "other")
+        for _ in range(50):
+            tell(client, f"peers += [create_connection(('127.0.0.1', {n})) for _ in range(100)]")
+            tell(server, "peers += [door.accept() for _ in range(100)]")
+        self.assert_ends(self.settle(f"{server.pid} drained {n}", timeout="0s"), TIMED_OUT, ": 5000 open")
+        for test in [f"serving {n}", f"drained {m}"]:
+            began = time.monotonic()
+            self.assert_ends(self.settle(f"{server.pid} {test} for 2s", timeout="5s", interval="200ms"), MET)
+            self.assertLess(time.monotonic() - began, 3)
 
     def test_a_condition_that_fills_the_command_line(self):
         checks = [f"{pid} exited" for pid in range(5_000_000, 5_030_000)]
