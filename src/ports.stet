@@ -8,10 +8,46 @@ import ./kernel { Kernel, Naps, OpenSockets, Status }
 import ./newcomers
 import ./reading { Reading }
 import ./strays { Strays }
-import ./survey { Survey }
+import ./survey { Survey, counts }
 
-// What a sample found. `doubt` says why the members may have more sockets than the survey shows.
-data Finding { survey: Survey, doubt: Text? }
+// Why the members may have more sockets than a survey shows.
+type Doubt =
+  | incomplete
+  | stray(Status)
+  | parcel  // Descriptors are on their way to a member, and /proc doesn't say which.
+  | traffic
+
+fn Doubt.answer(self, group: Group) -> Reading {
+  match self {
+    :incomplete => group.unsure()
+    :stray(stray) => group.unsure_of(stray)
+    :parcel =>
+      reading.missing("a connection may have been sent to a member that has yet to receive it")
+    :traffic => reading.missing("connections were coming and going too fast to count")
+  }
+}
+
+data Finding { survey: Survey, doubt: Doubt? }
+
+// Whether the socket was among the descriptors of a process that this sample read.
+spec fn was_held(inode: Int) -> Bool {
+  any list_open(_, _) returned found { found is some(open) and open.descriptors.has(inode) }
+}
+
+spec fn were_held(holders: Map<Int, Status>) -> Bool {
+  every inode, _ in holders { was_held(inode) }
+}
+
+// Whether the member had exited, or its descriptors were read and all their sockets are in
+// `holders`.
+spec fn is_covered(member: Status, holders: Map<Int, Status>) -> Bool {
+  any list_open(_, asked) returned found {
+    asked == member
+      and if found is some(open) {
+        every inode, _ in open.descriptors { holders.has(inode) }
+      }
+  }
+}
 
 // `census` is the one that found `group` in `family`. A single process has none.
 pub fn has_role(
@@ -23,11 +59,27 @@ pub fn has_role(
   role: Role,
   port: Port,
 ) -> Reading {
+  // It takes a socket that a process was seen to have, and only members are asked.
+  claim if succeeds and result.truth is :yes {
+    last search returned found and any socket in found.survey.sockets {
+      was_held(socket.inode) and counts(socket, found.survey.sockets, role, port)
+    }
+  }
+
+  claim before list_open(_, asked) {
+    group.members().has(asked) or Family.admit(_, _, asked) returned true
+  }
+
+  claim if succeeds { (result.truth is :never_again) == group.is_gone() }
+
   if group.root is none and group.members().is_empty() { return group.nobody_left() }
   found = search(host, group, edit family, edit strays, census, role, port)
   if found.survey.shows(role, port) { return reading.yes() }
   lack = found.survey.lack(role)
-  if found.doubt is some(doubt) { return reading.missing("{lack}; {doubt}") }
+  if found.doubt is some(doubt) {
+    return reading.missing("{lack}; {doubt.answer(group).reason}")
+  }
+
   reading.no(if group.members().is_empty() { "{lack}; {group.nobody_left().reason}" } else { lack })
 }
 
@@ -39,16 +91,31 @@ pub fn is_drained(
   census: read Census?,
   port: Port,
 ) -> Reading {
+  // Drained takes a sample that missed nobody, read every member, and found none of them serving.
+  claim if succeeds and result.truth is :yes { group.is_complete }
+  claim if succeeds and result.truth is :yes {
+    (census is none or group.members().is_empty() or last Census.catch_up returned true)
+      and last search returned found
+      and (every member in group.members() { is_covered(member, found.survey.holders) })
+      and every socket in found.survey.sockets {
+        not (found.survey.holders.has(socket.inode)
+          and counts(socket, found.survey.sockets, :serving, port))
+      }
+  }
+
+  claim if group.is_complete and group.members().is_empty() { succeeds and result.truth is :yes }
+  claim if succeeds { result.truth is not :never_again }
+
   found = search(host, group, edit family, edit strays, census, :serving, port)
   if found.survey.shows(:serving, port) { return reading.no(found.survey.load(port)) }
-  if found.doubt is some(doubt) { reading.missing(doubt) } else { reading.yes() }
+  if found.doubt is some(doubt) { doubt.answer(group) } else { reading.yes() }
 }
 
 // How often, and for how long, a group that's running is looked at.
 const most_looks = 16
 const patience = 100ms
 
-// The same for the members' descriptors in each look but the first, as the table is far slower.
+// The same for the members' descriptors within a careful look, as the table is far slower.
 const most_sweeps = 8
 const sweep_patience = 5ms
 
@@ -65,12 +132,23 @@ fn search(
   role: Role,
   port: Port,
 ) -> Finding {
+  claim if succeeds {
+    were_held(result.survey.holders)
+      and every member in group.members() { is_covered(member, result.survey.holders) }
+  }
+
   members = group.members()
-  var doubt: Text? = if group.is_complete { none } else { group.unsure().reason }
+  var doubt: Doubt? = if group.is_complete { none } else { :incomplete }
   var survey = Survey {}
   if members.is_empty() { return Finding { survey, doubt } }
   give_up = Clock.monotonic() + patience
   for round in 0..most_looks {
+    invariant were_held(survey.holders)
+    invariant if round > 0 {
+      (every member in members { is_covered(member, survey.holders) })
+        and (doubt is not none or census is none or last Census.catch_up returned true)
+    }
+
     is_careful = survey.has_candidate(role, port)
     naps = if is_careful { read_naps(host, members) } else { none }
     var look = Look {}
@@ -79,7 +157,7 @@ fn search(
     }
 
     look.sweep(host, members, if is_careful { most_sweeps } else { 1 })
-    if census is some(taken) and taken.is_complete {
+    if census is some(taken) {
       look.inspect_newcomers(host, group, edit family, edit strays, taken)
     }
 
@@ -90,15 +168,9 @@ fn search(
     if earlier.shows(role, port) { return Finding { survey: earlier, doubt } }
     if round == 0 { continue }
 
-    if look.has_parcel and survey.has_connection(port) {
-      doubt = doubt else "a connection may have been sent to a member that has yet to receive it"
-    }
-
+    if look.has_parcel and survey.has_connection(port) { doubt = doubt else :parcel }
     if naps is not none and not look.has_newcomer and read_naps(host, members) == naps { break }
-    if role is :serving and survey.has_traffic(earlier, port) {
-      doubt = doubt else "connections were coming and going too fast to count"
-    }
-
+    if role is :serving and survey.has_traffic(earlier, port) { doubt = doubt else :traffic }
     if Clock.monotonic() > give_up or not (is_careful or survey.has_candidate(role, port)) { break }
   }
 
@@ -119,19 +191,42 @@ data Look {
   has_newcomer: Bool = false,
   tcp_inodes: Set<Int>? = none,  // If these are given, the other sockets are searched for parcels.
   has_parcel: Bool = false,
-  doubt: Text? = none,
+  doubt: Doubt? = none,
+}
+
+spec fn Look.keeps(self, earlier: Look) -> Bool {
+  (every inode, _ in earlier.holders { @holders.has(inode) })
+    and every inode, _ in @holders { earlier.holders.has(inode) or was_held(inode) }
 }
 
 fn Look.sweep(edit self, host: any Kernel, members: [Status], times: Int) {
+  claim @keeps(old self)
+  claim if succeeds and times > 0 {
+    every member in members { is_covered(member, @holders) }
+  }
+
   give_up = Clock.monotonic() + sweep_patience
-  for _ in 0..times {
-    for member in members { @inspect(host, member) }
+  for turn in 0..times {
+    invariant @keeps(old self)
+    invariant if turn > 0 {
+      every member in members { is_covered(member, @holders) }
+    }
+
+    for done, member in members {
+      invariant @keeps(old self), every earlier in members[..done] { is_covered(earlier, @holders) }
+
+      @inspect(host, member)
+    }
+
     if Clock.monotonic() > give_up { break }
   }
 }
 
 fn Look.inspect(edit self, host: any Kernel, member: Status) {
-  open = host.open_sockets(member.id) else return
+  claim @keeps(old self)
+  claim if succeeds { is_covered(member, @holders) }
+
+  open = list_open(host, member) else return
   for inode, number in open.descriptors {
     @holders[inode] = member
     if @tcp_inodes is some(known) and not known.has(inode) and host.has_parcel(open, number) {
@@ -150,15 +245,22 @@ fn Look.inspect_newcomers(
   edit strays: Strays,
   census: Census,
 ) {
-  has_caught_up = newcomers.follow(host, group.root, edit family, edit strays, census, newcomer => {
-    match newcomer {
-      :member(process) => {
-        @has_newcomer = true
-        @inspect(host, process)
-      }
-      :stray(process) => @doubt = group.unsure_of(process).reason
-    }
-  })
+  claim @keeps(old self)
+  claim if succeeds and @doubt is none { last Census.catch_up returned true }
 
-  if not has_caught_up { @doubt = group.unsure().reason }
+  has_caught_up = census.is_complete
+    and newcomers.follow(host, group.root, edit family, edit strays, census, newcomer => {
+      match newcomer {
+        :member(process) => {
+          @has_newcomer = true
+          @inspect(host, process)
+        }
+        :stray(process) => @doubt = :stray(process)
+      }
+    })
+
+  if not has_caught_up { @doubt = :incomplete }
 }
+
+// A claim can't name the calls of a trait's methods.
+fn list_open(host: any Kernel, member: Status) -> OpenSockets? { host.open_sockets(member.id) }

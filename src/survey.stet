@@ -18,7 +18,30 @@ fn gives(socket: Socket, role: Role, port: Port) -> Bool {
 
 fn Survey.owns(self, socket: Socket) -> Bool { @holders.has(socket.inode) }
 
+// What it takes for a descriptor of `socket` to make a check true, as README.md puts it.
+pub spec fn counts(socket: Socket, all: [Socket], role: Role, port: Port) -> Bool {
+  match (role, socket.state) {
+    (:listening, :listening(_)) | (:serving, :established | :half_open) => socket.near.port == port
+    (:connected, :established) => socket.far.port == port
+    (:serving, :listening(count)) => socket.near.port == port
+      and count > 0
+      and any other in all { other.state is :unaccepted and accepts(socket, other) }
+    else => false
+  }
+}
+
 pub fn Survey.shows(self, role: Role, port: Port) -> Bool {
+  claim result == any socket in @sockets {
+    @holders.has(socket.inode) and counts(socket, @sockets, role, port)
+  }
+
+  // Neither a stranger's socket nor one on another port can release a script.
+  claim if result {
+    any socket in @sockets {
+      @holders.has(socket.inode) and (socket.near.port == port or socket.far.port == port)
+    }
+  }
+
   @sockets.any(socket => gives(socket, role, port) and @owns(socket))
     or (role is :serving and not @backlogged(port).is_empty())
 }
