@@ -106,5 +106,10 @@ class Draining(Case):
         self.start(busy, OVERLAPPING_CLIENT, pause=.001, abrupt=True)
         self.assert_ends(self.settle(f"tree of {server.pid} drained {port} for 2s", timeout="10s"), MET)
 
+    def test_a_family_that_keeps_forking_can_be_drained(self):
+        door, port = self.listen()
+        shell = self.spawn("timeout", "20", "sh", "-c", "while :; do /bin/true; done", stdin=door)
+        self.assert_ends(self.settle(f"tree of {shell.pid} drained {port} for 2s", timeout="15s"), MET)
+
 
 unittest.main()
