@@ -19,6 +19,7 @@ pub data Lease {
   socket: Socket,
   period: Period,
   is_received: Bool = true,  // Otherwise it has only been sent to the process, over a Unix socket.
+  is_listed: Bool = true,    // Otherwise it comes and goes while another part of the table is read.
 }
 
 const unix_socket = 1
@@ -113,7 +114,7 @@ fn FakeKernel.running(self, pid: Pid) -> Script? {
 fn FakeKernel.sockets(self) -> List<Socket> {
   @pause()
   leases = @scripts.filter(script => @is_in([script.life])).flat_map(script => script.sockets)
-  leases.filter(held => @is_in([held.period])).map(held => held.socket)
+  leases.filter(held => held.is_listed and @is_in([held.period])).map(held => held.socket)
 }
 
 pub FakeKernel is Kernel {

@@ -56,7 +56,12 @@ pub type Care = glance | thorough
 
 // A process's sockets of every kind. `descriptors` has a number for each one's inode. `network` is
 // the process's network namespace, which it loses as it exits.
-pub data OpenSockets { thread: Pid, network: Int?, descriptors: Map<Int, Int> }
+pub data OpenSockets {
+  thread: Pid,
+  network: Int?,
+  descriptors: Map<Int, Int>,
+  has_lost_one: Bool = false,  // Some descriptor was listed, but closed before it could be read.
+}
 
 // `schedule` changes as soon as a thread is given a CPU, and `switches` once it has left it. It
 // takes both, since a thread is shown as asleep a moment before it leaves.

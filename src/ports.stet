@@ -10,12 +10,21 @@ import ./reading { Reading }
 import ./strays { Strays }
 import ./survey { Survey, counts }
 
+// A connection that's briefer than a read of the table may not be in it. Even an unbroken run of
+// them escapes about one look in three, and a sample may only have time for two. So once sockets
+// have come and gone unidentified, it takes many clean looks in a row, over several samples if need
+// be, to show that they aren't on this port.
+pub type PortWatch { has_churned: Bool = false, clean_looks: Int = 0 }
+
+pub fn PortWatch.new() -> PortWatch { PortWatch {} }
+
 // Why the members may have more sockets than a survey shows.
 type Doubt =
   | incomplete
   | stray(Status)
   | parcel  // Descriptors are on their way to a member, and /proc doesn't say which.
   | traffic
+  | churn
 
 fn Doubt.answer(self, group: Group) -> Reading {
   match self {
@@ -24,6 +33,7 @@ fn Doubt.answer(self, group: Group) -> Reading {
     :parcel =>
       reading.missing("a connection may have been sent to a member that has yet to receive it")
     :traffic => reading.missing("connections were coming and going too fast to count")
+    :churn => reading.missing("sockets were coming and going too fast to tell their ports yet")
   }
 }
 
@@ -50,7 +60,8 @@ spec fn is_covered(member: Status, holders: Map<Int, Status>) -> Bool {
 }
 
 // `census` is the one that found `group` in `family`. A single process has none.
-pub fn has_role(
+pub fn PortWatch.has_role(
+  edit self,
   host: any Kernel,
   group: Group,
   edit family: Family,
@@ -61,7 +72,7 @@ pub fn has_role(
 ) -> Reading {
   // It takes a socket that a process was seen to have, and only members are asked.
   claim if succeeds and result.truth is :yes {
-    last search returned found and any socket in found.survey.sockets {
+    last PortWatch.search returned found and any socket in found.survey.sockets {
       was_held(socket.inode) and counts(socket, found.survey.sockets, role, port)
     }
   }
@@ -73,7 +84,7 @@ pub fn has_role(
   claim if succeeds { (result.truth is :never_again) == group.is_gone() }
 
   if group.root is none and group.members().is_empty() { return group.nobody_left() }
-  found = search(host, group, edit family, edit strays, census, role, port)
+  found = @search(host, group, edit family, edit strays, census, role, port)
   if found.survey.shows(role, port) { return reading.yes() }
   lack = found.survey.lack(role)
   if found.doubt is some(doubt) {
@@ -83,7 +94,8 @@ pub fn has_role(
   reading.no(if group.members().is_empty() { "{lack}; {group.nobody_left().reason}" } else { lack })
 }
 
-pub fn is_drained(
+pub fn PortWatch.is_drained(
+  edit self,
   host: any Kernel,
   group: Group,
   edit family: Family,
@@ -95,7 +107,7 @@ pub fn is_drained(
   claim if succeeds and result.truth is :yes { group.is_complete }
   claim if succeeds and result.truth is :yes {
     (census is none or group.members().is_empty() or last Census.catch_up returned true)
-      and last search returned found
+      and last PortWatch.search returned found
       and (every member in group.members() { is_covered(member, found.survey.holders) })
       and every socket in found.survey.sockets {
         not (found.survey.holders.has(socket.inode)
@@ -106,7 +118,7 @@ pub fn is_drained(
   claim if group.is_complete and group.members().is_empty() { succeeds and result.truth is :yes }
   claim if succeeds { result.truth is not :never_again }
 
-  found = search(host, group, edit family, edit strays, census, :serving, port)
+  found = @search(host, group, edit family, edit strays, census, :serving, port)
   if found.survey.shows(:serving, port) { return reading.no(found.survey.load(port)) }
   if found.doubt is some(doubt) { doubt.answer(group) } else { reading.yes() }
 }
@@ -114,6 +126,7 @@ pub fn is_drained(
 // How often, and for how long, a group that's running is looked at.
 const most_looks = 16
 const patience = 100ms
+const churn_patience = 250ms
 
 // The same for the members' descriptors within a careful look, as the table is far slower.
 const most_sweeps = 8
@@ -123,7 +136,8 @@ const sweep_patience = 5ms
 // from where it hasn't been looked for to where it has. So one look is enough to find the role, but
 // not to rule it out. That takes one that all the members slept through, two in a row that show no
 // socket it could be, or else many.
-fn search(
+fn PortWatch.search(
+  edit self,
   host: any Kernel,
   group: Group,
   edit family: Family,
@@ -141,7 +155,7 @@ fn search(
   var doubt: Doubt? = if group.is_complete { none } else { :incomplete }
   var survey = Survey {}
   if members.is_empty() { return Finding { survey, doubt } }
-  give_up = Clock.monotonic() + patience
+  began = Clock.monotonic()
   for round in 0..most_looks {
     invariant were_held(survey.holders)
     invariant if round > 0 {
@@ -161,20 +175,41 @@ fn search(
       look.inspect_newcomers(host, group, edit family, edit strays, taken)
     }
 
-    earlier = Survey { sockets: survey.sockets, holders: look.holders }
-    survey = Survey { sockets: host.tcp_sockets(look.processes), holders: look.holders }
+    sockets = host.tcp_sockets(look.processes)
+    previous = replace(edit survey, Survey { sockets, holders: look.holders })
+    if look.has_lost_one or (round > 0 and survey.has_unidentified(previous)) {
+      @has_churned = true
+    }
+
+    earlier = Survey { ..previous, holders: look.holders }
     doubt = doubt else look.doubt
-    if survey.shows(role, port) { break }
+    clean_before = replace(edit @clean_looks, 0)
+    if survey.shows(role, port) { return Finding { survey, doubt } }
     if earlier.shows(role, port) { return Finding { survey: earlier, doubt } }
+    @clean_looks = clean_before + 1
     if round == 0 { continue }
 
     if look.has_parcel and survey.has_connection(port) { doubt = doubt else :parcel }
-    if naps is not none and not look.has_newcomer and read_naps(host, members) == naps { break }
-    if role is :serving and survey.has_traffic(earlier, port) { doubt = doubt else :traffic }
-    if Clock.monotonic() > give_up or not (is_careful or survey.has_candidate(role, port)) { break }
+    if naps is not none and not look.has_newcomer and read_naps(host, members) == naps {
+      return Finding { survey, doubt }
+    }
+
+    if role is :serving and survey.has_traffic(earlier, port) {
+      doubt = doubt else :traffic
+      @clean_looks = 0
+    }
+
+    if not is_careful and not survey.has_candidate(role, port) { break }
+    limit = if @owes_looks(survey, role, port) { churn_patience } else { patience }
+    if Clock.monotonic() - began > limit { break }
   }
 
+  if @owes_looks(survey, role, port) { doubt = doubt else :churn }
   Finding { survey, doubt }
+}
+
+fn PortWatch.owes_looks(self, survey: Survey, role: Role, port: Port) -> Bool {
+  role is :serving and @has_churned and @clean_looks < most_looks and survey.shows(:listening, port)
 }
 
 // None if any of them is running.
@@ -189,6 +224,7 @@ data Look {
   holders: Map<Int, Status> = Map(),
   processes: List<OpenSockets> = [],
   has_newcomer: Bool = false,
+  has_lost_one: Bool = false,
   tcp_inodes: Set<Int>? = none,  // If these are given, the other sockets are searched for parcels.
   has_parcel: Bool = false,
   doubt: Doubt? = none,
@@ -234,6 +270,7 @@ fn Look.inspect(edit self, host: any Kernel, member: Status) {
     }
   }
 
+  if open.has_lost_one { @has_lost_one = true }
   @processes.push(open)
 }
 

@@ -9,8 +9,9 @@ fn drained(scripts: [Script]) -> Truth {
   subject = Subject { scope: :tree, target: :id(7) }
   child = still.status(8) else panic("it's running")
   group = Group { subject, root: still.status(7), descendants: [child], is_complete: true }
-  var family = Family(7), strays = Strays(none)
-  is_drained(FakeKernel.new(scripts, lag: 1ms), group, edit family, edit strays, none, 80).truth
+  host = FakeKernel.new(scripts, lag: 1ms)
+  var watch = PortWatch(), family = Family(7), strays = Strays(none)
+  watch.is_drained(host, group, edit family, edit strays, none, 80).truth
 }
 
 fn pair() -> List<Script> { [Script { pid: 7 }, Script { pid: 8, parent: 7 }] }

@@ -273,14 +273,16 @@ fn look_at(name: Str) -> Metadata? {
 
 fn read_open_sockets(thread: Pid) -> OpenSockets {
   network = read_network("/proc/{thread}")
-  var descriptors = Map<Int, Int>()
+  var descriptors = Map<Int, Int>(), has_lost_one = false
   for number in list_numbers("/proc/{thread}/fd") {
-    file = file_details.metadata(descriptor_link(thread, number), follow: true) else continue
-    if is_open_socket(thread, number, file) { descriptors[file.inode] = number }
+    match file_details.metadata(descriptor_link(thread, number), follow: true) {
+      some(file) => if is_open_socket(thread, number, file) { descriptors[file.inode] = number }
+      none => has_lost_one = true
+    }
   }
 
   fail_if_ended(thread)
-  OpenSockets { thread, network, descriptors }
+  OpenSockets { thread, network, descriptors, has_lost_one }
 }
 
 // A descriptor that was opened with O_PATH may lead to a Unix socket's name on a disk, whose inode

@@ -10,7 +10,7 @@ import ./kernel { Kernel, Status }
 import ./lookup { Found }
 import ./meter { Meter }
 import ./open_file { FileWatch }
-import ./ports
+import ./ports { PortWatch }
 import ./reading { Reading }
 import ./strays { Strays }
 
@@ -22,6 +22,7 @@ type Probe {
   family: Family,
   strays: Strays,
   file: FileWatch = FileWatch(),
+  port: PortWatch = PortWatch(),
   last_word: Reading? = none,
 }
   claim if @last_word is some(final) { final.truth is :never_again }
@@ -277,7 +278,7 @@ fn Probe.answer(
     :opened(path) => @file.is_opened(host, group, edit @family, edit @strays, taken, path)
     :closed(path) => @file.is_closed(host, group, edit @family, edit @strays, taken, path)
     :on_port(role, port) =>
-      ports.has_role(host, group, edit @family, edit @strays, taken, role, port)
-    :drained(port) => ports.is_drained(host, group, edit @family, edit @strays, taken, port)
+      @port.has_role(host, group, edit @family, edit @strays, taken, role, port)
+    :drained(port) => @port.is_drained(host, group, edit @family, edit @strays, taken, port)
   }
 }

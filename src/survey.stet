@@ -82,6 +82,12 @@ pub fn Survey.has_candidate(self, role: Role, port: Port) -> Bool {
   )
 }
 
+// Whether the group has gained a socket since the earlier survey that isn't among the TCP ones.
+pub fn Survey.has_unidentified(self, earlier: Survey) -> Bool {
+  listed = Set.of(@sockets.map(socket => socket.inode))
+  @holders.any((inode, _) => not earlier.holders.has(inode) and not listed.has(inode))
+}
+
 // Whether anyone at all has a connection on the port, or has one waiting.
 pub fn Survey.has_connection(self, port: Port) -> Bool {
   @on_port(port).any(socket => socket.state is :unaccepted | :established | :half_open)

@@ -2,7 +2,7 @@ import io
 import ./activity { Limits }
 import ./arrivals { Register }
 import ./condition { Pid, Role }
-import ./fake_kernel { FakeKernel, Period, Script, during, lease, socket }
+import ./fake_kernel { FakeKernel, Lease, Period, Script, during, lease, socket }
 import ./lookup
 import ./parser
 
@@ -582,4 +582,32 @@ test "a family isn't drained while a stray lives, or a member is unread or may h
   expect run(line, [shell, root, job(20, 1, during(0.5s, 9s))]) == (:met, 12s)
   expect run(line, [root, Script { pid: 8, parent: 7, hidden: [during(1s, 9s)] }]) == (:met, 12s)
   expect in_a_storm(line, [root]).verdict == :too_late(3s)
+}
+
+// Process 7 listens on port 80. Until 9s it always has a connection on the given port, each for
+// 5ms. The table shows only those of every third second.
+fn drained_beside(port: u16, lag: Duration) -> Duration {
+  var sockets: List<Lease> = [lease(socket(5, :listening(0), 80))]
+  for turn in 0..1800 {
+    brief = socket(10 + turn, :established, port, u16(4000 + turn))
+    sockets.push(Lease {
+      ..lease(brief, turn * 5ms, (turn + 1) * 5ms),
+      is_listed: turn / 200 % 3 == 1,
+    })
+  }
+
+  origin = Clock.monotonic()
+  host = FakeKernel.new([Script { pid: 7, sockets }], lag)
+  plan = parser.parse(["7", "drained", "80"])
+  targets = lookup.find_targets(host, plan.checks)
+  sampler = Sampler(plan.checks, Register(host, plan.checks), targets, Limits {})
+  schedule = Schedule { interval: 500ms, deadline: 60s }
+  expect wait(host, plan, sampler, schedule, _ => {}).verdict == :met
+  Clock.monotonic() - origin
+}
+
+test "brief connections hold up their own port alone, however few looks a sample has time for" {
+  lag = each(10ms, 30ms, 60ms)
+  expect 9s <= drained_beside(80, lag) <= 11s
+  expect drained_beside(81, lag) < 9s
 }
