@@ -339,11 +339,23 @@ fn open_tcp(process: Path) -> List<io.File> {
 
 fn read_tcp(tables: [io.File], network: Int) -> List<Socket> {
   var sockets = List<Socket>()
-  for file in tables {
-    sockets.append(tcp.sockets(file.reader().read_all(), network) else fail file.error(:invalid))
-  }
+  for file in tables { sockets.append(read_table(file, network)) }
 
   sockets
+}
+
+// The pieces are small, since each line that's read past the end can cost a walk of the table.
+fn read_table(file: io.File, network: Int) -> List<Socket> {
+  var at = 0, piece = List.filled(1024, u8(0))
+  sockets = tcp.read_table(network, () => match Disk.read_at(file.handle, at, edit piece) {
+    :ok(size) => {
+      at += size
+      copy piece[..size]
+    }
+    :failed(reason) => fail file.error(reason)
+  })
+
+  sockets else fail file.error(:invalid)
 }
 
 fn read_naps(pid: Pid) -> Map<Pid, Naps>? {

@@ -1,5 +1,6 @@
 // Parses /proc/PID/net/tcp and tcp6, which list the TCP sockets of a network namespace.
 import addr { Addr, Endpoint }
+import io
 
 pub type State =
   | listening(queued: Size)  // The count includes any that were reset while they waited.
@@ -11,17 +12,43 @@ pub type State =
 // `network` names its namespace. `inode` is what its descriptors lead to, or 0 if it has none.
 pub data Socket { network: Int, inode: Int, state: State, near: Endpoint, far: Endpoint }
 
-// None if the listing is malformed. After the heading, its lines are like
-// "1: 0100007F:84BB 00000000:0000 0A 00000000:00000001 00:00000000 00000000 0 0 7921 2".
-pub fn sockets(listing: [u8], network: Int) -> List<Socket>? {
-  var found = List<Socket>()
-  for line in (try listing.cut('\n').1).split('\n') {
-    if not line.is_empty() { found.push(try parse_socket(line, network)) }
+// At the end of a table that has grown meanwhile, Linux walks all of it again and repeats its last
+// lines. That goes on for as long as it keeps growing, so this many repeats in a row mean the end.
+const most_repeats = 8
+
+// `next` gives the listing a piece at a time, and is empty at the end. None if it's malformed.
+pub fn read_table(network: Int, next: fn() -> List<u8> fails io.Error) -> List<Socket>? {
+  var found = Set<Socket>(), pending = List<u8>(), has_heading = false, repeats = 0
+  while repeats < most_repeats {
+    piece = next()
+    if piece.is_empty() {
+      return if has_heading and pending.is_empty() { found.into_list() } else { none }
+    }
+
+    pending.extend(piece)
+    end = pending.find_last('\n') else continue
+    for line in pending[..end].split('\n') {
+      if not replace(edit has_heading, true) { continue }
+      socket = try parse_socket(line, network)
+
+      // Many listeners can be repeated near the start, as others join them on their port.
+      repeats = if found.has(socket) and socket.state is not :listening(_) {
+        repeats + 1
+      } else {
+        0
+      }
+
+      found.add(socket)
+    }
+
+    pending.remove_range(0, end + 1)
   }
 
-  found
+  found.into_list()
 }
 
+// A line is like "1: 0100007F:84BB 00000000:0000 0A 00000000:00000001 00:00000000 00000000 0 0
+// 7921".
 fn parse_socket(line: [u8], network: Int) -> Socket? {
   [_, near, far, code, queues, _, _, _, _, number, ..] = line.words().list() else return none
   inode = try number.to_int()

@@ -4,6 +4,11 @@ fn row(far: Str = "0100007F:9D78", code: Str = "01", inode: Int = 7921) -> Text 
   "   1: 0200007F:1F90 {far} {code} 00000005:0000001A 00:00000000 00000000  1000        0 {inode}"
 }
 
+fn sockets(listing: [u8], network: Int, piece_size: Int = 64) -> List<Socket>? {
+  var pieces = listing.chunks(piece_size).map(piece => copy piece).reversed()
+  read_table(network, () => pieces.pop() else [])
+}
+
 fn only_socket(line: Str) -> Socket {
   some([socket]) = sockets("{heading}{line} 2 0000000088de7541 100 0 0 10 0   \n", 4)
     else panic("there's one line")
@@ -35,4 +40,24 @@ test "a listing that is cut short isn't taken for an empty one" {
   expect sockets(heading, 4)?.size == 0
   expect sockets("", 4) is none
   expect sockets(heading + row(inode: 7).first_bytes(each(1..row(inode: 7).size)), 4) is none
+}
+
+fn rows(inodes: [Int], code: Str = "01") -> Text {
+  inodes.map(inode => "{row(code: code, inode: inode)}\n").join("")
+}
+
+test "a few repeats, or any number of listeners', don't end a table" {
+  listing = heading + rows([1; 20], "0A") + rows([2, 2, 2, 2, 2, 3, 3, 3, 3, 3, 3, 4])
+  found = sockets(listing, 4, each(1, 7, 1024)) else panic("it's well formed")
+  expect found.map(socket => socket.inode) == [1, 2, 3, 4]
+}
+
+test "a table that repeats its last line for ever still ends" {
+  var reads = 0
+  found = read_table(4, () => {
+    reads += 1
+    concat([if reads == 1 { heading + rows([1, 2]) } else { rows([2]) }])
+  })
+
+  expect found?.size == 2 and reads == 9
 }

@@ -106,6 +106,12 @@ class Draining(Case):
         self.start(busy, OVERLAPPING_CLIENT, pause=.001, abrupt=True)
         self.assert_ends(self.settle(f"tree of {server.pid} drained {port} for 2s", timeout="10s"), MET)
 
+    def test_a_table_that_keeps_growing_does_not_hold_a_sample_up(self):
+        door, port = self.listen()
+        server = self.spawn("sleep", "100", stdin=door)
+        self.serve_many(.0001, abrupt=False)
+        self.assert_ends(self.settle(f"{server.pid} listening {port} for 2s", timeout="4s"), MET)
+
     def test_a_family_that_keeps_forking_can_be_drained(self):
         door, port = self.listen()
         shell = self.spawn("timeout", "20", "sh", "-c", "while :; do /bin/true; done", stdin=door)
