@@ -10,11 +10,14 @@ import ./reading { Reading }
 import ./strays { Strays }
 import ./survey { Survey, counts }
 
-// A connection that's briefer than a read of the table may not be in it. Even an unbroken run of
-// them escapes about one look in three, and a sample may only have time for two. So once sockets
-// have come and gone unidentified, it takes many clean looks in a row, over several samples if need
-// be, to show that they aren't on this port.
-pub type PortWatch { has_churned: Bool = false, clean_looks: Int = 0 }
+// What a check remembers of earlier samples, as one may not have time to look often enough.
+pub type PortWatch {
+  has_churned: Bool = false,  // The members' descriptors have come and gone unidentified.
+  clean: Streak = Streak {},
+}
+
+// How much has been read since the last sign that a member was serving.
+data Streak { looks: Int = 0, sweeps: Int = 0 }
 
 pub fn PortWatch.new() -> PortWatch { PortWatch {} }
 
@@ -24,7 +27,7 @@ type Doubt =
   | stray(Status)
   | parcel  // Descriptors are on their way to a member, and /proc doesn't say which.
   | traffic
-  | churn
+  | hurried
 
 fn Doubt.answer(self, group: Group) -> Reading {
   match self {
@@ -33,7 +36,8 @@ fn Doubt.answer(self, group: Group) -> Reading {
     :parcel =>
       reading.missing("a connection may have been sent to a member that has yet to receive it")
     :traffic => reading.missing("connections were coming and going too fast to count")
-    :churn => reading.missing("sockets were coming and going too fast to tell their ports yet")
+    :hurried =>
+      reading.missing("a member is running, and its sockets have yet to be read often enough")
   }
 }
 
@@ -126,11 +130,11 @@ pub fn PortWatch.is_drained(
 // How often, and for how long, a group that's running is looked at.
 const most_looks = 16
 const patience = 100ms
-const churn_patience = 250ms
+const owing_patience = 250ms
 
 // The same for the members' descriptors within a careful look, as the table is far slower.
-const most_sweeps = 8
-const sweep_patience = 5ms
+const most_sweeps = 32
+const sweep_patience = 10ms
 
 // Descriptors and the table can only be read a piece at a time, and meanwhile a connection can move
 // from where it hasn't been looked for to where it has. So one look is enough to find the role, but
@@ -183,33 +187,43 @@ fn PortWatch.search(
 
     earlier = Survey { ..previous, holders: look.holders }
     doubt = doubt else look.doubt
-    clean_before = replace(edit @clean_looks, 0)
+    clean_before = replace(edit @clean, Streak {})
     if survey.shows(role, port) { return Finding { survey, doubt } }
     if earlier.shows(role, port) { return Finding { survey: earlier, doubt } }
-    @clean_looks = clean_before + 1
+    @clean = Streak { looks: clean_before.looks + 1, sweeps: clean_before.sweeps + look.sweeps }
     if round == 0 { continue }
 
-    if look.has_parcel and survey.has_connection(port) { doubt = doubt else :parcel }
+    if look.has_parcel and survey.has_connection(port) {
+      doubt = doubt else :parcel
+      @clean = Streak {}
+    }
+
     if naps is not none and not look.has_newcomer and read_naps(host, members) == naps {
       return Finding { survey, doubt }
     }
 
     if role is :serving and survey.has_traffic(earlier, port) {
       doubt = doubt else :traffic
-      @clean_looks = 0
+      @clean = Streak {}
     }
 
     if not is_careful and not survey.has_candidate(role, port) { break }
-    limit = if @owes_looks(survey, role, port) { churn_patience } else { patience }
+    limit = if @owes_looks(survey, role, port) { owing_patience } else { patience }
     if Clock.monotonic() - began > limit { break }
   }
 
-  if @owes_looks(survey, role, port) { doubt = doubt else :churn }
+  if @owes_looks(survey, role, port) { doubt = doubt else :hurried }
   Finding { survey, doubt }
 }
 
+// Whether a group that's running could be serving, and have been missed by bad luck so far. An
+// unbroken run of connections, each briefer than a read of the table, escapes one look in three.
+// One that keeps moving is in the table, but can escape most sweeps, and so pass for a stranger's.
 fn PortWatch.owes_looks(self, survey: Survey, role: Role, port: Port) -> Bool {
-  role is :serving and @has_churned and @clean_looks < most_looks and survey.shows(:listening, port)
+  if role is not :serving { return false }
+  sweeps_needed = if @has_churned { 2 * most_sweeps } else { most_sweeps / 2 }
+  (@has_churned and @clean.looks < most_looks and survey.shows(:listening, port))
+    or (@clean.sweeps < sweeps_needed and survey.has_connection(port))
 }
 
 // None if any of them is running.
@@ -223,6 +237,7 @@ fn read_naps(host: any Kernel, members: [Status]) -> List<Map<Pid, Naps>>? {
 data Look {
   holders: Map<Int, Status> = Map(),
   processes: List<OpenSockets> = [],
+  sweeps: Int = 0,
   has_newcomer: Bool = false,
   has_lost_one: Bool = false,
   tcp_inodes: Set<Int>? = none,  // If these are given, the other sockets are searched for parcels.
@@ -254,6 +269,7 @@ fn Look.sweep(edit self, host: any Kernel, members: [Status], times: Int) {
       @inspect(host, member)
     }
 
+    @sweeps += 1
     if Clock.monotonic() > give_up { break }
   }
 }

@@ -3,13 +3,13 @@ import ./condition { Subject }
 import ./fake_kernel { FakeKernel, Lease, Script, during, lease, socket }
 import ./progress { Truth }
 
-// One sample of process 7 and its child 8, in which each read takes a millisecond.
-fn drained(scripts: [Script]) -> Truth {
+// One sample of process 7 and its child 8.
+fn drained(scripts: [Script], lag: Duration = 1ms) -> Truth {
   still = FakeKernel.new(scripts)
   subject = Subject { scope: :tree, target: :id(7) }
   child = still.status(8) else panic("it's running")
   group = Group { subject, root: still.status(7), descendants: [child], is_complete: true }
-  host = FakeKernel.new(scripts, lag: 1ms)
+  host = FakeKernel.new(scripts, lag)
   var watch = PortWatch(), family = Family(7), strays = Strays(none)
   watch.is_drained(host, group, edit family, edit strays, none, 80).truth
 }
@@ -51,6 +51,16 @@ test "a connection is found however it's passed back and forth" {
 
   scripts[holder].sockets.push(lease(connection, time))
   expect drained(scripts) == :no
+}
+
+test "a connection that's passed in step with a slow sample's reads isn't taken for a stranger's" {
+  var scripts = pair()
+  (stay, first) = (each(1..=12) * 10ms, each(0, 1))
+  for turn in 0..200 {
+    scripts[(first + turn) % 2].sockets.push(lease(connection, turn * stay, (turn + 1) * stay))
+  }
+
+  expect drained(scripts, each(10ms, 20ms, 30ms)) is :no | :missing
 }
 
 // A new connection takes the place of the last one each millisecond.
