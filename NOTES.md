@@ -82,7 +82,15 @@ What README.md says can't be seen is a limit of these rules.
 - `serving` contradicts `drained` on the same port, and `listening`, `serving` and `connected`
   contradict `exited`.
 - A connection that's reset while it waits to be accepted stops counting, though Linux leaves it in
-  the queue.
+  the queue. One that's still being made, or whose last bytes are still being sent, counts for
+  `serving` while a member has it.
+- A member in a container also has any socket that it brought from settle's own network namespace.
+- An IPv4 client of an IPv6 socket is reported by its IPv4 address.
+- For rule 12, `drained` is missing while a member may be serving unseen. That's when a connection came
+  to a running member's listener during the sample, or when anyone has a connection on the port while
+  descriptors are on their way to a member. It's also missing, usually for a few samples at most, until
+  a running family has been read often enough to tell that brief or unclaimed connections aren't its
+  own on that port.
 - settle never counts itself as one of a process's children, but does count any below itself.
 - SIGINT, SIGTERM and SIGHUP print what's unmet, and then end the program as they usually would.
 - Parentheses may nest about 200 deep.

@@ -46,6 +46,10 @@ Each word is an argument of its own. A check is a subject followed by a test.
 | `busy` | One of them has done work since the last sample. |
 | `running`, `exited` | At least one is alive, or none is. A zombie has exited. |
 | `opened FILE`, `closed FILE` | At least one has a descriptor for the file or a shared, writable mapping of it, or none has. |
+| `listening PORT` | One has a socket that's listening on PORT. Being bound isn't enough. |
+| `serving PORT` | One has a connection whose own end is PORT, or a listener for PORT with connections waiting to be accepted. |
+| `drained PORT` | None is serving PORT. It may still be listening. |
+| `connected PORT` | One has an established connection whose far end is PORT, and which neither end has shut down. |
 
 | From tightest to loosest | True when |
 |-|-|
@@ -65,6 +69,31 @@ Group with `\(` and `\)`.
 | `-v`, `--verbose` | | Report progress and success too. |
 
 Both limits apply to the time between each two samples.
+
+## Ports
+
+This waits for the new server to listen and a worker to reach its database, and then for the old
+server to finish its requests:
+
+    settle tree of new listening 8081 and worker connected 5432 then tree of old drained 8080 for 2s
+
+**A mistyped port is drained.** The port needn't ever have been seen, since a stopping server often
+closes its listener before the wait begins. A subject that has gone is drained too.
+
+- The tests cover TCP over IPv4 and IPv6, on any address, and never UDP or Unix sockets. PORT is a
+  number from 1 to 65535. settle only watches, and never connects.
+- A socket counts for each process that has a descriptor for it, and for no other. A process in
+  another network namespace, as in a container, is judged by its ports there.
+- An idle connection is being served, and so is one that only one end has shut down, until it's reset,
+  fully ended or closed. So a client's keep-alive holds `drained` up.
+
+The report says what's there instead:
+
+    unmet  tree of new listening 8081: no listener on it, only on 8080, 9090
+    unmet  tree of old drained 8080: 2 open and 1 waiting to be accepted; old (7) has a connection from [::1]:40312
+
+Each port check reads the kernel's whole table of TCP sockets, and may keep rereading it for a quarter
+of a second. If many checks make samples come too late, give a longer `--interval`.
 
 ## Strays
 
@@ -91,7 +120,8 @@ check on its family warns once that its orphans can't be followed.
 
 ## What it can't see
 
-It only reads /proc, so testing for `quiet`, `busy` or a file takes the process's own user, or root.
+It only reads /proc, so testing for `quiet`, `busy`, a file or a port takes the process's own user, or
+root.
 
 - A file that's opened and closed again between two samples, or is only open in a thread that has
   descriptors of its own.
@@ -101,6 +131,15 @@ It only reads /proc, so testing for `quiet`, `busy` or a file takes the process'
 - A mapped file that /proc numbers differently from `stat`. Another inode number, which overlayfs on
   older kernels can give, is missed. Another device, as on btrfs, is only missed if neither the
   mapping's name nor its folder leads to that file system.
+- A connection that comes and goes between two samples, or is only in a thread that has descriptors
+  or a network namespace of its own, or only in io_uring.
+- A connection that Linux has yet to queue, as with `TCP_DEFER_ACCEPT`, one that waits on a transparent
+  proxy's listener, or the rest of a reply that Linux is sending after the server has closed its end.
+- A port that's forwarded to a container's, or a socket that was made in a network namespace that
+  neither a member nor settle is in.
+- For certain, a connection that keeps moving, or that's briefer than a read of the table. Members that
+  are running are read many times, so a miss is very unlikely once that has gone on for a few samples.
+- Before Linux 5.6, a connection that one member has sent to another and closed, until it's received.
 - A child that lives only between two samples, if its parent ignores SIGCHLD, since Linux then keeps
   no trace of it.
 - Bytes that go through `send` and `recv`, which Linux doesn't count. Their CPU time does count.
@@ -156,13 +195,20 @@ That the clock never goes back is checked at each reading.
   remembered even if that sample fails. Picking out the shared, writable mappings, recognizing the
   file once it's renamed or deleted, finding it as it moves to another descriptor, a mapping or a new
   child, and when `opened` passes are only tested.
+- `listening`, `serving` and `connected` need a socket in the right state, with the port at the right
+  end, that was among a member's descriptors in that sample. They're ruled out exactly when the subject
+  is gone for good. That they pass whenever they should is only tested.
+- `drained` needs a sample that says it missed nobody, and each member's sockets read and none of them
+  serving in the table that was read. It passes if there's surely no member. Matching a waiting
+  connection with its listener, finding one as it's accepted or handed on, and the report's counts are
+  only tested. Other network namespaces are only tested on a fake /proc.
 - `running` passes exactly when the sample has a member.
 - `exited` passes exactly when the sample has no member and says that it missed none. While the
   sample finds a followed member, its family hasn't exited, and isn't ruled out as if it had.
-- While a sample's list of processes shows a stray, the family hasn't exited, isn't quiet, hasn't
-  closed a file, and isn't ruled out as if it had gone. A new orphan in a member's process group is
-  always taken for a stray or a member. Telling which processes are new orphans, remembering past
-  members' groups, following a stray's descendants, finding one that starts while files are being
+- While a sample's list of processes shows a stray, the family hasn't exited, isn't quiet or drained,
+  hasn't closed a file, and isn't ruled out as if it had gone. A new orphan in a member's process group
+  is always taken for a stray or a member. Telling which processes are new orphans, remembering past
+  members' groups, following a stray's descendants, finding one that starts while descriptors are being
   read, and that a stray makes no check true are only tested.
 - Unless it's ruled out, a check is missing if its process, or the list of processes that it needs,
   can't be read.
