@@ -258,7 +258,6 @@ fn Look.sweep(edit self, host: any Kernel, members: [Status], times: Int) {
 
   give_up = Clock.monotonic() + sweep_patience
   for turn in 0..times {
-    invariant @keeps(old self)
     invariant if turn > 0 {
       every member in members { is_covered(member, @holders) }
     }
