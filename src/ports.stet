@@ -137,9 +137,9 @@ const most_sweeps = 32
 const sweep_patience = 10ms
 
 // Descriptors and the table can only be read a piece at a time, and meanwhile a connection can move
-// from where it hasn't been looked for to where it has. So one look is enough to find the role, but
-// not to rule it out. That takes one that all the members slept through, two in a row that show no
-// socket it could be, or else many.
+// from where it hasn't been looked for to where it has. So one look is enough to find the role. To
+// rule it out takes a table with no socket that it could be, a look that all the members slept
+// through, or else many looks.
 fn PortWatch.search(
   edit self,
   host: any Kernel,
@@ -191,7 +191,12 @@ fn PortWatch.search(
     if survey.shows(role, port) { return Finding { survey, doubt } }
     if earlier.shows(role, port) { return Finding { survey: earlier, doubt } }
     @clean = Streak { looks: clean_before.looks + 1, sweeps: clean_before.sweeps + look.sweeps }
-    if round == 0 { continue }
+    if round == 0 {
+      // A socket that the table lacks may have been skipped, and be on this port.
+      is_plain = not look.has_lost_one and not survey.has_unidentified(previous)
+      if is_plain and not survey.has_candidate(role, port) { break }
+      continue
+    }
 
     if look.has_parcel and survey.has_connection(port) {
       doubt = doubt else :parcel

@@ -63,6 +63,14 @@ test "a connection that's passed in step with a slow sample's reads isn't taken 
   expect drained(scripts, each(10ms, 20ms, 30ms)) is :no | :missing
 }
 
+test "a connection is found even if one read of the table skips it" {
+  var scripts = pair()
+  start = each(0..10) * 1ms
+  skipped = Lease { ..lease(connection, start, start + 2ms), is_listed: false }
+  scripts[0].sockets = [lease(connection, 0s, start), skipped, lease(connection, start + 2ms)]
+  expect drained(scripts) == :no
+}
+
 // A new connection takes the place of the last one each millisecond.
 fn brief_connections(port: u16) -> List<Lease> {
   List.filled_by(200, turn => {
