@@ -31,10 +31,12 @@ class Scale(Case):
             tell(client, f"peers += [create_connection(('127.0.0.1', {n})) for _ in range(100)]")
             tell(server, "peers += [door.accept() for _ in range(100)]")
         self.assert_ends(self.settle(f"{server.pid} drained {n}", timeout="0s"), TIMED_OUT, ": 5000 open")
+        self.assert_ends(self.settle(f"{server.pid} drained {m}", timeout="0s"), MET)
+        tell(server, "other.close()")
         for test in [f"serving {n}", f"drained {m}"]:
             began = time.monotonic()
             self.assert_ends(self.settle(f"{server.pid} {test} for 2s", timeout="5s", interval="200ms"), MET)
-            self.assertLess(time.monotonic() - began, 3)
+            self.assertLess(time.monotonic() - began, 3, test)
 
     def test_a_condition_that_fills_the_command_line(self):
         checks = [f"{pid} exited" for pid in range(5_000_000, 5_030_000)]
