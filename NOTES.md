@@ -2,7 +2,11 @@
 
 ## Open questions
 
-None.
+- Should `not` make a check true of a name or a path that may be mistyped? Read literally, it does,
+  since the test is false. For now it doesn't, so that a slip still can't release a script:
+  - `old not listening 8080` is impossible if nothing is named `old` at the start, as `old drained
+    8080` is. Give its ID, or add `or old exited`.
+  - `P not opened FILE` waits until the file has been seen, as `P closed FILE` does.
 
 ## Rules that must always hold
 
@@ -26,6 +30,7 @@ None.
 12. A port isn't drained while any member is serving it, also as a connection passes from the queue to
     a member, or from one member to another.
 13. settle only watches. It never connects to a port.
+14. A check and the same check with `not` are never both true in one sample.
 
 What README.md says can't be seen is a limit of these rules.
 
@@ -42,7 +47,8 @@ What README.md says can't be seen is a limit of these rules.
   choices, and a longer one fewer. One that needs three checks, as in `P exited and children of P
   exited and tree of P running`, or that spells one process or file in two ways, waits until a check
   that it needs is ruled out, or until the deadline.
-- A file that was never seen isn't closed, so that a mistyped path can't release a script.
+- A file that was never seen meets no check, with or without `not`, so that a mistyped path can't
+  release a script.
 - A name is the kernel's name for the process, as `ps -e` shows it. Failing that, it's the file name
   of a script that a common shell, Python, Perl, Ruby, Node, PHP, Lua or Tcl is running. If workers
   share it with their parent, it means the parent. If other processes share it, it's refused, and so
@@ -50,7 +56,7 @@ What README.md says can't be seen is a limit of these rules.
 - The kernel keeps 15 bytes of a name, so the rest is found in the command line. If that has been
   rewritten and doesn't say, the name is refused.
 - An ID that isn't in use at the start counts as exited. So does a name that matches nothing, with a
-  warning, but since it may be mistyped, every other check on it is impossible.
+  warning, but since it may be mistyped, every check on it but `exited` and `not running` is impossible.
 - P's session is followed even if P, given by its ID, exited before the wait began.
 - A stray stays one if it leaves its process group, and any group that it's in is watched for more. A
   process whose parent can't be found counts as an orphan. A group is no longer the family's once it
@@ -60,12 +66,16 @@ What README.md says can't be seen is a limit of these rules.
 - `--cpu` and `--io` aren't averaged over longer than the interval. So 100 bytes written once a second
   is over `--io 200`, unless the interval is half a second or more.
 - Work is CPU time or bytes over the limits, starting or ending a thread, reaping a child, or waiting
-  for a CPU or a disk. So is a member's own start. A stopped process is neither quiet nor busy.
+  for a CPU or a disk. So is a member's own start. A stopped process is neither quiet nor busy, so it
+  meets both `not quiet` and `not busy`.
 - The CPU time of threads that have ended is only known to within 20ms. A process that's over the
-  limit by less than that, and only through such threads, is neither quiet nor busy.
+  limit by less than that, and only through such threads, meets neither `quiet` nor `busy`, with or
+  without `not`.
 - `children of P quiet` ignores P's own work, apart from reaping children. `tree of P quiet` is
   impossible once P has exited.
-- Quiet and busy compare two samples, so the first sample never meets them.
+- Quiet and busy compare two samples, so the first sample never meets them. It only meets them with
+  `not` if there's no member, or for `tree of P not quiet`, if P has exited.
+- A sample in which a member exits before its usage is read doesn't meet `not busy`.
 - A sample is missing if it can't be read, even for lack of permission, or if it's late by more than
   the interval or half a second, whichever is longer.
 - A sample reads new processes for up to a quarter of a second. If they're still starting too fast,
@@ -91,6 +101,12 @@ What README.md says can't be seen is a limit of these rules.
   descriptors are on their way to a member. It's also missing, usually for a few samples at most, until
   a running family has been read often enough to tell that brief or unclaimed connections aren't its
   own on that port.
+- `not serving` is missing whenever `drained` would be. `not listening` and `not connected` take the
+  same care over a socket that's moving or on its way to a member. `not connected` is also missing while
+  a running member has sockets too brief to identify, and anyone is making new connections to that port.
+- `not running`, `not opened` and `not serving` are met, ruled out and contradicted as `exited`,
+  `closed` and `drained` are, and the other way round. A subject that's gone for good meets `not quiet`,
+  `not busy`, `not listening` and `not connected`.
 - settle never counts itself as one of a process's children, but does count any below itself.
 - SIGINT, SIGTERM and SIGHUP print what's unmet, and then end the program as they usually would.
 - Parentheses may nest about 200 deep.
