@@ -62,7 +62,11 @@ pub fn Group.is_running(self) -> Reading {
 
   claim (result.truth is :never_again) == @is_gone()
 
-  if @members().is_empty() { @nobody_left() } else { reading.yes() }
+  match @members() {
+    [] => @nobody_left()
+    [only] => reading.yes("{only} is still running")
+    several => reading.yes("{several[0]} and {several.size - 1} more are still running")
+  }
 }
 
 pub fn Group.has_exited(self) -> Reading {
@@ -73,9 +77,5 @@ pub fn Group.has_exited(self) -> Reading {
       :tree => @root is none and @descendants.is_empty()
     })
 
-  match @members() {
-    [] => if @is_complete { reading.yes() } else { @unsure() }
-    [only] => reading.no("{only} is still running")
-    several => reading.no("{several[0]} and {several.size - 1} more are still running")
-  }
+  @is_running().negated()
 }

@@ -109,8 +109,9 @@ pub fn Meter.is_quiet(edit self, host: any Kernel, group: Group) -> Reading {
   if group.members().is_empty() { return group.nobody_left() }
   match change {
     :unknown(reason) => reading.missing(reason)
-    :working(reason) | :disturbed(reason) => reading.no(reason)
-    :calm => if group.is_complete { reading.yes() } else { group.unsure() }
+    :working(reason) | :disturbed(reason, _) => reading.no(reason)
+    :doubtful(reason) => reading.no(reason).either_way()
+    :calm => if group.is_complete { reading.yes(no_activity) } else { group.unsure() }
   }
 }
 
@@ -133,15 +134,22 @@ pub fn Meter.is_busy(edit self, host: any Kernel, group: Group) -> Reading {
   if group.members().is_empty() { return group.nobody_left() }
   match change {
     :unknown(reason) => reading.missing(reason)
-    :working(_) => reading.yes()
+    :working(reason) => reading.yes(reason)
     _ if not group.is_complete => group.unsure()
-    :disturbed(reason) => reading.no(reason)
-    :calm => reading.no("no activity was seen")
+    :disturbed(reason, false) => reading.no(reason)
+    :disturbed(reason, true) | :doubtful(reason) => reading.no(reason).either_way()
+    :calm => reading.no(no_activity)
   }
 }
 
-// An exit, a stop or a doubt is a disturbance: it isn't work, but it isn't quiet either.
-type Change = unknown(Text) | calm | working(Text) | disturbed(Text)
+const no_activity = "no activity was seen"
+
+type Change =
+  | unknown(Text)
+  | calm
+  | working(Text)
+  | disturbed(Text, may_have_worked: Bool)  // An exit or a stop isn't work, but nor is it quiet.
+  | doubtful(Text)                          // Rounding hides whether it was calm or working.
 
 fn Meter.sample(edit self, host: any Kernel, group: Group) -> Change {
   before = @previous.take()
@@ -157,7 +165,7 @@ fn Meter.sample(edit self, host: any Kernel, group: Group) -> Change {
 
   // One that exits as it's being read doesn't hide the others' work.
   if change is not :working(_) and lost is some(status) {
-    :disturbed("{status} exited")
+    :disturbed("{status} exited", true)
   } else {
     change
   }
@@ -202,7 +210,7 @@ fn change_between(before: Snapshot, now: Snapshot, limits: Limits) -> Change {
   claim if has_worker(before, now, limits) { result is :working(_) }
   claim if result is :working(_) { has_worker(before, now, limits) or has_reaped(before, now) }
 
-  var doubt: Text? = none
+  var doubt: Text? = none, has_stopped = false, may_have_worked = false
   for id, member in now.members {
     // Stating this makes the proof of the first claim quicker and steadier.
     invariant every key, done in now.members {
@@ -214,12 +222,17 @@ fn change_between(before: Snapshot, now: Snapshot, limits: Limits) -> Change {
 
     earlier = before.members.get(id) else return :working("{member.status} started")
     seen = activity.between(earlier.measurement, member.measurement, limits) else continue
-    if seen is not :stopped | :may_have_computed(_) { return :working("{member.status} {seen}") }
+    match seen {
+      :stopped => has_stopped = true
+      :may_have_computed(_) => may_have_worked = true
+      else => return :working("{member.status} {seen}")
+    }
+
     doubt = "{member.status} {seen}"
   }
 
   for id, member in before.members {
-    if not now.members.has(id) { return :disturbed("{member.status} exited") }
+    if not now.members.has(id) { return :disturbed("{member.status} exited", may_have_worked) }
   }
 
   // A child that lived only between two samples has either been reaped, or is a zombie.
@@ -228,8 +241,9 @@ fn change_between(before: Snapshot, now: Snapshot, limits: Limits) -> Change {
   }
 
   for id, zombie in now.zombies {
-    if not before.zombies.has(id) { return :disturbed("{zombie} exited") }
+    if not before.zombies.has(id) { return :disturbed("{zombie} exited", may_have_worked) }
   }
 
-  if doubt is some(reason) { :disturbed(reason) } else { :calm }
+  reason = doubt else return :calm
+  if has_stopped { :disturbed(reason, may_have_worked) } else { :doubtful(reason) }
 }

@@ -63,12 +63,8 @@ pub fn FileWatch.is_opened(
   claim if succeeds { (result.truth is :never_again) == group.is_gone() }
 
   if group.members().is_empty() { return group.nobody_left() }
-  match @holder(host, group, edit family, edit strays, census, path) {
-    :member(_) | :mapper(_) => reading.yes()
-    :stray(stray) => group.unsure_of(stray)
-    :unknown => group.unsure()
-    :nobody => reading.no(if @has_existed { "{path} isn't open" } else { "{path} doesn't exist" })
-  }
+  holder = @holder(host, group, edit family, edit strays, census, path)
+  @is_held(holder, group, path)
 }
 
 pub fn FileWatch.is_closed(
@@ -97,20 +93,27 @@ pub fn FileWatch.is_closed(
     (result.truth is :never_again) == (group.is_gone() and not @has_existed)
   }
 
-  match @holder(host, group, edit family, edit strays, census, path) {
-    :member(holder) => return reading.no("{holder} has it open")
-    :mapper(holder) => return reading.no("{holder} has it mapped into memory")
+  holder = @holder(host, group, edit family, edit strays, census, path)
+  @is_held(holder, group, path).negated()
+}
+
+fn FileWatch.is_held(self, holder: Holder, group: Group, path: Str) -> Reading {
+  match holder {
+    :member(member) => return reading.yes("{member} has it open")
+    :mapper(member) => return reading.yes("{member} has it mapped into memory")
     :stray(stray) => return group.unsure_of(stray)
     :unknown => return group.unsure()
-    :nobody => if @has_existed { return reading.yes() }
+    :nobody => {}
+  }
+
+  is_gone = group.root is none and group.members().is_empty()
+  if @has_existed {
+    return if is_gone { group.nobody_left() } else { reading.no("{path} isn't open") }
   }
 
   // The path may be mistyped, so it doesn't count as closed.
-  if group.root is none and group.members().is_empty() {
-    return reading.never_again("{group.subject.target} has exited, and {path} was never seen")
-  }
-
-  reading.no("{path} doesn't exist")
+  if not is_gone { return reading.no("{path} doesn't exist").either_way() }
+  reading.never_again("{group.subject.target} has exited, and {path} was never seen").either_way()
 }
 
 type Holder = member(Status) | mapper(Status) | nobody | stray(Status) | unknown

@@ -89,12 +89,15 @@ pub fn PortWatch.has_role(
 
   if group.root is none and group.members().is_empty() { return group.nobody_left() }
   found = @search(host, group, edit family, edit strays, census, role, port)
-  if found.survey.shows(role, port) { return reading.yes() }
-  lack = found.survey.lack(role)
-  if found.doubt is some(doubt) {
-    return reading.missing("{lack}; {doubt.answer(group).reason}")
-  }
+  if found.survey.shows(role, port) { return reading.yes(found.survey.example(role, port)) }
+  doubt = found.doubt else return lacking(group, found.survey, role)
+  reading.missing("{found.survey.lack(role)}; {doubt.answer(group).reason}")
+}
 
+// Whether the group has the role, once it's sure that no member does.
+fn lacking(group: Group, survey: Survey, role: Role) -> Reading {
+  if group.root is none and group.members().is_empty() { return group.nobody_left() }
+  lack = survey.lack(role)
   reading.no(if group.members().is_empty() { "{lack}; {group.nobody_left().reason}" } else { lack })
 }
 
@@ -124,7 +127,8 @@ pub fn PortWatch.is_drained(
 
   found = @search(host, group, edit family, edit strays, census, :serving, port)
   if found.survey.shows(:serving, port) { return reading.no(found.survey.load(port)) }
-  if found.doubt is some(doubt) { doubt.answer(group) } else { reading.yes() }
+  if found.doubt is some(doubt) { return doubt.answer(group) }
+  lacking(group, found.survey, :serving).negated()
 }
 
 // How often, and for how long, a group that's running is looked at.

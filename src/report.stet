@@ -175,7 +175,7 @@ fn Writer.why(self, index: Size, is_met: Bool, place: Place) -> Text {
     (:current, :yes) if not is_met => "it holds, but only counts from the next sample"
     (:current, :yes) if place.is_timed and @journal.lapses.get(index) is some(lapse) =>
       "at {duration_text(lapse.time)}, {lapse.reason}"
-    (:current, _) | (:later, :never_again) => reading.reason
+    (:current, :no | :missing | :never_again) | (:later, :never_again) => reading.reason
     else => ""
   }
 }

@@ -118,15 +118,21 @@ pub fn Survey.load(self, port: Port) -> Text {
   listeners = Map.of(@backlogged(port), listener => (listener.inode, listener)).values()
   callers = @sockets.filter(socket => listeners.any(listener => is_waiting_at(socket, listener)))
   waiting = min(listeners.sum(listener => queued(listener)), Set.of(callers).size)
-  example = if open.first() is some(connection) {
-    client = Endpoint { ..connection.far, address: connection.far.address.unmapped() }
-    "{@holders[connection.inode]} has a connection from {client}"
-  } else {
-    "{@holders[listeners[0].inode]} has the listener"
-  }
-
   open_count = Set.of(open.map(socket => socket.inode)).size
-  "{open_count} open and {waiting} waiting to be accepted; {example}"
+  "{open_count} open and {waiting} waiting to be accepted; {@example(:serving, port)}"
+}
+
+// Names a member that has the role. There has to be one.
+pub fn Survey.example(self, role: Role, port: Port) -> Text {
+  socket = @sockets.first_where(socket => gives(socket, role, port) and @owns(socket))
+    else return "{@holders[@backlogged(port)[0].inode]} has the listener"
+  member = @holders[socket.inode]
+  peer = Endpoint { ..socket.far, address: socket.far.address.unmapped() }
+  match role {
+    :listening => "{member} is listening on it"
+    :serving => "{member} has a connection from {peer}"
+    :connected => "{member} has a connection to {peer}"
+  }
 }
 
 // Says why the group doesn't have the role.

@@ -76,3 +76,12 @@ test "the load counts each of the group's connections once" {
   expect survey_of(own[..1], others).load(80)
     == "0 open and 1 waiting to be accepted; server (7) has the listener"
 }
+
+test "an example of a role names the member that has it" {
+  own = [socket(5, :listening(0), 80), socket(6, :established, 4000, 80)]
+  var found = survey_of([socket(4, :listening(0), 81)] + own, [socket(3, :listening(0), 80)])
+  found.holders[4] = Status { ..server, name: "other" }
+  found.holders[6] = Status { ..server, name: "worker" }
+  expect found.example(:listening, 80) == "server (7) is listening on it"
+  expect found.example(:connected, 80) == "worker (7) has a connection to 127.0.0.1:80"
+}
