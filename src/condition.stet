@@ -30,7 +30,13 @@ pub type Test =
   | drained(Port)
 
 // A question about some processes that a single sample can answer.
-pub data Check { subject: Subject, test: Test }
+pub data Check { subject: Subject, test: Test, is_negated: Bool = false }
+
+pub fn Check.negated(self) -> Check { Check { ..self, is_negated: not @is_negated } }
+
+pub fn Check.says_exited(self) -> Bool {
+  @test == if @is_negated { :running } else { :exited }
+}
 
 pub fn Check.is_on_family(self) -> Bool { @subject.scope is not :process }
 
@@ -71,7 +77,9 @@ Test is Shown {
 }
 
 Check is Shown {
-  fn text(self) -> Text { "{@subject.scope.prefix}{@subject.target} {@test}" }
+  fn text(self) -> Text {
+    "{@subject.scope.prefix}{@subject.target} {if @is_negated { "not " } else { "" }}{@test}"
+  }
 }
 
 // Writes a duration to the millisecond, as it would be typed.

@@ -106,7 +106,7 @@ fn needs(condition: Condition, checks: [Check], settled: Settled) -> Set<Check>
 
 // Children that have all exited may be followed by others, so that doesn't last.
 fn is_lasting(check: Check) -> Bool {
-  check.test is :exited and check.subject.scope is not :children
+  check.test is :exited and not check.is_negated and check.subject.scope is not :children
 }
 
 fn rule_out(excluded: Check, holds: fn(Check) -> Bool) {
@@ -121,6 +121,7 @@ fn opposites(check: Check) -> List<Check> {
     every now: World { not (now.allows(check) and now.allows(opposite)) }
   }
 
+  if check.is_negated { return [] }
   subject = check.subject
   tree = Subject { ..subject, scope: :tree }
   var found: List<Check> = [exit_of(subject, subject.scope), exit_of(subject, :tree)]

@@ -24,6 +24,8 @@ import ./waiting { Outcome, Schedule }
 // - tests:    quiet, busy, running, exited, opened FILE, closed FILE
 // - of TCP:   listening PORT, serving PORT, drained PORT, connected PORT
 //
+// Put not before a test to wait until it's false, as in: tree of worker not connected 5432
+//
 // Combine checks with these, from the tightest to the loosest, or group them with ( and ):
 // - A for 10s   A has held without a break
 // - A and B     both at once

@@ -21,7 +21,10 @@ test "an option that's out of range exits with 2" with scenarios {
 }
 
 test "the help describes conditions" with scenarios {
-  with_tool(() => { expect run_command("--help").stdout.contains("A then B") })
+  with_tool(() => {
+    help = run_command("--help").stdout
+    expect help.contains("A then B") and help.contains("not before a test")
+  })
 }
 
 test "a condition that contradicts itself exits with 3 at once" with scenarios {
@@ -41,6 +44,17 @@ test "a port check may be mistaken, or contradict another check" with scenarios 
 
     for line in ["7 listening 0", "7 listening 65536", "7 drained http", "7 connected"] {
       expect run_command(line).stderr.starts_with("settle: expected a port from 1 to 65535")
+      expect run_command(line).exit_code == 2
+    }
+  })
+}
+
+test "a not that's out of place exits with 2" with scenarios {
+  with_tool(() => {
+    for line in [
+      "7 not", "7 not not running", "7 not listening", "not 7 running", "not running",
+      "not ( 7 running )", "7 not ( running )", "7 not for 1s", "7 running not",
+    ] {
       expect run_command(line).exit_code == 2
     }
   })

@@ -10,14 +10,15 @@ import ./reading { Reading }
 import ./strays { Strays }
 
 pub type FileWatch {
+  is_two_sided: Bool,  // A check with `not` goes by its readings.
   has_existed: Bool = false,
   followed: Map<Inode, File> = Map(),  // As the previous sample saw them.
 }
 
-pub fn FileWatch.new() -> FileWatch {
+pub fn FileWatch.new(is_two_sided: Bool = false) -> FileWatch {
   claim not result.has_existed
 
-  FileWatch {}
+  FileWatch { is_two_sided }
 }
 
 spec fn saw_file_at(path: Str) -> Bool {
@@ -62,8 +63,14 @@ pub fn FileWatch.is_opened(
   claim if succeeds and result.truth is :yes { not group.members().is_empty() }
   claim if succeeds { (result.truth is :never_again) == group.is_gone() }
 
-  if group.members().is_empty() { return group.nobody_left() }
-  holder = @holder(host, group, edit family, edit strays, census, path)
+  // With no members, only `not opened` needs to know whether the file is there.
+  if group.members().is_empty() and not @is_two_sided { return group.nobody_left() }
+  holder = @holder(host, group, edit family, edit strays, census, path) catch e {
+    // A path that can't be read mustn't keep a wait going for processes that are all gone.
+    if group.is_running().truth is not :never_again { fail e }
+    :nobody
+  }
+
   @is_held(holder, group, path)
 }
 

@@ -4,7 +4,7 @@
 //   alternatives = conjunction { "or" conjunction }
 //   conjunction  = timed { "and" timed }
 //   timed        = ( check | "(" sequence ")" ) [ "for" DURATION ]
-//   check        = [ ( "children" | "tree" ) "of" ] ( NAME | PID ) test
+//   check        = [ ( "children" | "tree" ) "of" ] ( NAME | PID ) [ "not" ] test
 //   test         = "quiet" | "busy" | "running" | "exited" | ( "opened" | "closed" ) FILE
 //                | ( "listening" | "serving" | "drained" | "connected" ) PORT
 import time
@@ -82,9 +82,10 @@ fn Parser.group(edit self) -> Condition {
 
 fn Parser.check(edit self) -> Condition {
   subject = @subject()
+  is_negated = @eat("not")
   test = @test()
   next_position = @positions.size
-  :check(@positions.get_or_insert(Check { subject, test }, next_position))
+  :check(@positions.get_or_insert(Check { subject, test, is_negated }, next_position))
 }
 
 fn Parser.test(edit self) -> Test {
@@ -124,7 +125,7 @@ fn Parser.subject(edit self) -> Subject {
 }
 
 const keywords: List<Text> = [
-  "(", ")", "and", "or", "then", "for", "of", "quiet", "busy", "running", "exited", "opened",
+  "(", ")", "and", "or", "then", "for", "of", "not", "quiet", "busy", "running", "exited", "opened",
   "closed", "listening", "serving", "drained", "connected",
 ]
 

@@ -95,3 +95,17 @@ test "a port test needs its port, and isn't a process's name" {
   expect parse(["7", word]) fails SyntaxError { expected: "a port from 1 to 65535", found: none }
   expect parse([word, "exited"]) fails SyntaxError { expected: "a process name or ID", found: word }
 }
+
+test "not belongs to the one check whose test it stands before" {
+  subject = each("7", "children of old", "tree of 7", "tree")
+  tests: List<Text> = ["quiet", "busy", "running", "exited", "opened not", "closed not"]
+  word = each(tests + port_tests.map(name => "{name} 80"))
+  (plain, negated) = ("{subject} {word}", "{subject} not {word}")
+  expect reads_as("{negated} for 2s and {plain}") == "(({negated} for 2s) and {plain})"
+  expect plan_of("{plain} or {negated}").checks.map(check => check.is_negated) == [false, true]
+}
+
+test "not isn't a process's name" {
+  expect reads_as("{each("", "tree of", "children of")} not running")
+    == "expected a process name or ID, but found \"not\""
+}

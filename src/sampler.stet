@@ -17,11 +17,12 @@ import ./strays { Strays }
 // One check, and what it remembers of earlier samples.
 type Probe {
   check: Check,
+  is_two_sided: Bool,  // The plan has this check with `not`, and perhaps without it too.
   found: Found,
   meter: Meter,
   family: Family,
   strays: Strays,
-  file: FileWatch = FileWatch(),
+  file: FileWatch,
   port: PortWatch = PortWatch(),
   last_word: Reading? = none,
 }
@@ -47,14 +48,18 @@ pub fn Sampler.new(
 ) -> Sampler {
   claim result.checks() == checks
 
+  denied = Set.of(checks.filter(check => check.is_negated).map(check => check.negated()))
   probes = checks.map(check => {
     found = targets.get(check.subject.target) else panic("every check's target was looked up")
+    is_two_sided = check.is_negated or denied.has(check)
     Probe {
       check,
+      is_two_sided,
       found,
       meter: Meter(limits),
       family: Family(root_pid(check.subject.target, found)),
       strays: Strays(if found is :running(status) { status } else { none }),
+      file: FileWatch(is_two_sided),
     }
   })
 
@@ -86,8 +91,18 @@ pub fn Sampler.read(edit self, host: any Kernel) -> List<Reading> {
     none
   }
 
-  var readings = List<Reading>()
-  for index, edit probe in @probes { readings.push(probe.read(host, roots[index], census)) }
+  // A check and its negation share one reading, as a process may change between two.
+  var readings = List<Reading>(), shared = Map<Check, Reading>()
+  for index, edit probe in @probes {
+    if probe.is_two_sided and shared.get(probe.check.negated()) is some(reverse_reading) {
+      readings.push(probe.keep(reverse_reading.negated()))
+      continue
+    }
+
+    answer = probe.read(host, roots[index], census)
+    if probe.is_two_sided { shared[probe.check] = answer }
+    readings.push(answer)
+  }
 
   readings
 }
@@ -226,6 +241,12 @@ fn Probe.read(
     reading.unreadable(e)
   }
 
+  @keep(if @check.is_negated { answer.negated() } else { answer })
+}
+
+// Returns the answer, unless an earlier one ruled the check out.
+fn Probe.keep(edit self, take answer: Reading) -> Reading {
+  if @last_word is some(final) { return final }
   if answer.truth is :never_again { @last_word = answer }
   answer
 }
@@ -251,6 +272,7 @@ fn Probe.keep_following(edit self, root: Attempt<Status?>, census: Census) {
   _ = @strays.take_in(members, census)
 }
 
+// Answers the check's test, apart from any `not`.
 fn Probe.answer(
   edit self,
   host: any Kernel,
@@ -258,8 +280,13 @@ fn Probe.answer(
   census: Attempt<Census>?,
 ) -> Reading {
   // The name may be mistyped, so nothing more is assumed about it than that it isn't running.
-  if @found is :unknown_name and @check.test is not :exited {
-    return reading.never_again("no process is named {@check.subject.target}")
+  if @found is :unknown_name and not @check.says_exited() {
+    unnamed = reading.never_again("no process is named {@check.subject.target}")
+    return match @check.test {
+      :running => unnamed
+      :exited => unnamed.negated()
+      else => unnamed.either_way()
+    }
   }
 
   // This comes before the census is used, so that a failed one can't keep the wait going.

@@ -154,3 +154,39 @@ test "a family is all that's below its root but settle, wherever that is" (paren
   found = probe.group(host, probe.root(host), Census(host)).members()
   expect found.map(member => member.id.pid).sorted() == below.filter(pid => pid != own_pid).sorted()
 }
+
+test "a check and its negation aren't both true, whenever the process changes during a sample" {
+  word = each(
+    "running",
+    "exited",
+    "quiet",
+    "busy",
+    "opened data.csv",
+    "closed data.csv",
+    "listening 80",
+    "serving 80",
+    "drained 80",
+    "connected 80",
+  )
+  subject = each("7", "tree of 7")
+  line =
+    each("{subject} {word} or {subject} not {word}", "{subject} not {word} or {subject} {word}")
+  checks = parser.parse(line.words().map(part => "{part}")).checks
+  change = each(5..30) * 1ms
+  active = each(during(0s, change), during(change))
+  own = [socket(5, :listening(0), 80), socket(6, :established, 80, 80)]
+  sockets = own.map(held => lease(held, active.start, active.end))
+  script = Script {
+    pid: 7,
+    life: during(0s, change * 2),
+    computes: [active],
+    holds: [active],
+    sockets,
+  }
+
+  host = FakeKernel.new([script], lag: 1ms)
+  var sampler =
+    Sampler(checks, Register(host, checks), lookup.find_targets(host, checks), Limits {})
+  counts = List.filled_by(60, _ => sampler.read(host).count(answer => answer.truth is :yes))
+  expect counts.max() == 1 and counts.last() == 1
+}

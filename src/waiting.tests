@@ -611,3 +611,112 @@ test "brief connections hold up their own port alone, however few looks a sample
   expect 9s <= drained_beside(80, lag) <= 11s
   expect drained_beside(81, lag) < 9s
 }
+
+test "not reverses a test of the subject as a whole, and its report names a member" {
+  worker = Script { pid: 8, name: "worker", parent: 7, life: during(0s, 4s) }
+  active = on_port_80(Script { ..worker, computes: [during(0s)], holds: [during(0s)] })
+  scripts = [Script { pid: 7 }, active]
+  (word, reason) = each(
+    ("busy", "used 100% of a CPU"),
+    ("opened data.csv", "has it open"),
+    ("listening 80", "is listening on it"),
+    ("serving 80", "has a connection from 127.0.0.1:80"),
+    ("connected 80", "has a connection to 127.0.0.1:80"),
+  )
+
+  line = "{each("tree", "children")} of 7 not {word}"
+  expect explanation(line, scripts, 2s)
+    == "timed out after 2s\n  unmet  {line}: worker (8) {reason}"
+  expect run("{line} for 2s", scripts) == (:met, 6s)
+  expect run("7 not {word} and 8 busy", scripts) == (:met, 1s)
+  expect explanation("children of 7 not running", scripts, 2s)
+    .ends_with("worker (8) is still running")
+}
+
+test "not before one of two opposite tests is the other" {
+  (one, other) = each(
+    ("running", "exited"),
+    ("opened data.csv", "closed data.csv"),
+    ("opened x", "closed x"),
+    ("serving 80", "drained 80"),
+  )
+  (negated, plain) = each((one, other), (other, one))
+  subject = each("7", "children of 7", "tree of 7", "9", "improter")
+  root = job(7, shell.pid, during(0s, 3s))
+  child = Script { ..job(8, 7, during(1s, 6s)), holds: [during(2s, 5s)] }
+  extra: List<Script> = each(
+    [],
+    [job(20, 1, during(0.5s, 9s))],
+    [Script { ..job(21, 7, during(0s, 9s)), hidden: [during(1s)] }],
+  )
+  scripts = extra + [shell, root, on_port_80(child, 2s, 5s)]
+  span = each("", "for 2s", "for 8s")
+  expect run("{subject} not {negated} {span}", scripts) == run("{subject} {plain} {span}", scripts)
+}
+
+const member_tests: List<Text> = [
+  "running", "quiet", "busy", "opened data.csv", "listening 80", "serving 80", "connected 80",
+]
+
+const absence_tests: List<Text> = ["exited", "closed data.csv", "drained 80"]
+
+test "once a subject is gone, a check with not holds for good or is impossible" {
+  subject = each("7", "children of 7", "tree of 7")
+  scripts = [Script { pid: 7, life: during(0s, 3s) }]
+  for word in member_tests {
+    expect run("7 exited then {subject} not {word} for 2s", scripts) == (:met, 6s)
+  }
+
+  for word in absence_tests {
+    expect run("{subject} not {word} for 9s", scripts) == (:impossible, 3s)
+  }
+}
+
+test "not doesn't turn a missing sample into a true one" {
+  line = "children of 7 not {each(member_tests + absence_tests)} for 2s"
+  root = job(7, shell.pid, during(0s))
+  expect run(line, [Script { ..root, hidden: [during(0.5s)] }]).0 == :too_late(2s)
+  expect run(line, [shell, root, job(20, 1, during(0.5s))]).0 == :too_late(2s)
+  expect in_a_storm(line, [root]).verdict == :too_late(2s)
+}
+
+test "not doesn't let a mistyped name or path release a script" {
+  for word in member_tests + absence_tests {
+    verdict: Verdict = if word == "running" { :met } else { :impossible }
+    expect run("improter not {word}", [Script { pid: 7 }]) == (verdict, 0s)
+  }
+
+  expect explanation("7 not {each("opened", "closed")} dtaa.csv", [Script { pid: 7 }])
+    .ends_with("dtaa.csv doesn't exist")
+}
+
+test "not busy and not quiet compare two samples, and a stopped process meets both" {
+  worker = [Script { pid: 7, computes: [during(0s, 2s), during(4.2s, 4.3s)] }]
+  expect run("7 not quiet", worker) == (:met, 1s)
+  expect run("7 not busy", worker) == (:met, 3s)
+  expect run("7 not busy for 2s", worker) == (:met, 8s)
+  expect run("7 not quiet", [Script { pid: 7 }]) == (:timed_out, 60s)
+  expect run("7 not quiet and 7 not busy", [Script { pid: 7, stopped: [during(0s)] }]) == (:met, 1s)
+}
+
+test "a member that exits before it's read may have been busy" {
+  scripts = [
+    Script { pid: 7, delay: 100ms },
+    Script { pid: 8, parent: 7, life: during(0s, 1.15s), computes: [during(0s)] },
+  ]
+
+  expect run("tree of 7 not busy", scripts) == (:met, 2.3s)
+}
+
+test "a check and its negation each keep their meaning when a condition has both" {
+  word = each(member_tests + absence_tests)
+  subject = each("7", "tree of 7", "9", "improter")
+  (plain, negated) = ("{subject} {word}", "{subject} not {word}")
+  (wanted, other) = each((plain, negated), (negated, plain))
+  active = [during(1s, 5s)]
+  scripts = [
+    on_port_80(Script { pid: 7, life: during(0s, 9s), computes: active, holds: active }, 1s, 5s),
+  ]
+  line = "{wanted} for {each("2s", "20s")}"
+  expect run("{other} and 99 running or {line}", scripts) == run(line, scripts)
+}
