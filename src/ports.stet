@@ -12,14 +12,18 @@ import ./survey { Survey, counts }
 
 // What a check remembers of earlier samples, as one may not have time to look often enough.
 pub type PortWatch {
+  is_two_sided: Bool,         // A check with `not` goes by its readings.
   has_churned: Bool = false,  // The members' descriptors have come and gone unidentified.
   clean: Streak = Streak {},
 }
 
-// How much has been read since the last sign that a member was serving.
+// How much has been read since the last sign that a member had the role.
 data Streak { looks: Int = 0, sweeps: Int = 0 }
 
-pub fn PortWatch.new() -> PortWatch { PortWatch {} }
+pub fn PortWatch.new(is_two_sided: Bool = false) -> PortWatch { PortWatch { is_two_sided } }
+
+// Whether overlooking a socket could release a script, and not just hold it up.
+fn PortWatch.must_be_sure(self, role: Role) -> Bool { role is :serving or @is_two_sided }
 
 // Why the members may have more sockets than a survey shows.
 type Doubt =
@@ -29,12 +33,14 @@ type Doubt =
   | traffic
   | hurried
 
-fn Doubt.answer(self, group: Group) -> Reading {
+fn Doubt.answer(self, group: Group, role: Role) -> Reading {
   match self {
     :incomplete => group.unsure()
     :stray(stray) => group.unsure_of(stray)
-    :parcel =>
-      reading.missing("a connection may have been sent to a member that has yet to receive it")
+    :parcel => {
+      kind = if role is :listening { "listener" } else { "connection" }
+      reading.missing("a {kind} may have been sent to a member that has yet to receive it")
+    }
     :traffic => reading.missing("connections were coming and going too fast to count")
     :hurried =>
       reading.missing("a member is running, and its sockets have yet to be read often enough")
@@ -91,7 +97,7 @@ pub fn PortWatch.has_role(
   found = @search(host, group, edit family, edit strays, census, role, port)
   if found.survey.shows(role, port) { return reading.yes(found.survey.example(role, port)) }
   doubt = found.doubt else return lacking(group, found.survey, role)
-  reading.missing("{found.survey.lack(role)}; {doubt.answer(group).reason}")
+  reading.missing("{found.survey.lack(role)}; {doubt.answer(group, role).reason}")
 }
 
 // Whether the group has the role, once it's sure that no member does.
@@ -127,7 +133,7 @@ pub fn PortWatch.is_drained(
 
   found = @search(host, group, edit family, edit strays, census, :serving, port)
   if found.survey.shows(:serving, port) { return reading.no(found.survey.load(port)) }
-  if found.doubt is some(doubt) { return doubt.answer(group) }
+  if found.doubt is some(doubt) { return doubt.answer(group, :serving) }
   lacking(group, found.survey, :serving).negated()
 }
 
@@ -174,7 +180,7 @@ fn PortWatch.search(
     is_careful = survey.has_candidate(role, port)
     naps = if is_careful { read_naps(host, members) } else { none }
     var look = Look {}
-    if is_careful and role is :serving {
+    if is_careful and @must_be_sure(role) {
       look.tcp_inodes = Set.of(survey.sockets.map(socket => socket.inode))
     }
 
@@ -198,11 +204,11 @@ fn PortWatch.search(
     if round == 0 {
       // A socket that the table lacks may have been skipped, and be on this port.
       is_plain = not look.has_lost_one and not survey.has_unidentified(previous)
-      if is_plain and not survey.has_candidate(role, port) { break }
+      if is_plain and @has_nothing_to_find(survey, role, port) { break }
       continue
     }
 
-    if look.has_parcel and survey.has_connection(port) {
+    if look.has_parcel and survey.anyone_has(role, port) {
       doubt = doubt else :parcel
       @clean = Streak {}
     }
@@ -211,12 +217,19 @@ fn PortWatch.search(
       return Finding { survey, doubt }
     }
 
-    if role is :serving and survey.has_traffic(earlier, port) {
+    has_traffic = match role {
+      :listening => false
+      :serving => survey.has_traffic(earlier, port)
+      :connected =>
+        @is_two_sided and survey.has_unidentified(previous) and survey.has_new_call(earlier, port)
+    }
+
+    if has_traffic {
       doubt = doubt else :traffic
       @clean = Streak {}
     }
 
-    if not is_careful and not survey.has_candidate(role, port) { break }
+    if not is_careful and @has_nothing_to_find(survey, role, port) { break }
     limit = if @owes_looks(survey, role, port) { owing_patience } else { patience }
     if Clock.monotonic() - began > limit { break }
   }
@@ -225,14 +238,18 @@ fn PortWatch.search(
   Finding { survey, doubt }
 }
 
-// Whether a group that's running could be serving, and have been missed by bad luck so far. An
+fn PortWatch.has_nothing_to_find(self, survey: Survey, role: Role, port: Port) -> Bool {
+  not survey.has_candidate(role, port) and not @owes_looks(survey, role, port)
+}
+
+// Whether a group that's running could have the role, and have been missed by bad luck so far. An
 // unbroken run of connections, each briefer than a read of the table, escapes one look in three.
 // One that keeps moving is in the table, but can escape most sweeps, and so pass for a stranger's.
 fn PortWatch.owes_looks(self, survey: Survey, role: Role, port: Port) -> Bool {
-  if role is not :serving { return false }
+  if not @must_be_sure(role) { return false }
   sweeps_needed = if @has_churned { 2 * most_sweeps } else { most_sweeps / 2 }
-  (@has_churned and @clean.looks < most_looks and survey.shows(:listening, port))
-    or (@clean.sweeps < sweeps_needed and survey.has_connection(port))
+  (@has_churned and @clean.looks < most_looks and survey.could_have_briefly(role, port))
+    or (@clean.sweeps < sweeps_needed and survey.anyone_has(role, port))
 }
 
 // None if any of them is running.

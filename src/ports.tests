@@ -1,14 +1,20 @@
-// However a connection's moves fall among a sample's reads, its port isn't drained.
+// However a connection's moves fall among a sample's reads, its port isn't drained. Nor does a
+// socket that moves meet a check with `not`.
 import ./condition { Subject }
 import ./fake_kernel { FakeKernel, Lease, Script, during, lease, socket }
 import ./progress { Truth }
+import ./tcp { Socket }
 
-// One sample of process 7 and its child 8.
-fn drained(scripts: [Script], lag: Duration = 1ms) -> Truth {
+fn tree_of_7(scripts: [Script]) -> Group {
   still = FakeKernel.new(scripts)
   subject = Subject { scope: :tree, target: :id(7) }
   child = still.status(8) else panic("it's running")
-  group = Group { subject, root: still.status(7), descendants: [child], is_complete: true }
+  Group { subject, root: still.status(7), descendants: [child], is_complete: true }
+}
+
+// One sample of process 7 and its child 8.
+fn drained(scripts: [Script], lag: Duration = 1ms) -> Truth {
+  group = tree_of_7(scripts)
   host = FakeKernel.new(scripts, lag)
   var watch = PortWatch(), family = Family(7), strays = Strays(none)
   watch.is_drained(host, group, edit family, edit strays, none, 80).truth
@@ -107,4 +113,70 @@ test "a connection that has been sent to a member holds up its own port alone" {
     Lease { ..sent, is_received: false },
   ]
   expect drained(scripts) == if port == 80 and scripts[receiver].pid != 9 { :missing } else { :yes }
+}
+
+// One sample of `tree of 7 not ROLE 80`.
+fn lacks(role: Role, scripts: [Script], lag: Duration = 1ms) -> Truth {
+  group = tree_of_7(scripts)
+  host = FakeKernel.new(scripts, lag)
+  var watch = PortWatch(is_two_sided: true), family = Family(7), strays = Strays(none)
+  watch.has_role(host, group, edit family, edit strays, none, role, 80).opposite
+}
+
+fn socket_for(role: Role, port: u16) -> Socket {
+  match role {
+    :listening => socket(6, :listening(0), port)
+    :serving => socket(6, :established, port, 4000)
+    :connected => socket(6, :established, 4000, port)
+  }
+}
+
+test "a role isn't lost while its socket is passed in step with a sample's reads" {
+  var scripts = pair()
+  (role, stay, first) = (each(Role.all), each(1..=12) * 10ms, each(0, 1))
+  for turn in 0..200 {
+    held = lease(socket_for(role, 80), turn * stay, (turn + 1) * stay)
+    scripts[(first + turn) % 2].sockets.push(held)
+  }
+
+  expect lacks(role, scripts, each(1ms, 10ms, 20ms, 30ms)) is :no | :missing
+}
+
+test "a role isn't lost while its socket is on the way to a member" {
+  var scripts = pair() + [Script { pid: 9 }]
+  (role, receiver, port) = (each(Role.all), each(0..3), each(80, 81))
+  scripts[receiver].sockets = [Lease { ..lease(socket_for(role, u16(port))), is_received: false }]
+  expect lacks(role, scripts)
+    == if port == 80 and scripts[receiver].pid != 9 { :missing } else { :yes }
+}
+
+// A new connection to the port takes the place of the last one each millisecond.
+fn brief_calls(port: u16) -> List<Lease> {
+  List.filled_by(400, turn => {
+    call = socket(10 + turn, :established, u16(4000 + turn), port)
+    lease(call, turn * 1ms, (turn + 1) * 1ms)
+  })
+}
+
+test "brief connections to a port keep a member from being not connected to that one alone" {
+  var scripts = pair()
+  port: u16 = each(80, 81)
+  scripts[each(0, 1)].sockets = brief_calls(port)
+  expect lacks(:connected, scripts) == if port == 80 { :missing } else { :yes }
+}
+
+test "brief connections to a port are noticed even if the first few tables skip them" {
+  var scripts = pair()
+  skipped = each(1..=10) * 5ms
+  scripts[0].sockets =
+    brief_calls(80).map(call => Lease { ..call, is_listed: call.period.start > skipped })
+  expect lacks(:connected, scripts) == :missing
+}
+
+test "a stranger's sockets don't keep a family from lacking a role, even while it's running" {
+  var scripts = pair()
+  role = each(Role.all)
+  if each(true, false) { scripts[0].computes = [during(0s)] }
+  stranger = Script { pid: 9, sockets: brief_calls(80) + [lease(socket_for(role, 80))] }
+  expect lacks(role, scripts + [stranger]) == :yes
 }

@@ -23,7 +23,7 @@ type Probe {
   family: Family,
   strays: Strays,
   file: FileWatch,
-  port: PortWatch = PortWatch(),
+  port: PortWatch,
   last_word: Reading? = none,
 }
   claim if @last_word is some(final) { final.truth is :never_again }
@@ -60,6 +60,7 @@ pub fn Sampler.new(
       family: Family(root_pid(check.subject.target, found)),
       strays: Strays(if found is :running(status) { status } else { none }),
       file: FileWatch(is_two_sided),
+      port: PortWatch(is_two_sided),
     }
   })
 

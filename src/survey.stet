@@ -88,9 +88,25 @@ pub fn Survey.has_unidentified(self, earlier: Survey) -> Bool {
   @holders.any((inode, _) => not earlier.holders.has(inode) and not listed.has(inode))
 }
 
-// Whether anyone at all has a connection on the port, or has one waiting.
-pub fn Survey.has_connection(self, port: Port) -> Bool {
-  @on_port(port).any(socket => socket.state is :unaccepted | :established | :half_open)
+// Whether anyone at all has the role, be it a member or a stranger.
+pub fn Survey.anyone_has(self, role: Role, port: Port) -> Bool {
+  @sockets.any(
+    socket => gives(socket, role, port)
+      or (role is :serving and socket.near.port == port and socket.state is :unaccepted)
+  )
+}
+
+// Whether the group could have the role through connections that are too brief to be listed.
+pub fn Survey.could_have_briefly(self, role: Role, port: Port) -> Bool {
+  role is :connected or (role is :serving and @shows(:listening, port))
+}
+
+// Whether anyone has made a connection to the port since the earlier survey, even one that has
+// ended.
+pub fn Survey.has_new_call(self, earlier: Survey, port: Port) -> Bool {
+  calls = earlier.sockets.filter(socket => socket.far.port == port)
+  known = Set.of(calls.map(socket => (socket.near, socket.far)))
+  @sockets.any(socket => socket.far.port == port and not known.has((socket.near, socket.far)))
 }
 
 // Whether a connection has come to one of the group's listeners since the earlier survey, or has

@@ -1,5 +1,5 @@
 #!/usr/bin/env python3
-"""A port that's served throughout, by connections that won't keep still."""
+"""A port that's in use throughout, by sockets that won't keep still."""
 import socket
 import subprocess
 import sys
@@ -32,15 +32,21 @@ while True:
     if pause: time.sleep(pause)
 """
 
+# Each leaves the descriptor `at`, which is all that gives the process the role.
+OPENERS = {
+    "serving": "\nat = door.accept()[0].detach(); door.close()",
+    "listening": "\nat = door.detach()",
+    "connected": "\nat = create_connection(door.getsockname()).detach(); door.close()",
+}
+
 MOVER = """
-at = door.accept()[0].detach(); door.close()
 for to in itertools.cycle([30, 20, 10]):
     os.dup2(at, to); os.close(at); at = to
 """
 
 # A parent and its child send the connection back and forth, and keep no descriptor for it meanwhile.
 PASSERS = """
-held = [door.accept()[0].detach()]; door.close()
+held = [at]
 ours, theirs = socketpair()
 if os.fork(): ours = theirs; os.close(held.pop())
 while True:
@@ -57,10 +63,10 @@ class Draining(Case):
         self.addCleanup(door.close)
         return door, door.getsockname()[1]
 
-    def start(self, door, source, **names):
-        """Runs the source with the listener as `door`."""
+    def start(self, door, source, opener="", **names):
+        """Runs the source with the listener as `door`. Returns once the opener has run."""
         preamble = ("import itertools, os, struct, time; from socket import *\n"
-                    f"door = socket(fileno=0); globals().update({names}); print(flush=True)")
+                    f"door = socket(fileno=0); globals().update({names}){opener}\nprint(flush=True)")
         process = self.spawn(sys.executable, "-c", preamble + source, stdin=door, stdout=subprocess.PIPE)
         process.stdout.readline()
         return process
@@ -78,7 +84,10 @@ class Draining(Case):
         return server, port
 
     def assert_never_drained(self, server, port):
-        waiter = self.settle(f"tree of {server.pid} drained {port}", timeout="2s", interval="2ms")
+        self.assert_never("drained", server, port)
+
+    def assert_never(self, test, process, port):
+        waiter = self.settle(f"tree of {process.pid} {test} {port}", timeout="2s", interval="2ms")
         self.assert_ends(waiter, TIMED_OUT, "unmet")
         self.doCleanups()
 
@@ -87,12 +96,35 @@ class Draining(Case):
         self.assert_never_drained(*self.serve_one(RELAY))
 
     def test_a_connection_that_moves_between_descriptors(self):
-        self.assert_never_drained(*self.serve_one(MOVER))
+        self.assert_never_drained(*self.serve_one(MOVER, opener=OPENERS["serving"]))
 
     def test_a_connection_that_is_sent_from_member_to_member(self):
         for transit, stay in [(0, 0), (0, .001), (.2, 0)]:
             with self.subTest((transit, stay)):
-                self.assert_never_drained(*self.serve_one(PASSERS, transit=transit, stay=stay))
+                self.assert_never_drained(
+                    *self.serve_one(PASSERS, opener=OPENERS["serving"], transit=transit, stay=stay))
+
+    def test_a_socket_that_keeps_moving_does_not_meet_not(self):
+        for role in ["listening", "connected"]:
+            for source, transit in [(MOVER, None), (PASSERS, 0), (PASSERS, .2)]:
+                with self.subTest((role, transit)):
+                    self.assert_never(
+                        f"not {role}", *self.serve_one(source, opener=OPENERS[role], transit=transit, stay=0))
+
+    def call_many(self, pause, abrupt):
+        door, port = self.listen()
+        self.start(door, OVERLAPPING_SERVER)
+        opener = "\npeer = create_connection(door.getsockname())"
+        return self.start(door, OVERLAPPING_CLIENT, opener, pause=pause, abrupt=abrupt), port
+
+    def test_a_client_whose_brief_connections_overlap_stays_connected(self):
+        for case in [(0, True), (.001, True), (.001, False)]:
+            with self.subTest(case):
+                self.assert_never("not connected", *self.call_many(*case))
+
+    def test_a_client_of_another_port_is_not_connected(self):
+        (client, _), (_, port) = self.call_many(.001, abrupt=True), self.listen()
+        self.assert_ends(self.settle(f"{client.pid} not connected {port} for 2s", timeout="10s"), MET)
 
     def test_brief_connections_that_overlap(self):
         for case in [(0, True), (.001, True), (.001, False)]:
