@@ -105,9 +105,7 @@ fn needs(condition: Condition, checks: [Check], settled: Settled) -> Set<Check>
 }
 
 // Children that have all exited may be followed by others, so that doesn't last.
-fn is_lasting(check: Check) -> Bool {
-  check.test is :exited and not check.is_negated and check.subject.scope is not :children
-}
+fn is_lasting(check: Check) -> Bool { check.says_exited() and check.subject.scope is not :children }
 
 fn rule_out(excluded: Check, holds: fn(Check) -> Bool) {
   if opposites(excluded).first_where(holds) is some(needed) {
@@ -121,28 +119,44 @@ fn opposites(check: Check) -> List<Check> {
     every now: World { not (now.allows(check) and now.allows(opposite)) }
   }
 
-  if check.is_negated { return [] }
   subject = check.subject
-  tree = Subject { ..subject, scope: :tree }
-  var found: List<Check> = [exit_of(subject, subject.scope), exit_of(subject, :tree)]
-  match check.test {
-    :exited | :closed(_) | :drained(_) => return []
-    :on_port(:serving, port) => found.extend([
-      Check { subject, test: :drained(port) },
-      Check { subject: tree, test: :drained(port) },
-    ])
-    :running | :on_port(:listening | :connected, _) => {}
-    :busy => found.extend([Check { subject, test: :quiet }, Check { subject: tree, test: :quiet }])
-    :opened(path) => found.extend([
-      Check { subject, test: :closed(path) },
-      Check { subject: tree, test: :closed(path) },
-    ])
-    :quiet => if subject.scope is :tree { found.push(exit_of(subject, :process)) }
+  (root, tree) = (Subject { ..subject, scope: :process }, Subject { ..subject, scope: :tree })
+  test = (if check.is_negated { antonym(check.test) } else { check.test }) else return []
+  if test is :exited | :closed(_) | :drained(_) { return [] }
+  var found = denials(subject, :running)
+  if subject.scope is not :tree { found.append(denials(tree, :running)) }
+  if test is :running { return found }
+
+  // What's true of a part of a tree is true of the tree, except that quiet goes the other way.
+  found.append(denials(subject, test))
+  match (test, subject.scope) {
+    (:quiet, :tree) => found.append(denials(root, :running) + denials(root, :quiet))
+    (:quiet, _) | (_, :tree) => {}
+    else => found.append(denials(tree, test))
+  }
+
+  if test is :busy {
+    found.extend([Check { subject, test: :quiet }, Check { subject: tree, test: :quiet }])
   }
 
   found
 }
 
-fn exit_of(subject: Subject, scope: Scope) -> Check {
-  Check { subject: Subject { ..subject, scope }, test: :exited }
+// The ways to say that the test is false of the subject.
+fn denials(subject: Subject, test: Test) -> List<Check> {
+  negated = Check { subject, test, is_negated: true }
+  if antonym(test) is some(other) { [Check { subject, test: other }, negated] } else { [negated] }
+}
+
+// The test that says what this one does with `not`, if there is one.
+fn antonym(test: Test) -> Test? {
+  match test {
+    :running => :exited
+    :exited => :running
+    :opened(path) => :closed(path)
+    :closed(path) => :opened(path)
+    :on_port(:serving, port) => :drained(port)
+    :drained(port) => :on_port(:serving, port)
+    :quiet | :busy | :on_port(:listening | :connected, _) => none
+  }
 }

@@ -69,14 +69,16 @@ fn all_checks() -> List<Check> {
     :on_port(:connected, 80),
     :drained(80),
   ]
-  Scope.all.flat_map(scope => tests.map(test => Check {
+  plain = Scope.all.flat_map(scope => tests.map(test => Check {
     subject: Subject { scope, target: :id(7) },
     test,
   }))
+
+  plain.flat_map(check => [check, check.negated()])
 }
 
 // A process that works, holds the file or serves the port, in either half of a scene or in neither.
-// It's always listening and connected, as no check needs it not to be.
+// It's always listening and connected, which `lapses` varies.
 fn variations(script: Script, lives: [Period]) -> List<Script> {
   halves: List<List<Period>> = [[], [during(0s, 2s)], [during(2s)]]
   lasting = [lease(socket(4, :listening(0), 80)), lease(socket(5, :established, 4000, 80))]
@@ -85,6 +87,25 @@ fn variations(script: Script, lives: [Period]) -> List<Script> {
     sockets = lasting + serves.map(period => lease(served, period.start, period.end))
     Script { ..script, life, computes, holds, sockets }
   }))))
+}
+
+// A process that's listening in one half of a scene at most, or connected in one at most. It either
+// does all the rest throughout, or none of it.
+fn lapses(script: Script) -> List<Script> {
+  own = [socket(4, :listening(0), 80), socket(5, :established, 4000, 80)]
+  served = lease(socket(6, :established, 80, 4001))
+  active = Script { ..script, computes: [during(0s)], holds: [during(0s)], sockets: [served] }
+  var found: List<Script> = [script, active]
+  for base in [script, active] {
+    for half in [during(0s, 2s), during(2s)] {
+      for which in 0..2 {
+        leases = [lease(own[which], half.start, half.end), lease(own[1 - which])]
+        found.push(Script { ..base, sockets: base.sockets + leases })
+      }
+    }
+  }
+
+  found
 }
 
 // Notes each `A and B` and each `A then B` that the real sampler finds true of these processes.
@@ -129,6 +150,14 @@ test "two checks contradict each other exactly when no processes meet them" {
     }
   }
 
+  for root in lapses(Script { pid: 7 }) + lapses(Script { pid: 7, life: during(0s, 2s) }) {
+    for life in [during(0s), during(0s, 2s), during(1s)] {
+      for child in lapses(Script { pid: 8, parent: 7, life }) {
+        observe([root, child], checks, edit together, edit in_order)
+      }
+    }
+  }
+
   var misjudged = List<Text>()
   for first, one in checks {
     for second, other in checks {
@@ -145,15 +174,19 @@ type Doing = quiet | busy | stopped | exited
 type Word = quiet | busy | running | exited
 
 // A check on process 7 or 8.
-data Ask { is_of_7: Bool, word: Word }
+data Ask { is_of_7: Bool, is_negated: Bool, word: Word }
 
 type Alternatives = List<Ask> where 1 <= it.size <= 3
 type Step = List<Alternatives> where 1 <= it.size <= 3
 
+fn Ask.text(self) -> Text {
+  "{if @is_of_7 { 7 } else { 8 }} {if @is_negated { "not" } else { "" }} {@word}"
+}
+
 fn step_text(step: Step) -> Text {
   step
     .map(alternatives => {
-      asks = alternatives.map(ask => "{if ask.is_of_7 { 7 } else { 8 }} {ask.word}")
+      asks = alternatives.map(ask => ask.text())
       "( {asks.join(" or ")} )"
     })
     .join(" and ")
@@ -164,7 +197,8 @@ fn ways_to_meet(step: Step) -> List<(Doing, Doing)> {
   pairs = Doing.all.flat_map(seven => Doing.all.map(eight => (seven, eight)))
   pairs.filter(((seven, eight)) => step.all(alternatives => alternatives.any(ask => {
     doing = if ask.is_of_7 { seven } else { eight }
-    if ask.word is :running { doing is not :exited } else { doing.name == ask.word.name }
+    passes = if ask.word is :running { doing is not :exited } else { doing.name == ask.word.name }
+    passes != ask.is_negated
   })))
 }
 

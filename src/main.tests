@@ -59,3 +59,12 @@ test "a not that's out of place exits with 2" with scenarios {
     }
   })
 }
+
+test "a contradiction shows its checks as they were typed" with scenarios {
+  with_tool(() => {
+    expect run_command("7 not running then 7 not drained 80") == CommandResult {
+      exit_code: 3,
+      stderr: "settle: impossible: \"7 not running\" rules out \"7 not drained 80\"\n",
+    }
+  })
+}

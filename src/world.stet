@@ -7,8 +7,9 @@ import ./progress { Sample }
 // The processes at the time of one sample.
 pub spec data World {
   alive: SpecSet<Target>,
-  parents: SpecSet<Target>,   // Those that have a living descendant.
-  working: SpecSet<Subject>,  // From here on, a tree goes by its two parts.
+  parents: SpecSet<Target>,     // Those that have a living descendant.
+  working: SpecSet<Subject>,    // From here on, a tree goes by its two parts.
+  disturbed: SpecSet<Subject>,  // One is stopped or has just exited, which isn't work.
   open_files: SpecSet<(Subject, Text)>,
   roles: SpecSet<(Subject, Role, Port)>,
 }
@@ -20,11 +21,15 @@ pub spec fn World.allows(self, check: Check) -> Bool {
   has_root = subject.scope is not :children and @alive.has(subject.target)
   has_children = subject.scope is not :process and @parents.has(subject.target)
   is_working = (has_root and @working.has(root)) or (has_children and @working.has(children))
-  match check.test {
+  is_disturbed = (has_root and @disturbed.has(root))
+    or (subject.scope is not :process and @disturbed.has(children))
+  passes = match check.test {
     :running => has_root or has_children
     :exited => not has_root and not has_children
     :busy => is_working
-    :quiet => not is_working and if subject.scope is :children { has_children } else { has_root }
+    :quiet => not is_working
+      and not is_disturbed
+      and if subject.scope is :children { has_children } else { has_root }
     :opened(path) | :closed(path) => {
       is_open = (has_root and @open_files.has((root, path)))
         or (has_children and @open_files.has((children, path)))
@@ -35,6 +40,8 @@ pub spec fn World.allows(self, check: Check) -> Bool {
     :drained(port) => not (has_root and @roles.has((root, :serving, port)))
       and not (has_children and @roles.has((children, :serving, port)))
   }
+
+  passes != check.is_negated
 }
 
 // A world for each sample.
