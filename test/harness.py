@@ -38,6 +38,22 @@ class Case(unittest.TestCase):
         self.assertEqual(waiter.returncode, code, errors)
         self.assertRegex(errors, message or r"\A\Z")
 
+    def assert_now(self, line, code, message=""):
+        self.assert_ends(self.settle(line, timeout="0s"), code, message)
+
+    def assert_met_after(self, line, process, source):
+        self.assert_released(self.settle(line), process, source)
+
+    def assert_released(self, waiter, process, source, seconds=0):
+        """The wait goes on until the puppet runs the source, and is met that many seconds later."""
+        self.assert_waits(waiter)
+        began = time.monotonic()
+        tell(process, source)
+        done = time.monotonic()
+        self.assert_ends(waiter, MET)
+        self.assertGreater(time.monotonic() - began, seconds)
+        self.assertLess(time.monotonic() - done, seconds + 1)
+
 
 def tell(puppet, source):
     """Returns once the puppet has run the source."""

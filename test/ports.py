@@ -28,17 +28,6 @@ class Ports(Case):
         self.addCleanup(client.close)
         return client
 
-    def assert_now(self, line, code, message=""):
-        self.assert_ends(self.settle(line, timeout="0s"), code, message)
-
-    def assert_met_after(self, line, process, source):
-        waiter = self.settle(line)
-        self.assert_waits(waiter)
-        tell(process, source)
-        done = time.monotonic()
-        self.assert_ends(waiter, MET)
-        self.assertLess(time.monotonic() - done, 1)
-
     def test_a_bound_port_is_not_listened_on_until_it_is(self):
         for host in ["127.0.0.1", "::1"]:
             p, n = self.server(host, listens=False)

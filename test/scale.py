@@ -32,6 +32,8 @@ class Scale(Case):
             tell(server, "peers += [door.accept() for _ in range(100)]")
         self.assert_ends(self.settle(f"{server.pid} drained {n}", timeout="0s"), TIMED_OUT, ": 5000 open")
         self.assert_ends(self.settle(f"{server.pid} drained {m}", timeout="0s"), MET)
+        self.assert_now(f"{client.pid} not connected {n}", TIMED_OUT, rf"\({client.pid}\) has a connection")
+        self.assert_ends(self.settle(f"{server.pid} not connected {n} and {client.pid} not listening {n}"), MET)
         tell(server, "other.close()")
         for test in [f"serving {n}", f"drained {m}"]:
             began = time.monotonic()
@@ -42,6 +44,8 @@ class Scale(Case):
         checks = [f"{pid} exited" for pid in range(5_000_000, 5_030_000)]
         self.assert_ends(self.settle(" and ".join(checks)), MET)
         self.assert_ends(self.settle(" then ".join(checks), timeout="0s"), TIMED_OUT, "timed out")
+        pairs = [f"( {pid} running or {pid} not running )" for pid in range(5_000_000, 5_012_000)]
+        self.assert_ends(self.settle(" and ".join(pairs)), MET)
 
     def test_too_many_alternatives_to_try_them_all(self):
         free = [f"( {pid} exited or {pid} running )" for pid in range(5_000_000, 5_000_060)]
