@@ -32,7 +32,7 @@ pub type Test =
 // A question about some processes that a single sample can answer.
 pub data Check { subject: Subject, test: Test, is_negated: Bool = false }
 
-pub fn Check.negated(self) -> Check { Check { ..self, is_negated: not @is_negated } }
+pub fn Check.without_not(self) -> Check { Check { ..self, is_negated: false } }
 
 pub fn Check.says_exited(self) -> Bool {
   @test == if @is_negated { :running } else { :exited }

@@ -74,7 +74,7 @@ fn all_checks() -> List<Check> {
     test,
   }))
 
-  plain.flat_map(check => [check, check.negated()])
+  plain.flat_map(check => [check, Check { ..check, is_negated: true }])
 }
 
 // A process that works, holds the file or serves the port, in either half of a scene or in neither.

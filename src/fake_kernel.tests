@@ -185,6 +185,7 @@ pub FakeKernel is Kernel {
   }
 
   fn file_at(self, path: Str) -> File? fails io.Error {
+    if path == "locked/data.csv" { fail io.error("locked/data.csv", :denied) }
     if path == "data.csv" { data_file } else { none }
   }
 

@@ -61,6 +61,7 @@ pub fn Group.is_running(self) -> Reading {
   }
 
   claim (result.truth is :never_again) == @is_gone()
+  claim (result.opposite is :yes) == (@is_complete and @members().is_empty())
 
   match @members() {
     [] => @nobody_left()
@@ -76,6 +77,9 @@ pub fn Group.has_exited(self) -> Reading {
       :children => @descendants.is_empty()
       :tree => @root is none and @descendants.is_empty()
     })
+
+  claim (result.opposite is :yes) == not @members().is_empty()
+  claim (result.opposite is :never_again) == @is_gone()
 
   @is_running().negated()
 }

@@ -88,6 +88,16 @@ pub fn Meter.is_quiet(edit self, host: any Kernel, group: Group) -> Reading {
         and is_calm(before, now, @limits))
   }
 
+  // `not quiet` takes an exit, an empty group, or two samples that weren't calm.
+  claim if succeeds { result.opposite is not :never_again }
+  claim if succeeds and result.opposite is :yes {
+    (group.subject.scope is not :children and group.root is none)
+      or (group.is_complete and group.members().is_empty())
+      or (@previous is some(now)
+        and (not now.is_of(group)
+          or (old @previous is some(before) and not is_calm(before, now, @limits))))
+  }
+
   // The next sample is compared with this one, unless this one fails.
   claim if fails { @is_blank() } else { result.truth is :never_again or not @is_blank() }
 
@@ -129,6 +139,18 @@ pub fn Meter.is_busy(edit self, host: any Kernel, group: Group) -> Reading {
   }
 
   claim if succeeds { (result.truth is :never_again) == group.is_gone() }
+  claim if group.is_gone() { succeeds }
+
+  // `not busy` takes a sample that missed nobody, and read each member and found no work.
+  claim if succeeds { result.opposite is not :never_again }
+  claim if succeeds and result.opposite is :yes {
+    group.is_complete
+      and (group.members().is_empty()
+        or (old @previous is some(before)
+          and @previous is some(now)
+          and now.is_of(group)
+          and not has_worker(before, now, @limits)))
+  }
 
   change = @sample(host, group)
   if group.members().is_empty() { return group.nobody_left() }

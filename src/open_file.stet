@@ -62,6 +62,14 @@ pub fn FileWatch.is_opened(
 ) -> Reading {
   claim if succeeds and result.truth is :yes { not group.members().is_empty() }
   claim if succeeds { (result.truth is :never_again) == group.is_gone() }
+  claim if group.is_gone() { succeeds }
+
+  // `not opened` takes all that `closed` does, and is only ruled out as that is.
+  claim if succeeds and result.opposite is :yes { group.is_complete }
+  claim if succeeds and result.opposite is :never_again { group.is_gone() and not @has_existed }
+  claim if succeeds and @is_two_sided and result.opposite is :yes {
+    @has_existed and (group.is_gone() or (missed_nobody(group, census) and all_were_without(group)))
+  }
 
   // With no members, only `not opened` needs to know whether the file is there.
   if group.members().is_empty() and not @is_two_sided { return group.nobody_left() }
@@ -157,6 +165,7 @@ fn FileWatch.holder(
   }
 
   claim if succeeds and group.is_gone() { result is :nobody }
+  claim if succeeds and group.members().is_empty() { result is :nobody | :unknown }
 
   var search = Search { current: find_file(host, path) }
   if search.current is some(file) {
@@ -170,7 +179,7 @@ fn FileWatch.holder(
   members = group.members()
   spec begun = search
   for done, member in members {
-    invariant search.keeps(begun)
+    invariant search.keeps(begun), if done == 0 { identical(search, begun) }
     invariant if search.current is some(file) and search.holder is none {
       every earlier in members[..done] { was_without(earlier, file) }
     }

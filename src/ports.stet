@@ -69,6 +69,23 @@ spec fn is_covered(member: Status, holders: Map<Int, Status>) -> Bool {
   }
 }
 
+spec fn one_had(role: Role, port: Port) -> Bool {
+  last PortWatch.search returned found and any socket in found.survey.sockets {
+    was_held(socket.inode) and counts(socket, found.survey.sockets, role, port)
+  }
+}
+
+// Whether every member was read, with any that started meanwhile, and none had the role.
+spec fn all_lacked(group: Group, census: read Census?, role: Role, port: Port) -> Bool {
+  (census is none or group.members().is_empty() or last Census.catch_up returned true)
+    and last PortWatch.search returned found
+    and (every member in group.members() { is_covered(member, found.survey.holders) })
+    and every socket in found.survey.sockets {
+      not (found.survey.holders.has(socket.inode)
+        and counts(socket, found.survey.sockets, role, port))
+    }
+}
+
 // `census` is the one that found `group` in `family`. A single process has none.
 pub fn PortWatch.has_role(
   edit self,
@@ -81,17 +98,20 @@ pub fn PortWatch.has_role(
   port: Port,
 ) -> Reading {
   // It takes a socket that a process was seen to have, and only members are asked.
-  claim if succeeds and result.truth is :yes {
-    last PortWatch.search returned found and any socket in found.survey.sockets {
-      was_held(socket.inode) and counts(socket, found.survey.sockets, role, port)
-    }
-  }
-
+  claim if succeeds and result.truth is :yes { one_had(role, port) }
   claim before list_open(_, asked) {
     group.members().has(asked) or Family.admit(_, _, asked) returned true
   }
 
   claim if succeeds { (result.truth is :never_again) == group.is_gone() }
+
+  // With `not`, it takes all that `drained` does, and is never ruled out.
+  claim if succeeds { result.opposite is not :never_again }
+  claim if succeeds and result.opposite is :yes {
+    group.is_complete and (group.members().is_empty() or all_lacked(group, census, role, port))
+  }
+
+  claim if group.is_complete and group.members().is_empty() { succeeds and result.opposite is :yes }
 
   if group.root is none and group.members().is_empty() { return group.nobody_left() }
   found = @search(host, group, edit family, edit strays, census, role, port)
@@ -118,18 +138,14 @@ pub fn PortWatch.is_drained(
 ) -> Reading {
   // Drained takes a sample that missed nobody, read every member, and found none of them serving.
   claim if succeeds and result.truth is :yes { group.is_complete }
-  claim if succeeds and result.truth is :yes {
-    (census is none or group.members().is_empty() or last Census.catch_up returned true)
-      and last PortWatch.search returned found
-      and (every member in group.members() { is_covered(member, found.survey.holders) })
-      and every socket in found.survey.sockets {
-        not (found.survey.holders.has(socket.inode)
-          and counts(socket, found.survey.sockets, :serving, port))
-      }
-  }
+  claim if succeeds and result.truth is :yes { all_lacked(group, census, :serving, port) }
 
   claim if group.is_complete and group.members().is_empty() { succeeds and result.truth is :yes }
   claim if succeeds { result.truth is not :never_again }
+
+  // `not drained` takes all that `serving` does, and is ruled out in the same way.
+  claim if succeeds and result.opposite is :yes { one_had(:serving, port) }
+  claim if succeeds { (result.opposite is :never_again) == group.is_gone() }
 
   found = @search(host, group, edit family, edit strays, census, :serving, port)
   if found.survey.shows(:serving, port) { return reading.no(found.survey.load(port)) }
@@ -165,13 +181,18 @@ fn PortWatch.search(
       and every member in group.members() { is_covered(member, result.survey.holders) }
   }
 
+  claim if succeeds and result.doubt is none {
+    group.is_complete
+      and (census is none or group.members().is_empty() or last Census.catch_up returned true)
+  }
+
   members = group.members()
   var doubt: Doubt? = if group.is_complete { none } else { :incomplete }
   var survey = Survey {}
   if members.is_empty() { return Finding { survey, doubt } }
   began = Clock.monotonic()
   for round in 0..most_looks {
-    invariant were_held(survey.holders)
+    invariant were_held(survey.holders), group.is_complete or doubt is not none
     invariant if round > 0 {
       (every member in members { is_covered(member, survey.holders) })
         and (doubt is not none or census is none or last Census.catch_up returned true)

@@ -15,6 +15,10 @@ pub fn Reading.negated(take self) -> Reading {
   Reading { truth: @opposite, opposite: @truth, reason: @reason }
 }
 
+pub fn Reading.negated_if(take self, is_negated: Bool) -> Reading {
+  if is_negated { @negated() } else { self }
+}
+
 // For a check that fails on grounds which don't show the reverse, as when a name may be mistyped.
 pub fn Reading.either_way(take self) -> Reading {
   proved require @truth is not :yes

@@ -27,8 +27,19 @@ type Probe {
   last_word: Reading? = none,
 }
   claim if @last_word is some(final) { final.truth is :never_again }
+  claim if @check.is_negated { @is_two_sided }
 
 pub type Sampler { probes: List<Probe>, register: Register }
+  claim every one in @probes {
+    every other in @probes {
+      if are_opposed(one.check, other.check) { one.is_two_sided }
+    }
+  }
+
+// Whether they're the same check, but for a `not` in just one.
+pub spec fn are_opposed(one: Check, other: Check) -> Bool {
+  one.subject == other.subject and one.test == other.test and one.is_negated != other.is_negated
+}
 
 pub spec fn Sampler.checks(self) -> [Check] { @probes.map(probe => probe.check) }
 
@@ -48,7 +59,7 @@ pub fn Sampler.new(
 ) -> Sampler {
   claim result.checks() == checks
 
-  denied = Set.of(checks.filter(check => check.is_negated).map(check => check.negated()))
+  denied = Set.of(checks.filter(check => check.is_negated).map(check => check.without_not()))
   probes = checks.map(check => {
     found = targets.get(check.subject.target) else panic("every check's target was looked up")
     is_two_sided = check.is_negated or denied.has(check)
@@ -83,6 +94,15 @@ pub fn Sampler.read(edit self, host: any Kernel) -> List<Reading> {
       and if (old self).ruled_out()[index] { answer.truth is :never_again }
   }
 
+  // A check and the same check with `not` are never both true.
+  claim every at, one in (old self).checks() {
+    every index, other in (old self).checks() {
+      if are_opposed(one, other) {
+        not (result[at].truth is :yes and result[index].truth is :yes)
+      }
+    }
+  }
+
   // The roots come first, so that the census has every child that an exited root left behind.
   roots = @probes.map(probe => attempt(() => probe.root(host)))
   needs_census = @probes.any(probe => probe.check.is_on_family())
@@ -95,13 +115,26 @@ pub fn Sampler.read(edit self, host: any Kernel) -> List<Reading> {
   // A check and its negation share one reading, as a process may change between two.
   var readings = List<Reading>(), shared = Map<Check, Reading>()
   for index, edit probe in @probes {
-    if probe.is_two_sided and shared.get(probe.check.negated()) is some(reverse_reading) {
-      readings.push(probe.keep(reverse_reading.negated()))
+    invariant readings.size == index
+    invariant every at, earlier in readings {
+      check = (old @probes)[at].check
+      if (old @probes)[at].is_two_sided and earlier.truth is :yes {
+        shared.get(check.without_not()) is some(first)
+          and (if check.is_negated { first.opposite } else { first.truth }) is :yes
+      }
+    }
+
+    is_negated = probe.check.is_negated
+    if probe.is_two_sided and shared.get(probe.check.without_not()) is some(first) {
+      readings.push(probe.keep(first.negated_if(is_negated)))
       continue
     }
 
     answer = probe.read(host, roots[index], census)
-    if probe.is_two_sided { shared[probe.check] = answer }
+    if probe.is_two_sided {
+      shared[probe.check.without_not()] = answer.negated_if(is_negated)
+    }
+
     readings.push(answer)
   }
 
@@ -155,6 +188,9 @@ fn Probe.group(edit self, host: any Kernel, root: Status?, census: read Census?)
   }
 
   claim if succeeds and result.stray is not none { not result.is_complete }
+  claim if census is none {
+    succeeds and result.subject == @check.subject and result.root == root and result.is_complete
+  }
 
   subject = @check.subject
   taken = census else return Group { subject, root, descendants: [], is_complete: true }
@@ -186,8 +222,12 @@ fn Probe.read(
   spec test = old @check.test
   spec is_open = old @last_word is none and old @found is not :unknown_name
   spec is_unread = root is :failed(_) or (scope is not :process and census is some(:failed(_)))
-  spec needs_root = (scope is :process and test is not :exited | :closed(_) | :drained(_))
-    or (scope is :tree and test is :quiet)
+  spec is_negated = old @check.is_negated
+  spec says_exited = if is_negated { test is :running } else { test is :exited }
+  spec needs_member = (test is :exited | :closed(_) | :drained(_)) == is_negated
+  spec one_is_enough = (test is :running | :busy | :opened(_) | :on_port(_, _)) != is_negated
+  spec is_quiet_tree = scope is :tree and test is :quiet and not is_negated
+  spec needs_root = (scope is :process and needs_member) or is_quiet_tree
 
   // Waits are given up on the strength of `:never_again`, so it's never taken back.
   claim (@last_word is not none) == (result.truth is :never_again)
@@ -197,14 +237,14 @@ fn Probe.read(
   claim if needs_root and root is :ok(none) { result.truth is :never_again }
 
   // Otherwise what can't be read is missing, and the next sample has none to be compared with.
-  claim if is_open and is_unread and not (needs_root and root is :ok(none)) {
+  claim if is_open and is_unread and not (scope is :tree and test is :quiet and root is :ok(none)) {
     result.truth is :missing and @meter.is_blank()
   }
 
   // While the root lives, neither it nor its tree has exited, and nothing is ruled out.
   claim if is_open and root is :ok(some(_)) {
     result.truth is not :never_again
-      and not (test is :exited and scope is not :children and result.truth is :yes)
+      and not (says_exited and scope is not :children and result.truth is :yes)
   }
 
   // While a followed member lives, its family hasn't exited, and isn't ruled out as if it had.
@@ -216,7 +256,7 @@ fn Probe.read(
       not process.is_self and (old @family).follows(process, status, taken.processes)
     } {
       (needs_root or result.truth is not :never_again)
-        and not (test is :exited and result.truth is :yes)
+        and not (says_exited and result.truth is :yes)
     }
   }
 
@@ -225,15 +265,17 @@ fn Probe.read(
       and scope is not :process
       and census is some(:ok(taken))
       and not taken.is_complete {
-    (result.truth is not :yes or test is :running | :busy | :opened(_) | :on_port(_, _))
-      and (result.truth is not :never_again or (scope is :tree and test is :quiet))
+    (result.truth is not :yes or one_is_enough)
+      and (result.truth is not :never_again or is_quiet_tree)
   }
 
   // Nor is it while a stray lives.
   claim if last Probe.group returned group and group.stray is not none {
-    (result.truth is not :yes or test is :running | :busy | :opened(_) | :on_port(_, _))
-      and result.truth is not :never_again
+    (result.truth is not :yes or one_is_enough) and result.truth is not :never_again
   }
+
+  // A name that may be mistyped releases no script, unless that only waits for it to be gone.
+  claim if old @found is :unknown_name and not says_exited { result.truth is :never_again }
 
   if @last_word is some(final) { return final }
   answer = @answer(host, root, census) catch e {
@@ -242,7 +284,7 @@ fn Probe.read(
     reading.unreadable(e)
   }
 
-  @keep(if @check.is_negated { answer.negated() } else { answer })
+  @keep(answer.negated_if(@check.is_negated))
 }
 
 // Returns the answer, unless an earlier one ruled the check out.
@@ -304,6 +346,9 @@ fn Probe.answer(
     :quiet => @meter.is_quiet(host, group)
     :busy => @meter.is_busy(host, group)
     :opened(path) => @file.is_opened(host, group, edit @family, edit @strays, taken, path)
+    // Unlike `is_closed`, this rules `not closed` out even if the path can't be read.
+    :closed(path) if @is_two_sided =>
+      @file.is_opened(host, group, edit @family, edit @strays, taken, path).negated()
     :closed(path) => @file.is_closed(host, group, edit @family, edit @strays, taken, path)
     :on_port(role, port) =>
       @port.has_role(host, group, edit @family, edit @strays, taken, role, port)

@@ -690,6 +690,11 @@ test "not doesn't let a mistyped name or path release a script" {
     .ends_with("dtaa.csv doesn't exist")
 }
 
+test "a path that can't be read meets nothing, and isn't waited for once the subject is gone" {
+  line = "7 not {each("opened", "closed")} locked/data.csv"
+  expect run(line, [Script { pid: 7, life: during(0s, 3s) }]) == (:impossible, 3s)
+}
+
 test "not busy and not quiet compare two samples, and a stopped process meets both" {
   worker = [Script { pid: 7, computes: [during(0s, 2s), during(4.2s, 4.3s)] }]
   expect run("7 not quiet", worker) == (:met, 1s)
