@@ -32,7 +32,8 @@ Build it with `stet release -o out/settle`, and try it:
 
 ## Conditions
 
-Each word is an argument of its own. A check is a subject followed by a test.
+Each word is an argument of its own. A check is a subject followed by a test, which may have one `not`
+before it.
 
 | Subject | Which processes |
 |-|-|
@@ -95,6 +96,28 @@ The report says what's there instead:
 Each port check reads the kernel's whole table of TCP sockets, and may keep rereading it for a quarter
 of a second. If many checks make samples come too late, give a longer `--interval`.
 
+## Not
+
+This waits for the old server to stop listening, and then for the workers to let go of the database:
+
+    settle old not listening 8080 then tree of worker not connected 5432 for 2s
+
+With `not`, a check is true when its test is false of the subject as a whole. So no member may be
+connected, and a server that has exited is not listening. `not` belongs to that one check:
+`P not busy for 2s` means two seconds of not being busy. It can't stand before a subject or a
+parenthesis, or name a process, but a file may be called `not`.
+
+- A sample that can't tell is missing either way, as when a process can't be read.
+- **A mistyped port meets `not listening`, `not serving` and `not connected`.**
+- A mistyped name or path doesn't release a script. `not opened` needs a file that has been seen. If
+  nothing is named `old` at the start, every check on it but `exited` and `not running` is impossible.
+  So if it may have gone already, give its ID, or write `old not listening 8080 or old exited`.
+- `not busy` asks less than `quiet`. A process that's stopped or has exited meets it, and `not quiet` too.
+
+The report names a member that's in the way:
+
+    unmet  tree of worker not connected 5432: worker (8) has a connection to 10.0.0.5:5432
+
 ## Strays
 
 If a launcher starts a worker and exits between two samples, nobody can know whose orphan that is,
@@ -137,9 +160,9 @@ root.
   proxy's listener, or the rest of a reply that Linux is sending after the server has closed its end.
 - A port that's forwarded to a container's, or a socket that was made in a network namespace that
   neither a member nor settle is in.
-- For certain, a connection that keeps moving, or that's briefer than a read of the table. Members that
+- For certain, a socket that keeps moving, or that's briefer than a read of the table. Members that
   are running are read many times, so a miss is very unlikely once that has gone on for a few samples.
-- Before Linux 5.6, a connection that one member has sent to another and closed, until it's received.
+- Before Linux 5.6, a socket that one member has sent to another and closed, until it's received.
 - A child that lives only between two samples, if its parent ignores SIGCHLD, since Linux then keeps
   no trace of it.
 - Bytes that go through `send` and `recv`, which Linux doesn't count. Their CPU time does count.
@@ -205,11 +228,20 @@ That the clock never goes back is checked at each reading.
 - `running` passes exactly when the sample has a member.
 - `exited` passes exactly when the sample has no member and says that it missed none. While the
   sample finds a followed member, its family hasn't exited, and isn't ruled out as if it had.
+- A check and the same check with `not` are never both true in one sample.
+- `not running` and `not exited` pass exactly when `exited` and `running` do. `not opened` needs a file
+  that was seen, and a subject that's gone or all else that `closed` needs. `not closed` needs a member.
+  `not listening`, `not serving` and `not connected` need what `drained` does, each of its own kind of
+  socket, and `not drained` needs what `serving` does. `not busy` needs a sample that says it missed
+  nobody, and each member read and found not to have worked. `not quiet` needs an exit, an empty group,
+  or something that `quiet` forbids. That these pass whenever they should, that a doubt about CPU time
+  meets neither, and that the report names the right member are only tested.
 - While a sample's list of processes shows a stray, the family hasn't exited, isn't quiet or drained,
-  hasn't closed a file, and isn't ruled out as if it had gone. A new orphan in a member's process group
-  is always taken for a stray or a member. Telling which processes are new orphans, remembering past
-  members' groups, following a stray's descendants, finding one that starts while descriptors are being
-  read, and that a stray makes no check true are only tested.
+  hasn't closed a file, meets no `not` that a missed member could make false, and isn't ruled out as if
+  it had gone. A new orphan in a member's process group is always taken for a stray or a member. Telling
+  which processes are new orphans, remembering past members' groups, following a stray's descendants,
+  finding one that starts while descriptors are being read, and that a stray makes no check true are
+  only tested.
 - Unless it's ruled out, a check is missing if its process, or the list of processes that it needs,
   can't be read.
 - A named process is only recognized again if both its ID and its start time match.
@@ -217,6 +249,7 @@ That the clock never goes back is checked at each reading.
 
 **The rest is only tested:** parsing, reading /proc, finding a process by its name, the warnings,
 that a sample really misses nobody and takes in no stranger, that a failed one still follows new
-members, that each check is put to the right test with the right readings, when samples are taken,
-and that a family's end is told promptly. The tests use scripted processes in simulated time,
-including generated handovers in the middle of a sample, and the scripts in test/ use real ones.
+members, that each check is put to the right test with the right readings, even if it shares them with
+its negation, when samples are taken, and that a family's end is told promptly. The tests use scripted
+processes in simulated time, including generated handovers in the middle of a sample, and the scripts
+in test/ use real ones.
