@@ -88,7 +88,11 @@ fn needs(condition: Condition, checks: [Check], settled: Settled) -> Set<Check>
     :held(inner, _) => needs(inner, checks, settled)
     :both(left, right) => {
       all = needs(left, checks, settled).union(needs(right, checks, settled))
-      for needed in all { rule_out(needed, check => all.has(check)) }
+      has_not = all.any(check => check.is_negated)  // If not, half of the lookups are spared.
+      for needed in all {
+        rule_out(needed, check => (has_not or not check.is_negated) and all.has(check))
+      }
+
       all
     }
     :either(left, right) => {
@@ -123,16 +127,21 @@ fn opposites(check: Check) -> List<Check> {
   (root, tree) = (Subject { ..subject, scope: :process }, Subject { ..subject, scope: :tree })
   test = (if check.is_negated { antonym(check.test) } else { check.test }) else return []
   if test is :exited | :closed(_) | :drained(_) { return [] }
-  var found = denials(subject, :running)
-  if subject.scope is not :tree { found.append(denials(tree, :running)) }
+  var found = List<Check>()
+  found.reserve(8)
+  add_denials(edit found, subject, :running)
+  if subject.scope is not :tree { add_denials(edit found, tree, :running) }
   if test is :running { return found }
 
   // What's true of a part of a tree is true of the tree, except that quiet goes the other way.
-  found.append(denials(subject, test))
+  add_denials(edit found, subject, test)
   match (test, subject.scope) {
-    (:quiet, :tree) => found.append(denials(root, :running) + denials(root, :quiet))
+    (:quiet, :tree) => {
+      add_denials(edit found, root, :running)
+      add_denials(edit found, root, :quiet)
+    }
     (:quiet, _) | (_, :tree) => {}
-    else => found.append(denials(tree, test))
+    else => add_denials(edit found, tree, test)
   }
 
   if test is :busy {
@@ -142,10 +151,10 @@ fn opposites(check: Check) -> List<Check> {
   found
 }
 
-// The ways to say that the test is false of the subject.
-fn denials(subject: Subject, test: Test) -> List<Check> {
-  negated = Check { subject, test, is_negated: true }
-  if antonym(test) is some(other) { [Check { subject, test: other }, negated] } else { [negated] }
+// Adds the ways to say that the test is false of the subject.
+fn add_denials(edit found: List<Check>, subject: Subject, test: Test) {
+  if antonym(test) is some(other) { found.push(Check { subject, test: other }) }
+  found.push(Check { subject, test, is_negated: true })
 }
 
 // The test that says what this one does with `not`, if there is one.
