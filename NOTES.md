@@ -107,6 +107,8 @@ What README.md says can't be seen is a limit of these rules.
 - `not running`, `not opened` and `not serving` are met, ruled out and contradicted as `exited`,
   `closed` and `drained` are, and the other way round. A subject that's gone for good meets `not quiet`,
   `not busy`, `not listening` and `not connected`.
+- A path that can't be read makes `not opened` and `not closed` missing until the subject is gone for
+  good. If the file was never seen, both are then impossible.
 - settle never counts itself as one of a process's children, but does count any below itself.
 - SIGINT, SIGTERM and SIGHUP print what's unmet, and then end the program as they usually would.
 - Parentheses may nest about 200 deep.
