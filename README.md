@@ -182,74 +182,74 @@ A file system that hangs can hold a file check up past the deadline.
 
 ## What's proved, and what's tested
 
-The proofs start from the parsed condition and from what was read in /proc, and end at the verdict
-and the lines of the report. Printing those is only tested.
+The proofs start from the parsed condition and from what a sample read in /proc, and end at the verdict
+and the lines of the report. **That a sample sees what's really there is only tested:** which process a
+name means, whether it's alive, who is in its family, and what they use and have open. REVIEWS.md lists
+the mistakes that have been found.
 
-**The wait** is proved for every condition, on the loop that really takes the samples. The terms are
-defined in src/meaning.stet.
+Below, a check is *ruled out* once a sample says that it can never be true again. A sample is *complete*
+if, as far as it can tell, it found every member.
+
+**The wait** is proved for every condition, on the loop that really takes the samples. These proofs take
+each sample's answers at their word. The exact terms are in src/meaning.stet.
 
 - It ends as met at the first sample that meets the condition, and at no other. That includes
   restarting clocks, and counting steps only in order. No other wait exits with 0.
 - It ends as impossible at the first sample where every way to meet the condition needs a check that
-  has been ruled out for good. Such a check stays ruled out.
-- It only goes on if it would be met by the deadline, were every other check to hold from then on,
-  give or take the time of two samples and a pause for each `for` and `then`.
+  has been ruled out. Such a check stays ruled out.
+- It only goes on while the condition would be met by the deadline if all went well, give or take two
+  samples and a pause for each `for` and `then`.
 - It's called impossible only if no later sample could meet it, and is given up early only if none
   could by the deadline. A sample at or after the deadline always ends it.
-- A condition is only said to contradict itself if no processes could meet it. That rests on the
-  picture of processes in src/world.stet, where a sample takes no time. The picture is only tested,
-  on every pair of checks, and so is that a contradiction gets spotted. Some aren't (see NOTES.md).
+- A condition is only said to contradict itself if no processes could meet it, going by the model of
+  processes in src/world.stet, where a sample takes no time. That model is only tested, and so is
+  spotting a contradiction. Some aren't spotted (see NOTES.md).
 - A wait that isn't met gets a report. It names each unmet check whose turn has come, and each
   ruled-out check that's still wanted, with the last sample's reason, which is never blank. It also
-  shows each clock that's still running. The wording, the times and the other lines are only tested.
+  shows each clock that's still running. The rest is only tested, such as its wording, times and counts,
+  and which member it names.
 
-That the clock never goes back is checked at each reading.
+That the clock never goes back is checked each time it's read.
 
-**A check's answer** is proved from the processes that the sample found, and what it read of them.
+**A check's answer** is proved from what the sample read. Where a rule says that a check *needs*
+something, it's proved never to pass without that. That it passes whenever it should is only tested.
 
-- `quiet` passes exactly when the sample says that it missed nobody, there's a member, and since the
-  sample before none came, went, was stopped, worked or may have. A process or its tree is never
-  quiet once that process has exited, and is then ruled out. `busy` needs work since the sample
-  before. Finding the zombie of a child that no sample saw alive is only tested.
-- Work is what NOTES.md lists, and a process that only sleeps does none. That rounding isn't taken
+- `running` and `not exited` pass exactly when the sample has a member. `exited` and `not running` pass
+  exactly when it's complete and has none. While it finds a member that's being followed, the family
+  hasn't exited, and isn't ruled out as if it had.
+- `quiet` passes exactly when the sample is complete, there's a member, and since the sample before none
+  was seen to come, go, be stopped or work, or left its CPU time in doubt. Once a sample finds that P has
+  exited, `P quiet` and `tree of P quiet` are ruled out. `not quiet` needs an exit, no members, or
+  something that `quiet` forbids.
+- `busy` needs work since the sample before. `not busy` needs a complete sample, and each living member
+  read and found not to have worked. That says nothing of a child that worked and exited between the
+  two samples.
+- Work is what NOTES.md lists, going by Linux's counts, and a process that only sleeps does none. Those
+  counts leave out bytes that go through `send`, `recv`, `splice` or a mapping. That rounding isn't taken
   for work is only tested.
-- `closed` needs a file that was seen, a sample that says it missed nobody, and each member's
-  descriptors and mappings read and found without the file that's at the path. A file that was seen is
-  remembered even if that sample fails. Picking out the shared, writable mappings, recognizing the
-  file once it's renamed or deleted, finding it as it moves to another descriptor, a mapping or a new
-  child, and when `opened` passes are only tested.
-- `listening`, `serving` and `connected` need a socket in the right state, with the port at the right
-  end, that was among a member's descriptors in that sample. They're ruled out exactly when the subject
-  is gone for good. That they pass whenever they should is only tested.
-- `drained` needs a sample that says it missed nobody, and each member's sockets read and none of them
-  serving in the table that was read. It passes if there's surely no member. Matching a waiting
-  connection with its listener, finding one as it's accepted or handed on, and the report's counts are
-  only tested. Other network namespaces are only tested on a fake /proc.
-- `running` passes exactly when the sample has a member.
-- `exited` passes exactly when the sample has no member and says that it missed none. While the
-  sample finds a followed member, its family hasn't exited, and isn't ruled out as if it had.
+- `closed` and `not opened` need a file that was seen, a complete sample, and each member's descriptors
+  and mappings read and found without the file that's at the path. A file that was seen is remembered even
+  if that sample fails. Once the subject is gone, `closed` passes or is ruled out, but only if the path
+  can be read. Following a file that's renamed or deleted is only tested.
+- `opened` and `not closed` need a member. That it has the file open is only tested.
+- `listening`, `serving`, `connected` and `not drained` need a socket in the right state, with the port at
+  the right end, among a member's descriptors. They're ruled out exactly when the subject is gone for good.
+- `drained`, `not listening`, `not serving` and `not connected` need a complete sample, and each member's
+  sockets read and none found in the way. They pass if there's surely no member. Matching a waiting
+  connection with its listener is only tested.
 - A check and the same check with `not` are never both true in one sample.
-- `not running` and `not exited` pass exactly when `exited` and `running` do. `not opened` needs a file
-  that was seen, and a subject that's gone or all else that `closed` needs. `not closed` needs a member.
-  `not listening`, `not serving` and `not connected` need what `drained` does, each of its own kind of
-  socket, and `not drained` needs what `serving` does. `not busy` needs a sample that says it missed
-  nobody, and each member read and found not to have worked. `not quiet` needs an exit, an empty group,
-  or something that `quiet` forbids. That these pass whenever they should, that a doubt about CPU time
-  meets neither, and that the report names the right member are only tested.
-- While a sample's list of processes shows a stray, the family hasn't exited, isn't quiet or drained,
-  hasn't closed a file, meets no `not` that a missed member could make false, and isn't ruled out as if
-  it had gone. A new orphan in a member's process group is always taken for a stray or a member. Telling
-  which processes are new orphans, remembering past members' groups, following a stray's descendants,
-  finding one that starts while descriptors are being read, and that a stray makes no check true are
-  only tested.
-- Unless it's ruled out, a check is missing if its process, or the list of processes that it needs,
-  can't be read.
-- A named process is only recognized again if both its ID and its start time match.
-- A name only counts as exited if the search for it says that it missed no process.
+- In a sample that finds a stray, the family hasn't exited, isn't quiet or drained, hasn't closed a file,
+  meets no `not` that a missed member could make false, and isn't ruled out as if it had gone. A new orphan
+  in a member's process group is always taken for a stray or a member. Telling which processes are new
+  orphans, finding any other stray, and that a stray makes no check true are only tested.
+- Unless it's ruled out, a check is missing if the sample can't tell whether P is alive, or can't list
+  the processes that it needs. The same for usage, descriptors or sockets that can't be read is only tested.
+- A new process with P's ID is never taken for P, unless its start time matches too.
+- A name only counts as matching nothing if the list of processes was complete. Recognizing the name in
+  that list is only tested, and a running process that isn't recognized counts as exited.
 
-**The rest is only tested:** parsing, reading /proc, finding a process by its name, the warnings,
-that a sample really misses nobody and takes in no stranger, that a failed one still follows new
-members, that each check is put to the right test with the right readings, even if it shares them with
-its negation, when samples are taken, and that a family's end is told promptly. The tests use scripted
-processes in simulated time, including generated handovers in the middle of a sample, and the scripts
-in test/ use real ones.
+**The rest is only tested:** parsing, printing, the warnings, when samples are taken, that each check is
+put to the right test with the right readings and its `not`, finding a file or a socket as it's handed
+on, and that a family's end is told promptly. The tests use scripted processes in simulated time,
+including generated handovers in the middle of a sample, and the scripts in test/ use real ones. Other
+network namespaces are only tested on a fake /proc.
