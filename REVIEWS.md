@@ -86,3 +86,130 @@ README.md or NOTES.md names each of these. I saw each one, and it could hurt.
 - `P not connected PORT for 2s` runs out of time though P never connects to PORT, if P makes brief
   connections to another port while a stranger keeps connecting to PORT. That could be a worker that
   polls a cache, on a machine where others use the database.
+
+## 2027-01-07, at cf742ba
+
+The code hasn't changed since the review above, so its bugs are still open. I looked elsewhere, with the
+built program, as root, on ext4. These gave the right answers: a family that keeps handing over while
+process IDs wrap around, 200 running workers, 100,000 sockets, conditions of 300 families, 1,000 steps
+and 3,000 files, hard links, a link that's repointed, file dates in 1901 and 2400, stopping and resuming
+settle, a full or closed standard error, and too few descriptors. I didn't try another user, containers
+or MPTCP either.
+
+### Bugs, worst first
+
+**1. settle can kill the process that it's watching,** if that has a write lease on a file and renames it.
+
+    python3 -c 'import fcntl, os, time
+    f = open("job.tmp", "w"); fcntl.fcntl(f, fcntl.F_SETLEASE, fcntl.F_WRLCK)
+    time.sleep(1); os.rename("job.tmp", "job.out"); time.sleep(2); f.write("done")' & sleep 0.3
+    settle $! closed job.tmp
+
+- Right: exit 0 after 3s, with "done" in job.out. "settle only watches" (rule 13), and README.md says
+  that it only reads /proc. Without settle, or without the rename, the job finishes.
+- Seen: the job dies of SIGIO just after the rename, job.out is empty, and settle exits with 0, in 4 runs
+  of 4. A job that handles SIGIO is told to give up its lease. If it ignores the signal and lives on,
+  `-t 2s` takes 45s.
+
+**2. `A and B` is met though A and B are never true at the same moment.** This client always has a
+connection to one of two ports, as it makes each before it closes the last. Another process listens on
+both, and accepts.
+
+    python3 -c 'import socket, time
+    old = None
+    for port in [15432, 15433] * 500:
+        new = socket.create_connection(("127.0.0.1", port))
+        if old: old.close()
+        old = new; time.sleep(0.13)' & sleep 0.3
+    settle -t 1m $! not connected 15432 and $! not connected 15433
+
+- Right: exit 1, by rule 1. That's the only way to wait until a worker has let go of two databases, and
+  README.md doesn't warn that the two halves of an `and` may be of different moments.
+- Seen: a silent exit 0 after 1 to 23s, in 6 runs of 6. It's a matter of chance, and one run with `-t 20s`
+  did time out. If the client keeps replacing its connection to a single port, `not connected` rightly
+  times out. `\( A and B \) for 1s` wasn't fooled in the one short run that I gave it.
+
+**3. A file that's deleted during the wait is confused with a new one that gets its inode number,** which
+ext4 hands out again at once.
+
+    echo x > in.csv
+    python3 -c 'import mmap, os, tempfile, time
+    time.sleep(1); os.remove("in.csv")
+    t = tempfile.TemporaryFile(dir="."); t.truncate(4096); m = mmap.mmap(t.fileno(), 0); time.sleep(4)' &
+    settle -t 3s $! opened in.csv
+
+- Right: exit 1, as the process never opens in.csv (rule 1). It is 1 if the new file is an ordinary one
+  that isn't mapped.
+- Seen: a silent exit 0 after 1s. The same goes for a new FIFO or folder that the process opens. If the
+  process does open in.csv, and closes it just before it deletes it, `closed in.csv` runs out the deadline
+  in all three cases, with "has it open" or "has it mapped into memory".
+
+**4. Two more kinds of running process count as exited when they're named.** Neither has any options.
+
+    echo 'sleep 5; :' > job.sh; chmod +x job.sh    # It has no #! line.
+    bash -c './job.sh & sleep 0.3; settle -t 0s job.sh exited'
+
+The other is a program whose name has over 15 bytes, and whose first thread has ended. Build this as
+`customer-import-service`, start it, and run `settle -t 0s customer-import-service exited`:
+
+    #include <pthread.h>
+    #include <unistd.h>
+    void *work(void *args) { sleep(5); return 0; }
+    int main() { pthread_t t; pthread_create(&t, 0, work, 0); pthread_exit(0); }
+
+- Right: exit 1 for the script, which a shell is running, as it is when dash starts it. Exit 1 for the
+  program, as under a short name, or 2, since NOTES.md refuses a long name that the command line doesn't
+  give.
+- Seen: exit 0 for both, after "no process is named …, so it counts as exited".
+
+**5. A family has `closed` a file that one member has sent to another, until that one receives it.**
+
+    python3 -c 'import os, socket, time
+    os.setsid(); a, b = socket.socketpair()
+    if os.fork() == 0:
+        time.sleep(3); os.write(socket.recv_fds(b, 1, 1)[1][0], b"second\n"); os._exit(0)
+    d = os.open("out.csv", os.O_WRONLY | os.O_CREAT); os.write(d, b"first\n"); time.sleep(1)
+    socket.send_fds(a, [b"x"], [d]); os.close(d); os.wait()' & sleep 0.3
+    settle tree of $! closed out.csv for 1s; cat out.csv
+
+- Right: no release until the worker has finished. README.md calls it very unlikely that a file is missed
+  as it moves between processes, and NOTES.md has a socket that's sent this way hold a wait up.
+- Seen: a silent exit 0 after 2s, with only "first" in the file. The worker then writes "second".
+
+**6. An idle process isn't quiet, because a thread of its ended before the wait began.**
+
+    python3 -c 'import threading, time
+    def spin(seconds):
+        end = time.thread_time() + seconds
+        while time.thread_time() < end: pass
+    t = threading.Thread(target=spin, args=(0.1,)); t.start(); t.join()
+    for _ in range(600): spin(0.0003); time.sleep(0.1)' & sleep 2
+    settle -t 12s $! quiet for 10s
+
+- Right: exit 0 after about 10s, as without the thread. It uses under 0.4% of a CPU, and NOTES.md only
+  leaves in doubt a process that's over the limit.
+- Seen: exit 1 in 3 runs of 6, with "may have used 2% of a CPU". With no `-t`, the six took 10 to 20s.
+
+**7. A long name can mean another process, whose name has the same first 15 bytes.**
+
+    cp /usr/bin/tail database-backup-primary; touch database-backup-replica
+    timeout 2 ./database-backup-primary -f database-backup-replica & sleep 0.3
+    settle -t 0s database-backup-replica running
+
+- Right: exit 3, since nothing has that name. It's only another program's argument.
+- Seen: a silent exit 0.
+
+### Known gaps, for the owner to decide
+
+README.md or NOTES.md names each of these, or what leads to it. I saw each one, and it could hurt.
+
+- README.md and the report advise `setsid`. But in a shell with job control, as at a terminal, `setsid job &
+  settle tree of $! exited` exits with 0 at once while the job runs. In 4 runs of 20 there was no warning.
+- With `./job.sh` (`#!/bin/bash`) and `bash job.sh` both running, the shared name isn't refused. `job.sh
+  exited` silently exits with 0 when the first ends.
+- `tree of P exited` silently exits with 0 while a worker runs, if P has no session of its own, and the
+  worker was orphaned before the wait began: `sh -c '(sleep 3 &); sleep 1' &`.
+- `children of P quiet for 2s` exits with 0 while P runs 20 short jobs a second, if P ignores SIGCHLD and
+  has another child that only sleeps.
+- With 180,000 TCP sockets on the machine, all of them strangers', a single `P drained PORT for 2s` runs
+  out of time for a P that wakes often and serves nobody. Its samples come too late, even with `-i 1s`.
