@@ -3,7 +3,7 @@ import cli
 import io
 import printf
 import sockets { Signals }
-import system
+import system { Disk }
 import ./activity { Limits }
 import ./arrivals { Register }
 import ./condition { Plan, Span }
@@ -14,6 +14,11 @@ import ./procfs { Procfs }
 import ./progress { Verdict }
 import ./sampler { Sampler }
 import ./waiting { Outcome, Schedule }
+
+// Watching does no harm. No process is signaled, and since opening a file would break a lease on it,
+// files are only opened by the two functions that read /proc's own.
+claim never uses programs
+claim never uses Disk.open except [io.read, procfs.open_tcp]
 
 // Waits until conditions on running processes have held for a stated time.
 //

@@ -1,5 +1,8 @@
 #!/usr/bin/env python3
 """Watching a real process mustn't harm it."""
+import ctypes
+import itertools
+import os
 import time
 import unittest
 
@@ -36,6 +39,50 @@ class Leases(Case):
         self.assert_ends(waiter, TIMED_OUT, "has it open")
         self.assertLess(time.monotonic() - began, 3)
         tell(job, "assert fcntl(file, F_GETLEASE) == F_WRLCK")
+
+
+IN_OPEN = 0x20
+
+# Python's own mmap keeps a descriptor.
+HOLDS = {
+    "descriptor": "file = open(path, 'r+')",
+    "mapping": "import mmap; fd = os.open(path, os.O_RDWR); memory = mmap.mmap(fd, 0); os.closerange(3, 99)",
+}
+
+MOVES = {
+    "left alone": "pass",
+    "renamed": "os.rename(path, path + '2')",
+    "deleted": "os.remove(path)",
+    "replaced": "os.mknod(path + '2'); os.rename(path + '2', path)",
+    "relinked": "os.link(path, path + '2'); os.remove(path)",
+}
+
+
+class Opens(Case):
+    """Any open could break a lease, or keep a process from taking one."""
+
+    def record_opens(self, path):
+        libc = ctypes.CDLL(None)
+        events = open(libc.inotify_init1(os.O_NONBLOCK), "rb", buffering=0)
+        self.addCleanup(events.close)
+        self.assertGreater(libc.inotify_add_watch(events.fileno(), path.encode(), IN_OPEN), 0)
+        return events
+
+    def test_no_check_opens_a_file_however_it_is_held_or_moved(self):
+        tests = ["opened", "closed", "not opened", "not closed"]
+        for number, (hold, move) in enumerate(itertools.product(HOLDS, MOVES)):
+            with self.subTest((hold, move)):
+                job, path = self.puppet(), f"file{number}"
+                tell(job, f"path = {path!r}; print(file=open(path, 'w')); {HOLDS[hold]}")
+                opens = self.record_opens(path)
+                checks = [f"{test} {path}" for test in tests] + ["quiet", "drained 1", "not connected 1"]
+                anything = " or ".join(f"tree of {job.pid} {check}" for check in checks)
+                waiter = self.settle(f"-v ( {anything} ) and {job.pid} exited")
+                self.assertIn("still waiting", waiter.stderr.readline())
+                tell(job, MOVES[move])
+                self.assert_waits(waiter, .3)
+                self.assertIsNone(opens.read(4096))
+                self.doCleanups()
 
 
 unittest.main()
