@@ -2,11 +2,7 @@
 
 ## Open questions
 
-- Should `not` make a check true of a name or a path that may be mistyped? Read literally, it does,
-  since the test is false. For now it doesn't, so that a slip still can't release a script:
-  - `old not listening 8080` is impossible if nothing is named `old` at the start, as `old drained
-    8080` is. Give its ID, or add `or old exited`.
-  - `P not opened FILE` waits until the file has been seen, as `P closed FILE` does.
+None.
 
 ## Rules that must always hold
 
@@ -29,7 +25,8 @@
 11. Only the subject's own sockets ever make it listening, serving or connected.
 12. A port isn't drained while any member is serving it, also as a connection passes from the queue to
     a member, or from one member to another.
-13. settle only watches. It never connects to a port.
+13. Watching a process never harms it. settle never signals one, breaks its lease or waits on one, and
+    never opens its files or connects to a port.
 14. A check and the same check with `not` are never both true in one sample.
 
 What README.md says can't be seen is a limit of these rules.
@@ -47,8 +44,8 @@ What README.md says can't be seen is a limit of these rules.
   choices, and a longer one fewer. One that needs three checks, as in `P exited and children of P
   exited and tree of P running`, or that spells one process or file in two ways, waits until a check
   that it needs is ruled out, or until the deadline.
-- A file that was never seen meets no check, with or without `not`, so that a mistyped path can't
-  release a script.
+- `not` never lets a mistyped name or path release a script. So a file that was never seen meets no
+  check, with or without `not`.
 - A name is the kernel's name for the process, as `ps -e` shows it. Failing that, it's the file name
   of a script that a common shell, Python, Perl, Ruby, Node, PHP, Lua or Tcl is running. If workers
   share it with their parent, it means the parent. If other processes share it, it's refused, and so
@@ -85,6 +82,10 @@ What README.md says can't be seen is a limit of these rules.
 - A file that's renamed or deleted during the wait stays open until its descriptors and mappings have
   gone. An exited process has closed everything, but if the file was never seen, that wait is
   impossible.
+- A new file that gets a deleted one's inode is another file. Where that can't be told, the check is
+  missing for as long as a member has the new file open: if it has no name that settle can reach, if the
+  old one couldn't be read, or if the user has no inotify watch to spare. But a new file that's mapped and
+  has no name is taken for the old one.
 - Mappings that can't be read make a file check missing, as descriptors do.
 - A subject that's gone for good is drained, and can't be listening, serving or connected. While P
   lives, `children of P` with no children is drained, and the other three may yet come true.

@@ -143,8 +143,8 @@ check on its family warns once that its orphans can't be followed.
 
 ## What it can't see
 
-It only reads /proc, so testing for `quiet`, `busy`, a file or a port takes the process's own user, or
-root.
+It reads /proc, so testing for `quiet`, `busy`, a file or a port takes the process's own user, or root.
+It never opens a file that it's watching, and follows one that's renamed or deleted by an inotify watch.
 
 - A file that's opened and closed again between two samples, or is only open in a thread that has
   descriptors of its own.
@@ -247,6 +247,10 @@ something, it's proved never to pass without that. That it passes whenever it sh
 - A new process with P's ID is never taken for P, unless its start time matches too.
 - A name only counts as matching nothing if the list of processes was complete. Recognizing the name in
   that list is only tested, and a running process that isn't recognized counts as exited.
+
+**Watching does no harm.** The compiler checks that no code signals a process, connects to anything, or
+opens a file other than through the two functions that read /proc. That those are only given /proc's own
+files, and so never break a lease, is only tested.
 
 **The rest is only tested:** parsing, printing, the warnings, when samples are taken, that each check is
 put to the right test with the right readings and its `not`, finding a file or a socket as it's handed

@@ -1,12 +1,11 @@
 // A machine whose processes follow a script, in the test's simulated time.
 import addr { Addr, Endpoint }
 import io
-import system { FileTime }
 import tasks
 import ./condition { Pid }
 import ./kernel {
-  Care, Descriptor, File, Holdings, Identity, Inode, Kernel, Mapping, Naps, OpenSockets, Status,
-  Thread, Usage,
+  Care, Descriptor, File, Holdings, Identity, Inode, Kernel, Mapping, Mark, Naps, OpenSockets,
+  Status, Thread, Usage,
 }
 import ./tcp { Socket, State }
 
@@ -73,7 +72,7 @@ fn Script.status(self, now: Duration) -> Status {
 
 fn Script.afterlife(self) -> Period { during(@life.end, @life.end + @unreaped) }
 
-const data_file = File { inode: Inode { device: 1, number: 2 }, changed: FileTime.from_seconds(0) }
+const data_file = File { inode: Inode { device: 1, number: 2 }, mark: Mark(1) }
 
 // IDs start again from the lowest when they reach this.
 pub const pid_limit = 200
@@ -174,7 +173,7 @@ pub FakeKernel is Kernel {
     var found = Holdings {}
     script = @running(id.pid) else return found
     if @is_in(script.holds) {
-      found.descriptors.push(Descriptor { thread: id.pid, number: 3, file: data_file })
+      found.descriptors.push(Descriptor { thread: id.pid, number: 3, inode: data_file.inode })
     }
 
     if @is_in(script.maps) {
@@ -189,9 +188,9 @@ pub FakeKernel is Kernel {
     if path == "data.csv" { data_file } else { none }
   }
 
-  fn creation_time(self, _descriptor: Descriptor) -> FileTime? { none }
+  fn mark_of(self, _descriptor: Descriptor) -> Mark? { data_file.mark }
 
-  fn mapped_creation_time(self, _mapping: Mapping) -> FileTime? { none }
+  fn path_of(self, _descriptor: Descriptor) -> Text? { "data.csv" }
 
   fn open_sockets(self, id: Identity) -> OpenSockets? fails io.Error {
     var descriptors = Map<Int, Int>()

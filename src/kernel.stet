@@ -1,6 +1,5 @@
 // What the kernel can tell about other processes. src/procfs.stet provides it.
 import io
-import system { FileTime }
 import ./condition { Pid }
 import ./tcp { Socket }
 
@@ -39,11 +38,15 @@ pub data Usage {
 
 pub data Inode { device: Int, number: Int }
 
-// `changed` is when its contents or attributes last changed.
-pub data File { inode: Inode, changed: FileTime }
+// A deleted file's inode is soon given to a new file, but its mark never is. A file keeps its mark
+// for as long as it has a name, and usually for as long as it's open.
+pub type Mark = distinct Int
+
+// There's no mark if this user can't read the file, or has run out of inotify watches.
+pub data File { inode: Inode, mark: Mark? }
 
 // `thread` is one of the threads that share the descriptor.
-pub data Descriptor { thread: Pid, number: Int, file: File }
+pub data Descriptor { thread: Pid, number: Int, inode: Inode }
 
 // A mapping that's both shared and writable. `path` is only a hint, as the file may not be there.
 pub data Mapping { inode: Inode, path: Text }
@@ -93,9 +96,11 @@ pub trait Kernel {
   // None if nothing is there.
   file_at(self, path: Str) -> File? fails io.Error
 
-  // These are none if it can't be found out.
-  creation_time(self, descriptor: Descriptor) -> FileTime?
-  mapped_creation_time(self, mapping: Mapping) -> FileTime?
+  // The mark of whichever file the descriptor is for by now.
+  mark_of(self, descriptor: Descriptor) -> Mark?
+
+  // The name that its file goes by. That's only a hint, as a mapping's path is.
+  path_of(self, descriptor: Descriptor) -> Text?
 
   // None once the process has exited. It can miss a socket that's moving between descriptors.
   open_sockets(self, id: Identity) -> OpenSockets? fails io.Error

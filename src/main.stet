@@ -15,8 +15,8 @@ import ./progress { Verdict }
 import ./sampler { Sampler }
 import ./waiting { Outcome, Schedule }
 
-// Watching does no harm. No process is signaled, and since opening a file would break a lease on it,
-// files are only opened by the two functions that read /proc's own.
+// Watching does no harm. No process is signaled, and since opening a file would break a lease on
+// it, files are only opened by the two functions that read /proc's own.
 claim never uses programs
 claim never uses Disk.open except [io.read, procfs.open_tcp]
 
@@ -92,7 +92,7 @@ fn run(plan: Plan, options: Options) -> Verdict? {
       and (result is some(:met) or any print_report(shown) returned _ { identical(shown, outcome) })
   }
 
-  host = Procfs {}
+  host = Procfs(plan.checks)
   register = Register(host, plan.checks)
   targets = lookup.find_targets(host, plan.checks)
   for target, found in targets {

@@ -4,7 +4,7 @@
 import ./census { Census }
 import ./family { Family }
 import ./group { Group }
-import ./kernel { Care, Descriptor, File, Holdings, Identity, Inode, Kernel, Mapping, Status }
+import ./kernel { Care, Descriptor, File, Holdings, Identity, Inode, Kernel, Mapping, Mark, Status }
 import ./newcomers
 import ./reading { Reading }
 import ./strays { Strays }
@@ -38,7 +38,7 @@ spec fn missed_nobody(group: Group, census: read Census?) -> Bool {
 spec fn was_without(member: Status, file: File) -> Bool {
   any list_holdings(_, id, _) returned holdings {
     id == member.id
-      and (every descriptor in holdings.descriptors { descriptor.file.inode != file.inode })
+      and (every descriptor in holdings.descriptors { descriptor.inode != file.inode })
       and every mapping in holdings.mappings { mapping.inode != file.inode }
   }
 }
@@ -116,6 +116,8 @@ fn FileWatch.is_held(self, holder: Holder, group: Group, path: Str) -> Reading {
   match holder {
     :member(member) => return reading.yes("{member} has it open")
     :mapper(member) => return reading.yes("{member} has it mapped into memory")
+    :suspect(member) =>
+      return reading.missing("{member} has it open, or else a new file that has taken its inode")
     :stray(stray) => return group.unsure_of(stray)
     :unknown => return group.unsure()
     :nobody => {}
@@ -131,15 +133,16 @@ fn FileWatch.is_held(self, holder: Holder, group: Group, path: Str) -> Reading {
   reading.never_again("{group.subject.target} has exited, and {path} was never seen").either_way()
 }
 
-type Holder = member(Status) | mapper(Status) | nobody | stray(Status) | unknown
+type Holder = member(Status) | mapper(Status) | suspect(Status) | nobody | stray(Status) | unknown
 
 // What one sample has found so far. `current` is the file that's at the path.
 data Search {
   current: File?,
   held: Map<Inode, File> = Map(),
   holder: Status? = none,
-  mapper: Status? = none,  // A holder that has it mapped.
-  stray: Status? = none,   // One that started after the census.
+  mapper: Status? = none,   // A holder that has it mapped.
+  suspect: Status? = none,  // One that has a file which may or may not be the same.
+  stray: Status? = none,    // One that started after the census.
 }
 
 // Whether nothing that had been found is forgotten.
@@ -203,6 +206,7 @@ fn FileWatch.holder(
 
   if search.mapper is some(member) { return :mapper(member) }
   if search.holder is some(member) { return :member(member) }
+  if search.suspect is some(member) { return :suspect(member) }
   if search.stray is some(stray) { return :stray(stray) }
   if is_complete { :nobody } else { :unknown }
 }
@@ -240,13 +244,10 @@ fn FileWatch.inspect(self, host: any Kernel, member: Status, care: Care, edit se
   Holdings { descriptors, mappings } = list_holdings(host, member.id, care)
   for done, descriptor in descriptors {
     invariant if search.current is some(file) and search.holder is none {
-      every earlier in descriptors[..done] { earlier.file.inode != file.inode }
+      every earlier in descriptors[..done] { earlier.inode != file.inode }
     }
 
-    if descriptor.file.inode == search.current?.inode or @is_followed(host, descriptor) {
-      search.held[descriptor.file.inode] = descriptor.file
-      search.holder = member
-    }
+    _ = @note(member, descriptor.inode, edit search, file => compare_open(host, descriptor, file))
   }
 
   spec by_descriptor = search.holder
@@ -256,27 +257,60 @@ fn FileWatch.inspect(self, host: any Kernel, member: Status, care: Care, edit se
       every earlier in mappings[..done] { earlier.inode != file.inode }
     }
 
-    file = @mapped_file(host, mapping, search.current) else continue
-    search.held[file.inode] = file
-    search.holder = member
-    search.mapper = member
+    if @note(member, mapping.inode, edit search, file => compare_mapped(host, mapping, file)) {
+      search.mapper = member
+    }
   }
 }
 
-// A deleted file's inode is soon given to a new file, which is told apart by its time of creation.
-// If that isn't known, the file is taken to be the same, and the wait goes on.
-fn FileWatch.is_followed(self, host: any Kernel, descriptor: Descriptor) -> Bool {
-  earlier = @followed.get(descriptor.file.inode) else return false
-  if descriptor.file.changed == earlier.changed { return true }
-  not (host.creation_time(descriptor) is some(created) and created > earlier.changed)
+// Takes in that the member has a file with this inode. Returns true if that's surely the file at
+// the path, or one that was there earlier.
+fn FileWatch.note(
+  self,
+  member: Status,
+  inode: Inode,
+  edit search: Search,
+  compare: fn(File) -> Likeness,
+) -> Bool {
+  if inode != search.current?.inode {
+    earlier = @followed.get(inode) else return false
+    likeness = compare(earlier)
+    if likeness is :other { return false }
+    search.held[inode] = earlier
+    if likeness is :unsure {
+      search.suspect = member
+      return false
+    }
+  }
+
+  search.holder = member
+  true
 }
 
-// The file that's mapped, if it's the one at the path, or is followed in the same way.
-fn FileWatch.mapped_file(self, host: any Kernel, mapping: Mapping, current: File?) -> File? {
-  if mapping.inode == current?.inode { return current }
-  earlier = try @followed.get(mapping.inode)
-  is_newer = host.mapped_creation_time(mapping) is some(created) and created > earlier.changed
-  if is_newer { none } else { earlier }
+// How a file compares with an earlier one that had the same inode.
+type Likeness = same | other | unsure
+
+// Another mark on the descriptor doesn't show another file. The descriptor may have been reused
+// since it was read, and a file that had two names can lose its mark with the last of them.
+fn compare_open(host: any Kernel, descriptor: Descriptor, earlier: File) -> Likeness {
+  mark = earlier.mark else return :unsure
+  if host.mark_of(descriptor) == mark { return :same }
+  path = host.path_of(descriptor) else return :unsure
+  named = mark_by_name(host, path, earlier.inode) else return :unsure
+  if named == mark { :same } else { :other }
+}
+
+// A mapped file can only be reached by its name, so one that has none is taken to be the same.
+fn compare_mapped(host: any Kernel, mapping: Mapping, earlier: File) -> Likeness {
+  mark = earlier.mark else return :unsure
+  named = mark_by_name(host, mapping.path, earlier.inode) else return :same
+  if named == mark { :same } else { :other }
+}
+
+// None unless the name leads to that inode.
+fn mark_by_name(host: any Kernel, path: Str, inode: Inode) -> Mark? {
+  file = try (host.file_at(path) catch _ { none })
+  if file.inode == inode { file.mark } else { none }
 }
 
 // All reads go through these two, since a claim can't name the calls of a trait's methods.

@@ -2,16 +2,23 @@
 import file_details
 import io
 import system { FileTime }
-import unix { FileInfo, Metadata }
-import ./condition { Pid }
+import unix { Metadata, Watch, Watcher }
+import ./condition { Check, Pid }
 import ./kernel {
-  Care, Descriptor, File, Holdings, Identity, Inode, Kernel, Mapping, Naps, OpenSockets, Status,
-  Thread, Usage,
+  Care, Descriptor, File, Holdings, Identity, Inode, Kernel, Mapping, Mark, Naps, OpenSockets,
+  Status, Thread, Usage,
 }
 import ./maps
 import ./tcp { Socket }
 
-pub data Procfs {}
+pub type Procfs { watcher: Watcher? = none }
+
+// A user may only have a few watchers, so none is taken unless there's a file to mark.
+pub fn Procfs.new(checks: [Check]) -> Procfs {
+  if not checks.any(check => check.test is :opened(_) | :closed(_)) { return Procfs {} }
+  :ok(watcher) = Watch.open() else return Procfs {}
+  Procfs { watcher }
+}
 
 pub Procfs is Kernel {
   fn status(self, pid: Pid) -> Status? fails io.Error { (try living_stat(pid)).status(pid) }
@@ -36,16 +43,20 @@ pub Procfs is Kernel {
   }
 
   fn file_at(self, path: Str) -> File? fails io.Error {
-    // The path is a word of the command line, which the user is free to choose.
-    file_of(try file_details.metadata(system.any_path(path), follow: true))
+    // The path is a word of the command line, which the user is free to choose, or a file's name.
+    place = system.any_path(path)
+    inode = try inode_at(place)
+    mark = @mark_at(place)
+    File { inode, mark: if inode_at(place) == inode { mark } else { none } }
   }
 
-  fn creation_time(self, descriptor: Descriptor) -> FileTime? {
-    creation_time_at(descriptor_link(descriptor.thread, descriptor.number), descriptor.file.inode)
+  fn mark_of(self, descriptor: Descriptor) -> Mark? {
+    @mark_at(descriptor_link(descriptor.thread, descriptor.number))
   }
 
-  fn mapped_creation_time(self, mapping: Mapping) -> FileTime? {
-    creation_time_at(system.any_path(mapping.path), mapping.inode)
+  fn path_of(self, descriptor: Descriptor) -> Text? {
+    link = descriptor_link(descriptor.thread, descriptor.number)
+    system.decode_file_name(file_details.link_target(link) catch _ { return none })
   }
 
   fn open_sockets(self, id: Identity) -> OpenSockets? fails io.Error {
@@ -81,14 +92,12 @@ pub Procfs is Kernel {
   }
 }
 
-// None if the path no longer leads to that inode.
-fn creation_time_at(path: Path, inode: Inode) -> FileTime? {
-  // Only a regular file is opened, since opening a pipe or a device can affect its other users.
-  file = file_details.open_regular_file(path) catch _ { return none }
-  metadata = file_details.metadata_of(file) catch _ { return none }
-  if file_of(metadata).inode != inode { return none }
-  :ok(identity) = FileInfo.id_of(file.handle) else return none
-  FileTime.from_nanos(try identity.created)
+// A mark is the ID of an inotify watch, which Linux gives again for the same file, and ends when
+// the file is gone. The events are never read. Unlike asking when a file was created, this doesn't
+// open it.
+fn Procfs.mark_at(self, path: Path) -> Mark? {
+  some(watcher) = @watcher else return none
+  if Watch.add(watcher, path) is :ok(id) { Mark(id) } else { none }
 }
 
 fn any_stat(pid: Pid) -> Stat? {
@@ -218,9 +227,8 @@ fn read_holdings(pid: Pid, stat: Stat, care: Care) -> Holdings {
     numbers.extend(list_numbers("/proc/{thread}/fd"))
     for number in numbers {
       // It's missing if it has been closed since it was listed.
-      link = descriptor_link(thread, number)
-      file = file_of(file_details.metadata(link, follow: true) else continue)
-      found[(number, file.inode)] = Descriptor { thread, number, file }
+      inode = inode_at(descriptor_link(thread, number)) else continue
+      found[(number, inode)] = Descriptor { thread, number, inode }
     }
 
     // These come second, since a file is usually opened, then mapped, and then closed.
@@ -380,11 +388,9 @@ fn descriptor_link(thread: Pid, number: Int) -> Path {
   link.any_links()
 }
 
-fn file_of(metadata: Metadata) -> File {
-  File {
-    inode: Inode { device: metadata.device, number: metadata.inode },
-    changed: metadata.changed,
-  }
+fn inode_at(path: Path) -> Inode? {
+  file = try file_details.metadata(path, follow: true)
+  Inode { device: file.device, number: file.inode }
 }
 
 fn list_numbers(folder: Path) -> List<Int> {

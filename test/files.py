@@ -39,6 +39,28 @@ class Files(Case):
     def test_a_new_file_with_the_same_inode_is_another_file(self):
         self.assert_open_until_closed(closing="file.close(); os.remove(path); file = open('next', 'w')")
 
+    def test_a_renamed_file_is_not_taken_for_a_new_one_however_it_is_used(self):
+        self.assert_open_until_closed("os.rename(path, 'used'); print(file=file, flush=True); open('used').read()")
+
+    def test_a_file_is_still_open_when_both_its_names_are_deleted(self):
+        self.assert_open_until_closed("os.link(path, 'second'); os.remove(path); os.remove('second')")
+
+    def test_a_deleted_file_still_meets_opened(self):
+        waiter = self.settle(f"-v {self.importer.pid} opened {self.path} for 1s", timeout="5s")
+        self.assertIn("still waiting", waiter.stderr.readline())
+        tell(self.importer, "os.remove(path)")
+        self.assert_ends(waiter, MET, "met after")
+
+    def test_a_new_file_of_any_kind_with_the_same_inode_does_not_meet_opened(self):
+        for source in ["new = open('new', 'w')", "import tempfile; nameless = tempfile.TemporaryFile(dir='.')",
+                       "os.mkfifo('fifo'); os.open('fifo', os.O_RDWR)"]:
+            with self.subTest(source):
+                open("input", "w").close()
+                waiter = self.settle(f"-v {self.importer.pid} opened input", timeout="1s", interval="200ms")
+                self.assertIn("still waiting", waiter.stderr.readline())
+                tell(self.importer, f"os.remove('input'); {source}")
+                self.assert_ends(waiter, TIMED_OUT, "unmet")
+
     def test_a_file_that_does_not_exist_yet_is_waited_for(self):
         self.assert_open_until_closed("file = open('late', 'w')", path="late")
 
@@ -60,6 +82,14 @@ def move(at=0):
         os.dup2(at, to); os.close(at); at = to
         if pause: time.sleep(pause)
 threading.Thread(target=move).start() if thread == "other" else move()
+"""
+
+# The same, but another file takes the descriptor that it leaves.
+SWAPPER = """
+import os
+other, _ = os.open('other', os.O_CREAT), os.dup2(0, 10)
+while True:
+    os.dup2(other, 0); os.dup2(10, 0); os.dup2(other, 10); os.dup2(0, 10)
 """
 
 
@@ -84,6 +114,16 @@ class Moving(Case):
         for case in itertools.product([(10, 0), (30, 20, 10, 0)], [0, .0001], ["main", "other"]):
             with self.subTest(case):
                 self.assert_never_closed(sys.executable, "-c", MOVER, repr(case))
+
+    def test_a_file_that_is_renamed_or_deleted_as_it_moves(self):
+        for move in [lambda: os.rename("in.csv", "out.csv"), lambda: os.remove("in.csv")]:
+            with open("in.csv", "w") as file:
+                mover = self.spawn(sys.executable, "-c", SWAPPER, stdin=file)
+            waiter = self.settle(f"-v {mover.pid} closed in.csv", timeout="1s", interval="2ms")
+            self.assertIn("still waiting", waiter.stderr.readline())
+            move()
+            self.assert_ends(waiter, TIMED_OUT, "has it open")
+            mover.kill()
 
     def test_a_process_that_never_rests_can_have_another_file_closed(self):
         open("other", "w").close()
