@@ -9,6 +9,22 @@ import unittest
 
 from harness import MET, REFUSED, TIMED_OUT, Case
 
+SOURCES = {
+    "py": "print(flush=True); input()",
+    "sh": "echo; read line",
+    "pl": '$| = 1; print "\\n"; <STDIN>',
+}
+
+# Prints a line from its second thread, once the first has ended.
+HEADLESS = """
+import ctypes, threading, time
+def work():
+    while open('/proc/self/stat').read().rpartition(')')[2].split()[0] != 'Z': time.sleep(.01)
+    print(flush=True); time.sleep(100)
+threading.Thread(target=work).start()
+ctypes.CDLL(None).pthread_exit(0)
+"""
+
 
 class Names(Case):
     def start(self, *command, **options):
@@ -65,6 +81,45 @@ class Names(Case):
                 self.write_script(name, interpreter, python if "python" in interpreter else "echo; read line")
                 process = self.start(*runner, folder + name, stderr=subprocess.DEVNULL)
                 self.assert_finds(name, process)
+
+    def run_script(self, command, name, *arguments):
+        with open(name, "w") as script:
+            script.write(SOURCES[name[-2:]])
+        return self.start(*command.split(), name, *arguments)
+
+    def test_a_script_is_found_after_its_interpreter_s_options(self):
+        commands = {
+            "py": ["python3 -W ignore", "python3 -X utf8", "python3 -Wignore::DeprecationWarning"],
+            "sh": ["bash -euo pipefail"],
+            "pl": ["perl -I lib", "perl -Isrc", "perl -Mstrict"],
+        }
+        for ending in commands:
+            for number, command in enumerate(commands[ending]):
+                with self.subTest(command):
+                    name = f"job{os.getpid()}-{number}.{ending}"
+                    self.assert_finds(name, self.run_script(command, name))
+
+    def test_a_script_that_runs_with_and_without_options_is_refused(self):
+        name = f"twice{os.getpid()}.py"
+        for command in ["python3", "python3 -W ignore"]:
+            self.run_script(command, name)
+        self.assert_ends(self.look_for(name), REFUSED, "several processes")
+
+    def test_an_argument_of_another_script_is_not_found(self):
+        name = f"argument{os.getpid()}.py"
+        for command in ["python3", "python3 -W ignore"]:
+            self.run_script(command, "other.py", name)
+        self.assert_ends(self.look_for(name), MET, "no process is named")
+
+    def test_a_long_name_whose_first_thread_has_ended(self):
+        name = f"{os.getpid()}-customer-import-service"
+        os.symlink(sys.executable, name)
+        self.assert_finds(name, self.start(f"./{name}", "-c", HEADLESS))
+
+    def test_a_script_whose_first_thread_has_ended(self):
+        name = f"headless{os.getpid()}.py"
+        self.write_script(name, "/usr/bin/env python3", HEADLESS)
+        self.assert_finds(name, self.start(f"./{name}"))
 
     def test_a_process_that_only_mentions_the_name_is_not_found(self):
         name = f"idle{os.getpid()}"
