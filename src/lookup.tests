@@ -43,9 +43,92 @@ test "a program is preferred to the script of the same name that runs it" {
 }
 
 test "a title that shows another long name, or an exit, is no reason to refuse one" {
-  title: Text = each("nightly-import-stock: reading /data/in.csv", "")
-  scripts = [Script { pid: 7, name: "nightly-import-", arguments: [title] }]
+  arguments: List<Text> = each(["nightly-import-stock: reading /data/in.csv"], [])
+  scripts = [Script { pid: 7, name: "nightly-import-", arguments }]
   expect pid_named("nightly-import-users", scripts) is none
+}
+
+test "a long name is refused if a title may have blanked it out" {
+  scripts = [Script { pid: 7, name: "nightly-import-", arguments: ["", "", ""] }]
+  expect pid_named("nightly-import-users", scripts) fails Refusal.retitled(_, 7)
+}
+
+// Each interpreter with some of its options, as its manual gives them. None of them gives it code.
+const manuals: List<(Text, List<Text>)> = [
+  ("bash", ["-x", "-euo pipefail", "+o history", "+e", "-O extglob", "--norc", "--rcfile rc"]),
+  ("sh", ["-eu", "-o errexit", "+x"]),
+  ("zsh", ["-f", "-o noclobber", "--emulate sh"]),
+  ("fish", ["-N", "-C true", "--no-config"]),
+  ("python3.12", ["-u", "-BOO", "-W ignore", "-Wignore::DeprecationWarning", "-uX utf8", "-Xutf8"]),
+  ("perl", ["-wT", "-I lib", "-Isrc", "-Mstrict", "-i", "-pi.bak", "-l012", "-CSD", "-d:Trace"]),
+  ("ruby", ["-w", "-I lib", "-rsocket", "-r json", "-W0", "-W:deprecated", "--yjit"]),
+  ("node", ["-r dotenv", "--require dotenv", "--inspect", "--no-warnings", "--stack-size=900"]),
+  ("php8.2", ["-n", "-c php.ini", "-d memory_limit=1G", "-dprecision=9"]),
+  ("lua5.4", ["-W", "-l socket", "-e x=1"]),
+  ("tclsh8.6", ["-encoding utf-8"]),
+]
+
+type Choices = List<u8> where it.size <= 4
+
+fn options_from(manual: [Text], choices: Choices) -> Text {
+  choices.map(choice => manual[choice % manual.size]).join(" ")
+}
+
+fn command(line: Str, pid: Pid = 7) -> Script {
+  arguments = line.words().map(word => "{word}")
+  Script { pid, name: arguments[0], arguments }
+}
+
+test "only the script gives its name to an interpreter, whatever options are around it" (
+  before: Choices,
+  after: Choices,
+) {
+  for (interpreter, manual) in manuals {
+    line =
+      "{interpreter} {options_from(manual, before)} bin/job {options_from(manual, after)} input"
+    scripts = [command(line)]
+    for word in line.words() {
+      name = file_name(word)
+      expect pid_named(name, scripts) == if name == "job" or name == interpreter { 7 } else { none }
+    }
+  }
+}
+
+test "an option that isn't known never makes a script count as exited, nor another word its name" (
+  before: Choices,
+  after: Choices,
+) {
+  unknown = each("--novel", "--novel value", "--novel=value", "--novel --other value")
+  other = each("value", "input")
+  for (interpreter, manual) in manuals {
+    options = "{options_from(manual, before)} {unknown} {options_from(manual, after)}"
+    scripts = [command("{interpreter} {options} job input more")]
+    expect (pid_named("job", scripts) catch _ { 7 }) == 7
+    expect (pid_named(other, scripts) catch _ { none }) is none
+    expect pid_named("more", scripts) is none
+  }
+}
+
+test "an argument of a script isn't its name, even if the two begin alike" {
+  line = "/bin/sh {each("", "-e")} ./nightly-import-orders nightly-import-users"
+  scripts = [Script { ..command(line), name: "nightly-import-" }]
+  expect pid_named("nightly-import-orders", scripts) == 7
+  expect pid_named("nightly-import-users", scripts) is none
+}
+
+test "an interpreter that's given code, or reads it, has no script" {
+  line = each(
+    "sh -ec true job",
+    "bash -o pipefail -c true job",
+    "bash -s job",
+    "python3 -uc pass job",
+    "python3 - job",
+    "perl -lne print job",
+    "ruby -e job",
+    "node --eval job",
+    "php -r job",
+  )
+  expect pid_named("job", [command(line)]) is none
 }
 
 test "a name that keeps changing hands in a storm isn't taken for exited" {
