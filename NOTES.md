@@ -28,6 +28,7 @@ None.
 13. Watching a process never harms it. settle never signals one, breaks its lease or waits on one, and
     never opens its files or connects to a port.
 14. A check and the same check with `not` are never both true in one sample.
+15. A running process that I name in a way that README.md allows never counts as exited.
 
 What README.md says can't be seen is a limit of these rules.
 
@@ -46,12 +47,12 @@ What README.md says can't be seen is a limit of these rules.
   that it needs is ruled out, or until the deadline.
 - `not` never lets a mistyped name or path release a script. So a file that was never seen meets no
   check, with or without `not`.
-- A name is the kernel's name for the process, as `ps -e` shows it. Failing that, it's the file name
-  of a script that a common shell, Python, Perl, Ruby, Node, PHP, Lua or Tcl is running. If workers
-  share it with their parent, it means the parent. If other processes share it, it's refused, and so
-  is a thread's ID.
+- A name is only looked for among scripts if it isn't the kernel's name for any process. If workers
+  share it with their parent, it means the parent. If other processes share it, or may do, it's refused,
+  and so is a thread's ID.
+- After an unknown option, a word is taken for the script if no other could be, as in `node --novel app.js`.
 - The kernel keeps 15 bytes of a name, so the rest is found in the command line. If that has been
-  rewritten and doesn't say, the name is refused.
+  rewritten or blanked and doesn't say, the name is refused.
 - An ID that isn't in use at the start counts as exited. So does a name that matches nothing, with a
   warning, but since it may be mistyped, every check on it but `exited` and `not running` is impossible.
 - P's session is followed even if P, given by its ID, exited before the wait began.

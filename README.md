@@ -71,6 +71,23 @@ Group with `\(` and `\)`.
 
 Both limits apply to the time between each two samples.
 
+## Names
+
+A name is a program's, as `ps -e` shows it but in full, or the file name of a script that a common shell,
+Python, Perl, Ruby, Node, PHP, Lua or Tcl is running. **A name that matches nothing counts as exited,**
+with a warning.
+
+- The script is the first word after the interpreter's options and their values, as in `python3 -W ignore
+  importer.py` or `bash -euo pipefail job.sh`. settle knows the common options. A word that plainly follows
+  the script is only an argument, and after `-c` and the like there's no script.
+- An option that settle doesn't know may take the next word as its value, unless it has an `=` or that word
+  is an option too. If that leaves it in doubt which word is the script, each that could be is refused, and
+  you have to give the ID.
+- After `python3 -m`, the module is the script. A name that follows `cProfile`, `coverage`, `debugpy`, `pdb`,
+  `profile` or `trace` is refused.
+- **A script with no `#!` line may not be recognized** if it was started as `./job.sh`. Give it that line,
+  start it as `sh job.sh`, or use its ID.
+
 ## Ports
 
 This waits for the new server to listen and a worker to reach its database, and then for the old

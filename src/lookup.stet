@@ -3,6 +3,7 @@ import io
 import ./census { Census }
 import ./condition { Check, Pid, Target }
 import ./kernel { Kernel, Status }
+import ./scripts { Scripts }
 
 // A running process's status is as of the lookup.
 pub type Found = running(Status) | exited | unknown_name
@@ -10,6 +11,7 @@ pub type Found = running(Status) | exited | unknown_name
 pub type Refusal =
   | ambiguous(name: Text, pids: List<Pid>)
   | retitled(name: Text, pid: Pid)
+  | unclear_script(name: Text, pid: Pid)
   | unsure(name: Text)
   | thread(Pid)
   | unreadable(io.Error)
@@ -19,6 +21,8 @@ Refusal is Shown {
     match self {
       :ambiguous(name, pids) => "several processes are named {name}, so give one of the IDs {pids}"
       :retitled(name, pid) => "can't tell whether {pid} is named {name}, so give an ID"
+      :unclear_script(name, pid) =>
+        "can't tell from its options whether {pid} is running {name}, so give an ID"
       :unsure(name) => "processes were starting too fast to find one named {name}"
       :thread(pid) => "{pid} is a thread, and not a process"
       :unreadable(failure) => "can't read {failure.unquoted()}"
@@ -85,8 +89,17 @@ fn find_by_name(host: any Kernel, census: Census, name: Str) -> Found {
 
   // A wrapper script often has the name of the program that it runs, so the kernel's name wins.
   var matches = processes.filter(process => is_named(host, process, name))
+  var unclear = Set<Pid>()
   if matches.is_empty() {
-    matches = processes.filter(process => runs_script(host, process, name))
+    for process in processes {
+      found = scripts_of(host, process)
+      if found.sure is some(path) and file_name(path) == name {
+        matches.push(process)
+      } else if found.possible.any(path => file_name(path) == name) {
+        matches.push(process)
+        unclear.add(process.id.pid)
+      }
+    }
   }
 
   if matches.is_empty()
@@ -97,6 +110,7 @@ fn find_by_name(host: any Kernel, census: Census, name: Str) -> Found {
   pids = Set.of(matches.map(process => Int(process.id.pid)))
   match matches.filter(process => not pids.has(process.parent)) {
     [] => if census.is_complete { :unknown_name } else { fail Refusal.unsure(name) }
+    [only] if unclear.has(only.id.pid) => fail Refusal.unclear_script(name, only.id.pid)
     [only] => :running(only)
     several => fail Refusal.ambiguous(name, several.map(process => process.id.pid))
   }
@@ -122,16 +136,23 @@ fn may_be_named(host: any Kernel, process: Status, name: Str) -> Bool {
   names = mentions(host, process)
 
   // One that's exiting has no command line left.
-  not names.all(other => other.is_empty())
-    and not names.any(other => other.bytes.starts_with(start))
+  not names.is_empty() and not names.any(other => other.bytes.starts_with(start))
 }
 
 const title_separators = ascii_set(" :")
 
 // The file names in a command line, which may have been rewritten as a title: "NAME: idle".
 fn mentions(host: any Kernel, process: Status) -> List<Text> {
+  arguments = host.arguments(process.id.pid)
+
+  // A process that a `#!` line started is named after its script, and not after what follows that.
+  found = scripts.find(file_name(arguments.first() else return []), arguments)
+  if found.sure is some(path) and process.name == stump(file_name(path))?.utf8_lossy() {
+    return [file_name(path)]
+  }
+
   var names = List<Text>()
-  for argument in host.arguments(process.id.pid) {
+  for argument in arguments {
     names.push(file_name(argument))
     for word in argument.split_in(title_separators) { names.push(file_name(word)) }
   }
@@ -139,25 +160,10 @@ fn mentions(host: any Kernel, process: Status) -> List<Text> {
   names
 }
 
-const interpreters: List<Text> = [
-  "sh", "ash", "bash", "dash", "ksh", "zsh", "fish", "python", "pypy", "perl", "ruby", "node",
-  "php", "lua", "tclsh",
-]
-
-const version_chars = ascii_set("0123456789.")
-
 // The kernel names a script after its interpreter if it's started by `#!/usr/bin/env`, or by hand.
-fn runs_script(host: any Kernel, process: Status, name: Str) -> Bool {
-  if not interpreters.has(process.name.trim_chars(version_chars)) { return false }
-  for position, argument in host.arguments(process.id.pid) {
-    if position == 0 { continue }
-    if not argument.starts_with("-") { return file_name(argument) == name }
-
-    // After -c comes code, and not a file.
-    if not argument.starts_with("--") and argument.has('c') { return false }
-  }
-
-  false
+fn scripts_of(host: any Kernel, process: Status) -> Scripts {
+  if not scripts.is_interpreter(process.name) { return Scripts {} }
+  scripts.find(process.name, host.arguments(process.id.pid))
 }
 
 fn file_name(path: Str) -> Str { path.cut_last('/').1 else path }

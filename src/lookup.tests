@@ -109,6 +109,32 @@ test "an option that isn't known never makes a script count as exited, nor anoth
   }
 }
 
+test "a name is refused where an option leaves it in doubt, unless that's only in a worker" {
+  line = each("node --novel x job", "node --novel job x", "bash -oe pipefail job", "ruby -Z job -e")
+  expect pid_named("job", [command(line)]) fails Refusal.unclear_script("job", 7)
+  expect pid_named("job", [command(line), command("sh job", 8)]) fails Refusal.ambiguous(..)
+  expect pid_named("job", [Script { ..command(line), parent: 8 }, command("sh job", 8)]) == 8
+}
+
+test "a script may be an option's value, follow the end of the options, or be the only word left" {
+  line = each(
+    "python3 -m job x",
+    "python3 -umjob x",
+    "php -f job x",
+    "perl -- job x",
+    "sh - job x",
+    "node --novel job",
+  )
+  expect pid_named("job", [command(line)]) == 7
+  expect pid_named("x", [command(line)]) is none
+}
+
+test "a script that a profiler may be running doesn't count as exited" {
+  scripts = [command("python3 -m cProfile -o out job")]
+  expect pid_named("job", scripts) fails Refusal.unclear_script("job", 7)
+  expect pid_named("cProfile", scripts) == 7
+}
+
 test "an argument of a script isn't its name, even if the two begin alike" {
   line = "/bin/sh {each("", "-e")} ./nightly-import-orders nightly-import-users"
   scripts = [Script { ..command(line), name: "nightly-import-" }]

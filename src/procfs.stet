@@ -83,12 +83,12 @@ pub Procfs is Kernel {
   }
 
   fn arguments(self, pid: Pid) -> List<Text> fails io.Error {
-    line = io.read("/proc/{pid}/cmdline") catch e {
+    line = read_command_line(pid) catch e {
       if Process.is_alive(pid) { fail e }
       return []
     }
 
-    line.split(0).map(word => word.utf8_lossy())
+    if line.is_empty() { [] } else { line.split(0).map(word => word.utf8_lossy()) }
   }
 }
 
@@ -98,6 +98,29 @@ pub Procfs is Kernel {
 fn Procfs.mark_at(self, path: Path) -> Mark? {
   some(watcher) = @watcher else return none
   if Watch.add(watcher, path) is :ok(id) { Mark(id) } else { none }
+}
+
+// A first thread that has ended shows no command line, so another thread's is needed. Those may be
+// ending too, after starting others.
+fn read_command_line(pid: Pid) -> List<u8> {
+  var tried = Set<Pid>(), untried: List<Pid> = [pid]
+  for _ in 0..most_looks {
+    for id in untried {
+      folder: Path = "/proc/{pid}/task/{id}"
+      line = io.read("{folder}/cmdline") catch e {
+        if io.exists(folder) { fail e }
+        continue  // The thread has ended.
+      }
+
+      if not line.is_empty() { return line }
+    }
+
+    tried.extend(untried)
+    untried = list_ids("/proc/{pid}/task").filter(id => not tried.has(id))
+    if untried.is_empty() { return [] }
+  }
+
+  fail io.error("/proc/{pid}/task", :changed)
 }
 
 fn any_stat(pid: Pid) -> Stat? {
