@@ -704,6 +704,13 @@ test "not busy and not quiet compare two samples, and a stopped process meets bo
   expect run("7 not quiet and 7 not busy", [Script { pid: 7, stopped: [during(0s)] }]) == (:met, 1s)
 }
 
+test "short jobs restart the clock of not busy, though no sample finds a child" {
+  scripts = [Script { pid: 7, reaps: List.filled_by(110, turn => turn * 50ms) }]
+  expect run("children of 7 not busy for 2s", scripts) == (:met, 9s)
+  expect explanation("children of 7 not busy for 2s", scripts, 5s).contains("had a child exit")
+  expect run("children of 7 not busy", scripts) == (:met, 0s)
+}
+
 test "a member that exits before it's read may have been busy" {
   scripts = [
     Script { pid: 7, delay: 100ms },

@@ -55,6 +55,17 @@ class Negation(Case):
         self.assert_waits(waiter, 1.5)
         self.assert_released(waiter, p, "done = True", seconds=1)
 
+    def test_short_jobs_keep_children_from_being_not_busy(self):
+        p = self.puppet()
+        tell(p, "def work():\n  while not done: os.system('echo row >> rows'); time.sleep(.05)")
+        tell(p, "done = False; threading.Thread(target=work).start()")
+        waiter = self.settle(f"children of {p.pid} not busy for 2s", timeout="6s", interval="200ms")
+        self.assert_ends(waiter, TIMED_OUT, "had a child exit|started|exited")
+        waiter = self.settle(f"children of {p.pid} not busy for 1s", timeout="10s", interval="200ms")
+        self.assert_waits(waiter, 1.5)
+        self.assert_released(waiter, p, "done = True", seconds=1)
+        self.assert_now(f"children of {p.pid} not busy", MET)
+
     def test_a_file_may_be_called_not(self):
         p = self.puppet()
         tell(p, "file = open('not', 'w')")
