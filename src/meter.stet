@@ -43,6 +43,13 @@ spec fn has_reaped(before: Snapshot, now: Snapshot) -> Bool {
   before.root is some(was) and now.root is some(root) and root.reaped != was.reaped
 }
 
+// Whether a child may have come and gone unseen. It has then been reaped, or is a zombie that was
+// never a member.
+spec fn had_visitor(before: Snapshot, now: Snapshot) -> Bool {
+  has_reaped(before, now)
+    or any id, _ in now.zombies { not before.zombies.has(id) and not before.members.has(id) }
+}
+
 // Whether nobody came, went, worked or may have, or was stopped.
 spec fn is_calm(before: Snapshot, now: Snapshot, limits: Limits) -> Bool {
   not has_worker(before, now, limits)
@@ -150,6 +157,14 @@ pub fn Meter.is_busy(edit self, host: any Kernel, group: Group) -> Reading {
           and @previous is some(now)
           and now.is_of(group)
           and not has_worker(before, now, @limits)))
+  }
+
+  // Until the subject is gone, a child that came and went forbids it, even if there's no other.
+  claim if succeeds
+      and result.opposite is :yes
+      and not group.is_gone()
+      and old @previous is some(before) {
+    @previous is some(now) and not had_visitor(before, now)
   }
 
   change = @sample(host, group)

@@ -711,6 +711,29 @@ test "short jobs restart the clock of not busy, though no sample finds a child" 
   expect run("children of 7 not busy", scripts) == (:met, 0s)
 }
 
+test "a child that came and went restarts the clock of not busy, whoever else is there" (
+  visit: Visit,
+) {
+  start = 1.05s + visit.start * 100ms
+  life = during(start, start + 1ms + visit.length * 10ms)
+  unreaped = if visit.unreaped is some(tenths) { tenths * 100ms } else { 1h }
+
+  // Another child may sleep throughout, or exit before the sample that follows the visit.
+  gone = life.end.round_down(1s) + 0.99s
+  sibling = Script { pid: 8, parent: 7, life: during(0s, each(gone, forever)), unreaped: 1h }
+  var scripts: List<Script> = [Script { pid: 7 }]
+  if visit.is_grandchild or each(true, false) { scripts.push(sibling) }
+  edit parent = scripts[if visit.is_grandchild { 1 } else { 0 }]
+  if life.end + unreaped < parent.life.end { parent.reaps = [life.end + unreaped] }
+  visitor = Script { pid: 9, parent: parent.pid, life, unreaped }
+
+  // An orphan's zombie isn't the family's, so nothing is left to see.
+  if parent.reaps.is_empty() and parent.life.end == gone { return }
+  (verdict, time) = run("{each("children", "tree")} of 7 not busy for 5s", scripts + [visitor])
+  last_change = if visit.unreaped is none { life.end } else { life.end + unreaped }
+  expect verdict == :met and start + 5s < time <= last_change + 7s
+}
+
 test "a member that exits before it's read may have been busy" {
   scripts = [
     Script { pid: 7, delay: 100ms },
