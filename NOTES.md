@@ -73,7 +73,9 @@ What README.md says can't be seen is a limit of these rules.
   impossible once P has exited.
 - Quiet and busy compare two samples, so the first sample never meets them. It only meets them with
   `not` if there's no member, or for `tree of P not quiet`, if P has exited.
-- A sample in which a member exits before its usage is read doesn't meet `not busy`.
+- A sample in which a member exits before its usage is read doesn't meet `not busy`. Nor does one that
+  follows a child that came and went, whether or not there are others, or any reaping of a child by P. With
+  no child left it doesn't meet `busy` either.
 - A sample is missing if it can't be read, even for lack of permission, or if it's late by more than
   the interval or half a second, whichever is longer.
 - A sample reads new processes for up to a quarter of a second. If they're still starting too fast,

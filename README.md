@@ -181,7 +181,8 @@ It never opens a file that it's watching, and follows one that's renamed or dele
   are running are read many times, so a miss is very unlikely once that has gone on for a few samples.
 - Before Linux 5.6, a socket that one member has sent to another and closed, until it's received.
 - A child that lives only between two samples, if its parent ignores SIGCHLD, since Linux then keeps
-  no trace of it.
+  no trace of it. The same goes if its parent has gone by the second. Otherwise it restarts the clock
+  of `quiet` and `not busy`, but not of `children of P exited`.
 - Bytes that go through `send` and `recv`, which Linux doesn't count. Their CPU time does count.
 - An orphan that no sample saw with its parent, if it's neither a stray nor in a session that P
   started, or that one of its descendants was seen to lead. That leaves one that:
@@ -239,8 +240,8 @@ something, it's proved never to pass without that. That it passes whenever it sh
   exited, `P quiet` and `tree of P quiet` are ruled out. `not quiet` needs an exit, no members, or
   something that `quiet` forbids.
 - `busy` needs work since the sample before. `not busy` needs a complete sample, and each living member
-  read and found not to have worked. That says nothing of a child that worked and exited between the
-  two samples.
+  read and found not to have worked. Until the subject is gone, it also needs that P reaped no child since
+  the sample before, and that no new zombie was never a member, even if there are no members now.
 - Work is what NOTES.md lists, going by Linux's counts, and a process that only sleeps does none. Those
   counts leave out bytes that go through `send`, `recv`, `splice` or a mapping. That rounding isn't taken
   for work is only tested.

@@ -168,7 +168,16 @@ pub fn Meter.is_busy(edit self, host: any Kernel, group: Group) -> Reading {
   }
 
   change = @sample(host, group)
-  if group.members().is_empty() { return group.nobody_left() }
+  if group.members().is_empty() {
+    nobody = group.nobody_left()
+    return match change {
+      // There's none left to be busy, but one may have been since the last sample.
+      :working(reason) | :disturbed(reason, true) if nobody.truth is :no =>
+        reading.no("{reason}; {nobody.reason}").either_way()
+      else => nobody
+    }
+  }
+
   match change {
     :unknown(reason) => reading.missing(reason)
     :working(reason) => reading.yes(reason)
@@ -246,6 +255,7 @@ fn change_between(before: Snapshot, now: Snapshot, limits: Limits) -> Change {
   claim (result is :calm) == is_calm(before, now, limits)
   claim if has_worker(before, now, limits) { result is :working(_) }
   claim if result is :working(_) { has_worker(before, now, limits) or has_reaped(before, now) }
+  claim if had_visitor(before, now) { result is :working(_) | :disturbed(_, true) }
 
   var doubt: Text? = none, has_stopped = false, may_have_worked = false
   for id, member in now.members {
@@ -268,19 +278,31 @@ fn change_between(before: Snapshot, now: Snapshot, limits: Limits) -> Change {
     doubt = "{member.status} {seen}"
   }
 
+  // A child that lived only between two samples has either been reaped, or is a zombie. Linux
+  // doesn't say how many were reaped, so a member's exit can't account for that.
+  has_root_reaped =
+    before.root is some(was) and now.root is some(root) and root.reaped != was.reaped
+  if has_root_reaped or now.zombies.any((_, zombie) => before.missed_a_life(zombie)) {
+    may_have_worked = true
+  }
+
   for id, member in before.members {
     if not now.members.has(id) { return :disturbed("{member.status} exited", may_have_worked) }
   }
 
-  // A child that lived only between two samples has either been reaped, or is a zombie.
-  if before.root is some(was) and now.root is some(root) and root.reaped != was.reaped {
-    return :working("{root} had a child exit")
-  }
-
+  if has_root_reaped and now.root is some(root) { return :working("{root} had a child exit") }
   for id, zombie in now.zombies {
     if not before.zombies.has(id) { return :disturbed("{zombie} exited", may_have_worked) }
   }
 
   reason = doubt else return :calm
   if has_stopped { :disturbed(reason, may_have_worked) } else { :doubtful(reason) }
+}
+
+// Whether the zombie shows that a process has come and gone since this snapshot. That's the zombie
+// itself, or else a child that it reaped before it exited.
+fn Snapshot.missed_a_life(self, zombie: Status) -> Bool {
+  if @zombies.has(zombie.id) { return false }
+  member = @members.get(zombie.id) else return true
+  member.status.reaped != zombie.reaped
 }
