@@ -1,0 +1,51 @@
+#!/usr/bin/env python3
+"""Conditions with several port checks, on real processes."""
+import unittest
+
+from harness import MET, TIMED_OUT, Case, port_of, tell
+
+# Keeps each connection until its client has closed it.
+ACCEPTOR = """
+from socket import *
+def serve(door):
+    while True: threading.Thread(target=door.accept()[0].recv, args=[1]).start()
+def listen():
+    door = create_server(('127.0.0.1', 0))
+    threading.Thread(target=serve, args=[door]).start()
+    return door
+"""
+
+# Connects to each port in turn, and only closes the last connection once it has made the next.
+MOVER = """
+import itertools, socket
+done, peer = False, socket.create_connection(('127.0.0.1', ports[-1]))
+def move():
+    global peer
+    for port in itertools.cycle(ports):
+        time.sleep(stay)
+        if done: return peer.close()
+        peer = socket.create_connection(('127.0.0.1', port))
+threading.Thread(target=move).start()
+"""
+
+
+class Moving(Case):
+    def setUp(self):
+        stranger = self.puppet()
+        tell(stranger, ACCEPTOR + "a, b = listen(), listen()")
+        self.a, self.b = port_of(stranger, "a"), port_of(stranger, "b")
+
+    def mover(self, stay):
+        p = self.puppet()
+        tell(p, f"ports, stay = {[self.a, self.b]}, {stay}{MOVER}")
+        return p, f"{p.pid} not connected {self.a} and {p.pid} not connected {self.b}"
+
+    def test_a_client_that_moves_between_two_ports_is_connected_to_one_until_it_stops(self):
+        p, line = self.mover(.13)
+        # These take more samples than a wait of 30s does at the usual interval.
+        for waiter in [self.settle(line, timeout="8s", interval=f"{n}ms") for n in [1, 2, 3]]:
+            self.assert_ends(waiter, TIMED_OUT, "unmet")
+        self.assert_released(self.settle(line, timeout="30s", interval="200ms"), p, "done = True")
+
+
+unittest.main()
