@@ -1,0 +1,130 @@
+// However a subject's moves between ports fall among a sample's reads, checks that are joined by
+// `and` are only met once they're true together.
+import ./activity { Limits }
+import ./arrivals { Register }
+import ./condition { Role }
+import ./fake_kernel { FakeKernel, Lease, Script, lease, socket }
+import ./lookup
+import ./parser
+import ./sampler { Sampler }
+import ./waiting { Schedule }
+
+// How long the wait takes to be met, if it is. Each read takes as long as `lag`.
+fn time_to_meet(line: Str, scripts: [Script], lag: Duration, interval: Duration) -> Duration? {
+  origin = Clock.monotonic()
+  host = FakeKernel.new(scripts, lag)
+  plan = parser.parse(line.words().map(word => "{word}"))
+  targets = lookup.find_targets(host, plan.checks)
+  sampler = Sampler(plan.checks, Register(host, plan.checks), targets, Limits {})
+  outcome = waiting.wait(host, plan, sampler, Schedule { interval, deadline: 4s }, _ => {})
+  if outcome.verdict == :met { Clock.monotonic() - origin } else { none }
+}
+
+fn role_on(role: Role, port: Int, inode: Int, start: Duration, end: Duration = forever) -> Lease {
+  (known, brief) = (u16(port), u16(4000 + inode))
+  held = match role {
+    :listening => socket(inode, :listening(0), known)
+    :serving => socket(inode, :established, known, brief)
+    :connected => socket(inode, :established, brief, known)
+  }
+
+  lease(held, start, end)
+}
+
+type Stay = Int where 30 <= it <= 150
+type Interval = Int where 1 <= it <= 40
+
+// Process 7 has the role on each port in turn until 2s, for `stay` milliseconds at a time.
+data Tour {
+  role: Role,
+  has_third_port: Bool,
+  stay: Stay,
+  is_running: Bool,
+  has_company: Bool,  // A stranger has the role on every port.
+  interval: Interval,
+}
+
+const tour_ends = 2s
+
+fn Tour.ports(self) -> List<Int> {
+  if @has_third_port { [80, 81, 82] } else { [80, 81] }
+}
+
+// `leases` gives the sockets for one turn, from its number, its port and when it starts.
+fn Tour.time_to_meet(self, line: Str, leases: fn(Int, Int, Duration) -> List<Lease>) -> Duration? {
+  ports = @ports()
+  var subject = Script { pid: 7 }, stranger = Script { pid: 9, name: "stranger" }
+  for turn in 0..tour_ends.ms().ceil_div(@stay) {
+    subject.sockets.append(leases(turn, ports[turn % ports.size], turn * @stay * 1ms))
+  }
+
+  if @is_running { subject.computes = [fake_kernel.during(0s)] }
+  if @has_company {
+    stranger.sockets = ports.map(port => role_on(@role, port, 1000 + port, 0s))
+  }
+
+  time_to_meet(line, [subject, stranger], 1ms, @interval * 1ms)
+}
+
+fn Tour.on_every_port(self, subject: Str, test: Str) -> Text {
+  @ports().map(port => "{subject} {test} {port}").join(" and ")
+}
+
+test "a subject that always has one of the ports is only free of them all once it stops" (
+  tour: Tour,
+) {
+  test = if tour.role is :serving { "drained" } else { "not {tour.role.name}" }
+  line = tour.on_every_port(each("7", "tree of 7"), test)
+  met = tour.time_to_meet(line, (turn, port, start) => {
+    [role_on(tour.role, port, 10 + turn, start, min(start + (tour.stay + 1) * 1ms, tour_ends))]
+  })
+
+  expect met is some(time) and tour_ends <= time <= tour_ends + 1s
+}
+
+test "a subject that lets go of each port before it takes the next never has them all" (
+  tour: Tour,
+) {
+  met = tour.time_to_meet(tour.on_every_port("7", tour.role.name), (turn, port, start) => {
+    [role_on(tour.role, port, 10 + turn, start, start + (tour.stay - 1) * 1ms)]
+  })
+
+  expect met is none
+}
+
+test "a subject that only has one port while it has another never has it alone" (tour: Tour) {
+  (has, lacks) = ("7 {tour.role.name} 80", "7 not {tour.role.name} 81")
+  line = each("{has} and {lacks}", "{lacks} and {has}")
+  met = tour.time_to_meet(line, (turn, port, start) => {
+    if port != 80 { return [] }
+    end = start + tour.stay * 1ms
+    [
+      role_on(tour.role, 81, 500 + turn, start, end),
+      role_on(tour.role, 80, 10 + turn, start + 1ms, end - 1ms),
+    ]
+  })
+
+  expect met is none
+}
+
+test "a port that's kept throughout is met together with one that's never had" (tour: Tour) {
+  line = "7 {tour.role.name} 80 and 7 not {tour.role.name} 81"
+  met = tour.time_to_meet("( {line} ) for 1s", (turn, _, start) => {
+    [role_on(tour.role, 80, 10 + turn, start, start + (tour.stay + 1) * 1ms)]
+  })
+
+  expect met is some(time) and time <= 1.7s
+}
+
+test "a socket that's passed in step with a sample's reads isn't missed as it changes port" {
+  (role, stay, first) = (each(Role.all), each(1..=12) * 10ms, each(0, 1))
+  var scripts = [Script { pid: 7 }, Script { pid: 8, parent: 7 }]
+  for turn in 0..500 {
+    port = if turn * stay < 3s { 80 } else { 81 }
+    held = role_on(role, port, port, turn * stay, (turn + 1) * stay + 1ms)
+    scripts[(first + turn) % 2].sockets.push(held)
+  }
+
+  line = "tree of 7 not {role.name} 80 and tree of 7 not {role.name} 81"
+  expect time_to_meet(line, scripts, each(10ms, 20ms, 30ms), 10ms) is none
+}
