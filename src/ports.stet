@@ -1,5 +1,6 @@
 // Tells what a group is doing with a TCP port, by matching its members' descriptors with the
 // kernel's table of sockets.
+import io
 import ./census { Census }
 import ./condition { Pid, Port, Role }
 import ./family { Family }
@@ -8,7 +9,8 @@ import ./kernel { Kernel, Naps, OpenSockets, Status }
 import ./newcomers
 import ./reading { Reading }
 import ./strays { Strays }
-import ./survey { Survey, counts }
+import ./survey { Survey }
+import ./tcp { Socket }
 
 // What a check remembers of earlier samples, as one may not have time to look often enough.
 pub type PortWatch {
@@ -47,7 +49,44 @@ fn Doubt.answer(self, group: Group, role: Role) -> Reading {
   }
 }
 
-data Finding { survey: Survey, doubt: Doubt? }
+// One check's part in a sample, which takes one look after another. A look is a call of `sweep`,
+// and then one of `weigh`. The check takes back `watch`, `family` and `strays` when it's over.
+pub type Search {
+  pub readonly group: Group,
+  pub readonly role: Role,
+  pub readonly port: Port,
+  pub readonly watch: PortWatch,
+  pub readonly family: Family,
+  pub readonly strays: Strays,
+  pub readonly failure: io.Error? = none,
+  doubt: Doubt?,
+  look: Look? = none,          // One that has yet to be weighed.
+  looks: Int = 0,              // How many have been.
+  survey: Survey = Survey {},  // From the latest.
+  ending: Ending = :open,
+  sighting: Survey? = none,  // One that shows the role.
+}
+  claim @group.is_complete or @doubt is not none
+  claim if @sighting is some(seen) { seen.has(@role, @port) } else { not @survey.has(@role, @port) }
+  claim every method {
+    @group == old @group and @role == old @role and @port == old @port
+  }
+
+// Whether the latest look leaves room for another to find more.
+type Ending = open | nothing_to_find | slept_through
+
+// `family` is the one that `group` was found in.
+pub fn Search.new(
+  take group: Group,
+  role: Role,
+  port: Port,
+  take watch: PortWatch,
+  take family: Family,
+  take strays: Strays,
+) -> Search {
+  doubt: Doubt? = if group.is_complete { none } else { :incomplete }
+  Search { group, role, port, watch, family, strays, doubt }
+}
 
 // Whether the socket was among the descriptors of a process that this sample read.
 spec fn was_held(inode: Int) -> Bool {
@@ -69,55 +108,31 @@ spec fn is_covered(member: Status, holders: Map<Int, Status>) -> Bool {
   }
 }
 
-spec fn one_had(role: Role, port: Port) -> Bool {
-  last PortWatch.search returned found and any socket in found.survey.sockets {
-    was_held(socket.inode) and counts(socket, found.survey.sockets, role, port)
-  }
+// Whether a look that missed nobody was taken, and no look found a member with the role.
+spec fn Search.all_lacked(self) -> Bool {
+  @group.is_complete
+    and (@group.members().is_empty() or (@looks > 0 and @doubt is none and @failure is none))
+    and @sighting is none
+    and not @survey.has(@role, @port)
 }
 
-// Whether every member was read, with any that started meanwhile, and none had the role.
-spec fn all_lacked(group: Group, census: read Census?, role: Role, port: Port) -> Bool {
-  (census is none or group.members().is_empty() or last Census.catch_up returned true)
-    and last PortWatch.search returned found
-    and (every member in group.members() { is_covered(member, found.survey.holders) })
-    and every socket in found.survey.sockets {
-      not (found.survey.holders.has(socket.inode)
-        and counts(socket, found.survey.sockets, role, port))
-    }
-}
+spec fn Search.one_had(self) -> Bool { @sighting is some(seen) and seen.has(@role, @port) }
 
-// `census` is the one that found `group` in `family`. A single process has none.
-pub fn PortWatch.has_role(
-  edit self,
-  host: any Kernel,
-  group: Group,
-  edit family: Family,
-  edit strays: Strays,
-  census: read Census?,
-  role: Role,
-  port: Port,
-) -> Reading {
-  // It takes a socket that a process was seen to have, and only members are asked.
-  claim if succeeds and result.truth is :yes { one_had(role, port) }
-  claim before list_open(_, asked) {
-    group.members().has(asked) or Family.admit(_, _, asked) returned true
-  }
-
-  claim if succeeds { (result.truth is :never_again) == group.is_gone() }
+pub fn Search.has_role(self) -> Reading {
+  // It takes a socket that a member was seen to have.
+  claim if result.truth is :yes { @one_had() }
+  claim (result.truth is :never_again) == @group.is_gone()
 
   // With `not`, it takes all that `drained` does, and is never ruled out.
-  claim if succeeds { result.opposite is not :never_again }
-  claim if succeeds and result.opposite is :yes {
-    group.is_complete and (group.members().is_empty() or all_lacked(group, census, role, port))
-  }
+  claim result.opposite is not :never_again
+  claim if result.opposite is :yes { @all_lacked() }
+  claim if @group.is_complete and @group.members().is_empty() { result.opposite is :yes }
 
-  claim if group.is_complete and group.members().is_empty() { succeeds and result.opposite is :yes }
-
-  if group.root is none and group.members().is_empty() { return group.nobody_left() }
-  found = @search(host, group, edit family, edit strays, census, role, port)
-  if found.survey.shows(role, port) { return reading.yes(found.survey.example(role, port)) }
-  doubt = found.doubt else return lacking(group, found.survey, role)
-  reading.missing("{found.survey.lack(role)}; {doubt.answer(group, role).reason}")
+  if @group.root is none and @group.members().is_empty() { return @group.nobody_left() }
+  if @failure is some(failure) { return reading.unreadable(failure) }
+  if @sighting is some(seen) { return reading.yes(seen.example(@role, @port)) }
+  doubt = @last_doubt() else return lacking(@group, @survey, @role)
+  reading.missing("{@survey.lack(@role)}; {doubt.answer(@group, @role).reason}")
 }
 
 // Whether the group has the role, once it's sure that no member does.
@@ -127,30 +142,25 @@ fn lacking(group: Group, survey: Survey, role: Role) -> Reading {
   reading.no(if group.members().is_empty() { "{lack}; {group.nobody_left().reason}" } else { lack })
 }
 
-pub fn PortWatch.is_drained(
-  edit self,
-  host: any Kernel,
-  group: Group,
-  edit family: Family,
-  edit strays: Strays,
-  census: read Census?,
-  port: Port,
-) -> Reading {
+pub fn Search.is_drained(self) -> Reading {
   // Drained takes a sample that missed nobody, read every member, and found none of them serving.
-  claim if succeeds and result.truth is :yes { group.is_complete }
-  claim if succeeds and result.truth is :yes { all_lacked(group, census, :serving, port) }
-
-  claim if group.is_complete and group.members().is_empty() { succeeds and result.truth is :yes }
-  claim if succeeds { result.truth is not :never_again }
+  claim if result.truth is :yes { @all_lacked() }
+  claim if @group.is_complete and @group.members().is_empty() { result.truth is :yes }
+  claim result.truth is not :never_again
 
   // `not drained` takes all that `serving` does, and is ruled out in the same way.
-  claim if succeeds and result.opposite is :yes { one_had(:serving, port) }
-  claim if succeeds { (result.opposite is :never_again) == group.is_gone() }
+  claim if result.opposite is :yes { @one_had() }
+  claim (result.opposite is :never_again) == @group.is_gone()
 
-  found = @search(host, group, edit family, edit strays, census, :serving, port)
-  if found.survey.shows(:serving, port) { return reading.no(found.survey.load(port)) }
-  if found.doubt is some(doubt) { return doubt.answer(group, :serving) }
-  lacking(group, found.survey, :serving).negated()
+  if @failure is some(failure) { return reading.unreadable(failure) }
+  if @sighting is some(seen) { return reading.no(seen.load(@port)) }
+  if @last_doubt() is some(doubt) { return doubt.answer(@group, @role) }
+  lacking(@group, @survey, @role).negated()
+}
+
+fn Search.last_doubt(self) -> Doubt? {
+  if @doubt is not none or @group.members().is_empty() { return @doubt }
+  if @looks == 0 or (@ending is :open and @owes_looks()) { :hurried } else { none }
 }
 
 // How often, and for how long, a group that's running is looked at.
@@ -166,111 +176,124 @@ const sweep_patience = 10ms
 // from where it hasn't been looked for to where it has. So one look is enough to find the role. To
 // rule it out takes a table with no socket that it could be, a look that all the members slept
 // through, or else many looks.
-fn PortWatch.search(
-  edit self,
-  host: any Kernel,
-  group: Group,
-  edit family: Family,
-  edit strays: Strays,
-  census: read Census?,
-  role: Role,
-  port: Port,
-) -> Finding {
-  claim if succeeds {
-    were_held(result.survey.holders)
-      and every member in group.members() { is_covered(member, result.survey.holders) }
-  }
-
-  claim if succeeds and result.doubt is none {
-    group.is_complete
-      and (census is none or group.members().is_empty() or last Census.catch_up returned true)
-  }
-
-  members = group.members()
-  var doubt: Doubt? = if group.is_complete { none } else { :incomplete }
-  var survey = Survey {}
-  if members.is_empty() { return Finding { survey, doubt } }
-  began = Clock.monotonic()
-  for round in 0..most_looks {
-    invariant were_held(survey.holders), group.is_complete or doubt is not none
-    invariant if round > 0 {
-      (every member in members { is_covered(member, survey.holders) })
-        and (doubt is not none or census is none or last Census.catch_up returned true)
-    }
-
-    is_careful = survey.has_candidate(role, port)
-    naps = if is_careful { read_naps(host, members) } else { none }
-    var look = Look {}
-    if is_careful and @must_be_sure(role) {
-      look.tcp_inodes = Set.of(survey.sockets.map(socket => socket.inode))
-    }
-
-    look.sweep(host, members, if is_careful { most_sweeps } else { 1 })
-    if census is some(taken) {
-      look.inspect_newcomers(host, group, edit family, edit strays, taken)
-    }
-
-    sockets = host.tcp_sockets(look.processes)
-    previous = replace(edit survey, Survey { sockets, holders: look.holders })
-    if look.has_lost_one or (round > 0 and survey.has_unidentified(previous)) {
-      @has_churned = true
-    }
-
-    earlier = Survey { ..previous, holders: look.holders }
-    doubt = doubt else look.doubt
-    clean_before = replace(edit @clean, Streak {})
-    if survey.shows(role, port) { return Finding { survey, doubt } }
-    if earlier.shows(role, port) { return Finding { survey: earlier, doubt } }
-    @clean = Streak { looks: clean_before.looks + 1, sweeps: clean_before.sweeps + look.sweeps }
-    if round == 0 {
-      // A socket that the table lacks may have been skipped, and be on this port.
-      is_plain = not look.has_lost_one and not survey.has_unidentified(previous)
-      if is_plain and @has_nothing_to_find(survey, role, port) { break }
-      continue
-    }
-
-    if look.has_parcel and survey.anyone_has(role, port) {
-      doubt = doubt else :parcel
-      @clean = Streak {}
-    }
-
-    if naps is not none and not look.has_newcomer and read_naps(host, members) == naps {
-      return Finding { survey, doubt }
-    }
-
-    has_traffic = match role {
-      :listening => false
-      :serving => survey.has_traffic(earlier, port)
-      :connected =>
-        @is_two_sided and survey.has_unidentified(previous) and survey.has_new_call(earlier, port)
-    }
-
-    if has_traffic {
-      doubt = doubt else :traffic
-      @clean = Streak {}
-    }
-
-    if not is_careful and @has_nothing_to_find(survey, role, port) { break }
-    limit = if @owes_looks(survey, role, port) { owing_patience } else { patience }
-    if Clock.monotonic() - began > limit { break }
-  }
-
-  if @owes_looks(survey, role, port) { doubt = doubt else :hurried }
-  Finding { survey, doubt }
+pub fn Search.has_looked_enough(self, elapsed: Duration) -> Bool {
+  if @failure is not none or @sighting is not none or @ending is not :open { return true }
+  limit = if @owes_looks() { owing_patience } else { patience }
+  @looks >= most_looks or (@looks > 1 and elapsed > limit)
 }
 
-fn PortWatch.has_nothing_to_find(self, survey: Survey, role: Role, port: Port) -> Bool {
-  not survey.has_candidate(role, port) and not @owes_looks(survey, role, port)
+// `census` is the one that found the group, unless that's a single process.
+pub fn Search.take_look(edit self, host: any Kernel, census: read Census?) {
+  _ = {
+    processes = @sweep(host, census)
+    @weigh(host, Frozen.of(host.tcp_sockets(processes)))
+  } catch e {
+    @failure = e
+  }
+}
+
+// Reads the members' descriptors, and returns the processes whose tables are needed.
+fn Search.sweep(edit self, host: any Kernel, census: read Census?) -> List<OpenSockets> {
+  // Every member is read, with any that started meanwhile, and nobody else is.
+  claim if succeeds {
+    @look is some(look)
+      and were_held(look.holders)
+      and (every member in @group.members() { is_covered(member, look.holders) })
+      and (look.doubt is not none
+        or census is none
+        or @group.subject.scope is :process
+        or last Census.catch_up returned true)
+  }
+
+  claim before list_open(_, asked) {
+    (old @group).members().has(asked) or Family.admit(_, _, asked) returned true
+  }
+
+  members = @group.members()
+  var look = Look { is_careful: @survey.has_candidate(@role, @port) }
+  if look.is_careful {
+    look.naps = read_naps(host, members)
+    if @watch.must_be_sure(@role) {
+      look.tcp_inodes = Set.of(@survey.sockets.map(socket => socket.inode))
+    }
+  }
+
+  look.sweep(host, members, if look.is_careful { most_sweeps } else { 1 })
+  if @group.subject.scope is not :process and census is some(taken) {
+    look.inspect_newcomers(host, @group, edit @family, edit @strays, taken)
+  }
+
+  look.tcp_inodes = none
+  processes = replace(edit look.processes, [])
+  @look = look
+  processes
+}
+
+// Matches the descriptors with a table that was read after them.
+fn Search.weigh(edit self, host: any Kernel, take sockets: Frozen<List<Socket>>) {
+  // Only the sockets that were swept count, and no doubt is forgotten.
+  claim old @look is some(look)
+    and @survey.holders == look.holders
+    and (@sighting is none or @sighting?.holders == look.holders)
+    and if @doubt is none { old @doubt is none and look.doubt is none }
+
+  look = @look.take() else panic("the descriptors are read before the table")
+  survey = Survey { sockets, holders: look.holders }
+  earlier = Survey { sockets: @survey.sockets, holders: look.holders }
+  has_unidentified = survey.has_unidentified(@survey)
+  if look.has_lost_one or (@looks > 0 and has_unidentified) { @watch.has_churned = true }
+  @sighting = [survey, earlier].first_where(one => one.shows(@role, @port))
+  @survey = survey
+  @doubt = @doubt else look.doubt
+  @looks += 1
+  @ending = :open
+
+  clean_before = replace(edit @watch.clean, Streak {})
+  if @sighting is not none { return }
+  @watch.clean = Streak { looks: clean_before.looks + 1, sweeps: clean_before.sweeps + look.sweeps }
+  if @looks == 1 {
+    // A socket that the table lacks may have been skipped, and be on this port.
+    is_plain = not look.has_lost_one and not has_unidentified
+    if is_plain and @has_nothing_to_find() { @ending = :nothing_to_find }
+    return
+  }
+
+  if look.has_parcel and @survey.anyone_has(@role, @port) { @suspect(:parcel) }
+  if look.naps is not none
+      and not look.has_newcomer
+      and read_naps(host, @group.members()) == look.naps {
+    @ending = :slept_through
+    return
+  }
+
+  has_traffic = match @role {
+    :listening => false
+    :serving => @survey.has_traffic(earlier, @port)
+    :connected => @watch.is_two_sided and has_unidentified and @survey.has_new_call(earlier, @port)
+  }
+
+  if has_traffic { @suspect(:traffic) }
+  if not look.is_careful and @has_nothing_to_find() { @ending = :nothing_to_find }
+}
+
+fn Search.suspect(edit self, take doubt: Doubt) {
+  @doubt = @doubt else doubt
+  @watch.clean = Streak {}
+}
+
+fn Search.has_nothing_to_find(self) -> Bool {
+  not @survey.has_candidate(@role, @port) and not @owes_looks()
 }
 
 // Whether a group that's running could have the role, and have been missed by bad luck so far. An
 // unbroken run of connections, each briefer than a read of the table, escapes one look in three.
 // One that keeps moving is in the table, but can escape most sweeps, and so pass for a stranger's.
-fn PortWatch.owes_looks(self, survey: Survey, role: Role, port: Port) -> Bool {
-  if not @must_be_sure(role) { return false }
-  sweeps_needed = if @has_churned { 2 * most_sweeps } else { most_sweeps / 2 }
-  (@has_churned and @clean.looks < most_looks and survey.could_have_briefly(role, port))
-    or (@clean.sweeps < sweeps_needed and survey.anyone_has(role, port))
+fn Search.owes_looks(self) -> Bool {
+  if not @watch.must_be_sure(@role) { return false }
+  (has_churned, clean) = (@watch.has_churned, @watch.clean)
+  sweeps_needed = if has_churned { 2 * most_sweeps } else { most_sweeps / 2 }
+  (has_churned and clean.looks < most_looks and @survey.could_have_briefly(@role, @port))
+    or (clean.sweeps < sweeps_needed and @survey.anyone_has(@role, @port))
 }
 
 // None if any of them is running.
@@ -282,6 +305,8 @@ fn read_naps(host: any Kernel, members: [Status]) -> List<Map<Pid, Naps>>? {
 
 // What one look has read of the members' descriptors.
 data Look {
+  is_careful: Bool,
+  naps: List<Map<Pid, Naps>>? = none,  // From before a careful look.
   holders: Map<Int, Status> = Map(),
   processes: List<OpenSockets> = [],
   sweeps: Int = 0,

@@ -3,7 +3,7 @@
 import ./condition { Subject }
 import ./fake_kernel { FakeKernel, Lease, Script, during, lease, socket }
 import ./progress { Truth }
-import ./tcp { Socket }
+import ./searches
 
 fn tree_of_7(scripts: [Script]) -> Group {
   still = FakeKernel.new(scripts)
@@ -13,11 +13,14 @@ fn tree_of_7(scripts: [Script]) -> Group {
 }
 
 // One sample of process 7 and its child 8.
+fn search_for(role: Role, watch: PortWatch, scripts: [Script], lag: Duration) -> Search {
+  var one = [Search(tree_of_7(scripts), role, 80, watch, Family(7), Strays(none))]
+  searches.run(FakeKernel.new(scripts, lag), edit one, none)
+  one[0]
+}
+
 fn drained(scripts: [Script], lag: Duration = 1ms) -> Truth {
-  group = tree_of_7(scripts)
-  host = FakeKernel.new(scripts, lag)
-  var watch = PortWatch(), family = Family(7), strays = Strays(none)
-  watch.is_drained(host, group, edit family, edit strays, none, 80).truth
+  search_for(:serving, PortWatch(), scripts, lag).is_drained().truth
 }
 
 fn pair() -> List<Script> { [Script { pid: 7 }, Script { pid: 8, parent: 7 }] }
@@ -117,10 +120,7 @@ test "a connection that has been sent to a member holds up its own port alone" {
 
 // One sample of `tree of 7 not ROLE 80`.
 fn lacks(role: Role, scripts: [Script], lag: Duration = 1ms) -> Truth {
-  group = tree_of_7(scripts)
-  host = FakeKernel.new(scripts, lag)
-  var watch = PortWatch(is_two_sided: true), family = Family(7), strays = Strays(none)
-  watch.has_role(host, group, edit family, edit strays, none, role, 80).opposite
+  search_for(role, PortWatch(is_two_sided: true), scripts, lag).has_role().opposite
 }
 
 fn socket_for(role: Role, port: u16) -> Socket {

@@ -3,15 +3,17 @@ import io
 import ./activity { Limits }
 import ./arrivals { Register }
 import ./census { Census }
-import ./condition { Check, Scope, Target }
+import ./condition { Check, Port, Role, Scope, Target }
 import ./family { Family }
 import ./group { Group }
 import ./kernel { Kernel, Status }
 import ./lookup { Found }
 import ./meter { Meter }
 import ./open_file { FileWatch }
-import ./ports { PortWatch }
+import ./ports { PortWatch, Search }
+import ./progress { Truth }
 import ./reading { Reading }
+import ./searches
 import ./strays { Strays }
 
 // One check, and what it remembers of earlier samples.
@@ -49,6 +51,11 @@ pub spec fn Sampler.ruled_out(self) -> [Bool] { @probes.map(probe => probe.last_
 pub fn Sampler.ruled_out_count(self) -> Int { @probes.count(probe => probe.last_word is not none) }
 
 type Attempt<T> = ok(T) | failed(io.Error)
+
+// A port check that has members to read is answered once all such checks have been searched for.
+type Answer = ready(Reading) | pending(Search)
+
+spec fn Answer.says(self, truth: Truth) -> Bool { self is :ready(answer) and answer.truth == truth }
 
 // `register` has to be older than `targets`, or an orphan could start between the two.
 pub fn Sampler.new(
@@ -112,6 +119,8 @@ pub fn Sampler.read(edit self, host: any Kernel) -> List<Reading> {
     none
   }
 
+  answers = @answers(host, roots, census)
+
   // A check and its negation share one reading, as a process may change between two.
   var readings = List<Reading>(), shared = Map<Check, Reading>()
   for index, edit probe in @probes {
@@ -130,7 +139,7 @@ pub fn Sampler.read(edit self, host: any Kernel) -> List<Reading> {
       continue
     }
 
-    answer = probe.read(host, roots[index], census)
+    answer = probe.keep(answers[index])
     if probe.is_two_sided {
       shared[probe.check.without_not()] = answer.negated_if(is_negated)
     }
@@ -139,6 +148,34 @@ pub fn Sampler.read(edit self, host: any Kernel) -> List<Reading> {
   }
 
   readings
+}
+
+// Has an answer for each probe's position, unless an earlier one is the same check but for a `not`.
+fn Sampler.answers(
+  edit self,
+  host: any Kernel,
+  roots: [Attempt<Status?>],
+  census: Attempt<Census>?,
+) -> Map<Size, Reading> {
+  var answers = Map<Size, Reading>(), asked = Set<Check>()
+  var pending = List<Search>(), positions = List<Size>()
+  for index, edit probe in @probes {
+    if probe.is_two_sided and not asked.add(probe.check.without_not()) { continue }
+    match probe.read(host, roots[index], census) {
+      :ready(answer) => answers[index] = answer
+      :pending(search) => {
+        pending.push(search)
+        positions.push(index)
+      }
+    }
+  }
+
+  searches.run(host, edit pending, if census is some(:ok(taken)) { taken } else { none })
+  for at, search in pending {
+    answers[positions[at]] = @probes[positions[at]].finish(search)
+  }
+
+  answers
 }
 
 fn attempt<T: Owned>(work: fn() -> T fails io.Error) -> Attempt<T> {
@@ -217,7 +254,7 @@ fn Probe.read(
   host: any Kernel,
   root: Attempt<Status?>,
   census: Attempt<Census>?,
-) -> Reading {
+) -> Answer {
   spec scope = old @check.subject.scope
   spec test = old @check.test
   spec is_open = old @last_word is none and old @found is not :unknown_name
@@ -230,21 +267,21 @@ fn Probe.read(
   spec needs_root = (scope is :process and needs_member) or is_quiet_tree
 
   // Waits are given up on the strength of `:never_again`, so it's never taken back.
-  claim (@last_word is not none) == (result.truth is :never_again)
-  claim if old @last_word is not none { result.truth is :never_again }
+  claim (@last_word is not none) == result.says(:never_again)
+  claim if old @last_word is not none { result.says(:never_again) }
 
   // A process that has exited is never quiet, nor is its tree, and it will do nothing more.
-  claim if needs_root and root is :ok(none) { result.truth is :never_again }
+  claim if needs_root and root is :ok(none) { result.says(:never_again) }
 
   // Otherwise what can't be read is missing, and the next sample has none to be compared with.
   claim if is_open and is_unread and not (scope is :tree and test is :quiet and root is :ok(none)) {
-    result.truth is :missing and @meter.is_blank()
+    result.says(:missing) and @meter.is_blank()
   }
 
   // While the root lives, neither it nor its tree has exited, and nothing is ruled out.
   claim if is_open and root is :ok(some(_)) {
-    result.truth is not :never_again
-      and not (says_exited and scope is not :children and result.truth is :yes)
+    not result.says(:never_again)
+      and not (says_exited and scope is not :children and result.says(:yes))
   }
 
   // While a followed member lives, its family hasn't exited, and isn't ruled out as if it had.
@@ -255,8 +292,7 @@ fn Probe.read(
     if any process in taken.processes {
       not process.is_self and (old @family).follows(process, status, taken.processes)
     } {
-      (needs_root or result.truth is not :never_again)
-        and not (says_exited and result.truth is :yes)
+      (needs_root or not result.says(:never_again)) and not (says_exited and result.says(:yes))
     }
   }
 
@@ -265,26 +301,54 @@ fn Probe.read(
       and scope is not :process
       and census is some(:ok(taken))
       and not taken.is_complete {
-    (result.truth is not :yes or one_is_enough)
-      and (result.truth is not :never_again or is_quiet_tree)
+    (not result.says(:yes) or one_is_enough) and (not result.says(:never_again) or is_quiet_tree)
   }
 
   // Nor is it while a stray lives.
   claim if last Probe.group returned group and group.stray is not none {
-    (result.truth is not :yes or one_is_enough) and result.truth is not :never_again
+    (not result.says(:yes) or one_is_enough) and not result.says(:never_again)
   }
 
   // A name that may be mistyped releases no script, unless that only waits for it to be gone.
-  claim if old @found is :unknown_name and not says_exited { result.truth is :never_again }
+  claim if old @found is :unknown_name and not says_exited { result.says(:never_again) }
 
-  if @last_word is some(final) { return final }
+  // An answer is only put off while there's a member, and the search knows if one may be missing.
+  claim if result is :pending(search) {
+    not search.group.members().is_empty()
+      and last Probe.group returned group
+      and group == search.group
+      and if scope is not :process and census is some(:ok(taken)) and not taken.is_complete {
+        not search.group.is_complete
+      }
+  }
+
+  if @last_word is some(final) { return :ready(final) }
   answer = @answer(host, root, census) catch e {
     @meter.forget()
     if census is some(:ok(taken)) { @keep_following(root, taken) }
-    reading.unreadable(e)
+    :ready(reading.unreadable(e))
   }
 
-  @keep(answer.negated_if(@check.is_negated))
+  :ready(found) = answer else return answer
+  :ready(@keep(found.negated_if(@check.is_negated)))
+}
+
+// Gives the answer that `read` put off.
+fn Probe.finish(edit self, search: Search) -> Reading {
+  spec is_drained = old @check.test is :drained(_)
+
+  // While a member lives nothing is ruled out, and if one may be missing, only a socket can pass.
+  claim if not search.group.members().is_empty() { result.truth is not :never_again }
+  claim if result.truth is :yes and is_drained != @check.is_negated { search.group.is_complete }
+
+  @port = search.watch
+  @family = search.family
+  @strays = search.strays
+  @port_answer(search).negated_if(@check.is_negated)
+}
+
+fn Probe.port_answer(self, search: Search) -> Reading {
+  if @check.test is :drained(_) { search.is_drained() } else { search.has_role() }
 }
 
 // Returns the answer, unless an earlier one ruled the check out.
@@ -321,26 +385,26 @@ fn Probe.answer(
   host: any Kernel,
   root: Attempt<Status?>,
   census: Attempt<Census>?,
-) -> Reading {
+) -> Answer {
   // The name may be mistyped, so nothing more is assumed about it than that it isn't running.
   if @found is :unknown_name and not @check.says_exited() {
     unnamed = reading.never_again("no process is named {@check.subject.target}")
-    return match @check.test {
+    return :ready(match @check.test {
       :running => unnamed
       :exited => unnamed.negated()
       else => unnamed.either_way()
-    }
+    })
   }
 
   // This comes before the census is used, so that a failed one can't keep the wait going.
   status = root.value()
   if @check.test is :quiet and meter.never_quiet(@check.subject, status) is some(final) {
-    return final
+    return :ready(final)
   }
 
   taken = census_for(@check.subject.scope, census)
   group = @group(host, status, taken)
-  match @check.test {
+  :ready(match @check.test {
     :running => group.is_running()
     :exited => group.has_exited()
     :quiet => @meter.is_quiet(host, group)
@@ -350,8 +414,12 @@ fn Probe.answer(
     :closed(path) if @is_two_sided =>
       @file.is_opened(host, group, edit @family, edit @strays, taken, path).negated()
     :closed(path) => @file.is_closed(host, group, edit @family, edit @strays, taken, path)
-    :on_port(role, port) =>
-      @port.has_role(host, group, edit @family, edit @strays, taken, role, port)
-    :drained(port) => @port.is_drained(host, group, edit @family, edit @strays, taken, port)
-  }
+    :on_port(role, port) => return @search(group, role, port)
+    :drained(port) => return @search(group, :serving, port)
+  })
+}
+
+fn Probe.search(self, group: Group, role: Role, port: Port) -> Answer {
+  search = Search(group, role, port, @port, @family, @strays)
+  if group.members().is_empty() { :ready(@port_answer(search)) } else { :pending(search) }
 }

@@ -5,7 +5,7 @@ import ./kernel { Status }
 import ./tcp { Socket }
 
 // `sockets` are everyone's. `holders` has a member for the inode of each socket that the group has.
-pub data Survey { sockets: List<Socket> = [], holders: Map<Int, Status> = Map() }
+pub data Survey { sockets: Frozen<List<Socket>> = Frozen.of([]), holders: Map<Int, Status> = Map() }
 
 // Whether the socket gives the role to whoever has a descriptor for it.
 fn gives(socket: Socket, role: Role, port: Port) -> Bool {
@@ -19,7 +19,7 @@ fn gives(socket: Socket, role: Role, port: Port) -> Bool {
 fn Survey.owns(self, socket: Socket) -> Bool { @holders.has(socket.inode) }
 
 // What it takes for a descriptor of `socket` to make a check true, as README.md puts it.
-pub spec fn counts(socket: Socket, all: [Socket], role: Role, port: Port) -> Bool {
+spec fn counts(socket: Socket, all: [Socket], role: Role, port: Port) -> Bool {
   match (role, socket.state) {
     (:listening, :listening(_)) | (:serving, :established | :half_open) => socket.near.port == port
     (:connected, :established) => socket.far.port == port
@@ -30,10 +30,14 @@ pub spec fn counts(socket: Socket, all: [Socket], role: Role, port: Port) -> Boo
   }
 }
 
-pub fn Survey.shows(self, role: Role, port: Port) -> Bool {
-  claim result == any socket in @sockets {
+pub spec fn Survey.has(self, role: Role, port: Port) -> Bool {
+  any socket in @sockets {
     @holders.has(socket.inode) and counts(socket, @sockets, role, port)
   }
+}
+
+pub fn Survey.shows(self, role: Role, port: Port) -> Bool {
+  claim result == @has(role, port)
 
   // Neither a stranger's socket nor one on another port can release a script.
   claim if result {

@@ -11,7 +11,7 @@ const server = Status {
 }
 
 fn survey_of(own: [Socket], others: [Socket] = []) -> Survey {
-  Survey { sockets: others + own, holders: Map.of(own, held => (held.inode, server)) }
+  Survey { sockets: Frozen.of(others + own), holders: Map.of(own, held => (held.inode, server)) }
 }
 
 test "a role takes the group's own socket, in the right state, with the port at the right end" {
