@@ -29,6 +29,8 @@ None.
     never opens its files or connects to a port.
 14. A check and the same check with `not` are never both true in one sample.
 15. A running process that I name in a way that README.md allows never counts as exited.
+16. Port checks on one subject that are joined by `and` are as safe when it moves between ports as one check
+    is when it replaces a connection.
 
 What README.md says can't be seen is a limit of these rules.
 
@@ -108,6 +110,9 @@ What README.md says can't be seen is a limit of these rules.
 - `not serving` is missing whenever `drained` would be. `not listening` and `not connected` take the
   same care over a socket that's moving or on its way to a member. `not connected` is also missing while
   a running member has sockets too brief to identify, and anyone is making new connections to that port.
+- For rule 16, all the port checks on P, its children or its tree that are anywhere under an `and` are read
+  together. If the sockets that they find are never all there at once, a check whose socket has gone by the
+  end of the sample is missing.
 - `not running`, `not opened` and `not serving` are met, ruled out and contradicted as `exited`,
   `closed` and `drained` are, and the other way round. A subject that's gone for good meets `not quiet`,
   `not busy`, `not listening` and `not connected`.

@@ -61,6 +61,10 @@ before it.
 
 Group with `\(` and `\)`.
 
+**A sample isn't an instant.** Its checks are read one after another, so `A and B` can be met if A stopped
+being true just as B became so. `\( A and B \) for 1s` guards against that. Port checks on one subject don't
+need it, as they're read together.
+
 | Option | Default | |
 |-|-|-|
 | `-t`, `--timeout DURATION` | `5m` | The deadline. `0s` takes a single sample. |
@@ -104,6 +108,8 @@ closes its listener before the wait begins. A subject that has gone is drained t
   another network namespace, as in a container, is judged by its ports there.
 - An idle connection is being served, and so is one that only one end has shut down, until it's reset,
   fully ended or closed. So a client's keep-alive holds `drained` up.
+- Checks on one subject that are joined by `and` go by the same reads. So `P not connected A and P not
+  connected B` isn't met as P moves from one port to the other.
 
 The report says what's there instead:
 
@@ -272,6 +278,6 @@ files, and so never break a lease, is only tested.
 
 **The rest is only tested:** parsing, printing, the warnings, when samples are taken, that each check is
 put to the right test with the right readings and its `not`, finding a file or a socket as it's handed
-on, and that a family's end is told promptly. The tests use scripted processes in simulated time,
+on, that port checks joined by `and` are true together, and that a family's end is told promptly. The tests use scripted processes in simulated time,
 including generated handovers in the middle of a sample, and the scripts in test/ use real ones. Other
 network namespaces are only tested on a fake /proc.

@@ -52,6 +52,21 @@ pub type Condition =
 // Each distinct check is listed once, so that it's sampled once however often it's mentioned.
 pub data Plan { checks: List<Check>, condition: Condition }
 
+// The checks that are on either side of an `and`, however deep, each without its `not`.
+pub fn Plan.conjuncts(self) -> Set<Check> {
+  Set.of(conjuncts_of(@condition, false).map(position => @checks[position].without_not()))
+}
+
+fn conjuncts_of(condition: Condition, is_joined: Bool) -> List<Size> {
+  match condition {
+    :check(position) => if is_joined { [position] } else { [] }
+    :held(inner, _) => conjuncts_of(inner, is_joined)
+    :both(left, right) => conjuncts_of(left, true) + conjuncts_of(right, true)
+    :either(left, right) | :sequence(left, right) =>
+      conjuncts_of(left, is_joined) + conjuncts_of(right, is_joined)
+  }
+}
+
 Target is Shown {
   fn text(self) -> Text {
     match self {

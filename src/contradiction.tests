@@ -116,8 +116,8 @@ fn observe(
   edit in_order: Set<(Size, Size)>,
 ) {
   host = FakeKernel.new(scripts)
-  var sampler =
-    Sampler(checks, Register(host, checks), lookup.find_targets(host, checks), Limits {})
+  plan = Plan { checks, condition: :check(0) }
+  var sampler = Sampler(plan, Register(host, checks), lookup.find_targets(host, checks), Limits {})
   var earlier = Set<Size>()
   for _ in 0..5 {
     var holding = List<Size>()

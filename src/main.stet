@@ -107,7 +107,7 @@ fn run(plan: Plan, options: Options) -> Verdict? {
 
   limits = Limits { cpu_percent: options.cpu, bytes_per_second: options.io }
   schedule = Schedule { interval: options.interval, deadline: options.timeout }
-  sampler = Sampler(plan.checks, register, targets, limits)
+  sampler = Sampler(plan, register, targets, limits)
   outcome = waiting.wait(host, plan, sampler, schedule, so_far => {
     if options.verbose { print_report(so_far) }
   })

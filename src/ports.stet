@@ -34,6 +34,7 @@ type Doubt =
   | parcel  // Descriptors are on their way to a member, and /proc doesn't say which.
   | traffic
   | hurried
+  | passing  // A look has shown the role.
 
 fn Doubt.answer(self, group: Group, role: Role) -> Reading {
   match self {
@@ -44,6 +45,7 @@ fn Doubt.answer(self, group: Group, role: Role) -> Reading {
       reading.missing("a {kind} may have been sent to a member that has yet to receive it")
     }
     :traffic => reading.missing("connections were coming and going too fast to count")
+    :passing => reading.missing("a member had a socket on it for part of the sample")
     :hurried =>
       reading.missing("a member is running, and its sockets have yet to be read often enough")
   }
@@ -64,13 +66,18 @@ pub type Search {
   looks: Int = 0,              // How many have been.
   survey: Survey = Survey {},  // From the latest.
   ending: Ending = :open,
-  sighting: Survey? = none,  // One that shows the role.
+  sighting: Survey? = none,  // From the latest too, if that shows the role.
+  shown_in: List<Table> = [],
+  sweeps: Int = 0,  // In the latest.
 }
   claim @group.is_complete or @doubt is not none
   claim if @sighting is some(seen) { seen.has(@role, @port) } else { not @survey.has(@role, @port) }
   claim every method {
     @group == old @group and @role == old @role and @port == old @port
   }
+
+// A look's descriptors are matched with the tables that were read just before and after them.
+pub type Table = previous | latest
 
 // Whether the latest look leaves room for another to find more.
 type Ending = open | nothing_to_find | slept_through
@@ -182,18 +189,28 @@ pub fn Search.has_looked_enough(self, elapsed: Duration) -> Bool {
   @looks >= most_looks or (@looks > 1 and elapsed > limit)
 }
 
-// `census` is the one that found the group, unless that's a single process.
-pub fn Search.take_look(edit self, host: any Kernel, census: read Census?) {
-  _ = {
-    processes = @sweep(host, census)
-    @weigh(host, Frozen.of(host.tcp_sockets(processes)))
-  } catch e {
-    @failure = e
-  }
+// Whether the role has been seen, but this table doesn't show it.
+pub fn Search.is_lost_in(self, table: Table) -> Bool {
+  @failure is none and @doubt is some(:passing) and not @shown_in.has(table)
 }
 
-// Reads the members' descriptors, and returns the processes whose tables are needed.
-fn Search.sweep(edit self, host: any Kernel, census: read Census?) -> List<OpenSockets> {
+// Call this if other checks saw their roles in the latest table, and can't agree on an earlier one.
+pub fn Search.trust_only_latest(edit self) {
+  if not @survey.shows(@role, @port) { @sighting = none }
+}
+
+// Whether the latest look is the first since a sign of the role.
+pub fn Search.has_just_cleared(self) -> Bool { @watch.clean.looks == 1 }
+
+// Call this when a member may have just moved here from another port. The sweeps so far say nothing
+// about whose its socket is.
+pub fn Search.sweep_afresh(edit self) { @watch.clean.sweeps = min(@watch.clean.sweeps, @sweeps) }
+
+pub fn Search.give_up(edit self, take failure: io.Error) { @failure = failure }
+
+// Reads the members' descriptors, and returns the processes whose tables are needed. `census` is
+// the one that found the group, unless that's a single process.
+pub fn Search.sweep(edit self, host: any Kernel, census: read Census?) -> List<OpenSockets> {
   // Every member is read, with any that started meanwhile, and nobody else is.
   claim if succeeds {
     @look is some(look)
@@ -210,7 +227,7 @@ fn Search.sweep(edit self, host: any Kernel, census: read Census?) -> List<OpenS
   }
 
   members = @group.members()
-  var look = Look { is_careful: @survey.has_candidate(@role, @port) }
+  var look = Look { is_careful: @sighting is none and @survey.has_candidate(@role, @port) }
   if look.is_careful {
     look.naps = read_naps(host, members)
     if @watch.must_be_sure(@role) {
@@ -230,7 +247,7 @@ fn Search.sweep(edit self, host: any Kernel, census: read Census?) -> List<OpenS
 }
 
 // Matches the descriptors with a table that was read after them.
-fn Search.weigh(edit self, host: any Kernel, take sockets: Frozen<List<Socket>>) {
+pub fn Search.weigh(edit self, host: any Kernel, take sockets: Frozen<List<Socket>>) {
   // Only the sockets that were swept count, and no doubt is forgotten.
   claim old @look is some(look)
     and @survey.holders == look.holders
@@ -242,10 +259,18 @@ fn Search.weigh(edit self, host: any Kernel, take sockets: Frozen<List<Socket>>)
   earlier = Survey { sockets: @survey.sockets, holders: look.holders }
   has_unidentified = survey.has_unidentified(@survey)
   if look.has_lost_one or (@looks > 0 and has_unidentified) { @watch.has_churned = true }
-  @sighting = [survey, earlier].first_where(one => one.shows(@role, @port))
+  @shown_in =
+    Table.all.filter(table => (if table is :latest { survey } else { earlier }).shows(@role, @port))
+  @sighting = match @shown_in.last() {
+    some(:latest) => survey
+    some(:previous) => earlier
+    none => none
+  }
+
   @survey = survey
-  @doubt = @doubt else look.doubt
+  @doubt = if @sighting is none { @doubt else look.doubt } else { :passing }
   @looks += 1
+  @sweeps = look.sweeps
   @ending = :open
 
   clean_before = replace(edit @watch.clean, Streak {})

@@ -3,7 +3,7 @@
 import ./condition { Subject }
 import ./fake_kernel { FakeKernel, Lease, Script, during, lease, socket }
 import ./progress { Truth }
-import ./searches
+import ./searches { Company }
 
 fn tree_of_7(scripts: [Script]) -> Group {
   still = FakeKernel.new(scripts)
@@ -14,9 +14,10 @@ fn tree_of_7(scripts: [Script]) -> Group {
 
 // One sample of process 7 and its child 8.
 fn search_for(role: Role, watch: PortWatch, scripts: [Script], lag: Duration) -> Search {
-  var one = [Search(tree_of_7(scripts), role, 80, watch, Family(7), Strays(none))]
+  var one = [Company {}]
+  one[0].searches[0] = Search(tree_of_7(scripts), role, 80, watch, Family(7), Strays(none))
   searches.run(FakeKernel.new(scripts, lag), edit one, none)
-  one[0]
+  one[0].searches[0]
 }
 
 fn drained(scripts: [Script], lag: Duration = 1ms) -> Truth {

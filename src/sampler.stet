@@ -3,7 +3,7 @@ import io
 import ./activity { Limits }
 import ./arrivals { Register }
 import ./census { Census }
-import ./condition { Check, Port, Role, Scope, Target }
+import ./condition { Check, Plan, Port, Role, Scope, Target }
 import ./family { Family }
 import ./group { Group }
 import ./kernel { Kernel, Status }
@@ -13,13 +13,17 @@ import ./open_file { FileWatch }
 import ./ports { PortWatch, Search }
 import ./progress { Truth }
 import ./reading { Reading }
-import ./searches
+import ./searches { Company }
 import ./strays { Strays }
+
+// Port checks with the same ties are searched for together.
+type Ties = alone(Check) | joined_on(pid: Int)
 
 // One check, and what it remembers of earlier samples.
 type Probe {
   check: Check,
   is_two_sided: Bool,  // The plan has this check with `not`, and perhaps without it too.
+  ties: Ties,
   found: Found,
   meter: Meter,
   family: Family,
@@ -59,23 +63,30 @@ spec fn Answer.says(self, truth: Truth) -> Bool { self is :ready(answer) and ans
 
 // `register` has to be older than `targets`, or an orphan could start between the two.
 pub fn Sampler.new(
-  checks: [Check],
+  plan: Plan,
   take register: Register,
   targets: Map<Target, Found>,
   limits: Limits,
 ) -> Sampler {
-  claim result.checks() == checks
+  claim result.checks() == plan.checks
 
+  (checks, conjuncts) = (plan.checks, plan.conjuncts())
   denied = Set.of(checks.filter(check => check.is_negated).map(check => check.without_not()))
   probes = checks.map(check => {
     found = targets.get(check.subject.target) else panic("every check's target was looked up")
     is_two_sided = check.is_negated or denied.has(check)
+    root = root_pid(check.subject.target, found)
     Probe {
       check,
       is_two_sided,
+      ties: if root is some(pid) and conjuncts.has(check.without_not()) {
+        :joined_on(pid)
+      } else {
+        :alone(check)
+      },
       found,
       meter: Meter(limits),
-      family: Family(root_pid(check.subject.target, found)),
+      family: Family(root),
       strays: Strays(if found is :running(status) { status } else { none }),
       file: FileWatch(is_two_sided),
       port: PortWatch(is_two_sided),
@@ -158,21 +169,19 @@ fn Sampler.answers(
   census: Attempt<Census>?,
 ) -> Map<Size, Reading> {
   var answers = Map<Size, Reading>(), asked = Set<Check>()
-  var pending = List<Search>(), positions = List<Size>()
+  var pending = Map<Ties, Company>()
   for index, edit probe in @probes {
     if probe.is_two_sided and not asked.add(probe.check.without_not()) { continue }
     match probe.read(host, roots[index], census) {
       :ready(answer) => answers[index] = answer
-      :pending(search) => {
-        pending.push(search)
-        positions.push(index)
-      }
+      :pending(search) => pending.get_or_insert(probe.ties, Company {}).searches[index] = search
     }
   }
 
-  searches.run(host, edit pending, if census is some(:ok(taken)) { taken } else { none })
-  for at, search in pending {
-    answers[positions[at]] = @probes[positions[at]].finish(search)
+  var companies = pending.values()
+  searches.run(host, edit companies, if census is some(:ok(taken)) { taken } else { none })
+  for company in companies {
+    for index, search in company.searches { answers[index] = @probes[index].finish(search) }
   }
 
   answers

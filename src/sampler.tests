@@ -86,12 +86,8 @@ fn Scene.expect_ending(self, line: Str, verdict: Verdict, due: Duration) {
   origin = Clock.monotonic()
   host = FakeKernel.new(@scripts(), lag: 1ms)
   plan = parser.parse(line.words().map(word => "{word}"))
-  sampler = Sampler(
-    plan.checks,
-    Register(host, plan.checks),
-    lookup.find_targets(host, plan.checks),
-    Limits {},
-  )
+  sampler =
+    Sampler(plan, Register(host, plan.checks), lookup.find_targets(host, plan.checks), Limits {})
   schedule = Schedule { interval: @interval * 1ms, deadline: 60s }
   expect waiting.wait(host, plan, sampler, schedule, _ => {}).verdict == verdict
   expect due <= Clock.monotonic() - origin <= due + 300ms
@@ -147,9 +143,9 @@ test "a family is all that's below its root but settle, wherever that is" (paren
   }
 
   host = FakeKernel.new(scripts)
-  checks = parser.parse(["children", "of", "{root}", "running"]).checks
+  plan = parser.parse(["children", "of", "{root}", "running"])
   var sampler =
-    Sampler(checks, Register(host, checks), lookup.find_targets(host, checks), Limits {})
+    Sampler(plan, Register(host, plan.checks), lookup.find_targets(host, plan.checks), Limits {})
   edit probe = sampler.probes[0]
   found = probe.group(host, probe.root(host), Census(host)).members()
   expect found.map(member => member.id.pid).sorted() == below.filter(pid => pid != own_pid).sorted()
@@ -171,7 +167,7 @@ test "a check and its negation aren't both true, whenever the process changes du
   subject = each("7", "tree of 7")
   line =
     each("{subject} {word} or {subject} not {word}", "{subject} not {word} or {subject} {word}")
-  checks = parser.parse(line.words().map(part => "{part}")).checks
+  plan = parser.parse(line.words().map(part => "{part}"))
   change = each(5..30) * 1ms
   active = each(during(0s, change), during(change))
   own = [socket(5, :listening(0), 80), socket(6, :established, 80, 80)]
@@ -186,7 +182,7 @@ test "a check and its negation aren't both true, whenever the process changes du
 
   host = FakeKernel.new([script], lag: 1ms)
   var sampler =
-    Sampler(checks, Register(host, checks), lookup.find_targets(host, checks), Limits {})
+    Sampler(plan, Register(host, plan.checks), lookup.find_targets(host, plan.checks), Limits {})
   counts = List.filled_by(60, _ => sampler.read(host).count(answer => answer.truth is :yes))
   expect counts.max() == 1 and counts.last() == 1
 }

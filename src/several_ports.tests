@@ -10,13 +10,19 @@ import ./sampler { Sampler }
 import ./waiting { Schedule }
 
 // How long the wait takes to be met, if it is. Each read takes as long as `lag`.
-fn time_to_meet(line: Str, scripts: [Script], lag: Duration, interval: Duration) -> Duration? {
+fn time_to_meet(
+  line: Str,
+  scripts: [Script],
+  lag: Duration,
+  interval: Duration,
+  deadline: Duration = 4s,
+) -> Duration? {
   origin = Clock.monotonic()
   host = FakeKernel.new(scripts, lag)
   plan = parser.parse(line.words().map(word => "{word}"))
   targets = lookup.find_targets(host, plan.checks)
-  sampler = Sampler(plan.checks, Register(host, plan.checks), targets, Limits {})
-  outcome = waiting.wait(host, plan, sampler, Schedule { interval, deadline: 4s }, _ => {})
+  sampler = Sampler(plan, Register(host, plan.checks), targets, Limits {})
+  outcome = waiting.wait(host, plan, sampler, Schedule { interval, deadline }, _ => {})
   if outcome.verdict == :met { Clock.monotonic() - origin } else { none }
 }
 
@@ -119,12 +125,14 @@ test "a port that's kept throughout is met together with one that's never had" (
 test "a socket that's passed in step with a sample's reads isn't missed as it changes port" {
   (role, stay, first) = (each(Role.all), each(1..=12) * 10ms, each(0, 1))
   var scripts = [Script { pid: 7 }, Script { pid: 8, parent: 7 }]
-  for turn in 0..500 {
-    port = if turn * stay < 3s { 80 } else { 81 }
+
+  // The second port is free for long enough to have been swept many times.
+  for turn in 0..20s.ms() / stay.ms() {
+    port = if turn * stay < 14s { 80 } else { 81 }
     held = role_on(role, port, port, turn * stay, (turn + 1) * stay + 1ms)
     scripts[(first + turn) % 2].sockets.push(held)
   }
 
   line = "tree of 7 not {role.name} 80 and tree of 7 not {role.name} 81"
-  expect time_to_meet(line, scripts, each(10ms, 20ms, 30ms), 10ms) is none
+  expect time_to_meet(line, scripts, each(10ms, 20ms, 30ms), 10ms, 16s) is none
 }

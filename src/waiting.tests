@@ -11,12 +11,8 @@ const every_second = Schedule { interval: 1s, deadline: 60s }
 fn outcome_of(line: Str, scripts: [Script], schedule: Schedule, storms: [Period] = []) -> Outcome {
   host = FakeKernel.new(scripts, storms: storms)
   plan = parser.parse(line.words().map(word => "{word}"))
-  sampler = Sampler(
-    plan.checks,
-    Register(host, plan.checks),
-    lookup.find_targets(host, plan.checks),
-    Limits {},
-  )
+  sampler =
+    Sampler(plan, Register(host, plan.checks), lookup.find_targets(host, plan.checks), Limits {})
   wait(host, plan, sampler, schedule, _ => {})
 }
 
@@ -277,7 +273,7 @@ test "a stray is found even if the root is gone by the first sample" {
   host = FakeKernel.new(scripts)
   plan = parser.parse(["tree", "of", "7", "exited"])
   register = Register(host, plan.checks)
-  sampler = Sampler(plan.checks, register, lookup.find_targets(host, plan.checks), Limits {})
+  sampler = Sampler(plan, register, lookup.find_targets(host, plan.checks), Limits {})
   _ = tasks.sleep(2s)
   expect wait(host, plan, sampler, every_second, _ => {}).headline == "met after 7s"
 }
@@ -498,12 +494,8 @@ test "a mistyped name or path isn't taken for a closed file" {
 test "progress is reported only when something changes" {
   host = FakeKernel.new([Script { pid: 7, life: during(0s, 4s) }])
   plan = parser.parse(["7", "exited", "then", "7", "exited", "for", "9s"])
-  sampler = Sampler(
-    plan.checks,
-    Register(host, plan.checks),
-    lookup.find_targets(host, plan.checks),
-    Limits {},
-  )
+  sampler =
+    Sampler(plan, Register(host, plan.checks), lookup.find_targets(host, plan.checks), Limits {})
   var headlines = List<Text>()
   _ = wait(host, plan, sampler, every_second, outcome => headlines.push(outcome.headline))
   expect headlines == ["still waiting after 0s", "still waiting after 4s"]
@@ -600,7 +592,7 @@ fn drained_beside(port: u16, lag: Duration) -> Duration {
   host = FakeKernel.new([Script { pid: 7, sockets }], lag)
   plan = parser.parse(["7", "drained", "80"])
   targets = lookup.find_targets(host, plan.checks)
-  sampler = Sampler(plan.checks, Register(host, plan.checks), targets, Limits {})
+  sampler = Sampler(plan, Register(host, plan.checks), targets, Limits {})
   schedule = Schedule { interval: 500ms, deadline: 60s }
   expect wait(host, plan, sampler, schedule, _ => {}).verdict == :met
   Clock.monotonic() - origin
