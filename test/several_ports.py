@@ -1,5 +1,6 @@
 #!/usr/bin/env python3
 """Conditions with several port checks, on real processes."""
+import socket
 import unittest
 
 from harness import MET, TIMED_OUT, Case, port_of, tell
@@ -9,8 +10,8 @@ ACCEPTOR = """
 from socket import *
 def serve(door):
     while True: threading.Thread(target=door.accept()[0].recv, args=[1]).start()
-def listen():
-    door = create_server(('127.0.0.1', 0))
+def listen(port=0):
+    door = create_server(('127.0.0.1', port))
     threading.Thread(target=serve, args=[door]).start()
     return door
 """
@@ -46,6 +47,43 @@ class Moving(Case):
         for waiter in [self.settle(line, timeout="8s", interval=f"{n}ms") for n in [1, 2, 3]]:
             self.assert_ends(waiter, TIMED_OUT, "unmet")
         self.assert_released(self.settle(line, timeout="30s", interval="200ms"), p, "done = True")
+
+
+OLD_SERVER = """
+import socket
+held = [open('/dev/null') for _ in range(30)], socket.socketpair()
+def tick():
+    while True: time.sleep(.01)
+threading.Thread(target=tick).start()
+"""
+
+CALLER = """
+import socket
+def call():
+    while True:
+        with socket.create_connection(('127.0.0.1', port)): time.sleep(.02)
+threading.Thread(target=call).start()
+"""
+
+
+class Replaced(Case):
+    def test_eight_old_servers_are_drained_unless_one_has_a_connection(self):
+        old, new = [self.puppet() for _ in range(8)], self.puppet()
+        for server in old:
+            tell(server, OLD_SERVER)
+        last = old[-1]
+        tell(last, "door = socket.create_server(('127.0.0.1', 0))")
+        n = port_of(last, "door")
+        self.addCleanup(socket.create_connection(("127.0.0.1", n)).close)
+        tell(last, "peer, _ = door.accept(); door.close()")
+        tell(new, ACCEPTOR + f"listen({n})")
+        tell(self.puppet(), f"port = {n}{CALLER}")
+        drained = " and ".join(f"tree of {server.pid} drained {n}" for server in old)
+        line = f"{new.pid} listening {n} then ( {drained} ) for 2s"
+        self.assert_ends(self.settle(line, timeout="8s", interval="200ms"), TIMED_OUT,
+                         rf"unmet +tree of {last.pid} drained {n}: 1 open")
+        tell(last, "peer.close()")
+        self.assert_ends(self.settle(line, timeout="8s", interval="200ms"), MET)
 
 
 unittest.main()
