@@ -87,6 +87,7 @@ pub type FakeKernel {
   scripts: List<Script>,
   lag: Duration,
   storms: List<Period>,
+  pub table_lag: Duration = 0s,  // How much longer it takes to read the table of sockets.
 }
 
 pub fn FakeKernel.new(scripts: [Script], lag: Duration = 0s, storms: [Period] = []) -> FakeKernel {
@@ -209,6 +210,8 @@ pub FakeKernel is Kernel {
   }
 
   fn tcp_sockets(self, _processes: [OpenSockets]) -> List<Socket> fails io.Error {
+    if @table_lag > 0s { _ = tasks.sleep(@table_lag) }
+
     // Linux lists the listeners first.
     listeners = @sockets().filter(found => found.state is :listening(_))
     listeners + @sockets().filter(found => found.state is not :listening(_))

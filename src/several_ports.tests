@@ -1,24 +1,22 @@
 // However a subject's moves between ports fall among a sample's reads, checks that are joined by
-// `and` are only met once they're true together.
+// `and` are only met once they're true together. Nor does having many checks make a sample late.
 import ./activity { Limits }
 import ./arrivals { Register }
-import ./condition { Role }
+import ./condition { Pid, Role }
 import ./fake_kernel { FakeKernel, Lease, Script, lease, socket }
 import ./lookup
 import ./parser
 import ./sampler { Sampler }
 import ./waiting { Schedule }
 
-// How long the wait takes to be met, if it is. Each read takes as long as `lag`.
+// How long the wait takes to be met, if it is.
 fn time_to_meet(
   line: Str,
-  scripts: [Script],
-  lag: Duration,
+  host: FakeKernel,
   interval: Duration,
   deadline: Duration = 4s,
 ) -> Duration? {
   origin = Clock.monotonic()
-  host = FakeKernel.new(scripts, lag)
   plan = parser.parse(line.words().map(word => "{word}"))
   targets = lookup.find_targets(host, plan.checks)
   sampler = Sampler(plan, Register(host, plan.checks), targets, Limits {})
@@ -69,7 +67,7 @@ fn Tour.time_to_meet(self, line: Str, leases: fn(Int, Int, Duration) -> List<Lea
     stranger.sockets = ports.map(port => role_on(@role, port, 1000 + port, 0s))
   }
 
-  time_to_meet(line, [subject, stranger], 1ms, @interval * 1ms)
+  time_to_meet(line, FakeKernel.new([subject, stranger], 1ms), @interval * 1ms)
 }
 
 fn Tour.on_every_port(self, subject: Str, test: Str) -> Text {
@@ -134,5 +132,39 @@ test "a socket that's passed in step with a sample's reads isn't missed as it ch
   }
 
   line = "tree of 7 not {role.name} 80 and tree of 7 not {role.name} 81"
-  expect time_to_meet(line, scripts, each(10ms, 20ms, 30ms), 10ms, 16s) is none
+  expect time_to_meet(line, FakeKernel.new(scripts, each(10ms, 20ms, 30ms)), 10ms, 16s) is none
+}
+
+type Count = Int where 1 <= it <= 20
+type TableLag = Int where 0 <= it <= 100
+
+// Old servers, numbered from 10, which keep running after a stranger has taken their role on
+// port 80.
+data Fleet { count: Count, role: Role, are_trees: Bool, are_alternatives: Bool }
+
+fn Fleet.time_to_clear(self, table_lag: Duration) -> Duration? {
+  var scripts =
+    List.filled_by(@count, at => Script { pid: Pid(10 + at), computes: [fake_kernel.during(0s)] })
+  test = if @role is :serving { "drained" } else { "not {@role.name}" }
+  checks = scripts.map(script => "{if @are_trees { "tree of" } else { "" }} {script.pid} {test} 80")
+  scripts.push(Script { pid: 9, name: "stranger", sockets: [role_on(@role, 80, 5, 0s)] })
+  var host = FakeKernel.new(scripts, 50us)
+  host.table_lag = table_lag
+  time_to_meet(
+    "( {checks.join(if @are_alternatives { " or " } else { " and " })} ) for 2s",
+    host,
+    200ms,
+    8s,
+  )
+}
+
+test "however many subjects lack a port that a stranger is using, no sample is late" (
+  fleet: Fleet,
+  table_lag: TableLag,
+) {
+  expect fleet.time_to_clear(table_lag * 1ms) is some(time) and 2s < time <= 4s
+}
+
+test "a table that's slow enough to make samples late still restarts the clock" (fleet: Fleet) {
+  expect fleet.time_to_clear(300ms) is none
 }
