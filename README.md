@@ -116,8 +116,9 @@ The report says what's there instead:
     unmet  tree of new listening 8081: no listener on it, only on 8080, 9090
     unmet  tree of old drained 8080: 2 open and 1 waiting to be accepted; old (7) has a connection from [::1]:40312
 
-Each port check reads the kernel's whole table of TCP sockets, and may keep rereading it for a quarter
-of a second. If many checks make samples come too late, give a longer `--interval`.
+A sample reads the kernel's whole table of TCP sockets, and may keep rereading it for a quarter of a
+second. All its port checks share those reads. If a huge table makes samples come too late, give a longer
+`--interval`.
 
 ## Not
 

@@ -175,9 +175,8 @@ const most_looks = 16
 const patience = 100ms
 const owing_patience = 250ms
 
-// The same for the members' descriptors within a careful look, as the table is far slower.
+// How often the members' descriptors are read within a careful look, as the table is far slower.
 const most_sweeps = 32
-const sweep_patience = 10ms
 
 // Descriptors and the table can only be read a piece at a time, and meanwhile a connection can move
 // from where it hasn't been looked for to where it has. So one look is enough to find the role. To
@@ -188,6 +187,10 @@ pub fn Search.has_looked_enough(self, elapsed: Duration) -> Bool {
   limit = if @owes_looks() { owing_patience } else { patience }
   @looks >= most_looks or (@looks > 1 and elapsed > limit)
 }
+
+// Whether the next look is a careful one, which keeps reading the descriptors for as long as it's
+// let.
+pub fn Search.needs_care(self) -> Bool { @sighting is none and @survey.has_candidate(@role, @port) }
 
 // Whether the role has been seen, but this table doesn't show it.
 pub fn Search.is_lost_in(self, table: Table) -> Bool {
@@ -210,7 +213,12 @@ pub fn Search.give_up(edit self, take failure: io.Error) { @failure = failure }
 
 // Reads the members' descriptors, and returns the processes whose tables are needed. `census` is
 // the one that found the group, unless that's a single process.
-pub fn Search.sweep(edit self, host: any Kernel, census: read Census?) -> List<OpenSockets> {
+pub fn Search.sweep(
+  edit self,
+  host: any Kernel,
+  census: read Census?,
+  time: Duration,
+) -> List<OpenSockets> {
   // Every member is read, with any that started meanwhile, and nobody else is.
   claim if succeeds {
     @look is some(look)
@@ -227,7 +235,7 @@ pub fn Search.sweep(edit self, host: any Kernel, census: read Census?) -> List<O
   }
 
   members = @group.members()
-  var look = Look { is_careful: @sighting is none and @survey.has_candidate(@role, @port) }
+  var look = Look { is_careful: @needs_care() }
   if look.is_careful {
     look.naps = read_naps(host, members)
     if @watch.must_be_sure(@role) {
@@ -235,7 +243,7 @@ pub fn Search.sweep(edit self, host: any Kernel, census: read Census?) -> List<O
     }
   }
 
-  look.sweep(host, members, if look.is_careful { most_sweeps } else { 1 })
+  look.sweep(host, members, if look.is_careful { most_sweeps } else { 1 }, time)
   if @group.subject.scope is not :process and census is some(taken) {
     look.inspect_newcomers(host, @group, edit @family, edit @strays, taken)
   }
@@ -347,13 +355,13 @@ spec fn Look.keeps(self, earlier: Look) -> Bool {
     and every inode, _ in @holders { earlier.holders.has(inode) or was_held(inode) }
 }
 
-fn Look.sweep(edit self, host: any Kernel, members: [Status], times: Int) {
+fn Look.sweep(edit self, host: any Kernel, members: [Status], times: Int, time: Duration) {
   claim @keeps(old self)
   claim if succeeds and times > 0 {
     every member in members { is_covered(member, @holders) }
   }
 
-  give_up = Clock.monotonic() + sweep_patience
+  give_up = Clock.monotonic() + time
   for turn in 0..times {
     invariant if turn > 0 {
       every member in members { is_covered(member, @holders) }

@@ -2,6 +2,7 @@
 import ./census { Census }
 import ./kernel { Kernel, OpenSockets }
 import ./ports { Search, Table }
+import ./tcp { Socket }
 
 // The searches for checks on one process that `and` joins, by their positions in the plan. Most
 // have just one. They take the same looks, and stop together, since the process could move from a
@@ -13,18 +14,46 @@ pub data Company { searches: Map<Size, Search> = Map() }
 const most_looks = 32
 const patience = 250ms
 
-// `census` is the sample's, if it has one.
+// How long one look may keep reading descriptors, among all the searches that are being careful.
+const sweep_patience = 10ms
+
+// The tables that one look has read, by the network namespaces that they're for.
+type Tables = Map<List<Int>, Frozen<List<Socket>>>
+
+// All the companies take each look at once, and share its time and its tables, so that a sample
+// takes little longer for many checks than for one. `census` is the sample's, if it has one.
 pub fn run(host: any Kernel, edit companies: [Company], census: read Census?) {
-  for edit company in companies {
-    began = Clock.monotonic()
-    var looks = 0
-    while not company.has_looked_enough(looks, Clock.monotonic() - began) {
-      company.weigh(host, company.sweep(host, census))
-      looks += 1
+  began = Clock.monotonic()
+  var looks = 0
+  loop {
+    elapsed = Clock.monotonic() - began
+    var due = List<Size>()
+    for at, company in companies {
+      if not company.has_looked_enough(looks, elapsed) { due.push(at) }
     }
 
-    company.conclude()
+    if due.is_empty() { break }
+    careful = due.sum(at => companies[at].searches.count((_, search) => search.needs_care()))
+    var swept = Map<Size, List<OpenSockets>>(), tables = Tables()
+    for at in due {
+      swept[at] = companies[at].sweep(host, census, sweep_patience / max(careful, 1))
+    }
+
+    for at, processes in swept { companies[at].weigh(host, processes, edit tables) }
+    looks += 1
   }
+
+  for edit company in companies { company.conclude() }
+}
+
+fn table_for(
+  host: any Kernel,
+  processes: [OpenSockets],
+  edit tables: Tables,
+) -> Frozen<List<Socket>> {
+  networks = Set.of(processes.filter_map(process => process.network)).keys().sorted()
+  if not tables.has(networks) { tables[networks] = Frozen.of(host.tcp_sockets(processes)) }
+  tables[networks]
 }
 
 fn Company.has_looked_enough(self, looks: Int, elapsed: Duration) -> Bool {
@@ -38,11 +67,16 @@ fn Company.agrees(self) -> Bool {
 }
 
 // Returns the processes whose tables are needed.
-fn Company.sweep(edit self, host: any Kernel, census: read Census?) -> List<OpenSockets> {
+fn Company.sweep(
+  edit self,
+  host: any Kernel,
+  census: read Census?,
+  time: Duration,
+) -> List<OpenSockets> {
   var processes = List<OpenSockets>()
   for _, edit search in @searches {
     if search.failure is not none { continue }
-    processes.append(search.sweep(host, census) catch e {
+    processes.append(search.sweep(host, census, time) catch e {
       search.give_up(e)
       continue
     })
@@ -51,8 +85,8 @@ fn Company.sweep(edit self, host: any Kernel, census: read Census?) -> List<Open
   processes
 }
 
-fn Company.weigh(edit self, host: any Kernel, processes: [OpenSockets]) {
-  sockets = Frozen.of(host.tcp_sockets(processes)) catch e {
+fn Company.weigh(edit self, host: any Kernel, processes: [OpenSockets], edit tables: Tables) {
+  sockets = table_for(host, processes, edit tables) catch e {
     for _, edit search in @searches { search.give_up(e) }
     return
   }

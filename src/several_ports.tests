@@ -142,13 +142,13 @@ type TableLag = Int where 0 <= it <= 100
 // port 80.
 data Fleet { count: Count, role: Role, are_trees: Bool, are_alternatives: Bool }
 
-fn Fleet.time_to_clear(self, table_lag: Duration) -> Duration? {
+fn Fleet.time_to_clear(self, table_lag: Duration, lag: Duration = 0s) -> Duration? {
   var scripts =
     List.filled_by(@count, at => Script { pid: Pid(10 + at), computes: [fake_kernel.during(0s)] })
   test = if @role is :serving { "drained" } else { "not {@role.name}" }
   checks = scripts.map(script => "{if @are_trees { "tree of" } else { "" }} {script.pid} {test} 80")
   scripts.push(Script { pid: 9, name: "stranger", sockets: [role_on(@role, 80, 5, 0s)] })
-  var host = FakeKernel.new(scripts, 50us)
+  var host = FakeKernel.new(scripts, lag)
   host.table_lag = table_lag
   time_to_meet(
     "( {checks.join(if @are_alternatives { " or " } else { " and " })} ) for 2s",
@@ -162,7 +162,12 @@ test "however many subjects lack a port that a stranger is using, no sample is l
   fleet: Fleet,
   table_lag: TableLag,
 ) {
-  expect fleet.time_to_clear(table_lag * 1ms) is some(time) and 2s < time <= 4s
+  expect fleet.time_to_clear(table_lag * 1ms) is some(time) and 2s <= time <= 4s
+}
+
+test "nor is one late if their descriptors are slow to read" {
+  fleet = Fleet { count: 20, role: each(Role.all), are_trees: false, are_alternatives: false }
+  expect fleet.time_to_clear(0s, lag: 1ms) is some(time) and 2s <= time <= 4s
 }
 
 test "a table that's slow enough to make samples late still restarts the clock" (fleet: Fleet) {
