@@ -174,6 +174,20 @@ test "brief connections to a port are noticed even if the first few tables skip 
   expect lacks(:connected, scripts) == :missing
 }
 
+test "a connection that's being closed doesn't hide a successor that one table skips" {
+  var scripts = pair()
+  replaced = each(1..=8) * 1ms
+  successor = socket(7, :established, 4001, 80)
+  scripts[each(0, 1)].sockets = [
+    lease(socket_for(:connected, 80), 0s, replaced),
+    lease(socket(6, :half_open, 4000, 80), replaced),
+    Lease { ..lease(successor, replaced, replaced + 2ms), is_listed: false },
+    lease(successor, replaced + 2ms),
+  ]
+
+  expect lacks(:connected, scripts) == :no
+}
+
 test "a stranger's sockets don't keep a family from lacking a role, even while it's running" {
   var scripts = pair()
   role = each(Role.all)
