@@ -285,8 +285,10 @@ pub fn Search.weigh(edit self, host: any Kernel, take sockets: Frozen<List<Socke
   if @sighting is not none { return }
   @watch.clean = Streak { looks: clean_before.looks + 1, sweeps: clean_before.sweeps + look.sweeps }
   if @looks == 1 {
-    // A socket that the table lacks may have been skipped, and be on this port.
-    is_plain = not look.has_lost_one and not has_unidentified
+    // A socket that the table lacks may have been skipped, and be on this port. So may the
+    // successor of one that's being closed.
+    is_plain =
+      not look.has_lost_one and not has_unidentified and not @survey.has_half_open_call(@port)
     if is_plain and @has_nothing_to_find() { @ending = :nothing_to_find }
     return
   }

@@ -92,6 +92,11 @@ pub fn Survey.has_unidentified(self, earlier: Survey) -> Bool {
   @holders.any((inode, _) => not earlier.holders.has(inode) and not listed.has(inode))
 }
 
+// Whether the group has a connection to the port that's being made, or has been shut down.
+pub fn Survey.has_half_open_call(self, port: Port) -> Bool {
+  @sockets.any(socket => socket.state is :half_open and socket.far.port == port and @owns(socket))
+}
+
 // Whether anyone at all has the role, be it a member or a stranger.
 pub fn Survey.anyone_has(self, role: Role, port: Port) -> Bool {
   @sockets.any(
