@@ -282,7 +282,7 @@ fn change_between(before: Snapshot, now: Snapshot, limits: Limits) -> Change {
   // doesn't say how many were reaped, so a member's exit can't account for that.
   has_root_reaped =
     before.root is some(was) and now.root is some(root) and root.reaped != was.reaped
-  if has_root_reaped or now.zombies.any((_, zombie) => before.missed_a_life(zombie)) {
+  if has_root_reaped or now.zombies.any((id, zombie) => before.missed_a_life(id, zombie.reaped)) {
     may_have_worked = true
   }
 
@@ -301,8 +301,8 @@ fn change_between(before: Snapshot, now: Snapshot, limits: Limits) -> Change {
 
 // Whether the zombie shows that a process has come and gone since this snapshot. That's the zombie
 // itself, or else a child that it reaped before it exited.
-fn Snapshot.missed_a_life(self, zombie: Status) -> Bool {
-  if @zombies.has(zombie.id) { return false }
-  member = @members.get(zombie.id) else return true
-  member.status.reaped != zombie.reaped
+fn Snapshot.missed_a_life(self, zombie: Identity, reaped: Int) -> Bool {
+  if @zombies.has(zombie) { return false }
+  member = @members.get(zombie) else return true
+  member.status.reaped != reaped
 }

@@ -61,16 +61,15 @@ pub type Search {
   pub readonly family: Family,
   pub readonly strays: Strays,
   pub readonly failure: io.Error? = none,
-  doubt: Doubt?,
+  doubt: Doubt? = none,
   look: Look? = none,          // One that has yet to be weighed.
-  looks: Int = 0,              // How many have been.
+  looks: Size = 0,             // How many have been.
   survey: Survey = Survey {},  // From the latest.
   ending: Ending = :open,
   sighting: Survey? = none,  // From the latest too, if that shows the role.
   shown_in: List<Table> = [],
   sweeps: Int = 0,  // In the latest.
 }
-  claim @group.is_complete or @doubt is not none
   claim if @sighting is some(seen) { seen.has(@role, @port) } else { not @survey.has(@role, @port) }
   claim every method {
     @group == old @group and @role == old @role and @port == old @port
@@ -91,8 +90,7 @@ pub fn Search.new(
   take family: Family,
   take strays: Strays,
 ) -> Search {
-  doubt: Doubt? = if group.is_complete { none } else { :incomplete }
-  Search { group, role, port, watch, family, strays, doubt }
+  Search { group, role, port, watch, family, strays }
 }
 
 // Whether the socket was among the descriptors of a process that this sample read.
@@ -118,9 +116,12 @@ spec fn is_covered(member: Status, holders: Map<Int, Status>) -> Bool {
 // Whether a look that missed nobody was taken, and no look found a member with the role.
 spec fn Search.all_lacked(self) -> Bool {
   @group.is_complete
-    and (@group.members().is_empty() or (@looks > 0 and @doubt is none and @failure is none))
-    and @sighting is none
-    and not @survey.has(@role, @port)
+    and (@group.members().is_empty()
+      or (@looks > 0
+        and @doubt is none
+        and @failure is none
+        and @sighting is none
+        and not @survey.has(@role, @port)))
 }
 
 spec fn Search.one_had(self) -> Bool { @sighting is some(seen) and seen.has(@role, @port) }
@@ -136,6 +137,7 @@ pub fn Search.has_role(self) -> Reading {
   claim if @group.is_complete and @group.members().is_empty() { result.opposite is :yes }
 
   if @group.root is none and @group.members().is_empty() { return @group.nobody_left() }
+  if @has_nobody() { return lacking(@group, @survey, @role) }
   if @failure is some(failure) { return reading.unreadable(failure) }
   if @sighting is some(seen) { return reading.yes(seen.example(@role, @port)) }
   doubt = @last_doubt() else return lacking(@group, @survey, @role)
@@ -159,14 +161,18 @@ pub fn Search.is_drained(self) -> Reading {
   claim if result.opposite is :yes { @one_had() }
   claim (result.opposite is :never_again) == @group.is_gone()
 
+  if @has_nobody() { return lacking(@group, @survey, @role).negated() }
   if @failure is some(failure) { return reading.unreadable(failure) }
   if @sighting is some(seen) { return reading.no(seen.load(@port)) }
   if @last_doubt() is some(doubt) { return doubt.answer(@group, @role) }
   lacking(@group, @survey, @role).negated()
 }
 
+fn Search.has_nobody(self) -> Bool { @group.is_complete and @group.members().is_empty() }
+
 fn Search.last_doubt(self) -> Doubt? {
-  if @doubt is not none or @group.members().is_empty() { return @doubt }
+  if not @group.is_complete { return :incomplete }
+  if @doubt is not none { return @doubt }
   if @looks == 0 or (@ending is :open and @owes_looks()) { :hurried } else { none }
 }
 

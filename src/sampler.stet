@@ -70,7 +70,8 @@ pub fn Sampler.new(
 ) -> Sampler {
   claim result.checks() == plan.checks
 
-  (checks, conjuncts) = (plan.checks, plan.conjuncts())
+  checks = plan.checks
+  conjuncts = plan.conjuncts()
   denied = Set.of(checks.filter(check => check.is_negated).map(check => check.without_not()))
   probes = checks.map(check => {
     found = targets.get(check.subject.target) else panic("every check's target was looked up")
@@ -79,11 +80,7 @@ pub fn Sampler.new(
     Probe {
       check,
       is_two_sided,
-      ties: if root is some(pid) and conjuncts.has(check.without_not()) {
-        :joined_on(pid)
-      } else {
-        :alone(check)
-      },
+      ties: ties_of(check, root, conjuncts),
       found,
       meter: Meter(limits),
       family: Family(root),
@@ -94,6 +91,11 @@ pub fn Sampler.new(
   })
 
   Sampler { probes, register }
+}
+
+fn ties_of(check: Check, root: Int?, conjuncts: Set<Check>) -> Ties {
+  if root is some(pid) and conjuncts.has(check.without_not()) { return :joined_on(pid) }
+  :alone(check)
 }
 
 fn root_pid(target: Target, found: Found) -> Int? {
@@ -161,6 +163,15 @@ pub fn Sampler.read(edit self, host: any Kernel) -> List<Reading> {
   readings
 }
 
+// Whether they're for the same checks as before, and any that was ruled out still is.
+spec fn carry_on(probes: [Probe], before: [Probe]) -> Bool {
+  probes.size == before.size and every index, was in before {
+    probes[index].check == was.check
+      and probes[index].is_two_sided == was.is_two_sided
+      and (was.last_word is none or probes[index].last_word is not none)
+  }
+}
+
 // Has an answer for each probe's position, unless an earlier one is the same check but for a `not`.
 fn Sampler.answers(
   edit self,
@@ -168,9 +179,13 @@ fn Sampler.answers(
   roots: [Attempt<Status?>],
   census: Attempt<Census>?,
 ) -> Map<Size, Reading> {
+  claim carry_on(@probes, old @probes)
+
   var answers = Map<Size, Reading>(), asked = Set<Check>()
   var pending = Map<Ties, Company>()
   for index, edit probe in @probes {
+    invariant carry_on(@probes, old @probes)
+
     if probe.is_two_sided and not asked.add(probe.check.without_not()) { continue }
     match probe.read(host, roots[index], census) {
       :ready(answer) => answers[index] = answer
