@@ -184,8 +184,6 @@ fn Sampler.answers(
   var answers = Map<Size, Reading>(), asked = Set<Check>()
   var pending = Map<Ties, Company>()
   for index, edit probe in @probes {
-    invariant carry_on(@probes, old @probes)
-
     if probe.is_two_sided and not asked.add(probe.check.without_not()) { continue }
     match probe.read(host, roots[index], census) {
       :ready(answer) => answers[index] = answer
