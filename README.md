@@ -247,8 +247,9 @@ something, it's proved never to pass without that. That it passes whenever it sh
   exited, `P quiet` and `tree of P quiet` are ruled out. `not quiet` needs an exit, no members, or
   something that `quiet` forbids.
 - `busy` needs work since the sample before. `not busy` needs a complete sample, and each living member
-  read and found not to have worked. Until the subject is gone, it also needs that P reaped no child since
-  the sample before, and that no new zombie was never a member, even if there are no members now.
+  read and found not to have worked. If there was a sample before, and the subject isn't gone, it also
+  needs that P has reaped no child since, and that each new zombie had been seen alive. That holds even
+  if there are no members.
 - Work is what NOTES.md lists, going by Linux's counts, and a process that only sleeps does none. Those
   counts leave out bytes that go through `send`, `recv`, `splice` or a mapping. That rounding isn't taken
   for work is only tested.
@@ -261,7 +262,7 @@ something, it's proved never to pass without that. That it passes whenever it sh
   the right end, among a member's descriptors. They're ruled out exactly when the subject is gone for good.
 - `drained`, `not listening`, `not serving` and `not connected` need a complete sample, and each member's
   sockets read and none found in the way. They pass if there's surely no member. Matching a waiting
-  connection with its listener is only tested.
+  connection with its listener is only tested, and so is reading them often enough.
 - A check and the same check with `not` are never both true in one sample.
 - In a sample that finds a stray, the family hasn't exited, isn't quiet or drained, hasn't closed a file,
   meets no `not` that a missed member could make false, and isn't ruled out as if it had gone. A new orphan
@@ -273,12 +274,13 @@ something, it's proved never to pass without that. That it passes whenever it sh
 - A name only counts as matching nothing if the list of processes was complete. Recognizing the name in
   that list is only tested, and a running process that isn't recognized counts as exited.
 
-**Watching does no harm.** The compiler checks that no code signals a process, connects to anything, or
-opens a file other than through the two functions that read /proc. That those are only given /proc's own
-files, and so never break a lease, is only tested.
+**Watching does no harm.** The compiler checks that no code signals another process, connects to anything,
+or opens a file other than through the two functions that read /proc. That those are only given /proc's
+own files, and so never break a lease, is only tested.
 
-**The rest is only tested:** parsing, printing, the warnings, when samples are taken, that each check is
-put to the right test with the right readings and its `not`, finding a file or a socket as it's handed
-on, that port checks joined by `and` are true together, and that a family's end is told promptly. The tests use scripted processes in simulated time,
-including generated handovers in the middle of a sample, and the scripts in test/ use real ones. Other
-network namespaces are only tested on a fake /proc.
+**The rest is only tested:** parsing, printing, the warnings, when samples are taken and how long they
+take, that each check is put to the right test with the right readings and its `not`, finding a file or a
+socket as it's handed on, that port checks joined by `and` are true together, and that a family's end is
+told promptly. The tests use scripted processes in simulated time, including generated handovers in the
+middle of a sample, and the scripts in test/ use real ones. Other network namespaces are only tested on a
+fake /proc.

@@ -164,7 +164,7 @@ pub fn Meter.is_busy(edit self, host: any Kernel, group: Group) -> Reading {
       and result.opposite is :yes
       and not group.is_gone()
       and old @previous is some(before) {
-    @previous is some(now) and not had_visitor(before, now)
+    @previous is some(now) and now.is_of(group) and not had_visitor(before, now)
   }
 
   change = @sample(host, group)

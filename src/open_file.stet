@@ -313,7 +313,7 @@ fn mark_by_name(host: any Kernel, path: Str, inode: Inode) -> Mark? {
   if file.inode == inode { file.mark } else { none }
 }
 
-// All reads go through these two, since a claim can't name the calls of a trait's methods.
+// The path and the holdings are read through these, as a claim can't name a trait's methods.
 fn find_file(host: any Kernel, path: Str) -> File? { host.file_at(path) }
 
 fn list_holdings(host: any Kernel, id: Identity, care: Care) -> Holdings { host.holdings(id, care) }

@@ -194,8 +194,7 @@ pub fn Search.has_looked_enough(self, elapsed: Duration) -> Bool {
   @looks >= most_looks or (@looks > 1 and elapsed > limit)
 }
 
-// Whether the next look is a careful one, which keeps reading the descriptors for as long as it's
-// let.
+// Whether the next look is a careful one, which reads the descriptors many times.
 pub fn Search.needs_care(self) -> Bool { @sighting is none and @survey.has_candidate(@role, @port) }
 
 // Whether the role has been seen, but this table doesn't show it.
@@ -203,7 +202,7 @@ pub fn Search.is_lost_in(self, table: Table) -> Bool {
   @failure is none and @doubt is some(:passing) and not @shown_in.has(table)
 }
 
-// Call this if other checks saw their roles in the latest table, and can't agree on an earlier one.
+// Call this if no one table shows all the roles that a company's searches have seen.
 pub fn Search.trust_only_latest(edit self) {
   if not @survey.shows(@role, @port) { @sighting = none }
 }
@@ -218,7 +217,7 @@ pub fn Search.sweep_afresh(edit self) { @watch.clean.sweeps = min(@watch.clean.s
 pub fn Search.give_up(edit self, take failure: io.Error) { @failure = failure }
 
 // Reads the members' descriptors, and returns the processes whose tables are needed. `census` is
-// the one that found the group, unless that's a single process.
+// the one that found the group, unless that's a single process. A careful look may take `time`.
 pub fn Search.sweep(
   edit self,
   host: any Kernel,
