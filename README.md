@@ -62,8 +62,8 @@ before it.
 Group with `\(` and `\)`.
 
 **A sample isn't an instant.** Its checks are read one after another, so `A and B` can be met if A stopped
-being true just as B became so. `\( A and B \) for 1s` guards against that. Port checks on one subject don't
-need it, as they're read together.
+being true just as B became so. `\( A and B \) for 1s` guards against that. Port checks on one subject are
+read together, which makes them as safe as a single one.
 
 | Option | Default | |
 |-|-|-|

@@ -51,8 +51,9 @@ fn Doubt.answer(self, group: Group, role: Role) -> Reading {
   }
 }
 
-// One check's part in a sample, which takes one look after another. A look is a call of `sweep`,
-// and then one of `weigh`. The check takes back `watch`, `family` and `strays` when it's over.
+// One check's part in a sample, which takes one look after another. A look is a call of `sweep` or
+// `follow`, and then one of `weigh`. The check takes back `watch`, `family` and `strays` when it's
+// over.
 pub type Search {
   pub readonly group: Group,
   pub readonly role: Role,
@@ -197,6 +198,11 @@ pub fn Search.has_looked_enough(self, elapsed: Duration) -> Bool {
 // Whether the next look is a careful one, which reads the descriptors many times.
 pub fn Search.needs_care(self) -> Bool { @sighting is none and @survey.has_candidate(@role, @port) }
 
+pub fn Search.seeks_parcels(self) -> Bool { @needs_care() and @watch.must_be_sure(@role) }
+
+// How a look reads the descriptors. A careful one may keep at it for `time`.
+pub data Effort { is_careful: Bool, seeks_parcels: Bool, time: Duration }
+
 // Whether the role has been seen, but this table doesn't show it.
 pub fn Search.is_lost_in(self, table: Table) -> Bool {
   @failure is none and @doubt is some(:passing) and not @shown_in.has(table)
@@ -217,12 +223,12 @@ pub fn Search.sweep_afresh(edit self) { @watch.clean.sweeps = min(@watch.clean.s
 pub fn Search.give_up(edit self, take failure: io.Error) { @failure = failure }
 
 // Reads the members' descriptors, and returns the processes whose tables are needed. `census` is
-// the one that found the group, unless that's a single process. A careful look may take `time`.
+// the one that found the group, unless that's a single process.
 pub fn Search.sweep(
   edit self,
   host: any Kernel,
   census: read Census?,
-  time: Duration,
+  effort: Effort,
 ) -> List<OpenSockets> {
   // Every member is read, with any that started meanwhile, and nobody else is.
   claim if succeeds {
@@ -240,15 +246,13 @@ pub fn Search.sweep(
   }
 
   members = @group.members()
-  var look = Look { is_careful: @needs_care() }
-  if look.is_careful {
-    look.naps = read_naps(host, members)
-    if @watch.must_be_sure(@role) {
-      look.tcp_inodes = Set.of(@survey.sockets.map(socket => socket.inode))
-    }
+  var look = Look { is_careful: effort.is_careful }
+  if effort.is_careful { look.naps = read_naps(host, members) }
+  if effort.seeks_parcels {
+    look.tcp_inodes = Set.of(@survey.sockets.map(socket => socket.inode))
   }
 
-  look.sweep(host, members, if look.is_careful { most_sweeps } else { 1 }, time)
+  look.sweep(host, members, if look.is_careful { most_sweeps } else { 1 }, effort.time)
   if @group.subject.scope is not :process and census is some(taken) {
     look.inspect_newcomers(host, @group, edit @family, edit @strays, taken)
   }
@@ -257,6 +261,16 @@ pub fn Search.sweep(
   processes = replace(edit look.processes, [])
   @look = look
   processes
+}
+
+// Takes the descriptors that another search has just read of the same group, in place of a sweep.
+pub fn Search.follow(edit self, leader: Search) {
+  require @group == leader.group
+  claim identical(@look, leader.look)
+
+  @look = leader.look
+  @family = leader.family
+  @strays = leader.strays
 }
 
 // Matches the descriptors with a table that was read after them.
@@ -298,7 +312,10 @@ pub fn Search.weigh(edit self, host: any Kernel, take sockets: Frozen<List<Socke
     return
   }
 
-  if look.has_parcel and @survey.anyone_has(@role, @port) { @suspect(:parcel) }
+  if look.has_parcel and @watch.must_be_sure(@role) and @survey.anyone_has(@role, @port) {
+    @suspect(:parcel)
+  }
+
   if look.naps is not none
       and not look.has_newcomer
       and read_naps(host, @group.members()) == look.naps {

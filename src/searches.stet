@@ -1,7 +1,7 @@
 // Takes the looks that a sample's port checks need.
 import ./census { Census }
 import ./kernel { Kernel, OpenSockets }
-import ./ports { Search, Table }
+import ./ports { Effort, Search, Table }
 import ./tcp { Socket }
 
 // The searches for checks on one process that `and` joins, by their positions in the plan. Most
@@ -14,7 +14,7 @@ pub data Company { searches: Map<Size, Search> = Map() }
 const most_looks = 32
 const patience = 250ms
 
-// How long one look may keep reading descriptors, among all the searches that are being careful.
+// How long one look may keep reading descriptors, among all the companies that are being careful.
 const sweep_patience = 10ms
 
 // The tables that one look has read, by the network namespaces that they're for.
@@ -33,7 +33,7 @@ pub fn run(host: any Kernel, edit companies: [Company], census: read Census?) {
     }
 
     if due.is_empty() { break }
-    careful = due.sum(at => companies[at].searches.count((_, search) => search.needs_care()))
+    careful = due.count(at => companies[at].needs_care())
     var swept = Map<Size, List<OpenSockets>>(), tables = Tables()
     for at in due {
       swept[at] = companies[at].sweep(host, census, sweep_patience / max(careful, 1))
@@ -66,20 +66,32 @@ fn Company.agrees(self) -> Bool {
   Table.all.any(table => not @searches.any((_, search) => search.is_lost_in(table)))
 }
 
-// Returns the processes whose tables are needed.
+fn Company.needs_care(self) -> Bool { @searches.any((_, search) => search.needs_care()) }
+
+// Returns the processes whose tables are needed. Each group is read just once, or one check could
+// find a socket that's newer than those which another went by.
 fn Company.sweep(
   edit self,
   host: any Kernel,
   census: read Census?,
   time: Duration,
 ) -> List<OpenSockets> {
-  var processes = List<OpenSockets>()
+  seeks_parcels = @searches.any((_, search) => search.seeks_parcels())
+  effort = Effort { is_careful: @needs_care(), seeks_parcels, time }
+  var processes = List<OpenSockets>(), leaders = List<Search>()
   for _, edit search in @searches {
     if search.failure is not none { continue }
-    processes.append(search.sweep(host, census, time) catch e {
+    if leaders.first_where(other => other.group == search.group) is some(leader) {
+      search.follow(leader)
+      continue
+    }
+
+    processes.append(search.sweep(host, census, effort) catch e {
       search.give_up(e)
       continue
     })
+
+    leaders.push(search)
   }
 
   processes

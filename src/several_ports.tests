@@ -96,19 +96,35 @@ test "a subject that lets go of each port before it takes the next never has the
   expect met is none
 }
 
-test "a subject that only has one port while it has another never has it alone" (tour: Tour) {
-  (has, lacks) = ("7 {tour.role.name} 80", "7 not {tour.role.name} 81")
+// The subject only has port 80 while it has port 81.
+fn Tour.time_to_have_one_alone(self) -> Duration? {
+  (has, lacks) = ("7 {@role.name} 80", "7 not {@role.name} 81")
   line = each("{has} and {lacks}", "{lacks} and {has}")
-  met = tour.time_to_meet(line, (turn, port, start) => {
+  @time_to_meet(line, (turn, port, start) => {
     if port != 80 { return [] }
-    end = start + tour.stay * 1ms
+    end = start + @stay * 1ms
     [
-      role_on(tour.role, 81, 500 + turn, start, end),
-      role_on(tour.role, 80, 10 + turn, start + 1ms, end - 1ms),
+      role_on(@role, 81, 500 + turn, start, end),
+      role_on(@role, 80, 10 + turn, start + 1ms, end - 1ms),
     ]
   })
+}
 
-  expect met is none
+test "a subject that only has one port while it has another never has it alone" (tour: Tour) {
+  expect tour.time_to_have_one_alone() is none
+}
+
+test "nor does it if it takes both just as a sample's time runs out" {
+  tour = Tour {
+    role: :serving,
+    has_third_port: false,
+    stay: 107,
+    is_running: true,
+    has_company: true,
+    interval: 1,
+  }
+
+  expect tour.time_to_have_one_alone() is none
 }
 
 test "a port that's kept throughout is met together with one that's never had" (tour: Tour) {
@@ -125,10 +141,10 @@ test "a socket that's passed in step with a sample's reads isn't missed as it ch
   var scripts = [Script { pid: 7 }, Script { pid: 8, parent: 7 }]
 
   // The second port is free for long enough to have been swept many times.
-  for turn in 0..20s.ms() / stay.ms() {
-    port = if turn * stay < 14s { 80 } else { 81 }
-    held = role_on(role, port, port, turn * stay, (turn + 1) * stay + 1ms)
-    scripts[(first + turn) % 2].sockets.push(held)
+  scripts[0].sockets.push(role_on(role, 80, 80, 0s, 14s + 1ms))
+  for turn in 0..6s.ms() / stay.ms() {
+    start = 14s + turn * stay
+    scripts[(first + turn) % 2].sockets.push(role_on(role, 81, 81, start, start + stay + 1ms))
   }
 
   line = "tree of 7 not {role.name} 80 and tree of 7 not {role.name} 81"
