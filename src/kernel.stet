@@ -99,7 +99,7 @@ pub trait Kernel {
   // The mark of whichever file the descriptor is for by now.
   mark_of(self, descriptor: Descriptor) -> Mark?
 
-  // The name that its file goes by. That's only a hint, as a mapping's path is.
+  // The name that its file goes by, if it has one. That's only a hint, as a mapping's path is.
   path_of(self, descriptor: Descriptor) -> Text?
 
   // None once the process has exited. It can miss a socket that's moving between descriptors.

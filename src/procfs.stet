@@ -45,9 +45,16 @@ pub Procfs is Kernel {
   fn file_at(self, path: Str) -> File? fails io.Error {
     // The path is a word of the command line, which the user is free to choose, or a file's name.
     place = system.any_path(path)
-    inode = try inode_at(place)
-    mark = @mark_at(place)
-    File { inode, mark: if inode_at(place) == inode { mark } else { none } }
+    var inode = try inode_at(place)
+    for _ in 0..most_looks {
+      // The mark is only this file's if the path still leads to it.
+      mark = @mark_at(place)
+      after = try inode_at(place)
+      if after == inode { return File { inode, mark } }
+      inode = after
+    }
+
+    File { inode, mark: none }
   }
 
   fn mark_of(self, descriptor: Descriptor) -> Mark? {
@@ -55,8 +62,7 @@ pub Procfs is Kernel {
   }
 
   fn path_of(self, descriptor: Descriptor) -> Text? {
-    link = descriptor_link(descriptor.thread, descriptor.number)
-    system.decode_file_name(file_details.link_target(link) catch _ { return none })
+    io.real_path(descriptor_link(descriptor.thread, descriptor.number)) catch _ { none }
   }
 
   fn open_sockets(self, id: Identity) -> OpenSockets? fails io.Error {

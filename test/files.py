@@ -39,6 +39,16 @@ class Files(Case):
     def test_a_new_file_with_the_same_inode_is_another_file(self):
         self.assert_open_until_closed(closing="file.close(); os.remove(path); file = open('next', 'w')")
 
+    def test_a_new_file_is_another_file_whenever_it_takes_the_inode(self):
+        """A single try may not get the same inode, nor fall within a sample."""
+        for _ in range(30):
+            tell(self.importer, "file = open(path, 'w')")
+            waiter = self.settle(f"-v {self.importer.pid} closed {self.path}", timeout="5s", interval="1ms")
+            self.assertIn("still waiting", waiter.stderr.readline())
+            tell(self.importer, "file.close(); os.remove(path); file = open('successor', 'w')")
+            self.assert_ends(waiter, MET, "met after")
+            tell(self.importer, "file.close(); os.remove('successor')")
+
     def test_a_renamed_file_is_not_taken_for_a_new_one_however_it_is_used(self):
         self.assert_open_until_closed("os.rename(path, 'used'); print(file=file, flush=True); open('used').read()")
 

@@ -40,6 +40,13 @@ class Leases(Case):
         self.assertLess(time.monotonic() - began, 3)
         tell(job, "assert fcntl(file, F_GETLEASE) == F_WRLCK")
 
+    def test_a_lease_on_a_new_file_with_the_same_inode_is_kept(self):
+        job = self.job()
+        self.assert_met_after(f"{job.pid} closed job.tmp", job, """if True:
+            file.close(); os.remove('job.tmp')
+            file = open('next.tmp', 'w'); fcntl(file, F_SETLEASE, F_WRLCK)""")
+        tell(job, "assert fcntl(file, F_GETLEASE) == F_WRLCK")
+
 
 IN_OPEN = 0x20
 
