@@ -203,14 +203,30 @@ It never opens a file that it's watching, and follows one that's renamed or dele
   /proc/loadavg, as some sandboxes don't. Without that file, checks on a family are always missing,
   and names are refused.
 
-A file system that hangs can hold a file check up past the deadline.
+## Known limits
+
+These are bugs that haven't been fixed, and traps that are easy to fall into.
+
+- A process that writes a file with `splice` or through a mapping can count as quiet, since Linux doesn't
+  count those bytes.
+- A process that calls `exec` from a thread other than its first can look for a moment as if it had exited.
+- A file that one member has sent to another and closed counts as closed until the other receives it.
+- A mapped file that has no name can be taken for a deleted file whose inode it was given.
+- A name of more than 15 bytes can match another program's argument, if that program's own name begins with
+  the same 15 bytes.
+- A thread that ended earlier, even before the wait began, can restart the clock of `quiet` for an idle process.
+- `P closed FILE` runs out the deadline after P has exited, if the path can't be read.
+- `./job.sh` hides `bash job.sh`. If both are running, `job.sh` means only the first, and isn't refused.
+- A name that workers share with their parent means only the parent, so write `tree of NAME` to include them.
+- Under job control, as at a terminal, `setsid job &` leaves `$!` the ID of a process that has already gone,
+  and a wait for that to exit is met at once. In a script without `set -m`, `$!` is the job.
+- A file system that hangs can hold a file check up past the deadline.
 
 ## What's proved, and what's tested
 
 The proofs start from the parsed condition and from what a sample read in /proc, and end at the verdict
 and the lines of the report. **That a sample sees what's really there is only tested:** which process a
-name means, whether it's alive, who is in its family, and what they use and have open. REVIEWS.md lists
-the mistakes that have been found.
+name means, whether it's alive, who is in its family, and what they use and have open.
 
 Below, a check is *ruled out* once a sample says that it can never be true again. A sample is *complete*
 if, as far as it can tell, it found every member.
