@@ -5,7 +5,7 @@ import os
 import sys
 import unittest
 
-from harness import MET, TIMED_OUT, Case, tell
+from harness import MET, TIMED_OUT, Case, end_first_thread, tell
 
 
 class Files(Case):
@@ -43,8 +43,8 @@ class Files(Case):
         """A single try may not get the same inode, nor fall within a sample."""
         for _ in range(30):
             tell(self.importer, "file = open(path, 'w')")
-            waiter = self.settle(f"-v {self.importer.pid} closed {self.path}", timeout="5s", interval="1ms")
-            self.assertIn("still waiting", waiter.stderr.readline())
+            waiter = self.settle_past_first_sample(
+                f"{self.importer.pid} closed {self.path}", timeout="5s", interval="1ms")
             tell(self.importer, "file.close(); os.remove(path); file = open('successor', 'w')")
             self.assert_ends(waiter, MET, "met after")
             tell(self.importer, "file.close(); os.remove('successor')")
@@ -56,8 +56,7 @@ class Files(Case):
         self.assert_open_until_closed("os.link(path, 'second'); os.remove(path); os.remove('second')")
 
     def test_a_deleted_file_still_meets_opened(self):
-        waiter = self.settle(f"-v {self.importer.pid} opened {self.path} for 1s", timeout="5s")
-        self.assertIn("still waiting", waiter.stderr.readline())
+        waiter = self.settle_past_first_sample(f"{self.importer.pid} opened {self.path} for 1s", timeout="5s")
         tell(self.importer, "os.remove(path)")
         self.assert_ends(waiter, MET, "met after")
 
@@ -66,8 +65,8 @@ class Files(Case):
                        "os.mkfifo('fifo'); os.open('fifo', os.O_RDWR)"]:
             with self.subTest(source):
                 open("input", "w").close()
-                waiter = self.settle(f"-v {self.importer.pid} opened input", timeout="1s", interval="200ms")
-                self.assertIn("still waiting", waiter.stderr.readline())
+                waiter = self.settle_past_first_sample(
+                    f"{self.importer.pid} opened input", timeout="1s", interval="200ms")
                 tell(self.importer, f"os.remove('input'); {source}")
                 self.assert_ends(waiter, TIMED_OUT, "unmet")
 
@@ -76,8 +75,7 @@ class Files(Case):
 
     def test_a_file_stays_open_after_the_main_thread_ends(self):
         waiter = self.settle(f"{self.importer.pid} closed {self.path}")
-        tell(self.importer, "import ctypes; threading.Thread(target=time.sleep, args=[100]).start()")
-        print(repr("ctypes.CDLL(None).pthread_exit(0)"), file=self.importer.stdin, flush=True)
+        end_first_thread(self.importer)
         self.assert_waits(waiter, 1)
         self.importer.kill()
         self.assert_ends(waiter, MET)
@@ -129,8 +127,7 @@ class Moving(Case):
         for move in [lambda: os.rename("in.csv", "out.csv"), lambda: os.remove("in.csv")]:
             with open("in.csv", "w") as file:
                 mover = self.spawn(sys.executable, "-c", SWAPPER, stdin=file)
-            waiter = self.settle(f"-v {mover.pid} closed in.csv", timeout="1s", interval="2ms")
-            self.assertIn("still waiting", waiter.stderr.readline())
+            waiter = self.settle_past_first_sample(f"{mover.pid} closed in.csv", timeout="1s", interval="2ms")
             move()
             self.assert_ends(waiter, TIMED_OUT, "has it open")
             mover.kill()

@@ -84,8 +84,7 @@ class Opens(Case):
                 opens = self.record_opens(path)
                 checks = [f"{test} {path}" for test in tests] + ["quiet", "drained 1", "not connected 1"]
                 anything = " or ".join(f"tree of {job.pid} {check}" for check in checks)
-                waiter = self.settle(f"-v ( {anything} ) and {job.pid} exited")
-                self.assertIn("still waiting", waiter.stderr.readline())
+                waiter = self.settle_past_first_sample(f"( {anything} ) and {job.pid} exited")
                 tell(job, MOVES[move])
                 self.assert_waits(waiter, .3)
                 self.assertIsNone(opens.read(4096))

@@ -1,12 +1,15 @@
 """Helpers for the scripts that run the built program, $PROGRAM, against real processes."""
 import os
 import signal
+import socket
 import subprocess
 import sys
 import time
 import unittest
 
 MET, TIMED_OUT, REFUSED, IMPOSSIBLE = 0, 1, 2, 3
+
+PUPPET = "import sys\nfor line in sys.stdin: exec(eval(line)); print(flush=True)"
 
 
 class Case(unittest.TestCase):
@@ -16,17 +19,39 @@ class Case(unittest.TestCase):
         self.addCleanup(stop, process)
         return process
 
-    def puppet(self):
-        """Starts a Python process that runs whatever `tell` sends it, and is otherwise idle."""
-        source = "import sys\nfor line in sys.stdin: exec(eval(line)); print(flush=True)"
-        process = self.spawn(
-            sys.executable, "-c", source, stdin=subprocess.PIPE, stdout=subprocess.PIPE)
+    def puppet(self, *command):
+        """Starts a Python process that runs whatever `tell` sends it, and is otherwise idle.
+
+        A command, if there is one, has to run PUPPET.
+        """
+        command = command or [sys.executable, "-c", PUPPET]
+        process = self.spawn(*command, stdin=subprocess.PIPE, stdout=subprocess.PIPE)
         tell(process, "import os, subprocess, threading, time")
         return process
+
+    def server(self, host="127.0.0.1", listens=True):
+        """Starts a puppet with a socket named `door`, and returns it with the port."""
+        process = self.puppet()
+        family = "AF_INET6" if ":" in host else "AF_INET"
+        tell(process, f"from socket import *; door = socket({family}); door.bind(({host!r}, 0))")
+        if listens:
+            tell(process, "door.listen()")
+        return process, port_of(process, "door")
+
+    def client(self, port, host="127.0.0.1"):
+        client = socket.create_connection((host, port))
+        self.addCleanup(client.close)
+        return client
 
     def settle(self, line, timeout="60s", interval="50ms"):
         words = [os.environ["PROGRAM"], "-i", interval, "-t", timeout, *line.split()]
         return self.spawn(*words, stderr=subprocess.PIPE)
+
+    def settle_past_first_sample(self, line, **options):
+        """Returns once the wait has taken a sample that didn't end it. The wait is verbose."""
+        waiter = self.settle(f"-v {line}", **options)
+        self.assertIn("still waiting", waiter.stderr.readline())
+        return waiter
 
     def assert_waits(self, waiter, seconds=0.5):
         time.sleep(seconds)
@@ -59,6 +84,19 @@ def tell(puppet, source):
     """Returns once the puppet has run the source."""
     print(repr(source), file=puppet.stdin, flush=True)
     assert puppet.stdout.readline() == "\n"
+
+
+def end_first_thread(puppet):
+    """Returns once the puppet lives on in a second thread alone. It can't be told anything more."""
+    tell(puppet, "import ctypes; threading.Thread(target=time.sleep, args=[100]).start()")
+    print(repr("ctypes.CDLL(None).pthread_exit(0)"), file=puppet.stdin, flush=True)
+    while state_of(puppet) != "Z":
+        time.sleep(.01)
+
+
+def state_of(process):
+    with open(f"/proc/{process.pid}/stat") as stat:
+        return stat.read().rpartition(")")[2].split()[0]
 
 
 def port_of(puppet, name):

@@ -6,7 +6,7 @@ import subprocess
 import time
 import unittest
 
-from harness import IMPOSSIBLE, MET, REFUSED, TIMED_OUT, Case, tell
+from harness import IMPOSSIBLE, MET, REFUSED, TIMED_OUT, Case, end_first_thread, tell
 
 
 class Lifetimes(Case):
@@ -19,8 +19,7 @@ class Lifetimes(Case):
 
     def test_a_process_outlives_its_main_thread(self):
         worker = self.puppet()
-        tell(worker, "import ctypes; threading.Thread(target=time.sleep, args=[100]).start()")
-        print(repr("ctypes.CDLL(None).pthread_exit(0)"), file=worker.stdin, flush=True)
+        end_first_thread(worker)
         waiter = self.settle(f"{worker.pid} exited", timeout="1s")
         self.assert_ends(waiter, TIMED_OUT, "is still running")
 
@@ -80,8 +79,7 @@ class Lifetimes(Case):
 
     def test_a_signal_ends_the_wait_with_an_explanation(self):
         sleeper = self.spawn("sleep", "100")
-        waiter = self.settle(f"-v {sleeper.pid} exited")
-        self.assertIn("still waiting", waiter.stderr.readline())
+        waiter = self.settle_past_first_sample(f"{sleeper.pid} exited")
         waiter.terminate()
         self.assert_ends(waiter, -signal.SIGTERM, "still waiting after .*\n.* is still running")
 

@@ -7,7 +7,7 @@ import sys
 import unittest
 from mmap import MAP_PRIVATE, MAP_SHARED, PROT_READ, PROT_WRITE
 
-from harness import MET, TIMED_OUT, Case, tell
+from harness import MET, TIMED_OUT, Case, end_first_thread, tell
 
 # Python's own mmap keeps a descriptor.
 LIBC = f"""
@@ -55,8 +55,7 @@ class Mappings(Case):
     def assert_open_until_unmapped(self, meanwhile="pass", ending="unmap(mapping)", path="F"):
         writer = self.writer(path=path)
         os.symlink(path, f"link{writer.pid}")  # The path itself may have spaces.
-        waiter = self.settle(f"-v {writer.pid} closed link{writer.pid}")
-        self.assertIn("still waiting", waiter.stderr.readline())
+        waiter = self.settle_past_first_sample(f"{writer.pid} closed link{writer.pid}")
         tell(writer, meanwhile)
         self.assert_waits(waiter)
         tell(writer, ending)
@@ -114,8 +113,7 @@ class Mappings(Case):
 
     def test_a_file_stays_mapped_after_the_main_thread_ends(self):
         writer = self.writer()
-        tell(writer, "threading.Thread(target=time.sleep, args=[100]).start()")
-        print(repr("libc.pthread_exit(0)"), file=writer.stdin, flush=True)
+        end_first_thread(writer)
         self.assert_ends(self.settle(f"{writer.pid} closed F", timeout="1s"), TIMED_OUT, "mapped")
 
     def test_a_file_that_moves_between_a_descriptor_and_a_mapping_stays_open(self):

@@ -7,23 +7,13 @@ import subprocess
 import sys
 import unittest
 
-from harness import MET, REFUSED, TIMED_OUT, Case
+from harness import MET, PUPPET, REFUSED, TIMED_OUT, Case, end_first_thread
 
 SOURCES = {
     "py": "print(flush=True); input()",
     "sh": "echo; read line",
     "pl": '$| = 1; print "\\n"; <STDIN>',
 }
-
-# Prints a line from its second thread, once the first has ended.
-HEADLESS = """
-import ctypes, threading, time
-def work():
-    while open('/proc/self/stat').read().rpartition(')')[2].split()[0] != 'Z': time.sleep(.01)
-    print(flush=True); time.sleep(100)
-threading.Thread(target=work).start()
-ctypes.CDLL(None).pthread_exit(0)
-"""
 
 
 class Names(Case):
@@ -114,12 +104,16 @@ class Names(Case):
     def test_a_long_name_whose_first_thread_has_ended(self):
         name = f"{os.getpid()}-customer-import-service"
         os.symlink(sys.executable, name)
-        self.assert_finds(name, self.start(f"./{name}", "-c", HEADLESS))
+        process = self.puppet(f"./{name}", "-c", PUPPET)
+        end_first_thread(process)
+        self.assert_finds(name, process)
 
     def test_a_script_whose_first_thread_has_ended(self):
         name = f"headless{os.getpid()}.py"
-        self.write_script(name, "/usr/bin/env python3", HEADLESS)
-        self.assert_finds(name, self.start(f"./{name}"))
+        self.write_script(name, "/usr/bin/env python3", PUPPET)
+        process = self.puppet(f"./{name}")
+        end_first_thread(process)
+        self.assert_finds(name, process)
 
     def test_a_process_that_only_mentions_the_name_is_not_found(self):
         name = f"idle{os.getpid()}"

@@ -1,19 +1,11 @@
 #!/usr/bin/env python3
 """Checks with `not`, on real processes."""
-import socket
-import time
 import unittest
 
-from harness import MET, TIMED_OUT, Case, port_of, tell
+from harness import MET, TIMED_OUT, Case, tell
 
 
 class Negation(Case):
-    def server(self):
-        """Starts a process with a listener named `door`, and returns it with the port."""
-        process = self.puppet()
-        tell(process, "from socket import *; door = create_server(('127.0.0.1', 0))")
-        return process, port_of(process, "door")
-
     def test_a_server_stops_listening_on_one_of_its_ports(self):
         p, n = self.server()
         tell(p, "other = create_server(('127.0.0.1', 0))")
@@ -37,7 +29,7 @@ class Negation(Case):
 
     def test_a_server_stops_listening_before_it_has_drained(self):
         p, n = self.server()
-        self.addCleanup(socket.create_connection(("127.0.0.1", n)).close)
+        self.client(n)
         tell(p, "peer, _ = door.accept()")
         waiter = self.settle(f"{p.pid} not listening {n} then {p.pid} drained {n}")
         self.assert_met_after(f"{p.pid} not listening {n} and {p.pid} serving {n}", p, "door.close()")

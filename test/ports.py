@@ -14,20 +14,6 @@ def reset(client):
 
 
 class Ports(Case):
-    def server(self, host="127.0.0.1", listens=True):
-        """Starts a process with a socket named `door`, and returns it with the port."""
-        process = self.puppet()
-        family = "AF_INET6" if ":" in host else "AF_INET"
-        tell(process, f"from socket import *; door = socket({family}); door.bind(({host!r}, 0))")
-        if listens:
-            tell(process, "door.listen()")
-        return process, port_of(process, "door")
-
-    def client(self, port, host="127.0.0.1"):
-        client = socket.create_connection((host, port))
-        self.addCleanup(client.close)
-        return client
-
     def test_a_bound_port_is_not_listened_on_until_it_is(self):
         for host in ["127.0.0.1", "::1"]:
             p, n = self.server(host, listens=False)

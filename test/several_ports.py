@@ -1,6 +1,5 @@
 #!/usr/bin/env python3
 """Conditions with several port checks, on real processes."""
-import socket
 import unittest
 
 from harness import MET, TIMED_OUT, Case, port_of, tell
@@ -74,7 +73,7 @@ class Replaced(Case):
         last = old[-1]
         tell(last, "door = socket.create_server(('127.0.0.1', 0))")
         n = port_of(last, "door")
-        self.addCleanup(socket.create_connection(("127.0.0.1", n)).close)
+        self.client(n)
         tell(last, "peer, _ = door.accept(); door.close()")
         tell(new, ACCEPTOR + f"listen({n})")
         tell(self.puppet(), f"port = {n}{CALLER}")
