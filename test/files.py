@@ -73,6 +73,16 @@ class Files(Case):
     def test_a_file_that_does_not_exist_yet_is_waited_for(self):
         self.assert_open_until_closed("file = open('late', 'w')", path="late")
 
+    def test_a_folder_and_a_fifo_are_open_until_they_are_closed(self):
+        os.mkdir("spool")
+        os.mkfifo("feed")
+        p = self.importer
+        tell(p, "spool, feed = os.open('spool', os.O_RDONLY), os.open('feed', os.O_RDWR)")
+        self.assert_now(f"{p.pid} opened spool and {p.pid} opened feed", MET)
+        self.assert_met_in_window(
+            f"{p.pid} closed spool and {p.pid} closed feed", p, "time.sleep(1); os.close(spool); os.close(feed)",
+            1, 2, timeout="5s", interval="200ms")
+
     def test_a_file_stays_open_after_the_main_thread_ends(self):
         waiter = self.settle(f"{self.importer.pid} closed {self.path}")
         end_first_thread(self.importer)

@@ -69,6 +69,15 @@ class Case(unittest.TestCase):
     def assert_met_after(self, line, process, source):
         self.assert_released(self.settle(line), process, source)
 
+    def assert_met_in_window(self, line, process, source, earliest, latest, **options):
+        """The puppet runs the source as the wait starts, and then sleeps. The times are from that start."""
+        began = time.monotonic()
+        waiter = self.settle(line, **options)
+        send(process, f"{source}; time.sleep(100)")
+        self.assert_ends(waiter, MET)
+        self.assertGreaterEqual(time.monotonic() - began, earliest)
+        self.assertLess(time.monotonic() - began, latest)
+
     def assert_released(self, waiter, process, source, seconds=0):
         """The wait goes on until the puppet runs the source, and is met that many seconds later."""
         self.assert_waits(waiter)
@@ -80,16 +89,21 @@ class Case(unittest.TestCase):
         self.assertLess(time.monotonic() - done, seconds + 1)
 
 
+def send(puppet, source):
+    """Has the puppet run the source, and returns at once."""
+    print(repr(source), file=puppet.stdin, flush=True)
+
+
 def tell(puppet, source):
     """Returns once the puppet has run the source."""
-    print(repr(source), file=puppet.stdin, flush=True)
+    send(puppet, source)
     assert puppet.stdout.readline() == "\n"
 
 
 def end_first_thread(puppet):
     """Returns once the puppet lives on in a second thread alone. It can't be told anything more."""
     tell(puppet, "import ctypes; threading.Thread(target=time.sleep, args=[100]).start()")
-    print(repr("ctypes.CDLL(None).pthread_exit(0)"), file=puppet.stdin, flush=True)
+    send(puppet, "ctypes.CDLL(None).pthread_exit(0)")
     while state_of(puppet) != "Z":
         time.sleep(.01)
 
@@ -100,7 +114,7 @@ def state_of(process):
 
 
 def port_of(puppet, name):
-    print(repr(f"print({name}.getsockname()[1], end='')"), file=puppet.stdin, flush=True)
+    send(puppet, f"print({name}.getsockname()[1], end='')")
     return int(puppet.stdout.readline())
 
 

@@ -78,10 +78,16 @@ class Lifetimes(Case):
         self.assert_ends(self.settle(f"{thread} exited"), REFUSED, "is a thread")
 
     def test_a_signal_ends_the_wait_with_an_explanation(self):
-        sleeper = self.spawn("sleep", "100")
-        waiter = self.settle_past_first_sample(f"{sleeper.pid} exited")
-        waiter.terminate()
-        self.assert_ends(waiter, -signal.SIGTERM, "still waiting after .*\n.* is still running")
+        p = self.spawn("sleep", "60").pid
+        for number in [signal.SIGTERM, signal.SIGINT, signal.SIGHUP]:
+            with self.subTest(number):
+                # The waiter would go on ignoring one that this script was started with ignored.
+                self.addCleanup(signal.signal, number, signal.signal(number, signal.SIG_DFL))
+                waiter = self.settle_past_first_sample(f"{p} exited", interval="200ms")
+                waiter.send_signal(number)
+                self.assert_ends(
+                    waiter, -number,
+                    rf"still waiting after .*\n  unmet  {p} exited: sleep \({p}\) is still running\n\Z")
 
 
 unittest.main()

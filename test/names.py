@@ -95,6 +95,13 @@ class Names(Case):
             self.run_script(command, name)
         self.assert_ends(self.look_for(name), REFUSED, "several processes")
 
+    def test_a_script_that_a_profiler_runs_is_refused(self):
+        name = f"profiled{os.getpid()}.py"
+        p = self.run_script("python3 -m cProfile", name).pid
+        self.assert_ends(
+            self.look_for(name), REFUSED,
+            rf"\Asettle: can't tell from its options whether {p} is running {name}, so give an ID\n\Z")
+
     def test_an_argument_of_another_script_is_not_found(self):
         name = f"argument{os.getpid()}.py"
         for command in ["python3", "python3 -W ignore"]:

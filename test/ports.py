@@ -39,6 +39,26 @@ class Ports(Case):
         self.assert_now(f"tree of {r.pid} listening {n}", MET)
         self.assert_now(f"{r.pid} listening {n}", TIMED_OUT, "none on any other port")
 
+    def test_a_parent_its_children_and_its_tree_each_have_their_own_sockets(self):
+        p, n = self.server()
+        tell(p, "os.fork() or time.sleep(100); door.close()")
+        self.assert_now(
+            f"{p.pid} not listening {n} and children of {p.pid} listening {n} and tree of {p.pid} drained {n}", MET)
+        self.assert_now(
+            f"{p.pid} listening {n} and tree of {p.pid} listening {n}", TIMED_OUT,
+            rf"\n  unmet +{p.pid} listening {n}: no listener on it, and none on any other port"
+            rf"\n  met +tree of {p.pid} listening {n}\n\Z")
+
+    def test_a_file_a_port_and_quiet_are_timed_together(self):
+        p, n = self.server()
+        self.client(n)
+        tell(p, "file, (cue, go) = open('F', 'w'), os.pipe()")
+        tell(p, "if not os.fork(): os.read(cue, 1); time.sleep(1); file.close(); time.sleep(100)")
+        tell(p, "file.close(); peer, _ = door.accept()")
+        line = f"( tree of {p.pid} closed F and tree of {p.pid} drained {n} and tree of {p.pid} quiet ) for 1s"
+        self.assert_met_in_window(
+            line, p, "os.write(go, b'x'); time.sleep(2); peer.close()", 3, 4, timeout="8s", interval="200ms")
+
     def test_a_client_is_connected_until_either_end_shuts_down(self):
         for is_by_server in [True, False]:
             (p, n), c = self.server(), self.puppet()

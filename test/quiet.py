@@ -3,7 +3,7 @@
 import signal
 import unittest
 
-from harness import IMPOSSIBLE, MET, TIMED_OUT, Case, tell
+from harness import IMPOSSIBLE, MET, TIMED_OUT, Case, send, tell
 
 
 class Quiet(Case):
@@ -34,6 +34,14 @@ class Quiet(Case):
     def test_the_limits_can_be_raised(self):
         worker = self.worker("os.write(os.open('log', os.O_WRONLY | os.O_CREAT), b'x'); time.sleep(.1)")
         self.assert_ends(self.settle(f"--cpu 90 --io 1000 {worker.pid} quiet for 1s"), MET)
+
+    def test_a_limit_is_not_averaged_over_longer_than_the_interval(self):
+        worker = self.puppet()
+        tell(worker, "log = os.open('log', os.O_WRONLY | os.O_CREAT)")
+        send(worker, "while True: time.sleep(1); os.write(log, b'x' * 100)")
+        line = f"--io 200 {worker.pid} quiet for 2s"
+        self.assert_ends(self.settle(line, timeout="5s", interval="200ms"), TIMED_OUT, "unmet")
+        self.assert_ends(self.settle(line, timeout="5s", interval="1s"), MET)
 
     def test_children_too_brief_to_be_sampled(self):
         parent = self.worker("os.system(':'); time.sleep(.2)")

@@ -1,8 +1,9 @@
 #!/usr/bin/env python3
 """Conditions with several port checks, on real processes."""
+import os
 import unittest
 
-from harness import MET, TIMED_OUT, Case, port_of, tell
+from harness import MET, PUPPET, TIMED_OUT, Case, port_of, tell
 
 # Keeps each connection until its client has closed it.
 ACCEPTOR = """
@@ -46,6 +47,15 @@ class Moving(Case):
         for waiter in [self.settle(line, timeout="8s", interval=f"{n}ms") for n in [1, 2, 3]]:
             self.assert_ends(waiter, TIMED_OUT, "unmet")
         self.assert_released(self.settle(line, timeout="30s", interval="200ms"), p, "done = True")
+
+    def test_a_client_is_one_subject_by_its_name_and_by_its_id(self):
+        name = f"mover{os.getpid()}.py"
+        with open(name, "w") as script:
+            script.write(PUPPET)
+        p = self.puppet("python3", name)
+        tell(p, f"ports, stay = {[self.a, self.b]}, .13{MOVER}")
+        line = f"{name} not connected {self.a} and {p.pid} not connected {self.b}"
+        self.assert_ends(self.settle(line, timeout="5s", interval="2ms"), TIMED_OUT, "unmet")
 
 
 OLD_SERVER = """
