@@ -136,7 +136,7 @@ fn FileWatch.is_held(self, holder: Holder, group: Group, path: Str) -> Reading {
 type Holder = member(Status) | mapper(Status) | suspect(Status) | nobody | stray(Status) | unknown
 
 // What one sample has found so far. `current` is the file that's at the path.
-data Search {
+data Findings {
   current: File?,
   held: Map<Inode, File> = Map(),
   holder: Status? = none,
@@ -146,7 +146,7 @@ data Search {
 }
 
 // Whether nothing that had been found is forgotten.
-spec fn Search.keeps(self, earlier: Search) -> Bool {
+spec fn Findings.keeps(self, earlier: Findings) -> Bool {
   @current == earlier.current
     and (every inode, _ in earlier.held { @held.has(inode) })
     and (earlier.holder is none or @holder is not none)
@@ -170,44 +170,44 @@ fn FileWatch.holder(
   claim if succeeds and group.is_gone() { result is :nobody }
   claim if succeeds and group.members().is_empty() { result is :nobody | :unknown }
 
-  var search = Search { current: find_file(host, path) }
-  if search.current is some(file) {
+  var findings = Findings { current: find_file(host, path) }
+  if findings.current is some(file) {
     @has_existed = true
-    search.held[file.inode] = file
+    findings.held[file.inode] = file
 
     // A read below may fail, and the file be renamed by the next sample.
     @followed[file.inode] = file
   }
 
   members = group.members()
-  spec begun = search
+  spec begun = findings
   for done, member in members {
-    invariant search.keeps(begun), if done == 0 { identical(search, begun) }
-    invariant if search.current is some(file) and search.holder is none {
+    invariant findings.keeps(begun), if done == 0 { identical(findings, begun) }
+    invariant if findings.current is some(file) and findings.holder is none {
       every earlier in members[..done] { was_without(earlier, file) }
     }
 
-    @inspect(host, member, :thorough, edit search)
+    @inspect(host, member, :thorough, edit findings)
   }
 
   var is_complete = group.is_complete
   if not members.is_empty() and census is some(taken) {
     has_caught_up = taken.is_complete
-      and @inspect_newcomers(host, group.root, edit family, edit strays, taken, edit search)
-    is_complete = is_complete and has_caught_up and search.stray is none
+      and @inspect_newcomers(host, group.root, edit family, edit strays, taken, edit findings)
+    is_complete = is_complete and has_caught_up and findings.stray is none
   }
 
   if is_complete { @followed.clear() }
-  for inode, file in search.held {
-    invariant every key, _ in search.held { _rest.has(key) or @followed.has(key) }
+  for inode, file in findings.held {
+    invariant every key, _ in findings.held { _rest.has(key) or @followed.has(key) }
 
     @followed[inode] = file
   }
 
-  if search.mapper is some(member) { return :mapper(member) }
-  if search.holder is some(member) { return :member(member) }
-  if search.suspect is some(member) { return :suspect(member) }
-  if search.stray is some(stray) { return :stray(stray) }
+  if findings.mapper is some(member) { return :mapper(member) }
+  if findings.holder is some(member) { return :member(member) }
+  if findings.suspect is some(member) { return :suspect(member) }
+  if findings.stray is some(stray) { return :stray(stray) }
   if is_complete { :nobody } else { :unknown }
 }
 
@@ -220,45 +220,45 @@ fn FileWatch.inspect_newcomers(
   edit family: Family,
   edit strays: Strays,
   census: Census,
-  edit search: Search,
+  edit findings: Findings,
 ) -> Bool {
-  claim search.keeps(old search)
+  claim findings.keeps(old findings)
   claim if succeeds and result { last Census.catch_up returned true }
 
   newcomers.follow(host, root, edit family, edit strays, census, newcomer => match newcomer {
-    :member(process) => @inspect(host, process, :glance, edit search)
-    :stray(process) => search.stray = process
+    :member(process) => @inspect(host, process, :glance, edit findings)
+    :stray(process) => findings.stray = process
   })
 }
 
-fn FileWatch.inspect(self, host: any Kernel, member: Status, care: Care, edit search: Search) {
-  claim search.keeps(old search)
+fn FileWatch.inspect(self, host: any Kernel, member: Status, care: Care, edit findings: Findings) {
+  claim findings.keeps(old findings)
   claim if succeeds {
     any list_holdings(_, id, _) returned _ { id == member.id }
   }
 
-  claim if succeeds and search.current is some(file) and search.holder is none {
+  claim if succeeds and findings.current is some(file) and findings.holder is none {
     was_without(member, file)
   }
 
   Holdings { descriptors, mappings } = list_holdings(host, member.id, care)
   for done, descriptor in descriptors {
-    invariant if search.current is some(file) and search.holder is none {
+    invariant if findings.current is some(file) and findings.holder is none {
       every earlier in descriptors[..done] { earlier.inode != file.inode }
     }
 
-    _ = @note(member, descriptor.inode, edit search, file => compare_open(host, descriptor, file))
+    _ = @note(member, descriptor.inode, edit findings, file => compare_open(host, descriptor, file))
   }
 
-  spec by_descriptor = search.holder
+  spec by_descriptor = findings.holder
   for done, mapping in mappings {
-    invariant if search.holder is none { by_descriptor is none }
-    invariant if search.current is some(file) and search.holder is none {
+    invariant if findings.holder is none { by_descriptor is none }
+    invariant if findings.current is some(file) and findings.holder is none {
       every earlier in mappings[..done] { earlier.inode != file.inode }
     }
 
-    if @note(member, mapping.inode, edit search, file => compare_mapped(host, mapping, file)) {
-      search.mapper = member
+    if @note(member, mapping.inode, edit findings, file => compare_mapped(host, mapping, file)) {
+      findings.mapper = member
     }
   }
 }
@@ -269,21 +269,21 @@ fn FileWatch.note(
   self,
   member: Status,
   inode: Inode,
-  edit search: Search,
+  edit findings: Findings,
   compare: fn(File) -> Likeness,
 ) -> Bool {
-  if inode != search.current?.inode {
+  if inode != findings.current?.inode {
     earlier = @followed.get(inode) else return false
     likeness = compare(earlier)
     if likeness is :other { return false }
-    search.held[inode] = earlier
+    findings.held[inode] = earlier
     if likeness is :unsure {
-      search.suspect = member
+      findings.suspect = member
       return false
     }
   }
 
-  search.holder = member
+  findings.holder = member
   true
 }
 

@@ -196,7 +196,9 @@ pub fn Search.has_looked_enough(self, elapsed: Duration) -> Bool {
 }
 
 // Whether the next look is a careful one, which reads the descriptors many times.
-pub fn Search.needs_care(self) -> Bool { @sighting is none and @survey.has_candidate(@role, @port) }
+pub fn Search.needs_care(self) -> Bool {
+  @sighting is none and @survey.anyone_has_or_listens_for(@role, @port)
+}
 
 pub fn Search.seeks_parcels(self) -> Bool { @needs_care() and @watch.must_be_sure(@role) }
 
@@ -312,7 +314,7 @@ pub fn Search.weigh(edit self, host: any Kernel, take sockets: Frozen<List<Socke
     return
   }
 
-  if look.has_parcel and @watch.must_be_sure(@role) and @survey.anyone_has(@role, @port) {
+  if look.has_parcel and @watch.must_be_sure(@role) and @survey.anyone_has_now(@role, @port) {
     @suspect(:parcel)
   }
 
@@ -339,7 +341,7 @@ fn Search.suspect(edit self, take doubt: Doubt) {
 }
 
 fn Search.has_nothing_to_find(self) -> Bool {
-  not @survey.has_candidate(@role, @port) and not @owes_looks()
+  not @survey.anyone_has_or_listens_for(@role, @port) and not @owes_looks()
 }
 
 // Whether a group that's running could have the role, and have been missed by bad luck so far. An
@@ -350,7 +352,7 @@ fn Search.owes_looks(self) -> Bool {
   (has_churned, clean) = (@watch.has_churned, @watch.clean)
   sweeps_needed = if has_churned { 2 * most_sweeps } else { most_sweeps / 2 }
   (has_churned and clean.looks < most_looks and @survey.could_have_briefly(@role, @port))
-    or (clean.sweeps < sweeps_needed and @survey.anyone_has(@role, @port))
+    or (clean.sweeps < sweeps_needed and @survey.anyone_has_now(@role, @port))
 }
 
 // None if any of them is running.

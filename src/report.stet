@@ -51,21 +51,21 @@ pub fn headline(verdict: Verdict?, latest: Sample, deadline: Duration) -> Text {
 // Where a part of the condition stands in the sequences around it.
 type Turn = past | current | later
 
-pub type Mark = met | unmet | never_met | later
+pub type Label = met | unmet | never_met | later
 
-table mark_text(mark: Mark) -> Str {
+table label_text(label: Label) -> Str {
   :met       => "met"
   :unmet     => "unmet"
   :never_met => "never"
   :later     => "later"
 }
 
-pub data Line { mark: Mark, depth: Size, part: Text, detail: Text }
+pub data Line { label: Label, depth: Size, part: Text, detail: Text }
 
 Line is Shown {
   fn text(self) -> Text {
     detail = if @detail.is_empty() { "" } else { ": {@detail}" }
-    "  {mark_text(@mark).pad_end(5)}  {"  ".repeat(@depth)}{@part}{detail}"
+    "  {label_text(@label).pad_end(5)}  {"  ".repeat(@depth)}{@part}{detail}"
   }
 }
 
@@ -74,12 +74,12 @@ pub spec fn Line.tells(self, cause: Cause, checks: [Check], readings: [Reading])
   match cause {
     :unmet(index) | :ruled_out(index) => {
       (some(check), some(reading)) = (checks.get(index), readings.get(index)) else return false
-      (if reading.truth is :never_again { @mark is :never_met } else { @mark is :unmet })
+      (if reading.truth is :never_again { @label is :never_met } else { @label is :unmet })
         and @part.starts_with(check.text())
         and not @detail.is_empty()
         and (reading.truth is :yes or @detail == reading.reason)
     }
-    :unfinished(span) => @mark is :unmet | :never_met
+    :unfinished(span) => @label is :unmet | :never_met
       and @part.ends_with(duration_text(span))
       and @detail.starts_with("held for ")
   }
@@ -154,10 +154,10 @@ fn Writer.describe_members(edit self, group: Progress, part: Progress, place: Pl
 
 fn Writer.add(edit self, part: Progress, place: Place, title: Str, details: [Text]) {
   detail = details.filter(detail => not detail.is_empty()).join("; ")
-  @lines.push(Line { mark: @mark(part, place.turn), depth: place.depth, part: title, detail })
+  @lines.push(Line { label: @label(part, place.turn), depth: place.depth, part: title, detail })
 }
 
-fn Writer.mark(self, part: Progress, turn: Turn) -> Mark {
+fn Writer.label(self, part: Progress, turn: Turn) -> Label {
   if part.is_met { return :met }
   if turn is not :past and part.time_needed(@latest) is none { return :never_met }
   if turn is :later { :later } else { :unmet }

@@ -78,8 +78,8 @@ fn Survey.backlogged(self, port: Port) -> List<Socket> {
   )
 }
 
-// Whether any socket, whoever has it, gives the role or could lead to one that does.
-pub fn Survey.has_candidate(self, role: Role, port: Port) -> Bool {
+// Whether anyone has the role, or a listener through which they could come to serve the port.
+pub fn Survey.anyone_has_or_listens_for(self, role: Role, port: Port) -> Bool {
   @sockets.any(
     socket => gives(socket, role, port)
       or (role is :serving and socket.near.port == port and socket.state is not :detached)
@@ -98,7 +98,7 @@ pub fn Survey.has_half_open_call(self, port: Port) -> Bool {
 }
 
 // Whether anyone at all has the role, be it a member or a stranger.
-pub fn Survey.anyone_has(self, role: Role, port: Port) -> Bool {
+pub fn Survey.anyone_has_now(self, role: Role, port: Port) -> Bool {
   @sockets.any(
     socket => gives(socket, role, port)
       or (role is :serving and socket.near.port == port and socket.state is :unaccepted)

@@ -5,7 +5,7 @@ import ./kernel { Kernel }
 import ./meaning { Cause, Course }
 import ./progress { Sample, Verdict }
 import ./reading { Reading }
-import ./report { Journal, Line, Mark }
+import ./report { Journal, Line, Label }
 import ./sampler { Sampler }
 
 part proofs/waiting
@@ -103,7 +103,7 @@ pub fn wait(
 
   origin = Clock.monotonic()
   var tracked = progress.start(plan.condition), journal = Journal(plan.checks)
-  var previous_ended: Duration? = none, previous_marks = List<Mark>()
+  var previous_ended: Duration? = none, previous_labels = List<Label>()
   spec var history: [Sample] = []
   proof meaning.starts_rightly(tracked, plan, schedule.deadline)
   loop {
@@ -134,9 +134,9 @@ pub fn wait(
 
     proof causes_agree(tracked, plan, history)
     if verdict is not none { return outcome }
-    marks = outcome.lines.map(line => line.mark)
-    if marks != previous_marks { on_change(outcome) }
-    previous_marks = marks
+    labels = outcome.lines.map(line => line.label)
+    if labels != previous_labels { on_change(outcome) }
+    previous_labels = labels
     if not schedule.pause(sample.ended) { return outcome }
   }
 }
