@@ -1,4 +1,4 @@
-import ./fake_kernel { FakeKernel, Script }
+import ./fake_kernel { FakeKernel, FakeProcess }
 import ./parser
 
 fn process(pid: Pid, parent: Int, session: Int = 3, start_time: Int = 0) -> Status {
@@ -9,7 +9,7 @@ fn process(pid: Pid, parent: Int, session: Int = 3, start_time: Int = 0) -> Stat
 fn elders() -> List<Status> { [process(2, 1, session: 2), process(3, 2)] }
 
 fn register() -> Register {
-  host = FakeKernel.new([Script { pid: 2 }, Script { pid: 3 }])
+  host = FakeKernel.new([FakeProcess { pid: 2 }, FakeProcess { pid: 3 }])
   Register(host, parser.parse(["tree", "of", "3", "exited"]).checks)
 }
 

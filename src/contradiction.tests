@@ -1,7 +1,7 @@
 import tasks
 import ./activity { Limits }
 import ./arrivals { Register }
-import ./fake_kernel { FakeKernel, Period, Script, during, lease, socket }
+import ./fake_kernel { FakeKernel, Period, FakeProcess, during, hold, socket }
 import ./lookup
 import ./parser
 import ./sampler { Sampler }
@@ -79,28 +79,28 @@ fn all_checks() -> List<Check> {
 
 // A process that works, holds the file or serves the port, in either half of a scene or in neither.
 // It's always listening and connected, which `lapses` varies.
-fn variations(script: Script, lives: [Period]) -> List<Script> {
+fn variations(process: FakeProcess, lives: [Period]) -> List<FakeProcess> {
   halves: List<List<Period>> = [[], [during(0s, 2s)], [during(2s)]]
-  lasting = [lease(socket(4, :listening(0), 80)), lease(socket(5, :established, 4000, 80))]
+  lasting = [hold(socket(4, :listening(0), 80)), hold(socket(5, :established, 4000, 80))]
   served = socket(6, :established, 80, 4001)
   lives.flat_map(life => halves.flat_map(computes => halves.flat_map(holds => halves.map(serves => {
-    sockets = lasting + serves.map(period => lease(served, period.start, period.end))
-    Script { ..script, life, computes, holds, sockets }
+    sockets = lasting + serves.map(period => hold(served, period.start, period.end))
+    FakeProcess { ..process, life, computes, holds, sockets }
   }))))
 }
 
 // A process that's listening in one half of a scene at most, or connected in one at most. It either
 // does all the rest throughout, or none of it.
-fn lapses(script: Script) -> List<Script> {
+fn lapses(process: FakeProcess) -> List<FakeProcess> {
   own = [socket(4, :listening(0), 80), socket(5, :established, 4000, 80)]
-  served = lease(socket(6, :established, 80, 4001))
-  active = Script { ..script, computes: [during(0s)], holds: [during(0s)], sockets: [served] }
-  var found: List<Script> = [script, active]
-  for base in [script, active] {
+  served = hold(socket(6, :established, 80, 4001))
+  active = FakeProcess { ..process, computes: [during(0s)], holds: [during(0s)], sockets: [served] }
+  var found: List<FakeProcess> = [process, active]
+  for base in [process, active] {
     for half in [during(0s, 2s), during(2s)] {
       for which in 0..2 {
-        leases = [lease(own[which], half.start, half.end), lease(own[1 - which])]
-        found.push(Script { ..base, sockets: base.sockets + leases })
+        sockets = [hold(own[which], half.start, half.end), hold(own[1 - which])]
+        found.push(FakeProcess { ..base, sockets: base.sockets + sockets })
       }
     }
   }
@@ -110,12 +110,12 @@ fn lapses(script: Script) -> List<Script> {
 
 // Notes each `A and B` and each `A then B` that the real sampler finds true of these processes.
 fn observe(
-  scripts: [Script],
+  processes: [FakeProcess],
   checks: [Check],
   edit together: Set<(Size, Size)>,
   edit in_order: Set<(Size, Size)>,
 ) {
-  host = FakeKernel.new(scripts)
+  host = FakeKernel.new(processes)
   plan = Plan { checks, condition: :check(0) }
   var sampler = Sampler(plan, Register(host, checks), lookup.find_targets(host, checks), Limits {})
   var earlier = Set<Size>()
@@ -140,8 +140,8 @@ test "two checks contradict each other exactly when no processes meet them" {
   set_time_limit(120s)
   checks = all_checks()
   var together = Set<(Size, Size)>(), in_order = Set<(Size, Size)>()
-  for root in variations(Script { pid: 7 }, [during(0s), during(0s, 2s)]) {
-    for child in variations(Script { pid: 8, parent: 7 }, [
+  for root in variations(FakeProcess { pid: 7 }, [during(0s), during(0s, 2s)]) {
+    for child in variations(FakeProcess { pid: 8, parent: 7 }, [
       during(0s),
       during(0s, 2s),
       during(1s),
@@ -150,9 +150,10 @@ test "two checks contradict each other exactly when no processes meet them" {
     }
   }
 
-  for root in lapses(Script { pid: 7 }) + lapses(Script { pid: 7, life: during(0s, 2s) }) {
+  for root in lapses(FakeProcess { pid: 7 })
+      + lapses(FakeProcess { pid: 7, life: during(0s, 2s) }) {
     for life in [during(0s), during(0s, 2s), during(1s)] {
-      for child in lapses(Script { pid: 8, parent: 7, life }) {
+      for child in lapses(FakeProcess { pid: 8, parent: 7, life }) {
         observe([root, child], checks, edit together, edit in_order)
       }
     }

@@ -1,4 +1,4 @@
-// A machine whose processes follow a script, in the test's simulated time.
+// A machine whose processes do as the test lays down, in the test's simulated time.
 import addr { Addr, Endpoint }
 import io
 import tasks
@@ -14,7 +14,7 @@ pub data Period { start: Duration, end: Duration = forever }
 pub fn during(start: Duration, end: Duration = forever) -> Period { Period { start, end } }
 
 // A process has this socket for a while. One with no inode exists meanwhile, but has no descriptor.
-pub data Lease {
+pub data HeldSocket {
   socket: Socket,
   period: Period,
   is_received: Bool = true,  // Otherwise it has only been sent to the process, over a Unix socket.
@@ -34,11 +34,11 @@ pub fn socket(inode: Int, state: State, near: u16, far: u16 = 0) -> Socket {
   }
 }
 
-pub fn lease(leased: Socket, start: Duration = 0s, end: Duration = forever) -> Lease {
-  Lease { socket: leased, period: during(start, end) }
+pub fn hold(held: Socket, start: Duration = 0s, end: Duration = forever) -> HeldSocket {
+  HeldSocket { socket: held, period: during(start, end) }
 }
 
-pub data Script {
+pub data FakeProcess {
   pid: Pid,
   name: Text = "importer",
   arguments: List<Text> = [],
@@ -53,12 +53,12 @@ pub data Script {
   reaps: List<Duration> = [],  // When it collects a child that no sample saw.
   holds: List<Period> = [],    // It has data.csv open, which is the only file that exists.
   maps: List<Period> = [],     // It has a shared, writable mapping of data.csv.
-  sockets: List<Lease> = [],
+  sockets: List<HeldSocket> = [],
   delay: Duration = 0s,       // How long it takes to read its usage.
   hidden: List<Period> = [],  // Nothing about it can be read.
 }
 
-fn Script.status(self, now: Duration) -> Status {
+fn FakeProcess.status(self, now: Duration) -> Status {
   Status {
     id: Identity { pid: @pid, start_time: @life.start.ms() },
     name: @name,
@@ -70,7 +70,7 @@ fn Script.status(self, now: Duration) -> Status {
   }
 }
 
-fn Script.afterlife(self) -> Period { during(@life.end, @life.end + @unreaped) }
+fn FakeProcess.afterlife(self) -> Period { during(@life.end, @life.end + @unreaped) }
 
 const data_file = File { inode: Inode { device: 1, number: 2 }, mark: Mark(1) }
 
@@ -84,14 +84,18 @@ pub const own_pid: Pid = pid_limit
 // storm, IDs are handed out faster than they can be tried.
 pub type FakeKernel {
   origin: MonotonicTime,
-  scripts: List<Script>,
+  processes: List<FakeProcess>,
   lag: Duration,
   storms: List<Period>,
   pub table_lag: Duration = 0s,  // How much longer it takes to read the table of sockets.
 }
 
-pub fn FakeKernel.new(scripts: [Script], lag: Duration = 0s, storms: [Period] = []) -> FakeKernel {
-  FakeKernel { origin: Clock.monotonic(), scripts, lag, storms }
+pub fn FakeKernel.new(
+  processes: [FakeProcess],
+  lag: Duration = 0s,
+  storms: [Period] = [],
+) -> FakeKernel {
+  FakeKernel { origin: Clock.monotonic(), processes, lag, storms }
 }
 
 fn FakeKernel.pause(self) {
@@ -104,38 +108,40 @@ fn FakeKernel.is_in(self, periods: [Period]) -> Bool {
   periods.any(period => period.start <= @now() < period.end)
 }
 
-fn FakeKernel.running(self, pid: Pid) -> Script? {
+fn FakeKernel.running(self, pid: Pid) -> FakeProcess? {
   @pause()
-  script = try @scripts.first_where(script => script.pid == pid and @is_in([script.life]))
-  if @is_in(script.hidden) { fail io.error("/proc/{pid}", :denied) }
-  script
+  process = try @processes.first_where(process => process.pid == pid and @is_in([process.life]))
+  if @is_in(process.hidden) { fail io.error("/proc/{pid}", :denied) }
+  process
 }
 
 fn FakeKernel.sockets(self) -> List<Socket> {
   @pause()
-  leases = @scripts.filter(script => @is_in([script.life])).flat_map(script => script.sockets)
-  leases.filter(held => held.is_listed and @is_in([held.period])).map(held => held.socket)
+  sockets =
+    @processes.filter(process => @is_in([process.life])).flat_map(process => process.sockets)
+  sockets.filter(held => held.is_listed and @is_in([held.period])).map(held => held.socket)
 }
 
 pub FakeKernel is Kernel {
   fn status(self, pid: Pid) -> Status? fails io.Error {
     status = (try @running(pid)).status(@now())
-    is_orphan = @scripts.any(script => script.pid == status.parent and script.life.end <= @now())
+    is_orphan =
+      @processes.any(process => process.pid == status.parent and process.life.end <= @now())
     if is_orphan { Status { ..status, parent: 1 } } else { status }
   }
 
   fn zombie(self, pid: Pid) -> Status? fails io.Error {
     @pause()
-    @scripts
-      .first_where(script => script.pid == pid and @is_in([script.afterlife()]))
+    @processes
+      .first_where(process => process.pid == pid and @is_in([process.afterlife()]))
       ?.status(@now())
   }
 
   fn pids(self) -> List<Pid> fails io.Error {
     var listed = List<Pid>()
-    for script in @scripts.sorted_by(script => script.pid) {
-      if not @is_in([script.life, script.afterlife()]) or @is_in(script.hidden) { continue }
-      listed.push(script.pid)
+    for process in @processes.sorted_by(process => process.pid) {
+      if not @is_in([process.life, process.afterlife()]) or @is_in(process.hidden) { continue }
+      listed.push(process.pid)
       @pause()
     }
 
@@ -149,9 +155,9 @@ pub FakeKernel is Kernel {
       return @now().ms() % pid_limit
     }
 
-    @scripts
-        .filter(script => script.life.start - script.birth <= @now())
-        .sorted_by(script => script.life.start - script.birth)
+    @processes
+        .filter(process => process.life.start - process.birth <= @now())
+        .sorted_by(process => process.life.start - process.birth)
         .last()?.pid
       else 0
   }
@@ -159,25 +165,25 @@ pub FakeKernel is Kernel {
   fn pid_limit(self) -> Int fails io.Error { pid_limit }
 
   fn usage(self, id: Identity) -> Usage? fails io.Error {
-    script = try @running(id.pid)
-    _ = tasks.sleep(script.delay)
+    process = try @running(id.pid)
+    _ = tasks.sleep(process.delay)
     time = @now()
     var cpu = 0s
-    for period in script.computes { cpu += time.clamp(period.start, period.end) - period.start }
-    thread: Thread = if @is_in(script.stopped) { :stopped } else { :asleep }
+    for period in process.computes { cpu += time.clamp(period.start, period.end) - period.start }
+    thread: Thread = if @is_in(process.stopped) { :stopped } else { :asleep }
     threads = Map<Int, Thread>.of_pairs([(id.pid, thread)])
-    reaped = script.status(time).reaped
+    reaped = process.status(time).reaped
     Usage { time, total_cpu: cpu.round_down(10ms), thread_cpu: cpu, bytes: 0, reaped, threads }
   }
 
   fn holdings(self, id: Identity, _care: Care) -> Holdings fails io.Error {
     var found = Holdings {}
-    script = @running(id.pid) else return found
-    if @is_in(script.holds) {
+    process = @running(id.pid) else return found
+    if @is_in(process.holds) {
       found.descriptors.push(Descriptor { thread: id.pid, number: 3, inode: data_file.inode })
     }
 
-    if @is_in(script.maps) {
+    if @is_in(process.maps) {
       found.mappings.push(Mapping { inode: data_file.inode, path: "data.csv" })
     }
 
@@ -204,8 +210,8 @@ pub FakeKernel is Kernel {
   }
 
   fn has_parcel(self, process: OpenSockets, number: Int) -> Bool fails io.Error {
-    script = @running(process.thread) else return false
-    held = script.sockets[number]
+    receiver = @running(process.thread) else return false
+    held = receiver.sockets[number]
     not held.is_received and @is_in([held.period])
   }
 
@@ -219,9 +225,9 @@ pub FakeKernel is Kernel {
 
   // A process wakes for a moment whenever it gains or loses a socket.
   fn naps(self, pid: Pid) -> Map<Pid, Naps>? {
-    script = try (@running(pid) catch _ { none })
-    if @is_in(script.computes) { return none }
-    times = script.sockets.flat_map(held => [held.period.start, held.period.end])
+    process = try (@running(pid) catch _ { none })
+    if @is_in(process.computes) { return none }
+    times = process.sockets.flat_map(held => [held.period.start, held.period.end])
     Map.of_pairs([(pid, Naps { schedule: [], switches: u64(times.count(time => time <= @now())) })])
   }
 

@@ -1,10 +1,10 @@
 import io
 import tasks
 import ./condition { Subject }
-import ./fake_kernel { FakeKernel, Script, during }
+import ./fake_kernel { FakeKernel, FakeProcess, during }
 
 test "a renamed file is still followed after a sample that missed its holder" {
-  host = FakeKernel.new([Script { pid: 8, holds: [during(0s)] }])
+  host = FakeKernel.new([FakeProcess { pid: 8, holds: [during(0s)] }])
   holder = host.status(8) else panic("it's running")
   subject = Subject { scope: :children, target: :id(7) }
   found = Group { subject, root: none, descendants: [holder], is_complete: true }
@@ -18,7 +18,7 @@ test "a renamed file is still followed after a sample that missed its holder" {
 }
 
 test "a renamed file is still followed if the only sample to see it couldn't read its holder" {
-  host = FakeKernel.new([Script { pid: 8, holds: [during(0s)], hidden: [during(1s, 2s)] }])
+  host = FakeKernel.new([FakeProcess { pid: 8, holds: [during(0s)], hidden: [during(1s, 2s)] }])
   subject = Subject { scope: :process, target: :id(8) }
   group = Group { subject, root: host.status(8), descendants: [], is_complete: true }
   var watch = FileWatch(), family = Family(8), strays = Strays(none)

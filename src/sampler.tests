@@ -1,7 +1,7 @@
 // However a family's handovers fall among a sample's reads, its end is told after it has come, and
 // soon after.
 import ./condition { Pid }
-import ./fake_kernel { FakeKernel, Script, during, lease, own_pid, pid_limit, socket }
+import ./fake_kernel { FakeKernel, FakeProcess, during, hold, own_pid, pid_limit, socket }
 import ./lookup
 import ./parser
 import ./progress { Verdict }
@@ -37,39 +37,39 @@ const shared_group = 1
 const head_start = 20ms
 
 // The family and the strangers, with IDs in the order of their births, as Linux gives them.
-fn Scene.scripts(self) -> List<Script> {
-  var born = List.filled(1 + @idle, Script { pid: 1, group: shared_group })
+fn Scene.processes(self) -> List<FakeProcess> {
+  var born = List.filled(1 + @idle, FakeProcess { pid: 1, group: shared_group })
   if @churn is some(pace) {
     for turn in 0..150 {
-      born.push(Script { pid: 1, life: during(turn * pace * 1ms, (turn + 1) * pace * 1ms) })
+      born.push(FakeProcess { pid: 1, life: during(turn * pace * 1ms, (turn + 1) * pace * 1ms) })
     }
   }
 
   born.append(@family())
-  born.sort_by(script => script.life.start - script.birth)
+  born.sort_by(process => process.life.start - process.birth)
   free = (List.filled_by(pid_limit, step => (@counter + step) % pid_limit)).filter(
     pid => pid > 1 and pid != leader
   )
   var parent: Int = 1
-  for index, edit script in born {
-    is_member = not (script.holds + script.maps).is_empty()
-    script.pid = if is_member and parent == 1 { leader } else { Pid(free[index]) }
-    if is_member { script.parent = replace(edit parent, script.pid) }
+  for index, edit process in born {
+    is_member = not (process.holds + process.maps).is_empty()
+    process.pid = if is_member and parent == 1 { leader } else { Pid(free[index]) }
+    if is_member { process.parent = replace(edit parent, process.pid) }
   }
 
   born
 }
 
-fn Scene.family(self) -> List<Script> {
-  var members = List<Script>(), start = 0s, birth = 1s  // The leader is the oldest.
+fn Scene.family(self) -> List<FakeProcess> {
+  var members = List<FakeProcess>(), start = 0s, birth = 1s  // The leader is the oldest.
   group = if @has_session { leader } else { shared_group }
   for leg in @legs + [Leg { rest: 0, fork: 0, linger: none }] {
     handover = max(start, head_start) + (1 + leg.rest + leg.fork) * 1ms
     life = during(start, handover + (leg.linger else 0) * 1ms)
-    var member = Script { pid: 1, session: group, group, life, birth }
+    var member = FakeProcess { pid: 1, session: group, group, life, birth }
     edit periods = if leg.is_mapped { member.maps } else { member.holds }
     periods.push(during(start, handover))
-    member.sockets.push(lease(socket(5, :established, 80, 4000), start, handover))
+    member.sockets.push(hold(socket(5, :established, 80, 4000), start, handover))
     members.push(member)
     start = handover
     birth = leg.fork * 1ms
@@ -84,7 +84,7 @@ fn Scene.closed(self) -> Duration { @family().last()?.life.end else 0s }
 
 fn Scene.expect_ending(self, line: Str, verdict: Verdict, due: Duration) {
   origin = Clock.monotonic()
-  host = FakeKernel.new(@scripts(), lag: 1ms)
+  host = FakeKernel.new(@processes(), lag: 1ms)
   plan = parser.parse(line.words().map(word => "{word}"))
   sampler =
     Sampler(plan, Register(host, plan.checks), lookup.find_targets(host, plan.checks), Limits {})
@@ -135,14 +135,14 @@ test "a family is all that's below its root but settle, wherever that is" (paren
   own_at = each(0..=parents.size + 1)
   pids = List.filled_by(parents.size + 1, at => if at == own_at { own_pid } else { Pid(50 - at) })
   root = pids[root_at]
-  var scripts: List<Script> = [Script { pid: pids[0] }], below = List<Pid>()
+  var processes: List<FakeProcess> = [FakeProcess { pid: pids[0] }], below = List<Pid>()
   for before, choice in parents {
     parent = pids.first_items(before + 1).get(choice) else 1
-    scripts.push(Script { pid: pids[before + 1], parent })
+    processes.push(FakeProcess { pid: pids[before + 1], parent })
     if parent == root or below.has(parent) { below.push(pids[before + 1]) }
   }
 
-  host = FakeKernel.new(scripts)
+  host = FakeKernel.new(processes)
   plan = parser.parse(["children", "of", "{root}", "running"])
   var sampler =
     Sampler(plan, Register(host, plan.checks), lookup.find_targets(host, plan.checks), Limits {})
@@ -171,8 +171,8 @@ test "a check and its negation aren't both true, whenever the process changes du
   change = each(5..30) * 1ms
   active = each(during(0s, change), during(change))
   own = [socket(5, :listening(0), 80), socket(6, :established, 80, 80)]
-  sockets = own.map(held => lease(held, active.start, active.end))
-  script = Script {
+  sockets = own.map(held => hold(held, active.start, active.end))
+  process = FakeProcess {
     pid: 7,
     life: during(0s, change * 2),
     computes: [active],
@@ -180,7 +180,7 @@ test "a check and its negation aren't both true, whenever the process changes du
     sockets,
   }
 
-  host = FakeKernel.new([script], lag: 1ms)
+  host = FakeKernel.new([process], lag: 1ms)
   var sampler =
     Sampler(plan, Register(host, plan.checks), lookup.find_targets(host, plan.checks), Limits {})
   counts = List.filled_by(60, _ => sampler.read(host).count(answer => answer.truth is :yes))

@@ -3,7 +3,7 @@
 import ./activity { Limits }
 import ./arrivals { Register }
 import ./condition { Pid, Role }
-import ./fake_kernel { FakeKernel, Lease, Script, lease, socket }
+import ./fake_kernel { FakeKernel, HeldSocket, FakeProcess, hold, socket }
 import ./lookup
 import ./parser
 import ./sampler { Sampler }
@@ -24,7 +24,13 @@ fn time_to_meet(
   if outcome.verdict == :met { Clock.monotonic() - origin } else { none }
 }
 
-fn role_on(role: Role, port: Int, inode: Int, start: Duration, end: Duration = forever) -> Lease {
+fn role_on(
+  role: Role,
+  port: Int,
+  inode: Int,
+  start: Duration,
+  end: Duration = forever,
+) -> HeldSocket {
   (known, brief) = (u16(port), u16(4000 + inode))
   held = match role {
     :listening => socket(inode, :listening(0), known)
@@ -32,7 +38,7 @@ fn role_on(role: Role, port: Int, inode: Int, start: Duration, end: Duration = f
     :connected => socket(inode, :established, brief, known)
   }
 
-  lease(held, start, end)
+  hold(held, start, end)
 }
 
 type Stay = Int where 30 <= it <= 150
@@ -54,12 +60,16 @@ fn Tour.ports(self) -> List<Int> {
   if @has_third_port { [80, 81, 82] } else { [80, 81] }
 }
 
-// `leases` gives the sockets for one turn, from its number, its port and when it starts.
-fn Tour.time_to_meet(self, line: Str, leases: fn(Int, Int, Duration) -> List<Lease>) -> Duration? {
+// `sockets` gives the sockets for one turn, from its number, its port and when it starts.
+fn Tour.time_to_meet(
+  self,
+  line: Str,
+  sockets: fn(Int, Int, Duration) -> List<HeldSocket>,
+) -> Duration? {
   ports = @ports()
-  var subject = Script { pid: 7 }, stranger = Script { pid: 9, name: "stranger" }
+  var subject = FakeProcess { pid: 7 }, stranger = FakeProcess { pid: 9, name: "stranger" }
   for turn in 0..tour_ends.ms().ceil_div(@stay) {
-    subject.sockets.append(leases(turn, ports[turn % ports.size], turn * @stay * 1ms))
+    subject.sockets.append(sockets(turn, ports[turn % ports.size], turn * @stay * 1ms))
   }
 
   if @is_running { subject.computes = [fake_kernel.during(0s)] }
@@ -138,17 +148,17 @@ test "a port that's kept throughout is met together with one that's never had" (
 
 test "a socket that's passed in step with a sample's reads isn't missed as it changes port" {
   (role, stay, first) = (each(Role.all), each(1..=12) * 10ms, each(0, 1))
-  var scripts = [Script { pid: 7 }, Script { pid: 8, parent: 7 }]
+  var processes = [FakeProcess { pid: 7 }, FakeProcess { pid: 8, parent: 7 }]
 
   // The second port is free for long enough to have been swept many times.
-  scripts[0].sockets.push(role_on(role, 80, 80, 0s, 14s + 1ms))
+  processes[0].sockets.push(role_on(role, 80, 80, 0s, 14s + 1ms))
   for turn in 0..6s.ms() / stay.ms() {
     start = 14s + turn * stay
-    scripts[(first + turn) % 2].sockets.push(role_on(role, 81, 81, start, start + stay + 1ms))
+    processes[(first + turn) % 2].sockets.push(role_on(role, 81, 81, start, start + stay + 1ms))
   }
 
   line = "tree of 7 not {role.name} 80 and tree of 7 not {role.name} 81"
-  expect time_to_meet(line, FakeKernel.new(scripts, each(10ms, 20ms, 30ms)), 10ms, 16s) is none
+  expect time_to_meet(line, FakeKernel.new(processes, each(10ms, 20ms, 30ms)), 10ms, 16s) is none
 }
 
 type Count = Int where 1 <= it <= 20
@@ -159,12 +169,16 @@ type TableLag = Int where 0 <= it <= 100
 data Fleet { count: Count, role: Role, are_trees: Bool, are_alternatives: Bool }
 
 fn Fleet.time_to_clear(self, table_lag: Duration, lag: Duration = 0s) -> Duration? {
-  var scripts =
-    List.filled_by(@count, at => Script { pid: Pid(10 + at), computes: [fake_kernel.during(0s)] })
+  var processes = List.filled_by(@count, at => FakeProcess {
+    pid: Pid(10 + at),
+    computes: [fake_kernel.during(0s)],
+  })
+
   test = if @role is :serving { "drained" } else { "not {@role.name}" }
-  checks = scripts.map(script => "{if @are_trees { "tree of" } else { "" }} {script.pid} {test} 80")
-  scripts.push(Script { pid: 9, name: "stranger", sockets: [role_on(@role, 80, 5, 0s)] })
-  var host = FakeKernel.new(scripts, lag)
+  checks =
+    processes.map(process => "{if @are_trees { "tree of" } else { "" }} {process.pid} {test} 80")
+  processes.push(FakeProcess { pid: 9, name: "stranger", sockets: [role_on(@role, 80, 5, 0s)] })
+  var host = FakeKernel.new(processes, lag)
   host.table_lag = table_lag
   time_to_meet(
     "( {checks.join(if @are_alternatives { " or " } else { " and " })} ) for 2s",
