@@ -1,14 +1,8 @@
 import tasks
-import ./activity { Limits }
-import ./arrivals { Register }
-import ./fake_kernel { FakeKernel, Period, FakeProcess, during, hold, socket }
-import ./lookup
-import ./parser
-import ./sampler { Sampler }
+import ./fake_kernel { FakeKernel, FakeProcess, Period, during, hold, socket }
+import ./fake_wait { plan_of, sampler_for }
 
-fn is_contradictory(line: Str) -> Bool {
-  find(parser.parse(line.words().map(word => "{word}"))) is not none
-}
+fn is_contradictory(line: Str) -> Bool { find(plan_of(line)) is not none }
 
 test "opposites can't hold at once, and nothing follows an exit" {
   expect is_contradictory(
@@ -116,8 +110,7 @@ fn observe(
   edit in_order: Set<(Size, Size)>,
 ) {
   host = FakeKernel.new(processes)
-  plan = Plan { checks, condition: :check(0) }
-  var sampler = Sampler(plan, Register(host, checks), lookup.find_targets(host, checks), Limits {})
+  var sampler = sampler_for(Plan { checks, condition: :check(0) }, host)
   var earlier = Set<Size>()
   for _ in 0..5 {
     var holding = List<Size>()

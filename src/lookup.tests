@@ -1,5 +1,5 @@
 import ./fake_kernel { FakeKernel, FakeProcess, during, own_pid }
-import ./parser
+import ./fake_wait { plan_of }
 
 fn pid_named(name: Str, processes: [FakeProcess]) -> Pid? {
   host = FakeKernel.new(processes)
@@ -174,7 +174,7 @@ test "a name that keeps changing hands in a storm isn't taken for exited" {
   })
 
   host = FakeKernel.new(relay, lag: 1ms, storms: [during(0s)])
-  checks = parser.parse(["importer", "exited"]).checks
+  checks = plan_of("importer exited").checks
   expect find_targets(host, checks) fails Refusal.unsure("importer")
 }
 
@@ -184,7 +184,7 @@ test "settle doesn't find itself by name" {
 
 fn untraceable(line: Str, processes: [FakeProcess]) -> List<Pid> {
   host = FakeKernel.new(processes)
-  checks = parser.parse(line.words().map(word => "{word}")).checks
+  checks = plan_of(line).checks
   find_untraceable(host, checks, find_targets(host, checks))
 }
 

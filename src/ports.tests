@@ -1,7 +1,7 @@
 // However a connection's moves fall among a sample's reads, its port isn't drained. Nor does a
 // socket that moves meet a check with `not`.
 import ./condition { Subject }
-import ./fake_kernel { FakeKernel, HeldSocket, FakeProcess, during, hold, socket }
+import ./fake_kernel { FakeKernel, FakeProcess, HeldSocket, during, hold, socket }
 import ./progress { Truth }
 import ./searches { Company }
 

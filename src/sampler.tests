@@ -2,8 +2,7 @@
 // soon after.
 import ./condition { Pid }
 import ./fake_kernel { FakeKernel, FakeProcess, during, hold, own_pid, pid_limit, socket }
-import ./lookup
-import ./parser
+import ./fake_wait { plan_of, run_on, sampler_for }
 import ./progress { Verdict }
 import ./waiting { Schedule }
 
@@ -83,14 +82,10 @@ fn Scene.gone(self) -> Duration { @family().map(member => member.life.end).max()
 fn Scene.closed(self) -> Duration { @family().last()?.life.end else 0s }
 
 fn Scene.expect_ending(self, line: Str, verdict: Verdict, due: Duration) {
-  origin = Clock.monotonic()
-  host = FakeKernel.new(@processes(), lag: 1ms)
-  plan = parser.parse(line.words().map(word => "{word}"))
-  sampler =
-    Sampler(plan, Register(host, plan.checks), lookup.find_targets(host, plan.checks), Limits {})
   schedule = Schedule { interval: @interval * 1ms, deadline: 60s }
-  expect waiting.wait(host, plan, sampler, schedule, _ => {}).verdict == verdict
-  expect due <= Clock.monotonic() - origin <= due + 300ms
+  (ending, time) = run_on(line, FakeKernel.new(@processes(), lag: 1ms), schedule)
+  expect ending == verdict
+  expect due <= time <= due + 300ms
 }
 
 test "a family has exited once its last member has" (scene: Scene) {
@@ -143,9 +138,7 @@ test "a family is all that's below its root but settle, wherever that is" (paren
   }
 
   host = FakeKernel.new(processes)
-  plan = parser.parse(["children", "of", "{root}", "running"])
-  var sampler =
-    Sampler(plan, Register(host, plan.checks), lookup.find_targets(host, plan.checks), Limits {})
+  var sampler = sampler_for(plan_of("children of {root} running"), host)
   edit probe = sampler.probes[0]
   found = probe.group(host, probe.root(host), Census(host)).members()
   expect found.map(member => member.id.pid).sorted() == below.filter(pid => pid != own_pid).sorted()
@@ -167,7 +160,6 @@ test "a check and its negation aren't both true, whenever the process changes du
   subject = each("7", "tree of 7")
   line =
     each("{subject} {word} or {subject} not {word}", "{subject} not {word} or {subject} {word}")
-  plan = parser.parse(line.words().map(part => "{part}"))
   change = each(5..30) * 1ms
   active = each(during(0s, change), during(change))
   own = [socket(5, :listening(0), 80), socket(6, :established, 80, 80)]
@@ -181,8 +173,7 @@ test "a check and its negation aren't both true, whenever the process changes du
   }
 
   host = FakeKernel.new([process], lag: 1ms)
-  var sampler =
-    Sampler(plan, Register(host, plan.checks), lookup.find_targets(host, plan.checks), Limits {})
+  var sampler = sampler_for(plan_of(line), host)
   counts = List.filled_by(60, _ => sampler.read(host).count(answer => answer.truth is :yes))
   expect counts.max() == 1 and counts.last() == 1
 }

@@ -1,12 +1,8 @@
 // However a subject's moves between ports fall among a sample's reads, checks that are joined by
 // `and` are only met once they're true together. Nor does having many checks make a sample late.
-import ./activity { Limits }
-import ./arrivals { Register }
 import ./condition { Pid, Role }
-import ./fake_kernel { FakeKernel, HeldSocket, FakeProcess, hold, socket }
-import ./lookup
-import ./parser
-import ./sampler { Sampler }
+import ./fake_kernel { FakeKernel, FakeProcess, HeldSocket, hold, socket }
+import ./fake_wait { run_on }
 import ./waiting { Schedule }
 
 // How long the wait takes to be met, if it is.
@@ -16,12 +12,8 @@ fn time_to_meet(
   interval: Duration,
   deadline: Duration = 4s,
 ) -> Duration? {
-  origin = Clock.monotonic()
-  plan = parser.parse(line.words().map(word => "{word}"))
-  targets = lookup.find_targets(host, plan.checks)
-  sampler = Sampler(plan, Register(host, plan.checks), targets, Limits {})
-  outcome = waiting.wait(host, plan, sampler, Schedule { interval, deadline }, _ => {})
-  if outcome.verdict == :met { Clock.monotonic() - origin } else { none }
+  (verdict, time) = run_on(line, host, Schedule { interval, deadline })
+  if verdict is :met { time } else { none }
 }
 
 fn role_on(

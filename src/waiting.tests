@@ -1,41 +1,10 @@
 import io
-import ./activity { Limits }
-import ./arrivals { Register }
 import ./condition { Pid, Role }
-import ./fake_kernel { FakeKernel, HeldSocket, Period, FakeProcess, during, hold, socket }
+import ./fake_kernel { FakeKernel, FakeProcess, HeldSocket, Period, during, hold, socket }
+import ./fake_wait {
+  every_second, explanation, in_a_storm, outcome_of, plan_of, run, run_on, sampler_for,
+}
 import ./lookup
-import ./parser
-
-const every_second = Schedule { interval: 1s, deadline: 60s }
-
-fn outcome_of(
-  line: Str,
-  processes: [FakeProcess],
-  schedule: Schedule,
-  storms: [Period] = [],
-) -> Outcome {
-  host = FakeKernel.new(processes, storms: storms)
-  plan = parser.parse(line.words().map(word => "{word}"))
-  sampler =
-    Sampler(plan, Register(host, plan.checks), lookup.find_targets(host, plan.checks), Limits {})
-  wait(host, plan, sampler, schedule, _ => {})
-}
-
-fn explanation(line: Str, processes: [FakeProcess], deadline: Duration = 60s) -> Text {
-  outcome = outcome_of(line, processes, Schedule { interval: 1s, deadline })
-  ([outcome.headline] + outcome.lines.map(each_line => "{each_line}")).join("\n")
-}
-
-// Returns how the wait ends, and when.
-fn run(
-  line: Str,
-  processes: [FakeProcess],
-  schedule: Schedule = every_second,
-) -> (Verdict, Duration) {
-  origin = Clock.monotonic()
-  verdict = outcome_of(line, processes, schedule).verdict else panic("nothing cancels the wait")
-  (verdict, Clock.monotonic() - origin)
-}
 
 test "a wait ends at the first sample after an exit" {
   expect run("7 exited", [FakeProcess { pid: 7, life: during(0s, 2.5s) }]) == (:met, 3s)
@@ -120,7 +89,7 @@ test "a wait is impossible once the ways that are left contradict themselves" {
     "8 running then 7 running and ( 7 exited or 8 busy )",
   )
 
-  expect outcome_of(line, processes, every_second).headline
+  expect outcome_of(line, processes).headline
     == `impossible after 5s: "7 exited" rules out "7 running"`
 }
 
@@ -252,7 +221,7 @@ test "while a stray lives, only a member makes a check true, and no family is ru
   root = job(7, shell.pid, during(0s, each(1.5s, 1h)))
   stray = FakeProcess { ..job(20, 1, during(0.5s)), computes: [during(0s)], holds: [during(0s)] }
   test = each("running", "quiet", "busy", "opened data.csv", "closed data.csv", "exited")
-  outcome = outcome_of("children of 7 {test} for 2s", [shell, root, stray], every_second)
+  outcome = outcome_of("children of 7 {test} for 2s", [shell, root, stray])
   expect outcome.verdict == :too_late(2s)
   expect outcome.lines[0].detail.contains("job (20)") and outcome.lines[0].detail.contains("setsid")
 }
@@ -298,9 +267,8 @@ test "a stray that starts and moves on while every sample fails is followed" {
 test "a stray is found even if the root is gone by the first sample" {
   processes = [shell, job(7, shell.pid, during(0s, 1s)), job(20, 1, during(0.5s, 9s))]
   host = FakeKernel.new(processes)
-  plan = parser.parse(["tree", "of", "7", "exited"])
-  register = Register(host, plan.checks)
-  sampler = Sampler(plan, register, lookup.find_targets(host, plan.checks), Limits {})
+  plan = plan_of("tree of 7 exited")
+  sampler = sampler_for(plan, host)
   _ = tasks.sleep(2s)
   expect wait(host, plan, sampler, every_second, _ => {}).headline == "met after 7s"
 }
@@ -336,11 +304,6 @@ test "members aren't quiet or done with a file until the stray has exited" {
   family = [job(7, shell.pid, during(0s)), job(8, 7, during(0s))]
   line = "{each("tree", "children")} of 7 {each("quiet", "closed data.csv")} for 3s"
   expect run(line, family + [shell, job(20, 1, during(0.5s, 9s))]) == (:met, 12s)
-}
-
-// How a wait ends if no census can be completed after its first.
-fn in_a_storm(line: Str, processes: [FakeProcess]) -> Outcome {
-  outcome_of(line, processes, every_second, [during(500ms)])
 }
 
 test "a sample that can't tell whether anyone is left is missing" {
@@ -523,16 +486,15 @@ test "a mistyped name or path isn't taken for a closed file" {
 
 test "progress is reported only when something changes" {
   host = FakeKernel.new([FakeProcess { pid: 7, life: during(0s, 4s) }])
-  plan = parser.parse(["7", "exited", "then", "7", "exited", "for", "9s"])
-  sampler =
-    Sampler(plan, Register(host, plan.checks), lookup.find_targets(host, plan.checks), Limits {})
+  plan = plan_of("7 exited then 7 exited for 9s")
+  sampler = sampler_for(plan, host)
   var headlines = List<Text>()
   _ = wait(host, plan, sampler, every_second, outcome => headlines.push(outcome.headline))
   expect headlines == ["still waiting after 0s", "still waiting after 4s"]
 }
 
 test "a wait that's canceled has no verdict, and says what's unmet" {
-  ending = tasks.within(2.5s, () => outcome_of("7 exited", [FakeProcess { pid: 7 }], every_second))
+  ending = tasks.within(2.5s, () => outcome_of("7 exited", [FakeProcess { pid: 7 }]))
   :cut_short(outcome) = ending else panic("process 7 never exits")
   expect outcome.verdict is none and outcome.headline == "still waiting after 2s"
   expect outcome.lines[0].detail == "importer (7) is still running"
@@ -623,14 +585,10 @@ fn drained_beside(port: u16, lag: Duration) -> Duration {
     })
   }
 
-  origin = Clock.monotonic()
   host = FakeKernel.new([FakeProcess { pid: 7, sockets }], lag)
-  plan = parser.parse(["7", "drained", "80"])
-  targets = lookup.find_targets(host, plan.checks)
-  sampler = Sampler(plan, Register(host, plan.checks), targets, Limits {})
-  schedule = Schedule { interval: 500ms, deadline: 60s }
-  expect wait(host, plan, sampler, schedule, _ => {}).verdict == :met
-  Clock.monotonic() - origin
+  (verdict, time) = run_on("7 drained 80", host, Schedule { interval: 500ms, deadline: 60s })
+  expect verdict == :met
+  time
 }
 
 test "brief connections hold up their own port alone, however few looks a sample has time for" {
