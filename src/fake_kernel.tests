@@ -58,6 +58,25 @@ pub data FakeProcess {
   hidden: List<Period> = [],  // Nothing about it can be read.
 }
 
+// The user's shell, and the process that adopts the orphans of its session in place of process 1.
+pub const shell = FakeProcess { pid: 3, parent: 2, session: 3, group: 3 }
+pub const adopter = FakeProcess { pid: 2, session: 2 }
+
+// A process that the shell's session has, and that starts in its group.
+pub fn job(pid: Pid, parent: Int, life: Period) -> FakeProcess {
+  FakeProcess { pid, name: "job", parent, session: shell.session, group: shell.group, life }
+}
+
+// A process that has every role on port 80 for a while.
+pub fn on_port_80(
+  process: FakeProcess,
+  start: Duration = 0s,
+  end: Duration = forever,
+) -> FakeProcess {
+  own = [socket(5, :listening(0), 80), socket(6, :established, 80, 80)]
+  FakeProcess { ..process, sockets: own.map(held => hold(held, start, end)) }
+}
+
 fn FakeProcess.status(self, now: Duration) -> Status {
   Status {
     id: Identity { pid: @pid, start_time: @life.start.ms() },
