@@ -2,7 +2,7 @@
 import addr { Addr, Endpoint }
 import io
 import tasks
-import ./condition { Pid }
+import ./condition { Pid, Role }
 import ./kernel {
   Care, Descriptor, File, Holdings, Identity, Inode, Kernel, Mapping, Mark, Naps, OpenSockets,
   Status, Thread, Usage,
@@ -36,6 +36,29 @@ pub fn socket(inode: Int, state: State, near: u16, far: u16 = 0) -> Socket {
 
 pub fn hold(held: Socket, start: Duration = 0s, end: Duration = forever) -> HeldSocket {
   HeldSocket { socket: held, period: during(start, end) }
+}
+
+// A socket that gives the role on the port. A connection's other port goes by its inode.
+pub fn socket_for(role: Role, port: Int, inode: Int = 6) -> Socket {
+  (known, brief) = (u16(port), u16(4000 + inode))
+  match role {
+    :listening => socket(inode, :listening(0), known)
+    :serving => socket(inode, :established, known, brief)
+    :connected => socket(inode, :established, brief, known)
+  }
+}
+
+// From the start, a new connection takes the place of the last one after each `stay`.
+pub fn brief_connections(
+  role: Role,
+  port: Int,
+  count: Size,
+  stay: Duration = 1ms,
+) -> List<HeldSocket> {
+  List.filled_by(
+    count,
+    turn => hold(socket_for(role, port, 10 + turn), turn * stay, (turn + 1) * stay),
+  )
 }
 
 pub data FakeProcess {

@@ -1,7 +1,9 @@
 // However a connection's moves fall among a sample's reads, its port isn't drained. Nor does a
 // socket that moves meet a check with `not`.
 import ./condition { Subject }
-import ./fake_kernel { FakeKernel, FakeProcess, HeldSocket, during, hold, socket }
+import ./fake_kernel {
+  FakeKernel, FakeProcess, HeldSocket, brief_connections, during, hold, socket, socket_for,
+}
 import ./progress { Truth }
 import ./searches { Company }
 
@@ -81,18 +83,11 @@ test "a connection is found even if one read of the table skips it" {
   expect drained(processes) == :no
 }
 
-// A new connection takes the place of the last one each millisecond.
-fn brief_connections(port: u16) -> List<HeldSocket> {
-  List.filled_by(200, turn => {
-    hold(socket(10 + turn, :established, port, u16(4000 + turn)), turn * 1ms, (turn + 1) * 1ms)
-  })
-}
-
 test "connections that are too brief to match with a descriptor hold up their own port alone" {
   var processes = pair()
-  port: u16 = each(80, 81)
+  port = each(80, 81)
   processes[0].sockets = [hold(socket(5, :listening(0), 80))]
-  processes[each(0, 1)].sockets.append(brief_connections(port))
+  processes[each(0, 1)].sockets.append(brief_connections(:serving, port, 200))
   expect drained(processes) == if port == 80 { :missing } else { :yes }
 }
 
@@ -104,7 +99,8 @@ test "a stranger's connections don't hold up a family that doesn't listen, or is
     processes[0].sockets = [hold(socket(5, :listening(0), 80))]
   }
 
-  sockets = brief_connections(80) + [hold(socket(4, :listening(0), 80)), hold(connection)]
+  sockets =
+    brief_connections(:serving, 80, 200) + [hold(socket(4, :listening(0), 80)), hold(connection)]
   expect drained(processes + [FakeProcess { pid: 9, sockets }]) == :yes
 }
 
@@ -125,14 +121,6 @@ fn lacks(role: Role, processes: [FakeProcess], lag: Duration = 1ms) -> Truth {
   search_for(role, PortWatch(is_two_sided: true), processes, lag).has_role().opposite
 }
 
-fn socket_for(role: Role, port: u16) -> Socket {
-  match role {
-    :listening => socket(6, :listening(0), port)
-    :serving => socket(6, :established, port, 4000)
-    :connected => socket(6, :established, 4000, port)
-  }
-}
-
 test "a role isn't lost while its socket is passed in step with a sample's reads" {
   var processes = pair()
   (role, stay, first) = (each(Role.all), each(1..=12) * 10ms, each(0, 1))
@@ -147,43 +135,33 @@ test "a role isn't lost while its socket is passed in step with a sample's reads
 test "a role isn't lost while its socket is on the way to a member" {
   var processes = pair() + [FakeProcess { pid: 9 }]
   (role, receiver, port) = (each(Role.all), each(0..3), each(80, 81))
-  processes[receiver].sockets = [
-    HeldSocket { ..hold(socket_for(role, u16(port))), is_received: false },
-  ]
+  processes[receiver].sockets = [HeldSocket { ..hold(socket_for(role, port)), is_received: false }]
   expect lacks(role, processes)
     == if port == 80 and processes[receiver].pid != 9 { :missing } else { :yes }
 }
 
-// A new connection to the port takes the place of the last one each millisecond.
-fn brief_calls(port: u16) -> List<HeldSocket> {
-  List.filled_by(400, turn => {
-    call = socket(10 + turn, :established, u16(4000 + turn), port)
-    hold(call, turn * 1ms, (turn + 1) * 1ms)
-  })
-}
-
 test "brief connections to a port keep a member from being not connected to that one alone" {
   var processes = pair()
-  port: u16 = each(80, 81)
-  processes[each(0, 1)].sockets = brief_calls(port)
+  port = each(80, 81)
+  processes[each(0, 1)].sockets = brief_connections(:connected, port, 400)
   expect lacks(:connected, processes) == if port == 80 { :missing } else { :yes }
 }
 
 test "brief connections to a port are noticed even if the first few tables skip them" {
   var processes = pair()
   skipped = each(1..=10) * 5ms
-  processes[0].sockets =
-    brief_calls(80).map(call => HeldSocket { ..call, is_listed: call.period.start > skipped })
+  processes[0].sockets = brief_connections(:connected, 80, 400)
+    .map(call => HeldSocket { ..call, is_listed: call.period.start > skipped })
   expect lacks(:connected, processes) == :missing
 }
 
 test "a connection that's being closed doesn't hide a successor that one table skips" {
   var processes = pair()
   replaced = each(1..=8) * 1ms
-  successor = socket(7, :established, 4001, 80)
+  (call, successor) = (socket_for(:connected, 80), socket_for(:connected, 80, 7))
   processes[each(0, 1)].sockets = [
-    hold(socket_for(:connected, 80), 0s, replaced),
-    hold(socket(6, :half_open, 4000, 80), replaced),
+    hold(call, 0s, replaced),
+    hold(Socket { ..call, state: :half_open }, replaced),
     HeldSocket { ..hold(successor, replaced, replaced + 2ms), is_listed: false },
     hold(successor, replaced + 2ms),
   ]
@@ -195,6 +173,10 @@ test "a stranger's sockets don't keep a family from lacking a role, even while i
   var processes = pair()
   role = each(Role.all)
   if each(true, false) { processes[0].computes = [during(0s)] }
-  stranger = FakeProcess { pid: 9, sockets: brief_calls(80) + [hold(socket_for(role, 80))] }
+  stranger = FakeProcess {
+    pid: 9,
+    sockets: brief_connections(:connected, 80, 400) + [hold(socket_for(role, 80))],
+  }
+
   expect lacks(role, processes + [stranger]) == :yes
 }

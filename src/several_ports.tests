@@ -1,7 +1,7 @@
 // However a subject's moves between ports fall among a sample's reads, checks that are joined by
 // `and` are only met once they're true together. Nor does having many checks make a sample late.
 import ./condition { Pid, Role }
-import ./fake_kernel { FakeKernel, FakeProcess, HeldSocket, hold, socket }
+import ./fake_kernel { FakeKernel, FakeProcess, HeldSocket, hold, socket_for }
 import ./fake_wait { run_on }
 import ./waiting { Schedule }
 
@@ -14,23 +14,6 @@ fn time_to_meet(
 ) -> Duration? {
   (verdict, time) = run_on(line, host, Schedule { interval, deadline })
   if verdict is :met { time } else { none }
-}
-
-fn role_on(
-  role: Role,
-  port: Int,
-  inode: Int,
-  start: Duration,
-  end: Duration = forever,
-) -> HeldSocket {
-  (known, brief) = (u16(port), u16(4000 + inode))
-  held = match role {
-    :listening => socket(inode, :listening(0), known)
-    :serving => socket(inode, :established, known, brief)
-    :connected => socket(inode, :established, brief, known)
-  }
-
-  hold(held, start, end)
 }
 
 type Stay = Int where 30 <= it <= 150
@@ -66,7 +49,7 @@ fn Tour.time_to_meet(
 
   if @is_running { subject.computes = [fake_kernel.during(0s)] }
   if @has_company {
-    stranger.sockets = ports.map(port => role_on(@role, port, 1000 + port, 0s))
+    stranger.sockets = ports.map(port => hold(socket_for(@role, port, 1000 + port)))
   }
 
   time_to_meet(line, FakeKernel.new([subject, stranger], 1ms), @interval * 1ms)
@@ -82,7 +65,8 @@ test "a subject that always has one of the ports is only free of them all once i
   test = if tour.role is :serving { "drained" } else { "not {tour.role.name}" }
   line = tour.on_every_port(each("7", "tree of 7"), test)
   met = tour.time_to_meet(line, (turn, port, start) => {
-    [role_on(tour.role, port, 10 + turn, start, min(start + (tour.stay + 1) * 1ms, tour_ends))]
+    end = min(start + (tour.stay + 1) * 1ms, tour_ends)
+    [hold(socket_for(tour.role, port, 10 + turn), start, end)]
   })
 
   expect met is some(time) and tour_ends <= time <= tour_ends + 1s
@@ -92,7 +76,7 @@ test "a subject that lets go of each port before it takes the next never has the
   tour: Tour,
 ) {
   met = tour.time_to_meet(tour.on_every_port("7", tour.role.name), (turn, port, start) => {
-    [role_on(tour.role, port, 10 + turn, start, start + (tour.stay - 1) * 1ms)]
+    [hold(socket_for(tour.role, port, 10 + turn), start, start + (tour.stay - 1) * 1ms)]
   })
 
   expect met is none
@@ -106,8 +90,8 @@ fn Tour.time_to_have_one_alone(self) -> Duration? {
     if port != 80 { return [] }
     end = start + @stay * 1ms
     [
-      role_on(@role, 81, 500 + turn, start, end),
-      role_on(@role, 80, 10 + turn, start + 1ms, end - 1ms),
+      hold(socket_for(@role, 81, 500 + turn), start, end),
+      hold(socket_for(@role, 80, 10 + turn), start + 1ms, end - 1ms),
     ]
   })
 }
@@ -132,7 +116,7 @@ test "nor does it if it takes both just as a sample's time runs out" {
 test "a port that's kept throughout is met together with one that's never had" (tour: Tour) {
   line = "7 {tour.role.name} 80 and 7 not {tour.role.name} 81"
   met = tour.time_to_meet("( {line} ) for 1s", (turn, _, start) => {
-    [role_on(tour.role, 80, 10 + turn, start, start + (tour.stay + 1) * 1ms)]
+    [hold(socket_for(tour.role, 80, 10 + turn), start, start + (tour.stay + 1) * 1ms)]
   })
 
   expect met is some(time) and time <= 1.7s
@@ -143,10 +127,12 @@ test "a socket that's passed in step with a sample's reads isn't missed as it ch
   var processes = [FakeProcess { pid: 7 }, FakeProcess { pid: 8, parent: 7 }]
 
   // The second port is free for long enough to have been swept many times.
-  processes[0].sockets.push(role_on(role, 80, 80, 0s, 14s + 1ms))
+  processes[0].sockets.push(hold(socket_for(role, 80, 80), 0s, 14s + 1ms))
   for turn in 0..6s.ms() / stay.ms() {
     start = 14s + turn * stay
-    processes[(first + turn) % 2].sockets.push(role_on(role, 81, 81, start, start + stay + 1ms))
+    processes[(first + turn) % 2].sockets.push(
+      hold(socket_for(role, 81, 81), start, start + stay + 1ms)
+    )
   }
 
   line = "tree of 7 not {role.name} 80 and tree of 7 not {role.name} 81"
@@ -169,7 +155,12 @@ fn Fleet.time_to_clear(self, table_lag: Duration, lag: Duration = 0s) -> Duratio
   test = if @role is :serving { "drained" } else { "not {@role.name}" }
   checks =
     processes.map(process => "{if @are_trees { "tree of" } else { "" }} {process.pid} {test} 80")
-  processes.push(FakeProcess { pid: 9, name: "stranger", sockets: [role_on(@role, 80, 5, 0s)] })
+  processes.push(FakeProcess {
+    pid: 9,
+    name: "stranger",
+    sockets: [hold(socket_for(@role, 80, 5))],
+  })
+
   var host = FakeKernel.new(processes, lag)
   host.table_lag = table_lag
   time_to_meet(

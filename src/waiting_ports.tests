@@ -1,7 +1,7 @@
 // Waits on one port. several_ports.tests has those on more.
 import ./condition { Role }
 import ./fake_kernel {
-  FakeKernel, FakeProcess, HeldSocket, during, hold, job, on_port_80, shell, socket,
+  FakeKernel, FakeProcess, brief_connections, during, hold, job, on_port_80, shell, socket,
 }
 import ./fake_wait { in_a_storm, run, run_on }
 import ./waiting { Schedule }
@@ -62,15 +62,10 @@ test "a family isn't drained while a stray lives, or a member is unread or may h
 
 // Process 7 listens on port 80. Until 9s it always has a connection on the given port, each for
 // 5ms. The table shows only those of every third second.
-fn drained_beside(port: u16, lag: Duration) -> Duration {
-  var sockets: List<HeldSocket> = [hold(socket(5, :listening(0), 80))]
-  for turn in 0..1800 {
-    brief = socket(10 + turn, :established, port, u16(4000 + turn))
-    sockets.push(HeldSocket {
-      ..hold(brief, turn * 5ms, (turn + 1) * 5ms),
-      is_listed: turn / 200 % 3 == 1,
-    })
-  }
+fn drained_beside(port: Int, lag: Duration) -> Duration {
+  var sockets = brief_connections(:serving, port, 1800, 5ms)
+  for turn, edit brief in sockets { brief.is_listed = turn / 200 % 3 == 1 }
+  sockets.insert(0, hold(socket(5, :listening(0), 80)))
 
   host = FakeKernel.new([FakeProcess { pid: 7, sockets }], lag)
   (verdict, time) = run_on("7 drained 80", host, Schedule { interval: 500ms, deadline: 60s })

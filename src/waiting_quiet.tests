@@ -1,5 +1,5 @@
 // Waits for processes to be quiet or busy.
-import ./fake_kernel { FakeProcess, during }
+import ./fake_kernel { FakeProcess, Period, during }
 import ./fake_wait { explanation, run }
 
 test "work restarts the clock, even if it falls between two samples" {
@@ -117,42 +117,55 @@ type Tenths = Int where 0 <= it <= 30
 // A process that comes and goes. Its parent reaps it after a while, or never.
 data Visit { start: Tenths, length: Tenths, unreaped: Tenths?, is_grandchild: Bool }
 
+fn Visit.life(self) -> Period {
+  start = 1.05s + @start * 100ms
+  during(start, start + 1ms + @length * 10ms)
+}
+
+// One that's never reaped is so only after the wait has ended.
+fn Visit.reaped(self) -> Duration {
+  @life().end + if @unreaped is some(tenths) { tenths * 100ms } else { 1h }
+}
+
+fn Visit.last_change(self) -> Duration {
+  if @unreaped is none { @life().end } else { @reaped() }
+}
+
+// Process 7, its other children and the visitor. A grandchild's parent is the first of the others.
+fn Visit.family(self, others: [FakeProcess]) -> List<FakeProcess> {
+  var processes = [FakeProcess { pid: 7 }] + others
+  edit parent = processes[if @is_grandchild { 1 } else { 0 }]
+  if @reaped() < parent.life.end { parent.reaps = [@reaped()] }
+  visitor = FakeProcess {
+    pid: 9,
+    parent: parent.pid,
+    life: @life(),
+    unreaped: @reaped() - @life().end,
+  }
+
+  processes + [visitor]
+}
+
 test "a child restarts the clock, however briefly it lives and whenever it's reaped" (
   visit: Visit,
 ) {
-  start = 1.05s + visit.start * 100ms
-  life = during(start, start + 1ms + visit.length * 10ms)
-  unreaped = if visit.unreaped is some(tenths) { tenths * 100ms } else { 1h }
-  var processes = [FakeProcess { pid: 7 }, FakeProcess { pid: 8, parent: 7 }]
-  edit parent = processes[if visit.is_grandchild { 1 } else { 0 }]
-  parent.reaps = [life.end + unreaped]
-  visitor = FakeProcess { pid: 9, parent: parent.pid, life, unreaped }
+  processes = visit.family([FakeProcess { pid: 8, parent: 7 }])
 
   // The clock starts at the sample after the one that shows the last change.
-  last_change = if visit.unreaped is none { life.end } else { life.end + unreaped }
-  expect run("{each("children", "tree")} of 7 quiet for 5s", processes + [visitor])
-    == (:met, last_change.round_down(1s) + 7s)
+  expect run("{each("children", "tree")} of 7 quiet for 5s", processes)
+    == (:met, visit.last_change().round_down(1s) + 7s)
 }
 
 test "a child that came and went restarts the clock of not busy, whoever else is there" (
   visit: Visit,
 ) {
-  start = 1.05s + visit.start * 100ms
-  life = during(start, start + 1ms + visit.length * 10ms)
-  unreaped = if visit.unreaped is some(tenths) { tenths * 100ms } else { 1h }
-
   // Another child may sleep throughout, or exit before the sample that follows the visit.
-  gone = life.end.round_down(1s) + 0.99s
-  sibling = FakeProcess { pid: 8, parent: 7, life: during(0s, each(gone, forever)), unreaped: 1h }
-  var processes: List<FakeProcess> = [FakeProcess { pid: 7 }]
-  if visit.is_grandchild or each(true, false) { processes.push(sibling) }
-  edit parent = processes[if visit.is_grandchild { 1 } else { 0 }]
-  if life.end + unreaped < parent.life.end { parent.reaps = [life.end + unreaped] }
-  visitor = FakeProcess { pid: 9, parent: parent.pid, life, unreaped }
+  end = each(visit.life().end.round_down(1s) + 0.99s, forever)
+  sibling = FakeProcess { pid: 8, parent: 7, life: during(0s, end), unreaped: 1h }
+  processes = visit.family(if visit.is_grandchild or each(true, false) { [sibling] } else { [] })
 
   // An orphan's zombie isn't the family's, so nothing is left to see.
-  if parent.reaps.is_empty() and parent.life.end == gone { return }
-  (verdict, time) = run("{each("children", "tree")} of 7 not busy for 5s", processes + [visitor])
-  last_change = if visit.unreaped is none { life.end } else { life.end + unreaped }
-  expect verdict == :met and start + 5s < time <= last_change + 7s
+  if visit.is_grandchild and end <= visit.reaped() { return }
+  (verdict, time) = run("{each("children", "tree")} of 7 not busy for 5s", processes)
+  expect verdict == :met and visit.life().start + 5s < time <= visit.last_change() + 7s
 }
