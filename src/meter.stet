@@ -126,8 +126,8 @@ pub fn Meter.is_quiet(edit self, host: any Kernel, group: Group) -> Reading {
   if group.members().is_empty() { return group.nobody_left() }
   match change {
     :unknown(reason) => reading.missing(reason)
-    :working(reason) | :disturbed(reason, _) => reading.no(reason)
-    :doubtful(reason) => reading.no(reason).either_way()
+    :working(reason) | :disturbed(reason) | :disturbed_or_working(reason) => reading.no(reason)
+    :calm_or_working(reason) => reading.no(reason).either_way()
     :calm => if group.is_complete { reading.yes(no_activity) } else { group.unsure() }
   }
 }
@@ -167,40 +167,50 @@ pub fn Meter.is_busy(edit self, host: any Kernel, group: Group) -> Reading {
     @previous is some(now) and now.is_of(group) and not had_visitor(before, now)
   }
 
-  change = @sample(host, group)
-  if group.members().is_empty() {
-    nobody = group.nobody_left()
-    return match change {
-      // There's none left to be busy, but one may have been since the last sample.
-      :working(reason) | :disturbed(reason, true) if nobody.truth is :no =>
-        reading.no("{reason}; {nobody.reason}").either_way()
-      else => nobody
-    }
-  }
-
-  match change {
+  is_empty = group.members().is_empty()
+  may_start_one = group.is_complete and group.root is not none
+  match @sample(host, group) {
+    // There's none left to be busy, but one may have been since the last sample.
+    :working(reason) | :disturbed_or_working(reason) if is_empty and may_start_one =>
+      reading.no("{reason}; {group.nobody_left().reason}").either_way()
+    _ if is_empty => group.nobody_left()
     :unknown(reason) => reading.missing(reason)
     :working(reason) => reading.yes(reason)
     _ if not group.is_complete => group.unsure()
-    :disturbed(reason, false) => reading.no(reason)
-    :disturbed(reason, true) | :doubtful(reason) => reading.no(reason).either_way()
+    :disturbed(reason) => reading.no(reason)
+    :disturbed_or_working(reason) | :calm_or_working(reason) => reading.no(reason).either_way()
     :calm => reading.no(no_activity)
   }
 }
 
 const no_activity = "no activity was seen"
 
+// What happened between two samples. Each Text is the reason that the user is told.
 type Change =
   | unknown(Text)
   | calm
   | working(Text)
-  | disturbed(Text, may_have_worked: Bool)  // An exit or a stop isn't work, but nor is it quiet.
-  | doubtful(Text)                          // Rounding hides whether it was calm or working.
+  | disturbed(Text)             // An exit or a stop isn't work, but nor is it quiet.
+  | calm_or_working(Text)       // Rounding hides which.
+  | disturbed_or_working(Text)  // It wasn't quiet, and rounding or an exit may hide some work.
+
+// What two changes come to. The first work outranks all else, and otherwise the later reason is
+// told.
+fn Change.along_with(self, later: Change) -> Change {
+  match (self, later) {
+    (:working(_), _) | (_, :calm) => self
+    (:calm_or_working(_) | :disturbed_or_working(_), :disturbed(reason)) =>
+      :disturbed_or_working(reason)
+    (:disturbed(_) | :disturbed_or_working(_), :calm_or_working(reason)) =>
+      :disturbed_or_working(reason)
+    else => later
+  }
+}
 
 fn Meter.sample(edit self, host: any Kernel, group: Group) -> Change {
   before = @previous.take()
   now = take_snapshot(host, group, before)
-  lost = group.members().first_where(status => not now.members.has(status.id))
+  unread = group.members().first_where(status => not now.members.has(status.id))
   change: Change = if before is some(earlier) {
     change_between(earlier, now, @limits)
   } else {
@@ -208,13 +218,8 @@ fn Meter.sample(edit self, host: any Kernel, group: Group) -> Change {
   }
 
   @previous = now
-
-  // One that exits as it's being read doesn't hide the others' work.
-  if change is not :working(_) and lost is some(status) {
-    :disturbed("{status} exited", true)
-  } else {
-    change
-  }
+  status = unread else return change
+  change.along_with(:disturbed_or_working("{status} exited"))
 }
 
 fn take_snapshot(host: any Kernel, group: Group, before: Snapshot?) -> Snapshot {
@@ -244,59 +249,76 @@ fn take_snapshot(host: any Kernel, group: Group, before: Snapshot?) -> Snapshot 
 }
 
 fn change_between(before: Snapshot, now: Snapshot, limits: Limits) -> Change {
-  // Calm means that nobody came or went, and that every member was quiet.
-  claim if result is :calm {
-    (every id, _ in before.members { now.members.has(id) }) and every id, member in now.members {
-      before.members.get(id) is some(earlier)
-        and activity.between(earlier.measurement, member.measurement, limits) is none
-    }
-  }
-
   claim (result is :calm) == is_calm(before, now, limits)
   claim if has_worker(before, now, limits) { result is :working(_) }
   claim if result is :working(_) { has_worker(before, now, limits) or has_reaped(before, now) }
-  claim if had_visitor(before, now) { result is :working(_) | :disturbed(_, true) }
+  claim if had_visitor(before, now) { result is :working(_) | :disturbed_or_working(_) }
 
-  var doubt: Text? = none, has_stopped = false, may_have_worked = false
+  var change = Change.calm
   for id, member in now.members {
-    // Stating this makes the proof of the first claim quicker and steadier.
+    invariant change is not :unknown(_) | :working(_)
+    invariant change is :calm or not is_calm(before, now, limits)
     invariant every key, done in now.members {
-      if doubt is none and not _rest.has(key) {
+      if change is :calm and not _rest.has(key) {
         before.members.get(key) is some(was)
-          and activity.between(was.measurement, done.measurement, limits) is none
+          and not activity.is_in_doubt(was.measurement, done.measurement, limits)
       }
     }
 
     earlier = before.members.get(id) else return :working("{member.status} started")
-    seen = activity.between(earlier.measurement, member.measurement, limits) else continue
-    match seen {
-      :stopped => has_stopped = true
-      :may_have_computed(_) => may_have_worked = true
-      else => return :working("{member.status} {seen}")
-    }
-
-    doubt = "{member.status} {seen}"
+    change = change.along_with(member.change_since(earlier, limits))
+    if change is :working(_) { return change }
   }
 
-  // A child that lived only between two samples has either been reaped, or is a zombie. Linux
-  // doesn't say how many were reaped, so a member's exit can't account for that.
+  change.along_with(exits_between(before, now))
+}
+
+fn Member.change_since(self, earlier: Member, limits: Limits) -> Change {
+  seen = activity.between(earlier.measurement, @measurement, limits) else return :calm
+  reason = "{@status} {seen}"
+  match seen {
+    :stopped => :disturbed(reason)
+    :may_have_computed(_) => :calm_or_working(reason)
+    else => :working(reason)
+  }
+}
+
+// A child that lived only between two samples has either been reaped, or is a zombie. Linux doesn't
+// say how many were reaped, so a member's exit can't account for that.
+fn exits_between(before: Snapshot, now: Snapshot) -> Change {
   has_root_reaped =
     before.root is some(was) and now.root is some(root) and root.reaped != was.reaped
+  leaver = before.first_member_gone_by(now)
+  if has_root_reaped and leaver is none and now.root is some(root) {
+    return :working("{root} had a child exit")
+  }
+
+  exited = leaver else now.first_zombie_since(before) else return :calm
   if has_root_reaped or now.zombies.any((id, zombie) => before.missed_a_life(id, zombie.reaped)) {
-    may_have_worked = true
+    :disturbed_or_working("{exited} exited")
+  } else {
+    :disturbed("{exited} exited")
+  }
+}
+
+fn Snapshot.first_member_gone_by(self, later: Snapshot) -> Status? {
+  claim (result is none) == every id, _ in @members { later.members.has(id) }
+
+  for id, member in @members {
+    if not later.members.has(id) { return member.status }
   }
 
-  for id, member in before.members {
-    if not now.members.has(id) { return :disturbed("{member.status} exited", may_have_worked) }
+  none
+}
+
+fn Snapshot.first_zombie_since(self, earlier: Snapshot) -> Status? {
+  claim (result is none) == every id, _ in @zombies { earlier.zombies.has(id) }
+
+  for id, zombie in @zombies {
+    if not earlier.zombies.has(id) { return zombie }
   }
 
-  if has_root_reaped and now.root is some(root) { return :working("{root} had a child exit") }
-  for id, zombie in now.zombies {
-    if not before.zombies.has(id) { return :disturbed("{zombie} exited", may_have_worked) }
-  }
-
-  reason = doubt else return :calm
-  if has_stopped { :disturbed(reason, may_have_worked) } else { :doubtful(reason) }
+  none
 }
 
 // Whether the zombie shows that a process has come and gone since this snapshot. That's the zombie

@@ -31,10 +31,10 @@ fn change_to(workers: [Worker]) -> Change {
 
 test "a stop or an exit is told apart from a doubt about work, and neither hides the other" {
   (idle, stopped, ticked) = (Worker {}, Worker { thread: :stopped }, Worker { ended_cpu: 10ms })
-  expect change_to([idle, ticked]) is :doubtful(_)
-  expect change_to([idle, stopped]) is :disturbed(_, false)
-  expect change_to([idle]) is :disturbed(_, false)
-  expect change_to([stopped, ticked]) is :disturbed(_, true)
-  expect change_to([ticked, stopped]) is :disturbed(_, true)
-  expect change_to([ticked]) is :disturbed(_, true)
+  expect change_to([idle, ticked]) is :calm_or_working(_)
+  expect change_to([idle, stopped]) is :disturbed(_)
+  expect change_to([idle]) is :disturbed(_)
+  expect change_to([stopped, ticked]) is :disturbed_or_working(_)
+  expect change_to([ticked, stopped]) is :disturbed_or_working(_)
+  expect change_to([ticked]) is :disturbed_or_working(_)
 }
