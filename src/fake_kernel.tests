@@ -129,7 +129,8 @@ pub type FakeKernel {
   processes: List<FakeProcess>,
   lag: Duration,
   storms: List<Period>,
-  pub table_lag: Duration = 0s,  // How much longer it takes to read the table of sockets.
+  pub is_listing_instant: Bool = false,  // The lag spares the list of IDs, and the newest one.
+  pub table_lag: Duration = 0s,          // How much longer it takes to read the table of sockets.
 }
 
 pub fn FakeKernel.new(
@@ -184,14 +185,14 @@ pub FakeKernel is Kernel {
     for process in @processes.sorted_by(process => process.pid) {
       if not @is_in([process.life, process.afterlife()]) or @is_in(process.hidden) { continue }
       listed.push(process.pid)
-      @pause()
+      if not @is_listing_instant { @pause() }
     }
 
     listed
   }
 
   fn newest_pid(self) -> Int fails io.Error {
-    @pause()
+    if not @is_listing_instant { @pause() }
     if @is_in(@storms) {
       _ = tasks.sleep(1ms)
       return @now().ms() % pid_limit

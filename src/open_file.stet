@@ -2,12 +2,10 @@
 // are compared by inode, so links and spelling don't matter, and one that's renamed or deleted is
 // followed for as long as it stays open.
 import ./census { Census }
-import ./family { Family }
 import ./group { Group }
 import ./kernel { Care, Descriptor, File, Holdings, Identity, Inode, Kernel, Mapping, Mark, Status }
-import ./newcomers
+import ./lineage { Lineage }
 import ./reading { Reading }
-import ./strays { Strays }
 
 pub type FileWatch {
   is_two_sided: Bool,  // A check with `not` goes by its readings.
@@ -26,12 +24,14 @@ spec fn saw_file_at(path: Str) -> Bool {
 }
 
 // Whether the holdings were read of the whole group, and of any member that started meanwhile.
-spec fn missed_nobody(group: Group, census: read Census?) -> Bool {
+spec fn missed_nobody(group: Group) -> Bool {
   group.is_complete
     and (every member in group.members() {
       any list_holdings(_, id, _) returned _ { id == member.id }
     })
-    and (census is none or group.members().is_empty() or last Census.catch_up returned true)
+    and (group.subject.scope is :process
+      or group.members().is_empty()
+      or last Census.catch_up returned true)
 }
 
 // Whether the member's descriptors and mappings were read, and none was of this file.
@@ -50,14 +50,12 @@ spec fn all_were_without(group: Group) -> Bool {
       and every member in group.members() { was_without(member, file) })
 }
 
-// `census` is the one that found `group` in `family`. A single process has none.
+// `lineage` is the one that found `group`.
 pub fn FileWatch.is_opened(
   edit self,
   host: any Kernel,
   group: Group,
-  edit family: Family,
-  edit strays: Strays,
-  census: read Census?,
+  edit lineage: Lineage,
   path: Str,
 ) -> Reading {
   claim if succeeds and result.truth is :yes { not group.members().is_empty() }
@@ -68,12 +66,12 @@ pub fn FileWatch.is_opened(
   claim if succeeds and result.opposite is :yes { group.is_complete }
   claim if succeeds and result.opposite is :never_again { group.is_gone() and not @has_existed }
   claim if succeeds and @is_two_sided and result.opposite is :yes {
-    @has_existed and (group.is_gone() or (missed_nobody(group, census) and all_were_without(group)))
+    @has_existed and (group.is_gone() or (missed_nobody(group) and all_were_without(group)))
   }
 
   // With no members, only `not opened` needs to know whether the file is there.
   if group.members().is_empty() and not @is_two_sided { return group.nobody_left() }
-  holder = @holder(host, group, edit family, edit strays, census, path) catch e {
+  holder = @holder(host, group, edit lineage, path) catch e {
     // A path that can't be read mustn't keep a wait going for processes that are all gone.
     if group.is_running().truth is not :never_again { fail e }
     :nobody
@@ -86,14 +84,12 @@ pub fn FileWatch.is_closed(
   edit self,
   host: any Kernel,
   group: Group,
-  edit family: Family,
-  edit strays: Strays,
-  census: read Census?,
+  edit lineage: Lineage,
   path: Str,
 ) -> Reading {
   // Closed takes a file that has been seen, and a sample that missed nobody and found no holder.
   claim if succeeds and result.truth is :yes {
-    @has_existed and missed_nobody(group, census) and all_were_without(group)
+    @has_existed and missed_nobody(group) and all_were_without(group)
   }
 
   claim @has_existed == (old @has_existed or saw_file_at(path))
@@ -108,7 +104,7 @@ pub fn FileWatch.is_closed(
     (result.truth is :never_again) == (group.is_gone() and not @has_existed)
   }
 
-  holder = @holder(host, group, edit family, edit strays, census, path)
+  holder = @holder(host, group, edit lineage, path)
   @is_held(holder, group, path).negated()
 }
 
@@ -156,16 +152,12 @@ fn FileWatch.holder(
   edit self,
   host: any Kernel,
   group: Group,
-  edit family: Family,
-  edit strays: Strays,
-  census: read Census?,
+  edit lineage: Lineage,
   path: Str,
 ) -> Holder {
   claim @has_existed == (old @has_existed or saw_file_at(path))
   claim if last find_file returned some(file) { @followed.has(file.inode) }
-  claim if succeeds and result is :nobody {
-    missed_nobody(group, census) and all_were_without(group)
-  }
+  claim if succeeds and result is :nobody { missed_nobody(group) and all_were_without(group) }
 
   claim if succeeds and group.is_gone() { result is :nobody }
   claim if succeeds and group.members().is_empty() { result is :nobody | :unknown }
@@ -191,9 +183,8 @@ fn FileWatch.holder(
   }
 
   var is_complete = group.is_complete
-  if not members.is_empty() and census is some(taken) {
-    has_caught_up = taken.is_complete
-      and @inspect_newcomers(host, group.root, edit family, edit strays, taken, edit findings)
+  if not members.is_empty() {
+    has_caught_up = @inspect_newcomers(host, group, edit lineage, edit findings)
     is_complete = is_complete and has_caught_up and findings.stray is none
   }
 
@@ -216,16 +207,16 @@ fn FileWatch.holder(
 fn FileWatch.inspect_newcomers(
   self,
   host: any Kernel,
-  root: Status?,
-  edit family: Family,
-  edit strays: Strays,
-  census: Census,
+  group: Group,
+  edit lineage: Lineage,
   edit findings: Findings,
 ) -> Bool {
   claim findings.keeps(old findings)
-  claim if succeeds and result { last Census.catch_up returned true }
+  claim if succeeds and result {
+    group.subject.scope is :process or last Census.catch_up returned true
+  }
 
-  newcomers.follow(host, root, edit family, edit strays, census, newcomer => match newcomer {
+  lineage.visit_newcomers(host, group, newcomer => match newcomer {
     :member(process) => @inspect(host, process, :glance, edit findings)
     :stray(process) => findings.stray = process
   })

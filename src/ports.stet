@@ -3,14 +3,13 @@
 import io
 import ./census { Census }
 import ./condition { Pid, Port, Role }
-import ./family { Family }
 import ./group { Group }
 import ./kernel { Kernel, Naps, OpenSockets, Status }
-import ./newcomers
+import ./lineage { Lineage }
 import ./reading { Reading }
-import ./strays { Strays }
 import ./survey { Survey }
 import ./tcp { Socket }
+import ./family { Family }
 
 // What a check remembers of earlier samples, as one may not have time to look often enough.
 pub type PortWatch {
@@ -52,15 +51,14 @@ fn Doubt.answer(self, group: Group, role: Role) -> Reading {
 }
 
 // One check's part in a sample, which takes one look after another. A look is a call of `sweep` or
-// `follow`, and then one of `weigh`. The check takes back `watch`, `family` and `strays` when it's
+// `follow`, and then one of `weigh`. The check takes back `watch` and `lineage` when it's
 // over.
 pub type Search {
   pub readonly group: Group,
   pub readonly role: Role,
   pub readonly port: Port,
   pub readonly watch: PortWatch,
-  pub readonly family: Family,
-  pub readonly strays: Strays,
+  pub readonly lineage: Lineage,
   pub readonly failure: io.Error? = none,
   doubt: Doubt? = none,
   look: Look? = none,          // One that has yet to be weighed.
@@ -82,16 +80,15 @@ pub type Table = previous | latest
 // Whether the latest look leaves room for another to find more.
 type Ending = open | nothing_to_find | slept_through
 
-// `family` is the one that `group` was found in.
+// `lineage` is the one that `group` was found in.
 pub fn Search.new(
   take group: Group,
   role: Role,
   port: Port,
   take watch: PortWatch,
-  take family: Family,
-  take strays: Strays,
+  take lineage: Lineage,
 ) -> Search {
-  Search { group, role, port, watch, family, strays }
+  Search { group, role, port, watch, lineage }
 }
 
 // Whether the socket was among the descriptors of a process that this sample read.
@@ -224,21 +221,14 @@ pub fn Search.sweep_afresh(edit self) { @watch.clean.sweeps = min(@watch.clean.s
 
 pub fn Search.give_up(edit self, take failure: io.Error) { @failure = failure }
 
-// Reads the members' descriptors, and returns the processes whose tables are needed. `census` is
-// the one that found the group, unless that's a single process.
-pub fn Search.sweep(
-  edit self,
-  host: any Kernel,
-  census: read Census?,
-  effort: Effort,
-) -> List<OpenSockets> {
+// Reads the members' descriptors, and returns the processes whose tables are needed.
+pub fn Search.sweep(edit self, host: any Kernel, effort: Effort) -> List<OpenSockets> {
   // Every member is read, with any that started meanwhile, and nobody else is.
   claim if succeeds {
     @look is some(look)
       and were_held(look.holders)
       and (every member in @group.members() { is_covered(member, look.holders) })
       and (look.doubt is not none
-        or census is none
         or @group.subject.scope is :process
         or last Census.catch_up returned true)
   }
@@ -255,10 +245,7 @@ pub fn Search.sweep(
   }
 
   look.sweep(host, members, if look.is_careful { most_sweeps } else { 1 }, effort.time)
-  if @group.subject.scope is not :process and census is some(taken) {
-    look.inspect_newcomers(host, @group, edit @family, edit @strays, taken)
-  }
-
+  look.inspect_newcomers(host, @group, edit @lineage)
   look.tcp_inodes = none
   processes = replace(edit look.processes, [])
   @look = look
@@ -271,8 +258,7 @@ pub fn Search.follow(edit self, leader: Search) {
   claim identical(@look, leader.look)
 
   @look = leader.look
-  @family = leader.family
-  @strays = leader.strays
+  @lineage = leader.lineage
 }
 
 // Matches the descriptors with a table that was read after them.
@@ -420,27 +406,19 @@ fn Look.inspect(edit self, host: any Kernel, member: Status) {
   @processes.push(open)
 }
 
-fn Look.inspect_newcomers(
-  edit self,
-  host: any Kernel,
-  group: Group,
-  edit family: Family,
-  edit strays: Strays,
-  census: Census,
-) {
+fn Look.inspect_newcomers(edit self, host: any Kernel, group: Group, edit lineage: Lineage) {
   claim @keeps(old self)
-  claim if succeeds and @doubt is none { last Census.catch_up returned true }
+  claim if succeeds and @doubt is none {
+    group.subject.scope is :process or last Census.catch_up returned true
+  }
 
-  has_caught_up = census.is_complete
-    and newcomers.follow(host, group.root, edit family, edit strays, census, newcomer => {
-      match newcomer {
-        :member(process) => {
-          @has_newcomer = true
-          @inspect(host, process)
-        }
-        :stray(process) => @doubt = :stray(process)
-      }
-    })
+  has_caught_up = lineage.visit_newcomers(host, group, newcomer => match newcomer {
+    :member(process) => {
+      @has_newcomer = true
+      @inspect(host, process)
+    }
+    :stray(process) => @doubt = :stray(process)
+  })
 
   if not has_caught_up { @doubt = :incomplete }
 }

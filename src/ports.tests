@@ -7,18 +7,16 @@ import ./fake_kernel {
 import ./progress { Truth }
 import ./searches { Company }
 
-fn tree_of_7(processes: [FakeProcess]) -> Group {
-  still = FakeKernel.new(processes)
-  subject = Subject { scope: :tree, target: :id(7) }
-  child = still.status(8) else panic("it's running")
-  Group { subject, root: still.status(7), descendants: [child], is_complete: true }
-}
-
-// One sample of process 7 and its child 8.
+// One sample of process 7 and its child 8. Only the reads of their sockets take time.
 fn search_for(role: Role, watch: PortWatch, processes: [FakeProcess], lag: Duration) -> Search {
+  still = FakeKernel.new(processes)
+  var lineage = Lineage(7, none), host = FakeKernel.new(processes, lag)
+  host.is_listing_instant = true
+  subject = Subject { scope: :tree, target: :id(7) }
+  group = lineage.find_group(still, subject, still.status(7), Frozen.of(Census(still)))
   var one = [Company {}]
-  one[0].searches[0] = Search(tree_of_7(processes), role, 80, watch, Family(7), Strays(none))
-  searches.run(FakeKernel.new(processes, lag), edit one, none)
+  one[0].searches[0] = Search(group, role, 80, watch, lineage)
+  searches.run(host, edit one)
   one[0].searches[0]
 }
 

@@ -4,9 +4,9 @@ import ./activity { Limits }
 import ./arrivals { Register }
 import ./census { Census }
 import ./condition { Check, Plan, Port, Role, Scope, Target }
-import ./family { Family }
 import ./group { Group }
 import ./kernel { Kernel, Status }
+import ./lineage { Lineage }
 import ./lookup { Found }
 import ./meter { Meter }
 import ./open_file { FileWatch }
@@ -14,7 +14,6 @@ import ./ports { PortWatch, Search }
 import ./progress { Truth }
 import ./reading { Reading }
 import ./searches { Company }
-import ./strays { Strays }
 
 // Port checks with the same ties are searched for together.
 type Ties = alone(Check) | joined_on(pid: Int)
@@ -26,8 +25,7 @@ type Probe {
   ties: Ties,
   found: Found,
   meter: Meter,
-  family: Family,
-  strays: Strays,
+  lineage: Lineage,
   file: FileWatch,
   port: PortWatch,
   last_word: Reading? = none,
@@ -83,8 +81,7 @@ pub fn Sampler.new(
       ties: ties_of(check, root, conjuncts),
       found,
       meter: Meter(limits),
-      family: Family(root),
-      strays: Strays(if found is :running(status) { status } else { none }),
+      lineage: Lineage(root, if found is :running(status) { status } else { none }),
       file: FileWatch(is_two_sided),
       port: PortWatch(is_two_sided),
     }
@@ -126,8 +123,8 @@ pub fn Sampler.read(edit self, host: any Kernel) -> List<Reading> {
   // The roots come first, so that the census has every child that an exited root left behind.
   roots = @probes.map(probe => attempt(() => probe.root(host)))
   needs_census = @probes.any(probe => probe.check.is_on_family())
-  census: Attempt<Census>? = if needs_census {
-    attempt(() => Census.for_sample(host, edit @register))
+  census: Attempt<Frozen<Census>>? = if needs_census {
+    attempt(() => Frozen.of(Census.for_sample(host, edit @register)))
   } else {
     none
   }
@@ -177,7 +174,7 @@ fn Sampler.answers(
   edit self,
   host: any Kernel,
   roots: [Attempt<Status?>],
-  census: Attempt<Census>?,
+  census: Attempt<Frozen<Census>>?,
 ) -> Map<Size, Reading> {
   claim carry_on(@probes, old @probes)
 
@@ -192,7 +189,7 @@ fn Sampler.answers(
   }
 
   var companies = pending.values()
-  searches.run(host, edit companies, if census is some(:ok(taken)) { taken } else { none })
+  searches.run(host, edit companies)
   for company in companies {
     for index, search in company.searches { answers[index] = @probes[index].finish(search) }
   }
@@ -217,65 +214,17 @@ fn Probe.root(self, host: any Kernel) -> Status? {
 }
 
 // A check on a single process has no use for the census, even if another check needed one.
-fn census_for(scope: Scope, census: Attempt<Census>?) -> read Census? {
+fn census_for(scope: Scope, census: Attempt<Frozen<Census>>?) -> Frozen<Census>? {
   if scope is :process { return none }
   some(taken) = census else panic("a census is taken if any check needs one")
   taken.value()
-}
-
-fn Probe.group(edit self, host: any Kernel, root: Status?, census: read Census?) -> Group {
-  claim if succeeds and census is some(taken) {
-    every process in taken.processes {
-      if not process.is_self and (old @family).follows(process, root, taken.processes) {
-        result.descendants.has(process)
-      }
-    }
-  }
-
-  // An orphan that may be the family's is either one of them, or leaves the group incomplete.
-  claim if succeeds and census is some(taken) {
-    every arrival in taken.arrivals {
-      group = arrival.status.group
-      is_in_family_group =
-        root?.group == group or result.descendants.any(member => member.group == group)
-      if (old @strays).suspects(arrival, taken) or (arrival.was_orphan and is_in_family_group) {
-        arrival.status.id == root?.id
-          or result.descendants.any(member => member.id == arrival.status.id)
-          or result.stray is not none
-      }
-    }
-  }
-
-  claim if succeeds and result.stray is not none { not result.is_complete }
-  claim if census is none {
-    succeeds and result.subject == @check.subject and result.root == root and result.is_complete
-  }
-
-  subject = @check.subject
-  taken = census else return Group { subject, root, descendants: [], is_complete: true }
-
-  // This fails for a member that's only hidden, which mustn't be taken for one that has exited.
-  unhidden = @family.absent(taken.processes).filter_map(id => kernel.status_of(host, id))
-  prove every process in unhidden { @family.knows(process.id) }
-  unhidden_strays = @strays.absent(taken.processes).filter_map(id => kernel.status_of(host, id))
-
-  // settle doesn't wait for itself, but it has children if a shell started them and then became it.
-  followed = @family.update(root, taken.processes + unhidden, taken.is_complete)
-  descendants = followed.filter(process => not process.is_self)
-  parents = Set.of(followed.map(process => Int(process.id.pid)))
-  zombies =
-    taken.zombies.filter(zombie => root?.id.pid == zombie.parent or parents.has(zombie.parent))
-  whole_family = if root is some(status) { [status] + descendants } else { descendants }
-  stray = @strays.update(whole_family, taken, unhidden_strays)
-  is_complete = taken.is_complete and stray is none
-  Group { subject, root, descendants, is_complete, zombies, stray }
 }
 
 fn Probe.read(
   edit self,
   host: any Kernel,
   root: Attempt<Status?>,
-  census: Attempt<Census>?,
+  census: Attempt<Frozen<Census>>?,
 ) -> Answer {
   spec scope = old @check.subject.scope
   spec test = old @check.test
@@ -312,7 +261,7 @@ fn Probe.read(
       and root is :ok(status)
       and census is some(:ok(taken)) {
     if any process in taken.processes {
-      not process.is_self and (old @family).follows(process, status, taken.processes)
+      not process.is_self and (old @lineage).family.follows(process, status, taken.processes)
     } {
       (needs_root or not result.says(:never_again)) and not (says_exited and result.says(:yes))
     }
@@ -327,7 +276,7 @@ fn Probe.read(
   }
 
   // Nor is it while a stray lives.
-  claim if last Probe.group returned group and group.stray is not none {
+  claim if last Lineage.find_group returned group and group.stray is not none {
     (not result.says(:yes) or one_is_enough) and not result.says(:never_again)
   }
 
@@ -337,7 +286,7 @@ fn Probe.read(
   // An answer is only put off while there's a member, and the search knows if one may be missing.
   claim if result is :pending(search) {
     not search.group.members().is_empty()
-      and last Probe.group returned group
+      and last Lineage.find_group returned group
       and group == search.group
       and if scope is not :process and census is some(:ok(taken)) and not taken.is_complete {
         not search.group.is_complete
@@ -352,6 +301,7 @@ fn Probe.read(
   }
 
   :ready(found) = answer else return answer
+  @lineage.drop_census()
   :ready(@keep(found.negated_if(@check.is_negated)))
 }
 
@@ -364,8 +314,7 @@ fn Probe.finish(edit self, search: Search) -> Reading {
   claim if result.truth is :yes and is_drained != @check.is_negated { search.group.is_complete }
 
   @port = search.watch
-  @family = search.family
-  @strays = search.strays
+  @lineage = search.lineage
   @port_answer(search).negated_if(@check.is_negated)
 }
 
@@ -380,8 +329,6 @@ fn Probe.keep(edit self, take answer: Reading) -> Reading {
   answer
 }
 
-// A sample that fails still takes in the new members and strays that it listed, as they may be
-// orphans by the time that one succeeds.
 fn Probe.keep_following(edit self, root: Attempt<Status?>, census: Census) {
   if @check.subject.scope is :process { return }
 
@@ -392,13 +339,7 @@ fn Probe.keep_following(edit self, root: Attempt<Status?>, census: Census) {
     (:failed(_), _) => none
   }
 
-  var members = List<Status>()
-  for process in census.processes {
-    is_member = process.id == status?.id or @family.admit(status, process)
-    if is_member and not process.is_self { members.push(process) }
-  }
-
-  _ = @strays.take_in(members, census)
+  @lineage.keep_following(status, census)
 }
 
 // Answers the check's test, apart from any `not`.
@@ -406,7 +347,7 @@ fn Probe.answer(
   edit self,
   host: any Kernel,
   root: Attempt<Status?>,
-  census: Attempt<Census>?,
+  census: Attempt<Frozen<Census>>?,
 ) -> Answer {
   // The name may be mistyped, so nothing more is assumed about it than that it isn't running.
   if @found is :unknown_name and not @check.says_exited() {
@@ -424,24 +365,23 @@ fn Probe.answer(
     return :ready(final)
   }
 
-  taken = census_for(@check.subject.scope, census)
-  group = @group(host, status, taken)
+  group =
+    @lineage.find_group(host, @check.subject, status, census_for(@check.subject.scope, census))
   :ready(match @check.test {
     :running => group.is_running()
     :exited => group.has_exited()
     :quiet => @meter.is_quiet(host, group)
     :busy => @meter.is_busy(host, group)
-    :opened(path) => @file.is_opened(host, group, edit @family, edit @strays, taken, path)
+    :opened(path) => @file.is_opened(host, group, edit @lineage, path)
     // Unlike `is_closed`, this rules `not closed` out even if the path can't be read.
-    :closed(path) if @is_two_sided =>
-      @file.is_opened(host, group, edit @family, edit @strays, taken, path).negated()
-    :closed(path) => @file.is_closed(host, group, edit @family, edit @strays, taken, path)
+    :closed(path) if @is_two_sided => @file.is_opened(host, group, edit @lineage, path).negated()
+    :closed(path) => @file.is_closed(host, group, edit @lineage, path)
     :on_port(role, port) => return @search(group, role, port)
     :drained(port) => return @search(group, :serving, port)
   })
 }
 
 fn Probe.search(self, group: Group, role: Role, port: Port) -> Answer {
-  search = Search(group, role, port, @port, @family, @strays)
+  search = Search(group, role, port, @port, @lineage)
   if group.members().is_empty() { :ready(@port_answer(search)) } else { :pending(search) }
 }

@@ -140,7 +140,8 @@ test "a family is all that's below its root but settle, wherever that is" (paren
   host = FakeKernel.new(processes)
   var sampler = sampler_for(plan_of("children of {root} running"), host)
   edit probe = sampler.probes[0]
-  found = probe.group(host, probe.root(host), Census(host)).members()
+  census = Frozen.of(Census(host))
+  found = probe.lineage.find_group(host, probe.check.subject, probe.root(host), census).members()
   expect found.map(member => member.id.pid).sorted() == below.filter(pid => pid != own_pid).sorted()
 }
 

@@ -1,5 +1,4 @@
 // Takes the looks that a sample's port checks need.
-import ./census { Census }
 import ./kernel { Kernel, OpenSockets }
 import ./ports { Effort, Search, Table }
 import ./tcp { Socket }
@@ -21,8 +20,8 @@ const sweep_patience = 10ms
 type Tables = Map<List<Int>, Frozen<List<Socket>>>
 
 // All the companies take each look at once, and share its time and its tables, so that a sample
-// takes little longer for many checks than for one. `census` is the sample's, if it has one.
-pub fn run(host: any Kernel, edit companies: [Company], census: read Census?) {
+// takes little longer for many checks than for one.
+pub fn run(host: any Kernel, edit companies: [Company]) {
   began = Clock.monotonic()
   var looks = 0
   loop {
@@ -36,7 +35,7 @@ pub fn run(host: any Kernel, edit companies: [Company], census: read Census?) {
     careful = due.count(at => companies[at].needs_care())
     var swept = Map<Size, List<OpenSockets>>(), tables = Tables()
     for at in due {
-      swept[at] = companies[at].sweep(host, census, sweep_patience / max(careful, 1))
+      swept[at] = companies[at].sweep(host, sweep_patience / max(careful, 1))
     }
 
     for at, processes in swept { companies[at].weigh(host, processes, edit tables) }
@@ -70,12 +69,7 @@ fn Company.needs_care(self) -> Bool { @searches.any((_, search) => search.needs_
 
 // Returns the processes whose tables are needed. Each group is read just once, or one check could
 // find a socket that's newer than those which another went by.
-fn Company.sweep(
-  edit self,
-  host: any Kernel,
-  census: read Census?,
-  time: Duration,
-) -> List<OpenSockets> {
+fn Company.sweep(edit self, host: any Kernel, time: Duration) -> List<OpenSockets> {
   seeks_parcels = @searches.any((_, search) => search.seeks_parcels())
   effort = Effort { is_careful: @needs_care(), seeks_parcels, time }
   var processes = List<OpenSockets>(), leaders = List<Search>()
@@ -86,7 +80,7 @@ fn Company.sweep(
       continue
     }
 
-    processes.append(search.sweep(host, census, effort) catch e {
+    processes.append(search.sweep(host, effort) catch e {
       search.give_up(e)
       continue
     })
