@@ -28,15 +28,25 @@ type Probe {
   lineage: Lineage,
   file: FileWatch,
   port: PortWatch,
+}
+  claim if @check.is_negated { @is_two_sided }
+
+// Where one of the plan's checks gets its answers. A check and the same check with `not` share a
+// probe, as a process may change between two readings. It's made for whichever of them comes first.
+type Entry {
+  check: Check,
+  probe: Size,
+  is_reversed: Bool,  // It's the other of the two.
   last_word: Reading? = none,
 }
   claim if @last_word is some(final) { final.truth is :never_again }
-  claim if @check.is_negated { @is_two_sided }
 
-pub type Sampler { probes: List<Probe>, register: Register }
-  claim every one in @probes {
-    every other in @probes {
-      if are_opposed(one.check, other.check) { one.is_two_sided }
+pub type Sampler { entries: List<Entry>, probes: List<Probe>, register: Register }
+  claim every one in @entries {
+    every other in @entries {
+      if are_opposed(one.check, other.check) {
+        one.probe == other.probe and one.is_reversed != other.is_reversed
+      }
     }
   }
 
@@ -45,12 +55,12 @@ pub spec fn are_opposed(one: Check, other: Check) -> Bool {
   one.subject == other.subject and one.test == other.test and one.is_negated != other.is_negated
 }
 
-pub spec fn Sampler.checks(self) -> [Check] { @probes.map(probe => probe.check) }
+pub spec fn Sampler.checks(self) -> [Check] { @entries.map(entry => entry.check) }
 
 // For each check, whether a sample has said that it can never hold again.
-pub spec fn Sampler.ruled_out(self) -> [Bool] { @probes.map(probe => probe.last_word is not none) }
+pub spec fn Sampler.ruled_out(self) -> [Bool] { @entries.map(entry => entry.last_word is not none) }
 
-pub fn Sampler.ruled_out_count(self) -> Int { @probes.count(probe => probe.last_word is not none) }
+pub fn Sampler.ruled_out_count(self) -> Int { @entries.count(entry => entry.last_word is not none) }
 
 type Attempt<T> = ok(T) | failed(io.Error)
 
@@ -68,26 +78,32 @@ pub fn Sampler.new(
 ) -> Sampler {
   claim result.checks() == plan.checks
 
-  checks = plan.checks
   conjuncts = plan.conjuncts()
-  denied = Set.of(checks.filter(check => check.is_negated).map(check => check.without_not()))
-  probes = checks.map(check => {
-    found = targets.get(check.subject.target) else panic("every check's target was looked up")
-    is_two_sided = check.is_negated or denied.has(check)
-    root = root_pid(check.subject.target, found)
-    Probe {
-      check,
-      is_two_sided,
-      ties: ties_of(check, root, conjuncts),
-      found,
-      meter: Meter(limits),
-      lineage: Lineage(root, if found is :running(status) { status } else { none }),
-      file: FileWatch(is_two_sided),
-      port: PortWatch(is_two_sided),
+  denied = Set.of(plan.checks.filter(check => check.is_negated).map(check => check.without_not()))
+  var entries = List<Entry>(), probes = List<Probe>(), positions = Map<Check, Size>()
+  for check in plan.checks {
+    at = positions.get_or_insert(check.without_not(), probes.size)
+    if at == probes.size {
+      found = targets.get(check.subject.target) else panic("every check's target was looked up")
+      is_two_sided = check.is_negated or denied.has(check)
+      root = root_pid(check.subject.target, found)
+      probes.push(Probe {
+        check,
+        is_two_sided,
+        ties: ties_of(check, root, conjuncts),
+        found,
+        meter: Meter(limits),
+        lineage: Lineage(root, if found is :running(status) { status } else { none }),
+        file: FileWatch(is_two_sided),
+        port: PortWatch(is_two_sided),
+      })
     }
-  })
 
-  Sampler { probes, register }
+    is_reversed = check.is_negated != probes[at].check.is_negated
+    entries.push(Entry { check, probe: at, is_reversed })
+  }
+
+  Sampler { entries, probes, register }
 }
 
 fn ties_of(check: Check, root: Int?, conjuncts: Set<Check>) -> Ties {
@@ -120,6 +136,26 @@ pub fn Sampler.read(edit self, host: any Kernel) -> List<Reading> {
     }
   }
 
+  answers = @read_probes(host)
+  var readings = List<Reading>()
+  for edit entry in @entries { readings.push(entry.answer(answers[entry.probe])) }
+  readings
+}
+
+// Goes by its probe's answer, unless an earlier one ruled the check out.
+fn Entry.answer(edit self, probed: Reading) -> Reading {
+  // Waits are given up on the strength of `:never_again`, so it's never taken back.
+  claim (@last_word is not none) == (result.truth is :never_again)
+  claim if old @last_word is not none { result.truth is :never_again }
+
+  if @last_word is some(final) { return final }
+  answer = probed.negated_if(@is_reversed)
+  if answer.truth is :never_again { @last_word = answer }
+  answer
+}
+
+// Has an answer for each probe's position. A probe rests once its own check is ruled out.
+fn Sampler.read_probes(edit self, host: any Kernel) -> Map<Size, Reading> {
   // The roots come first, so that the census has every child that an exited root left behind.
   roots = @probes.map(probe => attempt(() => probe.root(host)))
   needs_census = @probes.any(probe => probe.check.is_on_family())
@@ -129,62 +165,20 @@ pub fn Sampler.read(edit self, host: any Kernel) -> List<Reading> {
     none
   }
 
-  answers = @answers(host, roots, census)
-
-  // A check and its negation share one reading, as a process may change between two.
-  var readings = List<Reading>(), shared = Map<Check, Reading>()
-  for index, edit probe in @probes {
-    invariant readings.size == index
-    invariant every at, earlier in readings {
-      check = (old @probes)[at].check
-      if (old @probes)[at].is_two_sided and earlier.truth is :yes {
-        shared.get(check.without_not()) is some(first)
-          and (if check.is_negated { first.opposite } else { first.truth }) is :yes
-      }
+  var answers = Map<Size, Reading>(), pending = Map<Ties, Company>()
+  for entry in @entries {
+    if entry.is_reversed { continue }
+    at = entry.probe
+    edit probe = @probes[at]
+    answer: Answer = if entry.last_word is some(final) {
+      :ready(final)
+    } else {
+      probe.read(host, roots[at], census)
     }
 
-    is_negated = probe.check.is_negated
-    if probe.is_two_sided and shared.get(probe.check.without_not()) is some(first) {
-      readings.push(probe.keep(first.negated_if(is_negated)))
-      continue
-    }
-
-    answer = probe.keep(answers[index])
-    if probe.is_two_sided {
-      shared[probe.check.without_not()] = answer.negated_if(is_negated)
-    }
-
-    readings.push(answer)
-  }
-
-  readings
-}
-
-// Whether they're for the same checks as before, and any that was ruled out still is.
-spec fn carry_on(probes: [Probe], before: [Probe]) -> Bool {
-  probes.size == before.size and every index, was in before {
-    probes[index].check == was.check
-      and probes[index].is_two_sided == was.is_two_sided
-      and (was.last_word is none or probes[index].last_word is not none)
-  }
-}
-
-// Has an answer for each probe's position, unless an earlier one is the same check but for a `not`.
-fn Sampler.answers(
-  edit self,
-  host: any Kernel,
-  roots: [Attempt<Status?>],
-  census: Attempt<Frozen<Census>>?,
-) -> Map<Size, Reading> {
-  claim carry_on(@probes, old @probes)
-
-  var answers = Map<Size, Reading>(), asked = Set<Check>()
-  var pending = Map<Ties, Company>()
-  for index, edit probe in @probes {
-    if probe.is_two_sided and not asked.add(probe.check.without_not()) { continue }
-    match probe.read(host, roots[index], census) {
-      :ready(answer) => answers[index] = answer
-      :pending(search) => pending.get_or_insert(probe.ties, Company {}).searches[index] = search
+    match take answer {
+      :ready(found) => answers[at] = found
+      :pending(search) => pending.get_or_insert(probe.ties, Company {}).searches[at] = search
     }
   }
 
@@ -228,7 +222,7 @@ fn Probe.read(
 ) -> Answer {
   spec scope = old @check.subject.scope
   spec test = old @check.test
-  spec is_open = old @last_word is none and old @found is not :unknown_name
+  spec is_known = old @found is not :unknown_name
   spec is_unread = root is :failed(_) or (scope is not :process and census is some(:failed(_)))
   spec is_negated = old @check.is_negated
   spec says_exited = if is_negated { test is :running } else { test is :exited }
@@ -237,26 +231,24 @@ fn Probe.read(
   spec is_quiet_tree = scope is :tree and test is :quiet and not is_negated
   spec needs_root = (scope is :process and needs_member) or is_quiet_tree
 
-  // Waits are given up on the strength of `:never_again`, so it's never taken back.
-  claim (@last_word is not none) == result.says(:never_again)
-  claim if old @last_word is not none { result.says(:never_again) }
-
   // A process that has exited is never quiet, nor is its tree, and it will do nothing more.
   claim if needs_root and root is :ok(none) { result.says(:never_again) }
 
   // Otherwise what can't be read is missing, and the next sample has none to be compared with.
-  claim if is_open and is_unread and not (scope is :tree and test is :quiet and root is :ok(none)) {
+  claim if is_known
+      and is_unread
+      and not (scope is :tree and test is :quiet and root is :ok(none)) {
     result.says(:missing) and @meter.is_blank()
   }
 
   // While the root lives, neither it nor its tree has exited, and nothing is ruled out.
-  claim if is_open and root is :ok(some(_)) {
+  claim if is_known and root is :ok(some(_)) {
     not result.says(:never_again)
       and not (says_exited and scope is not :children and result.says(:yes))
   }
 
   // While a followed member lives, its family hasn't exited, and isn't ruled out as if it had.
-  claim if is_open
+  claim if is_known
       and scope is not :process
       and root is :ok(status)
       and census is some(:ok(taken)) {
@@ -268,7 +260,7 @@ fn Probe.read(
   }
 
   // If the census may have missed a member, the family isn't gone, quiet or done with a file.
-  claim if is_open
+  claim if is_known
       and scope is not :process
       and census is some(:ok(taken))
       and not taken.is_complete {
@@ -293,7 +285,6 @@ fn Probe.read(
       }
   }
 
-  if @last_word is some(final) { return :ready(final) }
   answer = @answer(host, root, census) catch e {
     @meter.forget()
     if census is some(:ok(taken)) { @keep_following(root, taken) }
@@ -302,7 +293,7 @@ fn Probe.read(
 
   :ready(found) = answer else return answer
   @lineage.drop_census()
-  :ready(@keep(found.negated_if(@check.is_negated)))
+  :ready(found.negated_if(@check.is_negated))
 }
 
 // Gives the answer that `read` put off.
@@ -320,13 +311,6 @@ fn Probe.finish(edit self, search: Search) -> Reading {
 
 fn Probe.port_answer(self, search: Search) -> Reading {
   if @check.test is :drained(_) { search.is_drained() } else { search.has_role() }
-}
-
-// Returns the answer, unless an earlier one ruled the check out.
-fn Probe.keep(edit self, take answer: Reading) -> Reading {
-  if @last_word is some(final) { return final }
-  if answer.truth is :never_again { @last_word = answer }
-  answer
 }
 
 fn Probe.keep_following(edit self, root: Attempt<Status?>, census: Census) {
