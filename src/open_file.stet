@@ -8,15 +8,14 @@ import ./lineage { Lineage }
 import ./reading { Reading }
 
 pub type FileWatch {
-  is_two_sided: Bool,  // A check with `not` goes by its readings.
   has_existed: Bool = false,
   followed: Map<Inode, File> = Map(),  // As the previous sample saw them.
 }
 
-pub fn FileWatch.new(is_two_sided: Bool = false) -> FileWatch {
+pub fn FileWatch.new() -> FileWatch {
   claim not result.has_existed
 
-  FileWatch { is_two_sided }
+  FileWatch {}
 }
 
 spec fn saw_file_at(path: Str) -> Bool {
@@ -50,13 +49,15 @@ spec fn all_were_without(group: Group) -> Bool {
       and every member in group.members() { was_without(member, file) })
 }
 
-// `lineage` is the one that found `group`.
+// `lineage` is the one that found `group`. `is_two_sided` says that a check with `not` goes by the
+// reading.
 pub fn FileWatch.is_opened(
   edit self,
   host: any Kernel,
   group: Group,
   edit lineage: Lineage,
   path: Str,
+  is_two_sided: Bool,
 ) -> Reading {
   claim if succeeds and result.truth is :yes { not group.members().is_empty() }
   claim if succeeds { (result.truth is :never_again) == group.is_gone() }
@@ -65,12 +66,12 @@ pub fn FileWatch.is_opened(
   // `not opened` takes all that `closed` does, and is only ruled out as that is.
   claim if succeeds and result.opposite is :yes { group.is_complete }
   claim if succeeds and result.opposite is :never_again { group.is_gone() and not @has_existed }
-  claim if succeeds and @is_two_sided and result.opposite is :yes {
+  claim if succeeds and is_two_sided and result.opposite is :yes {
     @has_existed and (group.is_gone() or (missed_nobody(group) and all_were_without(group)))
   }
 
   // With no members, only `not opened` needs to know whether the file is there.
-  if group.members().is_empty() and not @is_two_sided { return group.nobody_left() }
+  if group.members().is_empty() and not is_two_sided { return group.nobody_left() }
   holder = @holder(host, group, edit lineage, path) catch e {
     // A path that can't be read mustn't keep a wait going for processes that are all gone.
     if group.is_running().truth is not :never_again { fail e }

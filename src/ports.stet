@@ -13,7 +13,6 @@ import ./family { Family }
 
 // What a check remembers of earlier samples, as one may not have time to look often enough.
 pub type PortWatch {
-  is_two_sided: Bool,         // A check with `not` goes by its readings.
   has_churned: Bool = false,  // The members' descriptors have come and gone unidentified.
   clean: Streak = Streak {},
 }
@@ -21,10 +20,7 @@ pub type PortWatch {
 // How much has been read since the last sign that a member had the role.
 data Streak { looks: Int = 0, sweeps: Int = 0 }
 
-pub fn PortWatch.new(is_two_sided: Bool = false) -> PortWatch { PortWatch { is_two_sided } }
-
-// Whether overlooking a socket could release a script, and not just hold it up.
-fn PortWatch.must_be_sure(self, role: Role) -> Bool { role is :serving or @is_two_sided }
+pub fn PortWatch.new() -> PortWatch { PortWatch {} }
 
 // Why the members may have more sockets than a survey shows.
 type Doubt =
@@ -57,6 +53,7 @@ pub type Search {
   pub readonly group: Group,
   pub readonly role: Role,
   pub readonly port: Port,
+  must_be_sure: Bool,  // Overlooking a socket could release a script, and not just hold it up.
   pub readonly watch: PortWatch,
   pub readonly lineage: Lineage,
   pub readonly failure: io.Error? = none,
@@ -85,10 +82,11 @@ pub fn Search.new(
   take group: Group,
   role: Role,
   port: Port,
+  is_two_sided: Bool,
   take watch: PortWatch,
   take lineage: Lineage,
 ) -> Search {
-  Search { group, role, port, watch, lineage }
+  Search { group, role, port, must_be_sure: role is :serving or is_two_sided, watch, lineage }
 }
 
 // Whether the socket was among the descriptors of a process that this sample read.
@@ -197,7 +195,7 @@ pub fn Search.needs_care(self) -> Bool {
   @sighting is none and @survey.anyone_has_or_listens_for(@role, @port)
 }
 
-pub fn Search.seeks_parcels(self) -> Bool { @needs_care() and @watch.must_be_sure(@role) }
+pub fn Search.seeks_parcels(self) -> Bool { @needs_care() and @must_be_sure }
 
 // How a look reads the descriptors. A careful one may keep at it for `time`.
 pub data Effort { is_careful: Bool, seeks_parcels: Bool, time: Duration }
@@ -300,7 +298,7 @@ pub fn Search.weigh(edit self, host: any Kernel, take sockets: Frozen<List<Socke
     return
   }
 
-  if look.has_parcel and @watch.must_be_sure(@role) and @survey.anyone_has_now(@role, @port) {
+  if look.has_parcel and @must_be_sure and @survey.anyone_has_now(@role, @port) {
     @suspect(:parcel)
   }
 
@@ -314,7 +312,7 @@ pub fn Search.weigh(edit self, host: any Kernel, take sockets: Frozen<List<Socke
   has_traffic = match @role {
     :listening => false
     :serving => @survey.has_traffic(earlier, @port)
-    :connected => @watch.is_two_sided and has_unidentified and @survey.has_new_call(earlier, @port)
+    :connected => @must_be_sure and has_unidentified and @survey.has_new_call(earlier, @port)
   }
 
   if has_traffic { @suspect(:traffic) }
@@ -334,7 +332,7 @@ fn Search.has_nothing_to_find(self) -> Bool {
 // unbroken run of connections, each briefer than a read of the table, escapes one look in three.
 // One that keeps moving is in the table, but can escape most sweeps, and so pass for a stranger's.
 fn Search.owes_looks(self) -> Bool {
-  if not @watch.must_be_sure(@role) { return false }
+  if not @must_be_sure { return false }
   (has_churned, clean) = (@watch.has_churned, @watch.clean)
   sweeps_needed = if has_churned { 2 * most_sweeps } else { most_sweeps / 2 }
   (has_churned and clean.looks < most_looks and @survey.could_have_briefly(@role, @port))

@@ -8,20 +8,20 @@ import ./progress { Truth }
 import ./searches { Company }
 
 // One sample of process 7 and its child 8. Only the reads of their sockets take time.
-fn search_for(role: Role, watch: PortWatch, processes: [FakeProcess], lag: Duration) -> Search {
+fn search_for(role: Role, is_two_sided: Bool, processes: [FakeProcess], lag: Duration) -> Search {
   still = FakeKernel.new(processes)
   var lineage = Lineage(7, none), host = FakeKernel.new(processes, lag)
   host.is_listing_instant = true
   subject = Subject { scope: :tree, target: :id(7) }
   group = lineage.find_group(still, subject, still.status(7), Frozen.of(Census(still)))
   var one = [Company {}]
-  one[0].searches[0] = Search(group, role, 80, watch, lineage)
+  one[0].searches[0] = Search(group, role, 80, is_two_sided, PortWatch(), lineage)
   searches.run(host, edit one)
   one[0].searches[0]
 }
 
 fn drained(processes: [FakeProcess], lag: Duration = 1ms) -> Truth {
-  search_for(:serving, PortWatch(), processes, lag).is_drained().truth
+  search_for(:serving, false, processes, lag).is_drained().truth
 }
 
 fn pair() -> List<FakeProcess> { [FakeProcess { pid: 7 }, FakeProcess { pid: 8, parent: 7 }] }
@@ -116,7 +116,7 @@ test "a connection that has been sent to a member holds up its own port alone" {
 
 // One sample of `tree of 7 not ROLE 80`.
 fn lacks(role: Role, processes: [FakeProcess], lag: Duration = 1ms) -> Truth {
-  search_for(role, PortWatch(is_two_sided: true), processes, lag).has_role().opposite
+  search_for(role, true, processes, lag).has_role().opposite
 }
 
 test "a role isn't lost while its socket is passed in step with a sample's reads" {

@@ -1,8 +1,9 @@
 // However a family's handovers fall among a sample's reads, its end is told after it has come, and
 // soon after.
-import ./condition { Pid }
+import ./condition { Pid, Subject }
 import ./fake_kernel { FakeKernel, FakeProcess, during, hold, own_pid, pid_limit, socket }
 import ./fake_wait { plan_of, run_on, sampler_for }
+import ./lineage { Lineage }
 import ./progress { Verdict }
 import ./waiting { Schedule }
 
@@ -138,10 +139,9 @@ test "a family is all that's below its root but settle, wherever that is" (paren
   }
 
   host = FakeKernel.new(processes)
-  var sampler = sampler_for(plan_of("children of {root} running"), host)
-  edit probe = sampler.probes[0]
-  census = Frozen.of(Census(host))
-  found = probe.lineage.find_group(host, probe.check.subject, probe.root(host), census).members()
+  subject = Subject { scope: :children, target: :id(root) }
+  var lineage = Lineage(root, host.status(root))
+  found = lineage.find_group(host, subject, host.status(root), Frozen.of(Census(host))).members()
   expect found.map(member => member.id.pid).sorted() == below.filter(pid => pid != own_pid).sorted()
 }
 
