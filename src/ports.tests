@@ -1,27 +1,33 @@
 // However a connection's moves fall among a sample's reads, its port isn't drained. Nor does a
 // socket that moves meet a check with `not`.
-import ./condition { Subject }
+import ./activity { Limits }
+import ./census { Census }
 import ./fake_kernel {
   FakeKernel, FakeProcess, HeldSocket, brief_connections, during, hold, socket, socket_for,
 }
+import ./fake_wait { plan_of }
+import ./probe { Probe }
 import ./progress { Truth }
-import ./searches { Company }
+import ./searches
 
-// One sample of process 7 and its child 8. Only the reads of their sockets take time.
-fn search_for(role: Role, is_two_sided: Bool, processes: [FakeProcess], lag: Duration) -> Search {
+// One sample of `tree of 7 TEST 80`, where 7 has the child 8. Only the reads of sockets take time.
+fn truth_of(test: Str, processes: [FakeProcess], lag: Duration) -> Truth {
   still = FakeKernel.new(processes)
-  var lineage = Lineage(7, none), host = FakeKernel.new(processes, lag)
+  var host = FakeKernel.new(processes, lag)
   host.is_listing_instant = true
-  subject = Subject { scope: :tree, target: :id(7) }
-  group = lineage.find_group(still, subject, still.status(7), Frozen.of(Census(still)))
-  var one = [Company {}]
-  one[0].searches[0] = Search(group, role, 80, is_two_sided, PortWatch(), lineage)
-  searches.run(host, edit one)
-  one[0].searches[0]
+  check = plan_of("tree of 7 {test} 80").checks[0]
+  root = still.status(7) else panic("it's running")
+  var probes = [
+    Probe(check, :running(root), Limits {}, is_two_sided: check.is_negated, is_joined: false),
+  ]
+  :pending(search) = probes[0].read(still, :ok(root), :ok(Frozen.of(Census(still))))
+    else panic("there are members to read")
+  var pending = Map<Size, Search>.of_pairs([(0, search)])
+  searches.run(host, edit probes, edit pending)[0].truth
 }
 
 fn drained(processes: [FakeProcess], lag: Duration = 1ms) -> Truth {
-  search_for(:serving, false, processes, lag).is_drained().truth
+  truth_of("drained", processes, lag)
 }
 
 fn pair() -> List<FakeProcess> { [FakeProcess { pid: 7 }, FakeProcess { pid: 8, parent: 7 }] }
@@ -114,9 +120,8 @@ test "a connection that has been sent to a member holds up its own port alone" {
     == if port == 80 and processes[receiver].pid != 9 { :missing } else { :yes }
 }
 
-// One sample of `tree of 7 not ROLE 80`.
 fn lacks(role: Role, processes: [FakeProcess], lag: Duration = 1ms) -> Truth {
-  search_for(role, true, processes, lag).has_role().opposite
+  truth_of("not {role.name}", processes, lag)
 }
 
 test "a role isn't lost while its socket is passed in step with a sample's reads" {

@@ -22,7 +22,7 @@ pub type Probe {
   pub readonly ties: Ties,
   is_two_sided: Bool,  // The plan has this check with `not`, and perhaps without it too.
   found: Found,
-  lineage: Lineage,
+  pub lineage: Lineage,
   memory: Memory,
 }
   claim if @check.is_negated { @is_two_sided }
@@ -77,8 +77,8 @@ fn Memory.as_file(self) -> edit FileWatch {
   if edit self is :file(kept) { kept } else { panic("only a file check watches a file") }
 }
 
-fn Memory.as_port(self) -> edit PortWatch {
-  if edit self is :port(kept) { kept } else { panic("only a port check watches a port") }
+pub fn Probe.port_watch(self) -> edit PortWatch {
+  if edit @memory is :port(kept) { kept } else { panic("only a port check watches a port") }
 }
 
 pub fn attempt<T: Owned>(work: fn() -> T fails io.Error) -> Attempt<T> {
@@ -187,20 +187,19 @@ pub fn Probe.read(
 }
 
 // Gives the answer that `read` put off.
-pub fn Probe.finish(edit self, search: Search) -> Reading {
-  spec is_drained = old @check.test is :drained(_)
+pub fn Probe.finish(self, search: Search) -> Reading {
+  spec is_drained = @check.test is :drained(_)
 
   // While a member lives nothing is ruled out, and if one may be missing, only a socket can pass.
   claim if not search.group.members().is_empty() { result.truth is not :never_again }
   claim if result.truth is :yes and is_drained != @check.is_negated { search.group.is_complete }
 
-  @memory.as_port() = search.watch
-  @lineage = search.lineage
   @port_answer(search).negated_if(@check.is_negated)
 }
 
 fn Probe.port_answer(self, search: Search) -> Reading {
-  if @check.test is :drained(_) { search.is_drained() } else { search.has_role() }
+  watch = @port_watch()
+  if @check.test is :drained(_) { search.is_drained(watch) } else { search.has_role(watch) }
 }
 
 fn Probe.keep_following(edit self, root: Attempt<Status?>, census: Census) {
@@ -257,6 +256,6 @@ fn Probe.answer(
 }
 
 fn Probe.search(self, group: Group, role: Role, port: Port) -> Answer {
-  search = Search(group, role, port, @is_two_sided, @memory.as_port(), @lineage)
+  search = Search(group, role, port, @is_two_sided)
   if group.members().is_empty() { :ready(@port_answer(search)) } else { :pending(search) }
 }

@@ -5,9 +5,10 @@ import ./census { Census }
 import ./condition { Check, Plan, Target }
 import ./kernel { Kernel }
 import ./lookup { Found }
-import ./probe { Answer, Attempt, Probe, Ties, attempt }
+import ./ports { Search }
+import ./probe { Answer, Attempt, Probe, attempt }
 import ./reading { Reading }
-import ./searches { Company }
+import ./searches
 
 // Where one of the plan's checks gets its answers. A check and the same check with `not` share a
 // probe, as a process may change between two readings. It's made for whichever of them comes first.
@@ -114,28 +115,22 @@ fn Sampler.read_probes(edit self, host: any Kernel) -> Map<Size, Reading> {
     none
   }
 
-  var answers = Map<Size, Reading>(), pending = Map<Ties, Company>()
+  var answers = Map<Size, Reading>(), pending = Map<Size, Search>()
   for entry in @entries {
     if entry.is_reversed { continue }
     at = entry.probe
-    edit probe = @probes[at]
     answer: Answer = if entry.last_word is some(final) {
       :ready(final)
     } else {
-      probe.read(host, roots[at], census)
+      @probes[at].read(host, roots[at], census)
     }
 
     match take answer {
       :ready(found) => answers[at] = found
-      :pending(search) => pending.get_or_insert(probe.ties, Company {}).searches[at] = search
+      :pending(search) => pending[at] = search
     }
   }
 
-  var companies = pending.values()
-  searches.run(host, edit companies)
-  for company in companies {
-    for index, search in company.searches { answers[index] = @probes[index].finish(search) }
-  }
-
+  for at, answer in searches.run(host, edit @probes, edit pending) { answers[at] = answer }
   answers
 }

@@ -1,12 +1,18 @@
 // Takes the looks that a sample's port checks need.
 import ./kernel { Kernel, OpenSockets }
-import ./ports { Effort, Search, Table }
+import ./look { Effort, Look }
+import ./ports { Search, Table }
+import ./probe { Probe }
+import ./reading { Reading }
 import ./tcp { Socket }
 
-// The searches for checks on one process that `and` joins, by their positions in the plan. Most
-// have just one. They take the same looks, and stop together, since the process could move from a
-// port that's still to be looked at to one that has been.
-pub data Company { searches: Map<Size, Search> = Map() }
+// The sample's searches, by the positions of their probes.
+type Searches = Map<Size, Search>
+
+// The positions of the checks on one process that `and` joins. Most companies have just one. They
+// take the same looks, and stop together, since the process could move from a port that's still to
+// be looked at to one that has been.
+data Company { positions: List<Size> }
 
 // How often, and for how long, to look for a moment when all the roles that were seen are had at
 // once.
@@ -16,97 +22,136 @@ const patience = 250ms
 // How long one look may keep reading descriptors, among all the companies that are being careful.
 const sweep_patience = 10ms
 
-// The tables that one look has read, by the network namespaces that they're for.
+// The tables that one round has read, by the network namespaces that they're for.
 type Tables = Map<List<Int>, Frozen<List<Socket>>>
 
-// All the companies take each look at once, and share its time and its tables, so that a sample
-// takes little longer for many checks than for one.
-pub fn run(host: any Kernel, edit companies: [Company]) {
+// Returns the answer that each of these searches' probes put off.
+pub fn run(host: any Kernel, edit probes: [Probe], edit searches: Searches) -> Map<Size, Reading> {
+  companies =
+    searches.keys().group_by(at => probes[at].ties).map((_, positions) => Company { positions })
   began = Clock.monotonic()
-  var looks = 0
+  var due = copy companies, looks = 0
   loop {
     elapsed = Clock.monotonic() - began
-    var due = List<Size>()
-    for at, company in companies {
-      if not company.has_looked_enough(looks, elapsed) { due.push(at) }
-    }
-
+    due.retain(company => not company.has_looked_enough(probes, searches, looks, elapsed))
     if due.is_empty() { break }
-    careful = due.count(at => companies[at].needs_care())
-    var swept = Map<Size, List<OpenSockets>>(), tables = Tables()
-    for at in due {
-      swept[at] = companies[at].sweep(host, sweep_patience / max(careful, 1))
-    }
-
-    for at, processes in swept { companies[at].weigh(host, processes, edit tables) }
+    take_round(host, due, edit probes, edit searches)
     looks += 1
   }
 
-  for edit company in companies { company.conclude() }
+  var answers = Map<Size, Reading>()
+  for company in companies {
+    is_agreed = company.agrees(searches)
+    for at in company.positions {
+      if not is_agreed { searches[at].trust_only_latest() }
+      answers[at] = probes[at].finish(searches[at])
+    }
+  }
+
+  answers
 }
 
-fn table_for(
-  host: any Kernel,
-  processes: [OpenSockets],
-  edit tables: Tables,
-) -> Frozen<List<Socket>> {
-  networks = Set.of(processes.filter_map(process => process.network)).keys().sorted()
-  if not tables.has(networks) { tables[networks] = Frozen.of(host.tcp_sockets(processes)) }
-  tables[networks]
-}
-
-fn Company.has_looked_enough(self, looks: Int, elapsed: Duration) -> Bool {
-  @searches.all((_, search) => search.has_looked_enough(elapsed))
-    and (@agrees() or looks >= most_looks or elapsed > patience)
+fn Company.has_looked_enough(
+  self,
+  probes: [Probe],
+  searches: Searches,
+  looks: Int,
+  elapsed: Duration,
+) -> Bool {
+  @positions.all(at => searches[at].has_looked_enough(probes[at].port_watch(), elapsed))
+    and (@agrees(searches) or looks >= most_looks or elapsed > patience)
 }
 
 // Whether one table shows every role that any look has.
-fn Company.agrees(self) -> Bool {
-  Table.all.any(table => not @searches.any((_, search) => search.is_lost_in(table)))
+fn Company.agrees(self, searches: Searches) -> Bool {
+  Table.all.any(table => not @positions.any(at => searches[at].is_lost_in(table)))
 }
 
-fn Company.needs_care(self) -> Bool { @searches.any((_, search) => search.needs_care()) }
+fn Company.needs_care(self, searches: Searches) -> Bool {
+  @positions.any(at => searches[at].needs_care())
+}
 
-// Returns the processes whose tables are needed. Each group is read just once, or one check could
-// find a socket that's newer than those which another went by.
-fn Company.sweep(edit self, host: any Kernel, time: Duration) -> List<OpenSockets> {
-  seeks_parcels = @searches.any((_, search) => search.seeks_parcels())
-  effort = Effort { is_careful: @needs_care(), seeks_parcels, time }
-  var processes = List<OpenSockets>(), leaders = List<Search>()
-  for _, edit search in @searches {
+// All the companies take each look at once, and share its time and its tables, so that a sample
+// takes little longer for many checks than for one.
+fn take_round(host: any Kernel, due: [Company], edit probes: [Probe], edit searches: Searches) {
+  time = sweep_patience / max(due.count(company => company.needs_care(searches)), 1)
+  var taken = List<List<Look>>(), tables = Tables()
+  for company in due {
+    taken.push(company.look(host, edit probes, edit searches, time))
+  }
+
+  for index, company in due {
+    company.weigh(host, edit probes, edit searches, taken[index], edit tables)
+  }
+}
+
+// Each group is read just once, or one check could find a socket that's newer than those which
+// another went by.
+fn Company.look(
+  self,
+  host: any Kernel,
+  edit probes: [Probe],
+  edit searches: Searches,
+  time: Duration,
+) -> List<Look> {
+  seeks_parcels = @positions.any(at => searches[at].seeks_parcels())
+  effort = Effort { is_careful: @needs_care(searches), seeks_parcels, time }
+  var looks = List<Look>(), takers = List<Size>()
+  for at in @positions {
+    edit search = searches[at]
     if search.failure is not none { continue }
-    if leaders.first_where(other => other.group == search.group) is some(leader) {
-      search.follow(leader)
+    if looks.find_where(look => look.group == search.group) is some(shared) {
+      // The look has added any newcomers to its taker's lineage.
+      probes[at].lineage = probes[takers[shared]].lineage
       continue
     }
 
-    processes.append(search.sweep(host, effort) catch e {
+    look = Look(host, search.group, edit probes[at].lineage, search.table(), effort) catch e {
       search.give_up(e)
       continue
-    })
+    }
 
-    leaders.push(search)
+    looks.push(look)
+    takers.push(at)
   }
 
-  processes
+  looks
 }
 
-fn Company.weigh(edit self, host: any Kernel, processes: [OpenSockets], edit tables: Tables) {
-  sockets = table_for(host, processes, edit tables) catch e {
-    for _, edit search in @searches { search.give_up(e) }
+fn Company.weigh(
+  self,
+  host: any Kernel,
+  edit probes: [Probe],
+  edit searches: Searches,
+  looks: [Look],
+  edit tables: Tables,
+) {
+  table = table_for(host, looks, edit tables) catch e {
+    for at in @positions { searches[at].give_up(e) }
     return
   }
 
-  for _, edit search in @searches {
-    if search.failure is none { search.weigh(host, sockets) }
+  for at in @positions {
+    edit search = searches[at]
+    if search.failure is not none { continue }
+    look = looks.first_where(look => look.group == search.group)
+      else panic("a search that hasn't failed has had a look")
+    search.weigh(host, edit probes[at].port_watch(), look, table)
   }
 
-  if @searches.any((_, search) => search.has_just_cleared()) {
-    for _, edit search in @searches { search.sweep_afresh() }
+  // A member that has just left one port may have moved to another, where the sweeps so far say
+  // nothing about whose its socket is.
+  if @positions.any(at => probes[at].port_watch().has_just_cleared()) {
+    for at in @positions { probes[at].port_watch().sweep_afresh(searches[at]) }
   }
 }
 
-fn Company.conclude(edit self) {
-  if @agrees() { return }
-  for _, edit search in @searches { search.trust_only_latest() }
+fn table_for(host: any Kernel, looks: [Look], edit tables: Tables) -> Frozen<List<Socket>> {
+  networks = looks.flat_map(look => look.processes.filter_map(process => process.network))
+  key = Set.of(networks).keys().sorted()
+  if not tables.has(key) {
+    tables[key] = Frozen.of(host.tcp_sockets(looks.flat_map(look => look.processes)))
+  }
+
+  tables[key]
 }

@@ -1,0 +1,156 @@
+// Reads which sockets a group's members have descriptors for.
+import ./census { Census }
+import ./condition { Pid }
+import ./doubt { Doubt }
+import ./family { Family }
+import ./group { Group }
+import ./kernel { Kernel, Naps, OpenSockets, Status }
+import ./lineage { Lineage }
+import ./tcp { Socket }
+
+// How a look reads the descriptors. A careful one sweeps them many times, for up to `time`.
+pub data Effort { is_careful: Bool, seeks_parcels: Bool, time: Duration }
+
+// How often a careful look sweeps, as the table is far slower to read than the descriptors.
+pub const most_sweeps = 32
+
+// What one look has read. It can't be changed once it's taken.
+pub type Look {
+  pub readonly group: Group,
+  pub readonly is_careful: Bool,
+  pub readonly holders: Map<Int, Status> = Map(),
+  pub readonly processes: List<OpenSockets> = [],
+  pub readonly sweeps: Int = 0,
+  pub readonly has_lost_one: Bool = false,
+  pub readonly has_parcel: Bool = false,
+  pub readonly doubt: Doubt? = none,  // It may have missed a member.
+  naps: List<Map<Pid, Naps>>? = none,  // From before a careful look.
+  tcp_inodes: Set<Int>? = none,  // If these are given, the other sockets are searched for parcels.
+}
+
+// Whether the socket was among the descriptors of a process that this sample read.
+spec fn was_held(inode: Int) -> Bool {
+  any list_open(_, _) returned found { found is some(open) and open.descriptors.has(inode) }
+}
+
+spec fn were_held(holders: Map<Int, Status>) -> Bool {
+  every inode, _ in holders { was_held(inode) }
+}
+
+// Whether the member had exited, or its descriptors were read and all their sockets are in
+// `holders`.
+spec fn is_covered(member: Status, holders: Map<Int, Status>) -> Bool {
+  any list_open(_, asked) returned found {
+    asked == member
+      and if found is some(open) {
+        every inode, _ in open.descriptors { holders.has(inode) }
+      }
+  }
+}
+
+// `lineage` is the one that found `group`, and `table` is the last that was read for it.
+pub fn Look.new(
+  host: any Kernel,
+  group: Group,
+  edit lineage: Lineage,
+  table: [Socket],
+  effort: Effort,
+) -> Look {
+  // Every member is read, with any that started meanwhile, and nobody else is.
+  claim if succeeds {
+    result.group == group
+      and were_held(result.holders)
+      and (every member in group.members() { is_covered(member, result.holders) })
+      and (result.doubt is not none
+        or group.subject.scope is :process
+        or last Census.catch_up returned true)
+  }
+
+  claim before list_open(_, asked) {
+    group.members().has(asked) or Family.admit(_, _, asked) returned true
+  }
+
+  members = group.members()
+  var look = Look { group, is_careful: effort.is_careful }
+  if effort.is_careful { look.naps = read_naps(host, members) }
+  if effort.seeks_parcels { look.tcp_inodes = Set.of(table.map(socket => socket.inode)) }
+  look.sweep(host, members, if effort.is_careful { most_sweeps } else { 1 }, effort.time)
+  look.inspect_newcomers(host, group, edit lineage)
+  look
+}
+
+// Whether no member has run since before a careful look began.
+pub fn Look.was_slept_through(self, host: any Kernel) -> Bool {
+  @naps is not none and read_naps(host, @group.members()) == @naps
+}
+
+// None if any of them is running.
+fn read_naps(host: any Kernel, members: [Status]) -> List<Map<Pid, Naps>>? {
+  var naps = List<Map<Pid, Naps>>()
+  for member in members { naps.push(try host.naps(member.id.pid)) }
+  naps
+}
+
+spec fn Look.keeps(self, earlier: Look) -> Bool {
+  (every inode, _ in earlier.holders { @holders.has(inode) })
+    and every inode, _ in @holders { earlier.holders.has(inode) or was_held(inode) }
+}
+
+fn Look.sweep(edit self, host: any Kernel, members: [Status], times: Int, time: Duration) {
+  claim @keeps(old self)
+  claim if succeeds and times > 0 {
+    every member in members { is_covered(member, @holders) }
+  }
+
+  give_up = Clock.monotonic() + time
+  for turn in 0..times {
+    invariant if turn > 0 {
+      every member in members { is_covered(member, @holders) }
+    }
+
+    for done, member in members {
+      invariant @keeps(old self), every earlier in members[..done] { is_covered(earlier, @holders) }
+
+      @inspect(host, member)
+    }
+
+    @sweeps += 1
+    if Clock.monotonic() > give_up { break }
+  }
+}
+
+fn Look.inspect(edit self, host: any Kernel, member: Status) {
+  claim @keeps(old self)
+  claim if succeeds { is_covered(member, @holders) }
+
+  open = list_open(host, member) else return
+  for inode, number in open.descriptors {
+    @holders[inode] = member
+    if @tcp_inodes is some(known) and not known.has(inode) and host.has_parcel(open, number) {
+      @has_parcel = true
+    }
+  }
+
+  if open.has_lost_one { @has_lost_one = true }
+  @processes.push(open)
+}
+
+fn Look.inspect_newcomers(edit self, host: any Kernel, group: Group, edit lineage: Lineage) {
+  claim @keeps(old self)
+  claim if succeeds and @doubt is none {
+    group.subject.scope is :process or last Census.catch_up returned true
+  }
+
+  has_caught_up = lineage.visit_newcomers(host, group, newcomer => match newcomer {
+    :member(process) => {
+      @naps = none  // Somebody was awake to start it.
+      @inspect(host, process)
+    }
+    :stray(process) => @doubt = :stray(process)
+  })
+
+  if not has_caught_up { @doubt = :incomplete }
+}
+
+// A claim can't name the calls of a trait's methods.
+fn list_open(host: any Kernel, member: Status) -> OpenSockets? { host.open_sockets(member.id) }
