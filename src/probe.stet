@@ -9,7 +9,8 @@ import ./lineage { Lineage }
 import ./lookup { Found }
 import ./meter { Meter }
 import ./open_file { FileWatch }
-import ./ports { PortWatch, Search }
+import ./port_watch { PortWatch }
+import ./ports { Search }
 import ./progress { Truth }
 import ./reading { Reading }
 
@@ -187,19 +188,23 @@ pub fn Probe.read(
 }
 
 // Gives the answer that `read` put off.
-pub fn Probe.finish(self, search: Search) -> Reading {
+pub fn Probe.finish(self, search: Search, trusts_previous: Bool) -> Reading {
   spec is_drained = @check.test is :drained(_)
 
   // While a member lives nothing is ruled out, and if one may be missing, only a socket can pass.
   claim if not search.group.members().is_empty() { result.truth is not :never_again }
   claim if result.truth is :yes and is_drained != @check.is_negated { search.group.is_complete }
 
-  @port_answer(search).negated_if(@check.is_negated)
+  @port_answer(search, trusts_previous).negated_if(@check.is_negated)
 }
 
-fn Probe.port_answer(self, search: Search) -> Reading {
+fn Probe.port_answer(self, search: Search, trusts_previous: Bool) -> Reading {
   watch = @port_watch()
-  if @check.test is :drained(_) { search.is_drained(watch) } else { search.has_role(watch) }
+  if @check.test is :drained(_) {
+    search.is_drained(watch, trusts_previous)
+  } else {
+    search.has_role(watch, trusts_previous)
+  }
 }
 
 fn Probe.keep_following(edit self, root: Attempt<Status?>, census: Census) {
@@ -257,5 +262,9 @@ fn Probe.answer(
 
 fn Probe.search(self, group: Group, role: Role, port: Port) -> Answer {
   search = Search(group, role, port, @is_two_sided)
-  if group.members().is_empty() { :ready(@port_answer(search)) } else { :pending(search) }
+  if group.members().is_empty() {
+    :ready(@port_answer(search, trusts_previous: true))
+  } else {
+    :pending(search)
+  }
 }

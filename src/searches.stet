@@ -1,7 +1,8 @@
 // Takes the looks that a sample's port checks need.
-import ./kernel { Kernel, OpenSockets }
+import ./evidence { Table }
+import ./kernel { Kernel }
 import ./look { Effort, Look }
-import ./ports { Search, Table }
+import ./ports { Search }
 import ./probe { Probe }
 import ./reading { Reading }
 import ./tcp { Socket }
@@ -14,10 +15,13 @@ type Searches = Map<Size, Search>
 // be looked at to one that has been.
 data Company { positions: List<Size> }
 
-// How often, and for how long, to look for a moment when all the roles that were seen are had at
-// once.
-const most_looks = 32
-const patience = 250ms
+// Why a company may want another look, and how many looks and how much time that's worth in a
+// sample.
+table Need   | most_looks: Int | patience: Duration {
+  to_decide  | 16              | 100ms  // A search hasn't found its role, nor ruled it out.
+  to_be_sure | 16              | 250ms  // Nor has it been looked for often enough to say that it isn't there.
+  to_agree   | 32              | 250ms  // The roles that were seen have yet to be seen all at once.
+}
 
 // How long one look may keep reading descriptors, among all the companies that are being careful.
 const sweep_patience = 10ms
@@ -33,7 +37,7 @@ pub fn run(host: any Kernel, edit probes: [Probe], edit searches: Searches) -> M
   var due = copy companies, looks = 0
   loop {
     elapsed = Clock.monotonic() - began
-    due.retain(company => not company.has_looked_enough(probes, searches, looks, elapsed))
+    due.retain(company => company.wants_look(probes, searches, looks, elapsed))
     if due.is_empty() { break }
     take_round(host, due, edit probes, edit searches)
     looks += 1
@@ -41,25 +45,36 @@ pub fn run(host: any Kernel, edit probes: [Probe], edit searches: Searches) -> M
 
   var answers = Map<Size, Reading>()
   for company in companies {
-    is_agreed = company.agrees(searches)
+    // Unless they agree, a socket that has since gone may never have been there with the others.
+    trusts_previous = company.agrees(searches)
     for at in company.positions {
-      if not is_agreed { searches[at].trust_only_latest() }
-      answers[at] = probes[at].finish(searches[at])
+      answers[at] = probes[at].finish(searches[at], trusts_previous)
     }
   }
 
   answers
 }
 
-fn Company.has_looked_enough(
+// The whole rule for when to stop. However slow the looks are, there's time for two.
+fn Company.wants_look(
   self,
   probes: [Probe],
   searches: Searches,
   looks: Int,
   elapsed: Duration,
 ) -> Bool {
-  @positions.all(at => searches[at].has_looked_enough(probes[at].port_watch(), elapsed))
-    and (@agrees(searches) or looks >= most_looks or elapsed > patience)
+  need = @greatest_need(probes, searches) else return false
+  looks < need.most_looks and (looks < 2 or elapsed <= need.patience)
+}
+
+fn Company.greatest_need(self, probes: [Probe], searches: Searches) -> Need? {
+  if not @agrees(searches) { return :to_agree }
+  open = @positions.filter(at => searches[at].is_open())
+  if open.any(at => probes[at].port_watch().owes_looks(searches[at].evidence)) {
+    return :to_be_sure
+  }
+
+  if open.is_empty() { none } else { :to_decide }
 }
 
 // Whether one table shows every role that any look has.
@@ -68,7 +83,7 @@ fn Company.agrees(self, searches: Searches) -> Bool {
 }
 
 fn Company.needs_care(self, searches: Searches) -> Bool {
-  @positions.any(at => searches[at].needs_care())
+  @positions.any(at => searches[at].evidence.has_lead())
 }
 
 // All the companies take each look at once, and share its time and its tables, so that a sample
@@ -94,7 +109,9 @@ fn Company.look(
   edit searches: Searches,
   time: Duration,
 ) -> List<Look> {
-  seeks_parcels = @positions.any(at => searches[at].seeks_parcels())
+  seeks_parcels = @positions.any(
+    at => searches[at].evidence.goal.must_be_sure and searches[at].evidence.has_lead()
+  )
   effort = Effort { is_careful: @needs_care(searches), seeks_parcels, time }
   var looks = List<Look>(), takers = List<Size>()
   for at in @positions {
@@ -106,7 +123,8 @@ fn Company.look(
       continue
     }
 
-    look = Look(host, search.group, edit probes[at].lineage, search.table(), effort) catch e {
+    table = search.evidence.latest.sockets
+    look = Look(host, search.group, edit probes[at].lineage, table.value, effort) catch e {
       search.give_up(e)
       continue
     }
@@ -142,7 +160,7 @@ fn Company.weigh(
   // A member that has just left one port may have moved to another, where the sweeps so far say
   // nothing about whose its socket is.
   if @positions.any(at => probes[at].port_watch().has_just_cleared()) {
-    for at in @positions { probes[at].port_watch().sweep_afresh(searches[at]) }
+    for at in @positions { probes[at].port_watch().sweep_afresh(searches[at].evidence) }
   }
 }
 
