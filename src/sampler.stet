@@ -53,7 +53,14 @@ pub fn Sampler.new(
   conjuncts = plan.conjuncts()
   denied = Set.of(plan.checks.filter(check => check.is_negated).map(check => check.without_not()))
   var entries = List<Entry>(), probes = List<Probe>(), positions = Map<Check, Size>()
-  for check in plan.checks {
+  for done, check in plan.checks {
+    invariant entries.map(entry => entry.check) == plan.checks[..done]
+    invariant every entry in entries {
+      positions.get(entry.check.without_not()) == entry.probe
+        and entry.probe < probes.size
+        and entry.is_reversed == (entry.check.is_negated != probes[entry.probe].check.is_negated)
+    }
+
     at = positions.get_or_insert(check.without_not(), probes.size)
     if at == probes.size {
       found = targets.get(check.subject.target) else panic("every check's target was looked up")
@@ -88,7 +95,19 @@ pub fn Sampler.read(edit self, host: any Kernel) -> List<Reading> {
 
   answers = @read_probes(host)
   var readings = List<Reading>()
-  for edit entry in @entries { readings.push(entry.answer(answers[entry.probe])) }
+  for index, edit entry in @entries {
+    invariant readings.size == index
+    invariant every at, earlier in readings {
+      was = (old @entries)[at]
+      if earlier.truth is :yes {
+        answers.get(was.probe) is some(probed)
+          and (if was.is_reversed { probed.opposite } else { probed.truth }) is :yes
+      }
+    }
+
+    readings.push(entry.answer(answers[entry.probe]))
+  }
+
   readings
 }
 

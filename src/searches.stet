@@ -16,11 +16,12 @@ type Searches = Map<Size, Search>
 data Company { positions: List<Size> }
 
 // Why a company may want another look, and how many looks and how much time that's worth in a
-// sample.
-table Need   | most_looks: Int | patience: Duration {
-  to_decide  | 16              | 100ms  // A search hasn't found its role, nor ruled it out.
-  to_be_sure | 16              | 250ms  // Nor has it been looked for often enough to say that it isn't there.
-  to_agree   | 32              | 250ms  // The roles that were seen have yet to be seen all at once.
+// sample. A search is undecided until it has found its role or ruled it out. It's owing if it
+// couldn't yet be sure that the role isn't there, and would be missing for want of looks.
+table Need    | most_looks: Int | patience: Duration {
+  undecided   | 16              | 100ms
+  owing       | 16              | 250ms
+  disagreeing | 32              | 250ms
 }
 
 // How long one look may keep reading descriptors, among all the companies that are being careful.
@@ -68,13 +69,11 @@ fn Company.wants_look(
 }
 
 fn Company.greatest_need(self, probes: [Probe], searches: Searches) -> Need? {
-  if not @agrees(searches) { return :to_agree }
+  if not @agrees(searches) { return :disagreeing }
   open = @positions.filter(at => searches[at].is_open())
-  if open.any(at => probes[at].port_watch().owes_looks(searches[at].evidence)) {
-    return :to_be_sure
-  }
+  if open.any(at => probes[at].port_watch().owes_looks(searches[at].evidence)) { return :owing }
 
-  if open.is_empty() { none } else { :to_decide }
+  if open.is_empty() { none } else { :undecided }
 }
 
 // Whether one table shows every role that any look has.
