@@ -23,7 +23,15 @@ pub fn Group.unsure_of(self, stray: Status) -> Reading {
   reading.missing("{stray} is a stray that may be {root}'s; start {root} with setsid to be sure")
 }
 
+// The members, for a claim that can't count on a call of `members` having returned.
+pub spec fn Group.membership(self) -> [Status] {
+  head: [Status] = if @subject.scope is not :children and @root is some(root) { [root] } else { [] }
+  if @subject.scope is :process { head } else { head + @descendants }
+}
+
 pub fn Group.members(self) -> List<Status> {
+  claim result == @membership()
+
   match (@subject.scope, @root) {
     (:process, some(root)) => [root]
     (:process, none) => []

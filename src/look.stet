@@ -28,13 +28,16 @@ pub type Look {
   tcp_inodes: Set<Int>? = none,  // If these are given, the other sockets are searched for parcels.
 }
 
-// Whether the socket was among the descriptors of a process that this sample read.
-spec fn was_held(inode: Int) -> Bool {
-  any list_open(_, _) returned found { found is some(open) and open.descriptors.has(inode) }
+// Whether the socket was among the descriptors that were read of this process.
+spec fn was_held(inode: Int, holder: Status) -> Bool {
+  any list_open(_, asked) returned found {
+    asked == holder and found is some(open) and open.descriptors.has(inode)
+  }
 }
 
-spec fn were_held(holders: Map<Int, Status>) -> Bool {
-  every inode, _ in holders { was_held(inode) }
+// Whether it's a member, or was taken for one that started after the group was found.
+spec fn belongs(process: Status, group: Group) -> Bool {
+  group.membership().has(process) or Family.admit(_, _, process) returned true
 }
 
 // Whether the member had exited, or its descriptors were read and all their sockets are in
@@ -48,6 +51,12 @@ spec fn is_covered(member: Status, holders: Map<Int, Status>) -> Bool {
   }
 }
 
+// Whether `holders` has every socket that a read of each member found, and no stranger's.
+pub spec fn were_read(group: Group, holders: Map<Int, Status>) -> Bool {
+  (every inode, holder in holders { was_held(inode, holder) and belongs(holder, group) })
+    and every member in group.membership() { is_covered(member, holders) }
+}
+
 // `lineage` is the one that found `group`, and `table` is the last that was read for it.
 pub fn Look.new(
   host: any Kernel,
@@ -57,17 +66,13 @@ pub fn Look.new(
   effort: Effort,
 ) -> Look {
   // Every member is read, with any that started meanwhile, and nobody else is.
-  claim if succeeds {
-    result.group == group
-      and were_held(result.holders)
-      and (every member in group.members() { is_covered(member, result.holders) })
-      and (result.doubt is not none
-        or group.subject.scope is :process
-        or last Census.catch_up returned true)
-  }
+  claim if succeeds { result.group == group and were_read(group, result.holders) }
+  claim before list_open(_, asked) { belongs(asked, group) }
 
-  claim before list_open(_, asked) {
-    group.members().has(asked) or Family.admit(_, _, asked) returned true
+  // A family's look is in doubt unless the census caught up, and it keeps any doubt that arose.
+  claim if succeeds and result.doubt is none {
+    last Look.inspect_newcomers returned none
+      and (group.subject.scope is :process or last Census.catch_up returned true)
   }
 
   members = group.members()
@@ -75,7 +80,7 @@ pub fn Look.new(
   if effort.is_careful { look.naps = read_naps(host, members) }
   if effort.seeks_parcels { look.tcp_inodes = Set.of(table.map(socket => socket.inode)) }
   look.sweep(host, members, if effort.is_careful { most_sweeps } else { 1 }, effort.time)
-  look.inspect_newcomers(host, group, edit lineage)
+  look.doubt = look.inspect_newcomers(host, group, edit lineage)
   look
 }
 
@@ -92,11 +97,16 @@ fn read_naps(host: any Kernel, members: [Status]) -> List<Map<Pid, Naps>>? {
 }
 
 spec fn Look.keeps(self, earlier: Look) -> Bool {
-  (every inode, _ in earlier.holders { @holders.has(inode) })
-    and every inode, _ in @holders { earlier.holders.has(inode) or was_held(inode) }
+  @group == earlier.group
+    and (every inode, _ in earlier.holders { @holders.has(inode) })
+    and every inode, holder in @holders {
+      earlier.holders.get(inode) == holder or (was_held(inode, holder) and belongs(holder, @group))
+    }
 }
 
 fn Look.sweep(edit self, host: any Kernel, members: [Status], times: Int, time: Duration) {
+  proved require members == @group.membership()
+
   claim @keeps(old self)
   claim if succeeds and times > 0 {
     every member in members { is_covered(member, @holders) }
@@ -120,7 +130,12 @@ fn Look.sweep(edit self, host: any Kernel, members: [Status], times: Int, time: 
 }
 
 fn Look.inspect(edit self, host: any Kernel, member: Status) {
-  claim @keeps(old self)
+  claim @group == old @group
+  claim every inode, _ in old @holders { @holders.has(inode) }
+  claim every inode, holder in @holders {
+    (old @holders).get(inode) == holder or (holder == member and was_held(inode, member))
+  }
+
   claim if succeeds { is_covered(member, @holders) }
 
   open = list_open(host, member) else return
@@ -135,21 +150,28 @@ fn Look.inspect(edit self, host: any Kernel, member: Status) {
   @processes.push(open)
 }
 
-fn Look.inspect_newcomers(edit self, host: any Kernel, group: Group, edit lineage: Lineage) {
+// Returns why a member may have been missed.
+fn Look.inspect_newcomers(
+  edit self,
+  host: any Kernel,
+  group: Group,
+  edit lineage: Lineage,
+) -> Doubt? {
   claim @keeps(old self)
-  claim if succeeds and @doubt is none {
+  claim if succeeds and result is none {
     group.subject.scope is :process or last Census.catch_up returned true
   }
 
+  var doubt: Doubt? = none
   has_caught_up = lineage.visit_newcomers(host, group, newcomer => match newcomer {
     :member(process) => {
       @naps = none  // Somebody was awake to start it.
       @inspect(host, process)
     }
-    :stray(process) => @doubt = :stray(process)
+    :stray(process) => doubt = :stray(process)
   })
 
-  if not has_caught_up { @doubt = :incomplete }
+  if has_caught_up { doubt } else { :incomplete }
 }
 
 // A claim can't name the calls of a trait's methods.

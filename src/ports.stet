@@ -5,7 +5,7 @@ import ./doubt { Doubt }
 import ./evidence { Evidence, Goal, Table }
 import ./group { Group }
 import ./kernel { Kernel }
-import ./look { Look }
+import ./look { Look, were_read }
 import ./port_watch { PortWatch }
 import ./reading { Reading }
 import ./tcp { Socket }
@@ -20,9 +20,28 @@ pub type Search {
   is_conclusive: Bool = false,  // The newest look leaves no room for another to find more.
 }
   claim if @evidence.shows_role() { @doubt is not none }
-  claim every method {
-    @group == old @group and @evidence.goal == old @evidence.goal
-  }
+  // No step changes what's sought, or forgets a doubt or a failure.
+  claim every method { @carries_on(old self) }
+
+pub spec fn Search.carries_on(self, earlier: Search) -> Bool {
+  @group == earlier.group
+    and @evidence.goal == earlier.evidence.goal
+    and (earlier.doubt is none or @doubt is not none)
+    and (earlier.failure is none or @failure is not none)
+}
+
+// Whether the evidence is of this look, and the look's doubt is the search's too.
+pub spec fn Search.rests_on(self, look: Look) -> Bool {
+  look.group == @group
+    and @evidence.looks > 0
+    and identical(@evidence.latest.holders, look.holders)
+    and (look.doubt is none or @doubt is not none)
+}
+
+// Whether it rests on a look that this sample took, and so on what that read of the members.
+pub spec fn Search.was_read(self) -> Bool {
+  were_read(@group, @evidence.latest.holders) and any Look.new returned look { @rests_on(look) }
+}
 
 pub fn Search.new(take group: Group, role: Role, port: Port, is_two_sided: Bool) -> Search {
   goal = Goal { role, port, must_be_sure: role is :serving or is_two_sided }
@@ -44,9 +63,7 @@ pub fn Search.weigh(
 ) {
   proved require look.group == @group
 
-  // Only the sockets that were swept count, and no doubt is forgotten.
-  claim @evidence.latest.holders == look.holders
-  claim if @doubt is none { old @doubt is none and look.doubt is none }
+  claim @rests_on(look)
 
   @evidence = @evidence.next(look, table)
   is_found = @evidence.shows_role()
@@ -69,16 +86,16 @@ pub fn Search.is_lost_in(self, table: Table) -> Bool {
 }
 
 // Whether a look that missed nobody was taken, and no look found a member with the role.
-spec fn Search.all_lacked(self) -> Bool {
+pub spec fn Search.all_lacked(self) -> Bool {
   @group.is_complete
-    and (@group.members().is_empty()
+    and (@group.membership().is_empty()
       or (@evidence.looks > 0
         and @doubt is none
         and @failure is none
         and not @evidence.latest.has(@evidence.goal.role, @evidence.goal.port)))
 }
 
-spec fn Search.one_had(self) -> Bool {
+pub spec fn Search.one_had(self) -> Bool {
   Goal { role, port, .. } = @evidence.goal
   @evidence.latest.has(role, port) or @evidence.previous.has(role, port)
 }

@@ -169,6 +169,7 @@ pub fn Probe.read(
   // An answer is only put off while there's a member, and the search knows if one may be missing.
   claim if result is :pending(search) {
     not search.group.members().is_empty()
+      and search.evidence.looks == 0
       and last Lineage.find_group returned group
       and group == search.group
       and if scope is not :process and census is some(:ok(taken)) and not taken.is_complete {
@@ -187,6 +188,19 @@ pub fn Probe.read(
   :ready(found.negated_if(@check.is_negated))
 }
 
+// Whether the answer, with or without `not`, only says that a member has the role if the search
+// found one that does, and only says that none has if it found that all lack it.
+pub spec fn Probe.goes_by(self, search: Search, answer: Reading) -> Bool {
+  is_absence = (@check.test is :drained(_)) != @check.is_negated
+  (has, lacks) = if is_absence {
+    (answer.opposite, answer.truth)
+  } else {
+    (answer.truth, answer.opposite)
+  }
+
+  (has is not :yes or search.one_had()) and (lacks is not :yes or search.all_lacked())
+}
+
 // Gives the answer that `read` put off.
 pub fn Probe.finish(self, search: Search, trusts_previous: Bool) -> Reading {
   spec is_drained = @check.test is :drained(_)
@@ -194,6 +208,7 @@ pub fn Probe.finish(self, search: Search, trusts_previous: Bool) -> Reading {
   // While a member lives nothing is ruled out, and if one may be missing, only a socket can pass.
   claim if not search.group.members().is_empty() { result.truth is not :never_again }
   claim if result.truth is :yes and is_drained != @check.is_negated { search.group.is_complete }
+  claim @goes_by(search, result)
 
   @port_answer(search, trusts_previous).negated_if(@check.is_negated)
 }

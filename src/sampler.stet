@@ -136,6 +136,8 @@ fn Sampler.read_probes(edit self, host: any Kernel) -> Map<Size, Reading> {
 
   var answers = Map<Size, Reading>(), pending = Map<Size, Search>()
   for entry in @entries {
+    invariant every _, search in pending { search.evidence.looks == 0 }
+
     if entry.is_reversed { continue }
     at = entry.probe
     answer: Answer = if entry.last_word is some(final) {

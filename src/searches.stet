@@ -1,11 +1,13 @@
 // Takes the looks that a sample's port checks need.
 import ./evidence { Table }
 import ./kernel { Kernel }
-import ./look { Effort, Look }
+import ./look { Effort, Look, were_read }
 import ./ports { Search }
 import ./probe { Probe }
 import ./reading { Reading }
 import ./tcp { Socket }
+
+part proofs/searches
 
 // The sample's searches, by the positions of their probes.
 type Searches = Map<Size, Search>
@@ -30,13 +32,35 @@ const sweep_patience = 10ms
 // The tables that one round has read, by the network namespaces that they're for.
 type Tables = Map<List<Int>, Frozen<List<Socket>>>
 
+// Whether they're the same searches, and none has forgotten a doubt or a failure.
+spec fn carry_on(searches: Searches, earlier: Searches) -> Bool {
+  every at, search in searches { earlier.get(at) is some(was) and search.carries_on(was) }
+}
+
+spec fn go_by(answers: Map<Size, Reading>, probes: [Probe], searches: Searches) -> Bool {
+  every at, answer in answers {
+    at < probes.size and searches.get(at) is some(search) and probes[at].goes_by(search, answer)
+  }
+}
+
 // Returns the answer that each of these searches' probes put off.
 pub fn run(host: any Kernel, edit probes: [Probe], edit searches: Searches) -> Map<Size, Reading> {
+  proved require every _, search in searches { search.evidence.looks == 0 }
+
+  // This runs from the descriptors that were read to the answer. A role takes a member's socket.
+  // Its absence takes every member read, and a look that was left in no doubt of having found them.
+  claim go_by(result, probes, searches)
+  claim every _, search in searches { search.evidence.looks == 0 or search.was_read() }
+  claim carry_on(searches, old searches)
+
   companies =
     searches.keys().group_by(at => probes[at].ties).map((_, positions) => Company { positions })
   began = Clock.monotonic()
   var due = copy companies, looks = 0
   loop {
+    invariant carry_on(searches, old searches)
+    invariant every _, search in searches { search.evidence.looks == 0 or search.was_read() }
+
     elapsed = Clock.monotonic() - began
     due.retain(company => company.wants_look(probes, searches, looks, elapsed))
     if due.is_empty() { break }
@@ -44,11 +68,21 @@ pub fn run(host: any Kernel, edit probes: [Probe], edit searches: Searches) -> M
     looks += 1
   }
 
+  answers_of(companies, probes, searches)
+}
+
+fn answers_of(companies: [Company], probes: [Probe], searches: Searches) -> Map<Size, Reading> {
+  claim go_by(result, probes, searches)
+
   var answers = Map<Size, Reading>()
   for company in companies {
+    invariant go_by(answers, probes, searches)
+
     // Unless they agree, a socket that has since gone may never have been there with the others.
     trusts_previous = company.agrees(searches)
     for at in company.positions {
+      invariant go_by(answers, probes, searches)
+
       answers[at] = probes[at].finish(searches[at], trusts_previous)
     }
   }
@@ -88,13 +122,30 @@ fn Company.needs_care(self, searches: Searches) -> Bool {
 // All the companies take each look at once, and share its time and its tables, so that a sample
 // takes little longer for many checks than for one.
 fn take_round(host: any Kernel, due: [Company], edit probes: [Probe], edit searches: Searches) {
+  claim carry_on(searches, old searches)
+  claim every at, search in searches {
+    has_same_evidence(search, (old searches).get(at)) or search.was_read()
+  }
+
+  // No look goes unweighed.
+  claim Company.look.calls.size == due.size, Company.weigh.calls.size == due.size
+
   time = sweep_patience / max(due.count(company => company.needs_care(searches)), 1)
   var taken = List<List<Look>>(), tables = Tables()
   for company in due {
+    invariant carry_on(searches, old searches)
+    invariant every at, search in searches { has_same_evidence(search, (old searches).get(at)) }
+    invariant every looks in taken { were_taken(looks) }
+
     taken.push(company.look(host, edit probes, edit searches, time))
   }
 
   for index, company in due {
+    invariant carry_on(searches, old searches)
+    invariant every at, search in searches {
+      has_same_evidence(search, (old searches).get(at)) or search.was_read()
+    }
+
     company.weigh(host, edit probes, edit searches, taken[index], edit tables)
   }
 }
@@ -108,6 +159,10 @@ fn Company.look(
   edit searches: Searches,
   time: Duration,
 ) -> List<Look> {
+  claim were_taken(result)
+  claim carry_on(searches, old searches)
+  claim every at, search in searches { has_same_evidence(search, (old searches).get(at)) }
+
   seeks_parcels = @positions.any(
     at => searches[at].evidence.goal.must_be_sure and searches[at].evidence.has_lead()
   )
@@ -143,6 +198,17 @@ fn Company.weigh(
   looks: [Look],
   edit tables: Tables,
 ) {
+  claim carry_on(searches, old searches)
+  claim every at, search in searches {
+    has_same_evidence(search, (old searches).get(at)) or any look in looks { search.rests_on(look) }
+  }
+
+  // No search passes over its look, and so over the doubt that the look may have.
+  claim every at in @positions {
+    searches.get(at) is some(search)
+      and (search.failure is not none or any look in looks { search.rests_on(look) })
+  }
+
   table = table_for(host, looks, edit tables) catch e {
     for at in @positions { searches[at].give_up(e) }
     return
