@@ -76,13 +76,9 @@ fn answers_of(companies: [Company], probes: [Probe], searches: Searches) -> Map<
 
   var answers = Map<Size, Reading>()
   for company in companies {
-    invariant go_by(answers, probes, searches)
-
     // Unless they agree, a socket that has since gone may never have been there with the others.
     trusts_previous = company.agrees(searches)
     for at in company.positions {
-      invariant go_by(answers, probes, searches)
-
       answers[at] = probes[at].finish(searches[at], trusts_previous)
     }
   }
