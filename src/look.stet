@@ -18,7 +18,7 @@ pub const most_sweeps = 32
 pub type Look {
   pub readonly group: Group,
   pub readonly is_careful: Bool,
-  pub readonly holders: Map<Int, Status> = Map(),
+  pub readonly holders: Frozen<Map<Int, Status>> = Frozen.of(Map()),  // The searches share these.
   pub readonly processes: List<OpenSockets> = [],
   pub readonly sweeps: Int = 0,
   pub readonly has_lost_one: Bool = false,
@@ -140,7 +140,7 @@ fn Look.inspect(edit self, host: any Kernel, member: Status) {
 
   open = list_open(host, member) else return
   for inode, number in open.descriptors {
-    @holders[inode] = member
+    @holders.edit_value(holders => holders[inode] = member)
     if @tcp_inodes is some(known) and not known.has(inode) and host.has_parcel(open, number) {
       @has_parcel = true
     }

@@ -5,7 +5,10 @@ import ./kernel { Status }
 import ./tcp { Socket }
 
 // `sockets` are everyone's. `holders` has a member for the inode of each socket that the group has.
-pub data Survey { sockets: Frozen<List<Socket>> = Frozen.of([]), holders: Map<Int, Status> = Map() }
+pub data Survey {
+  sockets: Frozen<List<Socket>> = Frozen.of([]),
+  holders: Frozen<Map<Int, Status>> = Frozen.of(Map()),
+}
 
 // Whether the socket gives the role to whoever has a descriptor for it.
 fn gives(socket: Socket, role: Role, port: Port) -> Bool {

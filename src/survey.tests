@@ -11,7 +11,10 @@ const server = Status {
 }
 
 fn survey_of(own: [Socket], others: [Socket] = []) -> Survey {
-  Survey { sockets: Frozen.of(others + own), holders: Map.of(own, held => (held.inode, server)) }
+  Survey {
+    sockets: Frozen.of(others + own),
+    holders: Frozen.of(Map.of(own, held => (held.inode, server))),
+  }
 }
 
 test "a role takes the group's own socket, in the right state, with the port at the right end" {
@@ -80,8 +83,11 @@ test "the load counts each of the group's connections once" {
 test "an example of a role names the member that has it" {
   own = [socket(5, :listening(0), 80), socket(6, :established, 4000, 80)]
   var found = survey_of([socket(4, :listening(0), 81)] + own, [socket(3, :listening(0), 80)])
-  found.holders[4] = Status { ..server, name: "other" }
-  found.holders[6] = Status { ..server, name: "worker" }
+  found.holders.edit_value(holders => {
+    holders[4] = Status { ..server, name: "other" }
+    holders[6] = Status { ..server, name: "worker" }
+  })
+
   expect found.example(:listening, 80) == "server (7) is listening on it"
   expect found.example(:connected, 80) == "worker (7) has a connection to 127.0.0.1:80"
 }
