@@ -21,12 +21,16 @@ pub type Ties = alone(Check) | joined_on(pid: Int)
 pub type Probe {
   pub readonly check: Check,
   pub readonly ties: Ties,
-  is_two_sided: Bool,  // The plan has this check with `not`, and perhaps without it too.
+  // The plan has this check with `not`, and perhaps without it too.
+  pub readonly is_two_sided: Bool,
   found: Found,
   pub lineage: Lineage,
   memory: Memory,
 }
   claim if @check.is_negated { @is_two_sided }
+  claim every method except [port_watch] {
+    @check == old @check and @is_two_sided == old @is_two_sided
+  }
 
 // What the check's test remembers.
 type Memory = nothing | meter(Meter) | file(FileWatch) | port(PortWatch)

@@ -50,6 +50,12 @@ pub fn Sampler.new(
 ) -> Sampler {
   claim result.checks() == plan.checks
 
+  // A probe takes the care that `not` needs if either of its checks has one.
+  claim every entry in result.entries {
+    result.probes.get(entry.probe) is some(probe)
+      and (probe.is_two_sided or not entry.check.is_negated)
+  }
+
   conjuncts = plan.conjuncts()
   denied = Set.of(plan.checks.filter(check => check.is_negated).map(check => check.without_not()))
   var entries = List<Entry>(), probes = List<Probe>(), positions = Map<Check, Size>()
@@ -59,6 +65,10 @@ pub fn Sampler.new(
       positions.get(entry.check.without_not()) == entry.probe
         and entry.probe < probes.size
         and entry.is_reversed == (entry.check.is_negated != probes[entry.probe].check.is_negated)
+    }
+
+    invariant every key, at in positions {
+      at < probes.size and (probes[at].is_two_sided or not denied.has(key))
     }
 
     at = positions.get_or_insert(check.without_not(), probes.size)
