@@ -28,7 +28,7 @@ None.
 9. Watching a process never harms it. settle never signals one, breaks its lease or waits on one, and
    never opens its files or connects to a port.
 
-What README.md says can't be seen is a limit of these rules.
+What README.md says can't be seen, or lists among its known limits, is a limit of these rules.
 
 ## Other rules
 

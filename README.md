@@ -1,27 +1,49 @@
 # settle
 
-Blocks a script until conditions on already running Linux processes have held for a stated time,
-and explains which condition is still unmet. Use it in place of a fixed `sleep`.
+settle makes a script wait until Linux processes that are already running have finished what they were
+doing. Use it in place of a fixed `sleep`, which is always too long or too short. You give it a condition,
+such as "the importer has closed its file, and then its workers have been quiet for ten seconds". It takes a
+*sample* of what the processes are doing about five times a second. It returns when the condition is met,
+when that has become impossible, or when its deadline passes.
 
-    settle importer closed in.csv then children of importer quiet for 10s
+## Try it
+
+Build it from this folder with `stet release -o out/settle`. Then paste this into a shell. It starts a
+stand-in for an importer, which has a file open for two seconds, and a worker that's busy for four.
+
+```sh
+sh -c '
+  (for step in 1 2 3 4; do sleep 1; done; exec sleep 5) &
+  exec 3> out/rows.csv; sleep 2; exec 3>&-
+  wait
+' &
+importer=$!
+out/settle -v $importer closed out/rows.csv then children of $importer quiet for 2s
+```
+
+After about six seconds, settle exits with 0. Since `-v` asks for its progress, its last lines are like these:
+
+    settle: met after 6.4s
+      met    in order
+      met      4021 closed out/rows.csv
+      met      children of 4021 quiet for 2s
+
+In your own script you can give a process's name in place of its ID, and let the exit code decide what
+happens next:
+
+    settle importer closed in.csv then children of importer quiet for 10s || exit
 
 **`closed` is also true before the file has been opened,** so long as it exists. If the importer may
 not have got that far, wait for the opening first. A sample has to catch the file open for this:
 
     settle importer opened in.csv then importer closed in.csv then children of importer quiet for 10s
 
-It prints nothing if the condition is met. Otherwise it says why not, on standard error:
+Without `-v`, settle prints nothing if the condition is met. Otherwise it says why not, on standard error:
 
     settle: out of time after 36s: needs at least 10s more, and has 4s
       unmet  in order
       met      importer closed in.csv
       unmet    children of importer quiet for 10s: worker (8) used 25% of a CPU
-
-Build it with `stet release -o out/settle`, and try it:
-
-    sleep 2 & out/settle -v $! quiet for 1s then $! exited
-    sleep 2 & out/settle $! quiet for 1m            # impossible after 2s
-    sleep 2 & out/settle -t 10s \( $! quiet or $! exited \) for 3s
 
 | Exit code | Meaning |
 |-|-|
@@ -73,7 +95,8 @@ read together, which makes them as safe as a single one.
 | `--io BYTES` | `0` | How much each quiet process may read and write per second. |
 | `-v`, `--verbose` | | Report progress and success too. |
 
-Both limits apply to the time between each two samples.
+Both limits apply to the time between each two samples, and aren't averaged over longer. So 100 bytes written
+once a second is over `--io 200`, unless the interval is half a second or more.
 
 ## Names
 
@@ -167,39 +190,40 @@ check on its family warns once that its orphans can't be followed.
 
 ## What it can't see
 
-It reads /proc, so testing for `quiet`, `busy`, a file or a port takes the process's own user, or root.
-It never opens a file that it's watching, and follows one that's renamed or deleted by an inotify watch.
+settle reads /proc, so to test for `quiet`, `busy`, a file or a port, it has to run as the process's own
+user, or as root. It never opens a file that it's watching, and follows one that's renamed or deleted by an
+inotify watch.
 
-- A file that's opened and closed again between two samples, or is only open in a thread that has
+- It misses a file that's opened and closed again between two samples, or is only open in a thread that has
   descriptors of its own.
-- For certain, a file that's moving between descriptors, mappings or processes while they're read. A
+- It may miss a file that's moving between descriptors, mappings or processes while they're read. A
   process that's running is read up to 32 times in each sample, so a miss is very unlikely unless it
   has hundreds of descriptors or thousands of mappings, or started during that sample.
-- A mapped file that /proc numbers differently from `stat`. Another inode number, which overlayfs on
-  older kernels can give, is missed. Another device, as on btrfs, is only missed if neither the
+- It may miss a mapped file that /proc numbers differently from `stat`. Another inode number, which
+  overlayfs on older kernels can give, is missed. Another device, as on btrfs, is only missed if neither the
   mapping's name nor its folder leads to that file system.
-- A connection that comes and goes between two samples, or is only in a thread that has descriptors
+- It misses a connection that comes and goes between two samples, or is only in a thread that has descriptors
   or a network namespace of its own, or only in io_uring.
-- A connection that Linux has yet to queue, as with `TCP_DEFER_ACCEPT`, one that waits on a transparent
-  proxy's listener, or the rest of a reply that Linux is sending after the server has closed its end.
-- A port that's forwarded to a container's, or a socket that was made in a network namespace that
+- It misses a connection that Linux has yet to queue, as with `TCP_DEFER_ACCEPT`, one that waits on a
+  transparent proxy's listener, and the rest of a reply that Linux is sending after the server has closed its end.
+- It misses a port that's forwarded to a container's, and a socket that was made in a network namespace that
   neither a member nor settle is in.
-- For certain, a socket that keeps moving, or that's briefer than a read of the table. Members that
+- It may miss a socket that keeps moving, or that's briefer than a read of the table. Members that
   are running are read many times, so a miss is very unlikely once that has gone on for a few samples.
-- Before Linux 5.6, a socket that one member has sent to another and closed, until it's received.
-- A child that lives only between two samples, if its parent ignores SIGCHLD, since Linux then keeps
-  no trace of it. The same goes if its parent has gone by the second. Otherwise it restarts the clock
+- Before Linux 5.6, it misses a socket that one member has sent to another and closed, until it's received.
+- It misses a child that lives only between two samples, if its parent ignores SIGCHLD, since Linux then keeps
+  no trace of it. The same goes if its parent has gone by the second. Otherwise such a child restarts the clock
   of `quiet` and `not busy`, but not of `children of P exited`.
-- Bytes that go through `send` and `recv`, which Linux doesn't count. Their CPU time does count.
-- An orphan that no sample saw with its parent, if it's neither a stray nor in a session that P
-  started, or that one of its descendants was seen to lead. That leaves one that:
-  - started before the wait did. There's only a warning if P had gone by then too.
-  - is in a process group that no member was seen in or gave its ID to, as when a daemon forks and
+- It misses bytes that go through `send` and `recv`, which Linux doesn't count. Their CPU time does count.
+- It misses an orphan that no sample saw with its parent, if that's neither a stray nor in a session that P
+  started, or that one of its descendants was seen to lead. That happens in three ways:
+  - The orphan started before the wait did. There's only a warning if P had gone by then too.
+  - It's in a process group that no member was seen in or gave its ID to, as when a daemon forks and
     calls `setsid` between two samples.
-  - was adopted by a subreaper in its own session, and so doesn't look like an orphan.
-- Another user's process, if /proc is mounted to hide those, unless it was seen earlier or is given
+  - It was adopted by a subreaper in its own session, and so doesn't look like an orphan.
+- It misses another user's process, if /proc is mounted to hide those, unless it was seen earlier or is given
   by its ID.
-- A process that starts during a sample, if the system doesn't give the newest process ID in
+- It misses a process that starts during a sample, if the system doesn't give the newest process ID in
   /proc/loadavg, as some sandboxes don't. Without that file, checks on a family are always missing,
   and names are refused.
 
@@ -224,15 +248,25 @@ These are bugs that haven't been fixed, and traps that are easy to fall into.
 
 ## What's proved, and what's tested
 
-The proofs start from the parsed condition and from what a sample read in /proc, and end at the verdict
-and the lines of the report. **That a sample sees what's really there is only tested:** which process a
-name means, whether it's alive, who is in its family, and what they use and have open.
+**You can rely on settle to draw the right conclusion from what it saw.** If a wait exits with 0, its
+samples met your condition, with every `for` unbroken and every `then` in order. If it exits with 3, they
+showed that the condition could never be met, so there's no use in waiting longer. If it exits with 1, they
+didn't meet it in time, and the report names what was unmet. That much is proved for every condition, except
+that a condition is judged to contradict itself by a model of processes that's only tested.
+
+**That a sample sees what's really there is only tested:** which process a name means, whether it's alive,
+who is in its family, and what they use and have open. So where an early release would do damage, give an ID
+and not a name, have your script start the job with `setsid`, and add a `for`, so that one mistaken sample
+can't release it. Read the two lists above for what your job may do unseen.
+
+The rest of this section gives the exact terms. The proofs start from the parsed condition and from what a
+sample read in /proc, and end at the verdict and the lines of the report.
 
 Below, a check is *ruled out* once a sample says that it can never be true again. A sample is *complete*
 if, as far as it can tell, it found every member.
 
 **The wait** is proved for every condition, on the loop that really takes the samples. These proofs take
-each sample's answers at their word. The exact terms are in src/meaning.stet.
+each sample's answers at their word. What a condition means is defined in src/meaning.stet.
 
 - It ends as met at the first sample that meets the condition, and at no other. That includes
   restarting clocks, and counting steps only in order. No other wait exits with 0.
@@ -275,10 +309,13 @@ something, it's proved never to pass without that. That it passes whenever it sh
   can be read. Following a file that's renamed or deleted is only tested.
 - `opened` and `not closed` need a member. That it has the file open is only tested.
 - `listening`, `serving`, `connected` and `not drained` need a socket in the right state, with the port at
-  the right end, among a member's descriptors. They're ruled out exactly when the subject is gone for good.
+  the right end, among the descriptors that this sample read of a member. They're ruled out exactly when the
+  subject is gone for good.
 - `drained`, `not listening`, `not serving` and `not connected` need a complete sample, and each member's
-  sockets read and none found in the way. They pass if there's surely no member. Matching a waiting
-  connection with its listener is only tested, and so is reading them often enough.
+  sockets read and none found in the way. The search for members that started meanwhile has to have caught
+  up, and a doubt that the sample has noted is never forgotten. They pass if there's surely no member.
+  Matching a waiting connection with its listener is only tested. So are reading the sockets often enough,
+  and noticing one that's on its way to a member or too brief to match.
 - A check and the same check with `not` are never both true in one sample.
 - In a sample that finds a stray, the family hasn't exited, isn't quiet or drained, hasn't closed a file,
   meets no `not` that a missed member could make false, and isn't ruled out as if it had gone. A new orphan
@@ -294,9 +331,9 @@ something, it's proved never to pass without that. That it passes whenever it sh
 or opens a file other than through the two functions that read /proc. That those are only given /proc's
 own files, and so never break a lease, is only tested.
 
-**The rest is only tested:** parsing, printing, the warnings, when samples are taken and how long they
-take, that each check is put to the right test with the right readings and its `not`, finding a file or a
-socket as it's handed on, that port checks joined by `and` are true together, and that a family's end is
-told promptly. The tests use scripted processes in simulated time, including generated handovers in the
-middle of a sample, and the scripts in test/ use real ones. Other network namespaces are only tested on a
-fake /proc.
+**The rest is only tested:** parsing, printing, the warnings, when samples are taken and how long they take,
+that each check is put to the right test with the right readings and its `not`, finding a file or a socket
+as it's handed on, that port checks joined by `and` are true together, and that a family's end is told
+promptly. The tests use fake processes in simulated time, including generated handovers in the middle of a
+sample, and the scripts in test/ use real ones. One of those runs the example at the top of this page. Other
+network namespaces are only tested on a fake /proc.
