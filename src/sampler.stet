@@ -146,6 +146,7 @@ fn Sampler.read_probes(edit self, host: any Kernel) -> Map<Size, Reading> {
 
   var answers = Map<Size, Reading>(), pending = Map<Size, Search>()
   for entry in @entries {
+    // The searches start blank, so their answers can only rest on this sample's looks.
     invariant every _, search in pending { search.evidence.looks == 0 }
 
     if entry.is_reversed { continue }
